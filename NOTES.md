@@ -1,0 +1,18 @@
+# Notes
+
+## Open questions
+SPEC.md is a brief, so these were decided here. Replicas have to agree on each answer.
+
+- **Which fixed order?** Cores merge, and then synchronize, from core 0 upward in every round. So the highest core wins a byte that several wrote, and the lowest gets a free lock first.
+- **What is "time lost waiting"?** It's counted in the machine's own ticks, one for each instruction, so that every replica reports the same. The merge takes no ticks. Spinning on a lock counts as work.
+- **Do equal writes overlap?** Yes. Two cores that write one byte in one round are reported, even if they wrote the same value.
+- **Should one core's fault stop the machine?** It doesn't. That core stops, its earlier writes are merged, and the others go on.
+
+## Rules that must always hold
+1. Memory is byte for byte the same for any number of host threads, and so is the whole report.
+2. A core always sees its own writes, and sees nobody else's until the round ends.
+3. Writes to different bytes of one word all survive, and a byte that nobody wrote never changes.
+4. A synchronizing instruction ends that core's round and sees the merged state.
+5. Every write that loses to another core's in a merge is reported, and no other is.
+6. Every tick of a running core is reported either as work or as waiting.
+7. No program bytes can crash the host, or run for more rounds than it allowed.
