@@ -1,0 +1,60 @@
+import ./instruction { decode }
+
+test "labels, comments and each way to write a number or an address" {
+  source = """
+    ; A comment may hold a colon: like this.
+    top:
+      set r1, -0x80000000
+      beq r1,r255,end  ; Forward.
+      ld8\tr2, [r3]
+      st16 r2, [ r3 - 2 ]
+      st64 r2, [r3+0x7fffffff]
+
+    end: jmp top
+    """
+
+  expect decode(assemble(source)) == [
+    Instruction { operation: :set, a: 1, n: -2_147_483_648 },
+    Instruction { operation: :if_equal, a: 1, b: 255, n: 5 },
+    Instruction { operation: :load8, a: 2, b: 3 },
+    Instruction { operation: :store16, a: 2, b: 3, n: -2 },
+    Instruction { operation: :store64, a: 2, b: 3, n: 2_147_483_647 },
+    Instruction { operation: :jump, n: 0 },
+  ]
+}
+
+test "every operation can be written in the form that its error message gives" {
+  operation = each(Operation.all)
+  form = operation.form.operands
+  operands = form.replace("a", "r1").replace("b", "r2").replace("c", "r3").replace("n", "4")
+  expect decode(assemble("{operation.mnemonic} {operands}")) == [
+    Instruction {
+      operation,
+      a: if form.has('a') { 1 } else { 0 },
+      b: if form.has('b') { 2 } else { 0 },
+      c: if form.has('c') { 3 } else { 0 },
+      n: if form.has('n') { 4 } else { 0 },
+    },
+  ]
+}
+
+fn refusal(source: Str) -> Text {
+  _ = assemble(source) catch error { return "{error}" }
+  "accepted"
+}
+
+test refusal {
+  "halt\n\nnop"        => "line 3: there's no operation named 'nop'"
+  "add r1, r2"         => "line 1: expected 'add a, b, c'"
+  "halt r1"            => "line 1: expected 'halt'"
+  "core r256"          => "line 1: 'r256' isn't a register from r0 to r255"
+  "core 1"             => "line 1: '1' isn't a register from r0 to r255"
+  "set r1, 0x80000000" => "line 1: '0x80000000' isn't a signed 32-bit number"
+  "set r1, --1"        => "line 1: '--1' isn't a signed 32-bit number"
+  "set r1,"            => "line 1: '' isn't a signed 32-bit number"
+  "ld8 r1, r2"         => "line 1: 'r2' isn't an address such as [r1 + 8]"
+  "1st: halt"          => "line 1: '1st' can't be a label"
+  "a: halt\na: halt"   => "line 2: the label 'a' is already defined"
+  "jmp nowhere"        => "line 1: the label 'nowhere' isn't defined"
+  ""                   => "accepted"
+}
