@@ -1,0 +1,87 @@
+import ./assembler { assemble }
+
+fn machine_for(source: Str, cores: Count, allowance: Count = 100) -> Machine {
+  Machine(assemble(source), Config { cores, memory_size: 256, allowance })
+}
+
+fn Machine.word(self, address: Size) -> u64 { @memory().load_le64(address) }
+
+// Returns one register of each core.
+fn Machine.column(self, register: u8) -> List<u64> {
+  List.filled_by(@config.cores, core => @registers(core)[register])
+}
+
+test "a core sees its own write at once, and another core's only in the next round" {
+  source = """
+    core r1
+    addi r2, r1, 1
+    st8  r2, [r1]
+    ld16 r3, [r0]
+    ld16 r4, [r0]
+    halt
+    """
+
+  var machine = machine_for(source, 2, 4)
+  expect machine.run(9).rounds == 2
+  expect machine.column(3) == [0x0001, 0x0200]
+  expect machine.column(4) == [0x0201, 0x0201]
+}
+
+test "writes to different bytes of one word all survive" {
+  var machine = machine_for("core r1\nst8 r1, [r1 + 8]\nhalt", 7)
+  machine.write(8, [0xff; 8])
+  expect machine.run(1).outcome == :halted
+  expect machine.word(8) == 0xff06_0504_0302_0100
+}
+
+test "the highest core wins a byte, even if it writes the value that was already there" {
+  var machine = machine_for("core r1\nst8 r1, [r0]\nhalt", 3)
+  machine.write(0, [each(u8(2), 9)])
+  _ = machine.run(1)
+  expect machine.memory()[0] == 2
+}
+
+test "a fault stops only its core, and keeps that core's earlier writes" {
+  source = """
+    core r1
+    set  r2, 1
+    st8  r2, [r1]
+    xori r3, r1, 1
+    divu r3, r2, r3
+    st8  r2, [r1 + 4]
+    halt
+    """
+
+  var machine = machine_for(source, 3, each(1, 100))
+  expect machine.run(9).outcome == :faulted(1, Fault { instruction: 4, cause: :division_by_zero })
+  expect machine.status(0) == :halted and machine.status(2) == :halted
+  expect machine.memory()[..8] == [1, 1, 1, 0, 1, 0, 1, 0]
+}
+
+test "a fault is reported even while another core spins" {
+  var machine = machine_for("core r1\nspin: beq r1, r0, spin", 2)
+  expect machine.run(3).outcome == :faulted(1, Fault { instruction: 2, cause: :outside_program })
+  expect machine.is_running()
+}
+
+test "an endless program stops after the rounds that it was given, and can carry on" {
+  var machine = machine_for("addi r1, r1, 1\njmp 0", 1, 10)
+  for rounds in [0, 3, 4] {
+    report = machine.run(rounds)
+    expect report.outcome == :out_of_rounds and report.rounds == rounds
+  }
+
+  expect machine.rounds_run == 7 and machine.column(1) == [35]
+}
+
+test "input that doesn't fit in memory is refused whole" {
+  var machine = Machine([], Config { cores: 1, memory_size: 3 })
+  expect machine.write(each(-1, 2, Int.max_value()), [7, 7]) fails OutsideMemory { .. }
+  expect machine.memory() == [0, 0, 0]
+  machine.write(1, [7, 7])
+  expect machine.memory() == [0, 7, 7]
+}
+
+test "a machine refuses bytes that aren't a program" {
+  expect Machine([0, 0, 0], Config { cores: 1, memory_size: 0 }) fails :truncated(0)
+}
