@@ -69,6 +69,10 @@ pub table Operation    | code: u8 | mnemonic: Str | form: Form {
   if_at_least_signed   | 0x4b     | "bge"         | :a_b_n
   if_less              | 0x4c     | "bltu"        | :a_b_n
   if_at_least          | 0x4d     | "bgeu"        | :a_b_n
+  fence                | 0x50     | "fence"       | :bare
+  swap                 | 0x51     | "swap"        | :a_c_address
+  fetch_add            | 0x52     | "xadd"        | :a_c_address
+  compare_swap         | 0x53     | "cas"         | :a_c_address
 }
 
 pub data Instruction { operation: Operation, a: u8 = 0, b: u8 = 0, c: u8 = 0, n: i32 = 0 }

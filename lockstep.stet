@@ -3,8 +3,9 @@
 // The machine runs in rounds. In each one:
 //
 //   1. Every core runs a fixed allowance of instructions. It reads memory as the round found it,
-//      and keeps its own writes in a private buffer.
+//      and keeps its own writes in a private buffer. A synchronizing instruction ends its round.
 //   2. The buffers are merged into memory byte by byte, from core 0 upward.
+//   3. The synchronizing instructions are performed one at a time, in the same order.
 
 pub module
 
@@ -92,6 +93,7 @@ pub fn Machine.run(edit self, max_rounds: Size) -> Report {
   while rounds < max_rounds and @is_running() {
     @run_cores()
     @merge()
+    for edit core in @cores { core.synchronize(edit @padded_memory) }
     @rounds_run += 1
     rounds += 1
   }

@@ -85,3 +85,64 @@ test "input that doesn't fit in memory is refused whole" {
 test "a machine refuses bytes that aren't a program" {
   expect Machine([0, 0, 0], Config { cores: 1, memory_size: 0 }) fails :truncated(0)
 }
+
+test "a synchronizing instruction ends the core's round" {
+  statement = each("fence", "swap r2, r3, [r0]", "xadd r2, r3, [r0]", "cas r2, r3, [r0]")
+  var machine = machine_for("set r1, 1\n{statement}\nset r1, 2\nhalt", 1)
+  _ = machine.run(1)
+  expect machine.column(1) == [1]
+  expect machine.run(1).outcome == :halted and machine.column(1) == [2]
+}
+
+test "a synchronizing instruction sees every core's writes, and the earlier cores' updates" {
+  source = """
+    core r1
+    set  r2, 1
+    st8  r2, [r1 + 1]
+    xadd r3, r2, [r0]
+    halt
+    """
+
+  var machine = machine_for(source, 3)
+  _ = machine.run(1)
+  expect machine.column(3) == [0x0101_0100, 0x0101_0101, 0x0101_0102]
+  expect machine.word(0) == 0x0101_0103
+}
+
+test "of several cores that compare and swap at once, only the first succeeds" {
+  var machine = machine_for("core r1\naddi r1, r1, 7\ncas r2, r1, [r0 + 8]\nhalt", 3)
+  _ = machine.run(1)
+  expect machine.column(2) == [0, 7, 7] and machine.word(8) == 7
+}
+
+test "a synchronizing instruction with a bad address faults" {
+  (offset, cause) = each((4, Cause.misaligned(4)), (256, Cause.outside_memory(256)))
+  var machine = machine_for("swap r1, r1, [r0 + {offset}]", 1)
+  expect machine.run(1).outcome == :faulted(0, Fault { instruction: 0, cause })
+}
+
+test "a spin lock loses no update, and goes round the cores in turn" {
+  source = """
+           core r1
+           set  r2, 1
+           set  r3, 3
+    lock:  swap r4, r2, [r0]
+           bne  r4, r0, lock
+           ld64 r5, [r0 + 8]    ; Append this core's id to a log.
+           st8  r1, [r5 + 16]
+           addi r5, r5, 1
+           st64 r5, [r0 + 8]
+           swap r4, r0, [r0]
+           addi r3, r3, -1
+           bne  r3, r0, lock
+           halt
+    """
+
+  allowance = each(1, 2, 3, 100)
+  var machine = machine_for(source, 3, allowance)
+  expect machine.run(1000).outcome == :halted and machine.word(8) == 9
+  expect machine.memory()[16..25].sorted() == [0, 0, 0, 1, 1, 1, 2, 2, 2]
+  if allowance == 100 {
+    expect machine.memory()[16..25] == [0, 1, 2, 0, 1, 2, 0, 1, 2]
+  }
+}

@@ -29,17 +29,25 @@ Fault is Shown {
 // What all cores read during a round. `memory` is padded past `memory_size` to a whole line.
 pub data Shared { program: [Instruction], memory: [u8], memory_size: Size, core_count: Size }
 
+// A synchronizing instruction that is waiting for the merge.
+type Request = fence | update(Update)
+
+// Changes the word at `address`, and puts its old value in `register`.
+type Update { change: Change, address: Size, register: u8, operand: u64 }
+type Change = replace | add | replace_if_equal
+
 pub type Core {
   id: Size,
   next: u64 = 0,
   pub readonly status: Status = :running,
+  request: Request? = none,
   pub buffer: WriteBuffer,
   pub readonly registers: [u64; 256] = [0; 256],
 }
 
 pub fn Core.new(id: Size) -> Core { Core { id, buffer: WriteBuffer() } }
 
-// Runs until the core has used its allowance of instructions, or stops.
+// Runs until the core has used its allowance, reaches a synchronizing instruction, or stops.
 pub fn Core.run(edit self, shared: Shared, allowance: Size) {
   if @status is not :running { return }
   Shared { program, memory, memory_size, core_count } = shared
@@ -98,6 +106,21 @@ pub fn Core.run(edit self, shared: Shared, allowance: Size) {
         :if_at_least_signed => if Int.wrap(r[a]) >= Int.wrap(r[b]) { next = n }
         :if_less => if r[a] < r[b] { next = n }
         :if_at_least => if r[a] >= r[b] { next = n }
+        :fence => {
+          @request = :fence
+          break
+        }
+        :swap | :fetch_add | :compare_swap => {
+          address = checked_address(r[b] +% n, 8, memory_size)
+          change: Change = match operation {
+            :swap => :replace
+            :fetch_add => :add
+            else => :replace_if_equal
+          }
+
+          @request = :update(Update { change, address, register: a, operand: r[c] })
+          break
+        }
       }
 
       remaining -= 1
@@ -107,6 +130,21 @@ pub fn Core.run(edit self, shared: Shared, allowance: Size) {
   }
 
   @next = next
+}
+
+// Performs the synchronizing instruction that ended this core's round, if one did. It works on
+// memory itself, so the next core to synchronize sees its result.
+pub fn Core.synchronize(edit self, edit memory: [u8]) {
+  request = @request.take() else return
+  :update(Update { change, address, register, operand }) = request else return
+  found = memory.load_le64(address)
+  memory.store_le64(address, match change {
+    :replace => operand
+    :add => found +% operand
+    :replace_if_equal => if found == @registers[register] { operand } else { found }
+  })
+
+  @registers[register] = found
 }
 
 inline fn checked_address(address: u64, width: Width, memory_size: Size) -> Size fails Cause {
