@@ -12,11 +12,13 @@ pub module
 import ./instruction { Instruction, decode }
 import ./machine/core as processor { Core, Shared }
 import ./machine/line { line_size }
+import ./machine/timing { Activity }
 
 pub type InvalidProgram = instruction.InvalidProgram
 pub type Status = processor.Status
 pub type Fault = processor.Fault
 pub type Cause = processor.Cause
+pub type CoreTime = timing.CoreTime
 
 pub type Count = Size where it >= 1
 
@@ -30,8 +32,14 @@ pub data Config { cores: Count, memory_size: MemorySize, allowance: Count = 10_0
 // `faulted` names the lowest core that has ever faulted, even if others are still running.
 pub type Outcome = halted | out_of_rounds | faulted(Size, Fault)
 
-// What happened during one call of `run`.
-pub data Report { outcome: Outcome, rounds: Int }
+// What happened during one call of `run`. An instruction takes one tick, and `times` has an item
+// for each core.
+pub data Report { outcome: Outcome, rounds: Int, ticks: Int, times: List<CoreTime> }
+
+// The ticks that all the cores together lost to waiting.
+pub fn Report.waiting(self) -> Int { @times.sum(time => time.waiting()) }
+
+pub fn Report.instructions(self) -> Int { @times.sum(time => time.working) }
 
 pub data OutsideMemory { address: Int, size: Size }
 
@@ -89,19 +97,21 @@ pub fn Machine.is_running(self) -> Bool { @cores.any(core => core.status is :run
 
 // Runs until every core has stopped, or for `max_rounds`. Another call carries on from there.
 pub fn Machine.run(edit self, max_rounds: Size) -> Report {
-  var rounds = 0
+  var rounds = 0, ticks = 0, times = List.filled(@config.cores, CoreTime {})
+  var activities = List.filled(@config.cores, Activity { instructions: 0, ending: :stopped })
   while rounds < max_rounds and @is_running() {
-    @run_cores()
+    @run_cores(edit activities)
     @merge()
     for edit core in @cores { core.synchronize(edit @padded_memory) }
+    ticks += timing.count_round(activities, edit times)
     @rounds_run += 1
     rounds += 1
   }
 
-  Report { outcome: @outcome(), rounds }
+  Report { outcome: @outcome(), rounds, ticks, times }
 }
 
-fn Machine.run_cores(edit self) {
+fn Machine.run_cores(edit self, edit activities: [Activity]) {
   shared = Shared {
     program: @program,
     memory: @padded_memory,
@@ -109,7 +119,7 @@ fn Machine.run_cores(edit self) {
     core_count: @config.cores,
   }
 
-  for edit core in @cores { core.run(shared, @config.allowance) }
+  for id, edit core in @cores { activities[id] = core.run(shared, @config.allowance) }
 }
 
 fn Machine.merge(edit self) {

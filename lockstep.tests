@@ -146,3 +146,29 @@ test "a spin lock loses no update, and goes round the cores in turn" {
     expect machine.memory()[16..25] == [0, 1, 2, 0, 1, 2, 0, 1, 2]
   }
 }
+
+test "the time lost waiting, worked by hand" {
+  // In the first round core 0 halts after 3 ticks. Cores 1 and 2 reach the fence after 4 and 6, and
+  // core 3 uses its allowance of 8. The fences take 2 more. Then core 3 has a round for its fence,
+  // while the others halt, and one more to halt itself.
+  source = """
+           core r1
+           beq  r1, r0, end
+    delay: addi r1, r1, -1
+           bne  r1, r0, delay
+           fence
+    end:   halt
+    """
+
+  var machine = machine_for(source, 4, 8)
+  report = machine.run(9)
+  expect report.rounds == 3 and report.ticks == 10 + 2 + 1
+  expect report.times == [
+    CoreTime { working: 3 },
+    CoreTime { working: 6, waiting_for_merge: 4, waiting_for_turns: 1 },
+    CoreTime { working: 8, waiting_for_merge: 2, waiting_for_turns: 1 },
+    CoreTime { working: 10, waiting_for_merge: 1, waiting_for_turns: 2 },
+  ]
+
+  expect report.waiting() == 11 and report.instructions() == 27
+}

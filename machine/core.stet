@@ -3,6 +3,7 @@
 
 import ../instruction { Instruction }
 import ./line { Width }
+import ./timing { Activity, Ending }
 import ./write_buffer { WriteBuffer }
 
 pub type Status = running | halted | faulted(Fault)
@@ -48,8 +49,8 @@ pub type Core {
 pub fn Core.new(id: Size) -> Core { Core { id, buffer: WriteBuffer() } }
 
 // Runs until the core has used its allowance, reaches a synchronizing instruction, or stops.
-pub fn Core.run(edit self, shared: Shared, allowance: Size) {
-  if @status is not :running { return }
+pub fn Core.run(edit self, shared: Shared, allowance: Size) -> Activity {
+  if @status is not :running { return Activity { instructions: 0, ending: :stopped } }
   Shared { program, memory, memory_size, core_count } = shared
   edit r = @registers
   var next = @next, remaining = allowance, current = next
@@ -64,6 +65,7 @@ pub fn Core.run(edit self, shared: Shared, allowance: Size) {
       match operation {
         :halt => {
           @status = :halted
+          remaining -= 1
           break
         }
         :set => r[a] = n
@@ -130,6 +132,12 @@ pub fn Core.run(edit self, shared: Shared, allowance: Size) {
   }
 
   @next = next
+  Activity { instructions: allowance - remaining, ending: @ending() }
+}
+
+fn Core.ending(self) -> Ending {
+  if @status is not :running { return :stopped }
+  if @request is none { :used_allowance } else { :synchronizing }
 }
 
 // Performs the synchronizing instruction that ended this core's round, if one did. It works on
