@@ -12,12 +12,14 @@ pub module
 import ./instruction { Instruction, decode }
 import ./machine/core as processor { Core, Shared }
 import ./machine/line { line_size }
+import ./machine/overlap { OverlapFinder }
 import ./machine/timing { Activity }
 
 pub type InvalidProgram = instruction.InvalidProgram
 pub type Status = processor.Status
 pub type Fault = processor.Fault
 pub type Cause = processor.Cause
+pub type Overlap = overlap.Overlap
 pub type CoreTime = timing.CoreTime
 
 pub type Count = Size where it >= 1
@@ -33,8 +35,14 @@ pub data Config { cores: Count, memory_size: MemorySize, allowance: Count = 10_0
 pub type Outcome = halted | out_of_rounds | faulted(Size, Fault)
 
 // What happened during one call of `run`. An instruction takes one tick, and `times` has an item
-// for each core.
-pub data Report { outcome: Outcome, rounds: Int, ticks: Int, times: List<CoreTime> }
+// for each core. `overlaps` is in order of round, then of loser from the highest, then of address.
+pub data Report {
+  outcome: Outcome,
+  rounds: Int,
+  ticks: Int,
+  times: List<CoreTime>,
+  overlaps: List<Overlap>,
+}
 
 // The ticks that all the cores together lost to waiting.
 pub fn Report.waiting(self) -> Int { @times.sum(time => time.waiting()) }
@@ -98,9 +106,11 @@ pub fn Machine.is_running(self) -> Bool { @cores.any(core => core.status is :run
 // Runs until every core has stopped, or for `max_rounds`. Another call carries on from there.
 pub fn Machine.run(edit self, max_rounds: Size) -> Report {
   var rounds = 0, ticks = 0, times = List.filled(@config.cores, CoreTime {})
+  var finder = OverlapFinder(), overlaps = List<Overlap>()
   var activities = List.filled(@config.cores, Activity { instructions: 0, ending: :stopped })
   while rounds < max_rounds and @is_running() {
     @run_cores(edit activities)
+    @find_overlaps(edit finder, edit overlaps)
     @merge()
     for edit core in @cores { core.synchronize(edit @padded_memory) }
     ticks += timing.count_round(activities, edit times)
@@ -108,7 +118,7 @@ pub fn Machine.run(edit self, max_rounds: Size) -> Report {
     rounds += 1
   }
 
-  Report { outcome: @outcome(), rounds, ticks, times }
+  Report { outcome: @outcome(), rounds, ticks, times, overlaps }
 }
 
 fn Machine.run_cores(edit self, edit activities: [Activity]) {
@@ -120,6 +130,13 @@ fn Machine.run_cores(edit self, edit activities: [Activity]) {
   }
 
   for id, edit core in @cores { activities[id] = core.run(shared, @config.allowance) }
+}
+
+fn Machine.find_overlaps(self, edit finder: OverlapFinder, edit overlaps: List<Overlap>) {
+  finder.start_round()
+  for id, core in reverse @cores {
+    overlaps.append(finder.add_core(@rounds_run, id, core.buffer.lines))
+  }
 }
 
 fn Machine.merge(edit self) {

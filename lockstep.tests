@@ -172,3 +172,40 @@ test "the time lost waiting, worked by hand" {
 
   expect report.waiting() == 11 and report.instructions() == 27
 }
+
+fn overlaps_of(source: Str, cores: Count) -> List<Text> {
+  var machine = machine_for(source, cores)
+  machine.run(9).overlaps.map(found => "{found}")
+}
+
+test "neighboring bytes, a core's own rewrites and atomic updates aren't overlaps" {
+  expect overlaps_of("core r1\nst8 r1, [r1]\nst8 r0, [r1]\nswap r2, r1, [r0]\nhalt", 8) == []
+}
+
+test "an overlap has just the bytes that were lost, and the core that finally won them" {
+  source = """
+           fence
+           core r1
+           set  r2, 1
+           beq  r1, r2, one
+           bne  r1, r0, two
+           st64 r0, [r0]
+           halt
+    one:   st32 r0, [r0]
+           halt
+    two:   st8  r0, [r0 + 1]
+           halt
+    """
+
+  expect overlaps_of(source, 3) == [
+    "round 1: core 1 lost 1 byte at address 1 to core 2",
+    "round 1: core 0 lost 1 byte at address 0 to core 1",
+    "round 1: core 0 lost 1 byte at address 1 to core 2",
+    "round 1: core 0 lost 2 bytes at address 2 to core 1",
+  ]
+}
+
+test "neighboring losses are one overlap, even across lines and written backward" {
+  source = "set r1, 80\nagain: addi r1, r1, -8\nst64 r0, [r1 + 56]\nbne r1, r0, again\nhalt"
+  expect overlaps_of(source, 2) == ["round 0: core 0 lost 80 bytes at address 56 to core 1"]
+}
