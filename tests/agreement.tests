@@ -1,0 +1,71 @@
+import lockstep { Config, Machine, Report }
+import random
+import lockstep/instruction { Instruction, encode }
+
+import ./plain { PlainMachine }
+import ./racy { pick, racy_program }
+
+fn expect_agreement(program: List<u8>, config: Config) -> Report {
+  var machine = Machine(program, config), model = PlainMachine(program, config)
+  report = machine.run(12)
+  expect report == model.run(12)
+  expect machine.memory() == model.memory
+  for id, core in model.cores {
+    expect machine.registers(id) == core.registers and machine.status(id) == core.status
+    time = report.times[id]
+    if core.status is :running { expect time.working + time.waiting() == report.ticks }
+  }
+
+  report
+}
+
+fn random_case(seed: u32) -> (List<u8>, Config) {
+  var rng = random.new(seed)
+  config = Config {
+    cores: 1 + rng.below(6),
+    memory_size: pick(edit rng, [8, 29, 64, 200, 5000]),
+    allowance: pick(edit rng, [1, 7, 50, 300]),
+  }
+
+  (racy_program(edit rng, config.memory_size, rng.below(3) > 0), config)
+}
+
+test "racy programs agree with the plain machine" (seed: u32) {
+  (program, config) = random_case(seed)
+  _ = expect_agreement(program, config)
+}
+
+test "the racy programs do overlap, wait, halt and fault" {
+  reports = List.filled_by(200, seed => {
+    (program, config) = random_case(u32(seed))
+    expect_agreement(program, config)
+  })
+
+  expect reports.count(report => not report.overlaps.is_empty()) > 50
+  expect reports.count(report => report.waiting() > 0) > 50
+  expect reports.any(report => report.outcome is :halted)
+  expect reports.any(report => report.outcome is :faulted(_, _))
+}
+
+test "any instructions at all agree with the plain machine" (
+  program: List<Instruction>,
+  memory_size: u8,
+) {
+  _ = expect_agreement(encode(program), Config { cores: 3, memory_size, allowance: 5 })
+}
+
+test "a copy taken between runs catches up with a machine that never paused" (
+  seed: u32,
+  pause: u8,
+) {
+  (program, config) = random_case(seed)
+  var primary = Machine(program, config), paused = Machine(program, config)
+  whole = primary.run(12)
+  first = paused.run(pause % 13)
+  var standby = copy paused
+  second = standby.run(12 - pause % 13)
+  expect standby.memory() == primary.memory() and standby.rounds_run == primary.rounds_run
+  expect first.overlaps + second.overlaps == whole.overlaps
+  expect first.ticks + second.ticks == whole.ticks and second.outcome == whole.outcome
+  expect paused.rounds_run == first.rounds
+}
