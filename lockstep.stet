@@ -9,6 +9,8 @@
 
 pub module
 
+import parallel
+
 import ./instruction { Instruction, decode }
 import ./machine/core as processor { Core, Shared }
 import ./machine/line { line_size }
@@ -104,12 +106,13 @@ pub fn Machine.status(self, core: Size) -> Status {
 pub fn Machine.is_running(self) -> Bool { @cores.any(core => core.status is :running) }
 
 // Runs until every core has stopped, or for `max_rounds`. Another call carries on from there.
-pub fn Machine.run(edit self, max_rounds: Size) -> Report {
+// It uses at most `max_threads` host threads, or all that are free. That changes only its speed.
+pub fn Machine.run(edit self, max_rounds: Size, max_threads: Count? = none) -> Report {
   var rounds = 0, ticks = 0, times = List.filled(@config.cores, CoreTime {})
   var finder = OverlapFinder(), overlaps = List<Overlap>()
   var activities = List.filled(@config.cores, Activity { instructions: 0, ending: :stopped })
   while rounds < max_rounds and @is_running() {
-    @run_cores(edit activities)
+    @run_cores(max_threads else @config.cores, edit activities)
     @find_overlaps(edit finder, edit overlaps)
     @merge()
     for edit core in @cores { core.synchronize(edit @padded_memory) }
@@ -121,7 +124,7 @@ pub fn Machine.run(edit self, max_rounds: Size) -> Report {
   Report { outcome: @outcome(), rounds, ticks, times, overlaps }
 }
 
-fn Machine.run_cores(edit self, edit activities: [Activity]) {
+fn Machine.run_cores(edit self, threads: Count, edit activities: [Activity]) {
   shared = Shared {
     program: @program,
     memory: @padded_memory,
@@ -129,7 +132,15 @@ fn Machine.run_cores(edit self, edit activities: [Activity]) {
     core_count: @config.cores,
   }
 
-  for id, edit core in @cores { activities[id] = core.run(shared, @config.allowance) }
+  allowance = @config.allowance
+  edit cores = @cores[..]
+  group_size = cores.size.ceil_div(threads)
+  parallel.each_index(cores.size.ceil_div(group_size), group => {
+    edit results = activities.chunk_up_to(group, group_size)
+    for i, edit core in cores.chunk_up_to(group, group_size) {
+      results[i] = core.run(shared, allowance)
+    }
+  })
 }
 
 fn Machine.find_overlaps(self, edit finder: OverlapFinder, edit overlaps: List<Overlap>) {

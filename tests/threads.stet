@@ -1,0 +1,47 @@
+// Runs racy programs on real host threads, and compares each run with the plain machine. Ordinary
+// tests run everything on one thread, so test/threads.sh builds and runs this.
+
+import lockstep { Config, Machine }
+import random
+
+import ./plain { PlainMachine }
+import ./racy { pick, racy_program }
+
+const programs = 150
+const rounds = 20
+
+fn main() -> u8 {
+  var instructions = 0, overlaps = 0
+  for seed in 0..programs {
+    var rng = random.new(seed)
+
+    // Most rounds have to be long, or the host wouldn't wake its other threads for them.
+    config = Config {
+      cores: pick(edit rng, [2, 3, 4, 7, 16, 70]),
+      memory_size: pick(edit rng, [100, 4096, 1 << 18]),
+      allowance: pick(edit rng, [500, 10_000]),
+    }
+
+    program = racy_program(edit rng, config.memory_size, seed % 4 == 0)
+    var model = PlainMachine(program, config)
+    expected = model.run(rounds)
+    for threads in [1, 2, 3, 4, 100] {
+      var machine = Machine(program, config)
+      report = machine.run(rounds, threads)
+      registers =
+        List.filled_by(config.cores, id => machine.registers(id) == model.cores[id].registers)
+      if report != expected or machine.memory() != model.memory or registers.has(false) {
+        Log.line("program {seed} differs from the plain machine on {threads} threads")
+        return 1
+      }
+    }
+
+    instructions += expected.instructions()
+    overlaps += expected.overlaps.size
+  }
+
+  Console.print(
+    "{programs} programs agree, with {instructions} instructions and {overlaps} overlaps"
+  )
+  0
+}
