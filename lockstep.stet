@@ -9,8 +9,6 @@
 
 pub module
 
-import parallel
-
 import ./instruction { Instruction, decode }
 import ./machine/core as processor { Core, Shared }
 import ./machine/line { line_size }
@@ -23,6 +21,9 @@ pub type Fault = processor.Fault
 pub type Cause = processor.Cause
 pub type Overlap = overlap.Overlap
 pub type CoreTime = timing.CoreTime
+
+// This many instructions take about as long as handing work to another thread.
+const short_round = 256
 
 pub type Count = Size where it >= 1
 
@@ -112,10 +113,11 @@ pub fn Machine.run(edit self, max_rounds: Size, max_threads: Count? = none) -> R
   var finder = OverlapFinder(), overlaps = List<Overlap>()
   var activities = List.filled(@config.cores, Activity { instructions: 0, ending: :stopped })
   while rounds < max_rounds and @is_running() {
-    @run_cores(max_threads else @config.cores, edit activities)
+    @run_cores(max_threads else @config.cores)
     @find_overlaps(edit finder, edit overlaps)
     @merge()
     for edit core in @cores { core.synchronize(edit @padded_memory) }
+    for id, core in @cores { activities[id] = core.activity }
     ticks += timing.count_round(activities, edit times)
     @rounds_run += 1
     rounds += 1
@@ -124,7 +126,7 @@ pub fn Machine.run(edit self, max_rounds: Size, max_threads: Count? = none) -> R
   Report { outcome: @outcome(), rounds, ticks, times, overlaps }
 }
 
-fn Machine.run_cores(edit self, threads: Count, edit activities: [Activity]) {
+fn Machine.run_cores(edit self, threads: Count) {
   shared = Shared {
     program: @program,
     memory: @padded_memory,
@@ -133,12 +135,24 @@ fn Machine.run_cores(edit self, threads: Count, edit activities: [Activity]) {
   }
 
   allowance = @config.allowance
-  edit cores = @cores[..]
-  group_size = cores.size.ceil_div(threads)
-  parallel.each_index(cores.size.ceil_div(group_size), group => {
-    edit results = activities.chunk_up_to(group, group_size)
-    for i, edit core in cores.chunk_up_to(group, group_size) {
-      results[i] = core.run(shared, allowance)
+
+  // Cores that contend for a lock have rounds too short to be worth other threads. So after a short
+  // round, the cores start on this thread, which goes on until one of them turns out to be long.
+  var started = 0
+  if @cores.all(core => core.activity.instructions < short_round) {
+    for edit core in @cores {
+      core.start_round()
+      core.run(shared, min(allowance, short_round))
+      started += 1
+      if core.activity.instructions == short_round { break }
+      if started == shared.core_count { return }
+    }
+  }
+
+  @cores.parallel_chunks(@cores.size.ceil_div(threads), (first, edit group) => {
+    for i, edit core in group {
+      if first + i >= started { core.start_round() }
+      core.run(shared, allowance)
     }
   })
 }
@@ -146,15 +160,13 @@ fn Machine.run_cores(edit self, threads: Count, edit activities: [Activity]) {
 fn Machine.find_overlaps(self, edit finder: OverlapFinder, edit overlaps: List<Overlap>) {
   finder.start_round()
   for id, core in reverse @cores {
+    if core.buffer.lines.is_empty() { continue }
     overlaps.append(finder.add_core(@rounds_run, id, core.buffer.lines))
   }
 }
 
 fn Machine.merge(edit self) {
-  for edit core in @cores {
-    core.buffer.merge_into(edit @padded_memory)
-    core.buffer.clear()
-  }
+  for core in @cores { core.buffer.merge_into(edit @padded_memory) }
 }
 
 fn Machine.outcome(self) -> Outcome {

@@ -41,6 +41,7 @@ pub type Core {
   id: Size,
   next: u64 = 0,
   pub readonly status: Status = :running,
+  pub readonly activity: Activity = Activity { instructions: 0, ending: :used_allowance },
   request: Request? = none,
   pub buffer: WriteBuffer,
   pub readonly registers: [u64; 256] = [0; 256],
@@ -48,12 +49,22 @@ pub type Core {
 
 pub fn Core.new(id: Size) -> Core { Core { id, buffer: WriteBuffer() } }
 
-// Runs until the core has used its allowance, reaches a synchronizing instruction, or stops.
-pub fn Core.run(edit self, shared: Shared, allowance: Size) -> Activity {
-  if @status is not :running { return Activity { instructions: 0, ending: :stopped } }
+// Forgets the last round's writes. That's done here and not by the merge, so that the buffer stays
+// in the cache of the thread that runs this core.
+pub fn Core.start_round(edit self) {
+  @activity = Activity { instructions: 0, ending: @ending() }
+  @buffer.clear()
+}
+
+// Runs until the core has used `allowance` in this round, reaches a synchronizing instruction, or
+// stops. Another call with a larger allowance carries on.
+pub fn Core.run(edit self, shared: Shared, allowance: Size) {
+  require allowance >= @activity.instructions
+
+  if @activity.ending is not :used_allowance { return }
   Shared { program, memory, memory_size, core_count } = shared
   edit r = @registers
-  var next = @next, remaining = allowance, current = next
+  var next = @next, remaining = allowance - @activity.instructions, current = next
   {
     while remaining > 0 {
       current = next
@@ -132,7 +143,7 @@ pub fn Core.run(edit self, shared: Shared, allowance: Size) -> Activity {
   }
 
   @next = next
-  Activity { instructions: allowance - remaining, ending: @ending() }
+  @activity = Activity { instructions: allowance - remaining, ending: @ending() }
 }
 
 fn Core.ending(self) -> Ending {

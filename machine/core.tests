@@ -6,7 +6,7 @@ fn core_after(source: Str, allowance: Size = 100) -> Core {
   program = decode(assemble(source))
   memory = List.filled_by(64, i => u8(0x80 + i))
   var core = Core(2)
-  _ = core.run(Shared { program, memory, memory_size: 20, core_count: 5 }, allowance)
+  core.run(Shared { program, memory, memory_size: 20, core_count: 5 }, allowance)
   core
 }
 
