@@ -14,6 +14,7 @@ import ./machine/core as processor { Core, Shared }
 import ./machine/line { line_size }
 import ./machine/overlap { OverlapFinder }
 import ./machine/timing { Activity }
+import ./machine/write_buffer { buffered_byte }
 
 pub type InvalidProgram = instruction.InvalidProgram
 pub type Status = processor.Status
@@ -109,13 +110,16 @@ pub fn Machine.is_running(self) -> Bool { @cores.any(core => core.status is :run
 // Runs until every core has stopped, or for `max_rounds`. Another call carries on from there.
 // It uses at most `max_threads` host threads, or all that are free. That changes only its speed.
 pub fn Machine.run(edit self, max_rounds: Size, max_threads: Count? = none) -> Report {
+  claim result.rounds <= max_rounds and @rounds_run == old @rounds_run + result.rounds
+  claim result.rounds == max_rounds or not @is_running()
+
   var rounds = 0, ticks = 0, times = List.filled(@config.cores, CoreTime {})
   var finder = OverlapFinder(), overlaps = List<Overlap>()
   var activities = List.filled(@config.cores, Activity { instructions: 0, ending: :stopped })
   while rounds < max_rounds and @is_running() {
     @run_cores(max_threads else @config.cores)
     @find_overlaps(edit finder, edit overlaps)
-    @merge()
+    merge(@cores, edit @padded_memory)
     for edit core in @cores { core.synchronize(edit @padded_memory) }
     for id, core in @cores { activities[id] = core.activity }
     ticks += timing.count_round(activities, edit times)
@@ -165,8 +169,33 @@ fn Machine.find_overlaps(self, edit finder: OverlapFinder, edit overlaps: List<O
   }
 }
 
-fn Machine.merge(edit self) {
-  for core in @cores { core.buffer.merge_into(edit @padded_memory) }
+fn merge(cores: [Core], edit memory: [u8]) {
+  // Each byte comes from the highest core that wrote it, or else stays as it was.
+  claim every address in 0..memory.size {
+    memory[address] == (winning_byte(cores, address) else (old memory)[address])
+  }
+
+  for done, core in cores {
+    invariant every address in 0..memory.size {
+      memory[address] == (winning_byte(cores[..done], address) else (old memory)[address])
+    }
+
+    core.buffer.merge_into(edit memory)
+  }
+}
+
+spec fn winning_byte(cores: [Core], address: Int) -> u8? {
+  // A write is never lost unless another core wrote that very byte, and none is made up.
+  claim every id in 0..cores.size {
+    if every other in 0..cores.size {
+      other == id or buffered_byte(cores[other].buffer.lines, address) is none
+    } {
+      result == buffered_byte(cores[id].buffer.lines, address)
+    }
+  }
+
+  highest = try cores.last()
+  buffered_byte(highest.buffer.lines, address) else winning_byte(cores[..cores.size - 1], address)
 }
 
 fn Machine.outcome(self) -> Outcome {

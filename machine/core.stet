@@ -154,6 +154,16 @@ fn Core.ending(self) -> Ending {
 // Performs the synchronizing instruction that ended this core's round, if one did. It works on
 // memory itself, so the next core to synchronize sees its result.
 pub fn Core.synchronize(edit self, edit memory: [u8]) {
+  claim @request is none
+  claim if old @request is some(:update(update)) {
+    @registers[update.register] == (old memory).load_le64(update.address)
+      and every at in 0..memory.size {
+        update.address <= at < update.address + 8 or memory[at] == (old memory)[at]
+      }
+  } else {
+    memory == old memory
+  }
+
   request = @request.take() else return
   :update(Update { change, address, register, operand }) = request else return
   found = memory.load_le64(address)

@@ -14,9 +14,26 @@ pub data CoreTime { working: Int = 0, waiting_for_merge: Int = 0, waiting_for_tu
 
 pub fn CoreTime.waiting(self) -> Int { @waiting_for_merge + @waiting_for_turns }
 
+spec fn CoreTime.total(self) -> Int { @working + @waiting_for_merge + @waiting_for_turns }
+
 // Adds a round to each core's time, and returns how many ticks the round took.
 pub fn count_round(activities: [Activity], edit times: [CoreTime]) -> Int {
   require times.size == activities.size
+
+  // Every tick of a core that's still running is either work or waiting.
+  claim every core, activity in activities {
+    if activity.ending is not :stopped { times[core].total() == (old times)[core].total() + result }
+  }
+
+  // Only its instructions count as work, and no waiting is ever taken back.
+  claim every core, activity in activities {
+    times[core].working
+        == (old times)[core].working
+          + activity.instructions
+          + Int(activity.ending is :synchronizing)
+      and times[core].waiting_for_merge >= (old times)[core].waiting_for_merge
+      and times[core].waiting_for_turns >= (old times)[core].waiting_for_turns
+  }
 
   var longest = 0, turns = 0
   for activity in activities {

@@ -25,7 +25,24 @@ pub inline fn WriteBuffer.store(edit self, memory: [u8], address: Size, width: W
 }
 
 pub fn WriteBuffer.merge_into(self, edit memory: [u8]) {
-  for line in @lines { line.merge_into(edit memory) }
+  claim every address in 0..memory.size {
+    memory[address] == (buffered_byte(@lines, address) else (old memory)[address])
+  }
+
+  for done, line in @lines {
+    invariant every address in 0..memory.size {
+      memory[address] == (buffered_byte(@lines[..done], address) else (old memory)[address])
+    }
+
+    line.merge_into(edit memory)
+  }
+}
+
+// The byte that a buffer's lines hold for an address, if it was written.
+pub spec fn buffered_byte(lines: [Line], address: Int) -> u8? {
+  last = try lines.last()
+  if last.has_written(address) { return last.bytes[address - last.address()] }
+  buffered_byte(lines[..lines.size - 1], address)
 }
 
 pub fn WriteBuffer.clear(edit self) {
