@@ -36,7 +36,7 @@ pub type MemorySize = Size where it <= 1 << 37
 pub data Config { cores: Count, memory_size: MemorySize, allowance: Count = 10_000 }
 
 // `faulted` names the lowest core that has ever faulted, even if others are still running.
-pub type Outcome = halted | out_of_rounds | faulted(Size, Fault)
+pub type Outcome = halted | out_of_rounds | report_full | faulted(Size, Fault)
 
 // What happened during one call of `run`. An instruction takes one tick, and `times` has an item
 // for each core. `overlaps` is in order of round, then of loser from the highest, then of address.
@@ -109,14 +109,22 @@ pub fn Machine.is_running(self) -> Bool { @cores.any(core => core.status is :run
 
 // Runs until every core has stopped, or for `max_rounds`. Another call carries on from there.
 // It uses at most `max_threads` host threads, or all that are free. That changes only its speed.
-pub fn Machine.run(edit self, max_rounds: Size, max_threads: Count? = none) -> Report {
+//
+// A racy program could fill the host's memory with overlaps. So a run also ends, as `report_full`,
+// after the round that brings them to `max_overlaps` or more. None is dropped.
+pub fn Machine.run(
+  edit self,
+  max_rounds: Size,
+  max_threads: Count? = none,
+  max_overlaps: Count = 1_000_000,
+) -> Report {
   claim result.rounds <= max_rounds and @rounds_run == old @rounds_run + result.rounds
-  claim result.rounds == max_rounds or not @is_running()
+  claim result.rounds == max_rounds or result.overlaps.size >= max_overlaps or not @is_running()
 
   var rounds = 0, ticks = 0, times = List.filled(@config.cores, CoreTime {})
   var finder = OverlapFinder(), overlaps = List<Overlap>()
   var activities = List.filled(@config.cores, Activity { instructions: 0, ending: :stopped })
-  while rounds < max_rounds and @is_running() {
+  while rounds < max_rounds and overlaps.size < max_overlaps and @is_running() {
     @run_cores(max_threads else @config.cores)
     @find_overlaps(edit finder, edit overlaps)
     merge(@cores, edit @padded_memory)
@@ -127,7 +135,8 @@ pub fn Machine.run(edit self, max_rounds: Size, max_threads: Count? = none) -> R
     rounds += 1
   }
 
-  Report { outcome: @outcome(), rounds, ticks, times, overlaps }
+  outcome = @outcome(if rounds == max_rounds { :out_of_rounds } else { :report_full })
+  Report { outcome, rounds, ticks, times, overlaps }
 }
 
 fn Machine.run_cores(edit self, threads: Count) {
@@ -198,10 +207,10 @@ spec fn winning_byte(cores: [Core], address: Int) -> u8? {
   buffered_byte(highest.buffer.lines, address) else winning_byte(cores[..cores.size - 1], address)
 }
 
-fn Machine.outcome(self) -> Outcome {
+fn Machine.outcome(self, if_running: Outcome) -> Outcome {
   for id, core in @cores {
     if core.status is :faulted(fault) { return :faulted(id, fault) }
   }
 
-  if @is_running() { :out_of_rounds } else { :halted }
+  if @is_running() { if_running } else { :halted }
 }

@@ -209,3 +209,23 @@ test "neighboring losses are one overlap, even across lines and written backward
   source = "set r1, 80\nagain: addi r1, r1, -8\nst64 r0, [r1 + 56]\nbne r1, r0, again\nhalt"
   expect overlaps_of(source, 2) == ["round 0: core 0 lost 80 bytes at address 56 to core 1"]
 }
+
+test "an endless race pauses when its report is full, and loses no overlap" {
+  var machine = machine_for("st8 r0, [r0]\njmp 0", 3)
+  first = machine.run(1 << 50, max_overlaps: 3)
+  expect first.outcome == :report_full
+  expect first.overlaps.map(found => found.round) == [0, 0, 1, 1]
+  second = machine.run(1, max_overlaps: 2)
+  expect second.outcome == :out_of_rounds
+  expect second.overlaps.map(found => found.round) == [2, 2]
+}
+
+test "a round is the same on either side of the length at which it moves to other threads" {
+  allowance = short_round + each(-1, 0, 1, 50)
+  length = short_round + each(-2, -1, 0, 1)
+  ending = each("fence", "halt")
+  var machine = machine_for("addi r1, r1, 1\n".repeat(length) + ending, 3, allowance)
+  report = machine.run(1)
+  expect machine.column(1) == List.filled(3, u64(min(length, allowance)))
+  expect report.instructions() == 3 * min(length + 1, allowance)
+}
