@@ -16,3 +16,11 @@ SPEC.md is a brief, so these were decided here. Replicas have to agree on each a
 5. Every write that loses to another core's in a merge is reported, and no other is.
 6. Every tick of a running core is reported either as work or as waiting.
 7. No program bytes can crash the host, or run for more rounds than it allowed.
+
+## Other rules
+- `halt` and a synchronizing instruction each use one instruction of the allowance, and one tick. An instruction that faults uses neither.
+- A core waits for nothing in the round in which it stops, or afterward.
+- An address that's both misaligned and outside memory is reported as misaligned.
+- An unknown operation anywhere in a program is refused when the machine is made. A jump's target is only checked when a core gets there.
+- If several cores have faulted, the outcome names the lowest.
+- An overlap's round counts from the machine's start, while a report's rounds and ticks cover only that run.
