@@ -184,13 +184,7 @@ fn merge(cores: [Core], edit memory: [u8]) {
     memory[address] == (winning_byte(cores, address) else (old memory)[address])
   }
 
-  for done, core in cores {
-    invariant every address in 0..memory.size {
-      memory[address] == (winning_byte(cores[..done], address) else (old memory)[address])
-    }
-
-    core.buffer.merge_into(edit memory)
-  }
+  for core in cores { core.buffer.merge_into(edit memory) }
 }
 
 spec fn winning_byte(cores: [Core], address: Int) -> u8? {

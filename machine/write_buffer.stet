@@ -29,13 +29,7 @@ pub fn WriteBuffer.merge_into(self, edit memory: [u8]) {
     memory[address] == (buffered_byte(@lines, address) else (old memory)[address])
   }
 
-  for done, line in @lines {
-    invariant every address in 0..memory.size {
-      memory[address] == (buffered_byte(@lines[..done], address) else (old memory)[address])
-    }
-
-    line.merge_into(edit memory)
-  }
+  for line in @lines { line.merge_into(edit memory) }
 }
 
 // The byte that a buffer's lines hold for an address, if it was written.
