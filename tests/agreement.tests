@@ -4,6 +4,7 @@ import lockstep/instruction { Instruction, encode }
 
 import ./plain { PlainMachine }
 import ./racy { pick, racy_program }
+import ./structured { structured_memory_size, structured_program }
 
 fn expect_agreement(program: List<u8>, config: Config) -> Report {
   var machine = Machine(program, config), model = PlainMachine(program, config)
@@ -45,6 +46,14 @@ test "the racy programs do overlap, wait, halt and fault" {
   expect reports.count(report => report.waiting() > 0) > 50
   expect reports.any(report => report.outcome is :halted)
   expect reports.any(report => report.outcome is :faulted(_, _))
+}
+
+test "structured programs agree with the plain machine" (seed: u32) {
+  var rng = random.new(seed)
+  cores = pick(edit rng, [1, 3, 5, 16, 19])
+  allowance = pick(edit rng, [3, 40, 200])
+  config = Config { cores, memory_size: structured_memory_size(cores), allowance }
+  _ = expect_agreement(structured_program(edit rng), config)
 }
 
 test "any instructions at all agree with the plain machine" (

@@ -1,4 +1,4 @@
-// Runs racy programs on real host threads, and compares each run with the plain machine. Ordinary
+// Runs random programs on real host threads, and compares each run with the plain machine. Ordinary
 // tests run everything on one thread, so test/threads.sh builds and runs this.
 
 import lockstep { Config, Machine }
@@ -6,23 +6,36 @@ import random
 
 import ./plain { PlainMachine }
 import ./racy { pick, racy_program }
+import ./structured { structured_memory_size, structured_program }
 
-const programs = 150
+const racy_programs = 150
+const programs = racy_programs + 250
 const rounds = 20
+
+// Most rounds have to be long, or the host wouldn't wake its other threads for them.
+fn racy_case(seed: Int) -> (List<u8>, Config) {
+  var rng = random.new(seed)
+  config = Config {
+    cores: pick(edit rng, [2, 3, 4, 7, 16, 70]),
+    memory_size: pick(edit rng, [100, 4096, 1 << 18]),
+    allowance: pick(edit rng, [500, 10_000]),
+  }
+
+  (racy_program(edit rng, config.memory_size, seed % 4 == 0), config)
+}
+
+fn structured_case(seed: Int) -> (List<u8>, Config) {
+  var rng = random.new(seed)
+  cores = pick(edit rng, [2, 5, 16, 16, 40])
+  allowance = pick(edit rng, [30, 1500, 10_000])
+  config = Config { cores, memory_size: structured_memory_size(cores), allowance }
+  (structured_program(edit rng), config)
+}
 
 fn main() -> u8 {
   var instructions = 0, overlaps = 0
   for seed in 0..programs {
-    var rng = random.new(seed)
-
-    // Most rounds have to be long, or the host wouldn't wake its other threads for them.
-    config = Config {
-      cores: pick(edit rng, [2, 3, 4, 7, 16, 70]),
-      memory_size: pick(edit rng, [100, 4096, 1 << 18]),
-      allowance: pick(edit rng, [500, 10_000]),
-    }
-
-    program = racy_program(edit rng, config.memory_size, seed % 4 == 0)
+    (program, config) = if seed < racy_programs { racy_case(seed) } else { structured_case(seed) }
     var model = PlainMachine(program, config)
     expected = model.run(rounds)
     for threads in [1, 2, 3, 4, 100] {
