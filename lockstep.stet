@@ -10,21 +10,23 @@
 pub module
 
 import ./instruction { Instruction, decode }
-import ./machine/core as processor { Core, Shared }
+import ./machine/gang { Gang, GangSize, Shared }
 import ./machine/line { line_size }
 import ./machine/overlap { OverlapFinder }
-import ./machine/timing { Activity }
-import ./machine/write_buffer { buffered_byte }
+import ./machine/row { lane_count }
+import ./machine/status as stopping
+import ./machine/timing
+import ./machine/write_buffer { WriteBuffer, buffered_byte }
 
 pub type InvalidProgram = instruction.InvalidProgram
-pub type Status = processor.Status
-pub type Fault = processor.Fault
-pub type Cause = processor.Cause
+pub type Status = stopping.Status
+pub type Fault = stopping.Fault
+pub type Cause = stopping.Cause
 pub type Overlap = overlap.Overlap
 pub type CoreTime = timing.CoreTime
 
 // This many instructions take about as long as handing work to another thread.
-const short_round = 256
+const short_round = 1024
 
 pub type Count = Size where it >= 1
 
@@ -62,23 +64,37 @@ OutsideMemory is Shown {
 }
 
 // A copy of a Machine is a checkpoint, which carries on exactly as the original does.
+//
+// A gang interleaves its cores' registers. So each run ends by copying them to `core_registers`,
+// for callers to borrow. Only `named_registers` can have changed.
 pub type Machine {
   pub readonly config: Config,
   pub readonly rounds_run: Int,
   program: List<Instruction>,
   padded_memory: List<u8>,
-  cores: List<Core>,
-} where cores.size == config.cores and padded_memory.size >= config.memory_size
+  gangs: List<Gang>,
+  named_registers: List<u8>,
+  core_registers: List<[u64; 256]>,
+} where core_registers.size == config.cores and padded_memory.size >= config.memory_size
 
 // Every core starts at the program's first instruction. Registers and memory start as zeros.
 pub fn Machine.new(program: [u8], config: Config) -> Machine fails InvalidProgram {
+  instructions = decode(program)
+  var is_named = [false; 256]
+  for step in instructions { is_named[step.a] = true }
   Machine {
     config,
     rounds_run: 0,
-    program: decode(program),
+    program: instructions,
     padded_memory: List.filled(config.memory_size.round_up(line_size), u8(0)),
-    cores: List.filled_by(config.cores, id => Core(id)),
+    gangs: new_gangs(config.cores, lane_count),
+    named_registers: List.filled_by(256, i => u8(i)).filter(register => is_named[register]),
+    core_registers: List.filled(config.cores, [0; 256]),
   }
+}
+
+fn new_gangs(cores: Count, size: GangSize) -> List<Gang> {
+  List.filled_by(cores.ceil_div(size), i => Gang(i * size, min(size, cores - i * size)))
 }
 
 pub fn Machine.memory(self) -> [u8] { @padded_memory[..@config.memory_size] }
@@ -96,16 +112,17 @@ pub fn Machine.write(edit self, address: Int, bytes: [u8]) fails OutsideMemory {
 pub fn Machine.registers(self, core: Size) -> [u64] {
   require core < @config.cores
 
-  @cores[core].registers
+  @core_registers[core]
 }
 
 pub fn Machine.status(self, core: Size) -> Status {
   require core < @config.cores
 
-  @cores[core].status
+  size = @gangs[0].size
+  @gangs[core / size].statuses[core % size]
 }
 
-pub fn Machine.is_running(self) -> Bool { @cores.any(core => core.status is :running) }
+pub fn Machine.is_running(self) -> Bool { @gangs.any(gang => gang.running != 0) }
 
 // Runs until every core has stopped, or for `max_rounds`. Another call carries on from there.
 // It uses at most `max_threads` host threads, or all that are free. That changes only its speed.
@@ -123,20 +140,54 @@ pub fn Machine.run(
 
   var rounds = 0, ticks = 0, times = List.filled(@config.cores, CoreTime {})
   var finder = OverlapFinder(), overlaps = List<Overlap>()
-  var activities = List.filled(@config.cores, Activity { instructions: 0, ending: :stopped })
+  threads = min(max_threads else lane_count, @config.cores)
+  @regroup(min(@config.cores.ceil_div(threads), lane_count))
   while rounds < max_rounds and overlaps.size < max_overlaps and @is_running() {
-    @run_cores(max_threads else @config.cores)
+    @run_cores(max_threads else @gangs.size)
     @find_overlaps(edit finder, edit overlaps)
-    merge(@cores, edit @padded_memory)
-    for edit core in @cores { core.synchronize(edit @padded_memory) }
-    for id, core in @cores { activities[id] = core.activity }
-    ticks += timing.count_round(activities, edit times)
+    for gang in @gangs { merge(gang.buffers, edit @padded_memory) }
+    ticks += @end_round()
     @rounds_run += 1
     rounds += 1
   }
 
+  for edit gang in @gangs {
+    for lane in 0..gang.size {
+      times[gang.first_core + lane].add(gang.times.of(lane))
+      edit registers = @core_registers[gang.first_core + lane]
+      for register in @named_registers { registers[register] = gang.registers[register][lane] }
+    }
+
+    gang.times = timing.Times {}
+  }
+
   outcome = @outcome(if rounds == max_rounds { :out_of_rounds } else { :report_full })
   Report { outcome, rounds, ticks, times, overlaps }
+}
+
+fn Machine.regroup(edit self, size: GangSize) {
+  if size == @gangs[0].size { return }
+  for from in replace(edit @gangs, new_gangs(@config.cores, size)) {
+    for lane in 0..from.size {
+      core = from.first_core + lane
+      @gangs[core / size].adopt(core % size, from, lane)
+    }
+  }
+}
+
+// Returns how many ticks the round took.
+fn Machine.end_round(edit self) -> Int {
+  var longest = 0, turns = 0
+  for gang in @gangs {
+    for instructions in gang.used { longest = max(longest, instructions) }
+    turns += gang.synchronizing.count_ones()
+  }
+
+  for edit gang in @gangs {
+    gang.end_round(@program, edit @padded_memory, longest, turns)
+  }
+
+  longest + turns
 }
 
 fn Machine.run_cores(edit self, threads: Count) {
@@ -149,61 +200,53 @@ fn Machine.run_cores(edit self, threads: Count) {
 
   allowance = @config.allowance
 
-  // Cores that contend for a lock have rounds too short to be worth other threads. So after a short
-  // round, the cores start on this thread, which goes on until one of them turns out to be long.
-  var started = 0
-  if @cores.all(core => core.activity.instructions < short_round) {
-    for edit core in @cores {
-      core.start_round()
-      core.run(shared, min(allowance, short_round))
-      started += 1
-      if core.activity.instructions == short_round { break }
-      if started == shared.core_count { return }
-    }
-  }
-
-  @cores.parallel_chunks(@cores.size.ceil_div(threads), (first, edit group) => {
-    for i, edit core in group {
-      if first + i >= started { core.start_round() }
-      core.run(shared, allowance)
-    }
+  // Cores that contend for a lock have rounds too short to be worth other threads. So the cores
+  // start on this thread, and only a round that turns out to be long goes on to the others.
+  for edit gang in @gangs { gang.run(shared, min(allowance, short_round)) }
+  if allowance <= short_round or @gangs.all(gang => gang.ready() == 0) { return }
+  @gangs.parallel_chunks(@gangs.size.ceil_div(threads), (_, edit group) => {
+    for edit gang in group { gang.run(shared, allowance) }
   })
 }
 
 fn Machine.find_overlaps(self, edit finder: OverlapFinder, edit overlaps: List<Overlap>) {
   finder.start_round()
-  for id, core in reverse @cores {
-    if core.buffer.lines.is_empty() { continue }
-    overlaps.append(finder.add_core(@rounds_run, id, core.buffer.lines))
+  for gang in reverse @gangs {
+    for lane, buffer in reverse gang.buffers {
+      if buffer.lines.is_empty() { continue }
+      overlaps.append(finder.add_core(@rounds_run, gang.first_core + lane, buffer.lines))
+    }
   }
 }
 
-fn merge(cores: [Core], edit memory: [u8]) {
+fn merge(cores: [WriteBuffer], edit memory: [u8]) {
   // Each byte comes from the highest core that wrote it, or else stays as it was.
   claim every address in 0..memory.size {
     memory[address] == (winning_byte(cores, address) else (old memory)[address])
   }
 
-  for core in cores { core.buffer.merge_into(edit memory) }
+  for core in cores { core.merge_into(edit memory) }
 }
 
-spec fn winning_byte(cores: [Core], address: Int) -> u8? {
+spec fn winning_byte(cores: [WriteBuffer], address: Int) -> u8? {
   // A write is never lost unless another core wrote that very byte, and none is made up.
   claim every id in 0..cores.size {
     if every other in 0..cores.size {
-      other == id or buffered_byte(cores[other].buffer.lines, address) is none
+      other == id or buffered_byte(cores[other].lines, address) is none
     } {
-      result == buffered_byte(cores[id].buffer.lines, address)
+      result == buffered_byte(cores[id].lines, address)
     }
   }
 
   highest = try cores.last()
-  buffered_byte(highest.buffer.lines, address) else winning_byte(cores[..cores.size - 1], address)
+  buffered_byte(highest.lines, address) else winning_byte(cores[..cores.size - 1], address)
 }
 
 fn Machine.outcome(self, if_running: Outcome) -> Outcome {
-  for id, core in @cores {
-    if core.status is :faulted(fault) { return :faulted(id, fault) }
+  for gang in @gangs {
+    for lane, ending in gang.statuses {
+      if ending is :faulted(fault) { return :faulted(gang.first_core + lane, fault) }
+    }
   }
 
   if @is_running() { if_running } else { :halted }

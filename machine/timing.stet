@@ -3,53 +3,70 @@
 // An instruction takes one tick. The cores run side by side until the last is done, and then each
 // synchronizing instruction takes one more tick, during which all the other cores wait.
 
-// What one core did in a round. `instructions` leaves out a synchronizing one.
-pub data Activity { instructions: Size, ending: Ending }
-
-// A core that stopped in an earlier round is `stopped` too, after no instructions.
-pub type Ending = used_allowance | synchronizing | stopped
+import ./row { Lane, Lanes, has_lane, lane_count }
 
 // How a core spent its ticks. It waits for nothing from the round in which it stops.
 pub data CoreTime { working: Int = 0, waiting_for_merge: Int = 0, waiting_for_turns: Int = 0 }
 
 pub fn CoreTime.waiting(self) -> Int { @waiting_for_merge + @waiting_for_turns }
 
-spec fn CoreTime.total(self) -> Int { @working + @waiting_for_merge + @waiting_for_turns }
+pub fn CoreTime.add(edit self, more: CoreTime) {
+  @working += more.working
+  @waiting_for_merge += more.waiting_for_merge
+  @waiting_for_turns += more.waiting_for_turns
+}
 
-// Adds a round to each core's time, and returns how many ticks the round took.
-pub fn count_round(activities: [Activity], edit times: [CoreTime]) -> Int {
-  require times.size == activities.size
+// A count for each lane.
+pub type Counts = [Int; lane_count]
 
+// A CoreTime for each lane.
+pub data Times {
+  working: Counts = [0; lane_count],
+  waiting_for_merge: Counts = [0; lane_count],
+  waiting_for_turns: Counts = [0; lane_count],
+}
+
+pub fn Times.of(self, lane: Lane) -> CoreTime {
+  CoreTime {
+    working: @working[lane],
+    waiting_for_merge: @waiting_for_merge[lane],
+    waiting_for_turns: @waiting_for_turns[lane],
+  }
+}
+
+spec fn Times.total(self, lane: Lane) -> Int {
+  @working[lane] + @waiting_for_merge[lane] + @waiting_for_turns[lane]
+}
+
+// Adds a round in which the busiest core of the machine ran `longest` instructions, and then
+// `turns` cores synchronized. `instructions` leaves out a synchronizing one.
+pub inline fn Times.add_round(
+  edit self,
+  instructions: Counts,
+  running: Lanes,
+  synchronizing: Lanes,
+  longest: Size,
+  turns: Size,
+) {
   // Every tick of a core that's still running is either work or waiting.
-  claim every core, activity in activities {
-    if activity.ending is not :stopped { times[core].total() == (old times)[core].total() + result }
+  tested claim every lane in 0..lane_count {
+    if has_lane(running, lane) { @total(lane) == (old self).total(lane) + longest + turns }
   }
 
   // Only its instructions count as work, and no waiting is ever taken back.
-  claim every core, activity in activities {
-    times[core].working
-        == (old times)[core].working
-          + activity.instructions
-          + Int(activity.ending is :synchronizing)
-      and times[core].waiting_for_merge >= (old times)[core].waiting_for_merge
-      and times[core].waiting_for_turns >= (old times)[core].waiting_for_turns
+  tested claim every lane in 0..lane_count {
+    own_turns = Int(has_lane(synchronizing, lane))
+    @working[lane] == (old @working)[lane] + instructions[lane] + own_turns
+      and (instructions[lane] > longest
+        or @waiting_for_merge[lane] >= (old @waiting_for_merge)[lane])
+      and (own_turns > turns or @waiting_for_turns[lane] >= (old @waiting_for_turns)[lane])
   }
 
-  var longest = 0, turns = 0
-  for activity in activities {
-    longest = max(longest, activity.instructions)
-    if activity.ending is :synchronizing { turns += 1 }
+  for lane in 0..lane_count {
+    own_turns = if has_lane(synchronizing, lane) { 1 } else { 0 }
+    is_running = has_lane(running, lane)
+    @working[lane] += instructions[lane] + own_turns
+    @waiting_for_merge[lane] += if is_running { longest - instructions[lane] } else { 0 }
+    @waiting_for_turns[lane] += if is_running { turns - own_turns } else { 0 }
   }
-
-  for core, activity in activities {
-    edit time = times[core]
-    own_turns = Int(activity.ending is :synchronizing)
-    time.working += activity.instructions + own_turns
-    if activity.ending is not :stopped {
-      time.waiting_for_merge += longest - activity.instructions
-      time.waiting_for_turns += turns - own_turns
-    }
-  }
-
-  longest + turns
 }

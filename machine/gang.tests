@@ -2,17 +2,17 @@ import ../assembler { assemble }
 import ../instruction { decode }
 
 // Runs core 2 of 5 for one round, on 20 bytes of memory that hold 0x80, 0x81 and so on.
-fn core_after(source: Str, allowance: Size = 100) -> Core {
+fn core_after(source: Str, allowance: Size = 100) -> Gang {
   program = decode(assemble(source))
   memory = List.filled_by(64, i => u8(0x80 + i))
-  var core = Core(2)
+  var core = Gang(2, 1)
   core.run(Shared { program, memory, memory_size: 20, core_count: 5 }, allowance)
   core
 }
 
 // Returns r1 as a signed number, after running `source` with x in r2 and y in r3.
 fn computed(source: Str, x: i32, y: i32) -> Int {
-  Int.wrap(core_after("set r2, {x}\nset r3, {y}\n{source}\nhalt").registers[1])
+  Int.wrap(core_after("set r2, {x}\nset r3, {y}\n{source}\nhalt").registers[1][0])
 }
 
 test computed {
@@ -66,7 +66,7 @@ test taken {
 }
 
 fn ending(source: Str) -> Text {
-  match core_after(source).status {
+  match core_after(source).statuses[0] {
     :running => "running"
     :halted => "halted"
     :faulted(fault) => "{fault}"
@@ -90,5 +90,5 @@ test ending {
 
 test "a core runs exactly its allowance" {
   allowance = each(0..10)
-  expect core_after("addi r1, r1, 1\n".repeat(20), allowance).registers[1] == u64(allowance)
+  expect core_after("addi r1, r1, 1\n".repeat(20), allowance).registers[1][0] == u64(allowance)
 }

@@ -1,0 +1,104 @@
+// A gang is up to sixteen neighboring cores, which one host thread runs. A running gang can only
+// read shared memory, so any number of them can run at once, in any order, with the same results.
+
+part alone
+
+import ../instruction { Instruction }
+import ./line { Width }
+import ./row { Lane, Lanes, Row, each_lane, has_lane, lane_count, only }
+import ./status { Cause, Fault, Status }
+import ./timing { Counts, Times }
+import ./write_buffer { WriteBuffer }
+
+// What all cores read during a round. `memory` is padded past `memory_size` to a whole line.
+pub data Shared { program: [Instruction], memory: [u8], memory_size: Size, core_count: Size }
+
+pub type GangSize = Int where 1 <= it <= lane_count
+
+// `used` counts each core's instructions in this round, apart from a synchronizing one. A core in
+// `synchronizing` has just passed such an instruction, and is waiting for the merge.
+pub type Gang {
+  pub readonly first_core: Size,
+  pub readonly size: GangSize,
+  pub readonly running: Lanes,
+  pub readonly synchronizing: Lanes = 0,
+  next: Row = [0; lane_count],
+  pub readonly used: Counts = [0; lane_count],
+  pub times: Times = Times {},
+  pub buffers: List<WriteBuffer>,
+  pub readonly statuses: [Status; lane_count] = [:running; lane_count],
+  pub readonly registers: Box<[Row; 256]>,
+}
+
+pub fn Gang.new(first_core: Size, size: GangSize) -> Gang {
+  Gang {
+    first_core,
+    size,
+    running: u16((1 << size) - 1),
+    buffers: List.filled(size, WriteBuffer()),
+    registers: Box.of([[0; lane_count]; 256]),
+  }
+}
+
+// Takes over a core from another gang, between rounds.
+pub fn Gang.adopt(edit self, lane: Lane, from: Gang, from_lane: Lane) {
+  for register, edit row in @registers { row[lane] = from.registers[register][from_lane] }
+  @next[lane] = from.next[from_lane]
+  if from.statuses[from_lane] is not :running { @stop(lane, from.statuses[from_lane]) }
+}
+
+// Runs each core until it has used `allowance` in this round, reaches a synchronizing instruction,
+// or stops. Another call with a larger allowance carries on.
+pub fn Gang.run(edit self, shared: Shared, allowance: Size) {
+  each_lane(@ready(), lane => @run_alone(lane, shared, allowance))
+}
+
+// The cores that would go on in this round if their allowance let them.
+pub fn Gang.ready(self) -> Lanes { @running & ~@synchronizing }
+
+fn Gang.stop(edit self, lane: Lane, status: Status) {
+  @statuses[lane] = status
+  @running &= ~only(lane)
+}
+
+// Performs the synchronizing instructions in order, on memory that has been merged, and counts the
+// round's ticks. `longest` and `turns` are those of the whole machine.
+pub fn Gang.end_round(
+  edit self,
+  program: [Instruction],
+  edit memory: [u8],
+  longest: Size,
+  turns: Size,
+) {
+  each_lane(@synchronizing, lane => {
+    synchronize(program[Int(@next[lane]) - 1], edit @registers, lane, edit memory)
+  })
+
+  @times.add_round(@used, @running, @synchronizing, longest, turns)
+  (@used, @synchronizing) = ([0; lane_count], 0)
+  for edit buffer in @buffers { buffer.clear() }
+}
+
+// It works on memory itself, so the next core to synchronize sees its result.
+inline fn synchronize(instruction: Instruction, edit r: [Row; 256], lane: Lane, edit memory: [u8]) {
+  spec word = Int(old r[instruction.b][lane] +% u64.wrap(instruction.n))
+
+  claim if instruction.operation is :fence {
+    memory == old memory
+  } else {
+    r[instruction.a][lane] == (old memory).load_le64(word)
+      and every at in 0..memory.size { word <= at < word + 8 or memory[at] == (old memory)[at] }
+  }
+
+  Instruction { operation, a, b, c, n } = instruction
+  if operation is :fence { return }
+  address = Int(r[b][lane] +% u64.wrap(n))
+  found = memory.load_le64(address)
+  memory.store_le64(address, match operation {
+    :swap => r[c][lane]
+    :fetch_add => found +% r[c][lane]
+    else => if found == r[a][lane] { r[c][lane] } else { found }
+  })
+
+  r[a][lane] = found
+}
