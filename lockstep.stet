@@ -11,12 +11,12 @@ pub module
 
 import ./instruction { Instruction, decode }
 import ./machine/gang { Gang, GangSize, Shared }
-import ./machine/line { line_size }
-import ./machine/overlap { OverlapFinder }
+import ./machine/merge { Merger }
+import ./machine/overlap
 import ./machine/row { lane_count }
 import ./machine/status as stopping
 import ./machine/timing
-import ./machine/write_buffer { WriteBuffer, buffered_byte }
+import ./machine/write { word_size }
 
 pub type InvalidProgram = instruction.InvalidProgram
 pub type Status = stopping.Status
@@ -30,7 +30,7 @@ const short_round = 1024
 
 pub type Count = Size where it >= 1
 
-// The limit of 128 GiB is what a write buffer can address.
+// The limit of 128 GiB is what the merge can address.
 pub type MemorySize = Size where it <= 1 << 37
 
 // Replicas need the same Config, since each field can change a program's results.
@@ -73,6 +73,7 @@ pub type Machine {
   program: List<Instruction>,
   padded_memory: List<u8>,
   gangs: List<Gang>,
+  merger: Merger = Merger(),
   named_registers: List<u8>,
   core_registers: List<[u64; 256]>,
 } where core_registers.size == config.cores and padded_memory.size >= config.memory_size
@@ -86,7 +87,7 @@ pub fn Machine.new(program: [u8], config: Config) -> Machine fails InvalidProgra
     config,
     rounds_run: 0,
     program: instructions,
-    padded_memory: List.filled(config.memory_size.round_up(line_size), u8(0)),
+    padded_memory: List.filled(config.memory_size.round_up(word_size), u8(0)),
     gangs: new_gangs(config.cores, lane_count),
     named_registers: List.filled_by(256, i => u8(i)).filter(register => is_named[register]),
     core_registers: List.filled(config.cores, [0; 256]),
@@ -139,13 +140,12 @@ pub fn Machine.run(
   claim result.rounds == max_rounds or result.overlaps.size >= max_overlaps or not @is_running()
 
   var rounds = 0, ticks = 0, times = List.filled(@config.cores, CoreTime {})
-  var finder = OverlapFinder(), overlaps = List<Overlap>()
+  var overlaps = List<Overlap>()
   threads = min(max_threads else lane_count, @config.cores)
   @regroup(min(@config.cores.ceil_div(threads), lane_count))
   while rounds < max_rounds and overlaps.size < max_overlaps and @is_running() {
     @run_cores(max_threads else @gangs.size)
-    @find_overlaps(edit finder, edit overlaps)
-    for gang in @gangs { merge(gang.buffers, edit @padded_memory) }
+    @merger.merge(edit @gangs, edit @padded_memory, @rounds_run, edit overlaps)
     ticks += @end_round()
     @rounds_run += 1
     rounds += 1
@@ -207,39 +207,6 @@ fn Machine.run_cores(edit self, threads: Count) {
   @gangs.parallel_chunks(@gangs.size.ceil_div(threads), (_, edit group) => {
     for edit gang in group { gang.run(shared, allowance) }
   })
-}
-
-fn Machine.find_overlaps(self, edit finder: OverlapFinder, edit overlaps: List<Overlap>) {
-  finder.start_round()
-  for gang in reverse @gangs {
-    for lane, buffer in reverse gang.buffers {
-      if buffer.lines.is_empty() { continue }
-      overlaps.append(finder.add_core(@rounds_run, gang.first_core + lane, buffer.lines))
-    }
-  }
-}
-
-fn merge(cores: [WriteBuffer], edit memory: [u8]) {
-  // Each byte comes from the highest core that wrote it, or else stays as it was.
-  claim every address in 0..memory.size {
-    memory[address] == (winning_byte(cores, address) else (old memory)[address])
-  }
-
-  for core in cores { core.merge_into(edit memory) }
-}
-
-spec fn winning_byte(cores: [WriteBuffer], address: Int) -> u8? {
-  // A write is never lost unless another core wrote that very byte, and none is made up.
-  claim every id in 0..cores.size {
-    if every other in 0..cores.size {
-      other == id or buffered_byte(cores[other].lines, address) is none
-    } {
-      result == buffered_byte(cores[id].lines, address)
-    }
-  }
-
-  highest = try cores.last()
-  buffered_byte(highest.lines, address) else winning_byte(cores[..cores.size - 1], address)
 }
 
 fn Machine.outcome(self, if_running: Outcome) -> Outcome {

@@ -59,37 +59,21 @@ fn Gang.run_alone(edit self, lane: Lane, shared: Shared, allowance: Size) {
         :shift_right_n => r[a][lane] = r[b][lane] >> shift_count(n)
         :shift_right_signed_n => r[a][lane] = shift_right_signed(r[b][lane], n)
         :load8 => r[a][lane] =
-          @buffers[lane].load(memory, checked_address(r[b][lane] +% n, 1, memory_size), 1)
+          @buffer.load(lane, memory, checked_address(r[b][lane] +% n, 1, memory_size), 1)
         :load16 => r[a][lane] =
-          @buffers[lane].load(memory, checked_address(r[b][lane] +% n, 2, memory_size), 2)
+          @buffer.load(lane, memory, checked_address(r[b][lane] +% n, 2, memory_size), 2)
         :load32 => r[a][lane] =
-          @buffers[lane].load(memory, checked_address(r[b][lane] +% n, 4, memory_size), 4)
+          @buffer.load(lane, memory, checked_address(r[b][lane] +% n, 4, memory_size), 4)
         :load64 => r[a][lane] =
-          @buffers[lane].load(memory, checked_address(r[b][lane] +% n, 8, memory_size), 8)
-        :store8 => @buffers[lane].store(
-          memory,
-          checked_address(r[b][lane] +% n, 1, memory_size),
-          1,
-          r[a][lane],
-        )
-        :store16 => @buffers[lane].store(
-          memory,
-          checked_address(r[b][lane] +% n, 2, memory_size),
-          2,
-          r[a][lane],
-        )
-        :store32 => @buffers[lane].store(
-          memory,
-          checked_address(r[b][lane] +% n, 4, memory_size),
-          4,
-          r[a][lane],
-        )
-        :store64 => @buffers[lane].store(
-          memory,
-          checked_address(r[b][lane] +% n, 8, memory_size),
-          8,
-          r[a][lane],
-        )
+          @buffer.load(lane, memory, checked_address(r[b][lane] +% n, 8, memory_size), 8)
+        :store8 =>
+          @buffer.store(lane, checked_address(r[b][lane] +% n, 1, memory_size), 1, r[a][lane])
+        :store16 =>
+          @buffer.store(lane, checked_address(r[b][lane] +% n, 2, memory_size), 2, r[a][lane])
+        :store32 =>
+          @buffer.store(lane, checked_address(r[b][lane] +% n, 4, memory_size), 4, r[a][lane])
+        :store64 =>
+          @buffer.store(lane, checked_address(r[b][lane] +% n, 8, memory_size), 8, r[a][lane])
         :jump => at.jump(n, program)
         :call => {
           r[a][lane] = at.next

@@ -4,13 +4,13 @@
 part alone
 
 import ../instruction { Instruction }
-import ./line { Width }
 import ./row { Lane, Lanes, Row, each_lane, has_lane, lane_count, only }
 import ./status { Cause, Fault, Status }
 import ./timing { Counts, Times }
+import ./write { Width }
 import ./write_buffer { WriteBuffer }
 
-// What all cores read during a round. `memory` is padded past `memory_size` to a whole line.
+// What all cores read during a round. `memory` is padded past `memory_size` to a whole word.
 pub data Shared { program: [Instruction], memory: [u8], memory_size: Size, core_count: Size }
 
 pub type GangSize = Int where 1 <= it <= lane_count
@@ -25,7 +25,7 @@ pub type Gang {
   next: Row = [0; lane_count],
   pub readonly used: Counts = [0; lane_count],
   pub times: Times = Times {},
-  pub buffers: List<WriteBuffer>,
+  pub buffer: WriteBuffer = WriteBuffer(),
   pub readonly statuses: [Status; lane_count] = [:running; lane_count],
   pub readonly registers: Box<[Row; 256]>,
 }
@@ -35,7 +35,6 @@ pub fn Gang.new(first_core: Size, size: GangSize) -> Gang {
     first_core,
     size,
     running: u16((1 << size) - 1),
-    buffers: List.filled(size, WriteBuffer()),
     registers: Box.of([[0; lane_count]; 256]),
   }
 }
@@ -76,7 +75,7 @@ pub fn Gang.end_round(
 
   @times.add_round(@used, @running, @synchronizing, longest, turns)
   (@used, @synchronizing) = ([0; lane_count], 0)
-  for edit buffer in @buffers { buffer.clear() }
+  @buffer.clear()
 }
 
 // It works on memory itself, so the next core to synchronize sees its result.

@@ -1,7 +1,6 @@
-// Finds the writes that a merge is about to discard.
+// Settles the words that several cores wrote.
 
-import ./line { Line }
-import ./line_index { LineIndex }
+import ./write { Write, word_size }
 
 // In `round`, counted from 0, both cores wrote all of these bytes, and the merge kept the winner's.
 pub data Overlap { round: Int, address: Size, size: Size, loser: Size, winner: Size }
@@ -13,76 +12,63 @@ Overlap is Shown {
   }
 }
 
-// The bytes of one line that a core wins, as a bit for each. The shares of a line are chained by
-// `next`. No two have a byte in common, so a chain has at most 64, however many cores there are.
-type Share { core: Size, bytes: u64, next: Size? }
+pub data Rival { core: Size, write: Write }
 
-// `first_shares` has the start of the chain for each line in `index`.
-pub type OverlapFinder { index: LineIndex, first_shares: List<Size>, shares: List<Share> }
-
-pub fn OverlapFinder.new() -> OverlapFinder {
-  OverlapFinder { index: LineIndex(), first_shares: [], shares: [] }
-}
-
-pub fn OverlapFinder.start_round(edit self) {
-  @index.clear()
-  @first_shares.clear()
-  @shares.clear()
-}
-
-// Returns what a core loses, in order of address. A round's cores have to be added from the highest
-// down, so that the first to be seen with a byte is its winner.
-pub fn OverlapFinder.add_core(edit self, round: Int, core: Size, lines: [Line]) -> List<Overlap> {
-  var losses = List<Overlap>()
-  for line in lines {
-    position = @index.find(line.number) else {
-      @index.add(line.number)
-      @first_shares.push(@shares.size)
-      @shares.push(Share { core, bytes: line.written, next: none })
-      continue
+// Gives each byte to the highest core that wrote it, and returns what the others lose, in order of
+// loser from the highest, and then of address. A core has at most one write to each word.
+pub fn settle(take rivals: List<Rival>, edit memory: [u8], round: Int) -> List<Overlap> {
+  rivals.sort_by_int(rival => rival.write.address())
+  var losses = List<Overlap>(), start = 0
+  while start < rivals.size {
+    word = rivals[start].write.address()
+    var end = start + 1
+    while end < rivals.size and rivals[end].write.address() == word { end += 1 }
+    if end - start > 1 {
+      settle_word(edit rivals[start..end], edit memory, round, edit losses)
     }
 
-    var won = line.written, next: Size? = @first_shares[position]
-    while next is some(at) {
-      share = @shares[at]
-      each_run(line.written & share.bytes, (offset, size) => {
-        address = line.address() + offset
-        losses.push(Overlap { round, address, size, loser: core, winner: share.core })
-      })
-
-      won &= ~share.bytes
-      next = share.next
-    }
-
-    if won != 0 {
-      @shares.push(Share { core, bytes: won, next: @first_shares[position] })
-      @first_shares[position] = @shares.size - 1
-    }
+    start = end
   }
 
+  losses.sort_by_int(loss => -loss.loser)
   joined(losses)
 }
 
-// Calls `visit` with the start and length of each run of ones.
-inline fn each_run(bits: u64, visit: fn(Size, Size)) {
-  var remaining = bits
-  while remaining != 0 {
-    start = remaining.trailing_zeros()
+fn settle_word(edit rivals: [Rival], edit memory: [u8], round: Int, edit losses: List<Overlap>) {
+  rivals.sort_by(rival => rival.core)
+  var winners = [0; word_size]
+  for rival in rivals {
+    rival.write.merge_into(edit memory)
+    for i in 0..word_size {
+      winners[i] = if rival.write.has_byte(i) { rival.core } else { winners[i] }
+    }
+  }
 
-    // The carry clears this run, and stops just past its end.
-    carried = remaining +% (u64(1) << start)
-    visit(start, carried.trailing_zeros() - start)
-    remaining &= carried
+  for rival in rivals[..rivals.size - 1] {
+    Rival { core: loser, write } = rival
+    var i = 0
+    while i < word_size {
+      (start, winner) = (i, winners[i])
+      i += 1
+      if not write.has_byte(start) or winner == loser { continue }
+      while write.has_byte(i) and winners[i] == winner { i += 1 }
+      losses.push(Overlap {
+        round,
+        address: write.address() + start,
+        size: i - start,
+        loser,
+        winner,
+      })
+    }
   }
 }
 
-// Sorts one core's losses, and joins neighbors, so that a report doesn't depend on where lines end.
-fn joined(take pieces: List<Overlap>) -> List<Overlap> {
-  if pieces.size <= 1 { return pieces }
-  pieces.sort_by_int(piece => piece.address)
+// Joins neighbors, so that a report doesn't depend on where words end.
+fn joined(pieces: [Overlap]) -> List<Overlap> {
   var overlaps = List<Overlap>()
   for piece in pieces {
     if edit overlaps.last() is some(last)
+        and last.loser == piece.loser
         and last.winner == piece.winner
         and last.address + last.size == piece.address {
       last.size += piece.size

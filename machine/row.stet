@@ -31,3 +31,5 @@ pub inline fn each_lane(lanes: Lanes, visit: fn(Lane)) {
     remaining &= remaining - 1
   }
 }
+
+pub inline fn lanes_where(is_in: fn(Lane) -> Bool) -> Lanes { masks.bitmask_x16(is_in) }

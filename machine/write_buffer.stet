@@ -1,53 +1,179 @@
-// Holds one core's writes until the end of the round.
+// Holds the writes of a gang's cores until the end of the round. Each core sees only its own.
 //
-// Shared memory doesn't change while the cores run. So the first write to a line copies it, and
-// from then on the core reads that copy. Memory has to be a whole number of lines, and each access
-// has to be aligned to its width, which keeps it inside one line.
+// A store just appends to a log. A load looks there only if its address is inside the span that its
+// core has written, and the log isn't indexed until one does. Memory has to be a whole number of
+// words.
 
-import ./line { Line, LineNumber, Width, line_size, load_number }
-import ./line_index { LineIndex }
+import hint
+import ./row { Lane, Row, lane_count, lanes_where }
+import ./write {
+  SlotBits, Width, Write, first_slot, load_number, number_in, place_of, slot_bits_for, word_of,
+}
 
-pub type WriteBuffer { pub readonly lines: List<Line>, index: LineIndex }
+// A log that's this long combines its writes before it grows, so that it can't grow without end.
+const long_log = 1 << 16
 
-pub fn WriteBuffer.new() -> WriteBuffer { WriteBuffer { lines: [], index: LineIndex() } }
+// The log is the first `count` of `keys` and `values`. The first `indexed` of those are all to
+// different places, and are in the hash table, which is the start of `slots`. A slot has a position
+// in the log plus `base`. Lower numbers are vacant, so raising `base` empties the table.
+//
+// `lowest` and `highest` have the addresses of the words at the ends of each core's span.
+pub type WriteBuffer {
+  keys: List<u64> = [],
+  values: List<u64> = [],
+  pub readonly count: Size = 0,
+  indexed: Size = 0,
+  slots: List<Int> = [],
+  slot_bits: SlotBits = 1,
+  base: Int = 1,
+  lowest: Row = [u64.max_value(); lane_count],
+  highest: Row = [0; lane_count],
+}
 
-pub inline fn WriteBuffer.load(self, memory: [u8], address: Size, width: Width) -> u64 {
-  if @index.find(line_of(address)) is some(position) {
-    load_number(@lines[position].bytes, address % line_size, width)
-  } else {
-    load_number(memory, address, width)
+pub fn WriteBuffer.new() -> WriteBuffer { WriteBuffer {} }
+
+pub inline fn WriteBuffer.store(edit self, lane: Lane, address: Size, width: Width, value: u64) {
+  if @count == @keys.size { @make_room() }
+  write = Write(lane, u64(address), width, value)
+  @keys[@count] = write.key
+  @values[@count] = write.value
+  @count += 1
+  @lowest[lane] = min(@lowest[lane], word_of(u64(address)))
+  @highest[lane] = max(@highest[lane], word_of(u64(address)))
+}
+
+pub inline fn WriteBuffer.load(
+  edit self,
+  lane: Lane,
+  memory: [u8],
+  address: Size,
+  width: Width,
+) -> u64 {
+  word = word_of(u64(address))
+  if word < @lowest[lane] or word > @highest[lane] { return load_number(memory, address, width) }
+  number_in(@own_view(place_of(lane, word), memory.load_le64(Int(word))), u64(address), width)
+}
+
+// Returns a word of memory as one core sees it.
+fn WriteBuffer.own_view(edit self, place: u64, shared_word: u64) -> u64 {
+  @combine()
+  position = @slots[@slot_for(place)] - @base
+  if position < 0 { shared_word } else { @write(position).over(shared_word) }
+}
+
+inline fn WriteBuffer.write(self, position: Size) -> Write {
+  Write { key: @keys[position], value: @values[position] }
+}
+
+// Visits the writes, with each core's in the order that it made them.
+pub inline fn WriteBuffer.each_write(self, visit: fn(Write)) {
+  (keys, values) = (@keys[..@count], @values[..@count])
+  for i, key in keys { visit(Write { key, value: values[i] }) }
+}
+
+// Indexes the whole log, and leaves just one write to each place.
+pub inline fn WriteBuffer.combine(edit self) {
+  if @indexed == @count { return }
+  if slot_bits_for(@count) > @slot_bits { @empty_index(@count * 2) }
+  for position in @indexed..@count {
+    write = @write(position)
+    at = @slot_for(write.place())
+    earlier = @slots[at] - @base
+    if earlier >= 0 {
+      @keys[earlier] |= write.key
+      @values[earlier] = write.over(@values[earlier])
+    } else {
+      @keys[@indexed] = write.key
+      @values[@indexed] = write.value
+      @slots[at] = @base + @indexed
+      @indexed += 1
+    }
+  }
+
+  @count = @indexed
+}
+
+// Returns the slot that has the place, or else the vacant one where it belongs.
+inline fn WriteBuffer.slot_for(self, place: u64) -> Size {
+  var at = first_slot(place, @slot_bits)
+  while @slots[at] >= @base and @keys[@slots[at] - @base] >> 8 != place {
+    at = (at + 1) & ((1 << @slot_bits) - 1)
+  }
+
+  at
+}
+
+fn WriteBuffer.empty_index(edit self, room: Size) {
+  @base += @indexed
+  @indexed = 0
+  @slot_bits = slot_bits_for(room)
+  @slots.grow_to(1 << @slot_bits, 0)
+}
+
+fn WriteBuffer.make_room(edit self) {
+  hint.no_inline()
+  if @count >= long_log { @combine() }
+  size = 2 * @count + lane_count
+  @keys.grow_to(size, 0)
+  @values.grow_to(size, 0)
+}
+
+// What the merge relies on, in a buffer for this many cores. It holds after any loads and stores.
+pub spec fn WriteBuffer.is_valid(self, cores: Size) -> Bool {
+  if not (@indexed <= @count <= @keys.size == @values.size) { return false }
+  if @slots.count(slot => slot >= @base) != @indexed or @base < 1 { return false }
+  every position in 0..@count {
+    write = @write(position)
+    write.lane() < cores
+      and write.place() == place_of(write.lane(), u64(write.address()))
+      and write.value & ~write.marked_bytes() == 0
+      and @lowest[write.lane()] <= u64(write.address()) <= @highest[write.lane()]
+      and (position >= @indexed or @slots[@slot_for(write.place())] == @base + position)
   }
 }
 
-pub inline fn WriteBuffer.store(edit self, memory: [u8], address: Size, width: Width, value: u64) {
-  position = @index.find(line_of(address)) else @add_line(memory, line_of(address))
-  @lines[position].store(address % line_size, width, value)
-}
-
-pub fn WriteBuffer.merge_into(self, edit memory: [u8]) {
-  claim every address in 0..memory.size {
-    memory[address] == (buffered_byte(@lines, address) else (old memory)[address])
+// The last byte that was written to an address by the highest lane that wrote one.
+pub spec fn WriteBuffer.winning_byte(self, address: Int) -> u8? {
+  var lane = 0, byte: u8? = none
+  for position in 0..@count {
+    write = @write(position)
+    if write.has_byte(address - write.address()) and write.lane() >= lane {
+      (lane, byte) = (write.lane(), u8.wrap(write.value >> (8 * (address - write.address()))))
+    }
   }
 
-  for line in @lines { line.merge_into(edit memory) }
+  byte
 }
 
-// The byte that a buffer's lines hold for an address, if it was written.
-pub spec fn buffered_byte(lines: [Line], address: Int) -> u8? {
-  last = try lines.last()
-  if last.has_written(address) { return last.bytes[address - last.address()] }
-  buffered_byte(lines[..lines.size - 1], address)
+// The addresses of the lowest and highest words that any core wrote.
+pub fn WriteBuffer.span(self) -> (u64, u64) {
+  var low = u64.max_value(), high = u64(0)
+  for lane in 0..lane_count {
+    (low, high) = (min(low, @lowest[lane]), max(high, @highest[lane]))
+  }
+
+  (low, high)
 }
 
-pub fn WriteBuffer.clear(edit self) {
-  @lines.clear()
-  @index.clear()
+// Whether no two cores' spans meet, so that none of their writes can overlap.
+pub simd fn WriteBuffer.spans_are_apart(self) -> Bool {
+  (lowest, highest) = (@lowest, @highest)
+  var met = [u64(0); lane_count]
+  for other in 0..lane_count {
+    (low, high) = (@lowest[other], @highest[other])
+    for lane in 0..lane_count {
+      met[lane] = met[lane] +% if (lowest[lane] <= high) & (low <= highest[lane]) { 1 } else { 0 }
+    }
+  }
+
+  // Each span that isn't empty meets itself.
+  lanes_where(lane => met[lane] > 1) == 0
 }
 
-fn WriteBuffer.add_line(edit self, memory: [u8], number: LineNumber) -> Size {
-  @index.add(number)
-  @lines.push(Line.copy_of(memory, number))
-  @lines.size - 1
+// The next round's index starts at the size that this one needed.
+pub inline fn WriteBuffer.clear(edit self) {
+  if @indexed > 0 { @empty_index(@indexed) }
+  @count = 0
+  @lowest = [u64.max_value(); lane_count]
+  @highest = [0; lane_count]
 }
-
-fn line_of(address: Size) -> LineNumber { u32(address / line_size) }

@@ -1,19 +1,30 @@
 import random
 
+fn WriteBuffer.merge_into(self, edit memory: [u8]) {
+  @each_write(write => write.merge_into(edit memory))
+}
+
 test "a load mixes the core's own bytes with shared ones" {
   memory = List.filled(64, u8(0x11))
   var buffer = WriteBuffer()
-  buffer.store(memory, 10, 2, 0xaa_bbcc)
-  expect buffer.load(memory, 8, 8) == 0x1111_1111_bbcc_1111
-  expect buffer.load(memory, 11, 1) == 0xbb
+  buffer.store(3, 10, 2, 0xaa_bbcc)
+  expect buffer.load(3, memory, 8, 8) == 0x1111_1111_bbcc_1111
+  expect buffer.load(3, memory, 11, 1) == 0xbb
+}
+
+test "a core doesn't see the writes of the others in its gang" {
+  memory = List.filled(64, u8(0x11))
+  var buffer = WriteBuffer()
+  for address in [0, 16] { buffer.store(4, address, 8, 0) }
+  buffer.store(3, 8, 8, 0)
+  expect buffer.load(4, memory, 8, 1) == 0x11 and buffer.load(3, memory, 16, 1) == 0x11
 }
 
 test "a merge changes only the bytes that were written" (written: u64) {
   var buffer = WriteBuffer()
   is_written = List.filled_by(64, i => (written >> i) & 1 == 1)
-  stale = List.filled(64, u8(0x11))
   for i in 0..64 {
-    if is_written[i] { buffer.store(stale, i, 1, u64(i)) }
+    if is_written[i] { buffer.store(0, i, 1, u64(i)) }
   }
 
   var memory = List.filled(64, u8(0xee))
@@ -21,7 +32,7 @@ test "a merge changes only the bytes that were written" (written: u64) {
   expect memory == List.filled_by(64, i => if is_written[i] { u8(i) } else { 0xee })
 }
 
-// The rounds write enough lines for the index to collide and grow, and then reuse it.
+// The rounds write enough words for the index to collide and grow, and then reuse it.
 test "a buffer acts like a private copy of all of memory" {
   var rng = random.new(each(0..4))
   var memory = List.filled_by(1 << 15, i => u8.wrap(i * 7)), buffer = WriteBuffer()
@@ -30,11 +41,12 @@ test "a buffer acts like a private copy of all of memory" {
     for _ in 0..stores {
       (address, width) = random_access(edit rng, memory.size)
       value = u64(rng.below(1 << 62)) *% 0x1235
-      buffer.store(memory, address, width, value)
+      buffer.store(9, address, width, value)
       private[address..address + width].copy_from(value.le_bytes()[..width])
 
       for (start, size) in [(address / 8 * 8, 8), random_access(edit rng, memory.size)] {
-        expect buffer.load(memory, start, size) == private[start..start + size].load_le64_padded()
+        expected = private[start..start + size].load_le64_padded()
+        expect buffer.load(9, memory, start, size) == expected
       }
     }
 
@@ -42,6 +54,14 @@ test "a buffer acts like a private copy of all of memory" {
     buffer.clear()
     expect memory == private
   }
+}
+
+test "a log of writes to a few places doesn't grow without end" {
+  var buffer = WriteBuffer(), memory = List.filled(8, u8(0))
+  for i in 0..8 * long_log { buffer.store(0, i % 8, 1, u64(i)) }
+  expect buffer.keys.size < 3 * long_log
+  buffer.merge_into(edit memory)
+  expect memory == List.filled_by(8, i => u8(0xf8 + i))
 }
 
 fn random_access(edit rng: random.Rng, memory_size: Size) -> (Int, Int) {

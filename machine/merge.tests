@@ -1,0 +1,37 @@
+// A store of 1, 2, 4 or 8 bytes, by one of 20 cores, somewhere in 32 bytes.
+data Store {
+  core: Int where 0 <= it < 20,
+  address: Int where 0 <= it < 32,
+  width: write.Width,
+  value: u64,
+}
+
+test "each byte comes from the highest core that wrote it" (stores: List<Store>, loads: Bool) {
+  var gangs: List<Gang> = [Gang(0, 16), Gang(16, 4)]
+  var memory = List.filled_by(32, i => u8(i)), expected = copy memory
+  for store in stores {
+    edit buffer = gangs[store.core / 16].buffer
+    (lane, address) = (store.core % 16, store.address.round_down(store.width))
+    buffer.store(lane, address, store.width, store.value)
+    if loads { _ = buffer.load(lane, memory, address, 1) }
+  }
+
+  for store in stores.sorted_by(store => store.core) {
+    address = store.address.round_down(store.width)
+    expected[address..address + store.width].copy_from(store.value.le_bytes()[..store.width])
+  }
+
+  var merger = Merger(), overlaps = List<Overlap>()
+  merger.merge(edit gangs, edit memory, 0, edit overlaps)
+  expect memory == expected
+}
+
+test "cores with the very highest numbers still overlap" {
+  first_core = (1 << core_bits) + each(-18, -17, -16, 0)
+  var gangs: List<Gang> = [Gang(0, 1), Gang(first_core, 16)], memory = List.filled(8, u8(0))
+  gangs[0].buffer.store(0, 0, 1, 7)
+  gangs[1].buffer.store(15, 0, 1, 9)
+  var merger = Merger(), overlaps = List<Overlap>()
+  merger.merge(edit gangs, edit memory, 0, edit overlaps)
+  expect overlaps == [Overlap { round: 0, address: 0, size: 1, loser: 0, winner: first_core + 15 }]
+}

@@ -1,0 +1,90 @@
+// One core's write to some of the bytes of an aligned eight-byte word.
+
+import ./row { Lane }
+
+pub const word_size = 8
+
+// The number of bytes in a load or a store.
+pub type Width = Int where it is 1 | 2 | 4 | 8
+
+// From the top down, `key` has the word's address in 48 bits, the core's lane in 8, and a mark for
+// each byte that was written. `value` has those bytes in their places, and zeros elsewhere.
+pub data Write { key: u64, value: u64 }
+
+// The address has to be a multiple of the width, which keeps the write inside one word.
+pub inline fn Write.new(lane: Lane, address: u64, width: Width, value: u64) -> Write {
+  offset = Int(address & 7)
+  Write {
+    key: (place_of(lane, address) <<% 8) | (((u64(1) << width) - 1) << offset),
+    value: low_bytes(value, width) <<% (8 * offset),
+  }
+}
+
+// Identifies a core's word. Writes to the same place can be combined.
+pub inline fn place_of(lane: Lane, address: u64) -> u64 { (word_of(address) <<% 8) | u64(lane) }
+
+pub inline fn word_of(address: u64) -> u64 { address & ~u64(7) }
+
+pub inline fn Write.place(self) -> u64 { @key >> 8 }
+
+pub inline fn Write.address(self) -> Size { Int(@key >> 16) }
+
+pub inline fn Write.lane(self) -> Lane { Int((@key >> 8) & 15) }
+
+pub inline fn Write.marks(self) -> u8 { u8.wrap(@key) }
+
+pub fn Write.has_byte(self, i: Int) -> Bool { 0 <= i < word_size and (@marks() >> i) & 1 == 1 }
+
+pub spec fn Write.marked_bytes(self) -> u64 { ~unmarked_bytes[@marks()] }
+
+// Returns the word as it is after this write.
+pub inline fn Write.over(self, word: u64) -> u64 { (word & unmarked_bytes[@marks()]) | @value }
+
+pub inline fn Write.merge_into(self, edit memory: [u8]) {
+  memory.store_le64(@address(), @over(memory.load_le64(@address())))
+}
+
+// Reads an unsigned number from the word that has its address.
+pub inline fn number_in(word: u64, address: u64, width: Width) -> u64 {
+  low_bytes(word >> (8 * Int(address & 7)), width)
+}
+
+inline fn low_bytes(value: u64, width: Width) -> u64 {
+  value & (u64.max_value() >> (64 - 8 * width))
+}
+
+const unmarked_bytes: [u64; 256] = unmarked_bytes_table()
+
+fn unmarked_bytes_table() -> [u64; 256] {
+  var table = [u64(0); 256]
+  for marks, edit bytes in table {
+    for i in 0..word_size {
+      if (marks >> i) & 1 == 0 { bytes |= u64(0xff) << (8 * i) }
+    }
+  }
+
+  table
+}
+
+// Reads an unsigned number, lowest byte first.
+pub inline fn load_number(bytes: [u8], offset: Size, width: Width) -> u64 {
+  require offset + width <= bytes.size
+
+  match width {
+    1 => u64(bytes[offset])
+    2 => u64(bytes.load_le16(offset))
+    4 => u64(bytes.load_le32(offset))
+    else => bytes.load_le64(offset)
+  }
+}
+
+// Where the search for a number starts, in a hash table of 2 to the power of `bits` slots.
+pub inline fn first_slot(number: u64, bits: SlotBits) -> Size {
+  Int((number *% 0x9e37_79b9_7f4a_7c15) >> (64 - bits))
+}
+
+pub type SlotBits = Int where 1 <= it <= 56
+
+// A sparse table settles most searches at the first slot, which the host can predict. This gives
+// it four to eight slots for each item.
+pub inline fn slot_bits_for(items: Size) -> SlotBits { items.bit_width() + 2 }
