@@ -1,10 +1,16 @@
 // A gang is up to sixteen neighboring cores, which one host thread runs. A running gang can only
 // read shared memory, so any number of them can run at once, in any order, with the same results.
 
-part alone
+part alone, together
+
+import cpu/simd512
 
 import ../instruction { Instruction }
-import ./row { Lane, Lanes, Row, each_lane, has_lane, lane_count, only }
+import ./convoy { Convoy, no_meetings }
+import ./row {
+  Lane, Lanes, Row, each_lane, first_lane, has_lane, lane_count, lanes_where, only, row_of,
+  set_lanes,
+}
 import ./status { Cause, Fault, Status }
 import ./timing { Counts, Times }
 import ./write { Width }
@@ -16,12 +22,14 @@ pub data Shared { program: [Instruction], memory: [u8], memory_size: Size, core_
 pub type GangSize = Int where 1 <= it <= lane_count
 
 // `used` counts each core's instructions in this round, apart from a synchronizing one. A core in
-// `synchronizing` has just passed such an instruction, and is waiting for the merge.
+// `synchronizing` has just passed such an instruction, and is waiting for the merge. One in
+// `paused` was last stopped by its allowance.
 pub type Gang {
   pub readonly first_core: Size,
   pub readonly size: GangSize,
   pub readonly running: Lanes,
   pub readonly synchronizing: Lanes = 0,
+  paused: Lanes = 0,
   next: Row = [0; lane_count],
   pub readonly used: Counts = [0; lane_count],
   pub times: Times = Times {},
@@ -48,8 +56,28 @@ pub fn Gang.adopt(edit self, lane: Lane, from: Gang, from_lane: Lane) {
 
 // Runs each core until it has used `allowance` in this round, reaches a synchronizing instruction,
 // or stops. Another call with a larger allowance carries on.
-pub fn Gang.run(edit self, shared: Shared, allowance: Size) {
-  each_lane(@ready(), lane => @run_alone(lane, shared, allowance))
+pub simd fn Gang.run(edit self, shared: Shared, allowance: Size) {
+  simd512.enable()
+
+  // Cores that the allowance stopped may be anywhere in one loop, so they're run as one group. The
+  // others are grouped by the instruction that they synchronized at.
+  var ungrouped = @ready()
+  while ungrouped.count_ones() >= break_even {
+    next = @next[first_lane(ungrouped)]
+    alike = if ungrouped & @paused != 0 {
+      @paused
+    } else {
+      lanes_where(lane => @next[lane] == next)
+    }
+
+    group = alike & ungrouped
+    if group.count_ones() >= break_even { @run_together(group, shared, allowance) }
+    ungrouped &= ~group
+  }
+
+  unfinished = @ready() & lanes_where(lane => @used[lane] < allowance)
+  each_lane(unfinished, lane => @run_alone(lane, shared, allowance))
+  @paused = @ready()
 }
 
 // The cores that would go on in this round if their allowance let them.
@@ -62,7 +90,7 @@ fn Gang.stop(edit self, lane: Lane, status: Status) {
 
 // Performs the synchronizing instructions in order, on memory that has been merged, and counts the
 // round's ticks. `longest` and `turns` are those of the whole machine.
-pub fn Gang.end_round(
+pub simd fn Gang.end_round(
   edit self,
   program: [Instruction],
   edit memory: [u8],

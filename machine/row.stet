@@ -1,6 +1,7 @@
 // Sixteen cores keep their state side by side, so that one vector instruction can work on them all.
 
 import masks
+import cpu/simd512
 
 pub const lane_count = 16
 
@@ -33,3 +34,26 @@ pub inline fn each_lane(lanes: Lanes, visit: fn(Lane)) {
 }
 
 pub inline fn lanes_where(is_in: fn(Lane) -> Bool) -> Lanes { masks.bitmask_x16(is_in) }
+
+pub inline fn row_of(value: fn(Lane) -> u64) -> Row {
+  var row = [u64(0); lane_count]
+  for lane in 0..lane_count { row[lane] = value(lane) }
+  row
+}
+
+// Sets some lanes of a row, and leaves the others.
+pub inline fn set_lanes(edit row: Row, lanes: Lanes, take values: Row) {
+  before = row
+  row = row_of(lane => if has_lane(lanes, lane) { values[lane] } else { before[lane] })
+}
+
+// Copies some lanes to the start of `target`, in order. The rest of it may be overwritten.
+pub inline fn pack(row: Row, lanes: Lanes, edit target: [u64]) {
+  require target.size == lane_count
+
+  var low = [u64(0); 8], high = [u64(0); 8]
+  for lane in 0..8 { (low[lane], high[lane]) = (row[lane], row[lane + 8]) }
+  middle = u8.wrap(lanes).count_ones()
+  target[..8].copy_from(simd512.compress_u64x8(low, u64(lanes & 0xff)))
+  target[middle..middle + 8].copy_from(simd512.compress_u64x8(high, u64(lanes >> 8)))
+}

@@ -5,7 +5,7 @@
 // words.
 
 import hint
-import ./row { Lane, Row, lane_count, lanes_where }
+import ./row { Lane, Lanes, Row, each_lane, lane_count, lanes_where, pack, row_of, set_lanes }
 import ./write {
   SlotBits, Width, Write, first_slot, load_number, number_in, place_of, slot_bits_for, word_of,
 }
@@ -52,6 +52,56 @@ pub inline fn WriteBuffer.load(
   word = word_of(u64(address))
   if word < @lowest[lane] or word > @highest[lane] { return load_number(memory, address, width) }
   number_in(@own_view(place_of(lane, word), memory.load_le64(Int(word))), u64(address), width)
+}
+
+// Stores for several cores at once.
+pub inline fn WriteBuffer.store_lanes(
+  edit self,
+  lanes: Lanes,
+  addresses: Row,
+  width: Width,
+  values: Row,
+) {
+  if @count + lane_count > @keys.size { @make_room() }
+  pack(
+    row_of(lane => Write(lane, addresses[lane], width, 0).key),
+    lanes,
+    edit @keys[@count..@count + lane_count],
+  )
+  pack(
+    row_of(lane => Write(lane, addresses[lane], width, values[lane]).value),
+    lanes,
+    edit @values[@count..@count + lane_count],
+  )
+  @count += lanes.count_ones()
+  lowest = row_of(lane => min(@lowest[lane], word_of(addresses[lane])))
+  highest = row_of(lane => max(@highest[lane], word_of(addresses[lane])))
+  set_lanes(edit @lowest, lanes, lowest)
+  set_lanes(edit @highest, lanes, highest)
+}
+
+// Loads for several cores at once. The other lanes' addresses have to be in memory too.
+pub inline fn WriteBuffer.load_lanes(
+  edit self,
+  lanes: Lanes,
+  memory: [u8],
+  addresses: Row,
+  width: Width,
+) -> Row {
+  starts = row_of(lane => word_of(addresses[lane]))
+  var words = row_of(lane => memory.load_le64(Int.wrap(starts[lane])))
+  in_span = lanes_where(lane => (@lowest[lane] <= starts[lane]) & (starts[lane] <= @highest[lane]))
+  if in_span & lanes != 0 { words = @own_views(in_span & lanes, starts, words) }
+  row_of(lane => number_in(words[lane], addresses[lane], width))
+}
+
+fn WriteBuffer.own_views(edit self, lanes: Lanes, starts: Row, take words: Row) -> Row {
+  hint.no_inline()
+  each_lane(lanes, lane => {
+    words[lane] = @own_view(place_of(lane, starts[lane]), words[lane])
+  })
+
+  words
 }
 
 // Returns a word of memory as one core sees it.
