@@ -10,10 +10,10 @@
 pub module
 
 import ./instruction { Instruction, decode }
-import ./machine/gang { Gang, GangSize, Shared }
+import ./machine/crew { Crew }
+import ./machine/gang { Shared }
 import ./machine/merge { Merger }
 import ./machine/overlap
-import ./machine/row { lane_count }
 import ./machine/status as stopping
 import ./machine/timing
 import ./machine/write { word_size }
@@ -24,9 +24,6 @@ pub type Fault = stopping.Fault
 pub type Cause = stopping.Cause
 pub type Overlap = overlap.Overlap
 pub type CoreTime = timing.CoreTime
-
-// This many instructions take about as long as handing work to another thread.
-const short_round = 1024
 
 pub type Count = Size where it >= 1
 
@@ -72,7 +69,7 @@ pub type Machine {
   pub readonly rounds_run: Int,
   program: List<Instruction>,
   padded_memory: List<u8>,
-  gangs: List<Gang>,
+  crew: Crew,
   merger: Merger = Merger(),
   named_registers: List<u8>,
   core_registers: List<[u64; 256]>,
@@ -88,14 +85,10 @@ pub fn Machine.new(program: [u8], config: Config) -> Machine fails InvalidProgra
     rounds_run: 0,
     program: instructions,
     padded_memory: List.filled(config.memory_size.round_up(word_size), u8(0)),
-    gangs: new_gangs(config.cores, lane_count),
+    crew: Crew(config.cores),
     named_registers: List.filled_by(256, i => u8(i)).filter(register => is_named[register]),
     core_registers: List.filled(config.cores, [0; 256]),
   }
-}
-
-fn new_gangs(cores: Count, size: GangSize) -> List<Gang> {
-  List.filled_by(cores.ceil_div(size), i => Gang(i * size, min(size, cores - i * size)))
 }
 
 pub fn Machine.memory(self) -> [u8] { @padded_memory[..@config.memory_size] }
@@ -119,11 +112,10 @@ pub fn Machine.registers(self, core: Size) -> [u64] {
 pub fn Machine.status(self, core: Size) -> Status {
   require core < @config.cores
 
-  size = @gangs[0].size
-  @gangs[core / size].statuses[core % size]
+  @crew.status(core)
 }
 
-pub fn Machine.is_running(self) -> Bool { @gangs.any(gang => gang.running != 0) }
+pub fn Machine.is_running(self) -> Bool { @crew.is_running() }
 
 // Runs until every core has stopped, or for `max_rounds`. Another call carries on from there.
 // It uses at most `max_threads` host threads, or all that are free. That changes only its speed.
@@ -139,21 +131,22 @@ pub fn Machine.run(
   claim result.rounds <= max_rounds and @rounds_run == old @rounds_run + result.rounds
   claim result.rounds == max_rounds or result.overlaps.size >= max_overlaps or not @is_running()
 
-  var rounds = 0, ticks = 0, times = List.filled(@config.cores, CoreTime {})
-  var overlaps = List<Overlap>()
-  threads = min(max_threads else lane_count, @config.cores)
-  @regroup(min(@config.cores.ceil_div(threads), lane_count))
+  Config { cores: core_count, memory_size, allowance } = @config
+  var rounds = 0, ticks = 0, overlaps = List<Overlap>()
   while rounds < max_rounds and overlaps.size < max_overlaps and @is_running() {
-    @run_cores(max_threads else @gangs.size)
-    @merger.merge(edit @gangs, edit @padded_memory, @rounds_run, edit overlaps)
-    ticks += @end_round()
+    shared = Shared { program: @program, memory: @padded_memory, memory_size, core_count }
+    @crew.run(shared, allowance, max_threads)
+    @merger.merge(edit @crew.gangs, edit @padded_memory, @rounds_run, edit overlaps)
+    ticks += @crew.end_round(@program, edit @padded_memory)
     @rounds_run += 1
     rounds += 1
   }
 
-  for edit gang in @gangs {
+  var times = List<CoreTime>()
+  times.reserve_exact(core_count)
+  for edit gang in @crew.gangs {
     for lane in 0..gang.size {
-      times[gang.first_core + lane].add(gang.times.of(lane))
+      times.push(gang.times.of(lane))
       edit registers = @core_registers[gang.first_core + lane]
       for register in @named_registers { registers[register] = gang.registers[register][lane] }
     }
@@ -165,52 +158,8 @@ pub fn Machine.run(
   Report { outcome, rounds, ticks, times, overlaps }
 }
 
-fn Machine.regroup(edit self, size: GangSize) {
-  if size == @gangs[0].size { return }
-  for from in replace(edit @gangs, new_gangs(@config.cores, size)) {
-    for lane in 0..from.size {
-      core = from.first_core + lane
-      @gangs[core / size].adopt(core % size, from, lane)
-    }
-  }
-}
-
-// Returns how many ticks the round took.
-fn Machine.end_round(edit self) -> Int {
-  var longest = 0, turns = 0
-  for gang in @gangs {
-    for instructions in gang.used { longest = max(longest, instructions) }
-    turns += gang.synchronizing.count_ones()
-  }
-
-  for edit gang in @gangs {
-    gang.end_round(@program, edit @padded_memory, longest, turns)
-  }
-
-  longest + turns
-}
-
-fn Machine.run_cores(edit self, threads: Count) {
-  shared = Shared {
-    program: @program,
-    memory: @padded_memory,
-    memory_size: @config.memory_size,
-    core_count: @config.cores,
-  }
-
-  allowance = @config.allowance
-
-  // Cores that contend for a lock have rounds too short to be worth other threads. So the cores
-  // start on this thread, and only a round that turns out to be long goes on to the others.
-  for edit gang in @gangs { gang.run(shared, min(allowance, short_round)) }
-  if allowance <= short_round or @gangs.all(gang => gang.ready() == 0) { return }
-  @gangs.parallel_chunks(@gangs.size.ceil_div(threads), (_, edit group) => {
-    for edit gang in group { gang.run(shared, allowance) }
-  })
-}
-
 fn Machine.outcome(self, if_running: Outcome) -> Outcome {
-  for gang in @gangs {
+  for gang in @crew.gangs {
     for lane, ending in gang.statuses {
       if ending is :faulted(fault) { return :faulted(gang.first_core + lane, fault) }
     }

@@ -1,4 +1,5 @@
 import ./assembler { assemble }
+import ./machine/crew { first_slice }
 
 fn machine_for(source: Str, cores: Count, allowance: Count = 100) -> Machine {
   Machine(assemble(source), Config { cores, memory_size: 256, allowance })
@@ -221,8 +222,8 @@ test "an endless race pauses when its report is full, and loses no overlap" {
 }
 
 test "a round is the same on either side of the length at which it moves to other threads" {
-  allowance = short_round + each(-1, 0, 1, 50)
-  length = short_round + each(-2, -1, 0, 1)
+  allowance = first_slice + each(-1, 0, 1, 50)
+  length = first_slice + each(-2, -1, 0, 1)
   ending = each("fence", "halt")
   var machine = machine_for("addi r1, r1, 1\n".repeat(length) + ending, 3, allowance)
   report = machine.run(1)

@@ -106,7 +106,9 @@ fn Gang.run_alone(edit self, lane: Lane, shared: Shared, allowance: Size) {
   }
 
   @next[lane] = at.next
-  @used[lane] = allowance - Int(at.remaining())
+  used = allowance - Int(at.remaining())
+  @used_alone += used - @used[lane]
+  @used[lane] = used
 }
 
 inline fn is_less_signed(x: u64, y: u64) -> Bool { Int.wrap(x) < Int.wrap(y) }

@@ -21,8 +21,9 @@ pub data Shared { program: [Instruction], memory: [u8], memory_size: Size, core_
 
 pub type GangSize = Int where 1 <= it <= lane_count
 
-// `used` counts each core's instructions in this round, apart from a synchronizing one. A core in
-// `synchronizing` has just passed such an instruction, and is waiting for the merge. One in
+// `used` counts each core's instructions in this round, apart from a synchronizing one, and
+// `longest` is the most of those. `used_alone` counts all that were run one core at a time. A core
+// in `synchronizing` has just passed such an instruction, and is waiting for the merge. One in
 // `paused` was last stopped by its allowance.
 pub type Gang {
   pub readonly first_core: Size,
@@ -31,7 +32,9 @@ pub type Gang {
   pub readonly synchronizing: Lanes = 0,
   paused: Lanes = 0,
   next: Row = [0; lane_count],
-  pub readonly used: Counts = [0; lane_count],
+  used: Counts = [0; lane_count],
+  pub readonly longest: Size = 0,
+  used_alone: Int = 0,
   pub times: Times = Times {},
   pub buffer: WriteBuffer = WriteBuffer(),
   pub readonly statuses: [Status; lane_count] = [:running; lane_count],
@@ -47,10 +50,15 @@ pub fn Gang.new(first_core: Size, size: GangSize) -> Gang {
   }
 }
 
-// Takes over a core from another gang, between rounds.
+// Takes over a core from another gang, all but its buffered writes.
 pub fn Gang.adopt(edit self, lane: Lane, from: Gang, from_lane: Lane) {
   for register, edit row in @registers { row[lane] = from.registers[register][from_lane] }
   @next[lane] = from.next[from_lane]
+  @used[lane] = from.used[from_lane]
+  @longest = max(@longest, @used[lane])
+  @times.set(lane, from.times.of(from_lane))
+  if has_lane(from.synchronizing, from_lane) { @synchronizing |= only(lane) }
+  if has_lane(from.paused, from_lane) { @paused |= only(lane) }
   if from.statuses[from_lane] is not :running { @stop(lane, from.statuses[from_lane]) }
 }
 
@@ -78,7 +86,12 @@ pub simd fn Gang.run(edit self, shared: Shared, allowance: Size) {
   unfinished = @ready() & lanes_where(lane => @used[lane] < allowance)
   each_lane(unfinished, lane => @run_alone(lane, shared, allowance))
   @paused = @ready()
+  @longest = highest(@used, 0xffff)
 }
+
+// Roughly what this round has cost the host, in instructions on one core at a time.
+pub inline fn Gang.effort_by_core(self) -> Int { @used_alone + 4 * @buffer.searches }
+pub inline fn Gang.effort_by_gang(self) -> Int { break_even * @longest + 4 * @size }
 
 // The cores that would go on in this round if their allowance let them.
 pub fn Gang.ready(self) -> Lanes { @running & ~@synchronizing }
@@ -102,7 +115,7 @@ pub simd fn Gang.end_round(
   })
 
   @times.add_round(@used, @running, @synchronizing, longest, turns)
-  (@used, @synchronizing) = ([0; lane_count], 0)
+  (@used, @longest, @used_alone, @synchronizing) = ([0; lane_count], 0, 0, 0)
   @buffer.clear()
 }
 

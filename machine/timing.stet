@@ -10,12 +10,6 @@ pub data CoreTime { working: Int = 0, waiting_for_merge: Int = 0, waiting_for_tu
 
 pub fn CoreTime.waiting(self) -> Int { @waiting_for_merge + @waiting_for_turns }
 
-pub fn CoreTime.add(edit self, more: CoreTime) {
-  @working += more.working
-  @waiting_for_merge += more.waiting_for_merge
-  @waiting_for_turns += more.waiting_for_turns
-}
-
 // A count for each lane.
 pub type Counts = [Int; lane_count]
 
@@ -32,6 +26,12 @@ pub fn Times.of(self, lane: Lane) -> CoreTime {
     waiting_for_merge: @waiting_for_merge[lane],
     waiting_for_turns: @waiting_for_turns[lane],
   }
+}
+
+pub fn Times.set(edit self, lane: Lane, time: CoreTime) {
+  @working[lane] = time.working
+  @waiting_for_merge[lane] = time.waiting_for_merge
+  @waiting_for_turns[lane] = time.waiting_for_turns
 }
 
 spec fn Times.total(self, lane: Lane) -> Int {

@@ -31,6 +31,10 @@ pub inline fn Write.address(self) -> Size { Int(@key >> 16) }
 
 pub inline fn Write.lane(self) -> Lane { Int((@key >> 8) & 15) }
 
+pub fn Write.in_lane(self, lane: Lane) -> Write {
+  Write { key: (@key & ~u64(0xff00)) | (u64(lane) << 8), value: @value }
+}
+
 pub inline fn Write.marks(self) -> u8 { u8.wrap(@key) }
 
 pub fn Write.has_byte(self, i: Int) -> Bool { 0 <= i < word_size and (@marks() >> i) & 1 == 1 }

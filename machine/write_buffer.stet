@@ -18,6 +18,7 @@ const long_log = 1 << 16
 // in the log plus `base`. Lower numbers are vacant, so raising `base` empties the table.
 //
 // `lowest` and `highest` have the addresses of the words at the ends of each core's span.
+// `searches` counts the words that `load_lanes` has had to look up in this round.
 pub type WriteBuffer {
   keys: List<u64> = [],
   values: List<u64> = [],
@@ -26,6 +27,7 @@ pub type WriteBuffer {
   slots: List<Int> = [],
   slot_bits: SlotBits = 1,
   base: Int = 1,
+  pub readonly searches: Int = 0,
   lowest: Row = [u64.max_value(); lane_count],
   highest: Row = [0; lane_count],
 }
@@ -33,13 +35,16 @@ pub type WriteBuffer {
 pub fn WriteBuffer.new() -> WriteBuffer { WriteBuffer {} }
 
 pub inline fn WriteBuffer.store(edit self, lane: Lane, address: Size, width: Width, value: u64) {
+  @add(Write(lane, u64(address), width, value))
+}
+
+pub inline fn WriteBuffer.add(edit self, write: Write) {
   if @count == @keys.size { @make_room() }
-  write = Write(lane, u64(address), width, value)
   @keys[@count] = write.key
   @values[@count] = write.value
   @count += 1
-  @lowest[lane] = min(@lowest[lane], word_of(u64(address)))
-  @highest[lane] = max(@highest[lane], word_of(u64(address)))
+  @lowest[write.lane()] = min(@lowest[write.lane()], u64(write.address()))
+  @highest[write.lane()] = max(@highest[write.lane()], u64(write.address()))
 }
 
 pub inline fn WriteBuffer.load(
@@ -97,6 +102,7 @@ pub inline fn WriteBuffer.load_lanes(
 
 fn WriteBuffer.own_views(edit self, lanes: Lanes, starts: Row, take words: Row) -> Row {
   hint.no_inline()
+  @searches += lanes.count_ones()
   each_lane(lanes, lane => {
     words[lane] = @own_view(place_of(lane, starts[lane]), words[lane])
   })
@@ -223,7 +229,7 @@ pub simd fn WriteBuffer.spans_are_apart(self) -> Bool {
 // The next round's index starts at the size that this one needed.
 pub inline fn WriteBuffer.clear(edit self) {
   if @indexed > 0 { @empty_index(@indexed) }
-  @count = 0
+  (@count, @searches) = (0, 0)
   @lowest = [u64.max_value(); lane_count]
   @highest = [0; lane_count]
 }

@@ -1,0 +1,21 @@
+import ../assembler { assemble }
+import ../instruction { decode }
+
+// Runs a round, and returns the number of gangs after it.
+fn Crew.gangs_after(edit self, source: Str, threads: Size) -> Int {
+  program = decode(assemble(source))
+  var memory = List.filled(256, u8(0))
+  @run(Shared { program, memory, memory_size: 256, core_count: @cores }, 5000, threads)
+  _ = @end_round(program, edit memory)
+  @gangs.size
+}
+
+test "the cores spread out for long rounds, and come back together after short ones" {
+  busy = "core r1\nshli r1, r1, 3\nagain: st8 r0, [r1]\nld8 r2, [r1]\njmp again"
+  idle = "fence\n".repeat(5) + "again: fence\njmp again"
+  var crew = Crew(16)
+  expect crew.gangs_after(busy, 1) == 1
+  expect crew.gangs_after(busy, 4) == 4
+  for _ in 1..calm_rounds { expect crew.gangs_after(idle, 4) == 4 }
+  expect crew.gangs_after(idle, 4) == 1
+}
