@@ -9,12 +9,13 @@
 
 pub module
 
-import ./instruction { Instruction, decode }
+import ./instruction { decode }
 import ./machine/crew { Crew }
 import ./machine/gang { Shared }
 import ./machine/merge { Merger }
 import ./machine/overlap
 import ./machine/status as stopping
+import ./machine/step { Step, register, steps_for }
 import ./machine/timing
 import ./machine/write { word_size }
 
@@ -67,7 +68,7 @@ OutsideMemory is Shown {
 pub type Machine {
   pub readonly config: Config,
   pub readonly rounds_run: Int,
-  program: List<Instruction>,
+  program: List<Step>,
   padded_memory: List<u8>,
   crew: Crew,
   merger: Merger = Merger(),
@@ -79,14 +80,14 @@ pub type Machine {
 pub fn Machine.new(program: [u8], config: Config) -> Machine fails InvalidProgram {
   instructions = decode(program)
   var is_named = [false; 256]
-  for step in instructions { is_named[step.a] = true }
+  for named in instructions { is_named[named.a] = true }
   Machine {
     config,
     rounds_run: 0,
-    program: instructions,
+    program: steps_for(instructions),
     padded_memory: List.filled(config.memory_size.round_up(word_size), u8(0)),
     crew: Crew(config.cores),
-    named_registers: List.filled_by(256, i => u8(i)).filter(register => is_named[register]),
+    named_registers: List.filled_by(256, i => u8(i)).filter(number => is_named[number]),
     core_registers: List.filled(config.cores, [0; 256]),
   }
 }
@@ -148,7 +149,7 @@ pub fn Machine.run(
     for lane in 0..gang.size {
       times.push(gang.times.of(lane))
       edit registers = @core_registers[gang.first_core + lane]
-      for register in @named_registers { registers[register] = gang.registers[register][lane] }
+      for number in @named_registers { registers[number] = gang.register(lane, register(number)) }
     }
 
     gang.times = timing.Times {}

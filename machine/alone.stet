@@ -7,14 +7,14 @@ part of gang
 // is there or at the end of the program. A jump can go anywhere, so the deadline may wrap.
 type Cursor { next: u64, deadline: u64, end: u64 }
 
-inline fn Cursor.new(next: u64, remaining: u64, program: [Instruction]) -> Cursor {
+inline fn Cursor.new(next: u64, remaining: u64, program: [Step]) -> Cursor {
   deadline = next +% remaining
   Cursor { next, deadline, end: min(deadline, u64(program.size)) }
 }
 
 inline fn Cursor.remaining(self) -> u64 { @deadline -% @next }
 
-inline fn Cursor.jump(edit self, target: u64, program: [Instruction]) {
+inline fn Cursor.jump(edit self, target: u64, program: [Step]) {
   self = Cursor(target, @remaining(), program)
 }
 
@@ -22,12 +22,11 @@ inline fn Cursor.jump(edit self, target: u64, program: [Instruction]) {
 // stops.
 fn Gang.run_alone(edit self, lane: Lane, shared: Shared, allowance: Size) {
   Shared { program, memory, memory_size, core_count } = shared
-  edit r = @registers
-  var at = Cursor(@next[lane], u64(allowance - @used[lane]), program)
+  edit r = @registers[lane..=lane + 255 * lane_count]
+  var at = Cursor(@next[lane], u64(allowance) - @used[lane], program)
   {
     while at.next < at.end {
-      Instruction { operation, a, b, c, n: signed_n } = program[Int(at.next)]
-      n = u64.wrap(signed_n)
+      Step { operation, a, b, c, n, .. } = program[Int(at.next)]
       at.next += 1
 
       match operation {
@@ -35,59 +34,51 @@ fn Gang.run_alone(edit self, lane: Lane, shared: Shared, allowance: Size) {
           @stop(lane, :halted)
           break
         }
-        :set => r[a][lane] = n
-        :set_high => r[a][lane] = (n <<% 32) | (r[a][lane] & 0xffff_ffff)
-        :core_id => r[a][lane] = u64(@first_core + lane)
-        :core_count => r[a][lane] = u64(core_count)
-        :add => r[a][lane] = r[b][lane] +% r[c][lane]
-        :subtract => r[a][lane] = r[b][lane] -% r[c][lane]
-        :multiply => r[a][lane] = r[b][lane] *% r[c][lane]
-        :divide => r[a][lane] = r[b][lane] / divisor(r[c][lane])
-        :remainder => r[a][lane] = r[b][lane] % divisor(r[c][lane])
-        :bit_and => r[a][lane] = r[b][lane] & r[c][lane]
-        :bit_or => r[a][lane] = r[b][lane] | r[c][lane]
-        :bit_xor => r[a][lane] = r[b][lane] ^ r[c][lane]
-        :shift_left => r[a][lane] = r[b][lane] <<% shift_count(r[c][lane])
-        :shift_right => r[a][lane] = r[b][lane] >> shift_count(r[c][lane])
-        :shift_right_signed => r[a][lane] = shift_right_signed(r[b][lane], r[c][lane])
-        :add_n => r[a][lane] = r[b][lane] +% n
-        :multiply_n => r[a][lane] = r[b][lane] *% n
-        :bit_and_n => r[a][lane] = r[b][lane] & n
-        :bit_or_n => r[a][lane] = r[b][lane] | n
-        :bit_xor_n => r[a][lane] = r[b][lane] ^ n
-        :shift_left_n => r[a][lane] = r[b][lane] <<% shift_count(n)
-        :shift_right_n => r[a][lane] = r[b][lane] >> shift_count(n)
-        :shift_right_signed_n => r[a][lane] = shift_right_signed(r[b][lane], n)
-        :load8 => r[a][lane] =
-          @buffer.load(lane, memory, checked_address(r[b][lane] +% n, 1, memory_size), 1)
-        :load16 => r[a][lane] =
-          @buffer.load(lane, memory, checked_address(r[b][lane] +% n, 2, memory_size), 2)
-        :load32 => r[a][lane] =
-          @buffer.load(lane, memory, checked_address(r[b][lane] +% n, 4, memory_size), 4)
-        :load64 => r[a][lane] =
-          @buffer.load(lane, memory, checked_address(r[b][lane] +% n, 8, memory_size), 8)
-        :store8 =>
-          @buffer.store(lane, checked_address(r[b][lane] +% n, 1, memory_size), 1, r[a][lane])
-        :store16 =>
-          @buffer.store(lane, checked_address(r[b][lane] +% n, 2, memory_size), 2, r[a][lane])
-        :store32 =>
-          @buffer.store(lane, checked_address(r[b][lane] +% n, 4, memory_size), 4, r[a][lane])
-        :store64 =>
-          @buffer.store(lane, checked_address(r[b][lane] +% n, 8, memory_size), 8, r[a][lane])
+        :set => r[a] = n
+        :set_high => r[a] = (n <<% 32) | (r[a] & 0xffff_ffff)
+        :core_id => r[a] = u64(@first_core + lane)
+        :core_count => r[a] = u64(core_count)
+        :add => r[a] = r[b] +% r[c]
+        :subtract => r[a] = r[b] -% r[c]
+        :multiply => r[a] = r[b] *% r[c]
+        :divide => r[a] = r[b] / divisor(r[c])
+        :remainder => r[a] = r[b] % divisor(r[c])
+        :bit_and => r[a] = r[b] & r[c]
+        :bit_or => r[a] = r[b] | r[c]
+        :bit_xor => r[a] = r[b] ^ r[c]
+        :shift_left => r[a] = r[b] <<% shift_count(r[c])
+        :shift_right => r[a] = r[b] >> shift_count(r[c])
+        :shift_right_signed => r[a] = shift_right_signed(r[b], r[c])
+        :add_n => r[a] = r[b] +% n
+        :multiply_n => r[a] = r[b] *% n
+        :bit_and_n => r[a] = r[b] & n
+        :bit_or_n => r[a] = r[b] | n
+        :bit_xor_n => r[a] = r[b] ^ n
+        :shift_left_n => r[a] = r[b] <<% shift_count(n)
+        :shift_right_n => r[a] = r[b] >> shift_count(n)
+        :shift_right_signed_n => r[a] = shift_right_signed(r[b], n)
+        :load8 => r[a] = @buffer.load(lane, memory, checked_address(r[b] +% n, 1, memory_size), 1)
+        :load16 => r[a] = @buffer.load(lane, memory, checked_address(r[b] +% n, 2, memory_size), 2)
+        :load32 => r[a] = @buffer.load(lane, memory, checked_address(r[b] +% n, 4, memory_size), 4)
+        :load64 => r[a] = @buffer.load(lane, memory, checked_address(r[b] +% n, 8, memory_size), 8)
+        :store8 => @buffer.store(lane, checked_address(r[b] +% n, 1, memory_size), 1, r[a])
+        :store16 => @buffer.store(lane, checked_address(r[b] +% n, 2, memory_size), 2, r[a])
+        :store32 => @buffer.store(lane, checked_address(r[b] +% n, 4, memory_size), 4, r[a])
+        :store64 => @buffer.store(lane, checked_address(r[b] +% n, 8, memory_size), 8, r[a])
         :jump => at.jump(n, program)
         :call => {
-          r[a][lane] = at.next
+          r[a] = at.next
           at.jump(n, program)
         }
-        :jump_register => at.jump(r[a][lane], program)
-        :if_equal => if r[a][lane] == r[b][lane] { at.jump(n, program) }
-        :if_not_equal => if r[a][lane] != r[b][lane] { at.jump(n, program) }
-        :if_less_signed => if is_less_signed(r[a][lane], r[b][lane]) { at.jump(n, program) }
-        :if_at_least_signed => if not is_less_signed(r[a][lane], r[b][lane]) { at.jump(n, program) }
-        :if_less => if r[a][lane] < r[b][lane] { at.jump(n, program) }
-        :if_at_least => if r[a][lane] >= r[b][lane] { at.jump(n, program) }
+        :jump_register => at.jump(r[b], program)
+        :if_equal => if r[b] == r[c] { at.jump(n, program) }
+        :if_not_equal => if r[b] != r[c] { at.jump(n, program) }
+        :if_less_signed => if is_less_signed(r[b], r[c]) { at.jump(n, program) }
+        :if_at_least_signed => if not is_less_signed(r[b], r[c]) { at.jump(n, program) }
+        :if_less => if r[b] < r[c] { at.jump(n, program) }
+        :if_at_least => if r[b] >= r[c] { at.jump(n, program) }
         :fence | :swap | :fetch_add | :compare_swap => {
-          if operation is not :fence { _ = checked_address(r[b][lane] +% n, 8, memory_size) }
+          if operation is not :fence { _ = checked_address(r[b] +% n, 8, memory_size) }
           @synchronizing |= only(lane)
 
           // It's counted when it's performed.
@@ -106,8 +97,8 @@ fn Gang.run_alone(edit self, lane: Lane, shared: Shared, allowance: Size) {
   }
 
   @next[lane] = at.next
-  used = allowance - Int(at.remaining())
-  @used_alone += used - @used[lane]
+  used = u64(allowance) - at.remaining()
+  @used_alone += Int(used - @used[lane])
   @used[lane] = used
 }
 

@@ -5,10 +5,10 @@
 // cores start in full gangs on the caller's thread, and spread out only while their rounds are
 // long.
 
-import ../instruction { Instruction }
 import ./gang { Gang, GangSize, Shared }
 import ./row { lane_count }
 import ./status { Status }
+import ./step { Step }
 
 // The effort that's worth other threads, in instructions on one core at a time.
 const long_round = 20_000
@@ -106,7 +106,7 @@ fn regrouped(before: [Gang], cores: Size, size: GangSize) -> List<Gang> {
 }
 
 // Performs the synchronizing instructions on the merged memory. Returns the round's ticks.
-pub inline fn Crew.end_round(edit self, program: [Instruction], edit memory: [u8]) -> Int {
+pub inline fn Crew.end_round(edit self, program: [Step], edit memory: [u8]) -> Int {
   var longest = 0, turns = 0
   for gang in @gangs {
     longest = max(longest, gang.longest)

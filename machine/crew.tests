@@ -1,9 +1,10 @@
 import ../assembler { assemble }
 import ../instruction { decode }
+import ./step { steps_for }
 
 // Runs a round, and returns the number of gangs after it.
 fn Crew.gangs_after(edit self, source: Str, threads: Size) -> Int {
-  program = decode(assemble(source))
+  program = steps_for(decode(assemble(source)))
   var memory = List.filled(256, u8(0))
   @run(Shared { program, memory, memory_size: 256, core_count: @cores }, 5000, threads)
   _ = @end_round(program, edit memory)

@@ -3,21 +3,22 @@
 
 part alone, together
 
+import cpu/simd
 import cpu/simd512
 
-import ../instruction { Instruction }
-import ./convoy { Convoy, no_meetings }
+import ./convoy { Convoy, Route, break_even }
 import ./row {
-  Lane, Lanes, Row, each_lane, first_lane, has_lane, lane_count, lanes_where, only, row_of,
-  set_lanes,
+  Lane, Lanes, Row, each_lane, first_lane, has_lane, highest, lane_count, lanes_where, only,
+  update_lanes,
 }
 import ./status { Cause, Fault, Status }
-import ./timing { Counts, Times }
+import ./step { Register, Registers, Step, read_row, write_row }
+import ./timing { Times }
 import ./write { Width }
 import ./write_buffer { WriteBuffer }
 
 // What all cores read during a round. `memory` is padded past `memory_size` to a whole word.
-pub data Shared { program: [Instruction], memory: [u8], memory_size: Size, core_count: Size }
+pub data Shared { program: [Step], memory: [u8], memory_size: Size, core_count: Size }
 
 pub type GangSize = Int where 1 <= it <= lane_count
 
@@ -32,30 +33,28 @@ pub type Gang {
   pub readonly synchronizing: Lanes = 0,
   paused: Lanes = 0,
   next: Row = [0; lane_count],
-  used: Counts = [0; lane_count],
+  used: Row = [0; lane_count],
   pub readonly longest: Size = 0,
   used_alone: Int = 0,
   pub times: Times = Times {},
   pub buffer: WriteBuffer = WriteBuffer(),
   pub readonly statuses: [Status; lane_count] = [:running; lane_count],
-  pub readonly registers: Box<[Row; 256]>,
+  registers: Box<Registers>,
 }
 
 pub fn Gang.new(first_core: Size, size: GangSize) -> Gang {
-  Gang {
-    first_core,
-    size,
-    running: u16((1 << size) - 1),
-    registers: Box.of([[0; lane_count]; 256]),
-  }
+  Gang { first_core, size, running: u16((1 << size) - 1), registers: Box.of([0; 256 * lane_count]) }
 }
 
 // Takes over a core from another gang, all but its buffered writes.
 pub fn Gang.adopt(edit self, lane: Lane, from: Gang, from_lane: Lane) {
-  for register, edit row in @registers { row[lane] = from.registers[register][from_lane] }
+  for row in 0..@registers.size by lane_count {
+    @registers[row + lane] = from.registers[row + from_lane]
+  }
+
   @next[lane] = from.next[from_lane]
   @used[lane] = from.used[from_lane]
-  @longest = max(@longest, @used[lane])
+  @longest = max(@longest, Int(@used[lane]))
   @times.set(lane, from.times.of(from_lane))
   if has_lane(from.synchronizing, from_lane) { @synchronizing |= only(lane) }
   if has_lane(from.paused, from_lane) { @paused |= only(lane) }
@@ -83,15 +82,19 @@ pub simd fn Gang.run(edit self, shared: Shared, allowance: Size) {
     ungrouped &= ~group
   }
 
-  unfinished = @ready() & lanes_where(lane => @used[lane] < allowance)
+  unfinished = @ready() & lanes_where(lane => @used[lane] < u64(allowance))
   each_lane(unfinished, lane => @run_alone(lane, shared, allowance))
   @paused = @ready()
-  @longest = highest(@used, 0xffff)
+  @longest = Int(highest(@used))
 }
 
 // Roughly what this round has cost the host, in instructions on one core at a time.
 pub inline fn Gang.effort_by_core(self) -> Int { @used_alone + 4 * @buffer.searches }
 pub inline fn Gang.effort_by_gang(self) -> Int { break_even * @longest + 4 * @size }
+
+pub inline fn Gang.register(self, lane: Lane, register: Register) -> u64 {
+  @registers[Int(register) + lane]
+}
 
 // The cores that would go on in this round if their allowance let them.
 pub fn Gang.ready(self) -> Lanes { @running & ~@synchronizing }
@@ -105,7 +108,7 @@ fn Gang.stop(edit self, lane: Lane, status: Status) {
 // round's ticks. `longest` and `turns` are those of the whole machine.
 pub simd fn Gang.end_round(
   edit self,
-  program: [Instruction],
+  program: [Step],
   edit memory: [u8],
   longest: Size,
   turns: Size,
@@ -120,25 +123,25 @@ pub simd fn Gang.end_round(
 }
 
 // It works on memory itself, so the next core to synchronize sees its result.
-inline fn synchronize(instruction: Instruction, edit r: [Row; 256], lane: Lane, edit memory: [u8]) {
-  spec word = Int(old r[instruction.b][lane] +% u64.wrap(instruction.n))
+inline fn synchronize(step: Step, edit r: Registers, lane: Lane, edit memory: [u8]) {
+  spec word = Int(old r[Int(step.b) + lane] +% step.n)
 
-  claim if instruction.operation is :fence {
+  claim if step.operation is :fence {
     memory == old memory
   } else {
-    r[instruction.a][lane] == (old memory).load_le64(word)
+    r[Int(step.a) + lane] == (old memory).load_le64(word)
       and every at in 0..memory.size { word <= at < word + 8 or memory[at] == (old memory)[at] }
   }
 
-  Instruction { operation, a, b, c, n } = instruction
-  if operation is :fence { return }
-  address = Int(r[b][lane] +% u64.wrap(n))
+  if step.operation is :fence { return }
+  (a, b, c) = (Int(step.a) + lane, Int(step.b) + lane, Int(step.c) + lane)
+  address = Int(r[b] +% step.n)
   found = memory.load_le64(address)
-  memory.store_le64(address, match operation {
-    :swap => r[c][lane]
-    :fetch_add => found +% r[c][lane]
-    else => if found == r[a][lane] { r[c][lane] } else { found }
+  memory.store_le64(address, match step.operation {
+    :swap => r[c]
+    :fetch_add => found +% r[c]
+    else => if found == r[a] { r[c] } else { found }
   })
 
-  r[a][lane] = found
+  r[a] = found
 }

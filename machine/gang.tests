@@ -1,9 +1,10 @@
 import ../assembler { assemble }
 import ../instruction { decode }
+import ./step { register, steps_for }
 
 // Runs core 2 of 5 for one round, on 20 bytes of memory that hold 0x80, 0x81 and so on.
 fn core_after(source: Str, allowance: Size = 100) -> Gang {
-  program = decode(assemble(source))
+  program = steps_for(decode(assemble(source)))
   memory = List.filled_by(64, i => u8(0x80 + i))
   var core = Gang(2, 1)
   core.run(Shared { program, memory, memory_size: 20, core_count: 5 }, allowance)
@@ -12,7 +13,7 @@ fn core_after(source: Str, allowance: Size = 100) -> Gang {
 
 // Returns r1 as a signed number, after running `source` with x in r2 and y in r3.
 fn computed(source: Str, x: i32, y: i32) -> Int {
-  Int.wrap(core_after("set r2, {x}\nset r3, {y}\n{source}\nhalt").registers[1][0])
+  Int.wrap(core_after("set r2, {x}\nset r3, {y}\n{source}\nhalt").register(0, register(1)))
 }
 
 test computed {
@@ -90,5 +91,6 @@ test ending {
 
 test "a core runs exactly its allowance" {
   allowance = each(0..10)
-  expect core_after("addi r1, r1, 1\n".repeat(20), allowance).registers[1][0] == u64(allowance)
+  expect core_after("addi r1, r1, 1\n".repeat(20), allowance).register(0, register(1))
+    == u64(allowance)
 }

@@ -41,19 +41,39 @@ pub inline fn row_of(value: fn(Lane) -> u64) -> Row {
   row
 }
 
-// Sets some lanes of a row, and leaves the others.
-pub inline fn set_lanes(edit row: Row, lanes: Lanes, take values: Row) {
-  before = row
-  row = row_of(lane => if has_lane(lanes, lane) { values[lane] } else { before[lane] })
+// Changes some lanes of a row, and leaves the others. `f` is called for all of them.
+pub inline fn update_lanes(edit row: Row, lanes: Lanes, f: fn(Lane, u64) -> u64) {
+  for lane in 0..lane_count {
+    (before, after) = (row[lane], f(lane, row[lane]))
+    row[lane] = if has_lane(lanes, lane) { after } else { before }
+  }
 }
 
-// Copies some lanes to the start of `target`, in order. The rest of it may be overwritten.
-pub inline fn pack(row: Row, lanes: Lanes, edit target: [u64]) {
+pub inline fn set_lanes(edit row: Row, lanes: Lanes, value: u64) {
+  update_lanes(edit row, lanes, (_, _) => value)
+}
+
+// Puts the values of some lanes at the start of `target`, in order. The rest of it may be
+// overwritten.
+pub inline fn pack(value: fn(Lane) -> u64, lanes: Lanes, edit target: [u64]) {
   require target.size == lane_count
 
   var low = [u64(0); 8], high = [u64(0); 8]
-  for lane in 0..8 { (low[lane], high[lane]) = (row[lane], row[lane + 8]) }
+  for lane in 0..8 { (low[lane], high[lane]) = (value(lane), value(lane + 8)) }
   middle = u8.wrap(lanes).count_ones()
   target[..8].copy_from(simd512.compress_u64x8(low, u64(lanes & 0xff)))
   target[middle..middle + 8].copy_from(simd512.compress_u64x8(high, u64(lanes >> 8)))
+}
+
+pub inline fn lowest(row: Row, lanes: Lanes) -> u64 {
+  var values = row, least = u64.max_value()
+  set_lanes(edit values, ~lanes, least)
+  for value in values { least = min(least, value) }
+  least
+}
+
+pub inline fn highest(row: Row) -> u64 {
+  var most = u64(0)
+  for value in row { most = max(most, value) }
+  most
 }

@@ -3,7 +3,7 @@
 // An instruction takes one tick. The cores run side by side until the last is done, and then each
 // synchronizing instruction takes one more tick, during which all the other cores wait.
 
-import ./row { Lane, Lanes, has_lane, lane_count }
+import ./row { Lane, Lanes, Row, has_lane, lane_count }
 
 // How a core spent its ticks. It waits for nothing from the round in which it stops.
 pub data CoreTime { working: Int = 0, waiting_for_merge: Int = 0, waiting_for_turns: Int = 0 }
@@ -11,7 +11,7 @@ pub data CoreTime { working: Int = 0, waiting_for_merge: Int = 0, waiting_for_tu
 pub fn CoreTime.waiting(self) -> Int { @waiting_for_merge + @waiting_for_turns }
 
 // A count for each lane.
-pub type Counts = [Int; lane_count]
+type Counts = [Int; lane_count]
 
 // A CoreTime for each lane.
 pub data Times {
@@ -42,7 +42,7 @@ spec fn Times.total(self, lane: Lane) -> Int {
 // `turns` cores synchronized. `instructions` leaves out a synchronizing one.
 pub inline fn Times.add_round(
   edit self,
-  instructions: Counts,
+  instructions: Row,
   running: Lanes,
   synchronizing: Lanes,
   longest: Size,
@@ -56,8 +56,8 @@ pub inline fn Times.add_round(
   // Only its instructions count as work, and no waiting is ever taken back.
   tested claim every lane in 0..lane_count {
     own_turns = Int(has_lane(synchronizing, lane))
-    @working[lane] == (old @working)[lane] + instructions[lane] + own_turns
-      and (instructions[lane] > longest
+    @working[lane] == (old @working)[lane] + Int.wrap(instructions[lane]) + own_turns
+      and (Int.wrap(instructions[lane]) > longest
         or @waiting_for_merge[lane] >= (old @waiting_for_merge)[lane])
       and (own_turns > turns or @waiting_for_turns[lane] >= (old @waiting_for_turns)[lane])
   }
@@ -65,8 +65,8 @@ pub inline fn Times.add_round(
   for lane in 0..lane_count {
     own_turns = if has_lane(synchronizing, lane) { 1 } else { 0 }
     is_running = has_lane(running, lane)
-    @working[lane] += instructions[lane] + own_turns
-    @waiting_for_merge[lane] += if is_running { longest - instructions[lane] } else { 0 }
+    @working[lane] += Int.wrap(instructions[lane]) + own_turns
+    @waiting_for_merge[lane] += if is_running { longest - Int.wrap(instructions[lane]) } else { 0 }
     @waiting_for_turns[lane] += if is_running { turns - own_turns } else { 0 }
   }
 }

@@ -5,207 +5,208 @@
 
 part of gang
 
-// An instruction takes about as long here as it does on this many cores, one at a time.
-const break_even = 3
+// The active cores have to run this instruction alone.
+type Declined {}
 
-// When too few cores are active, they leave once they've lost the time of this many instructions.
-const patience = 200
-
-// A core leaves when it has fewer instructions than this left, since each stop to count is slow.
-const last_few = 8
-
-// Why the active cores stopped going straight on. They haven't run an instruction that they
-// `synchronize` or `leave` at.
-type Turn = arrive | branch | jump_register | synchronize | leave
-
-// Runs the cores of `group` for as long as that pays. `@next` is kept for those that aren't active.
+// Runs the cores of `group` for as long as that pays.
 simd fn Gang.run_together(edit self, group: Lanes, shared: Shared, allowance: Size) {
   simd512.enable()
+  simd.enable_gathers()
   Shared { program, memory, memory_size, core_count } = shared
   edit r = @registers
-  var convoy = Convoy(group), later = no_meetings()
-  convoy.scatter(edit later, @next)
+  var route = Route(@next, @used)
+  var convoy = Convoy(group, @next, u64(allowance - @longest), edit route)
 
-  // Every member has at least `budget` instructions left.
-  var budget = 0, credit = patience
+  // `x` is each step's first operand, and then its result.
+  var x = [u64(0); lane_count]
   while convoy.members != 0 {
-    if (convoy.active == 0) | (convoy.next == convoy.next_meeting()) { convoy.meet(later) }
-    (active, start) = (convoy.active, convoy.next)
-    if (budget == 0) | (credit < 0) | (start >= u64(program.size)) {
-      set_lanes(edit @next, active, [start; lane_count])
-      if credit < 0 or start >= u64(program.size) { convoy.leave(active) }
-      used = @used
-      convoy.leave(lanes_where(lane => used[lane] > allowance - last_few))
-      budget = allowance - highest(used, convoy.members)
-      credit = patience
+    (active, end) = (convoy.active, min(convoy.end(), u64(program.size)))
+    if convoy.next >= end {
+      convoy.resume(route, edit @next, u64(allowance), u64(program.size))
       continue
     }
 
-    if active == 0 { continue }
-    end = min(min(convoy.next_meeting(), start + u64(budget)), u64(program.size))
-    var next = start, turn: Turn = :arrive, taken = active, target = u64(0)
-    while next < end {
-      Instruction { operation, a, b, c, n: signed_n } = program[Int(next)]
-      n = u64.wrap(signed_n)
-      next += 1
+    read_row(r, program[Int(convoy.next)].b, edit x)
+    {
+      while convoy.next < end {
+        step = program[Int(convoy.next)]
+        convoy.next += 1
+        if not step.chains { read_row(r, step.b, edit x) }
 
-      match operation {
-        :set => set_lanes(edit r[a], active, [n; lane_count])
-        :set_high => apply_n(edit r, active, a, a, n, (x, y) => (y <<% 32) | (x & 0xffff_ffff))
-        :core_id => set_lanes(edit r[a], active, row_of(lane => u64(@first_core + lane)))
-        :core_count => set_lanes(edit r[a], active, [u64(core_count); lane_count])
-        :add => apply(edit r, active, a, b, c, (x, y) => x +% y)
-        :subtract => apply(edit r, active, a, b, c, (x, y) => x -% y)
-        :multiply => apply(edit r, active, a, b, c, (x, y) => x *% y)
-        :bit_and => apply(edit r, active, a, b, c, (x, y) => x & y)
-        :bit_or => apply(edit r, active, a, b, c, (x, y) => x | y)
-        :bit_xor => apply(edit r, active, a, b, c, (x, y) => x ^ y)
-        :shift_left => apply(edit r, active, a, b, c, (x, y) => x <<% shift_count(y))
-        :shift_right => apply(edit r, active, a, b, c, (x, y) => x >> shift_count(y))
-        :shift_right_signed => apply(edit r, active, a, b, c, shift_right_signed)
-        :add_n => apply_n(edit r, active, a, b, n, (x, y) => x +% y)
-        :multiply_n => apply_n(edit r, active, a, b, n, (x, y) => x *% y)
-        :bit_and_n => apply_n(edit r, active, a, b, n, (x, y) => x & y)
-        :bit_or_n => apply_n(edit r, active, a, b, n, (x, y) => x | y)
-        :bit_xor_n => apply_n(edit r, active, a, b, n, (x, y) => x ^ y)
-        :shift_left_n => apply_n(edit r, active, a, b, n, (x, y) => x <<% shift_count(y))
-        :shift_right_n => apply_n(edit r, active, a, b, n, (x, y) => x >> shift_count(y))
-        :shift_right_signed_n => apply_n(edit r, active, a, b, n, shift_right_signed)
-        :divide | :remainder => {
-          divisors = r[c]
-          if lanes_where(lane => divisors[lane] == 0) & active != 0 {
-            turn = :leave
+        match step.operation {
+          :set => apply_n(edit r, active, step, edit x, (_, n) => n)
+          :set_high =>
+            apply_n(edit r, active, step, edit x, (b, n) => (n <<% 32) | (b & 0xffff_ffff))
+          :core_id => compute(edit r, active, step, edit x, (lane, _) => u64(@first_core + lane))
+          :core_count => compute(edit r, active, step, edit x, (_, _) => u64(core_count))
+          :add => apply(edit r, active, step, edit x, (b, c) => b +% c)
+          :subtract => apply(edit r, active, step, edit x, (b, c) => b -% c)
+          :multiply => apply(edit r, active, step, edit x, (b, c) => b *% c)
+          :bit_and => apply(edit r, active, step, edit x, (b, c) => b & c)
+          :bit_or => apply(edit r, active, step, edit x, (b, c) => b | c)
+          :bit_xor => apply(edit r, active, step, edit x, (b, c) => b ^ c)
+          :shift_left => apply(edit r, active, step, edit x, (b, c) => b <<% shift_count(c))
+          :shift_right => apply(edit r, active, step, edit x, (b, c) => b >> shift_count(c))
+          :shift_right_signed => apply(edit r, active, step, edit x, shift_right_signed)
+          :add_n => apply_n(edit r, active, step, edit x, (b, n) => b +% n)
+          :multiply_n => apply_n(edit r, active, step, edit x, (b, n) => b *% n)
+          :bit_and_n => apply_n(edit r, active, step, edit x, (b, n) => b & n)
+          :bit_or_n => apply_n(edit r, active, step, edit x, (b, n) => b | n)
+          :bit_xor_n => apply_n(edit r, active, step, edit x, (b, n) => b ^ n)
+          :shift_left_n => apply_n(edit r, active, step, edit x, (b, n) => b <<% shift_count(n))
+          :shift_right_n => apply_n(edit r, active, step, edit x, (b, n) => b >> shift_count(n))
+          :shift_right_signed_n => apply_n(edit r, active, step, edit x, shift_right_signed)
+          :divide => divide(edit r, active, step, edit x, (b, c) => b / c)
+          :remainder => divide(edit r, active, step, edit x, (b, c) => b % c)
+          :load8 => load(edit @buffer, edit r, active, step, edit x, 1, memory, memory_size)
+          :load16 => load(edit @buffer, edit r, active, step, edit x, 2, memory, memory_size)
+          :load32 => load(edit @buffer, edit r, active, step, edit x, 4, memory, memory_size)
+          :load64 => load(edit @buffer, edit r, active, step, edit x, 8, memory, memory_size)
+          :store8 => store(edit @buffer, r, active, step, edit x, 1, memory_size)
+          :store16 => store(edit @buffer, r, active, step, edit x, 2, memory_size)
+          :store32 => store(edit @buffer, r, active, step, edit x, 4, memory_size)
+          :store64 => store(edit @buffer, r, active, step, edit x, 8, memory_size)
+          :jump => {
+            convoy.branch(edit route, active, step.n)
             break
           }
-
-          each_lane(active, lane => {
-            (x, y) = (r[b][lane], r[c][lane])
-            r[a][lane] = if operation is :divide { x / y } else { x % y }
-          })
-        }
-        :load8 | :load16 | :load32 | :load64 => {
-          width: Width = 1 << Int(operation.code & 3)
-          addresses = checked_addresses(r[b], n, active, width, memory_size) else {
-            turn = :leave
+          :call => {
+            compute(edit r, active, step, edit x, (_, _) => convoy.next)
+            convoy.branch(edit route, active, step.n)
             break
           }
-
-          set_lanes(edit r[a], active, @buffer.load_lanes(active, memory, addresses, width))
-        }
-        :store8 | :store16 | :store32 | :store64 => {
-          width: Width = 1 << Int(operation.code & 3)
-          addresses = checked_addresses(r[b], n, active, width, memory_size) else {
-            turn = :leave
+          :jump_register => {
+            update_lanes(edit @next, active, (lane, _) => x[lane])
+            convoy.branch_each(edit route, @next)
             break
           }
-
-          @buffer.store_lanes(active, addresses, width, r[a])
-        }
-        :jump | :call => {
-          if operation is :call { set_lanes(edit r[a], active, [next; lane_count]) }
-          (turn, target) = (:branch, n)
-          break
-        }
-        :jump_register => {
-          set_lanes(edit @next, active, r[a])
-          turn = :jump_register
-          break
-        }
-        :if_equal | :if_not_equal => {
-          taken &= branching(r[a], r[b], operation is :if_not_equal, (x, y) => x == y)
-          (turn, target) = (:branch, n)
-          break
-        }
-        :if_less_signed | :if_at_least_signed => {
-          taken &= branching(r[a], r[b], operation is :if_at_least_signed, is_less_signed)
-          (turn, target) = (:branch, n)
-          break
-        }
-        :if_less | :if_at_least => {
-          taken &= branching(r[a], r[b], operation is :if_at_least, (x, y) => x < y)
-          (turn, target) = (:branch, n)
-          break
-        }
-        :fence => {
-          turn = :synchronize
-          break
-        }
-        :swap | :fetch_add | :compare_swap => {
-          is_valid = checked_addresses(r[b], n, active, 8, memory_size) is not none
-          turn = if is_valid { :synchronize } else { :leave }
-          break
-        }
-        :halt => {
-          turn = :leave
-          break
+          :if_equal => {
+            convoy.branch(edit route, compare(r, step, x, (b, c) => b == c), step.n)
+            break
+          }
+          :if_not_equal => {
+            convoy.branch(edit route, compare(r, step, x, (b, c) => b != c), step.n)
+            break
+          }
+          :if_less_signed => {
+            convoy.branch(edit route, compare(r, step, x, is_less_signed), step.n)
+            break
+          }
+          :if_at_least_signed => {
+            convoy.branch(
+              edit route,
+              compare(r, step, x, (b, c) => not is_less_signed(b, c)),
+              step.n,
+            )
+            break
+          }
+          :if_less => {
+            convoy.branch(edit route, compare(r, step, x, (b, c) => b < c), step.n)
+            break
+          }
+          :if_at_least => {
+            convoy.branch(edit route, compare(r, step, x, (b, c) => b >= c), step.n)
+            break
+          }
+          :fence | :swap | :fetch_add | :compare_swap => {
+            if step.operation is not :fence { add_offset(edit x, step.n, active, 8, memory_size) }
+            @synchronizing |= active
+            convoy.leave(edit @next)
+            break
+          }
+          :halt => fail Declined {}
         }
       }
-    }
-
-    steps = Int(next - start) - Int(turn is :synchronize | :leave)
-    for lane in 0..lane_count {
-      @used[lane] = @used[lane] +% if has_lane(active, lane) { steps } else { 0 }
-    }
-
-    budget -= steps
-    credit = min(credit + steps * (active.count_ones() - break_even), patience)
-    convoy.next = next
-    match turn {
-      :arrive => {}
-      :branch => {
-        (waiting, at) = if target < next { (active & ~taken, next) } else { (taken, target) }
-        set_lanes(edit @next, waiting, [at; lane_count])
-        convoy.wait(edit later, waiting, at)
-        convoy.next = min(target, next)
-      }
-      :jump_register => convoy.scatter(edit later, @next)
-      :synchronize => {
-        set_lanes(edit @next, active, [next; lane_count])
-        @synchronizing |= active
-        convoy.leave(active)
-      }
-      :leave => {
-        set_lanes(edit @next, active, [next - 1; lane_count])
-        convoy.leave(active)
-      }
+    } catch _ {
+      convoy.next -= 1
+      convoy.leave(edit @next)
     }
   }
+
+  // A synchronizing instruction is counted when it's performed.
+  (positions, synchronizing) = (@next, @synchronizing)
+  update_lanes(edit @used, group, (lane, _) => positions[lane] -% route.origins[lane])
+  update_lanes(edit @used, group & synchronizing, (_, used) => used -% 1)
 }
 
-// Sets register a to `f` of b and c.
-inline fn apply(edit r: [Row; 256], lanes: Lanes, a: u8, b: u8, c: u8, f: fn(u64, u64) -> u64) {
-  values = row_of(lane => f(r[b][lane], r[c][lane]))
-  set_lanes(edit r[a], lanes, values)
-}
-
-inline fn apply_n(edit r: [Row; 256], lanes: Lanes, a: u8, b: u8, n: u64, f: fn(u64, u64) -> u64) {
-  values = row_of(lane => f(r[b][lane], n))
-  set_lanes(edit r[a], lanes, values)
-}
-
-inline fn branching(xs: Row, ys: Row, is_negated: Bool, test: fn(u64, u64) -> Bool) -> Lanes {
-  lanes_where(lane => test(xs[lane], ys[lane])) ^ if is_negated { 0xffff } else { 0 }
-}
-
-// Returns none if any of the cores would fault. The other lanes get address 0.
-inline fn checked_addresses(
-  bases: Row,
-  n: u64,
+inline fn compute(
+  edit r: Registers,
   lanes: Lanes,
+  step: Step,
+  edit x: Row,
+  f: fn(Lane, u64) -> u64,
+) {
+  for lane in 0..lane_count { x[lane] = f(lane, x[lane]) }
+  write_row(edit r, step.a, lanes, x)
+}
+
+inline fn apply(edit r: Registers, lanes: Lanes, step: Step, edit x: Row, f: fn(u64, u64) -> u64) {
+  for lane in 0..lane_count { x[lane] = f(x[lane], r[Int(step.c) + lane]) }
+  write_row(edit r, step.a, lanes, x)
+}
+
+inline fn apply_n(
+  edit r: Registers,
+  lanes: Lanes,
+  step: Step,
+  edit x: Row,
+  f: fn(u64, u64) -> u64,
+) {
+  compute(edit r, lanes, step, edit x, (_, b) => f(b, step.n))
+}
+
+inline fn compare(r: Registers, step: Step, x: Row, test: fn(u64, u64) -> Bool) -> Lanes {
+  lanes_where(lane => test(x[lane], r[Int(step.c) + lane]))
+}
+
+// No vector instruction divides whole numbers.
+inline fn divide(edit r: Registers, lanes: Lanes, step: Step, edit x: Row, f: fn(u64, u64) -> u64)
+    fails Declined {
+  if compare(r, step, x, (_, c) => c == 0) & lanes != 0 { fail Declined {} }
+  each_lane(lanes, lane => {
+    r[Int(step.a) + lane] = f(r[Int(step.b) + lane], r[Int(step.c) + lane])
+  })
+
+  read_row(r, step.a, edit x)
+}
+
+inline fn load(
+  edit buffer: WriteBuffer,
+  edit r: Registers,
+  lanes: Lanes,
+  step: Step,
+  edit x: Row,
+  width: Width,
+  memory: [u8],
+  memory_size: Size,
+) fails Declined {
+  add_offset(edit x, step.n, lanes, width, memory_size)
+  buffer.load_lanes(lanes, memory, edit x, width)
+  write_row(edit r, step.a, lanes, x)
+}
+
+inline fn store(
+  edit buffer: WriteBuffer,
+  r: Registers,
+  lanes: Lanes,
+  step: Step,
+  edit x: Row,
   width: Width,
   memory_size: Size,
-) -> Row? {
-  addresses = row_of(lane => if has_lane(lanes, lane) { bases[lane] +% n } else { 0 })
-  end = u64(memory_size & ~(width - 1))
-  faults = lanes_where(lane => (addresses[lane] & u64(width - 1) != 0) | (addresses[lane] >= end))
-  if faults == 0 { addresses } else { none }
+) fails Declined {
+  add_offset(edit x, step.n, lanes, width, memory_size)
+  buffer.store_lanes(lanes, x, width, lane => r[Int(step.a) + lane])
 }
 
-inline fn highest(counts: Counts, lanes: Lanes) -> Int {
-  var most = 0
+// Makes addresses, and declines if any of the cores would fault. The other lanes get address 0.
+inline fn add_offset(edit x: Row, n: u64, lanes: Lanes, width: Width, memory_size: Size)
+    fails Declined {
   for lane in 0..lane_count {
-    most = max(most, if has_lane(lanes, lane) { counts[lane] } else { 0 })
+    x[lane] = if has_lane(lanes, lane) { x[lane] +% n } else { 0 }
   }
 
-  most
+  end = u64(memory_size & ~(width - 1))
+  if lanes_where(lane => (x[lane] & u64(width - 1) != 0) | (x[lane] >= end)) != 0 {
+    fail Declined {}
+  }
 }

@@ -5,7 +5,7 @@
 // words.
 
 import hint
-import ./row { Lane, Lanes, Row, each_lane, lane_count, lanes_where, pack, row_of, set_lanes }
+import ./row { Lane, Lanes, Row, each_lane, lane_count, lanes_where, pack, update_lanes }
 import ./write {
   SlotBits, Width, Write, first_slot, load_number, number_in, place_of, slot_bits_for, word_of,
 }
@@ -30,6 +30,8 @@ pub type WriteBuffer {
   pub readonly searches: Int = 0,
   lowest: Row = [u64.max_value(); lane_count],
   highest: Row = [0; lane_count],
+  wanted: Row = [0; lane_count],
+  found: Row = [0; lane_count],
 }
 
 pub fn WriteBuffer.new() -> WriteBuffer { WriteBuffer {} }
@@ -56,6 +58,7 @@ pub inline fn WriteBuffer.load(
 ) -> u64 {
   word = word_of(u64(address))
   if word < @lowest[lane] or word > @highest[lane] { return load_number(memory, address, width) }
+  @combine()
   number_in(@own_view(place_of(lane, word), memory.load_le64(Int(word))), u64(address), width)
 }
 
@@ -65,54 +68,56 @@ pub inline fn WriteBuffer.store_lanes(
   lanes: Lanes,
   addresses: Row,
   width: Width,
-  values: Row,
+  value: fn(Lane) -> u64,
 ) {
   if @count + lane_count > @keys.size { @make_room() }
+  at = @count
+  pack(lane => Write(lane, addresses[lane], width, 0).key, lanes, edit @keys[at..at + lane_count])
   pack(
-    row_of(lane => Write(lane, addresses[lane], width, 0).key),
+    lane => Write(lane, addresses[lane], width, value(lane)).value,
     lanes,
-    edit @keys[@count..@count + lane_count],
+    edit @values[at..at + lane_count],
   )
-  pack(
-    row_of(lane => Write(lane, addresses[lane], width, values[lane]).value),
-    lanes,
-    edit @values[@count..@count + lane_count],
-  )
-  @count += lanes.count_ones()
-  lowest = row_of(lane => min(@lowest[lane], word_of(addresses[lane])))
-  highest = row_of(lane => max(@highest[lane], word_of(addresses[lane])))
-  set_lanes(edit @lowest, lanes, lowest)
-  set_lanes(edit @highest, lanes, highest)
+  @count = at + lanes.count_ones()
+  update_lanes(edit @lowest, lanes, (lane, low) => min(low, word_of(addresses[lane])))
+  update_lanes(edit @highest, lanes, (lane, high) => max(high, word_of(addresses[lane])))
 }
 
-// Loads for several cores at once. The other lanes' addresses have to be in memory too.
+// Loads for several cores at once, and replaces each address with its number. The other lanes'
+// addresses have to be in memory too.
 pub inline fn WriteBuffer.load_lanes(
   edit self,
   lanes: Lanes,
   memory: [u8],
-  addresses: Row,
+  edit row: Row,
   width: Width,
-) -> Row {
-  starts = row_of(lane => word_of(addresses[lane]))
-  var words = row_of(lane => memory.load_le64(Int.wrap(starts[lane])))
+) {
+  var starts = [u64(0); lane_count], words = [u64(0); lane_count]
+  for lane in 0..lane_count { starts[lane] = word_of(row[lane]) }
+  for lane in 0..lane_count { words[lane] = memory.load_le64(Int.wrap(starts[lane])) }
+
   in_span = lanes_where(lane => (@lowest[lane] <= starts[lane]) & (starts[lane] <= @highest[lane]))
-  if in_span & lanes != 0 { words = @own_views(in_span & lanes, starts, words) }
-  row_of(lane => number_in(words[lane], addresses[lane], width))
+  if in_span & lanes != 0 {
+    for lane in 0..lane_count { (@wanted[lane], @found[lane]) = (row[lane], words[lane]) }
+    @search(in_span & lanes)
+    for lane in 0..lane_count { (row[lane], words[lane]) = (@wanted[lane], @found[lane]) }
+  }
+
+  for lane in 0..lane_count { row[lane] = number_in(words[lane], row[lane], width) }
 }
 
-fn WriteBuffer.own_views(edit self, lanes: Lanes, starts: Row, take words: Row) -> Row {
+// Lays the cores' own writes to the `wanted` addresses over the words that were `found` in memory.
+fn WriteBuffer.search(edit self, lanes: Lanes) {
   hint.no_inline()
   @searches += lanes.count_ones()
+  @combine()
   each_lane(lanes, lane => {
-    words[lane] = @own_view(place_of(lane, starts[lane]), words[lane])
+    @found[lane] = @own_view(place_of(lane, @wanted[lane]), @found[lane])
   })
-
-  words
 }
 
 // Returns a word of memory as one core sees it.
-fn WriteBuffer.own_view(edit self, place: u64, shared_word: u64) -> u64 {
-  @combine()
+inline fn WriteBuffer.own_view(self, place: u64, shared_word: u64) -> u64 {
   position = @slots[@slot_for(place)] - @base
   if position < 0 { shared_word } else { @write(position).over(shared_word) }
 }
@@ -129,7 +134,11 @@ pub inline fn WriteBuffer.each_write(self, visit: fn(Write)) {
 
 // Indexes the whole log, and leaves just one write to each place.
 pub inline fn WriteBuffer.combine(edit self) {
-  if @indexed == @count { return }
+  if @indexed < @count { @index_the_rest() }
+}
+
+fn WriteBuffer.index_the_rest(edit self) {
+  hint.no_inline()
   if slot_bits_for(@count) > @slot_bits { @empty_index(@count * 2) }
   for position in @indexed..@count {
     write = @write(position)

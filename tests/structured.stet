@@ -44,6 +44,7 @@ type Writer { races: Bool, synchronizes: Bool, source: Text = "", labels: Int = 
 
 fn Writer.line(edit self, text: Str) { @source.add("{text}\n") }
 
+// allow(may-not-terminate): each nested block is deeper, and none nests beyond a depth of 4.
 fn Writer.block(edit self, edit rng: random.Rng, depth: Size) {
   for _ in 0..1 + rng.below(5) {
     if depth < 4 and rng.below(3 + depth) == 0 {

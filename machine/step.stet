@@ -1,0 +1,73 @@
+// Instructions in the form that's quickest to run.
+
+import ../instruction { Instruction, Operation }
+import ./row { Lanes, Row, has_lane, lane_count }
+
+// A gang's registers, with a row for each.
+pub type Registers = [u64; 256 * lane_count]
+
+// Where a register's row starts.
+pub type Register = u16 where it <= 255 * lane_count
+
+pub inline fn register(number: u8) -> Register { u16(number) * lane_count }
+
+pub inline fn read_row(registers: Registers, at: Register, edit row: Row) {
+  for lane in 0..lane_count { row[lane] = registers[Int(at) + lane] }
+}
+
+pub inline fn write_row(edit registers: Registers, at: Register, lanes: Lanes, row: Row) {
+  for lane in 0..lane_count {
+    (before, after) = (registers[Int(at) + lane], row[lane])
+    registers[Int(at) + lane] = if has_lane(lanes, lane) { after } else { before }
+  }
+}
+
+// The fields are an Instruction's, except that the first operand is always b, and a branch's second
+// is c. `chains` says that b is the result of the step before, so it needn't be read again.
+pub data Step { operation: Operation, chains: Bool, a: Register, b: Register, c: Register, n: u64 }
+
+pub fn steps_for(program: [Instruction]) -> List<Step> {
+  var steps = List<Step>(), last_result: u8? = none
+  steps.reserve_exact(program.size)
+  for instruction in program {
+    Instruction { operation, a, n, .. } = instruction
+    (b, c) = operands(instruction, last_result)
+    chains = last_result == b
+    steps.push(Step {
+      operation,
+      chains,
+      a: register(a),
+      b: register(b),
+      c: register(c),
+      n: u64.wrap(n),
+    })
+
+    last_result = if has_result(operation) { a } else { none }
+  }
+
+  // A jump may come from anywhere.
+  for instruction in program {
+    if has_target(instruction.operation) and edit steps.get(instruction.n) is some(target) {
+      target.chains = false
+    }
+  }
+
+  steps
+}
+
+// Puts the last result first, where the order doesn't matter.
+fn operands(instruction: Instruction, last_result: u8?) -> (u8, u8) {
+  Instruction { operation, a, b, c, .. } = instruction
+  match operation {
+    :add | :multiply | :bit_and | :bit_or | :bit_xor if last_result == c => (c, b)
+    :if_equal | :if_not_equal if last_result == b => (b, a)
+    :set_high | :jump_register => (a, c)
+    _ if has_target(operation) => (a, b)
+    else => (b, c)
+  }
+}
+
+// These are the operations that set a and go on to the next instruction, in the same round.
+fn has_result(operation: Operation) -> Bool { operation.code is 0x01..=0x33 }
+
+fn has_target(operation: Operation) -> Bool { operation.code is 0x40 | 0x41 | 0x48..=0x4d }
