@@ -5,6 +5,8 @@
 
 part of gang
 
+const lookahead = 6
+
 // The active cores have to run this instruction alone.
 type Declined {}
 
@@ -110,6 +112,7 @@ simd fn Gang.run_together(edit self, group: Lanes, shared: Shared, allowance: Si
           }
           :fence | :swap | :fetch_add | :compare_swap => {
             if step.operation is not :fence { add_offset(edit x, step.n, active, 8, memory_size) }
+            prefetch_from(program[Int(convoy.next) - 1..], r, memory)
             @synchronizing |= active
             convoy.leave(edit @next)
             break
@@ -157,6 +160,16 @@ inline fn apply_n(
 
 inline fn compare(r: Registers, step: Step, x: Row, test: fn(u64, u64) -> Bool) -> Lanes {
   lanes_where(lane => test(x[lane], r[Int(step.c) + lane]))
+}
+
+// A core often takes several locks, each of which misses the host's cache, and in a round of its
+// own. This lets those misses overlap. A base that's about to change only wastes a prefetch.
+inline fn prefetch_from(steps: [Step], r: Registers, memory: [u8]) {
+  for step in steps.first_items(lookahead) {
+    if step.operation is :swap | :fetch_add | :compare_swap {
+      for lane in 0..lane_count { memory.prefetch(Int.wrap(r[Int(step.b) + lane] +% step.n)) }
+    }
+  }
 }
 
 // No vector instruction divides whole numbers.

@@ -37,7 +37,20 @@ pub type WriteBuffer {
 pub fn WriteBuffer.new() -> WriteBuffer { WriteBuffer {} }
 
 pub inline fn WriteBuffer.store(edit self, lane: Lane, address: Size, width: Width, value: u64) {
-  @add(Write(lane, u64(address), width, value))
+  write = Write(lane, u64(address), width, value)
+
+  // A core that reads what it writes would have the log indexed after each store.
+  if @indexed == @count and @count > 0 {
+    earlier = @slots[@slot_for(write.place())] - @base
+    if earlier >= 0 { return @overwrite(earlier, write) }
+  }
+
+  @add(write)
+}
+
+inline fn WriteBuffer.overwrite(edit self, position: Size, write: Write) {
+  @keys[position] |= write.key
+  @values[position] = write.over(@values[position])
 }
 
 pub inline fn WriteBuffer.add(edit self, write: Write) {
@@ -145,8 +158,7 @@ fn WriteBuffer.index_the_rest(edit self) {
     at = @slot_for(write.place())
     earlier = @slots[at] - @base
     if earlier >= 0 {
-      @keys[earlier] |= write.key
-      @values[earlier] = write.over(@values[earlier])
+      @overwrite(earlier, write)
     } else {
       @keys[@indexed] = write.key
       @values[@indexed] = write.value
@@ -171,7 +183,7 @@ inline fn WriteBuffer.slot_for(self, place: u64) -> Size {
 fn WriteBuffer.empty_index(edit self, room: Size) {
   @base += @indexed
   @indexed = 0
-  @slot_bits = slot_bits_for(room)
+  @slot_bits = slot_bits_for(max(room, 32))
   @slots.grow_to(1 << @slot_bits, 0)
 }
 
