@@ -5,6 +5,7 @@
 // cores start in full gangs on the caller's thread, and spread out only while their rounds are
 // long.
 
+import ./convoy { break_even }
 import ./gang { Gang, GangSize, Shared }
 import ./row { lane_count }
 import ./status { Status }
@@ -23,10 +24,14 @@ const calm_rounds = 64
 // Gangs are made smaller only until there are this many, since each has room for sixteen cores.
 const most_small_gangs = 64
 
+// A package can't ask how many threads are free, so this is a guess for when the caller doesn't
+// say.
+const usual_threads = 4
+
 // All the gangs but the last have the same size. `expected` is the last round's effort.
 pub type Crew { cores: Size, pub gangs: List<Gang>, expected: Effort = Effort {}, calm: Size = 0 }
 
-// The host's work for a round. Smaller gangs share out only the part that's `by_core`.
+// The host's work for a round. The part `by_gang` is the same however few cores a gang has.
 type Effort { by_core: Int = 0, by_gang: Int = 0 }
 
 pub fn Crew.new(cores: Size) -> Crew { Crew { cores, gangs: new_gangs(cores, lane_count) } }
@@ -49,11 +54,11 @@ pub inline fn Crew.run(edit self, shared: Shared, allowance: Size, max_threads: 
     done = limit
     limit = min(allowance, max(first_slice, done * slice_growth))
     if done > 0 { @expected = @effort(limit / done) }
-    if @expected.by_core >= long_round {
+    if @wants_small_gangs(max_threads) {
       @regroup(min(@cores.ceil_div(min(max_threads else lane_count, most_small_gangs)), lane_count))
     }
 
-    if @gangs.size > 1 and @expected.by_core + @expected.by_gang >= long_round {
+    if @gangs.size > 1 and max(@expected.by_core, 0) + @expected.by_gang >= long_round {
       limit = min(allowance, max(limit, first_slice * slice_growth))
       @run_on_threads(shared, limit, max_threads else @gangs.size)
     } else {
@@ -62,8 +67,15 @@ pub inline fn Crew.run(edit self, shared: Shared, allowance: Size, max_threads: 
   }
 
   @expected = @effort(1)
-  @calm = if @expected.by_core < long_round { min(@calm + 1, calm_rounds) } else { 0 }
+  @calm = if @wants_small_gangs(max_threads) { 0 } else { min(@calm + 1, calm_rounds) }
   if @calm == calm_rounds { @regroup(lane_count) }
+}
+
+// With a thread for every core or two, running them one at a time beats vector instructions as
+// well.
+inline fn Crew.wants_small_gangs(self, max_threads: Size?) -> Bool {
+  are_few = @cores < break_even * (max_threads else usual_threads)
+  @expected.by_core + (if are_few { @expected.by_gang } else { 0 }) >= long_round
 }
 
 fn Crew.run_on_threads(edit self, shared: Shared, allowance: Size, threads: Size) {

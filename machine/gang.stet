@@ -88,8 +88,12 @@ pub simd fn Gang.run(edit self, shared: Shared, allowance: Size) {
   @longest = Int(highest(@used))
 }
 
-// Roughly what this round has cost the host, in instructions on one core at a time.
-pub inline fn Gang.effort_by_core(self) -> Int { @used_alone + 4 * @buffer.searches }
+// Roughly what this round has cost the host, in instructions on one core at a time. A write counts
+// against it, since it's slower to merge when another thread has made it.
+pub inline fn Gang.effort_by_core(self) -> Int {
+  @used_alone + 4 * (@buffer.searches - @buffer.count)
+}
+
 pub inline fn Gang.effort_by_gang(self) -> Int { break_even * @longest + 4 * @size }
 
 pub inline fn Gang.register(self, lane: Lane, register: Register) -> u64 {

@@ -5,10 +5,15 @@
 
 import ./gang { Gang }
 import ./overlap { Overlap, Rival, settle }
-import ./write { first_slot, slot_bits_for, word_size }
+import ./write { SlotBits, first_slot, slot_bits_for, word_size }
+import ./write_buffer { WriteBuffer }
 
 // Scratch space, which is kept from round to round.
-pub type Merger { writers: List<u64> = [], contested: List<Size> = [] }
+pub type Merger {
+  writers: List<u64> = [],
+  contested: List<Size> = [],
+  most_gangs: Int = (1 << (64 - gang_shift)) - 1,
+}
 
 pub fn Merger.new() -> Merger { Merger {} }
 
@@ -28,9 +33,7 @@ pub fn Merger.merge(
 
   writes = gangs.sum(gang => gang.buffer.count)
   if writes == 0 { return }
-  for gang in gangs {
-    gang.buffer.each_write(write => write.merge_into(edit memory))
-  }
+  for gang in gangs { gang.buffer.merge_into(edit memory) }
 
   if spans_are_apart(gangs) { return }
   @find_contested(gangs, writes)
@@ -66,38 +69,61 @@ fn spans_are_apart(gangs: [Gang]) -> Bool {
   true
 }
 
-// A slot of `writers` has a word's address above these bits, and in them its last writer's
-// core plus 1. Any cores whose numbers don't fit are taken to contest every word that they write.
-const core_bits = 27
+// A slot of `writers` has the place of a word's last write, and from this bit up its gang's index
+// plus 1. Gangs past `most_gangs` don't fit, and are taken to contest every word that they write.
+const gang_shift = 45
+const word_bits: u64 = (1 << gang_shift) - 256
 
 // Lists the address of each word that several cores wrote, maybe more than once.
 fn Merger.find_contested(edit self, gangs: [Gang], writes: Size) {
   @contested.clear()
   bits = slot_bits_for(writes)
   @writers.grow_to(1 << bits, 0)
-  edit slots = @writers[..1 << bits]
-  slots.fill(0)
-  for gang in gangs {
-    if gang.first_core + gang.size >= 1 << core_bits {
+  @writers[..1 << bits].fill(0)
+  for index, gang in gangs {
+    if index < @most_gangs {
+      add_writers(
+        gang.buffer,
+        u64(index + 1) << gang_shift,
+        edit @writers[..1 << bits],
+        bits,
+        edit @contested,
+      )
+    } else {
       gang.buffer.each_write(write => @contested.push(write.address()))
-      continue
+    }
+  }
+}
+
+simd fn add_writers(
+  buffer: WriteBuffer,
+  gang: u64,
+  edit slots: [u64],
+  bits: SlotBits,
+  edit contested: List<Size>,
+) {
+  buffer.each_write(write => {
+    writer = gang | write.place()
+    var at = first_slot(u64(write.address()), bits)
+
+    // It's one branch, because the host can't predict which of these it will be.
+    while min(slots[at], slots[at] ^ writer) != 0 {
+      if (slots[at] ^ writer) & word_bits == 0 {
+        contested.push(write.address())
+        break
+      }
+
+      at = (at + 1) & (slots.size - 1)
     }
 
-    gang.buffer.each_write(write => {
-      word = u64(write.address())
-      writer = (word << core_bits) | u64(gang.first_core + write.lane() + 1)
-      var at = first_slot(word, bits)
-      while (slots[at] != 0) & (slots[at] >> core_bits != word) { at = (at + 1) & (slots.size - 1) }
-      if (slots[at] != 0) & (slots[at] != writer) { @contested.push(write.address()) }
-      slots[at] = writer
-    })
-  }
+    slots[at] = writer
+  })
 }
 
 // Returns each core's combined write to each of the words. A few other writes come with them, and
 // do no harm.
 fn rivals_for(words: [Size], edit gangs: [Gang]) -> List<Rival> {
-  bits = slot_bits_for(words.size * 16)
+  bits = slot_bits_for(words.size * 8)
   var is_wanted = List.filled(1 << bits, false), rivals = List<Rival>()
   for word in words { is_wanted[first_slot(u64(word), bits)] = true }
   for edit gang in gangs {

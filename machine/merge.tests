@@ -26,12 +26,11 @@ test "each byte comes from the highest core that wrote it" (stores: List<Store>,
   expect memory == expected
 }
 
-test "cores with the very highest numbers still overlap" {
-  first_core = (1 << core_bits) + each(-18, -17, -16, 0)
-  var gangs: List<Gang> = [Gang(0, 1), Gang(first_core, 16)], memory = List.filled(8, u8(0))
-  gangs[0].buffer.store(0, 0, 1, 7)
+test "gangs with the very highest indexes still overlap" {
+  var gangs: List<Gang> = [Gang(0, 16), Gang(16, 16)], memory = List.filled(8, u8(0))
+  gangs[0].buffer.store(15, 0, 1, 7)
   gangs[1].buffer.store(15, 0, 1, 9)
-  var merger = Merger(), overlaps = List<Overlap>()
+  var merger = Merger { most_gangs: each(0..3) }, overlaps = List<Overlap>()
   merger.merge(edit gangs, edit memory, 0, edit overlaps)
-  expect overlaps == [Overlap { round: 0, address: 0, size: 1, loser: 0, winner: first_core + 15 }]
+  expect overlaps == [Overlap { round: 0, address: 0, size: 1, loser: 15, winner: 31 }]
 }

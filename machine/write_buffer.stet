@@ -8,6 +8,7 @@ import hint
 import ./row { Lane, Lanes, Row, each_lane, lane_count, lanes_where, pack, update_lanes }
 import ./write {
   SlotBits, Width, Write, first_slot, load_number, number_in, place_of, slot_bits_for, word_of,
+  word_size,
 }
 
 // A log that's this long combines its writes before it grows, so that it can't grow without end.
@@ -15,7 +16,8 @@ const long_log = 1 << 16
 
 // The log is the first `count` of `keys` and `values`. The first `indexed` of those are all to
 // different places, and are in the hash table, which is the start of `slots`. A slot has a position
-// in the log plus `base`. Lower numbers are vacant, so raising `base` empties the table.
+// in the log plus `base`. Lower numbers are vacant, so raising `base` empties the table. The
+// writes before `first_partial` are all of whole words.
 //
 // `lowest` and `highest` have the addresses of the words at the ends of each core's span.
 // `searches` counts the words that `load_lanes` has had to look up in this round.
@@ -24,6 +26,7 @@ pub type WriteBuffer {
   values: List<u64> = [],
   pub readonly count: Size = 0,
   indexed: Size = 0,
+  first_partial: Int = Int.max_value(),
   slots: List<Int> = [],
   slot_bits: SlotBits = 1,
   base: Int = 1,
@@ -55,6 +58,7 @@ inline fn WriteBuffer.overwrite(edit self, position: Size, write: Write) {
 
 pub inline fn WriteBuffer.add(edit self, write: Write) {
   if @count == @keys.size { @make_room() }
+  if write.marks() != 0xff { @first_partial = min(@first_partial, @count) }
   @keys[@count] = write.key
   @values[@count] = write.value
   @count += 1
@@ -85,6 +89,7 @@ pub inline fn WriteBuffer.store_lanes(
 ) {
   if @count + lane_count > @keys.size { @make_room() }
   at = @count
+  if width < word_size { @first_partial = min(@first_partial, at) }
   pack(lane => Write(lane, addresses[lane], width, 0).key, lanes, edit @keys[at..at + lane_count])
   pack(
     lane => Write(lane, addresses[lane], width, value(lane)).value,
@@ -145,6 +150,19 @@ pub inline fn WriteBuffer.each_write(self, visit: fn(Write)) {
   for i, key in keys { visit(Write { key, value: values[i] }) }
 }
 
+// Writes the log to memory, without regard to which core is the highest.
+pub fn WriteBuffer.merge_into(self, edit memory: [u8]) {
+  (keys, values) = (@keys[..@count], @values[..@count])
+  whole = min(@first_partial, @count)
+  for i in 0..whole {
+    memory.store_le64(Write { key: keys[i], value: 0 }.address(), values[i])
+  }
+
+  for i in whole..@count {
+    Write { key: keys[i], value: values[i] }.merge_into(edit memory)
+  }
+}
+
 // Indexes the whole log, and leaves just one write to each place.
 pub inline fn WriteBuffer.combine(edit self) {
   if @indexed < @count { @index_the_rest() }
@@ -152,7 +170,8 @@ pub inline fn WriteBuffer.combine(edit self) {
 
 fn WriteBuffer.index_the_rest(edit self) {
   hint.no_inline()
-  if slot_bits_for(@count) > @slot_bits { @empty_index(@count * 2) }
+  if slot_bits_for(@count) > @slot_bits { @empty_index(@count) }
+  if @first_partial < @count { @first_partial = min(@first_partial, @indexed) }
   for position in @indexed..@count {
     write = @write(position)
     at = @slot_for(write.place())
@@ -189,10 +208,21 @@ fn WriteBuffer.empty_index(edit self, room: Size) {
 
 fn WriteBuffer.make_room(edit self) {
   hint.no_inline()
-  if @count >= long_log { @combine() }
+  if @count >= long_log and not @fills_its_spans() { @combine() }
   size = 2 * @count + lane_count
   @keys.grow_to(size, 0)
   @values.grow_to(size, 0)
+}
+
+// Whether the log has about one write for each word of the spans, as when the cores fill arrays.
+// Then combining would save little, and if it does keep growing this soon stops being true.
+fn WriteBuffer.fills_its_spans(self) -> Bool {
+  var words = 0
+  for lane, low in @lowest {
+    if low <= @highest[lane] { words += Int(@highest[lane] - low) / word_size + 1 }
+  }
+
+  words / 2 <= @count <= words
 }
 
 // What the merge relies on, in a buffer for this many cores. It holds after any loads and stores.
@@ -203,6 +233,7 @@ pub spec fn WriteBuffer.is_valid(self, cores: Size) -> Bool {
     write = @write(position)
     write.lane() < cores
       and write.place() == place_of(write.lane(), u64(write.address()))
+      and (position >= @first_partial or write.marks() == 0xff)
       and write.value & ~write.marked_bytes() == 0
       and @lowest[write.lane()] <= u64(write.address()) <= @highest[write.lane()]
       and (position >= @indexed or @slots[@slot_for(write.place())] == @base + position)
@@ -250,7 +281,7 @@ pub simd fn WriteBuffer.spans_are_apart(self) -> Bool {
 // The next round's index starts at the size that this one needed.
 pub inline fn WriteBuffer.clear(edit self) {
   if @indexed > 0 { @empty_index(@indexed) }
-  (@count, @searches) = (0, 0)
+  (@count, @searches, @first_partial) = (0, 0, Int.max_value())
   @lowest = [u64.max_value(); lane_count]
   @highest = [0; lane_count]
 }

@@ -1,9 +1,5 @@
 import random
 
-fn WriteBuffer.merge_into(self, edit memory: [u8]) {
-  @each_write(write => write.merge_into(edit memory))
-}
-
 test "a load mixes the core's own bytes with shared ones" {
   memory = List.filled(64, u8(0x11))
   var buffer = WriteBuffer()
@@ -62,6 +58,16 @@ test "a log of writes to a few places doesn't grow without end" {
   expect buffer.keys.size < 3 * long_log
   buffer.merge_into(edit memory)
   expect memory == List.filled_by(8, i => u8(0xf8 + i))
+}
+
+test "a log that fills an array isn't indexed, until it goes round again" {
+  var buffer = WriteBuffer(), memory = List.filled(3 * long_log * 8, u8(0))
+  for i in 0..3 * long_log { buffer.store(0, i * 8, 8, 1) }
+  expect buffer.indexed == 0
+  for i in 0..3 * long_log { buffer.store(0, i * 8, 4, 2) }
+  expect buffer.count < 6 * long_log
+  buffer.merge_into(edit memory)
+  expect memory.chunks(8).all(word => word.load_le64(0) == 2)
 }
 
 fn random_access(edit rng: random.Rng, memory_size: Size) -> (Int, Int) {
