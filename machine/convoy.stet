@@ -103,13 +103,12 @@ pub inline fn Convoy.branch(edit self, edit route: Route, lanes: Lanes, target: 
   update_lanes(edit route.origins, taken, (_, origin) => origin +% distance)
   if target >= @next {
     @wait(edit route, taken, target)
-  } else {
-    @go_back(@next - target, @active)
+    if distance > short_jump and @active == 0 { @next = @nearest.at }
+  } else if taken != 0 {
+    @go_back(@next - target, taken)
     @wait(edit route, @active & ~lanes, @next)
     @next = target
   }
-
-  if distance > short_jump and @active == 0 { @next = @nearest.at }
 }
 
 // Sends each active core to its own target.

@@ -5,124 +5,42 @@
 
 part of gang
 
+// How many instructions, from a synchronizing one on, are searched for addresses to prefetch.
 const lookahead = 6
 
-// The active cores have to run this instruction alone.
+// Why the active cores stopped going straight on. They have run the instruction that says so,
+// unless they `decline` it. After `branch_each`, their targets are in the gang's `next`.
+type Turn = arrive | branch(Lanes) | branch_each | synchronize | decline
+
 type Declined {}
 
 // Runs the cores of `group` for as long as that pays.
 simd fn Gang.run_together(edit self, group: Lanes, shared: Shared, allowance: Size) {
   simd512.enable()
   simd.enable_gathers()
-  Shared { program, memory, memory_size, core_count } = shared
-  edit r = @registers
+  program = shared.program
   var route = Route(@next, @used)
   var convoy = Convoy(group, @next, u64(allowance - @longest), edit route)
-
-  // `x` is each step's first operand, and then its result.
-  var x = [u64(0); lane_count]
   while convoy.members != 0 {
-    (active, end) = (convoy.active, min(convoy.end(), u64(program.size)))
+    end = min(convoy.end(), u64(program.size))
     if convoy.next >= end {
       convoy.resume(route, edit @next, u64(allowance), u64(program.size))
       continue
     }
 
-    read_row(r, program[Int(convoy.next)].b, edit x)
-    {
-      while convoy.next < end {
-        step = program[Int(convoy.next)]
-        convoy.next += 1
-        if not step.chains { read_row(r, step.b, edit x) }
-
-        match step.operation {
-          :set => apply_n(edit r, active, step, edit x, (_, n) => n)
-          :set_high =>
-            apply_n(edit r, active, step, edit x, (b, n) => (n <<% 32) | (b & 0xffff_ffff))
-          :core_id => compute(edit r, active, step, edit x, (lane, _) => u64(@first_core + lane))
-          :core_count => compute(edit r, active, step, edit x, (_, _) => u64(core_count))
-          :add => apply(edit r, active, step, edit x, (b, c) => b +% c)
-          :subtract => apply(edit r, active, step, edit x, (b, c) => b -% c)
-          :multiply => apply(edit r, active, step, edit x, (b, c) => b *% c)
-          :bit_and => apply(edit r, active, step, edit x, (b, c) => b & c)
-          :bit_or => apply(edit r, active, step, edit x, (b, c) => b | c)
-          :bit_xor => apply(edit r, active, step, edit x, (b, c) => b ^ c)
-          :shift_left => apply(edit r, active, step, edit x, (b, c) => b <<% shift_count(c))
-          :shift_right => apply(edit r, active, step, edit x, (b, c) => b >> shift_count(c))
-          :shift_right_signed => apply(edit r, active, step, edit x, shift_right_signed)
-          :add_n => apply_n(edit r, active, step, edit x, (b, n) => b +% n)
-          :multiply_n => apply_n(edit r, active, step, edit x, (b, n) => b *% n)
-          :bit_and_n => apply_n(edit r, active, step, edit x, (b, n) => b & n)
-          :bit_or_n => apply_n(edit r, active, step, edit x, (b, n) => b | n)
-          :bit_xor_n => apply_n(edit r, active, step, edit x, (b, n) => b ^ n)
-          :shift_left_n => apply_n(edit r, active, step, edit x, (b, n) => b <<% shift_count(n))
-          :shift_right_n => apply_n(edit r, active, step, edit x, (b, n) => b >> shift_count(n))
-          :shift_right_signed_n => apply_n(edit r, active, step, edit x, shift_right_signed)
-          :divide => divide(edit r, active, step, edit x, (b, c) => b / c)
-          :remainder => divide(edit r, active, step, edit x, (b, c) => b % c)
-          :load8 => load(edit @buffer, edit r, active, step, edit x, 1, memory, memory_size)
-          :load16 => load(edit @buffer, edit r, active, step, edit x, 2, memory, memory_size)
-          :load32 => load(edit @buffer, edit r, active, step, edit x, 4, memory, memory_size)
-          :load64 => load(edit @buffer, edit r, active, step, edit x, 8, memory, memory_size)
-          :store8 => store(edit @buffer, r, active, step, edit x, 1, memory_size)
-          :store16 => store(edit @buffer, r, active, step, edit x, 2, memory_size)
-          :store32 => store(edit @buffer, r, active, step, edit x, 4, memory_size)
-          :store64 => store(edit @buffer, r, active, step, edit x, 8, memory_size)
-          :jump => {
-            convoy.branch(edit route, active, step.n)
-            break
-          }
-          :call => {
-            compute(edit r, active, step, edit x, (_, _) => convoy.next)
-            convoy.branch(edit route, active, step.n)
-            break
-          }
-          :jump_register => {
-            update_lanes(edit @next, active, (lane, _) => x[lane])
-            convoy.branch_each(edit route, @next)
-            break
-          }
-          :if_equal => {
-            convoy.branch(edit route, compare(r, step, x, (b, c) => b == c), step.n)
-            break
-          }
-          :if_not_equal => {
-            convoy.branch(edit route, compare(r, step, x, (b, c) => b != c), step.n)
-            break
-          }
-          :if_less_signed => {
-            convoy.branch(edit route, compare(r, step, x, is_less_signed), step.n)
-            break
-          }
-          :if_at_least_signed => {
-            convoy.branch(
-              edit route,
-              compare(r, step, x, (b, c) => not is_less_signed(b, c)),
-              step.n,
-            )
-            break
-          }
-          :if_less => {
-            convoy.branch(edit route, compare(r, step, x, (b, c) => b < c), step.n)
-            break
-          }
-          :if_at_least => {
-            convoy.branch(edit route, compare(r, step, x, (b, c) => b >= c), step.n)
-            break
-          }
-          :fence | :swap | :fetch_add | :compare_swap => {
-            if step.operation is not :fence { add_offset(edit x, step.n, active, 8, memory_size) }
-            prefetch_from(program[Int(convoy.next) - 1..], r, memory)
-            @synchronizing |= active
-            convoy.leave(edit @next)
-            break
-          }
-          :halt => fail Declined {}
-        }
+    var at = Int(convoy.next)
+    turn = @run_straight(edit at, Int(end), convoy.active, shared) catch _ { :decline }
+    convoy.next = u64(at) + u64(turn is not :arrive | :decline)
+    match turn {
+      :arrive => {}
+      :branch(lanes) => convoy.branch(edit route, lanes, program[at].n)
+      :branch_each => convoy.branch_each(edit route, @next)
+      :synchronize => {
+        prefetch_from(program[at..], @registers, shared.memory)
+        @synchronizing |= convoy.active
+        convoy.leave(edit @next)
       }
-    } catch _ {
-      convoy.next -= 1
-      convoy.leave(edit @next)
+      :decline => convoy.leave(edit @next)
     }
   }
 
@@ -130,6 +48,85 @@ simd fn Gang.run_together(edit self, group: Lanes, shared: Shared, allowance: Si
   (positions, synchronizing) = (@next, @synchronizing)
   update_lanes(edit @used, group, (lane, _) => positions[lane] -% route.origins[lane])
   update_lanes(edit @used, group & synchronizing, (_, used) => used -% 1)
+}
+
+// Runs the steps from `at` on the active cores, and leaves `at` at `end` or at the one that turns.
+inline fn Gang.run_straight(
+  edit self,
+  edit at: Int,
+  end: Size,
+  active: Lanes,
+  shared: Shared,
+) -> Turn fails Declined {
+  require 0 <= at < end <= shared.program.size
+
+  Shared { program, memory, memory_size, core_count } = shared
+  edit r = @registers
+
+  // `x` is each step's first operand, and then its result.
+  var x = [u64(0); lane_count]
+  read_row(r, program[at].b, edit x)
+  loop {
+    step = program[at]
+    match step.operation {
+      :set => apply_n(edit r, active, step, edit x, (_, n) => n)
+      :set_high => apply_n(edit r, active, step, edit x, (b, n) => (n <<% 32) | (b & 0xffff_ffff))
+      :core_id => compute(edit r, active, step, edit x, (lane, _) => u64(@first_core + lane))
+      :core_count => compute(edit r, active, step, edit x, (_, _) => u64(core_count))
+      :add => apply(edit r, active, step, edit x, (b, c) => b +% c)
+      :subtract => apply(edit r, active, step, edit x, (b, c) => b -% c)
+      :multiply => apply(edit r, active, step, edit x, (b, c) => b *% c)
+      :bit_and => apply(edit r, active, step, edit x, (b, c) => b & c)
+      :bit_or => apply(edit r, active, step, edit x, (b, c) => b | c)
+      :bit_xor => apply(edit r, active, step, edit x, (b, c) => b ^ c)
+      :shift_left => apply(edit r, active, step, edit x, (b, c) => b <<% shift_count(c))
+      :shift_right => apply(edit r, active, step, edit x, (b, c) => b >> shift_count(c))
+      :shift_right_signed => apply(edit r, active, step, edit x, shift_right_signed)
+      :add_n => apply_n(edit r, active, step, edit x, (b, n) => b +% n)
+      :multiply_n => apply_n(edit r, active, step, edit x, (b, n) => b *% n)
+      :bit_and_n => apply_n(edit r, active, step, edit x, (b, n) => b & n)
+      :bit_or_n => apply_n(edit r, active, step, edit x, (b, n) => b | n)
+      :bit_xor_n => apply_n(edit r, active, step, edit x, (b, n) => b ^ n)
+      :shift_left_n => apply_n(edit r, active, step, edit x, (b, n) => b <<% shift_count(n))
+      :shift_right_n => apply_n(edit r, active, step, edit x, (b, n) => b >> shift_count(n))
+      :shift_right_signed_n => apply_n(edit r, active, step, edit x, shift_right_signed)
+      :divide => divide(edit r, active, step, edit x, (b, c) => b / c)
+      :remainder => divide(edit r, active, step, edit x, (b, c) => b % c)
+      :load8 => load(edit @buffer, edit r, active, step, edit x, 1, memory, memory_size)
+      :load16 => load(edit @buffer, edit r, active, step, edit x, 2, memory, memory_size)
+      :load32 => load(edit @buffer, edit r, active, step, edit x, 4, memory, memory_size)
+      :load64 => load(edit @buffer, edit r, active, step, edit x, 8, memory, memory_size)
+      :store8 => store(edit @buffer, r, active, step, edit x, 1, memory_size)
+      :store16 => store(edit @buffer, r, active, step, edit x, 2, memory_size)
+      :store32 => store(edit @buffer, r, active, step, edit x, 4, memory_size)
+      :store64 => store(edit @buffer, r, active, step, edit x, 8, memory_size)
+      :jump => return :branch(active)
+      :call => {
+        compute(edit r, active, step, edit x, (_, _) => u64(at + 1))
+        return :branch(active)
+      }
+      :jump_register => {
+        update_lanes(edit @next, active, (lane, _) => x[lane])
+        return :branch_each
+      }
+      :if_equal => return :branch(compare(r, step, x, (b, c) => b == c))
+      :if_not_equal => return :branch(compare(r, step, x, (b, c) => b != c))
+      :if_less_signed => return :branch(compare(r, step, x, is_less_signed))
+      :if_at_least_signed => return :branch(compare(r, step, x, (b, c) => not is_less_signed(b, c)))
+      :if_less => return :branch(compare(r, step, x, (b, c) => b < c))
+      :if_at_least => return :branch(compare(r, step, x, (b, c) => b >= c))
+      :fence => return :synchronize
+      :swap | :fetch_add | :compare_swap => {
+        add_offset(edit x, step.n, active, 8, memory_size)
+        return :synchronize
+      }
+      :halt => fail Declined {}
+    }
+
+    at += 1
+    if at >= end { return :arrive }
+    if not program[at].chains { read_row(r, program[at].b, edit x) }
+  }
 }
 
 inline fn compute(
