@@ -5,26 +5,26 @@ import lockstep { Config, Machine, Overlap }
 import random
 import lockstep/assembler { assemble }
 
-const cores = 16
+pub const cores = 16
 const accounts = 1_000_000
 const batches = 40
-const batch_size = 100_000
+pub const batch_size = 100_000
 
 // A payment has the payer and the payee in 32 bits each, and then a 64-bit amount.
-const payment_size = 16
+pub const payment_size = 16
 const share_size = batch_size / cores * payment_size
 
 // Where things are in memory. An account is a lock and a balance.
-const posted = 0
+pub const posted = 0
 const finished = 64
 const scratch = 1 << 16
-const inbox = 1 << 20
+pub const inbox = 1 << 20
 const ledger = 16 << 20
 const totals = 48 << 20
 const journals = 64 << 20
 const journal_size = 8 << 20
 
-const source = """
+pub const source = """
           core  r1
           muli  r2, r1, 4096
           addi  r2, r2, {scratch}
@@ -148,7 +148,7 @@ fn run_day(title: Str, threads: Int) -> Day {
   }
 }
 
-fn fill_batch(edit batch: [u8], edit rng: random.Rng) {
+pub fn fill_batch(edit batch: [u8], edit rng: random.Rng) {
   for at in 0..batch.size by payment_size {
     payer = rng.below(accounts)
     payee = (payer + 1 + rng.below(accounts - 1)) % accounts
@@ -164,12 +164,23 @@ fn digest(memory: [u8]) -> u64 {
   hash
 }
 
+fn overlap_digest(overlaps: [Overlap]) -> u64 {
+  var hash = u64(0)
+  for overlap in overlaps {
+    for n in [overlap.round, overlap.address, overlap.size, overlap.loser, overlap.winner] {
+      hash = hash.rotate_left(7) +% u64(n)
+    }
+  }
+
+  hash
+}
+
 fn main() -> u8 {
   primary = run_day("primary", 4)
   standby = run_day("standby", 1)
   Console.print("{primary.rounds} rounds, {primary.instructions} instructions")
   Console.print("{primary.waiting} ticks of waiting, {primary.overlaps.size} overlaps")
-  Console.print("memory {primary.digest.hex(16)}")
+  Console.print("digests {primary.digest.hex(16)} {overlap_digest(primary.overlaps).hex(16)}")
   if standby != primary {
     Log.line("the standby disagrees")
     return 1

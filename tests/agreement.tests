@@ -1,5 +1,6 @@
 import lockstep { Config, Machine, Report }
 import random
+import lockstep/assembler { assemble }
 import lockstep/instruction { Instruction, encode }
 
 import ./plain { PlainMachine }
@@ -54,6 +55,27 @@ test "structured programs agree with the plain machine" (seed: u32) {
   allowance = pick(edit rng, [3, 40, 200])
   config = Config { cores, memory_size: structured_memory_size(cores), allowance }
   _ = expect_agreement(structured_program(edit rng), config)
+}
+
+// Each core leaves a chain of branches at its own place, and the exits come in either order.
+test "cores that all branch apart agree with the plain machine" {
+  (empty_exits, is_reversed) = (each(0, 7, 12), each(false, true))
+  exits = empty_exits + 16
+  var source = "core r1\naddi r1, r1, {empty_exits}\n"
+  for i in 0..exits {
+    source.add("set r2, {i}\nbeq r1, r2, exit{if is_reversed { exits - 1 - i } else { i }}\n")
+  }
+
+  for i in 0..exits { source.add("exit{i}: addi r3, r3, {i}\nmuli r3, r3, 3\n") }
+  program = assemble(source + "st64 r3, [r0]\njmp 0")
+  _ = expect_agreement(program, Config { cores: 16, memory_size: 8, allowance: each(45, 300) })
+}
+
+test "cores that jump to addresses in registers agree with the plain machine" {
+  (first, stride) = (each(-1, 0, 3, 4, 20), each(0, 1, -1, 0x7fff_ffff))
+  source = "core r1\nmuli r1, r1, {stride}\naddi r1, r1, {first}\njr r1\n"
+  program = assemble(source + "addi r1, r1, -1\n".repeat(12) + "bne r1, r0, -1\njmp 0")
+  _ = expect_agreement(program, Config { cores: 16, memory_size: 0, allowance: 40 })
 }
 
 test "any instructions at all agree with the plain machine" (

@@ -1,7 +1,7 @@
 // Runs random programs on real host threads, and compares each run with the plain machine. Ordinary
 // tests run everything on one thread, so test/threads.sh builds and runs this.
 
-import lockstep { Config, Machine }
+import lockstep { Config, Count, Machine, Overlap, Report }
 import random
 
 import ./plain { PlainMachine }
@@ -32,6 +32,26 @@ fn structured_case(seed: Int) -> (List<u8>, Config) {
   (structured_program(edit rng), config)
 }
 
+// Each change can move the cores to other gangs.
+fn agrees_when_threads_change(
+  program: [u8],
+  config: Config,
+  model: PlainMachine,
+  expected: Report,
+) -> Bool {
+  var machine = Machine(program, config), overlaps = List<Overlap>(), waiting = 0
+  counts: List<Count?> = [none, 1, 3, 8, 2]
+  for threads in counts {
+    report = machine.run(rounds / counts.size, threads)
+    overlaps.extend(report.overlaps)
+    waiting += report.waiting()
+  }
+
+  machine.memory() == model.memory
+    and overlaps == expected.overlaps
+    and waiting == expected.waiting()
+}
+
 fn main() -> u8 {
   var instructions = 0, overlaps = 0
   for seed in 0..programs {
@@ -41,12 +61,20 @@ fn main() -> u8 {
     for threads in [1, 2, 3, 4, 100] {
       var machine = Machine(program, config)
       report = machine.run(rounds, threads)
-      registers =
-        List.filled_by(config.cores, id => machine.registers(id) == model.cores[id].registers)
+      registers = List.filled_by(
+        config.cores,
+        id => machine.registers(id) == model.cores[id].registers
+          and machine.status(id) == model.cores[id].status,
+      )
       if report != expected or machine.memory() != model.memory or registers.has(false) {
         Log.line("program {seed} differs from the plain machine on {threads} threads")
         return 1
       }
+    }
+
+    if not agrees_when_threads_change(program, config, model, expected) {
+      Log.line("program {seed} differs from the plain machine when its threads change")
+      return 1
     }
 
     instructions += expected.instructions()
