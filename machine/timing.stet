@@ -49,15 +49,15 @@ pub inline fn Times.add_round(
   turns: Size,
 ) {
   // Every tick of a core that's still running is either work or waiting.
-  tested claim every lane in 0..lane_count {
+  claim every lane in 0..lane_count {
     if has_lane(running, lane) { @total(lane) == (old self).total(lane) + longest + turns }
   }
 
   // Only its instructions count as work, and no waiting is ever taken back.
-  tested claim every lane in 0..lane_count {
+  claim every lane in 0..lane_count {
     own_turns = Int(has_lane(synchronizing, lane))
-    @working[lane] == (old @working)[lane] + Int.wrap(instructions[lane]) + own_turns
-      and (Int.wrap(instructions[lane]) > longest
+    @working[lane] == (old @working)[lane] + Int(instructions[lane]) + own_turns
+      and (Int(instructions[lane]) > longest
         or @waiting_for_merge[lane] >= (old @waiting_for_merge)[lane])
       and (own_turns > turns or @waiting_for_turns[lane] >= (old @waiting_for_turns)[lane])
   }
@@ -65,8 +65,8 @@ pub inline fn Times.add_round(
   for lane in 0..lane_count {
     own_turns = if has_lane(synchronizing, lane) { 1 } else { 0 }
     is_running = has_lane(running, lane)
-    @working[lane] += Int.wrap(instructions[lane]) + own_turns
-    @waiting_for_merge[lane] += if is_running { longest - Int.wrap(instructions[lane]) } else { 0 }
+    @working[lane] += Int(instructions[lane]) + own_turns
+    @waiting_for_merge[lane] += if is_running { longest - Int(instructions[lane]) } else { 0 }
     @waiting_for_turns[lane] += if is_running { turns - own_turns } else { 0 }
   }
 }

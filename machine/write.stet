@@ -13,6 +13,19 @@ pub data Write { key: u64, value: u64 }
 
 // The address has to be a multiple of the width, which keeps the write inside one word.
 pub inline fn Write.new(lane: Lane, address: u64, width: Width, value: u64) -> Write {
+  // It holds and marks the bytes that it was given, and no others.
+  claim if address < 1 << 37 and address % u64(width) == 0 {
+    result.lane() == lane and result.address() == Int(address) / word_size * word_size
+  }
+
+  claim if address % u64(width) == 0 {
+    every i in 0..word_size {
+      at = i - Int(address % 8)
+      result.has_byte(i) == (0 <= at < width)
+        and byte_of(result.value, i) == if 0 <= at < width { byte_of(value, at) } else { 0 }
+    }
+  }
+
   offset = Int(address & 7)
   Write {
     key: (place_of(lane, address) <<% 8) | (((u64(1) << width) - 1) << offset),
@@ -42,9 +55,26 @@ pub fn Write.has_byte(self, i: Int) -> Bool { 0 <= i < word_size and (@marks() >
 pub spec fn Write.marked_bytes(self) -> u64 { ~unmarked_bytes[@marks()] }
 
 // Returns the word as it is after this write.
-pub inline fn Write.over(self, word: u64) -> u64 { (word & unmarked_bytes[@marks()]) | @value }
+pub inline fn Write.over(self, word: u64) -> u64 {
+  // A byte that isn't marked keeps its value, as long as `value` has zeros there.
+  claim every i in 0..word_size {
+    byte_of(result, i) == byte_of(@value, i) | if @has_byte(i) { 0 } else { byte_of(word, i) }
+  }
+
+  (word & unmarked_bytes[@marks()]) | @value
+}
+
+spec fn byte_of(word: u64, i: Int) -> u8 {
+  if 0 <= i < word_size { u8.wrap(word >> (8 * i)) } else { 0 }
+}
 
 pub inline fn Write.merge_into(self, edit memory: [u8]) {
+  // It changes just its own word, and there `over` says which bytes.
+  claim memory.load_le64(@address()) == @over((old memory).load_le64(@address()))
+    and every at in 0..memory.size {
+      @address() <= at < @address() + word_size or memory[at] == (old memory)[at]
+    }
+
   memory.store_le64(@address(), @over(memory.load_le64(@address())))
 }
 

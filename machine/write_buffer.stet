@@ -112,6 +112,8 @@ pub inline fn WriteBuffer.load_lanes(
 ) {
   var starts = [u64(0); lane_count], words = [u64(0); lane_count]
   for lane in 0..lane_count { starts[lane] = word_of(row[lane]) }
+
+  // The load's own guard refuses an address that wraps, and a second guard would prevent a gather.
   for lane in 0..lane_count { words[lane] = memory.load_le64(Int.wrap(starts[lane])) }
 
   in_span = lanes_where(lane => (@lowest[lane] <= starts[lane]) & (starts[lane] <= @highest[lane]))
@@ -270,7 +272,7 @@ pub simd fn WriteBuffer.spans_are_apart(self) -> Bool {
   for other in 0..lane_count {
     (low, high) = (@lowest[other], @highest[other])
     for lane in 0..lane_count {
-      met[lane] = met[lane] +% if (lowest[lane] <= high) & (low <= highest[lane]) { 1 } else { 0 }
+      met[lane] = met[lane] + if (lowest[lane] <= high) & (low <= highest[lane]) { 1 } else { 0 }
     }
   }
 
