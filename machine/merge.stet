@@ -57,7 +57,7 @@ spec fn winning_byte(gangs: [Gang], address: Int) -> u8? {
 
 // A quick test, which passes when each core has kept to a part of memory of its own.
 fn spans_are_apart(gangs: [Gang]) -> Bool {
-  if gangs is [gang] { return gang.buffer.spans_are_apart() }
+  if gangs is [gang] { return gang.size == 1 or gang.buffer.spans_are_apart() }
   var free = u64(0)
   for gang in gangs {
     if gang.buffer.count == 0 { continue }

@@ -14,13 +14,16 @@ import ./write {
 // A log that's this long combines its writes before it grows, so that it can't grow without end.
 const long_log = 1 << 16
 
+type Base = Int where it >= 1
+
 // The log is the first `count` of `keys` and `values`. The first `indexed` of those are all to
 // different places, and are in the hash table, which is the start of `slots`. A slot has a position
 // in the log plus `base`. Lower numbers are vacant, so raising `base` empties the table. The
 // writes before `first_partial` are all of whole words.
 //
 // `lowest` and `highest` have the addresses of the words at the ends of each core's span.
-// `searches` counts the words that `load_lanes` has had to look up in this round.
+// `searches` counts the words that `load_lanes` has had to look up in this round, and it passes
+// them to `search` in `wanted` and `found`.
 pub type WriteBuffer {
   keys: List<u64> = [],
   values: List<u64> = [],
@@ -29,7 +32,7 @@ pub type WriteBuffer {
   first_partial: Int = Int.max_value(),
   slots: List<Int> = [],
   slot_bits: SlotBits = 1,
-  base: Int = 1,
+  base: Base = 1,
   pub readonly searches: Int = 0,
   lowest: Row = [u64.max_value(); lane_count],
   highest: Row = [0; lane_count],
@@ -43,12 +46,11 @@ pub inline fn WriteBuffer.store(edit self, lane: Lane, address: Size, width: Wid
   write = Write(lane, u64(address), width, value)
 
   // A core that reads what it writes would have the log indexed after each store.
-  if @indexed == @count and @count > 0 {
-    earlier = @slots[@slot_for(write.place())] - @base
-    if earlier >= 0 { return @overwrite(earlier, write) }
+  if @indexed == @count and @count > 0 and @find(write.place()).1 is some(earlier) {
+    @overwrite(earlier, write)
+  } else {
+    @add(write)
   }
-
-  @add(write)
 }
 
 inline fn WriteBuffer.overwrite(edit self, position: Size, write: Write) {
@@ -138,8 +140,7 @@ fn WriteBuffer.search(edit self, lanes: Lanes) {
 
 // Returns a word of memory as one core sees it.
 inline fn WriteBuffer.own_view(self, place: u64, shared_word: u64) -> u64 {
-  position = @slots[@slot_for(place)] - @base
-  if position < 0 { shared_word } else { @write(position).over(shared_word) }
+  if @find(place).1 is some(position) { @write(position).over(shared_word) } else { shared_word }
 }
 
 inline fn WriteBuffer.write(self, position: Size) -> Write {
@@ -176,9 +177,8 @@ fn WriteBuffer.index_the_rest(edit self) {
   if @first_partial < @count { @first_partial = min(@first_partial, @indexed) }
   for position in @indexed..@count {
     write = @write(position)
-    at = @slot_for(write.place())
-    earlier = @slots[at] - @base
-    if earlier >= 0 {
+    (at, found) = @find(write.place())
+    if found is some(earlier) {
       @overwrite(earlier, write)
     } else {
       @keys[@indexed] = write.key
@@ -191,14 +191,16 @@ fn WriteBuffer.index_the_rest(edit self) {
   @count = @indexed
 }
 
-// Returns the slot that has the place, or else the vacant one where it belongs.
-inline fn WriteBuffer.slot_for(self, place: u64) -> Size {
+// Returns the slot that has the place and its position in the log, or else the vacant slot where it
+// belongs.
+inline fn WriteBuffer.find(self, place: u64) -> (Size, Size?) {
   var at = first_slot(place, @slot_bits)
-  while @slots[at] >= @base and @keys[@slots[at] - @base] >> 8 != place {
+  loop {
+    if @slots[at] < @base { return (at, none) }
+    position = @slots[at] - @base
+    if @keys[position] >> 8 == place { return (at, position) }
     at = (at + 1) & ((1 << @slot_bits) - 1)
   }
-
-  at
 }
 
 fn WriteBuffer.empty_index(edit self, room: Size) {
@@ -230,7 +232,7 @@ fn WriteBuffer.fills_its_spans(self) -> Bool {
 // What the merge relies on, in a buffer for this many cores. It holds after any loads and stores.
 pub spec fn WriteBuffer.is_valid(self, cores: Size) -> Bool {
   if not (@indexed <= @count <= @keys.size == @values.size) { return false }
-  if @slots.count(slot => slot >= @base) != @indexed or @base < 1 { return false }
+  if @slots.count(slot => slot >= @base) != @indexed { return false }
   every position in 0..@count {
     write = @write(position)
     write.lane() < cores
@@ -238,7 +240,7 @@ pub spec fn WriteBuffer.is_valid(self, cores: Size) -> Bool {
       and (position >= @first_partial or write.marks() == 0xff)
       and write.value & ~write.marked_bytes() == 0
       and @lowest[write.lane()] <= u64(write.address()) <= @highest[write.lane()]
-      and (position >= @indexed or @slots[@slot_for(write.place())] == @base + position)
+      and (position >= @indexed or @find(write.place()).1 == position)
   }
 }
 
