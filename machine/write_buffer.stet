@@ -4,7 +4,6 @@
 // core has written, and the log isn't indexed until one does. Memory has to be a whole number of
 // words.
 
-import hint
 import ./row { Lane, Lanes, Row, each_lane, lane_count, lanes_where, pack, update_lanes }
 import ./write {
   SlotBits, Width, Write, first_slot, load_number, number_in, place_of, slot_bits_for, word_of,
@@ -130,7 +129,6 @@ pub inline fn WriteBuffer.load_lanes(
 
 // Lays the cores' own writes to the `wanted` addresses over the words that were `found` in memory.
 fn WriteBuffer.search(edit self, lanes: Lanes) {
-  hint.no_inline()
   @searches += lanes.count_ones()
   @combine()
   each_lane(lanes, lane => {
@@ -172,7 +170,6 @@ pub inline fn WriteBuffer.combine(edit self) {
 }
 
 fn WriteBuffer.index_the_rest(edit self) {
-  hint.no_inline()
   if slot_bits_for(@count) > @slot_bits { @empty_index(@count) }
   if @first_partial < @count { @first_partial = min(@first_partial, @indexed) }
   for position in @indexed..@count {
@@ -211,7 +208,6 @@ fn WriteBuffer.empty_index(edit self, room: Size) {
 }
 
 fn WriteBuffer.make_room(edit self) {
-  hint.no_inline()
   if @count >= long_log and not @fills_its_spans() { @combine() }
   size = 2 * @count + lane_count
   @keys.grow_to(size, 0)
