@@ -1,9 +1,7 @@
-// Shares the cores out among gangs, and the gangs among host threads. Nothing here changes a
-// result.
+// Shares the cores out among gangs, and the gangs among host threads. It changes only the speed.
 //
 // Handing work to another thread takes microseconds, and a whole round often takes less. So the
-// cores start in full gangs on the caller's thread, and spread out only while their rounds are
-// long.
+// cores start in full gangs on the caller's thread, and spread out only for long rounds.
 
 import ./convoy { break_even }
 import ./gang { Gang, GangSize, Shared }
@@ -18,18 +16,23 @@ const long_round = 20_000
 pub const first_slice = 1024
 const slice_growth = 16
 
-// After this many rounds in a row that didn't need small gangs, the cores go back to full ones.
-const calm_rounds = 64
+// Small gangs can't tell how well the cores would run together, so full ones get another try this
+// often.
+const rounds_between_tries = 256
 
 // Gangs are made smaller only until there are this many, since each has room for sixteen cores.
 const most_small_gangs = 64
 
-// A package can't ask how many threads are free, so this is a guess for when the caller doesn't
-// say.
+// A package can't ask how many threads are free, so it's a guess for a caller who gives no limit.
 const usual_threads = 4
 
 // All the gangs but the last have the same size. `expected` is the last round's effort.
-pub type Crew { cores: Size, pub gangs: List<Gang>, expected: Effort = Effort {}, calm: Size = 0 }
+pub type Crew {
+  cores: Size,
+  pub gangs: List<Gang>,
+  expected: Effort = Effort {},
+  rounds_spread: Size = 0,
+}
 
 // The host's work for a round. The part `by_gang` is the same however few cores a gang has.
 type Effort { by_core: Int = 0, by_gang: Int = 0 }
@@ -40,8 +43,7 @@ fn new_gangs(cores: Size, size: GangSize) -> List<Gang> {
   List.filled_by(cores.ceil_div(size), i => Gang(i * size, min(size, cores - i * size)))
 }
 
-// Runs every core to the end of its round, on at most `max_threads` threads, or on all that are
-// free.
+// Runs every core to the end of its round, on at most `max_threads` threads if that's given.
 pub inline fn Crew.run(edit self, shared: Shared, allowance: Size, max_threads: Size?) {
   if max_threads == 1 or @cores == 1 {
     @regroup(lane_count)
@@ -67,12 +69,14 @@ pub inline fn Crew.run(edit self, shared: Shared, allowance: Size, max_threads: 
   }
 
   @expected = @effort(1)
-  @calm = if @wants_small_gangs(max_threads) { 0 } else { min(@calm + 1, calm_rounds) }
-  if @calm == calm_rounds { @regroup(lane_count) }
+  if @gangs[0].size < min(@cores, lane_count) { @rounds_spread += 1 }
+  if @rounds_spread == rounds_between_tries {
+    @regroup(lane_count)
+    (@expected, @rounds_spread) = (Effort {}, 0)
+  }
 }
 
-// With a thread for every core or two, running them one at a time beats vector instructions as
-// well.
+// With a thread for every core or two, threads are faster than vector instructions too.
 inline fn Crew.wants_small_gangs(self, max_threads: Size?) -> Bool {
   are_few = @cores < break_even * (max_threads else usual_threads)
   @expected.by_core + (if are_few { @expected.by_gang } else { 0 }) >= long_round

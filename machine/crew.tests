@@ -17,6 +17,6 @@ test "the cores spread out for long rounds, and come back together after short o
   var crew = Crew(16)
   expect crew.gangs_after(busy, 1) == 1
   expect crew.gangs_after(busy, 4) == 4
-  for _ in 1..calm_rounds { expect crew.gangs_after(idle, 4) == 4 }
+  for _ in 2..rounds_between_tries { expect crew.gangs_after(idle, 4) == 4 }
   expect crew.gangs_after(idle, 4) == 1
 }
