@@ -40,10 +40,10 @@ demo/main.stet runs payments on a primary and a standby. Build it with `stet bui
 
 | Call | What it does |
 |-|-|
-| `Machine(program, config)` | Checks the program's bytes, and allocates zeroed memory and about 3 KB for each core. `allowance` is 10,000 unless the Config sets it. |
+| `Machine(program, config)` | Checks the program's bytes, and allocates zeroed memory and about 4 KB for each core, in groups of sixteen. `allowance` is 10,000 unless the Config sets it. |
 | `write(address, bytes)` | Puts input into memory between runs. Replicas must make the same writes at the same `rounds_run`. |
 | `run(max_rounds)` | Runs until all cores stop or the rounds are used, and reports on those rounds. Call it again to carry on. |
-| `run(…, max_threads: n)` | Limits the host threads, which changes only the speed. |
+| `run(…, max_threads: n)` | Limits the host threads, which changes only the speed. Short rounds stay on the caller's thread. |
 | `run(…, max_overlaps: n)` | Pauses after the round that brings the report to n overlaps or more. The default is a million. |
 | `memory()`, `registers(core)`, `status(core)`, `is_running()` | Read the state. A copy of a Machine is a checkpoint. |
 
@@ -75,26 +75,33 @@ A core faults if it divides by zero, leaves the program, or uses an address that
 
 ## What's proved
 These hold for every call that returns.
-- A merge gives each byte the value from the highest core whose buffer has it, and changes no other byte. So buffered writes to different bytes of one word all survive.
-- A store into a buffered line sets and marks exactly its own bytes. Finding that line, and loading from it, are only tested.
+- The record of one aligned store holds and marks exactly its own bytes. Merging that record sets those bytes and changes no other. Keeping the records, combining them and loading from them are only tested.
 - `swap`, `xadd` and `cas` return the word that was in memory at their turn, and change no other. The value that they store is only tested.
-- Given what each core did in a round, every tick of a core that's still running is counted as work or as waiting.
+- Given what each core did in a round, and the round's length, every tick of a core that's still running is counted as work or as waiting. Finding that length is only tested.
 - A run never takes more rounds than it was given, and takes fewer only if every core has stopped or the report is full.
 - One instruction's encoding decodes to that instruction.
 
 ## What's only tested
-- Memory, registers and the report are the same on any number of host threads. test/threads.sh compares 150 random racy programs on real threads with the plain machine in tests/plain.stet. The compiler also checks that a thread edits only its own cores.
+- Memory, registers and the report are the same on any number of host threads, with AVX-512 or without. test/threads.sh compares 400 random programs on real threads with the plain machine in tests/plain.stet. The compiler also checks that a thread edits only its own cores.
+- A whole merge gives each byte the value from the highest core that wrote it, and changes no other byte. So writes to different bytes of one word all survive. That's a `tested claim` in machine/merge.stet.
+- The payment network's day. test/day.sh compares its start with the plain machine, and all of it with the results from before the package was tuned.
 - A core sees its own writes, and a synchronizing instruction ends its round and comes after the merge.
 - Each instruction's effect, the list of overlaps and the assembler's output.
-- No program makes the host panic. The interpreter's indexes are checked at run time.
+- No program makes the host panic. The interpreters' indexes are checked at run time.
 
 ## Speed
-bench/main.stet runs eight cores on 64 MiB. These are rough figures from a four-CPU virtual machine, in millions of instructions a second. The merge runs on one thread, so programs that write a lot gain less from more.
+Up to sixteen cores form a gang, which runs each instruction on all of them at once with vector instructions. So a program is fastest when its cores run the same code in the same rounds. A core that strays from the others runs alone, at about a billion instructions a second. Other host threads join in only for long rounds, since waking one takes longer than a short round does. The merge runs on one thread.
+
+These are rough figures from a noisy four-CPU virtual machine with AVX-512.
+
+bench/day.stet is a payment network's day: 4 million payments under locks on 16 cores, and then a racy pass of totals. That's 1.7 billion instructions in a million rounds. It takes 1.3 s, or 2.2 s with only AVX2, and it's the same with four threads as with one, because its rounds gain nothing from them. Its peak is 143 MB, of which about 130 MB is the pages of the machine's memory that it touches.
+
+bench/main.stet runs eight cores on 64 MiB. The table is in millions of instructions a second.
 
 | Program | 1 thread | 4 threads |
 |-|-:|-:|
-| Arithmetic | 1,050 | 3,500 |
-| Each core streams through its own memory | 600 | 950 |
-| Random updates all over memory | 55 | 115 |
-| Random updates that collide in 64 KiB | 165 | 160 |
-| All cores contend for one lock | 175 | 175 |
+| Arithmetic | 3,500 | 3,700 |
+| Each core streams through its own memory | 1,700 | 1,350 |
+| Random updates all over memory | 165 | 220 |
+| Random updates that collide in 64 KiB | 180 | 150 |
+| All cores contend for one lock | 170 | 170 |

@@ -6,6 +6,8 @@
 //      and keeps its own writes in a private buffer. A synchronizing instruction ends its round.
 //   2. The buffers are merged into memory byte by byte, from core 0 upward.
 //   3. The synchronizing instructions are performed one at a time, in the same order.
+//
+// That's what a program sees. machine/ takes whatever shortcuts leave it unchanged.
 
 pub module
 
