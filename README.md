@@ -75,7 +75,7 @@ A core faults if it divides by zero, leaves the program, or uses an address that
 
 ## What's proved
 These hold for every call that returns.
-- The record of one aligned store holds and marks exactly its own bytes. Merging that record sets those bytes and changes no other. Keeping the records, combining them and loading from them are only tested.
+- The record of one aligned store holds and marks exactly its own bytes. Laying that record over memory sets those bytes and changes no other. Keeping the records, combining them, loading from them and the merge's shortcut for whole words are only tested.
 - `swap`, `xadd` and `cas` return the word that was in memory at their turn, and change no other. The value that they store is only tested.
 - Given what each core did in a round, and the round's length, every tick of a core that's still running is counted as work or as waiting. Finding that length is only tested.
 - A run never takes more rounds than it was given, and takes fewer only if every core has stopped or the report is full.
