@@ -5,6 +5,7 @@ import lockstep/instruction { Instruction, encode }
 
 import ./plain { PlainMachine }
 import ./racy { pick, racy_program }
+import ./session { run_session }
 import ./structured { structured_memory_size, structured_program }
 
 fn expect_agreement(program: List<u8>, config: Config) -> Report {
@@ -99,4 +100,31 @@ test "a copy taken between runs catches up with a machine that never paused" (
   expect first.overlaps + second.overlaps == whole.overlaps
   expect first.ticks + second.ticks == whole.ticks and second.outcome == whole.outcome
   expect paused.rounds_run == first.rounds
+}
+
+test "sessions with input, pauses and checkpoints agree with the plain machine" (seed: u32) {
+  (program, config) = random_case(seed)
+  expect run_session(program, config, Int(seed)) succeeds
+}
+
+test "the sessions do pause for full reports, and have input taken and refused" {
+  sessions = List.filled_by(60, seed => {
+    (program, config) = random_case(u32(seed))
+    run_session(program, config, seed)
+  })
+
+  expect sessions.count(session => session.pauses > 0) > 10
+  expect sessions.count(session => session.inputs > 0) > 40
+  expect sessions.count(session => session.refusals > 0) > 10
+}
+
+test "the largest allowance and limits agree with the plain machine" {
+  (cores, threads) = (each(1, 3, 17), each(1, 4, 1 << 56))
+  source = "core r1\nmuli r2, r1, 70\nagain: st8 r2, [r1]\naddi r2, r2, -1\nbge r2, r0, again\n"
+  program = assemble(source + "xadd r3, r1, [r0]\nst8 r3, [r0]\n" + each("halt", "jmp -1"))
+  config = Config { cores, memory_size: 32, allowance: 4000 }
+  var machine = Machine(program, Config { ..config, allowance: 1 << 56 })
+  var model = PlainMachine(program, config)
+  expect machine.run(1 << 56, threads, 1 << 56) == model.run(9)
+  expect machine.memory() == model.memory
 }

@@ -16,6 +16,7 @@ pub data PlainMachine {
   program: List<u8>,
   memory: List<u8>,
   cores: List<PlainCore>,
+  rounds_run: Int = 0,
 }
 
 pub data Fields { code: u8, a: u8, b: u8, c: u8, n: u64 }
@@ -25,7 +26,14 @@ pub fn PlainMachine.new(program: [u8], config: Config) -> PlainMachine {
   PlainMachine { config, program, memory, cores: List.filled(config.cores, PlainCore {}) }
 }
 
-pub fn PlainMachine.run(edit self, max_rounds: Size) -> Report {
+// Returns false, and writes nothing, unless all the bytes have a place in memory.
+pub fn PlainMachine.write(edit self, address: Int, bytes: [u8]) -> Bool {
+  if address < 0 or address + bytes.size > @memory.size { return false }
+  for i, byte in bytes { @memory[address + i] = byte }
+  true
+}
+
+pub fn PlainMachine.run(edit self, max_rounds: Size, max_overlaps: Size = 1_000_000) -> Report {
   var rounds = 0, ticks = 0, overlaps = List<Overlap>()
   var times = List.filled(@cores.size, CoreTime {})
   while rounds < max_rounds and @cores.any(core => core.status is :running) {
@@ -54,7 +62,7 @@ pub fn PlainMachine.run(edit self, max_rounds: Size) -> Report {
       }
     }
 
-    overlaps.append(@overlaps(rounds))
+    overlaps.append(@overlaps(@rounds_run))
     for edit core in @cores {
       for address, byte in core.writes { @memory[address] = byte }
       core.writes = Map()
@@ -71,10 +79,14 @@ pub fn PlainMachine.run(edit self, max_rounds: Size) -> Report {
     }
 
     rounds += 1
+    @rounds_run += 1
+    if overlaps.size >= max_overlaps { break }
   }
 
   var outcome: Outcome = if @cores.all(core => core.status is :halted) {
     :halted
+  } else if rounds < max_rounds {
+    :report_full
   } else {
     :out_of_rounds
   }

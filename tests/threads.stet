@@ -6,6 +6,7 @@ import random
 
 import ./plain { PlainMachine }
 import ./racy { pick, racy_program }
+import ./session { run_session }
 import ./structured { structured_memory_size, structured_program }
 
 const racy_programs = 150
@@ -74,6 +75,11 @@ fn main() -> u8 {
 
     if not agrees_when_threads_change(program, config, model, expected) {
       Log.line("program {seed} differs from the plain machine when its threads change")
+      return 1
+    }
+
+    _ = run_session(program, config, seed) catch e {
+      Log.line("program {seed}: {e}")
       return 1
     }
 

@@ -1,0 +1,60 @@
+// Drives a machine as a host does, with input between runs, limits that change and checkpoints, and
+// compares it with the plain machine after each call.
+
+import lockstep { Config, Count, Machine }
+import random
+
+import ./plain { PlainMachine }
+import ./racy { pick }
+
+const runs = 8
+
+// What a session happened to try.
+pub data Session { pauses: Int = 0, inputs: Int = 0, refusals: Int = 0 }
+
+pub data Disagreement { run: Int, part: Text }
+
+Disagreement is Shown {
+  fn text(self) -> Text { "in run {@run}, {@part} differs from the plain machine's" }
+}
+
+pub fn run_session(program: [u8], config: Config, seed: Int) -> Session {
+  var rng = random.new(seed), session = Session {}
+  var machine = Machine(program, config), model = PlainMachine(program, config)
+  for run in 0..runs {
+    // The programs mostly share the start of memory. Some input is just outside either end.
+    address = pick(edit rng, [0, 0, config.memory_size - 16]) + rng.below(20) - 2
+    bytes = List.filled_by(rng.below(12), _ => u8(rng.below(256)))
+    is_taken = try_write(edit machine, address, bytes)
+    if is_taken != model.write(address, bytes) { fail Disagreement { run, part: "the input" } }
+    if is_taken { session.inputs += 1 } else { session.refusals += 1 }
+
+    threads: Count? = if rng.below(5) == 0 { none } else { pick(edit rng, [1, 2, 3, 8]) }
+    (rounds, max_overlaps) = (rng.below(5), pick(edit rng, [1, 2, 9, 1000]))
+    if rng.below(4) == 0 {
+      var checkpoint = copy machine
+      _ = machine.run(1, threads)
+      machine = checkpoint
+    }
+
+    report = machine.run(rounds, threads, max_overlaps)
+    if report != model.run(rounds, max_overlaps) { fail Disagreement { run, part: "the report" } }
+    if not has_same_state(machine, model) { fail Disagreement { run, part: "the state" } }
+    if report.rounds < rounds and machine.is_running() { session.pauses += 1 }
+  }
+
+  session
+}
+
+fn try_write(edit machine: Machine, address: Int, bytes: [u8]) -> Bool {
+  machine.write(address, bytes) catch _ { return false }
+  true
+}
+
+fn has_same_state(machine: Machine, model: PlainMachine) -> Bool {
+  for id, core in model.cores {
+    if machine.registers(id) != core.registers or machine.status(id) != core.status { return false }
+  }
+
+  machine.memory() == model.memory and machine.rounds_run == model.rounds_run
+}
