@@ -132,6 +132,8 @@ inline fn shift_right_signed(x: u64, count: u64) -> u64 {
 }
 
 inline fn address_for(step: Step, r: [u64], width: Width, memory_size: Size) -> Size fails Cause {
+  claim if succeeds { is_access(result, width, memory_size) }
+
   address = r[step.b] +% step.n
   if address % u64(width) != 0 { fail :misaligned(address) }
   if address >= u64(memory_size & ~(width - 1)) { fail :outside_memory(address) }

@@ -8,17 +8,19 @@ import cpu/simd512
 
 import ./convoy { Convoy, Route, break_even }
 import ./row {
-  Lane, Lanes, Row, each_lane, first_lane, has_lane, highest, lane_count, lanes_where, only,
+  Lane, Lanes, Row, first_lane, has_lane, highest, lane_count, lanes_where, only, pop_lane,
   update_lanes,
 }
+import ./rules { address_limit }
 import ./status { Cause, Fault, Status }
 import ./step { Register, Registers, Step, read_row, write_row }
 import ./timing { Times }
-import ./write { Width }
+import ./write { Width, is_access, word_size }
 import ./write_buffer { WriteBuffer }
 
 // What all cores read during a round. `memory` is padded past `memory_size` to a whole word.
 pub data Shared { program: [Step], memory: [u8], memory_size: Size, core_count: Size }
+  where memory_size <= memory.size <= address_limit and memory.size % word_size == 0
 
 pub type GangSize = Int where 1 <= it <= lane_count
 
@@ -82,8 +84,8 @@ pub simd fn Gang.run(edit self, shared: Shared, allowance: Size) {
     ungrouped &= ~group
   }
 
-  unfinished = @ready() & lanes_where(lane => @used[lane] < u64(allowance))
-  each_lane(unfinished, lane => @run_alone(lane, shared, allowance))
+  var unfinished = @ready() & lanes_where(lane => @used[lane] < u64(allowance))
+  while unfinished != 0 { @run_alone(pop_lane(edit unfinished), shared, allowance) }
   @paused = @ready()
   @longest = Int(highest(@used))
 }
@@ -117,9 +119,11 @@ pub simd fn Gang.end_round(
   longest: Size,
   turns: Size,
 ) {
-  each_lane(@synchronizing, lane => {
+  var waiting = @synchronizing
+  while waiting != 0 {
+    lane = pop_lane(edit waiting)
     synchronize(program[Int(@next[lane]) - 1], edit @registers, lane, edit memory)
-  })
+  }
 
   @times.add_round(@used, @running, @synchronizing, longest, turns)
   (@used, @longest, @used_alone, @synchronizing) = ([0; lane_count], 0, 0, 0)

@@ -45,7 +45,7 @@ spec fn are_valid(gangs: [Gang]) -> Bool {
   every i, gang in gangs {
     gang.first_core == i * gangs[0].size
       and gang.size <= gangs[0].size
-      and gang.buffer.is_valid(gang.size)
+      and gang.buffer.fits(gang.size)
   }
 }
 

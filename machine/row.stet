@@ -24,13 +24,68 @@ pub inline fn first_lane(lanes: Lanes) -> Lane {
   lanes.trailing_zeros()
 }
 
-// Visits the lanes from the lowest upward.
-pub inline fn each_lane(lanes: Lanes, visit: fn(Lane)) {
-  var remaining = lanes
-  while remaining != 0 {
-    visit(first_lane(remaining))
-    remaining &= remaining - 1
+// How many of the lanes are below this one.
+pub spec fn rank(lanes: Lanes, lane: Lane) -> Int {
+  opaque
+
+  claim result >= 0
+  claim if has_lane(lanes, lane) { result < lanes.count_ones() }
+
+  (lanes & (only(lane) -% 1)).count_ones()
+}
+
+// The lane that has `n` of the others below it.
+pub spec fn nth_lane(lanes: Lanes, n: Int) -> Lane { nth_lane_below(lanes, n, lane_count) }
+
+spec fn nth_lane_below(lanes: Lanes, n: Int, end: Int) -> Lane {
+  opaque
+
+  require 0 <= end <= lane_count
+  decreases end
+  claim if 0 <= n < count_below(lanes, end) {
+    result < end and has_lane(lanes, result) and rank(lanes, result) == n
   }
+
+  if end == 0 { return 0 }
+  prove rank(lanes, end - 1) == count_below(lanes, end - 1)
+  prove count_below(lanes, end) == count_below(lanes, end - 1) + Int(has_lane(lanes, end - 1))
+  if has_lane(lanes, end - 1) and rank(lanes, end - 1) == n { return end - 1 }
+  nth_lane_below(lanes, n, end - 1)
+}
+
+spec fn count_below(lanes: Lanes, end: Int) -> Int {
+  require 0 <= end <= lane_count
+
+  (u32(lanes) & ((u32(1) << end) -% 1)).count_ones()
+}
+
+pub proof fn ranks_are_in_order(lanes: Lanes) {
+  claim every n in 0..lanes.count_ones() {
+    has_lane(lanes, nth_lane(lanes, n)) and rank(lanes, nth_lane(lanes, n)) == n
+  }
+
+  claim every lane in 0..lane_count {
+    if has_lane(lanes, lane) { nth_lane(lanes, rank(lanes, lane)) == lane }
+  }
+
+  prove count_below(lanes, lane_count) == lanes.count_ones()
+  prove every b in 0..lane_count {
+    every a in 0..b { not has_lane(lanes, a) or rank(lanes, a) < rank(lanes, b) }
+  }
+}
+
+// Removes the lowest lane, and returns it.
+pub inline fn pop_lane(edit lanes: Lanes) -> Lane {
+  require lanes != 0
+  claim lanes < old lanes and has_lane(old lanes, result)
+  claim every lane in 0..lane_count {
+    has_lane(lanes, lane) == (has_lane(old lanes, lane) and lane != result)
+      and (lane >= result or not has_lane(old lanes, lane))
+  }
+
+  first = first_lane(lanes)
+  lanes &= lanes - 1
+  first
 }
 
 pub inline fn lanes_where(is_in: fn(Lane) -> Bool) -> Lanes { masks.bitmask_x16(is_in) }
@@ -57,12 +112,44 @@ pub inline fn set_lanes(edit row: Row, lanes: Lanes, value: u64) {
 // overwritten.
 pub inline fn pack(value: fn(Lane) -> u64, lanes: Lanes, edit target: [u64]) {
   require target.size == lane_count
+  claim every lane in 0..lane_count {
+    if has_lane(lanes, lane) { target[rank(lanes, lane)] == value(lane) }
+  }
 
   var low = [u64(0); 8], high = [u64(0); 8]
   for lane in 0..8 { (low[lane], high[lane]) = (value(lane), value(lane + 8)) }
   middle = u8.wrap(lanes).count_ones()
-  target[..8].copy_from(simd512.compress_u64x8(low, u64(lanes & 0xff)))
-  target[middle..middle + 8].copy_from(simd512.compress_u64x8(high, u64(lanes >> 8)))
+  target[..8].copy_from(pack_half(low, u8.wrap(lanes)))
+  target[middle..middle + 8].copy_from(pack_half(high, u8.wrap(lanes >> 8)))
+  prove every lane in 0..8 {
+    has_lane(lanes, lane) == has_lane(u8.wrap(lanes), lane)
+      and rank(lanes, lane) == rank(u8.wrap(lanes), lane)
+      and has_lane(lanes, lane + 8) == has_lane(u8.wrap(lanes >> 8), lane)
+      and rank(lanes, lane + 8) == middle + rank(u8.wrap(lanes >> 8), lane)
+  }
+
+  prove u16(u8.wrap(lanes)).count_ones() == middle
+  prove every lane in 0..8 {
+    not has_lane(lanes, lane) or target[rank(lanes, lane)] == low[lane]
+  }
+
+  prove every lane in 8..lane_count {
+    not has_lane(lanes, lane) or target[rank(lanes, lane)] == high[lane - 8]
+  }
+}
+
+inline fn pack_half(values: [u64; 8], lanes: u8) -> [u64; 8] {
+  claim every lane in 0..8 {
+    if has_lane(lanes, lane) {
+      rank(lanes, lane) < 8 and result[rank(lanes, lane)] == values[lane]
+    }
+  }
+
+  prove every lane in 0..8 {
+    rank(lanes, lane) == (lanes & ((u8(1) << lane) -% 1)).count_ones()
+  }
+
+  simd512.compress_u64x8(values, u64(lanes))
 }
 
 pub inline fn lowest(row: Row, lanes: Lanes) -> u64 {

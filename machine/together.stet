@@ -173,9 +173,11 @@ inline fn prefetch_from(steps: [Step], r: Registers, memory: [u8]) {
 inline fn divide(edit r: Registers, lanes: Lanes, step: Step, edit x: Row, f: fn(u64, u64) -> u64)
     fails Declined {
   if compare(r, step, x, (_, c) => c == 0) & lanes != 0 { fail Declined {} }
-  each_lane(lanes, lane => {
+  var remaining = lanes
+  while remaining != 0 {
+    lane = pop_lane(edit remaining)
     r[Int(step.a) + lane] = f(r[Int(step.b) + lane], r[Int(step.c) + lane])
-  })
+  }
 
   read_row(r, step.a, edit x)
 }
@@ -205,12 +207,19 @@ inline fn store(
   memory_size: Size,
 ) fails Declined {
   add_offset(edit x, step.n, lanes, width, memory_size)
-  buffer.store_lanes(lanes, x, width, lane => r[Int(step.a) + lane])
+  buffer.store_lanes(lanes, x, width, r[step.a..Int(step.a) + lane_count])
 }
 
 // Makes addresses, and declines if any of the cores would fault. The other lanes get address 0.
 inline fn add_offset(edit x: Row, n: u64, lanes: Lanes, width: Width, memory_size: Size)
     fails Declined {
+  claim if succeeds {
+    every lane in 0..lane_count {
+      is_access(Int(x[lane]), width, memory_size)
+        and (not has_lane(lanes, lane) or x[lane] == (old x)[lane] +% n)
+    }
+  }
+
   for lane in 0..lane_count {
     x[lane] = if has_lane(lanes, lane) { x[lane] +% n } else { 0 }
   }

@@ -4,10 +4,16 @@
 // core has written, and the log isn't indexed until one does. Memory has to be a whole number of
 // words.
 
-import ./row { Lane, Lanes, Row, each_lane, lane_count, lanes_where, pack, update_lanes }
+part proofs/log
+
+import ./row {
+  Lane, Lanes, Row, has_lane, lane_count, lanes_where, nth_lane, pack, pop_lane, rank,
+  ranks_are_in_order, update_lanes,
+}
+import ./rules { Writes, address_limit, byte_of, no_writes, same_writes, stored_byte }
 import ./write {
-  SlotBits, Width, Write, first_slot, load_number, number_in, place_of, slot_bits_for, word_of,
-  word_size,
+  SlotBits, Width, Write, first_slot, holds_its_store, is_access, load_number, number_in, place_of,
+  same_bytes, slot_bits_for, word_has_bytes, word_of, word_size,
 }
 
 // A log that's this long combines its writes before it grows, so that it can't grow without end.
@@ -37,12 +43,49 @@ pub type WriteBuffer {
   highest: Row = [0; lane_count],
   wanted: Row = [0; lane_count],
   found: Row = [0; lane_count],
+  homes: ProofOnly<List<Int>> = proof_only([]),
+}
+  claim @homes.size == @indexed <= @count <= @keys.size == @values.size
+  claim is_log(@keys, @values, @count, @first_partial, @lowest, @highest)
+  claim is_index(@keys, @slots, @slot_bits, @base, @homes)
+
+// What one lane's core has stored in this round.
+pub spec fn WriteBuffer.writes(self, lane: Int) -> Writes { logged(@keys, @values, @count, lane) }
+
+pub spec fn WriteBuffer.has_writes_of(self, other: WriteBuffer) -> Bool {
+  every lane in 0..lane_count { @writes(lane) == other.writes(lane) }
 }
 
-pub fn WriteBuffer.new() -> WriteBuffer { WriteBuffer {} }
+pub spec fn WriteBuffer.is_clear(self) -> Bool {
+  every lane in 0..lane_count { @writes(lane) == no_writes() }
+}
+
+pub fn WriteBuffer.new() -> WriteBuffer {
+  claim result.is_clear()
+
+  buffer = WriteBuffer {}
+  proof empty_log(buffer)
+  buffer
+}
 
 pub inline fn WriteBuffer.store(edit self, lane: Lane, address: Size, width: Width, value: u64) {
+  proved require is_access(address, width, address_limit)
+
+  // It sets this core's bytes, and leaves its other bytes and all the other cores' alone.
+  claim every other in 0..lane_count {
+    before = (old self).writes(other)
+    @writes(other) == if other == lane { before.after_store(address, width, value) } else { before }
+  } by {
+    before = (old self).writes(other)
+    if other == lane {
+      same_writes(@writes(other), before.after_store(address, width, value))
+    } else {
+      same_writes(@writes(other), before)
+    }
+  }
+
   write = Write(lane, u64(address), width, value)
+  proof holds_its_store(lane, u64(address), width, value)
 
   // A core that reads what it writes would have the log indexed after each store.
   if @indexed == @count and @count > 0 and @find(write.place()).1 is some(earlier) {
@@ -53,18 +96,41 @@ pub inline fn WriteBuffer.store(edit self, lane: Lane, address: Size, width: Wid
 }
 
 inline fn WriteBuffer.overwrite(edit self, position: Size, write: Write) {
-  @keys[position] |= write.key
-  @values[position] = write.over(@values[position])
+  proved require write.is_valid(), position < @indexed, place_at(@keys, position) == write.place()
+  claim identical(self, WriteBuffer { ..old self, keys: @keys, values: @values })
+  claim every i in @indexed..@count { entry(@keys, @values, i) == entry(old @keys, old @values, i) }
+  claim every lane in 0..lane_count {
+    every address in 0..address_limit {
+      latest(@keys, @values, @indexed, lane, address)
+        == (write.byte(lane, address) else latest(old @keys, old @values, @indexed, lane, address))
+    }
+  }
+
+  Write { key, value } = write.after(@write(position))
+  (@keys[position], @values[position]) = (key, value)
+  prove every i in 0..@count { place_at(@keys, i) == place_at(old @keys, i) }
+  proof overwritten(old @keys, old @values, @keys, @values, @indexed, position, write)
 }
 
 pub inline fn WriteBuffer.add(edit self, write: Write) {
+  proved require write.is_valid()
+  claim every lane in 0..lane_count {
+    every address in 0..address_limit {
+      @writes(lane).at(address)
+        == (write.byte(lane, address) else (old self).writes(lane).at(address))
+    }
+  }
+
   if @count == @keys.size { @make_room() }
+  spec before = self
   if write.marks() != 0xff { @first_partial = min(@first_partial, @count) }
   @keys[@count] = write.key
   @values[@count] = write.value
   @count += 1
   @lowest[write.lane()] = min(@lowest[write.lane()], u64(write.address()))
   @highest[write.lane()] = max(@highest[write.lane()], u64(write.address()))
+  proof same_start(before.keys, before.values, @keys, @values, before.count)
+  prove every i in 0..@indexed { place_at(@keys, i) == place_at(before.keys, i) }
 }
 
 pub inline fn WriteBuffer.load(
@@ -74,10 +140,28 @@ pub inline fn WriteBuffer.load(
   address: Size,
   width: Width,
 ) -> u64 {
+  proved require is_memory(memory), is_access(address, width, memory.size)
+
+  // A core sees its own writes, and nobody else's.
+  claim result == (old self).writes(lane).load(memory, address, width)
+  claim @has_writes_of(old self)
+
   word = word_of(u64(address))
-  if word < @lowest[lane] or word > @highest[lane] { return load_number(memory, address, width) }
+  proof outside_span(self, lane, word)
+  if word < @lowest[lane] or word > @highest[lane] {
+    number = load_number(memory, address, width)
+    proof same_bytes(number, @writes(lane).load(memory, address, width))
+    return number
+  }
+
   @combine()
-  number_in(@own_view(place_of(lane, word), memory.load_le64(Int(word))), u64(address), width)
+  view = @own_view(lane, word, memory.load_le64(Int(word)))
+  proof number_in_view(view, @writes(lane), memory, u64(address), width)
+  number_in(view, u64(address), width)
+}
+
+pub spec fn is_memory(memory: [u8]) -> Bool {
+  memory.size % word_size == 0 and memory.size <= address_limit
 }
 
 // Stores for several cores at once.
@@ -86,20 +170,74 @@ pub inline fn WriteBuffer.store_lanes(
   lanes: Lanes,
   addresses: Row,
   width: Width,
-  value: fn(Lane) -> u64,
+  numbers: [u64],
 ) {
+  require numbers.size == lane_count
+  proved require every lane in 0..lane_count {
+    is_access(Int(addresses[lane]), width, address_limit)
+  }
+
+  claim every lane in 0..lane_count {
+    before = (old self).writes(lane)
+    @writes(lane)
+      == if has_lane(lanes, lane) {
+        before.after_store(Int(addresses[lane]), width, numbers[lane])
+      } else {
+        before
+      }
+  }
+
   if @count + lane_count > @keys.size { @make_room() }
+  spec before = self
+  spec writes = row_writes(addresses, width, numbers)
   at = @count
   if width < word_size { @first_partial = min(@first_partial, at) }
   pack(lane => Write(lane, addresses[lane], width, 0).key, lanes, edit @keys[at..at + lane_count])
   pack(
-    lane => Write(lane, addresses[lane], width, value(lane)).value,
+    lane => Write(lane, addresses[lane], width, numbers[lane]).value,
     lanes,
     edit @values[at..at + lane_count],
   )
   @count = at + lanes.count_ones()
   update_lanes(edit @lowest, lanes, (lane, low) => min(low, word_of(addresses[lane])))
   update_lanes(edit @highest, lanes, (lane, high) => max(high, word_of(addresses[lane])))
+  prove every i in 0..at {
+    entry(@keys, @values, i) == entry(before.keys, before.values, i)
+  }
+
+  prove every lane in 0..lane_count {
+    if has_lane(lanes, lane) {
+      entry(@keys, @values, at + rank(lanes, lane)) == writes[lane]
+    }
+  }
+
+  proof packed(@keys, @values, at, lanes, writes)
+  proof same_start(before.keys, before.values, @keys, @values, at)
+  prove every i in 0..@indexed { place_at(@keys, i) == place_at(before.keys, i) }
+  prove is_index(@keys, @slots, @slot_bits, @base, @homes)
+  prove is_log(@keys, @values, @count, @first_partial, @lowest, @highest) by {
+    unfold is_log(
+      before.keys, before.values, at, before.first_partial, before.lowest, before.highest,
+    )
+    unfold is_log(@keys, @values, @count, @first_partial, @lowest, @highest)
+  }
+
+  prove every lane in 0..lane_count {
+    if has_lane(lanes, lane) {
+      @writes(lane) == before.writes(lane).after_store(Int(addresses[lane]), width, numbers[lane])
+    }
+  } by {
+    same_writes(
+      @writes(lane),
+      before.writes(lane).after_store(Int(addresses[lane]), width, numbers[lane]),
+    )
+  }
+
+  prove every lane in 0..lane_count {
+    if not has_lane(lanes, lane) { @writes(lane) == before.writes(lane) }
+  } by {
+    same_writes(@writes(lane), before.writes(lane))
+  }
 }
 
 // Loads for several cores at once, and replaces each address with its number. The other lanes'
@@ -111,6 +249,15 @@ pub inline fn WriteBuffer.load_lanes(
   edit row: Row,
   width: Width,
 ) {
+  proved require is_memory(memory)
+  proved require every lane in 0..lane_count { is_access(Int(row[lane]), width, memory.size) }
+  claim @has_writes_of(old self)
+  claim every lane in 0..lane_count {
+    if has_lane(lanes, lane) {
+      row[lane] == (old self).writes(lane).load(memory, Int((old row)[lane]), width)
+    }
+  }
+
   var starts = [u64(0); lane_count], words = [u64(0); lane_count]
   for lane in 0..lane_count { starts[lane] = word_of(row[lane]) }
 
@@ -124,21 +271,64 @@ pub inline fn WriteBuffer.load_lanes(
     for lane in 0..lane_count { (row[lane], words[lane]) = (@wanted[lane], @found[lane]) }
   }
 
+  prove every lane in 0..lane_count {
+    if has_lane(lanes, lane) {
+      number_in(words[lane], row[lane], width) == @writes(lane).load(memory, Int(row[lane]), width)
+    }
+  } by {
+    outside_span(old self, lane, word_of(row[lane]))
+    number_in_view(words[lane], @writes(lane), memory, row[lane], width)
+  }
+
   for lane in 0..lane_count { row[lane] = number_in(words[lane], row[lane], width) }
 }
 
 // Lays the cores' own writes to the `wanted` addresses over the words that were `found` in memory.
 fn WriteBuffer.search(edit self, lanes: Lanes) {
+  proved require @count > 0, every lane in 0..lane_count { @wanted[lane] < address_limit }
+  claim @has_writes_of(old self) and @wanted == old @wanted
+  claim every lane in 0..lane_count {
+    if has_lane(lanes, lane) {
+      is_view(@found[lane], @writes(lane), Int(word_of(@wanted[lane])), (old @found)[lane])
+    } else {
+      @found[lane] == (old @found)[lane]
+    }
+  }
+
   @searches += lanes.count_ones()
   @combine()
-  each_lane(lanes, lane => {
-    @found[lane] = @own_view(place_of(lane, @wanted[lane]), @found[lane])
-  })
+  spec before = self
+  var remaining = lanes
+  while remaining != 0 {
+    invariant identical(self, WriteBuffer { ..before, found: @found })
+    invariant every lane in 0..lane_count {
+      if has_lane(lanes, lane) and not has_lane(remaining, lane) {
+        is_view(@found[lane], before.writes(lane), Int(word_of(@wanted[lane])), before.found[lane])
+      } else {
+        @found[lane] == before.found[lane] and has_lane(remaining, lane) == has_lane(lanes, lane)
+      }
+    }
+
+    lane = pop_lane(edit remaining)
+    @found[lane] = @own_view(lane, @wanted[lane], @found[lane])
+  }
 }
 
-// Returns a word of memory as one core sees it.
-inline fn WriteBuffer.own_view(self, place: u64, shared_word: u64) -> u64 {
-  if @find(place).1 is some(position) { @write(position).over(shared_word) } else { shared_word }
+// Returns the word that has an address, as one core sees it.
+inline fn WriteBuffer.own_view(self, lane: Lane, address: u64, shared_word: u64) -> u64 {
+  proved require 0 < @indexed == @count, address < address_limit
+  claim is_view(result, @writes(lane), Int(word_of(address)), shared_word)
+
+  prove Int(place_of(lane, address)) == Int(word_of(address)) * 256 + lane
+  prove Int(word_of(address)) % word_size == 0
+  position = @find(place_of(lane, address)).1 else {
+    proof no_write(@keys, @values, @count, lane, Int(word_of(address)))
+    return shared_word
+  }
+
+  proof only_write(@keys, @values, @count, position)
+  prove @write(position).lane() == lane and @write(position).address() == Int(word_of(address))
+  @write(position).over(shared_word)
 }
 
 inline fn WriteBuffer.write(self, position: Size) -> Write {
@@ -166,52 +356,118 @@ pub fn WriteBuffer.merge_into(self, edit memory: [u8]) {
 
 // Indexes the whole log, and leaves just one write to each place.
 pub inline fn WriteBuffer.combine(edit self) {
+  claim @has_writes_of(old self) and @indexed == @count
+  claim @count <= old @count and (@count > 0) == (old @count > 0)
+
   if @indexed < @count { @index_the_rest() }
 }
 
 fn WriteBuffer.index_the_rest(edit self) {
+  proved require @indexed < @count
+  claim @has_writes_of(old self) and @indexed == @count and 0 < @count <= old @count
+
   if slot_bits_for(@count) > @slot_bits { @empty_index(@count) }
   if @first_partial < @count { @first_partial = min(@first_partial, @indexed) }
   for position in @indexed..@count {
-    write = @write(position)
-    (at, found) = @find(write.place())
-    if found is some(earlier) {
-      @overwrite(earlier, write)
-    } else {
-      @keys[@indexed] = write.key
-      @values[@indexed] = write.value
-      @slots[at] = @base + @indexed
-      @indexed += 1
+    invariant @indexed <= position and (position == 0 or @indexed > 0)
+    invariant @count == old @count < 1 << @slot_bits and @slot_bits > 1
+    invariant @first_partial <= @indexed or @first_partial >= @count
+    invariant every i in position..@count {
+      entry(@keys, @values, i) == entry(old @keys, old @values, i)
     }
+
+    invariant every lane in 0..lane_count {
+      every address in 0..address_limit {
+        latest(@keys, @values, @indexed, lane, address)
+          == latest(old @keys, old @values, position, lane, address)
+      }
+    }
+
+    write = @write(position)
+    prove write == entry(@keys, @values, position) and write.is_valid()
+    (at, found) = @find(write.place())
+    if found is some(earlier) { @overwrite(earlier, write) } else { @index(position, write, at) }
   }
 
   @count = @indexed
+  proof same_log(self, old self)
+}
+
+// Moves a write up to follow the indexed ones, and gives it the vacant slot `at`.
+inline fn WriteBuffer.index(edit self, position: Size, write: Write, at: Size) {
+  proved require @indexed <= position < @count < 1 << @slot_bits, @slot_bits > 1
+  proved require write == entry(@keys, @values, position), @has_room_at(write.place(), at)
+  proved require @first_partial <= @indexed or @first_partial >= @count
+  claim @indexed == old @indexed + 1
+  claim every i in @indexed..@count { entry(@keys, @values, i) == entry(old @keys, old @values, i) }
+  claim every lane in 0..lane_count {
+    every address in 0..address_limit {
+      latest(@keys, @values, @indexed, lane, address)
+        == (write.byte(lane, address)
+          else latest(old @keys, old @values, old @indexed, lane, address))
+    }
+  }
+
+  @keys[@indexed] = write.key
+  @values[@indexed] = write.value
+  @slots[at] = @base + @indexed
+  @homes = proof_only(@homes + [at])
+  proof same_start(old @keys, old @values, @keys, @values, @indexed)
+  prove every i in 0..@indexed { place_at(@keys, i) == place_at(old @keys, i) }
+  @indexed += 1
 }
 
 // Returns the slot that has the place and its position in the log, or else the vacant slot where it
 // belongs.
 inline fn WriteBuffer.find(self, place: u64) -> (Size, Size?) {
+  proved require @slot_bits > 1
+  claim if result.1 is some(position) {
+    position < @indexed and place_at(@keys, position) == place
+  } else {
+    @has_room_at(place, result.0)
+  }
+
   var at = first_slot(place, @slot_bits)
+  spec start = at
+  spec size = 1 << @slot_bits
+  spec vacant = vacancy(@slots, size, @base, @homes)
   loop {
+    invariant 0 <= at < size and is_full(@slots, @base, start, at, size)
+    invariant every i in 0..@indexed {
+      place_at(@keys, i) != place or not passes(start, @homes[i], at)
+    }
+
+    decreases if at <= vacant { vacant - at } else { vacant + size - at }
+
     if @slots[at] < @base { return (at, none) }
     position = @slots[at] - @base
     if @keys[position] >> 8 == place { return (at, position) }
+    prove (at + 1) & (size - 1) == if at + 1 == size { 0 } else { at + 1 }
     at = (at + 1) & ((1 << @slot_bits) - 1)
   }
 }
 
 fn WriteBuffer.empty_index(edit self, room: Size) {
+  proved require room <= @count
+  claim @indexed == 0 and room < 1 << @slot_bits and @slot_bits > 1
+
   @base += @indexed
-  @indexed = 0
+  (@indexed, @homes) = (0, proof_only([]))
   @slot_bits = slot_bits_for(max(room, 32))
   @slots.grow_to(1 << @slot_bits, 0)
 }
 
 fn WriteBuffer.make_room(edit self) {
+  claim @has_writes_of(old self) and @count + lane_count <= @keys.size
+
   if @count >= long_log and not @fills_its_spans() { @combine() }
+  spec before = self
   size = 2 * @count + lane_count
   @keys.grow_to(size, 0)
   @values.grow_to(size, 0)
+  prove every i in 0..@count { place_at(@keys, i) == place_at(before.keys, i) }
+  proof same_start(before.keys, before.values, @keys, @values, @count)
+  proof same_log(self, before)
 }
 
 // Whether the log has about one write for each word of the spans, as when the cores fill arrays.
@@ -225,19 +481,9 @@ fn WriteBuffer.fills_its_spans(self) -> Bool {
   words / 2 <= @count <= words
 }
 
-// What the merge relies on, in a buffer for this many cores. It holds after any loads and stores.
-pub spec fn WriteBuffer.is_valid(self, cores: Size) -> Bool {
-  if not (@indexed <= @count <= @keys.size == @values.size) { return false }
-  if @slots.count(slot => slot >= @base) != @indexed { return false }
-  every position in 0..@count {
-    write = @write(position)
-    write.lane() < cores
-      and write.place() == place_of(write.lane(), u64(write.address()))
-      and (position >= @first_partial or write.marks() == 0xff)
-      and write.value & ~write.marked_bytes() == 0
-      and @lowest[write.lane()] <= u64(write.address()) <= @highest[write.lane()]
-      and (position >= @indexed or @find(write.place()).1 == position)
-  }
+// Whether only the first `cores` lanes have written.
+pub spec fn WriteBuffer.fits(self, cores: Size) -> Bool {
+  every position in 0..@count { @write(position).lane() < cores }
 }
 
 // The last byte that was written to an address by the highest lane that wrote one.
@@ -280,8 +526,11 @@ pub simd fn WriteBuffer.spans_are_apart(self) -> Bool {
 
 // The next round's index starts at the size that this one needed.
 pub inline fn WriteBuffer.clear(edit self) {
+  claim @is_clear()
+
   if @indexed > 0 { @empty_index(@indexed) }
   (@count, @searches, @first_partial) = (0, 0, Int.max_value())
   @lowest = [u64.max_value(); lane_count]
   @highest = [0; lane_count]
+  proof empty_log(self)
 }

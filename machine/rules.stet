@@ -1,0 +1,80 @@
+// What the machine has to do, in the plainest terms. None of this is built. The claims in the other
+// files say that their shortcuts give these answers.
+
+// No memory is larger than this.
+pub const address_limit = 1 << 37
+
+// For each address, the last byte that one core has stored there in this round, if any.
+pub spec data Writes { bytes: List<u8?> }
+
+pub spec fn Writes.at(self, address: Int) -> u8? {
+  opaque
+  if 0 <= address < @bytes.size { @bytes[address] } else { none }
+}
+
+pub spec fn no_writes() -> Writes {
+  opaque
+
+  claim result.bytes.size == address_limit
+  claim every address in 0..address_limit { result.at(address) is none }
+
+  Writes { bytes: range_list(0, address_limit).map(_ => none) }
+}
+
+// A store replaces its own bytes, lowest first, and no others.
+pub spec fn Writes.after_store(self, start: Int, width: Int, value: u64) -> Writes {
+  opaque
+
+  claim result.bytes.size == address_limit
+  claim every address in 0..address_limit {
+    result.at(address) == (stored_byte(start, width, value, address) else @at(address))
+  }
+
+  Writes {
+    bytes: range_list(0, address_limit)
+      .map(address => stored_byte(start, width, value, address) else @at(address)),
+  }
+}
+
+pub spec fn stored_byte(start: Int, width: Int, value: u64, address: Int) -> u8? {
+  if start <= address < start + width { byte_of(value, address - start) } else { none }
+}
+
+// A core sees its own write if it has made one, and otherwise memory as the round found it.
+pub spec fn Writes.seen(self, memory: [u8], address: Int) -> u8 {
+  @at(address) else (memory.get(address) else 0)
+}
+
+pub spec fn Writes.load(self, memory: [u8], start: Int, width: Int) -> u64 {
+  opaque
+
+  claim every i in 0..8 {
+    byte_of(result, i) == if i < width { @seen(memory, start + i) } else { 0 }
+  }
+
+  word_from(range_list(0, 8).map(i => if i < width { @seen(memory, start + i) } else { 0 }))
+}
+
+pub spec fn byte_of(word: u64, i: Int) -> u8 {
+  opaque
+  if 0 <= i < 8 { u8.wrap(word >> (8 * i)) } else { 0 }
+}
+
+spec fn word_from(bytes: [u8]) -> u64 {
+  opaque
+
+  require bytes.size == 8
+  claim every i in 0..8 { byte_of(result, i) == bytes[i] }
+
+  bytes.load_le64(0)
+}
+
+pub proof fn same_writes(a: Writes, b: Writes) {
+  require a.bytes.size == address_limit, b.bytes.size == address_limit
+  require every address in 0..address_limit { a.at(address) == b.at(address) }
+  claim a == b
+
+  prove every address in 0..address_limit { a.bytes[address] == b.bytes[address] } by {
+    prove a.at(address) == b.at(address)
+  }
+}
