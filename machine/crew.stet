@@ -112,7 +112,7 @@ fn regrouped(before: [Gang], cores: Size, size: GangSize) -> List<Gang> {
       gangs[core / size].adopt(core % size, from, lane)
     }
 
-    from.buffer.each_write(write => {
+    from.buffer.each_write((_, write) => {
       core = from.first_core + write.lane()
       gangs[core / size].buffer.add(write.in_lane(core % size))
     })

@@ -48,6 +48,14 @@ pub fn Gang.new(first_core: Size, size: GangSize) -> Gang {
   Gang { first_core, size, running: u16((1 << size) - 1), registers: Box.of([0; 256 * lane_count]) }
 }
 
+// The core after its last.
+pub spec fn Gang.end(self) -> Int { @first_core + @size }
+
+// Whether it differs from `before` only in how its buffer keeps the same writes.
+pub spec fn Gang.is_like(self, before: Gang) -> Bool {
+  identical(self, Gang { ..before, buffer: @buffer }) and @buffer.has_writes_of(before.buffer)
+}
+
 // Takes over a core from another gang, all but its buffered writes.
 pub fn Gang.adopt(edit self, lane: Lane, from: Gang, from_lane: Lane) {
   for row in 0..@registers.size by lane_count {

@@ -3,16 +3,27 @@
 // Order matters only in a word that several cores wrote, and those are rare. So every write goes to
 // memory as it comes, and the contested words are then found and put right.
 
+part proofs/contest
+
 import ./gang { Gang }
-import ./overlap { Overlap, Rival, settle }
-import ./write { SlotBits, first_slot, slot_bits_for, word_size }
-import ./write_buffer { WriteBuffer }
+import ./layout { are_in_order, cores_before, follows, gang_of, writes_by_core, writes_fit }
+import ./overlap {
+  Overlap, Rival, are_rivals, has_racers, has_rival, is_racer, one_more_rival, settle,
+}
+import ./row { lane_count }
+import ./rules {
+  Writes, address_limit, loses, merged, runner_up, winner_of, winning_byte, written, wrote,
+}
+import ./write { SlotBits, first_slot, is_memory, passes, slot_bits_for, word_size, word_start }
+import ./write_buffer {
+  WriteBuffer, empty_log, entries_are_valid, entries_are_whole, entries_fit, has_sources,
+}
 
 // Scratch space, which is kept from round to round.
 pub type Merger {
   writers: List<u64> = [],
   contested: List<Size> = [],
-  most_gangs: Int = (1 << (64 - gang_shift)) - 1,
+  most_gangs: Int where it <= most_tags = most_tags,
 }
 
 pub fn Merger.new() -> Merger { Merger {} }
@@ -24,43 +35,71 @@ pub fn Merger.merge(
   round: Int,
   edit overlaps: List<Overlap>,
 ) {
+  spec writes = writes_by_core(old gangs)
+  proved require are_in_order(gangs), writes_fit(gangs, memory.size), is_memory(memory)
+
   // Each byte comes from the highest core that wrote it, or else stays as it was.
-  tested claim if are_valid(old gangs) {
-    every address in 0..memory.size {
-      memory[address] == (winning_byte(old gangs, address) else (old memory)[address])
-    }
+  claim memory == merged(writes, old memory)
+  claim every i in 0..gangs.size { gangs[i].is_like((old gangs)[i]) }
+
+  count = gangs.sum(gang => gang.buffer.count)
+  if count == 0 {
+    proof nothing_written(gangs)
+    return
   }
 
-  writes = gangs.sum(gang => gang.buffer.count)
-  if writes == 0 { return }
-  for gang in gangs { gang.buffer.merge_into(edit memory) }
+  draft(gangs, edit memory)
+  if spans_are_apart(gangs) {
+    proof no_race(gangs)
+    return
+  }
 
-  if spans_are_apart(gangs) { return }
-  @find_contested(gangs, writes)
+  @find_contested(gangs, count)
   if @contested.is_empty() { return }
-  overlaps.append(settle(rivals_for(@contested, edit gangs), edit memory, round))
+  rivals = rivals_for(@contested, edit gangs, proof_only(memory.size))
+  overlaps.append(settle(rivals, edit memory, round, proof_only(writes)))
 }
 
-spec fn are_valid(gangs: [Gang]) -> Bool {
-  every i, gang in gangs {
-    gang.first_core == i * gangs[0].size
-      and gang.size <= gangs[0].size
-      and gang.buffer.fits(gang.size)
+// Writes every log to memory.
+inline fn draft(gangs: [Gang], edit memory: [u8]) {
+  proved require are_in_order(gangs), writes_fit(gangs, memory.size), is_memory(memory)
+  spec writes = writes_by_core(gangs)
+  claim every at in 0..memory.size {
+    runner_up(writes, at) >= 0 or memory[at] == (winning_byte(writes, at) else (old memory)[at])
   }
-}
 
-// The last byte that was written to an address by the highest core that wrote one.
-spec fn winning_byte(gangs: [Gang], address: Int) -> u8? {
-  highest = try gangs.last()
-  highest.buffer.winning_byte(address) else winning_byte(gangs[..gangs.size - 1], address)
+  for index, gang in gangs {
+    invariant is_drafted(writes, cores_before(gangs, index), old memory, memory)
+
+    spec before = memory
+    proof own_lanes(gang, memory.size)
+    gang.buffer.merge_into(edit memory)
+    proof drafted_one(gangs, index, old memory, before, memory)
+  }
 }
 
 // A quick test, which passes when each core has kept to a part of memory of its own.
 fn spans_are_apart(gangs: [Gang]) -> Bool {
-  if gangs is [gang] { return gang.size == 1 or gang.buffer.spans_are_apart() }
+  proved require writes_fit(gangs, address_limit)
+  claim if result { are_apart(gangs, gangs.size) }
+
+  if gangs is [gang] {
+    proof own_lanes(gang, address_limit)
+    return gang.size == 1 or gang.buffer.spans_are_apart()
+  }
+
   var free = u64(0)
-  for gang in gangs {
-    if gang.buffer.count == 0 { continue }
+  for index, gang in gangs {
+    invariant are_apart(gangs, index)
+    invariant every i in 0..index {
+      every at in 0..address_limit { at < Int(free) or not has_written(gangs[i], at) }
+    }
+
+    if gang.buffer.count == 0 {
+      proof empty_log(gang.buffer)
+      continue
+    }
+
     (low, high) = gang.buffer.span()
     if low < free or not gang.buffer.spans_are_apart() { return false }
     free = high + word_size
@@ -72,68 +111,214 @@ fn spans_are_apart(gangs: [Gang]) -> Bool {
 // A slot of `writers` has the place of a word's last write, and from this bit up its gang's index
 // plus 1. Gangs past `most_gangs` don't fit, and are taken to contest every word that they write.
 const gang_shift = 45
+const most_tags = (1 << (64 - gang_shift)) - 1
 const word_bits: u64 = (1 << gang_shift) - 256
 
 // Lists the address of each word that several cores wrote, maybe more than once.
 fn Merger.find_contested(edit self, gangs: [Gang], writes: Size) {
+  proved require are_in_order(gangs), writes == gangs.sum(gang => gang.buffer.count)
+  claim has_races(@contested, writes_by_core(gangs))
+
   @contested.clear()
   bits = slot_bits_for(writes)
   @writers.grow_to(1 << bits, 0)
-  @writers[..1 << bits].fill(0)
+  edit slots = @writers[..1 << bits]
+  slots.fill(0)
   for index, gang in gangs {
+    invariant slots.count(slot => slot != 0) <= gangs[..index].sum(each => each.buffer.count)
+    invariant every i in 0..index {
+      if i < @most_gangs {
+        has_noted(slots, bits, @contested, i, gangs[i].buffer)
+      } else {
+        has_contested(@contested, gangs[i].buffer)
+      }
+    }
+
     if index < @most_gangs {
-      add_writers(
-        gang.buffer,
-        u64(index + 1) << gang_shift,
-        edit @writers[..1 << bits],
-        bits,
-        edit @contested,
-      )
+      prove gangs[..index + 1].sum(each => each.buffer.count) <= writes
+      add_writers(gang.buffer, index, edit slots, bits, edit @contested)
     } else {
-      gang.buffer.each_write(write => @contested.push(write.address()))
+      contest_all(gang.buffer, edit @contested)
     }
   }
+
+  proof races_are_noted(gangs, slots, bits, @contested, @most_gangs)
+}
+
+fn contest_all(buffer: WriteBuffer, edit contested: List<Size>) {
+  claim has_contested(contested, buffer)
+  claim every word in old contested { contested.has(word) }
+
+  buffer.each_write((position, write) => {
+    invariant every i in 0..position { contested.has(buffer.entry(i).address()) }
+    invariant every word in old contested { contested.has(word) }
+
+    contested.push(write.address())
+  })
 }
 
 simd fn add_writers(
   buffer: WriteBuffer,
-  gang: u64,
+  index: Size,
   edit slots: [u64],
   bits: SlotBits,
   edit contested: List<Size>,
 ) {
-  buffer.each_write(write => {
-    writer = gang | write.place()
-    var at = first_slot(u64(write.address()), bits)
+  require index < most_tags, slots.size == 1 << bits
+  proved require slots.count(slot => slot != 0) + buffer.count < slots.size
+  spec used = (old slots).count(slot => slot != 0)
+  claim has_noted(slots, bits, contested, index, buffer)
+  claim keeps_notes(old slots, old contested, bits, slots, contested)
+  claim slots.count(slot => slot != 0) <= used + buffer.count
 
-    // It's one branch, because the host can't predict which of these it will be.
-    while min(slots[at], slots[at] ^ writer) != 0 {
-      if (slots[at] ^ writer) & word_bits == 0 {
-        contested.push(write.address())
-        break
-      }
-
-      at = (at + 1) & (slots.size - 1)
+  gang = u64(index + 1) << gang_shift
+  proof entries_are_valid(buffer)
+  buffer.each_write((position, write) => {
+    invariant keeps_notes(old slots, old contested, bits, slots, contested)
+    invariant slots.count(slot => slot != 0) <= used + position
+    invariant every i in 0..position {
+      is_noted(
+        slots,
+        bits,
+        contested,
+        tag(index, buffer.entry(i).lane(), buffer.entry(i).address()),
+      )
     }
 
-    slots[at] = writer
+    prove write == buffer.entry(position) and write.is_valid()
+    prove Int(gang | write.place()) == tag(index, write.lane(), write.address())
+    add_writer(gang | write.place(), write.address(), edit slots, bits, edit contested)
   })
+}
+
+inline fn add_writer(
+  writer: u64,
+  word: Size,
+  edit slots: [u64],
+  bits: SlotBits,
+  edit contested: List<Size>,
+) {
+  require slots.size == 1 << bits
+  proved require writer != 0,
+    word_in(Int(writer)) == word,
+    slots.count(slot => slot != 0) < slots.size
+  claim is_noted(slots, bits, contested, Int(writer))
+  claim keeps_notes(old slots, old contested, bits, slots, contested)
+  claim slots.count(slot => slot != 0) <= (old slots).count(slot => slot != 0) + 1
+
+  var at = first_slot(u64(word), bits)
+  spec vacant = slots.find_where(slot => slot == 0) else 0
+  prove slots[vacant] == 0
+
+  // It's one branch, because the host can't predict which of these it will be.
+  while min(slots[at], slots[at] ^ writer) != 0 {
+    invariant ends_at(slots, bits, word, at) and contested == old contested
+    decreases if at <= vacant { vacant - at } else { vacant + slots.size - at }
+
+    prove ((slots[at] ^ writer) & word_bits == 0) == (word_in(Int(slots[at])) == word)
+    if (slots[at] ^ writer) & word_bits == 0 {
+      contested.push(word)
+      break
+    }
+
+    prove (at + 1) & (slots.size - 1) == if at + 1 == slots.size { 0 } else { at + 1 }
+    at = (at + 1) & (slots.size - 1)
+  }
+
+  proof noted_one(slots, old contested, bits, at, writer, contested)
+  slots[at] = writer
 }
 
 // Returns each core's combined write to each of the words. A few other writes come with them, and
 // do no harm.
-fn rivals_for(words: [Size], edit gangs: [Gang]) -> List<Rival> {
+fn rivals_for(words: [Size], edit gangs: [Gang], memory_size: ProofOnly<Int>) -> List<Rival> {
+  spec writes = writes_by_core(old gangs)
+  proved require are_in_order(gangs), writes_fit(gangs, memory_size), has_races(words, writes)
+  claim are_rivals(result, writes, memory_size)
+  claim has_racers(result, writes, writes.size)
+  claim every i in 0..gangs.size { gangs[i].is_like((old gangs)[i]) }
+
   bits = slot_bits_for(words.size * 8)
   var is_wanted = List.filled(1 << bits, false), rivals = List<Rival>()
-  for word in words { is_wanted[first_slot(u64(word), bits)] = true }
-  for edit gang in gangs {
+  for done, word in words {
+    invariant is_wanted.size == 1 << bits
+    invariant every i in 0..done { is_wanted[first_slot(u64(words[i]), bits)] }
+
+    is_wanted[first_slot(u64(word), bits)] = true
+  }
+
+  prove every at in 0..address_limit {
+    runner_up(writes, at) < 0 or is_wanted[first_slot(u64(word_start(at)), bits)]
+  }
+
+  for index, edit gang in gangs {
+    invariant every i in 0..index { gangs[i].is_like((old gangs)[i]) }
+    invariant every i in index..gangs.size { identical(gangs[i], (old gangs)[i]) }
+    invariant are_rivals(rivals, writes, memory_size)
+    invariant every rival in rivals { rival.core < cores_before(old gangs, index) }
+    invariant has_racers(rivals, writes, cores_before(old gangs, index))
+
+    proof follows(old gangs, index)
     gang.buffer.combine()
-    gang.buffer.each_write(write => {
-      if is_wanted[first_slot(u64(write.address()), bits)] {
-        rivals.push(Rival { core: gang.first_core + write.lane(), write })
-      }
-    })
+    add_rivals(gang, is_wanted, bits, edit rivals, proof_only(writes), memory_size)
   }
 
   rivals
+}
+
+inline fn add_rivals(
+  gang: Gang,
+  is_wanted: [Bool],
+  bits: SlotBits,
+  edit rivals: List<Rival>,
+  writes: ProofOnly<List<Writes>>,
+  memory_size: ProofOnly<Int>,
+) {
+  proved require is_wanted.size == 1 << bits, gang.end() <= writes.size
+  proved require gang.buffer.is_combined(), gang.buffer.fits(gang.size, memory_size)
+  proved require every lane in 0..gang.size {
+    writes[gang.first_core + lane] == gang.buffer.writes(lane)
+  }
+
+  proved require every at in 0..address_limit {
+    runner_up(writes, at) < 0 or is_wanted[first_slot(u64(word_start(at)), bits)]
+  }
+
+  proved require are_rivals(rivals, writes, memory_size),
+    has_racers(rivals, writes, gang.first_core)
+  proved require every rival in rivals { rival.core < gang.first_core }
+  claim are_rivals(rivals, writes, memory_size), has_racers(rivals, writes, gang.end())
+  claim every rival in rivals { rival.core < gang.end() }
+
+  spec buffer = gang.buffer
+  proof entries_fit(buffer, gang.size, memory_size)
+  proof entries_are_whole(buffer)
+  gang.buffer.each_write((position, write) => {
+    invariant are_rivals(rivals, writes, memory_size), has_racers(rivals, writes, gang.first_core)
+    invariant every rival in rivals { rival.core < gang.end() }
+    invariant every i in position..buffer.count {
+      not has_rival(rivals, gang.first_core + buffer.entry(i).lane(), buffer.entry(i).address())
+    }
+
+    invariant every i in 0..position {
+      not is_wanted[first_slot(u64(buffer.entry(i).address()), bits)]
+        or has_rival(rivals, gang.first_core + buffer.entry(i).lane(), buffer.entry(i).address())
+    }
+
+    prove write == buffer.entry(position)
+    if is_wanted[first_slot(u64(write.address()), bits)] {
+      rival = Rival { core: gang.first_core + write.lane(), write }
+      proof one_more_rival(rivals, rival, writes, memory_size)
+      rivals.push(rival)
+    }
+  })
+
+  proof has_sources(buffer)
+  prove every core in gang.first_core..gang.end() {
+    every at in 0..address_limit {
+      not is_racer(writes, core, at) or has_rival(rivals, core, word_start(at))
+    }
+  } by {
+    prove buffer.source(core - gang.first_core, at) >= 0
+  }
 }

@@ -12,6 +12,11 @@ pub spec fn Writes.at(self, address: Int) -> u8? {
   if 0 <= address < @bytes.size { @bytes[address] } else { none }
 }
 
+pub spec fn Writes.fit(self, memory_size: Int) -> Bool {
+  opaque
+  every address in 0..address_limit { address < memory_size or @at(address) is none }
+}
+
 pub spec fn no_writes() -> Writes {
   opaque
 
@@ -53,6 +58,55 @@ pub spec fn Writes.load(self, memory: [u8], start: Int, width: Int) -> u64 {
   }
 
   word_from(range_list(0, 8).map(i => if i < width { @seen(memory, start + i) } else { 0 }))
+}
+
+// The highest core that wrote to an address, or -1. `writes` has an item for each core.
+pub spec fn winner_of(writes: [Writes], address: Int) -> Int {
+  opaque
+
+  claim -1 <= result < writes.size and (result < 0 or wrote(writes, result, address))
+  claim every core in result + 1..writes.size { not wrote(writes, core, address) }
+
+  if writes.is_empty() or wrote(writes, writes.size - 1, address) { return writes.size - 1 }
+  winner_of(writes[..writes.size - 1], address)
+}
+
+pub spec fn written(writes: [Writes], core: Int, address: Int) -> u8? {
+  if 0 <= core < writes.size { writes[core].at(address) } else { none }
+}
+
+pub spec fn wrote(writes: [Writes], core: Int, address: Int) -> Bool {
+  written(writes, core, address) is not none
+}
+
+pub spec fn winning_byte(writes: [Writes], address: Int) -> u8? {
+  written(writes, winner_of(writes, address), address)
+}
+
+// Each byte comes from the highest core that wrote it, or else stays as it was.
+pub spec fn merged(writes: [Writes], memory: [u8]) -> List<u8> {
+  opaque
+
+  claim result.size == memory.size
+  claim every at in 0..memory.size { result[at] == (winning_byte(writes, at) else memory[at]) }
+
+  range_list(0, memory.size).map(at => winning_byte(writes, at) else memory[at])
+}
+
+pub spec fn loses(writes: [Writes], core: Int, address: Int) -> Bool {
+  wrote(writes, core, address) and core < winner_of(writes, address)
+}
+
+// The highest core that loses a byte, or -1 if there's no race for it.
+pub spec fn runner_up(writes: [Writes], address: Int) -> Int {
+  opaque
+
+  claim if result >= 0 { loses(writes, result, address) }
+  claim if result < 0 {
+    every core in 0..writes.size { not loses(writes, core, address) }
+  }
+
+  winner_of(writes[..max(winner_of(writes, address), 0)], address)
 }
 
 pub spec fn byte_of(word: u64, i: Int) -> u8 {

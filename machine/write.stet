@@ -39,6 +39,19 @@ pub spec fn Write.byte(self, lane: Int, address: Int) -> u8? {
   if @has_byte(address - @address()) { byte_of(@value, address - @address()) } else { none }
 }
 
+// The address of one of the bytes that it writes.
+pub spec fn Write.some_address(self) -> Int {
+  opaque
+
+  claim if @is_valid() { @byte(@lane(), result) is not none }
+
+  @address() + @marks().trailing_zeros()
+}
+
+pub spec fn is_memory(memory: [u8]) -> Bool {
+  memory.size % word_size == 0 and memory.size <= address_limit
+}
+
 // Whether a store of this width at this address is one that a core may make.
 pub spec fn is_access(address: Int, width: Int, memory_size: Int) -> Bool {
   width is 1 | 2 | 4 | 8 and 0 <= address <= memory_size - width and address % width == 0
@@ -85,6 +98,8 @@ pub inline fn Write.new(lane: Lane, address: u64, width: Width, value: u64) -> W
 pub inline fn place_of(lane: Lane, address: u64) -> u64 { (word_of(address) <<% 8) | u64(lane) }
 
 pub inline fn word_of(address: u64) -> u64 { address & ~u64(7) }
+
+pub spec fn word_start(address: Int) -> Int { address - address % word_size }
 
 pub inline fn Write.place(self) -> u64 { @key >> 8 }
 
@@ -195,6 +210,11 @@ pub inline fn first_slot(number: u64, bits: SlotBits) -> Size {
   Int((number *% 0x9e37_79b9_7f4a_7c15) >> (64 - bits))
 }
 
+// Whether a search from `start` passes `slot` before it gets to `end`. It may wrap around.
+pub spec fn passes(start: Int, slot: Int, end: Int) -> Bool {
+  if start <= end { start <= slot < end } else { start <= slot or slot < end }
+}
+
 pub type SlotBits = Int where 1 <= it <= 56
 
 // A sparse table settles most searches at the first slot, which the host can predict. This gives
@@ -213,4 +233,17 @@ pub proof fn same_bytes(a: u64, b: u64) {
 pub proof fn word_has_bytes(memory: [u8], start: Int) {
   require 0 <= start <= memory.size - word_size
   claim every i in 0..word_size { byte_of(memory.load_le64(start), i) == memory[start + i] }
+}
+
+// A write of a whole word needn't read the word first.
+pub proof fn stored_whole(write: Write, before: [u8], memory: [u8]) {
+  spec start = write.address()
+
+  require write.is_valid(), write.marks() == 0xff, start + word_size <= memory.size == before.size
+  require memory.load_le64(start) == write.value
+  require every at in 0..memory.size { start <= at < start + word_size or memory[at] == before[at] }
+
+  claim every at in 0..memory.size { memory[at] == (write.byte(write.lane(), at) else before[at]) }
+
+  word_has_bytes(memory, start)
 }

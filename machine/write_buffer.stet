@@ -4,7 +4,7 @@
 // core has written, and the log isn't indexed until one does. Memory has to be a whole number of
 // words.
 
-part proofs/log
+part proofs/log, proofs/entries
 
 import ./row {
   Lane, Lanes, Row, has_lane, lane_count, lanes_where, nth_lane, pack, pop_lane, rank,
@@ -12,8 +12,9 @@ import ./row {
 }
 import ./rules { Writes, address_limit, byte_of, no_writes, same_writes, stored_byte }
 import ./write {
-  SlotBits, Width, Write, first_slot, holds_its_store, is_access, load_number, number_in, place_of,
-  same_bytes, slot_bits_for, word_has_bytes, word_of, word_size,
+  SlotBits, Width, Write, first_slot, holds_its_store, is_access, is_memory, load_number, number_in,
+  passes, place_of, same_bytes, stored_whole, slot_bits_for, word_has_bytes, word_of, word_size,
+  word_start,
 }
 
 // A log that's this long combines its writes before it grows, so that it can't grow without end.
@@ -58,6 +59,13 @@ pub spec fn WriteBuffer.has_writes_of(self, other: WriteBuffer) -> Bool {
 
 pub spec fn WriteBuffer.is_clear(self) -> Bool {
   every lane in 0..lane_count { @writes(lane) == no_writes() }
+}
+
+// Whether only the first `cores` lanes have written, and only inside memory.
+pub spec fn WriteBuffer.fits(self, cores: Int, memory_size: Int) -> Bool {
+  every lane in 0..lane_count {
+    @writes(lane).fit(if lane < cores { memory_size } else { 0 })
+  }
 }
 
 pub fn WriteBuffer.new() -> WriteBuffer {
@@ -158,10 +166,6 @@ pub inline fn WriteBuffer.load(
   view = @own_view(lane, word, memory.load_le64(Int(word)))
   proof number_in_view(view, @writes(lane), memory, u64(address), width)
   number_in(view, u64(address), width)
-}
-
-pub spec fn is_memory(memory: [u8]) -> Bool {
-  memory.size % word_size == 0 and memory.size <= address_limit
 }
 
 // Stores for several cores at once.
@@ -335,28 +339,45 @@ inline fn WriteBuffer.write(self, position: Size) -> Write {
   Write { key: @keys[position], value: @values[position] }
 }
 
-// Visits the writes, with each core's in the order that it made them.
-pub inline fn WriteBuffer.each_write(self, visit: fn(Write)) {
+// Visits the writes and their positions, with each core's in the order that it made them.
+pub inline fn WriteBuffer.each_write(self, visit: fn(Int, Write)) {
   (keys, values) = (@keys[..@count], @values[..@count])
-  for i, key in keys { visit(Write { key, value: values[i] }) }
+  for i, key in keys { visit(i, Write { key, value: values[i] }) }
 }
 
 // Writes the log to memory, without regard to which core is the highest.
 pub fn WriteBuffer.merge_into(self, edit memory: [u8]) {
+  proved require is_memory(memory), @fits(lane_count, memory.size)
+
+  // A byte that was written gets the last value from one of its writers, and no other changes.
+  claim every at in 0..memory.size {
+    memory[at] == (@writes(@last_writer(at)).at(at) else (old memory)[at])
+  }
+
+  proof entries_fit(self, lane_count, memory.size)
   (keys, values) = (@keys[..@count], @values[..@count])
   whole = min(@first_partial, @count)
   for i in 0..whole {
+    invariant is_replayed(@keys, @values, i, old memory, memory)
+
+    spec before = memory
     memory.store_le64(Write { key: keys[i], value: 0 }.address(), values[i])
+    proof stored_whole(@entry(i), before, memory)
+    proof replayed_one(@keys, @values, i, old memory, before, memory)
   }
 
   for i in whole..@count {
+    invariant is_replayed(@keys, @values, i, old memory, memory)
+
+    spec before = memory
     Write { key: keys[i], value: values[i] }.merge_into(edit memory)
+    proof replayed_one(@keys, @values, i, old memory, before, memory)
   }
 }
 
 // Indexes the whole log, and leaves just one write to each place.
 pub inline fn WriteBuffer.combine(edit self) {
-  claim @has_writes_of(old self) and @indexed == @count
+  claim @has_writes_of(old self) and @is_combined()
   claim @count <= old @count and (@count > 0) == (old @count > 0)
 
   if @indexed < @count { @index_the_rest() }
@@ -481,26 +502,19 @@ fn WriteBuffer.fills_its_spans(self) -> Bool {
   words / 2 <= @count <= words
 }
 
-// Whether only the first `cores` lanes have written.
-pub spec fn WriteBuffer.fits(self, cores: Size) -> Bool {
-  every position in 0..@count { @write(position).lane() < cores }
-}
-
-// The last byte that was written to an address by the highest lane that wrote one.
-pub spec fn WriteBuffer.winning_byte(self, address: Int) -> u8? {
-  var lane = 0, byte: u8? = none
-  for position in 0..@count {
-    write = @write(position)
-    if write.has_byte(address - write.address()) and write.lane() >= lane {
-      (lane, byte) = (write.lane(), u8.wrap(write.value >> (8 * (address - write.address()))))
+// The addresses of the lowest and highest words that any core wrote.
+pub fn WriteBuffer.span(self) -> (u64, u64) {
+  claim result.1 < address_limit
+  claim every lane in 0..lane_count {
+    every address in 0..address_limit {
+      @writes(lane).at(address) is none or Int(result.0) <= address < Int(result.1) + word_size
     }
   }
 
-  byte
-}
+  claim @count == 0 or result.0 <= result.1
 
-// The addresses of the lowest and highest words that any core wrote.
-pub fn WriteBuffer.span(self) -> (u64, u64) {
+  proof inside_spans(self)
+
   var low = u64.max_value(), high = u64(0)
   for lane in 0..lane_count {
     (low, high) = (min(low, @lowest[lane]), max(high, @highest[lane]))
@@ -511,9 +525,15 @@ pub fn WriteBuffer.span(self) -> (u64, u64) {
 
 // Whether no two cores' spans meet, so that none of their writes can overlap.
 pub simd fn WriteBuffer.spans_are_apart(self) -> Bool {
+  claim if result { @has_no_race() }
+
+  proof inside_spans(self)
+
   (lowest, highest) = (@lowest, @highest)
   var met = [u64(0); lane_count]
   for other in 0..lane_count {
+    invariant every lane in 0..lane_count { Int(met[lane]) == @spans_met(lane, other) }
+
     (low, high) = (@lowest[other], @highest[other])
     for lane in 0..lane_count {
       met[lane] = met[lane] + if (lowest[lane] <= high) & (low <= highest[lane]) { 1 } else { 0 }
@@ -521,7 +541,9 @@ pub simd fn WriteBuffer.spans_are_apart(self) -> Bool {
   }
 
   // Each span that isn't empty meets itself.
-  lanes_where(lane => met[lane] > 1) == 0
+  is_apart = lanes_where(lane => met[lane] > 1) == 0
+  proof if is_apart { no_spans_meet(self) }
+  is_apart
 }
 
 // The next round's index starts at the size that this one needed.

@@ -66,11 +66,6 @@ spec fn is_log(
 
 spec fn place_at(keys: [u64], position: Int) -> u64 { (keys.get(position) else 0) >> 8 }
 
-// Whether a search from `start` passes `slot` before it gets to `end`. It may wrap around.
-spec fn passes(start: Int, slot: Int, end: Int) -> Bool {
-  if start <= end { start <= slot < end } else { start <= slot or slot < end }
-}
-
 // `homes` has the slot of each indexed write. No search for one meets a vacant slot on its way.
 spec fn is_index(keys: [u64], slots: [Int], bits: SlotBits, base: Int, homes: [Int]) -> Bool {
   opaque
@@ -194,6 +189,20 @@ proof fn overwritten(
   }
 }
 
+// The lane whose write to an address is the last in the log, or lane 0.
+spec fn last_lane(keys: [u64], values: [u64], count: Int, address: Int) -> Int {
+  decreases count
+  claim 0 <= result < lane_count
+  claim if latest(keys, values, count, result, address) is none {
+    every lane in 0..lane_count { latest(keys, values, count, lane, address) is none }
+  }
+
+  if count <= 0 { return 0 }
+  write = entry(keys, values, count - 1)
+  if write.byte(write.lane(), address) is not none { return write.lane() }
+  last_lane(keys, values, count - 1, address)
+}
+
 // What a word would be for a lane's core, if memory had `shared_word` there.
 spec fn is_view(view: u64, writes: Writes, word: Int, shared_word: u64) -> Bool {
   every i in 0..word_size {
@@ -251,7 +260,7 @@ proof fn added_lanes(
   }
 }
 
-proof fn empty_log(buffer: WriteBuffer) {
+pub proof fn empty_log(buffer: WriteBuffer) {
   require buffer.count == 0
   claim buffer.is_clear()
 
