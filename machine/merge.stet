@@ -8,11 +8,13 @@ part proofs/contest
 import ./gang { Gang }
 import ./layout { are_in_order, cores_before, follows, gang_of, writes_by_core, writes_fit }
 import ./overlap {
-  Overlap, Rival, are_rivals, has_racers, has_rival, is_racer, one_more_rival, settle,
+  Overlap, Rival, are_all_losses, are_rivals, as_losses, no_losses, has_racers, has_rival, is_racer,
+  one_more_rival, settle,
 }
 import ./row { lane_count }
 import ./rules {
-  Writes, address_limit, loses, merged, runner_up, winner_of, winning_byte, written, wrote,
+  Writes, address_limit, loses, losses_in, merged, runner_up, winner_of, winning_byte, written,
+  wrote,
 }
 import ./write { SlotBits, first_slot, is_memory, passes, slot_bits_for, word_size, word_start }
 import ./write_buffer {
@@ -40,24 +42,40 @@ pub fn Merger.merge(
 
   // Each byte comes from the highest core that wrote it, or else stays as it was.
   claim memory == merged(writes, old memory)
+
+  // It adds every write that loses to another core's to the overlaps, and no other.
+  claim (old overlaps).is_prefix_of(overlaps)
+  claim are_all_losses(overlaps[(old overlaps).size..], writes, round)
+  claim as_losses(overlaps) == as_losses(old overlaps) + losses_in(writes, round)
+
+  // The gangs stay as they were.
   claim every i in 0..gangs.size { gangs[i].is_like((old gangs)[i]) }
 
   count = gangs.sum(gang => gang.buffer.count)
   if count == 0 {
     proof nothing_written(gangs)
+    proof no_losses(writes, round)
     return
   }
 
   draft(gangs, edit memory)
   if spans_are_apart(gangs) {
     proof no_race(gangs)
+    proof no_losses(writes, round)
     return
   }
 
   @find_contested(gangs, count)
-  if @contested.is_empty() { return }
+  if @contested.is_empty() {
+    proof no_losses(writes, round)
+    return
+  }
+
   rivals = rivals_for(@contested, edit gangs, proof_only(memory.size))
-  overlaps.append(settle(rivals, edit memory, round, proof_only(writes)))
+  found = settle(rivals, edit memory, round, proof_only(writes))
+  spec added = found
+  overlaps.append(found)
+  prove overlaps[(old overlaps).size..] == added
 }
 
 // Writes every log to memory.

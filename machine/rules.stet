@@ -109,6 +109,47 @@ pub spec fn runner_up(writes: [Writes], address: Int) -> Int {
   winner_of(writes[..max(winner_of(writes, address), 0)], address)
 }
 
+pub spec fn loses_to(writes: [Writes], loser: Int, winner: Int, address: Int) -> Bool {
+  loses(writes, loser, address) and winner_of(writes, address) == winner
+}
+
+// A run of bytes that one core lost to another.
+pub spec data Loss { round: Int, address: Int, size: Int, loser: Int, winner: Int }
+
+// All of a round's losses, each as long as it can be, by loser from the highest and then by
+// address.
+pub spec fn losses_in(writes: [Writes], round: Int) -> List<Loss> {
+  losses_from(writes, round, writes.size - 1, 0)
+}
+
+pub spec fn losses_from(writes: [Writes], round: Int, loser: Int, address: Int) -> List<Loss> {
+  opaque
+
+  require 0 <= address <= address_limit
+  decreases (max(loser + 1, 0), address_limit - address)
+
+  if loser < 0 { return [] }
+  if address == address_limit { return losses_from(writes, round, loser - 1, 0) }
+  if not loses(writes, loser, address) { return losses_from(writes, round, loser, address + 1) }
+  winner = winner_of(writes, address)
+  end = loss_end(writes, loser, winner, address + 1)
+  [Loss { round, address, size: end - address, loser, winner }]
+    + losses_from(writes, round, loser, end)
+}
+
+pub spec fn loss_end(writes: [Writes], loser: Int, winner: Int, address: Int) -> Int {
+  opaque
+
+  require address <= address_limit
+  decreases address_limit - address
+  claim address <= result <= address_limit
+  claim result == address_limit or not loses_to(writes, loser, winner, result)
+  claim every at in address..result { loses_to(writes, loser, winner, at) }
+
+  if address == address_limit or not loses_to(writes, loser, winner, address) { return address }
+  loss_end(writes, loser, winner, address + 1)
+}
+
 pub spec fn byte_of(word: u64, i: Int) -> u8 {
   opaque
   if 0 <= i < 8 { u8.wrap(word >> (8 * i)) } else { 0 }
