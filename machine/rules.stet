@@ -1,6 +1,11 @@
 // What the machine has to do, in the plainest terms. None of this is built. The claims in the other
 // files say that their shortcuts give these answers.
 
+part rules/core
+
+import ../instruction { Instruction, Operation }
+import ./status { Cause, Fault, Status }
+
 // No memory is larger than this.
 pub const address_limit = 1 << 37
 

@@ -1,7 +1,10 @@
 // Instructions in the form that's quickest to run.
 
+part proofs/steps
+
 import ../instruction { Instruction, Operation }
 import ./row { Lanes, Row, has_lane, lane_count }
+import ./rules { Core, Effect, World, access, calculation, is_taken, with_result }
 
 // A gang's registers, with a row for each.
 pub type Registers = [u64; 256 * lane_count]
@@ -27,9 +30,16 @@ pub inline fn write_row(edit registers: Registers, at: Register, lanes: Lanes, r
 pub data Step { operation: Operation, chains: Bool, a: Register, b: Register, c: Register, n: u64 }
 
 pub fn steps_for(program: [Instruction]) -> List<Step> {
+  claim are_steps_for(result, program)
+
   var steps = List<Step>(), last_result: u8? = none
   steps.reserve_exact(program.size)
-  for instruction in program {
+  for done, instruction in program {
+    invariant are_steps_for(steps, program[..done])
+    invariant if last_result is some(number) {
+      done > 0 and steps[done - 1].has_result() and steps[done - 1].a == register(number)
+    }
+
     Instruction { operation, a, n, .. } = instruction
     (b, c) = operands(instruction, last_result)
     chains = last_result == b
@@ -42,11 +52,14 @@ pub fn steps_for(program: [Instruction]) -> List<Step> {
       n: u64.wrap(n),
     })
 
+    prove steps[done].stands_for(instruction) by { cases operation }
     last_result = if has_result(operation) { a } else { none }
   }
 
   // A jump may come from anywhere.
   for instruction in program {
+    invariant are_steps_for(steps, program)
+
     if has_target(instruction.operation) and edit steps.get(instruction.n) is some(target) {
       target.chains = false
     }
