@@ -1,26 +1,36 @@
 // A gang is up to sixteen neighboring cores, which one host thread runs. A running gang can only
 // read shared memory, so any number of them can run at once, in any order, with the same results.
 
-part alone, together
+part alone, together, proofs/lanes
 
 import cpu/simd
 import cpu/simd512
 
+import ../instruction { Instruction }
 import ./convoy { Convoy, Route, break_even }
 import ./row {
   Lane, Lanes, Row, first_lane, has_lane, highest, lane_count, lanes_where, only, pop_lane,
   update_lanes,
 }
-import ./rules { address_limit }
+import ./rules { Core, World, Writes, address_limit, bad_access, no_writes, with_result }
 import ./status { Cause, Fault, Status }
-import ./step { Register, Registers, Step, read_row, write_row }
+import ./step {
+  Register, Registers, Step, are_steps_for, column, column_after, read_row, step_is_instruction,
+  write_row,
+}
 import ./timing { Times }
 import ./write { Width, is_access, word_size }
 import ./write_buffer { WriteBuffer }
 
 // What all cores read during a round. `memory` is padded past `memory_size` to a whole word.
-pub data Shared { program: [Step], memory: [u8], memory_size: Size, core_count: Size }
-  where memory_size <= memory.size <= address_limit and memory.size % word_size == 0
+// `instructions` are what the program was made from.
+pub data Shared {
+  program: [Step],
+  memory: [u8],
+  memory_size: Size,
+  core_count: Size,
+  instructions: ProofOnly<List<Instruction>> = proof_only([]),
+} where memory_size <= memory.size <= address_limit and memory.size % word_size == 0
 
 pub type GangSize = Int where 1 <= it <= lane_count
 

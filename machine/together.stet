@@ -60,7 +60,7 @@ inline fn Gang.run_straight(
 ) -> Turn fails Declined {
   require 0 <= at < end <= shared.program.size
 
-  Shared { program, memory, memory_size, core_count } = shared
+  Shared { program, memory, memory_size, core_count, .. } = shared
   edit r = @registers
 
   // `x` is each step's first operand, and then its result.

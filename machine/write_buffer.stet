@@ -57,6 +57,10 @@ pub spec fn WriteBuffer.has_writes_of(self, other: WriteBuffer) -> Bool {
   every lane in 0..lane_count { @writes(lane) == other.writes(lane) }
 }
 
+pub spec fn WriteBuffer.has_others_of(self, other: WriteBuffer, lane: Int) -> Bool {
+  every each in 0..lane_count { each == lane or @writes(each) == other.writes(each) }
+}
+
 pub spec fn WriteBuffer.is_clear(self) -> Bool {
   every lane in 0..lane_count { @writes(lane) == no_writes() }
 }

@@ -42,6 +42,8 @@ pub spec fn Core.run(self, id: Int, world: World, allowance: Int) -> Core {
   opaque
 
   decreases max(allowance - @used, 0) + Int(@is_ready())
+  claim @used <= result.used <= max(@used, allowance)
+  claim not result.is_ready() or result.used >= allowance
 
   if not @is_ready() or @used >= allowance { return self }
   @step(id, world).run(id, world, allowance)
