@@ -4,8 +4,11 @@
 // That brings them together again after most ifs and loops. No core can see another's writes during
 // a round, so the order changes only the speed.
 
+part proofs/meetings
+
 import ./row {
-  Lanes, Row, first_lane, lane_count, lanes_where, lowest, row_of, set_lanes, update_lanes,
+  Lane, Lanes, Row, first_lane, has_lane, is_subset, lane_count, lanes_where, lowest, row_of,
+  set_lanes, update_lanes,
 }
 
 // An instruction takes a convoy about as long as it takes this many cores, one at a time.
@@ -38,6 +41,8 @@ pub type Route { pub readonly origins: Row, later: Meetings }
 type Meetings = [Meeting; spare_meetings + lane_count]
 
 pub inline fn Route.new(positions: Row, used: Row) -> Route {
+  claim every lane in 0..lane_count { result.used(lane, positions[lane]) == Int(used[lane]) }
+
   Route {
     origins: row_of(lane => positions[lane] -% used[lane]),
     later: [Meeting { at: 0, lanes: 0 }; spare_meetings + lane_count],
@@ -47,13 +52,14 @@ pub inline fn Route.new(positions: Row, used: Row) -> Route {
 // The `active` cores are at `next`, and the rest of `members` wait at meetings. No member's
 // allowance runs out before `deadline`. If none is active, `next` skips to the nearest meeting.
 pub type Convoy {
-  pub next: u64,
+  pub readonly next: u64,
   pub readonly active: Lanes,
   pub readonly members: Lanes,
   deadline: u64 = 0,
   credit: Int = patience,
   nearest: Meeting,
   depth: Size = 0,
+  waits: ProofOnly<Row> = proof_only([0; lane_count]),
 }
 
 // Each core is at its position, and has at least `remaining` instructions left.
@@ -62,7 +68,18 @@ pub inline fn Convoy.new(
   positions: Row,
   remaining: u64,
   edit route: Route,
+  allowance: ProofOnly<Int>,
 ) -> Convoy {
+  require members != 0
+  proved require 0 <= allowance <= 1 << 56
+  proved require every lane in 0..lane_count {
+    not has_lane(members, lane) or route.used(lane, positions[lane]) + Int(remaining) <= allowance
+  }
+
+  claim result.is_valid(route, allowance) and result.members == members
+  claim route.origins == old route.origins
+  claim every lane in 0..lane_count { result.place(positions, lane) == positions[lane] }
+
   next = positions[first_lane(members)]
   var convoy = Convoy {
     next,
@@ -71,16 +88,33 @@ pub inline fn Convoy.new(
     nearest: Meeting { at: u64.max_value(), lanes: members },
   }
 
+  prove convoy.is_stack(route.later)
   if lanes_where(lane => positions[lane] != next) & members != 0 {
     convoy.scatter(edit route, positions)
   }
 
+  spec before = convoy
   convoy.deadline = convoy.next.saturating_add(remaining)
+  proof same_stack(convoy, before, route.later)
+  proof none_is_behind(convoy, route.later)
   convoy
 }
 
 // The active cores can go straight on as far as this.
 pub inline fn Convoy.end(self) -> u64 { min(@deadline, @nearest.at) }
+
+// Records that the active cores have gone straight on.
+pub inline fn Convoy.advance(edit self, next: u64, route: Route, allowance: ProofOnly<Int>) {
+  proved require @is_valid(route, allowance), @next <= next <= @end()
+  claim @is_valid(route, allowance) and identical(self, Convoy { ..old self, next })
+  claim every lane in 0..lane_count {
+    not has_lane(@active, lane)
+      or route.used(lane, next) == route.used(lane, old @next) + Int(next) - Int(old @next)
+  }
+
+  @next = next
+  proof same_stack(self, old self, route.later)
+}
 
 // Gets going again once the active cores have reached `end`, or the end of the program.
 pub inline fn Convoy.resume(
@@ -90,6 +124,11 @@ pub inline fn Convoy.resume(
   allowance: u64,
   program_end: u64,
 ) {
+  proved require @is_valid(route, Int(allowance)), @next >= min(@end(), program_end)
+  proved require program_end <= 1 << 56, @members != 0
+  claim @is_valid(route, Int(allowance)) and @has_places_of(positions, old self, old positions)
+  claim @members != old @members or @lag(program_end) < (old self).lag(program_end)
+
   if @next == @nearest.at and @next < program_end {
     @meet(route)
   } else {
@@ -98,38 +137,96 @@ pub inline fn Convoy.resume(
 }
 
 // Sends the active cores that are in `lanes` to `target`.
-pub inline fn Convoy.branch(edit self, edit route: Route, lanes: Lanes, target: u64) {
+pub inline fn Convoy.branch(
+  edit self,
+  edit route: Route,
+  lanes: Lanes,
+  target: u64,
+  allowance: ProofOnly<Int>,
+) {
+  proved require @is_valid(route, allowance), 0 < @next <= min(@end(), 1 << 56)
+  claim @is_valid(route, allowance) and (old @active != 0 or @next >= old @next)
+  claim @has_sent(route, old self, old route, old @active & lanes, [target; lane_count])
+
   (taken, distance) = (@active & lanes, target -% @next)
   update_lanes(edit route.origins, taken, (_, origin) => origin +% distance)
   if target >= @next {
     @wait(edit route, taken, target)
+    spec before = self
     if distance > short_jump and @active == 0 { @next = @nearest.at }
+    proof same_stack(self, before, route.later)
   } else if taken != 0 {
-    @go_back(@next - target, taken)
     @wait(edit route, @active & ~lanes, @next)
+    spec before = self
+    @go_back(@next - target, taken)
     @next = target
+    proof same_stack(self, before, route.later)
   }
+
+  prove @has_sent(route, old self, old route, taken, [target; lane_count])
+  prove @is_within(route.origins, allowance)
 }
 
 // Sends each active core to its own target.
-pub inline fn Convoy.branch_each(edit self, edit route: Route, targets: Row) {
+pub inline fn Convoy.branch_each(
+  edit self,
+  edit route: Route,
+  targets: Row,
+  allowance: ProofOnly<Int>,
+) {
+  proved require @is_valid(route, allowance), 0 < @next <= min(@end(), 1 << 56)
+  claim @is_valid(route, allowance) and (old @active != 0 or @next >= old @next)
+  claim @has_sent(route, old self, old route, old @active, targets)
+
   (from, lanes) = (@next, @active)
   update_lanes(edit route.origins, lanes, (lane, origin) => origin +% (targets[lane] -% from))
   @scatter(edit route, targets)
+  spec before = self
   if @next < from { @go_back(from - @next, lanes) }
+  proof same_stack(self, before, route.later)
+  proof none_is_behind(self, route.later)
+  prove @has_sent(route, old self, old route, lanes, targets)
+  prove @is_within(route.origins, allowance)
 }
 
 // Accounts for a stretch of the program that some cores may run again.
 inline fn Convoy.go_back(edit self, length: u64, lanes: Lanes) {
+  proved require length <= min(@deadline, 1 << 56), 0 <= @credit <= patience
+  claim identical(self, Convoy { ..old self, credit: @credit, deadline: @deadline })
+  claim @credit <= patience and @deadline == if @credit < 0 { 0 } else { old @deadline - length }
+
   @credit = min(@credit + Int(length) * (lanes.count_ones() - break_even), patience)
   @deadline = if @credit < 0 { 0 } else { @deadline - length }
 }
 
 // Has each active core wait at its own target, and goes on from the first.
 inline fn Convoy.scatter(edit self, edit route: Route, targets: Row) {
+  proved require @is_stack(route.later)
+  claim @is_stack(route.later) and @next <= @nearest.at and route.origins == old route.origins
+  claim (@members, @deadline, @credit) == (old @members, old @deadline, old @credit)
+  claim old @active != 0 or @next >= old @nearest.at
+  claim every lane in 0..lane_count {
+    not has_lane(@members, lane)
+      or @position(lane)
+        == if has_lane(old @active, lane) { targets[lane] } else { (old @waits)[lane] }
+  }
+
   while @active != 0 {
+    invariant @is_stack(route.later) and route.origins == old route.origins
+    invariant (@members, @deadline, @credit) == (old @members, old @deadline, old @credit)
+    invariant is_subset(@active, old @active) and (old @active != 0 or @nearest == old @nearest)
+    invariant every lane in 0..lane_count {
+      has_lane(@active, lane)
+        or @waits[lane]
+          == if has_lane(old @active, lane) { targets[lane] } else { (old @waits)[lane] }
+    }
+
+    decreases @active
+
     target = targets[first_lane(@active)]
-    @wait(edit route, lanes_where(lane => targets[lane] == target) & @active, target)
+    alike = lanes_where(lane => targets[lane] == target) & @active
+    prove has_lane(alike, first_lane(@active))
+    @wait(edit route, alike, target)
   }
 
   @meet(route)
@@ -137,6 +234,12 @@ inline fn Convoy.scatter(edit self, edit route: Route, targets: Row) {
 
 // Has some of the active cores wait at an instruction for the rest.
 inline fn Convoy.wait(edit self, edit route: Route, lanes: Lanes, at: u64) {
+  proved require @is_stack(route.later), is_subset(lanes, @active)
+  claim @is_stack(route.later) and route.origins == old route.origins
+  claim @has_parked(old self, lanes, at)
+
+  proof unfold @is_stack(route.later)
+  spec var place = @depth + 1
   if at < @nearest.at {
     if @depth < spare_meetings or lanes != 0 {
       route.later[@depth] = @nearest
@@ -144,34 +247,95 @@ inline fn Convoy.wait(edit self, edit route: Route, lanes: Lanes, at: u64) {
       @nearest = Meeting { at, lanes: @active }
     }
   } else if at > @nearest.at and lanes != 0 {
-    @depth = wait_later(edit route.later, @depth, Meeting { at, lanes: @nearest.lanes }, lanes)
+    (depth, level) =
+      wait_later(edit route.later, @depth, Meeting { at, lanes: @nearest.lanes }, lanes)
+    spec place = level
+    @depth = depth
     @nearest.lanes &= ~lanes
   }
 
   @active &= ~lanes
+  @waits = proof_only(with_lanes(@waits, lanes, at))
+  proof parked(self, route.later, old self, old route.later, lanes, at, place)
 }
 
-// Takes `lanes` out of the meetings that they skip, and adds theirs if it's new. Returns the depth.
+// Takes `lanes` out of the meetings that they skip, and adds theirs if it's new. Returns the depth,
+// and the first level that changed.
 inline fn wait_later(
   edit later: Meetings,
   depth: Size,
   take meeting: Meeting,
   lanes: Lanes,
-) -> Size {
+) -> (Size, ProofOnly<Int>) {
+  proved require 0 < depth < later.size, later[0].at >= meeting.at
+  spec at = old meeting.at
+  claim 1 <= result.1 <= depth and at <= (old later)[result.1 - 1].at
+  claim result.0 == depth + Int(at < (old later)[result.1 - 1].at)
+  claim result.1 == depth or (old later)[result.1].at < at
+  claim result.0 == depth
+    or later[result.1] == Meeting {
+      at,
+      lanes: if result.1 == depth { old meeting.lanes } else { (old later)[result.1].lanes },
+    }
+
+  claim every level in 0..result.1 { later[level] == (old later)[level] }
+  claim every level in result.1 + result.0 - depth..result.0 {
+    skipped = (old later)[level - (result.0 - depth)]
+    later[level] == Meeting { at: skipped.at, lanes: skipped.lanes & ~lanes }
+  }
+
   var place = depth
   while later[place - 1].at < meeting.at {
+    invariant 1 <= place <= depth and meeting.at == at
+    invariant place == depth or (old later)[place].at < at
+    invariant meeting.lanes
+      == if place == depth { old meeting.lanes } else { (old later)[place].lanes }
+    invariant every level in 0..depth {
+      skipped = (old later)[level]
+      later[level]
+        == if level < place {
+          skipped
+        } else {
+          Meeting { at: skipped.at, lanes: skipped.lanes & ~lanes }
+        }
+    }
+
     place -= 1
     meeting.lanes = later[place].lanes
     later[place].lanes &= ~lanes
   }
 
-  if later[place - 1].at == meeting.at { return depth }
-  for i in place..=depth { meeting = replace(edit later[i], meeting) }
-  depth + 1
+  if later[place - 1].at == meeting.at { return (depth, proof_only(place)) }
+  spec (before, added) = (later, meeting)
+  for i in place..depth + 1 {
+    invariant meeting == if i == place { added } else { before[i - 1] }
+    invariant every level in 0..later.size {
+      later[level]
+        == if level < place or level >= i {
+          before[level]
+        } else if level == place {
+          added
+        } else {
+          before[level - 1]
+        }
+    }
+
+    meeting = replace(edit later[i], meeting)
+  }
+
+  (depth + 1, proof_only(place))
 }
 
 // Goes on from the nearest meeting.
 inline fn Convoy.meet(edit self, route: Route) {
+  proved require @is_stack(route.later), @active == 0 or @next == @nearest.at
+  claim @is_stack(route.later) and old @nearest.at <= @next <= @nearest.at
+  claim (@members, @deadline, @credit) == (old @members, old @deadline, old @credit)
+  claim @depth < old @depth or old @nearest.at == u64.max_value()
+  claim every lane in 0..lane_count {
+    not has_lane(@members, lane) or @position(lane) == (old self).position(lane)
+  }
+
   (@next, @active) = (@nearest.at, @nearest.lanes & @members)
   if @depth > 0 {
     @depth -= 1
@@ -179,12 +343,24 @@ inline fn Convoy.meet(edit self, route: Route) {
   }
 
   if @active == 0 { @next = @nearest.at }
+  proof has_met(self, old self, route.later)
 }
 
 // Takes the active cores out, and sets their positions.
-pub inline fn Convoy.leave(edit self, edit positions: Row) {
+pub inline fn Convoy.leave(
+  edit self,
+  edit positions: Row,
+  route: Route,
+  allowance: ProofOnly<Int>,
+) {
+  proved require @is_valid(route, allowance)
+  claim @is_valid(route, allowance) and @has_places_of(positions, old self, old positions)
+  claim @members == old @members & ~old @active and @next >= (old self).end()
+  claim @next >= old @next and (@depth, @deadline) == (old @depth, old @deadline)
+
   set_lanes(edit positions, @active, @next)
   (@members, @active, @next) = (@members & ~@active, 0, @nearest.at)
+  proof same_stack(self, old self, route.later)
 }
 
 // Takes out the cores that have gone far enough, and finds the deadline of the rest.
@@ -195,15 +371,18 @@ inline fn Convoy.recount(
   allowance: u64,
   program_end: u64,
 ) {
-  if @credit < 0 { @leave(edit positions) }
+  proved require @is_valid(route, Int(allowance)), program_end <= 1 << 56
+  claim @is_valid(route, Int(allowance)) and @has_places_of(positions, old self, old positions)
+  claim @next >= old @next and @depth == old @depth
+  claim @members == 0 or @next < min(@deadline, program_end)
+
+  if @credit < 0 { @leave(edit positions, route, proof_only(Int(allowance))) }
+  spec before = self
+  proof unfold @is_valid(route, Int(allowance))
+  @write_positions(route, edit positions)
+  proof none_is_behind(self, route.later)
+
   @credit = patience
-  for meeting in route.later[..@depth] {
-    set_lanes(edit positions, meeting.lanes & @members, meeting.at)
-  }
-
-  set_lanes(edit positions, @nearest.lanes & @members, @nearest.at)
-  set_lanes(edit positions, @active, @next)
-
   deadlines = row_of(lane => route.origins[lane] +% allowance)
   @members &= lanes_where(
     lane => (positions[lane] < program_end) & (deadlines[lane] -% positions[lane] >= last_few)
@@ -211,4 +390,44 @@ inline fn Convoy.recount(
   @active &= @members
   if @active == 0 { @next = @nearest.at }
   @deadline = lowest(deadlines, @members)
+  proof same_stack(self, before, route.later)
+  prove every lane in 0..lane_count {
+    if has_lane(@members, lane) {
+      @position(lane) == positions[lane]
+        and @next <= positions[lane] < program_end
+        and positions[lane] < deadlines[lane]
+        and Int(deadlines[lane])
+          == Int(positions[lane]) + Int(allowance) - route.used(lane, positions[lane])
+    }
+  }
+
+  prove @is_within(route.origins, Int(allowance))
+}
+
+// Sets the position of each member.
+inline fn Convoy.write_positions(self, route: Route, edit positions: Row) {
+  proved require @is_stack(route.later)
+  claim every lane in 0..lane_count { positions[lane] == @place(old positions, lane) }
+
+  proof unfold @is_stack(route.later)
+  for level, meeting in route.later[..@depth] {
+    invariant every lane in 0..lane_count {
+      if has_lane(@members, lane) {
+        has_lane(@active, lane)
+          or level == 0
+          or positions[lane] == max(@waits[lane], route.later[level - 1].at)
+      } else {
+        positions[lane] == (old positions)[lane]
+      }
+    }
+
+    prove meeting == @meeting(route.later, level)
+    prove level == 0 or route.later[level - 1] == @meeting(route.later, level - 1)
+    set_lanes(edit positions, meeting.lanes & @members, meeting.at)
+  }
+
+  prove @nearest == @meeting(route.later, @depth)
+  prove @depth == 0 or route.later[@depth - 1] == @meeting(route.later, @depth - 1)
+  set_lanes(edit positions, @nearest.lanes & @members, @nearest.at)
+  set_lanes(edit positions, @active, @next)
 }

@@ -16,6 +16,15 @@ pub type Row = [u64; lane_count]
 
 pub inline fn has_lane(lanes: Lanes, lane: Lane) -> Bool { (lanes >> lane) & 1 == 1 }
 
+pub spec fn is_subset(lanes: Lanes, all: Lanes) -> Bool {
+  opaque
+
+  claim result == every lane in 0..lane_count { has_lane(all, lane) or not has_lane(lanes, lane) }
+  claim if result { lanes <= all and (all != 0 or lanes == 0) }
+
+  lanes & ~all == 0
+}
+
 pub inline fn only(lane: Lane) -> Lanes { u16(1) << lane }
 
 pub inline fn first_lane(lanes: Lanes) -> Lane {
@@ -153,6 +162,9 @@ inline fn pack_half(values: [u64; 8], lanes: u8) -> [u64; 8] {
 }
 
 pub inline fn lowest(row: Row, lanes: Lanes) -> u64 {
+  claim every lane in 0..lane_count { result <= row[lane] or not has_lane(lanes, lane) }
+  claim lanes == 0 or any lane in 0..lane_count { has_lane(lanes, lane) and result == row[lane] }
+
   var values = row, least = u64.max_value()
   set_lanes(edit values, ~lanes, least)
   for value in values { least = min(least, value) }
@@ -160,6 +172,9 @@ pub inline fn lowest(row: Row, lanes: Lanes) -> u64 {
 }
 
 pub inline fn highest(row: Row) -> u64 {
+  claim every lane in 0..lane_count { row[lane] <= result }
+  claim any lane in 0..lane_count { row[lane] == result }
+
   var most = u64(0)
   for value in row { most = max(most, value) }
   most

@@ -20,7 +20,7 @@ simd fn Gang.run_together(edit self, group: Lanes, shared: Shared, allowance: Si
   simd.enable_gathers()
   program = shared.program
   var route = Route(@next, @used)
-  var convoy = Convoy(group, @next, u64(allowance - @longest), edit route)
+  var convoy = Convoy(group, @next, u64(allowance - @longest), edit route, proof_only(allowance))
   while convoy.members != 0 {
     end = min(convoy.end(), u64(program.size))
     if convoy.next >= end {
@@ -30,17 +30,17 @@ simd fn Gang.run_together(edit self, group: Lanes, shared: Shared, allowance: Si
 
     var at = Int(convoy.next)
     turn = @run_straight(edit at, Int(end), convoy.active, shared) catch _ { :decline }
-    convoy.next = u64(at) + u64(turn is not :arrive | :decline)
+    convoy.advance(u64(at) + u64(turn is not :arrive | :decline), route, proof_only(allowance))
     match turn {
       :arrive => {}
-      :branch(lanes) => convoy.branch(edit route, lanes, program[at].n)
-      :branch_each => convoy.branch_each(edit route, @next)
+      :branch(lanes) => convoy.branch(edit route, lanes, program[at].n, proof_only(allowance))
+      :branch_each => convoy.branch_each(edit route, @next, proof_only(allowance))
       :synchronize => {
         prefetch_from(program[at..], @registers, shared.memory)
         @synchronizing |= convoy.active
-        convoy.leave(edit @next)
+        convoy.leave(edit @next, route, proof_only(allowance))
       }
-      :decline => convoy.leave(edit @next)
+      :decline => convoy.leave(edit @next, route, proof_only(allowance))
     }
   }
 
