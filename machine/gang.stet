@@ -1,25 +1,25 @@
 // A gang is up to sixteen neighboring cores, which one host thread runs. A running gang can only
 // read shared memory, so any number of them can run at once, in any order, with the same results.
 
-part alone, together, proofs/lanes
+part alone, together, proofs/lanes, proofs/turns
 
 import cpu/simd
 import cpu/simd512
 
 import ../instruction { Instruction }
-import ./convoy { Convoy, Route, break_even }
+import ./convoy { Convoy, Route, break_even, can_go_to_end, less_left }
 import ./row {
-  Lane, Lanes, Row, first_lane, has_lane, highest, lane_count, lanes_where, only, pop_lane,
-  update_lanes,
+  Lane, Lanes, Row, first_lane, has_lane, highest, is_subset, lane_count, lanes_where, only,
+  pop_lane, update_lanes,
 }
-import ./rules { Core, World, Writes, address_limit, bad_access, no_writes, with_result }
+import ./rules { Core, Effect, World, Writes, address_limit, bad_access, no_writes, with_result }
 import ./status { Cause, Fault, Status }
 import ./step {
-  Register, Registers, Step, are_steps_for, column, column_after, read_row, step_is_instruction,
-  write_row,
+  Register, Registers, Step, are_steps_for, column, column_after, columns_after, chains_to_result,
+  has_row, read_row, step_is_instruction, write_row,
 }
 import ./timing { Times }
-import ./write { Width, is_access, word_size }
+import ./write { Width, is_access, is_memory, word_size }
 import ./write_buffer { WriteBuffer }
 
 // What all cores read during a round. `memory` is padded past `memory_size` to a whole word.
@@ -84,12 +84,20 @@ pub fn Gang.adopt(edit self, lane: Lane, from: Gang, from_lane: Lane) {
 // Runs each core until it has used `allowance` in this round, reaches a synchronizing instruction,
 // or stops. Another call with a larger allowance carries on.
 pub simd fn Gang.run(edit self, shared: Shared, allowance: Size) {
+  spec world = shared.world()
+  proved require shared.is_valid(), @is_valid(), @longest <= allowance
+  claim @is_valid() and @has_run_from(old self, world, allowance)
+
   simd512.enable()
 
   // Cores that the allowance stopped may be anywhere in one loop, so they're run as one group. The
   // others are grouped by the instruction that they synchronized at.
   var ungrouped = @ready()
   while ungrouped.count_ones() >= break_even {
+    invariant @goes_on_from(old self, (old self).ready() & ~ungrouped, world, allowance)
+    invariant is_subset(ungrouped, (old self).ready())
+    decreases ungrouped
+
     next = @next[first_lane(ungrouped)]
     alike = if ungrouped & @paused != 0 {
       @paused
@@ -98,12 +106,36 @@ pub simd fn Gang.run(edit self, shared: Shared, allowance: Size) {
     }
 
     group = alike & ungrouped
+    prove group != 0 by {
+      prove ungrouped & @paused != 0 or has_lane(group, first_lane(ungrouped))
+    }
+
+    prove every lane in 0..lane_count {
+      not has_lane(ungrouped, lane) or @core(lane) == (old self).core(lane)
+    }
+
     if group.count_ones() >= break_even { @run_together(group, shared, allowance) }
     ungrouped &= ~group
   }
 
   var unfinished = @ready() & lanes_where(lane => @used[lane] < u64(allowance))
-  while unfinished != 0 { @run_alone(pop_lane(edit unfinished), shared, allowance) }
+  while unfinished != 0 {
+    invariant @goes_on_from(old self, (old self).ready(), world, allowance)
+    invariant every lane in 0..lane_count {
+      has_lane(unfinished, lane) == (has_lane(@ready(), lane) and Int(@used[lane]) < allowance)
+    }
+
+    decreases unfinished
+
+    @run_alone(pop_lane(edit unfinished), shared, allowance)
+  }
+
+  prove every lane in 0..@size {
+    @core(lane) == (old self).core(lane).run(@first_core + lane, world, allowance)
+  } by {
+    is_finished(@core(lane), @first_core + lane, world, allowance)
+  }
+
   @paused = @ready()
   @longest = Int(highest(@used))
 }

@@ -3,22 +3,26 @@
 part proofs/steps
 
 import ../instruction { Instruction, Operation }
-import ./row { Lanes, Row, has_lane, lane_count }
+import ./row { Lane, Lanes, Row, has_lane, lane_count }
 import ./rules { Core, Effect, World, access, calculation, is_taken, with_result }
 
 // A gang's registers, with a row for each.
 pub type Registers = [u64; 256 * lane_count]
 
 // Where a register's row starts.
-pub type Register = u16 where it <= 255 * lane_count
+pub type Register = u16 where it <= 255 * lane_count and it % lane_count == 0
 
 pub inline fn register(number: u8) -> Register { u16(number) * lane_count }
 
 pub inline fn read_row(registers: Registers, at: Register, edit row: Row) {
+  claim every lane in 0..lane_count { row[lane] == registers[Int(at) + lane] }
+
   for lane in 0..lane_count { row[lane] = registers[Int(at) + lane] }
 }
 
 pub inline fn write_row(edit registers: Registers, at: Register, lanes: Lanes, row: Row) {
+  claim has_row(registers, old registers, at, lanes, row)
+
   for lane in 0..lane_count {
     (before, after) = (registers[Int(at) + lane], row[lane])
     registers[Int(at) + lane] = if has_lane(lanes, lane) { after } else { before }

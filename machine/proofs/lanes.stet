@@ -33,6 +33,21 @@ pub spec fn Gang.is_consistent(self) -> Bool {
   }
 }
 
+pub spec fn Gang.is_valid(self) -> Bool {
+  @is_consistent()
+    and (every lane in 0..lane_count { Int(@used[lane]) <= @longest })
+    and (@longest == 0 or any lane in 0..@size { Int(@used[lane]) == @longest })
+}
+
+// Each of its cores has run as the rules say.
+pub spec fn Gang.has_run_from(self, before: Gang, world: World, allowance: Int) -> Bool {
+  (@first_core, @size, @times) == (before.first_core, before.size, before.times)
+    and @longest <= allowance
+    and every lane in 0..@size {
+      @core(lane) == before.core(lane).run(@first_core + lane, world, allowance)
+    }
+}
+
 // Some of the cores in `lanes` have gone on, each as the rules say, and the others are as they
 // were.
 spec fn Gang.goes_on_from(self, before: Gang, lanes: Lanes, world: World, allowance: Int) -> Bool {

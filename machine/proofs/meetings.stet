@@ -334,3 +334,52 @@ proof fn has_met(convoy: Convoy, before: Convoy, later: Meetings) {
     prove convoy.waits[lane] >= convoy.nearest.at
   }
 }
+
+// How many instructions the first `count` lanes have left, if they're members.
+pub spec fn Convoy.left(self, route: Route, allowance: Int, count: Int) -> Int {
+  require 0 <= count <= lane_count
+  decreases count
+  claim result >= 0
+
+  if count == 0 { return 0 }
+  lane = count - 1
+  own = if has_lane(@members, lane) {
+    max(allowance - route.used(lane, @position(lane)), 0)
+  } else {
+    0
+  }
+
+  @left(route, allowance, lane) + own
+}
+
+// Each core in `lanes` has used more, and the other members just as much.
+pub proof fn less_left(
+  convoy: Convoy,
+  route: Route,
+  before: Convoy,
+  start: Route,
+  lanes: Lanes,
+  allowance: Int,
+  count: Int,
+) {
+  require 0 <= count <= lane_count, convoy.members == before.members
+  require every lane in 0..lane_count {
+    (used, earlier) =
+      (route.used(lane, convoy.position(lane)), start.used(lane, before.position(lane)))
+    if has_lane(lanes, lane) {
+      has_lane(convoy.members, lane) and earlier < used <= allowance
+    } else {
+      not has_lane(convoy.members, lane) or used == earlier
+    }
+  }
+
+  claim convoy.left(route, allowance, count) <= before.left(start, allowance, count)
+  claim every lane in 0..count {
+    not has_lane(lanes, lane)
+      or convoy.left(route, allowance, count) < before.left(start, allowance, count)
+  }
+
+  if count > 0 {
+    less_left(convoy, route, before, start, lanes, allowance, count - 1)
+  }
+}

@@ -37,6 +37,10 @@ pub spec fn Step.effect(self, a: u64, b: u64, c: u64, id: Int, world: World) -> 
   }
 }
 
+pub spec fn Step.effect_at(self, r: Registers, lane: Lane, id: Int, world: World) -> Effect {
+  @effect(r[Int(@a) + lane], r[Int(@b) + lane], r[Int(@c) + lane], id, world)
+}
+
 pub spec fn Step.effect_in(self, r: [u64], lane: Int, id: Int, world: World) -> Effect {
   opaque
 
@@ -47,9 +51,7 @@ pub spec fn Step.effect_in(self, r: [u64], lane: Int, id: Int, world: World) -> 
 pub spec fn Step.stands_for(self, instruction: Instruction) -> Bool {
   opaque
 
-  claim if result {
-    @a == Int(instruction.a) * lane_count and @b % lane_count == 0
-  }
+  claim if result { @a == Int(instruction.a) * lane_count }
 
   Instruction { operation, a, b, c, n } = instruction
   (is_in_order, is_swapped) = (@reads(b, c), @reads(c, b))
@@ -92,7 +94,6 @@ pub proof fn step_is_instruction(
   require Int(core.next) < steps.size
 
   spec step = steps[Int(core.next)]
-  claim step.a % lane_count == 0
   claim core.step(id, world)
     == core.after(step.effect_in(r, lane, id, world), u8(step.a / lane_count), world.memory)
 
@@ -130,4 +131,35 @@ pub proof fn column_after(r: [u64], a: Int, lane: Int, number: u64?) {
     column(with_result(r, a + lane, number), other)
       == with_result(column(r, other), a / lane_count, if other == lane { number } else { none })
   }
+}
+
+// Some lanes of one register have been set, and nothing else has changed.
+pub spec fn has_row(r: Registers, before: Registers, at: Register, lanes: Lanes, row: Row) -> Bool {
+  opaque
+
+  every i in 0..r.size {
+    lane = i - Int(at)
+    r[i] == if 0 <= lane < lane_count and has_lane(lanes, lane) { row[lane] } else { before[i] }
+  }
+}
+
+pub proof fn columns_after(r: Registers, before: Registers, at: Register, lanes: Lanes, row: Row) {
+  require has_row(r, before, at, lanes, row)
+  claim every lane in 0..lane_count { not has_lane(lanes, lane) or r[Int(at) + lane] == row[lane] }
+  claim every lane in 0..lane_count {
+    column(r, lane) == with_result(
+      column(before, lane),
+      Int(at) / lane_count,
+      if has_lane(lanes, lane) { row[lane] } else { none },
+    )
+  }
+
+  unfold has_row(r, before, at, lanes, row)
+}
+
+pub proof fn chains_to_result(steps: [Step], program: [Instruction], at: Int) {
+  require are_steps_for(steps, program), 0 < at < steps.size
+  claim not steps[at].chains or (steps[at - 1].has_result() and steps[at].b == steps[at - 1].a)
+
+  unfold are_steps_for(steps, program)
 }
