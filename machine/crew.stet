@@ -3,9 +3,16 @@
 // Handing work to another thread takes microseconds, and a whole round often takes less. So the
 // cores start in full gangs on the caller's thread, and spread out only for long rounds.
 
+part proofs/shares
+
 import ./convoy { break_even }
 import ./gang { Gang, GangSize, Shared }
-import ./row { lane_count }
+import ./layout {
+  are_in_order, are_valid, cores_of, times_of, only_cores, cores_before, divided_evenly, follows,
+  found_by_division, gang_of, have_places_of, holds, is_divided, stand_for, still_divided,
+}
+import ./row { has_lane, lane_count }
+import ./rules { Core, Time, World, all_carry_on, all_finished, new_core, run_all }
 import ./status { Status }
 import ./step { Step }
 
@@ -28,31 +35,86 @@ const usual_threads = 4
 
 // All the gangs but the last have the same size. `expected` is the last round's effort.
 pub type Crew {
-  cores: Size,
+  pub readonly cores: Size,
   pub gangs: List<Gang>,
   expected: Effort = Effort {},
   rounds_spread: Size = 0,
 }
 
+pub type Threads = Size where it >= 1
+
 // The host's work for a round. The part `by_gang` is the same however few cores a gang has.
 type Effort { by_core: Int = 0, by_gang: Int = 0 }
 
-pub fn Crew.new(cores: Size) -> Crew { Crew { cores, gangs: new_gangs(cores, lane_count) } }
+pub spec fn Crew.is_valid(self) -> Bool { are_valid(@gangs, @cores) }
+
+// Each core's state, whichever gang it's in.
+pub spec fn Crew.states(self) -> List<Core> {
+  if @is_valid() { cores_of(@gangs) } else { [] }
+}
+
+pub spec fn Crew.times(self) -> List<Time> {
+  if @is_valid() { times_of(@gangs) } else { [] }
+}
+
+pub fn Crew.new(cores: Size) -> Crew {
+  require cores > 0
+  claim result.is_valid() and result.cores == cores
+  claim result.states() == range_list(0, cores).map(_ => new_core())
+  claim result.times() == range_list(0, cores).map(_ => Time {})
+
+  gangs = new_gangs(cores, lane_count)
+  proof only_cores(
+    gangs,
+    range_list(0, cores).map(_ => new_core()),
+    range_list(0, cores).map(_ => Time {}),
+  )
+  Crew { cores, gangs }
+}
 
 fn new_gangs(cores: Size, size: GangSize) -> List<Gang> {
-  List.filled_by(cores.ceil_div(size), i => Gang(i * size, min(size, cores - i * size)))
+  require cores > 0
+  claim is_divided(result, cores) and every gang in result { is_new(gang) }
+
+  var gangs = List<Gang>()
+  gangs.reserve_exact(cores.ceil_div(size))
+  for i in 0..cores.ceil_div(size) {
+    invariant gangs.size == i and every j in 0..i {
+      is_new(gangs[j])
+        and gangs[j].first_core == j * size
+        and gangs[j].size == min(size, cores - j * size)
+    }
+
+    gangs.push(Gang(i * size, min(size, cores - i * size)))
+  }
+
+  proof divided_evenly(gangs, cores, size)
+  gangs
 }
 
 // Runs every core to the end of its round, on at most `max_threads` threads if that's given.
-pub inline fn Crew.run(edit self, shared: Shared, allowance: Size, max_threads: Size?) {
+pub inline fn Crew.run(edit self, shared: Shared, allowance: Size, max_threads: Threads?) {
+  spec world = shared.world()
+  spec start = (old self).states()
+  proved require @is_valid(), shared.is_valid(), every core in start { core.used == 0 }
+
+  // Nothing here depends on the threads, or on how the cores are shared out.
+  claim @is_valid() and @cores == old @cores and @times() == (old self).times()
+  claim @states() == run_all(start, world, allowance)
+
   if max_threads == 1 or @cores == 1 {
     @regroup(lane_count)
-    for edit gang in @gangs { gang.run(shared, allowance) }
+    @run_gangs(shared, allowance, none)
     return
   }
 
   var limit = 0
+  proof all_finished(start, world, 0)
   while limit < allowance and (limit == 0 or @gangs.any(gang => gang.ready() != 0)) {
+    invariant 0 <= limit <= allowance and @is_valid() and @cores == old @cores
+    invariant @states() == run_all(start, world, limit) and @times() == (old self).times()
+    decreases allowance - limit
+
     done = limit
     limit = min(allowance, max(first_slice, done * slice_growth))
     if done > 0 { @expected = @effort(limit / done) }
@@ -62,10 +124,18 @@ pub inline fn Crew.run(edit self, shared: Shared, allowance: Size, max_threads: 
 
     if @gangs.size > 1 and max(@expected.by_core, 0) + @expected.by_gang >= long_round {
       limit = min(allowance, max(limit, first_slice * slice_growth))
-      @run_on_threads(shared, limit, max_threads else @gangs.size)
+      @run_gangs(shared, limit, max_threads else @gangs.size)
     } else {
-      for edit gang in @gangs { gang.run(shared, limit) }
+      @run_gangs(shared, limit, none)
     }
+
+    proof all_carry_on(start, world, done, limit)
+  }
+
+  proof if limit < allowance {
+    none_is_ready(@gangs, @states(), @times())
+    all_finished(@states(), world, allowance)
+    all_carry_on(start, world, limit, allowance)
   }
 
   @expected = @effort(1)
@@ -77,14 +147,50 @@ pub inline fn Crew.run(edit self, shared: Shared, allowance: Size, max_threads: 
 }
 
 // With a thread for every core or two, threads are faster than vector instructions too.
-inline fn Crew.wants_small_gangs(self, max_threads: Size?) -> Bool {
+inline fn Crew.wants_small_gangs(self, max_threads: Threads?) -> Bool {
   are_few = @cores < break_even * (max_threads else usual_threads)
   @expected.by_core + (if are_few { @expected.by_gang } else { 0 }) >= long_round
 }
 
-fn Crew.run_on_threads(edit self, shared: Shared, allowance: Size, threads: Size) {
-  @gangs.parallel_chunks(@gangs.size.ceil_div(threads), (_, edit gangs) => {
-    for edit gang in gangs { gang.run(shared, allowance) }
+// Runs the gangs on this many threads, or else on the caller's.
+inline fn Crew.run_gangs(edit self, shared: Shared, allowance: Size, threads: Threads?) {
+  proved require @is_valid(), shared.is_valid(), every core in @states() { core.used <= allowance }
+  claim @is_valid() and @cores == old @cores and @times() == (old self).times()
+  claim @states() == run_all((old self).states(), shared.world(), allowance)
+
+  spec (cores, times) = (@states(), @times())
+  proof within_allowance(@gangs, cores, times, allowance)
+  if threads is some(count) {
+    run_on_threads(edit @gangs, shared, allowance, count)
+  } else {
+    run_each(edit @gangs, shared, allowance)
+  }
+
+  proof all_have_run(@gangs, old @gangs, cores, times, shared.world(), allowance)
+  proof only_cores(@gangs, run_all(cores, shared.world(), allowance), times)
+}
+
+inline fn run_each(edit gangs: [Gang], shared: Shared, allowance: Size) {
+  proved require shared.is_valid(), can_run(gangs, allowance)
+  claim have_run(gangs, old gangs, shared.world(), allowance)
+
+  for done, edit gang in gangs {
+    invariant are_run_up_to(done, gangs, old gangs, shared.world(), allowance)
+
+    gang.run(shared, allowance)
+  }
+}
+
+fn run_on_threads(edit gangs: [Gang], shared: Shared, allowance: Size, threads: Threads) {
+  require gangs.size > 0
+  proved require shared.is_valid(), can_run(gangs, allowance)
+  claim have_run(gangs, old gangs, shared.world(), allowance)
+
+  gangs.parallel_chunks(gangs.size.ceil_div(threads), (start, edit share) => {
+    invariant are_run_up_to(start, gangs, old gangs, shared.world(), allowance)
+
+    prove every i in 0..share.size { identical(share[i], (old gangs)[start + i]) }
+    run_each(edit share, shared, allowance)
   })
 }
 
@@ -99,26 +205,61 @@ inline fn Crew.effort(self, factor: Int) -> Effort {
   effort
 }
 
+// This works even in the middle of a round.
 inline fn Crew.regroup(edit self, size: GangSize) {
+  proved require @is_valid()
+
+  // No core loses anything that it has done, or its buffered writes.
+  claim @is_valid() and @cores == old @cores
+  claim @states() == (old self).states() and @times() == (old self).times()
+
   if min(size, @cores) != @gangs[0].size { @gangs = regrouped(@gangs, @cores, size) }
 }
 
-// This works even in the middle of a round.
 fn regrouped(before: [Gang], cores: Size, size: GangSize) -> List<Gang> {
+  proved require are_valid(before, cores)
+  claim are_valid(result, cores)
+  claim cores_of(result) == cores_of(before) and times_of(result) == times_of(before)
+
   var gangs = new_gangs(cores, size)
-  for from in before {
-    for lane in 0..from.size {
-      core = from.first_core + lane
-      gangs[core / size].adopt(core % size, from, lane)
+  spec empty = gangs
+  for done, edit gang in gangs {
+    invariant have_places_of(gangs, empty)
+    invariant every i in 0..gangs.size {
+      if i < done { holds(gangs[i], cores_of(before), times_of(before)) } else { is_new(gangs[i]) }
     }
 
-    from.buffer.each_write((_, write) => {
-      core = from.first_core + write.lane()
-      gangs[core / size].buffer.add(write.in_lane(core % size))
-    })
+    gather(edit gang, before, proof_only(cores))
   }
 
+  proof still_divided(gangs, empty, cores)
+  proof only_cores(gangs, cores_of(before), times_of(before))
   gangs
+}
+
+// Has a new gang take over its cores from the gangs that had them.
+fn gather(edit gang: Gang, before: [Gang], cores: ProofOnly<Int>) {
+  proved require are_valid(before, cores), is_new(gang), gang.end() <= cores
+  claim holds(gang, cores_of(before), times_of(before))
+  claim (gang.first_core, gang.size) == (old gang.first_core, old gang.size)
+
+  size = before[0].size
+  for lane in 0..gang.size {
+    invariant gang.is_valid()
+      and (gang.first_core, gang.size) == (old gang.first_core, old gang.size)
+    invariant every other in 0..gang.size {
+      id = gang.first_core + other
+      if other < lane {
+        gang.core(other) == cores_of(before)[id] and gang.time(other) == times_of(before)[id]
+      } else {
+        gang.core(other) == new_core()
+      }
+    }
+
+    core = gang.first_core + lane
+    proof found_by_division(before, cores, core)
+    gang.adopt(lane, before[core / size], core % size)
+  }
 }
 
 // Performs the synchronizing instructions on the merged memory. Returns the round's ticks.

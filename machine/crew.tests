@@ -3,7 +3,7 @@ import ../instruction { decode }
 import ./step { steps_for }
 
 // Runs a round, and returns the number of gangs after it.
-fn Crew.gangs_after(edit self, source: Str, threads: Size) -> Int {
+fn Crew.gangs_after(edit self, source: Str, threads: Threads) -> Int {
   program = steps_for(decode(assemble(source)))
   var memory = List.filled(256, u8(0))
   @run(Shared { program, memory, memory_size: 256, core_count: @cores }, 5000, threads)

@@ -12,11 +12,14 @@ import ./row {
   Lane, Lanes, Row, first_lane, has_lane, highest, is_subset, lane_count, lanes_where, only,
   pop_lane, update_lanes,
 }
-import ./rules { Core, Effect, World, Writes, address_limit, bad_access, no_writes, with_result }
+import ./rules {
+  Core, Effect, Time, is_finished, takes_a_step, World, Writes, address_limit, bad_access, new_core,
+  no_writes, with_result,
+}
 import ./status { Cause, Fault, Status }
 import ./step {
   Register, Registers, Step, are_steps_for, column, column_after, columns_after, chains_to_result,
-  has_row, read_row, step_is_instruction, write_row,
+  copy_column, has_row, read_row, step_is_instruction, write_row,
 }
 import ./timing { Times }
 import ./write { Width, is_access, is_memory, word_size }
@@ -55,6 +58,11 @@ pub type Gang {
 }
 
 pub fn Gang.new(first_core: Size, size: GangSize) -> Gang {
+  claim result.is_valid() and result.first_core == first_core and result.size == size
+  claim every lane in 0..lane_count {
+    result.core(lane) == new_core() and result.time(lane) == Time {}
+  }
+
   Gang { first_core, size, running: u16((1 << size) - 1), registers: Box.of([0; 256 * lane_count]) }
 }
 
@@ -66,12 +74,19 @@ pub spec fn Gang.is_like(self, before: Gang) -> Bool {
   identical(self, Gang { ..before, buffer: @buffer }) and @buffer.has_writes_of(before.buffer)
 }
 
-// Takes over a core from another gang, all but its buffered writes.
+// Takes over a core from another gang.
 pub fn Gang.adopt(edit self, lane: Lane, from: Gang, from_lane: Lane) {
-  for row in 0..@registers.size by lane_count {
-    @registers[row + lane] = from.registers[row + from_lane]
+  proved require @is_valid(), lane < @size, @core(lane) == new_core()
+  proved require from.is_valid(), from_lane < from.size
+  claim @is_valid() and (@first_core, @size) == (old @first_core, old @size)
+  claim @core(lane) == from.core(from_lane) and @time(lane) == from.time(from_lane)
+  claim every other in 0..lane_count {
+    other == lane
+      or (@core(other) == (old self).core(other) and @time(other) == (old self).time(other))
   }
 
+  copy_column(edit @registers, lane, from.registers, from_lane)
+  @buffer.adopt(lane, from.buffer, from_lane)
   @next[lane] = from.next[from_lane]
   @used[lane] = from.used[from_lane]
   @longest = max(@longest, Int(@used[lane]))

@@ -1,8 +1,8 @@
 // How a list of gangs stands for the machine's cores, for the claims about them all.
 
-import ./gang { Gang }
+import ./gang { Gang, GangSize }
 import ./row { lane_count }
-import ./rules { Writes }
+import ./rules { Core, Time, Writes, new_core }
 
 // Each gang's cores follow those of the one before.
 pub spec fn are_in_order(gangs: [Gang]) -> Bool {
@@ -79,4 +79,153 @@ pub spec fn writes_by_core(gangs: [Gang]) -> List<Writes> {
     gang = gangs[gang_of(gangs, core)]
     gang.buffer.writes(core - gang.first_core)
   })
+}
+
+pub spec fn cores_of(gangs: [Gang]) -> List<Core> {
+  opaque
+
+  require are_in_order(gangs)
+  claim result.size == core_count(gangs)
+  claim every core in 0..result.size {
+    gang = gangs[gang_of(gangs, core)]
+    result[core] == gang.core(core - gang.first_core)
+  }
+
+  claim every i in 0..gangs.size {
+    every lane in 0..gangs[i].size { result[gangs[i].first_core + lane] == gangs[i].core(lane) }
+  } by {
+    prove gang_of(gangs, gangs[i].first_core + lane) == i
+  }
+
+  range_list(0, core_count(gangs)).map(core => core_in(gangs, core))
+}
+
+spec fn core_in(gangs: [Gang], core: Int) -> Core {
+  gang = gangs.get(gang_of(gangs, core)) else return new_core()
+  if gang.first_core <= core < gang.end() { gang.core(core - gang.first_core) } else { new_core() }
+}
+
+pub spec fn times_of(gangs: [Gang]) -> List<Time> {
+  opaque
+
+  require are_in_order(gangs)
+  claim result.size == core_count(gangs)
+  claim every core in 0..result.size {
+    gang = gangs[gang_of(gangs, core)]
+    result[core] == gang.time(core - gang.first_core)
+  }
+
+  claim every i in 0..gangs.size {
+    every lane in 0..gangs[i].size { result[gangs[i].first_core + lane] == gangs[i].time(lane) }
+  } by {
+    prove gang_of(gangs, gangs[i].first_core + lane) == i
+  }
+
+  range_list(0, core_count(gangs)).map(core => time_in(gangs, core))
+}
+
+spec fn time_in(gangs: [Gang], core: Int) -> Time {
+  gang = gangs.get(gang_of(gangs, core)) else return Time {}
+  if gang.first_core <= core < gang.end() { gang.time(core - gang.first_core) } else { Time {} }
+}
+
+// The gang is valid, and has its share of these cores and their times.
+pub spec fn holds(gang: Gang, cores: [Core], times: [Time]) -> Bool {
+  gang.is_valid() and gang.end() <= cores.size == times.size and every lane in 0..gang.size {
+    gang.core(lane) == cores[gang.first_core + lane]
+      and gang.time(lane) == times[gang.first_core + lane]
+  }
+}
+
+// The gangs share out these cores. All but the last have the same size.
+pub spec fn stand_for(gangs: [Gang], cores: [Core], times: [Time]) -> Bool {
+  is_divided(gangs, cores.size) and every i in 0..gangs.size { holds(gangs[i], cores, times) }
+}
+
+pub spec fn is_divided(gangs: [Gang], cores: Int) -> Bool {
+  opaque
+
+  claim if result { are_in_order(gangs) and core_count(gangs) == cores } by {
+    in_order(gangs, cores, gangs[0].size)
+  }
+
+  gangs.size > 0 and have_size(gangs, cores, gangs[0].size)
+}
+
+spec fn have_size(gangs: [Gang], cores: Int, size: GangSize) -> Bool {
+  (gangs.size - 1) * size < cores <= gangs.size * size and every i in 0..gangs.size {
+    gangs[i].first_core == i * size and gangs[i].size == min(size, cores - i * size)
+  }
+}
+
+proof fn in_order(gangs: [Gang], cores: Int, size: GangSize) {
+  require gangs.size > 0, have_size(gangs, cores, size)
+  claim are_in_order(gangs) and core_count(gangs) == cores by {
+    unfold are_in_order(gangs)
+    cases size
+  }
+}
+
+pub proof fn divided_evenly(gangs: [Gang], cores: Int, size: GangSize) {
+  require cores > 0, gangs.size == (cores + size - 1) / size
+  require every i in 0..gangs.size {
+    gangs[i].first_core == i * size and gangs[i].size == min(size, cores - i * size)
+  }
+
+  claim is_divided(gangs, cores) by {
+    unfold is_divided(gangs, cores)
+    cases size
+  }
+}
+
+// Division finds a core's gang and its lane.
+pub proof fn found_by_division(gangs: [Gang], cores: Int, core: Int) {
+  require is_divided(gangs, cores), 0 <= core < cores
+
+  spec size = gangs[0].size
+  claim core / size < gangs.size
+      and gangs[core / size].first_core + core % size == core
+      and core % size < gangs[core / size].size by {
+    unfold is_divided(gangs, cores)
+    cases size
+  }
+}
+
+pub spec fn have_places_of(gangs: [Gang], others: [Gang]) -> Bool {
+  gangs.size == others.size and every i in 0..gangs.size {
+    gangs[i].first_core == others[i].first_core and gangs[i].size == others[i].size
+  }
+}
+
+pub proof fn still_divided(gangs: [Gang], before: [Gang], cores: Int) {
+  require is_divided(before, cores), have_places_of(gangs, before)
+  claim is_divided(gangs, cores)
+
+  unfold is_divided(before, cores)
+  unfold is_divided(gangs, cores)
+}
+
+pub spec fn are_valid(gangs: [Gang], cores: Int) -> Bool {
+  opaque
+
+  claim if result {
+    is_divided(gangs, cores) and stand_for(gangs, cores_of(gangs), times_of(gangs))
+  }
+
+  is_divided(gangs, cores) and every i in 0..gangs.size { gangs[i].is_valid() }
+}
+
+// Gangs stand for just one list of cores.
+pub proof fn only_cores(gangs: [Gang], cores: [Core], times: [Time]) {
+  require stand_for(gangs, cores, times)
+  claim are_valid(gangs, cores.size) and cores_of(gangs) == cores and times_of(gangs) == times
+
+  prove every id in 0..cores.size {
+    cores_of(gangs)[id] == cores[id] and times_of(gangs)[id] == times[id]
+  } by {
+    gang = gangs[gang_of(gangs, id)]
+    prove holds(gang, cores, times)
+    prove gang.core(id - gang.first_core) == cores[id]
+      and gang.time(id - gang.first_core) == times[id]
+  }
 }

@@ -1,7 +1,7 @@
 // What the machine has to do, in the plainest terms. None of this is built. The claims in the other
 // files say that their shortcuts give these answers.
 
-part rules/core
+part rules/core, rules/rounds, rules/lemmas
 
 import ../instruction { Instruction, Operation }
 import ./status { Cause, Fault, Status }
@@ -167,14 +167,4 @@ spec fn word_from(bytes: [u8]) -> u64 {
   claim every i in 0..8 { byte_of(result, i) == bytes[i] }
 
   bytes.load_le64(0)
-}
-
-pub proof fn same_writes(a: Writes, b: Writes) {
-  require a.bytes.size == address_limit, b.bytes.size == address_limit
-  require every address in 0..address_limit { a.at(address) == b.at(address) }
-  claim a == b
-
-  prove every address in 0..address_limit { a.bytes[address] == b.bytes[address] } by {
-    prove a.at(address) == b.at(address)
-  }
 }

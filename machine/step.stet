@@ -29,6 +29,28 @@ pub inline fn write_row(edit registers: Registers, at: Register, lanes: Lanes, r
   }
 }
 
+pub fn copy_column(edit registers: Registers, lane: Lane, from: Registers, from_lane: Lane) {
+  claim every other in 0..lane_count {
+    column(registers, other)
+      == if other == lane { column(from, from_lane) } else { column(old registers, other) }
+  }
+
+  for number in 0..256 {
+    invariant every n in 0..256 {
+      every other in 0..lane_count {
+        registers[n * lane_count + other]
+          == if other == lane and n < number {
+            from[n * lane_count + from_lane]
+          } else {
+            (old registers)[n * lane_count + other]
+          }
+      }
+    }
+
+    registers[number * lane_count + lane] = from[number * lane_count + from_lane]
+  }
+}
+
 // The fields are an Instruction's, except that the first operand is always b, and a branch's second
 // is c. `chains` says that b is the result of the step before, so it needn't be read again.
 pub data Step { operation: Operation, chains: Bool, a: Register, b: Register, c: Register, n: u64 }

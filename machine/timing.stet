@@ -4,6 +4,7 @@
 // synchronizing instruction takes one more tick, during which all the other cores wait.
 
 import ./row { Lane, Lanes, Row, has_lane, lane_count }
+import ./rules { Time }
 
 // How a core spent its ticks. It waits for nothing from the round in which it stops.
 pub data CoreTime { working: Int = 0, waiting_for_merge: Int = 0, waiting_for_turns: Int = 0 }
@@ -32,6 +33,13 @@ pub fn Times.set(edit self, lane: Lane, time: CoreTime) {
   @working[lane] = time.working
   @waiting_for_merge[lane] = time.waiting_for_merge
   @waiting_for_turns[lane] = time.waiting_for_turns
+}
+
+pub spec fn Times.time(self, lane: Lane) -> Time { as_time(@of(lane)) }
+
+pub spec fn as_time(time: CoreTime) -> Time {
+  CoreTime { working, waiting_for_merge, waiting_for_turns } = time
+  Time { working, waiting_for_merge, waiting_for_turns }
 }
 
 spec fn Times.total(self, lane: Lane) -> Int {

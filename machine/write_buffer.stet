@@ -124,7 +124,37 @@ inline fn WriteBuffer.overwrite(edit self, position: Size, write: Write) {
   proof overwritten(old @keys, old @values, @keys, @values, @indexed, position, write)
 }
 
-pub inline fn WriteBuffer.add(edit self, write: Write) {
+// Gives a lane that has no writes those of a lane in another buffer.
+pub fn WriteBuffer.adopt(edit self, lane: Lane, from: WriteBuffer, from_lane: Lane) {
+  proved require @writes(lane) == no_writes()
+  claim @writes(lane) == from.writes(from_lane) and @has_others_of(old self, lane)
+
+  proof entries_are_valid(from)
+  from.each_write((position, write) => {
+    invariant every other in 0..lane_count {
+      every address in 0..address_limit {
+        @writes(other).at(address)
+          == if other == lane {
+            latest(from.keys, from.values, position, from_lane, address)
+          } else {
+            (old self).writes(other).at(address)
+          }
+      }
+    }
+
+    prove write == from.entry(position)
+    if write.lane() == from_lane { @add(write.in_lane(lane)) }
+  })
+
+  proof same_writes(@writes(lane), from.writes(from_lane))
+  prove every other in 0..lane_count {
+    other == lane or @writes(other) == (old self).writes(other)
+  } by {
+    same_writes(@writes(other), (old self).writes(other))
+  }
+}
+
+inline fn WriteBuffer.add(edit self, write: Write) {
   proved require write.is_valid()
   claim every lane in 0..lane_count {
     every address in 0..address_limit {

@@ -24,6 +24,8 @@ pub spec fn Gang.core(self, lane: Lane) -> Core {
   }
 }
 
+pub spec fn Gang.time(self, lane: Lane) -> Time { @times.time(lane) }
+
 // Its sets of lanes agree with its cores, and its spare lanes have done nothing.
 pub spec fn Gang.is_consistent(self) -> Bool {
   every lane in 0..lane_count {
@@ -115,17 +117,4 @@ proof fn own_registers(all: Registers, before: Registers, lane: Lane) {
       prove all[lane..end][i - lane] == before[lane..end][i - lane]
     }
   }
-}
-
-proof fn takes_a_step(core: Core, id: Int, world: World, allowance: Int) {
-  require core.is_ready(), core.used < allowance
-  claim core.run(id, world, allowance) == core.step(id, world).run(id, world, allowance)
-
-  unfold core.run(id, world, allowance)
-}
-
-proof fn is_finished(core: Core, id: Int, world: World, allowance: Int) {
-  claim if not core.is_ready() or core.used >= allowance { core.run(id, world, allowance) == core }
-
-  unfold core.run(id, world, allowance)
 }

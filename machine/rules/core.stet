@@ -33,6 +33,17 @@ pub spec type Effect =
   | halt
   | fault(Cause)
 
+pub spec fn new_core() -> Core {
+  Core {
+    registers: range_list(0, 256).map(_ => u64(0)),
+    next: 0,
+    status: :running,
+    used: 0,
+    is_waiting: false,
+    writes: no_writes(),
+  }
+}
+
 pub spec fn Core.register(self, number: u8) -> u64 { @registers.get(Int(number)) else 0 }
 
 pub spec fn Core.is_ready(self) -> Bool { @status is :running and not @is_waiting }
