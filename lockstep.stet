@@ -16,6 +16,7 @@ import ./machine/crew { Crew }
 import ./machine/gang { Shared }
 import ./machine/merge { Merger }
 import ./machine/overlap
+import ./machine/rules { Queue }
 import ./machine/status as stopping
 import ./machine/step { Step, register, steps_for }
 import ./machine/timing
@@ -140,7 +141,12 @@ pub fn Machine.run(
     shared = Shared { program: @program, memory: @padded_memory, memory_size, core_count }
     @crew.run(shared, allowance, max_threads)
     @merger.merge(edit @crew.gangs, edit @padded_memory, @rounds_run, edit overlaps)
-    ticks += @crew.end_round(@program, edit @padded_memory)
+    ticks += @crew.end_round(
+      @program,
+      edit @padded_memory,
+      proof_only(Queue { cores: [], program: [], memory: [] }),
+      proof_only(memory_size),
+    )
     @rounds_run += 1
     rounds += 1
   }

@@ -6,15 +6,18 @@
 part proofs/shares
 
 import ./convoy { break_even }
-import ./gang { Gang, GangSize, Shared }
+import ./gang { Gang, GangSize, Shared, counts_turns }
 import ./layout {
   are_in_order, are_valid, cores_of, times_of, only_cores, cores_before, divided_evenly, follows,
   found_by_division, gang_of, have_places_of, holds, is_divided, stand_for, still_divided,
 }
-import ./row { has_lane, lane_count }
-import ./rules { Core, Time, World, all_carry_on, all_finished, new_core, run_all }
+import ./row { first_lane, has_lane, lane_count, one_more_lane }
+import ./rules {
+  Core, Queue, longest, times_after, turns, Time, World, all_carry_on, all_finished, new_core,
+  run_all, address_limit,
+}
 import ./status { Status }
-import ./step { Step }
+import ./step { Step, are_steps_for }
 
 // The effort that's worth other threads, in instructions on one core at a time.
 const long_round = 20_000
@@ -263,20 +266,90 @@ fn gather(edit gang: Gang, before: [Gang], cores: ProofOnly<Int>) {
 }
 
 // Performs the synchronizing instructions on the merged memory. Returns the round's ticks.
-pub inline fn Crew.end_round(edit self, program: [Step], edit memory: [u8]) -> Int {
-  var longest = 0, turns = 0
-  for gang in @gangs {
-    longest = max(longest, gang.longest)
-    turns += gang.synchronizing.count_ones()
+pub inline fn Crew.end_round(
+  edit self,
+  program: [Step],
+  edit memory: [u8],
+  queue: ProofOnly<Queue>,
+  memory_size: ProofOnly<Int>,
+) -> Int {
+  proved require @is_valid(), queue.cores == @states(), queue.memory == memory
+  proved require are_steps_for(program, queue.program), memory_size <= memory.size <= address_limit
+  proved require every core in queue.cores { core.is_sound(queue.program, memory_size) }
+  claim @is_valid() and @cores == old @cores
+  claim @states() == queue.cores_after() and memory == queue.memory_for(@cores)
+
+  // The length that's reported is the one that each core's ticks are counted against.
+  claim result == longest(queue.cores) + turns(queue.cores)
+  claim @times() == times_after((old self).times(), queue.cores)
+
+  (most, all_turns) = @round_length()
+  spec times = times_after(@times(), queue.cores)
+  spec (start, before) = (@times(), @gangs)
+  proof unfold queue.memory_for(0)
+  for done, edit gang in @gangs {
+    invariant have_places_of(@gangs, before)
+      and memory == queue.memory_for(cores_before(before, done))
+    invariant every i in 0..@gangs.size {
+      if i < done {
+        holds(@gangs[i], queue.cores_after(), times)
+      } else {
+        identical(@gangs[i], before[i])
+      }
+    }
+
+    proof follows(before, done)
+    prove holds(gang, queue.cores, start)
+    gang.end_round(program, edit memory, most, all_turns, queue, memory_size)
+    prove holds(gang, queue.cores_after(), times)
   }
 
-  for edit gang in @gangs { gang.end_round(program, edit memory, longest, turns) }
-  longest + turns
+  proof still_divided(@gangs, before, @cores)
+  proof only_cores(@gangs, queue.cores_after(), times)
+  most + all_turns
 }
 
-pub fn Crew.is_running(self) -> Bool { @gangs.any(gang => gang.running != 0) }
+// The most instructions that any core ran in this round, and how many cores synchronize.
+inline fn Crew.round_length(self) -> (Size, Size) {
+  proved require @is_valid()
+  spec cores = @states()
+  claim result == (longest(cores), turns(cores))
+
+  var most: Size = 0, all_turns: Size = 0
+  for done, gang in @gangs {
+    invariant all_turns == turns(cores[..cores_before(@gangs, done)])
+    invariant most <= longest(cores) and every i in 0..done { @gangs[i].longest <= most }
+
+    proof follows(@gangs, done)
+    prove holds(gang, cores, @times())
+    prove every lane in 0..gang.size { gang.core(lane).used <= longest(cores) }
+    proof counts_turns(gang, cores, lane_count)
+    proof one_more_lane(gang.synchronizing, 0)
+    most = max(most, gang.longest)
+    all_turns += gang.synchronizing.count_ones()
+  }
+
+  prove every id in 0..cores.size { cores[id].used <= most } by {
+    gang = @gangs[gang_of(@gangs, id)]
+    prove cores[id] == gang.core(id - gang.first_core) and gang.is_valid()
+  }
+
+  (most, all_turns)
+}
+
+pub fn Crew.is_running(self) -> Bool {
+  proved require @is_valid()
+  claim result == any core in @states() { core.status is :running }
+
+  proof who_is_running(@gangs, @states(), @times())
+  @gangs.any(gang => gang.running != 0)
+}
 
 pub fn Crew.status(self, core: Size) -> Status {
+  proved require @is_valid(), core < @cores
+  claim result == @states()[core].status
+
+  proof found_by_division(@gangs, @cores, core)
   size = @gangs[0].size
   @gangs[core / size].statuses[core % size]
 }

@@ -1,7 +1,7 @@
 // A gang is up to sixteen neighboring cores, which one host thread runs. A running gang can only
 // read shared memory, so any number of them can run at once, in any order, with the same results.
 
-part alone, together, proofs/lanes, proofs/turns
+part alone, together, proofs/lanes, proofs/turns, proofs/queue
 
 import cpu/simd
 import cpu/simd512
@@ -9,12 +9,12 @@ import cpu/simd512
 import ../instruction { Instruction }
 import ./convoy { Convoy, Route, break_even, can_go_to_end, less_left }
 import ./row {
-  Lane, Lanes, Row, first_lane, has_lane, highest, is_subset, lane_count, lanes_where, only,
-  pop_lane, update_lanes,
+  Lane, Lanes, Row, first_lane, has_lane, highest, is_subset, count_below, one_more_lane,
+  lane_count, lanes_where, only, pop_lane, update_lanes,
 }
 import ./rules {
-  Core, Effect, Time, is_finished, takes_a_step, World, Writes, address_limit, bad_access, new_core,
-  no_writes, with_result,
+  Core, Effect, Time, is_finished, takes_a_step, World, Writes, address_limit, bad_access, Queue,
+  nothing_waits, turns, updated, with_word, word_at, new_core, no_writes, with_result,
 }
 import ./status { Cause, Fault, Status }
 import ./step {
@@ -22,7 +22,7 @@ import ./step {
   copy_column, has_row, read_row, step_is_instruction, write_row,
 }
 import ./timing { Times }
-import ./write { Width, is_access, is_memory, word_size }
+import ./write { Width, is_access, is_memory, same_bytes, word_has_bytes, word_size }
 import ./write_buffer { WriteBuffer }
 
 // What all cores read during a round. `memory` is padded past `memory_size` to a whole word.
@@ -176,45 +176,101 @@ fn Gang.stop(edit self, lane: Lane, status: Status) {
 }
 
 // Performs the synchronizing instructions in order, on memory that has been merged, and counts the
-// round's ticks. `longest` and `turns` are those of the whole machine.
+// round's ticks. `longest` and `all_turns` are those of the whole machine.
 pub simd fn Gang.end_round(
   edit self,
   program: [Step],
   edit memory: [u8],
   longest: Size,
-  turns: Size,
+  all_turns: Size,
+  queue: ProofOnly<Queue>,
+  memory_size: ProofOnly<Int>,
 ) {
-  var waiting = @synchronizing
-  while waiting != 0 {
-    lane = pop_lane(edit waiting)
-    synchronize(program[Int(@next[lane]) - 1], edit @registers, lane, edit memory)
+  proved require @is_valid(),
+    @is_in(queue, program, memory_size),
+    memory == queue.memory_for(@first_core)
+  claim @is_valid() and (@first_core, @size) == (old @first_core, old @size)
+  claim memory == queue.memory_for(@end())
+  claim every lane in 0..@size {
+    @core(lane) == queue.core_after(@first_core + lane)
+      and @time(lane) == (old self).time(lane).after((old self).core(lane), longest, all_turns)
   }
 
-  @times.add_round(@used, @running, @synchronizing, longest, turns)
+  var waiting = @synchronizing
+  spec var done = 0
+  while waiting != 0 {
+    invariant 0 <= done <= @size and memory == queue.memory_for(@first_core + done)
+    invariant identical(self, Gang { ..old self, registers: @registers })
+    invariant every lane in 0..lane_count {
+      has_lane(waiting, lane) == (lane >= done and has_lane(@synchronizing, lane))
+    }
+
+    invariant every lane in 0..@size {
+      column(@registers, lane)
+        == if lane < done and has_lane(@synchronizing, lane) {
+          queue.core_after(@first_core + lane).registers
+        } else {
+          column(old @registers, lane)
+        }
+    }
+
+    lane = pop_lane(edit waiting)
+    prove every id in @first_core + done..@first_core + lane { not queue.cores[id].is_waiting } by {
+      prove queue.cores[id] == (old self).core(id - @first_core)
+    }
+
+    proof nothing_waits(queue, @first_core + done, @first_core + lane)
+    proof took_its_turn(queue, @first_core + lane, program, memory_size, @registers, lane)
+    synchronize(program[Int(@next[lane]) - 1], edit @registers, lane, edit memory)
+    spec done = lane + 1
+  }
+
+  prove every id in @first_core + done..@end() { not queue.cores[id].is_waiting } by {
+    prove queue.cores[id] == (old self).core(id - @first_core)
+  }
+
+  proof nothing_waits(queue, @first_core + done, @end())
+  @times.add_round(@used, @running, @synchronizing, longest, all_turns)
   (@used, @longest, @used_alone, @synchronizing) = ([0; lane_count], 0, 0, 0)
   @buffer.clear()
 }
 
 // It works on memory itself, so the next core to synchronize sees its result.
 inline fn synchronize(step: Step, edit r: Registers, lane: Lane, edit memory: [u8]) {
-  spec word = Int(old r[Int(step.b) + lane] +% step.n)
+  spec word = old r[Int(step.b) + lane] +% step.n
+  spec seen = word_at(old memory, word)
+  proved require step.operation is :fence or Int(word) + word_size <= memory.size <= address_limit
 
+  // It returns the word that was in memory, stores what its operation says, and changes no other.
   claim if step.operation is :fence {
-    memory == old memory
+    memory == old memory and r == old r
   } else {
-    r[Int(step.a) + lane] == (old memory).load_le64(word)
-      and every at in 0..memory.size { word <= at < word + 8 or memory[at] == (old memory)[at] }
+    (a, c) = ((old r)[Int(step.a) + lane], (old r)[Int(step.c) + lane])
+    memory == with_word(old memory, word, updated(step.operation, seen, a, c))
+      and every other in 0..lane_count {
+        column(r, other) == with_result(
+          column(old r, other),
+          Int(step.a) / lane_count,
+          if other == lane { seen } else { none },
+        )
+      }
   }
 
   if step.operation is :fence { return }
   (a, b, c) = (Int(step.a) + lane, Int(step.b) + lane, Int(step.c) + lane)
   address = Int(r[b] +% step.n)
   found = memory.load_le64(address)
-  memory.store_le64(address, match step.operation {
+  proof word_has_bytes(memory, address)
+  proof same_bytes(found, seen)
+  stored = match step.operation {
     :swap => r[c]
     :fetch_add => found +% r[c]
     else => if found == r[a] { r[c] } else { found }
-  })
+  }
 
+  memory.store_le64(address, stored)
+  proof word_has_bytes(memory, address)
+  prove memory == with_word(old memory, word, stored)
+  proof column_after(r, Int(step.a), lane, found)
   r[a] = found
 }

@@ -62,10 +62,15 @@ spec fn nth_lane_below(lanes: Lanes, n: Int, end: Int) -> Lane {
   nth_lane_below(lanes, n, end - 1)
 }
 
-spec fn count_below(lanes: Lanes, end: Int) -> Int {
+pub spec fn count_below(lanes: Lanes, end: Int) -> Int {
   require 0 <= end <= lane_count
 
   (u32(lanes) & ((u32(1) << end) -% 1)).count_ones()
+}
+
+pub proof fn one_more_lane(lanes: Lanes, lane: Lane) {
+  claim count_below(lanes, lane + 1) == count_below(lanes, lane) + Int(has_lane(lanes, lane))
+  claim count_below(lanes, lane_count) == lanes.count_ones()
 }
 
 pub proof fn ranks_are_in_order(lanes: Lanes) {

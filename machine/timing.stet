@@ -70,6 +70,20 @@ pub inline fn Times.add_round(
       and (own_turns > turns or @waiting_for_turns[lane] >= (old @waiting_for_turns)[lane])
   }
 
+  // A core that has stopped waits for nothing.
+  claim every lane in 0..lane_count {
+    (before, own_turns) = ((old self).of(lane), Int(has_lane(synchronizing, lane)))
+    (
+      @waiting_for_merge[lane] - before.waiting_for_merge,
+      @waiting_for_turns[lane] - before.waiting_for_turns,
+    )
+      == if has_lane(running, lane) {
+        (longest - Int(instructions[lane]), turns - own_turns)
+      } else {
+        (0, 0)
+      }
+  }
+
   for lane in 0..lane_count {
     own_turns = if has_lane(synchronizing, lane) { 1 } else { 0 }
     is_running = has_lane(running, lane)

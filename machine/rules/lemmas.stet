@@ -58,3 +58,31 @@ pub proof fn all_finished(cores: [Core], world: World, allowance: Int) {
     is_finished(cores[id], id, world, allowance)
   }
 }
+
+// A core has written only inside memory. If it's waiting, it has just passed a synchronizing
+// instruction that can be performed.
+pub spec fn Core.is_sound(self, program: [Instruction], memory_size: Int) -> Bool {
+  opaque
+
+  @writes.fit(memory_size)
+    and if @is_waiting {
+      program.get(Int(@next) - 1) is some(instruction) and match instruction.operation {
+        :fence => true
+        :swap | :fetch_add | :compare_swap =>
+          bad_access(@address_of(instruction), 8, memory_size) is none
+        else => false
+      }
+    } else {
+      true
+    }
+}
+
+pub proof fn nothing_waits(queue: Queue, from: Int, to: Int) {
+  require 0 <= from <= to <= queue.cores.size,
+    every id in from..to { not queue.cores[id].is_waiting }
+  decreases to - from
+  claim queue.memory_for(to) == queue.memory_for(from)
+
+  unfold queue.memory_for(to)
+  if from < to { nothing_waits(queue, from, to - 1) }
+}

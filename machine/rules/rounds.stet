@@ -14,3 +14,113 @@ pub spec fn run_all(cores: [Core], world: World, allowance: Int) -> List<Core> {
 
   range_list(0, cores.size).map(id => cores[id].run(id, world, allowance))
 }
+
+pub spec fn writes_of(cores: [Core]) -> List<Writes> { cores.map(core => core.writes) }
+
+// The cores run side by side, so the busiest sets the pace.
+pub spec fn longest(cores: [Core]) -> Int {
+  opaque
+
+  claim result >= 0 and every core in cores { core.used <= result }
+  claim result == 0 or any core in cores { core.used == result }
+
+  last = cores.last() else return 0
+  max(longest(cores[..cores.size - 1]), last.used)
+}
+
+pub spec fn turns(cores: [Core]) -> Int { cores.count(core => core.is_waiting) }
+
+// Adds a round to a core's time. It waits for nothing in the round in which it stops, or afterward.
+pub spec fn Time.after(self, core: Core, longest_run: Int, all_turns: Int) -> Time {
+  (own_turns, is_running) = (Int(core.is_waiting), core.status is :running)
+  Time {
+    working: @working + core.used + own_turns,
+    waiting_for_merge: @waiting_for_merge + if is_running { longest_run - core.used } else { 0 },
+    waiting_for_turns: @waiting_for_turns + if is_running { all_turns - own_turns } else { 0 },
+  }
+}
+
+pub spec fn times_after(times: [Time], cores: [Core]) -> List<Time> {
+  opaque
+
+  require times.size == cores.size
+  claim result.size == cores.size
+  claim every id in 0..cores.size {
+    result[id] == times[id].after(cores[id], longest(cores), turns(cores))
+  }
+
+  range_list(0, cores.size).map(id => times[id].after(cores[id], longest(cores), turns(cores)))
+}
+
+// The `swap`, `xadd` or `cas` that a core is waiting to perform.
+pub spec fn Core.update(self, program: [Instruction]) -> Instruction? {
+  instruction = try program.get(Int(@next) - 1)
+  if @is_waiting and instruction.operation is not :fence { instruction } else { none }
+}
+
+pub spec fn Core.address_of(self, instruction: Instruction) -> u64 {
+  @register(instruction.b) +% u64.wrap(instruction.n)
+}
+
+pub spec fn word_at(memory: [u8], address: u64) -> u64 { no_writes().load(memory, Int(address), 8) }
+
+pub spec fn with_word(memory: [u8], address: u64, word: u64) -> List<u8> {
+  opaque
+
+  claim result.size == memory.size
+  claim every at in 0..memory.size {
+    result[at] == (stored_byte(Int(address), 8, word, at) else memory[at])
+  }
+
+  range_list(0, memory.size).map(at => stored_byte(Int(address), 8, word, at) else memory[at])
+}
+
+// What an update stores, given the word that it found and its registers a and c.
+pub spec fn updated(operation: Operation, found: u64, a: u64, c: u64) -> u64 {
+  match operation {
+    :swap => c
+    :fetch_add => found +% c
+    else => if found == a { c } else { found }
+  }
+}
+
+// The cores that have finished a round, and the merged memory on which they take their turns.
+pub spec data Queue { cores: List<Core>, program: List<Instruction>, memory: List<u8> }
+
+// Memory once all the cores below `id` have had their turns.
+pub spec fn Queue.memory_for(self, id: Int) -> List<u8> {
+  opaque
+
+  decreases id
+  claim result.size == @memory.size
+
+  if id <= 0 { return @memory }
+  memory = @memory_for(id - 1)
+  core = @cores.get(id - 1) else return memory
+  update = core.update(@program) else return memory
+  address = core.address_of(update)
+  (a, c) = (core.register(update.a), core.register(update.c))
+  with_word(memory, address, updated(update.operation, word_at(memory, address), a, c))
+}
+
+// A core as it starts the next round. An update gives it the word that was there at its turn.
+pub spec fn Queue.core_after(self, id: Int) -> Core {
+  require 0 <= id < @cores.size
+
+  core = @cores[id]
+  registers = if core.update(@program) is some(update) {
+    with_result(core.registers, Int(update.a), word_at(@memory_for(id), core.address_of(update)))
+  } else {
+    core.registers
+  }
+
+  Core { ..core, registers, used: 0, is_waiting: false, writes: no_writes() }
+}
+
+pub spec fn Queue.cores_after(self) -> List<Core> {
+  opaque
+
+  claim result.size == @cores.size and every id in 0..@cores.size { result[id] == @core_after(id) }
+
+  range_list(0, @cores.size).map(id => @core_after(id))
+}
