@@ -11,16 +11,16 @@
 
 pub module
 
-import ./instruction { decode }
+import ./instruction { Instruction, decode }
 import ./machine/crew { Crew }
-import ./machine/gang { Shared }
 import ./machine/merge { Merger }
-import ./machine/overlap
-import ./machine/rules { Queue }
+import ./machine/overlap { as_losses }
+import ./machine/round { have_reached, run_round }
+import ./machine/rules { Run, State, Time, World, first_faulted, is_named, new_core }
 import ./machine/status as stopping
-import ./machine/step { Step, register, steps_for }
-import ./machine/timing
-import ./machine/write { word_size }
+import ./machine/step { Step, are_steps_for, steps_for }
+import ./machine/timing { as_time }
+import ./machine/write { is_memory, word_size }
 
 pub type InvalidProgram = instruction.InvalidProgram
 pub type Status = stopping.Status
@@ -77,22 +77,75 @@ pub type Machine {
   merger: Merger = Merger(),
   named_registers: List<u8>,
   core_registers: List<[u64; 256]>,
+  instructions: ProofOnly<List<Instruction>>,
 } where core_registers.size == config.cores and padded_memory.size >= config.memory_size
+  claim is_memory(@padded_memory) and are_steps_for(@program, @instructions)
+  claim @crew.is_valid() and @crew.cores == @config.cores
+  claim @crew.times() == @crew.states().map(_ => Time {})
+  claim every core in @crew.states() { core.is_between_rounds(@instructions) }
+  claim every number in 0..256 {
+    @named_registers.has(u8(number)) or not is_named(@instructions, number)
+  }
+  claim every id, core in @crew.states() {
+    @core_registers.get(id) is some(copied) and copied == core.registers
+  }
+
+// The machine as machine/rules.stet has it. How its cores are shared out isn't part of that.
+spec fn Machine.state(self) -> State {
+  Config { cores: core_count, memory_size, allowance } = @config
+  State {
+    world: World { program: @instructions, memory: @padded_memory, memory_size, core_count },
+    allowance,
+    cores: @crew.states(),
+    rounds_run: @rounds_run,
+  }
+}
 
 // Every core starts at the program's first instruction. Registers and memory start as zeros.
 pub fn Machine.new(program: [u8], config: Config) -> Machine fails InvalidProgram {
+  claim fails == (decode(program) fails)
+  claim if succeeds {
+    result.config == config
+      and result.state() == State {
+        world: World {
+          program: decode(program),
+          memory: repeated_byte(0, (config.memory_size + 7) / 8 * 8),
+          memory_size: config.memory_size,
+          core_count: config.cores,
+        },
+        allowance: config.allowance,
+        cores: range_list(0, config.cores).map(_ => new_core()),
+        rounds_run: 0,
+      }
+  }
+
   instructions = decode(program)
-  var is_named = [false; 256]
-  for named in instructions { is_named[named.a] = true }
+  prove new_core().keeps_to(instructions)
   Machine {
     config,
     rounds_run: 0,
     program: steps_for(instructions),
     padded_memory: List.filled(config.memory_size.round_up(word_size), u8(0)),
     crew: Crew(config.cores),
-    named_registers: List.filled_by(256, i => u8(i)).filter(number => is_named[number]),
+    named_registers: named_registers(instructions),
     core_registers: List.filled(config.cores, [0; 256]),
+    instructions: proof_only(instructions),
   }
+}
+
+fn named_registers(program: [Instruction]) -> List<u8> {
+  claim every number in 0..256 { result.has(u8(number)) or not is_named(program, number) }
+
+  var is_listed = [false; 256], numbers = List<u8>()
+  for done, named in program {
+    invariant every i in 0..done { is_listed[program[i].a] }
+    invariant every number in 0..256 { numbers.has(u8(number)) or not is_listed[number] }
+
+    if not is_listed[named.a] { numbers.push(named.a) }
+    is_listed[named.a] = true
+  }
+
+  numbers
 }
 
 pub fn Machine.memory(self) -> [u8] { @padded_memory[..@config.memory_size] }
@@ -100,6 +153,17 @@ pub fn Machine.memory(self) -> [u8] { @padded_memory[..@config.memory_size] }
 // Puts input into memory, before or between runs. Replicas have to make the same writes at the same
 // value of `rounds_run`.
 pub fn Machine.write(edit self, address: Int, bytes: [u8]) fails OutsideMemory {
+  spec before = (old self).state()
+  claim fails == (address < 0 or address + bytes.size > @config.memory_size)
+  claim @config == old @config
+  claim @state() == State { ..before, world: World { ..before.world, memory: @padded_memory } }
+  claim @padded_memory
+    == if fails {
+      before.world.memory
+    } else {
+      before.world.memory[..address] + bytes + before.world.memory[address + bytes.size..]
+    }
+
   if address < 0 or address > @config.memory_size - bytes.size {
     fail OutsideMemory { address, size: bytes.size }
   }
@@ -109,17 +173,23 @@ pub fn Machine.write(edit self, address: Int, bytes: [u8]) fails OutsideMemory {
 
 pub fn Machine.registers(self, core: Size) -> [u64] {
   require core < @config.cores
+  claim result == @state().cores[core].registers
 
   @core_registers[core]
 }
 
 pub fn Machine.status(self, core: Size) -> Status {
   require core < @config.cores
+  claim result == @state().cores[core].status
 
   @crew.status(core)
 }
 
-pub fn Machine.is_running(self) -> Bool { @crew.is_running() }
+pub fn Machine.is_running(self) -> Bool {
+  claim result == @state().is_running()
+
+  @crew.is_running()
+}
 
 // Runs until every core has stopped, or for `max_rounds`. Another call carries on from there.
 // It uses at most `max_threads` host threads, or all that are free. That changes only its speed.
@@ -132,47 +202,89 @@ pub fn Machine.run(
   max_threads: Count? = none,
   max_overlaps: Count = 1_000_000,
 ) -> Report {
+  spec expected = (old self).state().run(max_rounds, max_overlaps)
   claim result.rounds <= max_rounds and @rounds_run == old @rounds_run + result.rounds
   claim result.rounds == max_rounds or result.overlaps.size >= max_overlaps or not @is_running()
 
-  Config { cores: core_count, memory_size, allowance } = @config
+  // The state and the whole report are those that the rules give, whatever `max_threads` is.
+  claim @state() == expected.state and @config == old @config
+  claim result.tells_of(expected, max_rounds)
+
+  // Every tick of a core that's still running is reported as work or as waiting.
+  claim result.times.size == @config.cores and every core, time in result.times {
+    total = time.working + time.waiting_for_merge + time.waiting_for_turns
+    min(time.working, min(time.waiting_for_merge, time.waiting_for_turns)) >= 0
+      and if @status(core) is :running { total == result.ticks } else { total <= result.ticks }
+  }
+
+  Config { memory_size, allowance, .. } = @config
   var rounds = 0, ticks = 0, overlaps = List<Overlap>()
-  while rounds < max_rounds and overlaps.size < max_overlaps and @is_running() {
-    shared = Shared { program: @program, memory: @padded_memory, memory_size, core_count }
-    @crew.run(shared, allowance, max_threads)
-    @merger.merge(edit @crew.gangs, edit @padded_memory, @rounds_run, edit overlaps)
-    ticks += @crew.end_round(
-      @program,
+  spec start = @state()
+  spec var run = start.start()
+  while rounds < max_rounds and overlaps.size < max_overlaps and @crew.is_running() {
+    invariant have_reached(run, @crew, @padded_memory, overlaps) and is_memory(@padded_memory)
+    invariant run.finished(max_rounds, max_overlaps) == expected
+      and run.state.allowance == allowance
+    invariant run.state.world == World { ..start.world, memory: @padded_memory }
+    invariant 0 <= rounds <= max_rounds and (run.rounds, run.ticks) == (rounds, ticks)
+    invariant run.state.rounds_run == @rounds_run == old @rounds_run + rounds
+    invariant @padded_memory.size == old @padded_memory.size
+
+    proof unfold run.finished(max_rounds, max_overlaps)
+    ticks += run_round(
+      edit @crew,
+      edit @merger,
       edit @padded_memory,
-      proof_only(Queue { cores: [], program: [], memory: [] }),
-      proof_only(memory_size),
+      edit overlaps,
+      @program,
+      memory_size,
+      allowance,
+      @rounds_run,
+      max_threads,
+      proof_only(run),
     )
+
+    spec run = run.after_round()
     @rounds_run += 1
     rounds += 1
   }
 
-  var times = List<CoreTime>()
-  times.reserve_exact(core_count)
-  for edit gang in @crew.gangs {
-    for lane in 0..gang.size {
-      times.push(gang.times.of(lane))
-      edit registers = @core_registers[gang.first_core + lane]
-      for number in @named_registers { registers[number] = gang.register(lane, register(number)) }
-    }
-
-    gang.times = timing.Times {}
+  prove run == expected by { unfold run.finished(max_rounds, max_overlaps) }
+  times = @crew.take_times()
+  @crew.copy_registers(@named_registers, edit @core_registers)
+  prove every id in 0..@config.cores { @core_registers[id] == run.state.cores[id].registers } by {
+    unfold run.state.cores[id].keeps_to(@instructions)
+    unfold start.cores[id].keeps_to(@instructions)
+    prove (old @core_registers)[id] == start.cores[id].registers
   }
 
-  outcome = @outcome(if rounds == max_rounds { :out_of_rounds } else { :report_full })
+  outcome: Outcome = if @crew.first_fault() is some((core, fault)) {
+    :faulted(core, fault)
+  } else if not @crew.is_running() {
+    :halted
+  } else if rounds == max_rounds {
+    :out_of_rounds
+  } else {
+    :report_full
+  }
+
   Report { outcome, rounds, ticks, times, overlaps }
 }
 
-fn Machine.outcome(self, if_running: Outcome) -> Outcome {
-  for gang in @crew.gangs {
-    for lane, ending in gang.statuses {
-      if ending is :faulted(fault) { return :faulted(gang.first_core + lane, fault) }
+// Whether this is the report of a run by the rules.
+spec fn Report.tells_of(self, run: Run, max_rounds: Int) -> Bool {
+  (@rounds, @ticks) == (run.rounds, run.ticks)
+    and @times.map(time => as_time(time)) == run.times
+    and as_losses(@overlaps) == run.losses
+    and if first_faulted(run.state.cores) is some(id) {
+      @outcome is :faulted(core, fault)
+        and core == id
+        and run.state.cores[id].status == :faulted(fault)
+    } else if not run.state.is_running() {
+      @outcome is :halted
+    } else if run.rounds == max_rounds {
+      @outcome is :out_of_rounds
+    } else {
+      @outcome is :report_full
     }
-  }
-
-  if @is_running() { if_running } else { :halted }
 }

@@ -11,13 +11,14 @@ import ./layout {
   are_in_order, are_valid, cores_of, times_of, only_cores, cores_before, divided_evenly, follows,
   found_by_division, gang_of, have_places_of, holds, is_divided, stand_for, still_divided,
 }
-import ./row { first_lane, has_lane, lane_count, one_more_lane }
+import ./row { Lane, first_lane, has_lane, lane_count, one_more_lane }
 import ./rules {
-  Core, Queue, longest, times_after, turns, Time, World, all_carry_on, all_finished, new_core,
-  run_all, address_limit,
+  Core, Queue, first_faulted, longest, times_after, turns, Time, World, all_carry_on, all_finished,
+  new_core, run_all, address_limit,
 }
-import ./status { Status }
-import ./step { Step, are_steps_for }
+import ./timing { CoreTime, Times, as_time }
+import ./status { Fault, Status }
+import ./step { Step, are_steps_for, register }
 
 // The effort that's worth other threads, in instructions on one core at a time.
 const long_round = 20_000
@@ -335,6 +336,103 @@ inline fn Crew.round_length(self) -> (Size, Size) {
   }
 
   (most, all_turns)
+}
+
+// Returns each core's time, and starts it again from zero.
+pub fn Crew.take_times(edit self) -> List<CoreTime> {
+  proved require @is_valid()
+  spec cores = (old self).states()
+  spec times = (old self).times()
+  claim @is_valid() and @cores == old @cores and @states() == cores
+  claim @times() == cores.map(_ => Time {})
+  claim result.size == times.size and every id in 0..times.size { as_time(result[id]) == times[id] }
+
+  var taken = List<CoreTime>()
+  taken.reserve_exact(@cores)
+  spec before = @gangs
+  for done, edit gang in @gangs {
+    invariant have_places_of(@gangs, before) and taken.size == cores_before(before, done)
+    invariant every id in 0..taken.size { as_time(taken[id]) == times[id] }
+    invariant every i in 0..@gangs.size {
+      if i < done {
+        holds(@gangs[i], cores, cores.map(_ => Time {}))
+      } else {
+        identical(@gangs[i], before[i])
+      }
+    }
+
+    proof follows(before, done)
+    prove holds(gang, cores, times)
+    for lane in 0..gang.size {
+      invariant taken.size == gang.first_core + lane
+      invariant every id in 0..taken.size { as_time(taken[id]) == times[id] }
+
+      taken.push(gang.times.of(lane))
+    }
+
+    gang.times = Times {}
+    prove holds(gang, cores, cores.map(_ => Time {}))
+  }
+
+  proof still_divided(@gangs, before, @cores)
+  proof only_cores(@gangs, cores, cores.map(_ => Time {}))
+  taken
+}
+
+// Copies some of each core's registers to its item of `copies`.
+pub fn Crew.copy_registers(self, numbers: [u8], edit copies: [[u64; 256]]) {
+  proved require @is_valid(), copies.size == @cores
+  spec cores = @states()
+  claim every id in 0..copies.size { is_copied(copies[id], cores[id], numbers, (old copies)[id]) }
+
+  for done, gang in @gangs {
+    invariant are_copied(copies, cores, numbers, old copies, cores_before(@gangs, done))
+
+    proof follows(@gangs, done)
+    prove holds(gang, cores, @times())
+    for lane in 0..gang.size {
+      invariant are_copied(copies, cores, numbers, old copies, gang.first_core + lane)
+
+      copy_lane(gang, lane, numbers, edit copies[gang.first_core + lane])
+    }
+  }
+}
+
+inline fn copy_lane(gang: Gang, lane: Lane, numbers: [u8], edit registers: [u64; 256]) {
+  claim is_copied(registers, gang.core(lane), numbers, old registers)
+
+  for done, number in numbers {
+    invariant is_copied(registers, gang.core(lane), numbers[..done], old registers)
+
+    registers[number] = gang.register(lane, register(number))
+    prove registers[number] == gang.core(lane).register(number)
+  }
+}
+
+// The lowest core that has faulted, and its fault.
+pub fn Crew.first_fault(self) -> (Size, Fault)? {
+  proved require @is_valid()
+  spec cores = @states()
+  claim if result is some((core, fault)) {
+    first_faulted(cores) == core and cores[core].status == :faulted(fault)
+  } else {
+    first_faulted(cores) is none
+  }
+
+  for done, gang in @gangs {
+    invariant every id in 0..cores_before(@gangs, done) { cores[id].status is not :faulted(_) }
+
+    proof follows(@gangs, done)
+    prove holds(gang, cores, @times())
+    for lane in 0..gang.size {
+      invariant every id in 0..gang.first_core + lane { cores[id].status is not :faulted(_) }
+
+      prove cores[gang.first_core + lane] == gang.core(lane)
+      if gang.statuses[lane] is :faulted(fault) { return (gang.first_core + lane, fault) }
+    }
+  }
+
+  none
 }
 
 pub fn Crew.is_running(self) -> Bool {

@@ -2,7 +2,7 @@
 
 import ./gang { Gang, GangSize }
 import ./row { lane_count }
-import ./rules { Core, Time, Writes, new_core }
+import ./rules { Core, Time, Writes, address_limit, new_core, writes_of }
 
 // Each gang's cores follow those of the one before.
 pub spec fn are_in_order(gangs: [Gang]) -> Bool {
@@ -228,4 +228,42 @@ pub proof fn only_cores(gangs: [Gang], cores: [Core], times: [Time]) {
     prove gang.core(id - gang.first_core) == cores[id]
       and gang.time(id - gang.first_core) == times[id]
   }
+}
+
+// The merge's view of the gangs is that of their cores.
+pub proof fn ready_to_merge(gangs: [Gang], cores: Int, memory_size: Int) {
+  require are_valid(gangs, cores), every core in cores_of(gangs) { core.writes.fit(memory_size) }
+  claim writes_by_core(gangs) == writes_of(cores_of(gangs))
+  claim every size in memory_size..address_limit + 1 { writes_fit(gangs, size) } by {
+    prove every i in 0..gangs.size { gangs[i].buffer.fits(gangs[i].size, size) } by {
+      gang_fits(gangs[i], cores_of(gangs), times_of(gangs), memory_size, size)
+    }
+  }
+}
+
+proof fn gang_fits(gang: Gang, cores: [Core], times: [Time], memory_size: Int, size: Int) {
+  require holds(gang, cores, times),
+    memory_size <= size,
+    every core in cores { core.writes.fit(memory_size) }
+  claim every lane in 0..lane_count {
+    gang.buffer.writes(lane).fit(if lane < gang.size { size } else { 0 })
+  } by {
+    unfold gang.buffer.writes(lane).fit(if lane < gang.size { size } else { 0 })
+    if lane < gang.size {
+      prove gang.core(lane) == cores[gang.first_core + lane]
+      unfold gang.buffer.writes(lane).fit(memory_size)
+    }
+  }
+}
+
+pub proof fn same_cores(gangs: [Gang], before: [Gang], cores: Int) {
+  require are_valid(before, cores), gangs.size == before.size
+  require every i in 0..gangs.size { gangs[i].is_like(before[i]) }
+  claim are_valid(gangs, cores)
+    and cores_of(gangs) == cores_of(before)
+    and times_of(gangs) == times_of(before)
+
+  still_divided(gangs, before, cores)
+  prove every i in 0..gangs.size { holds(gangs[i], cores_of(before), times_of(before)) }
+  only_cores(gangs, cores_of(before), times_of(before))
 }

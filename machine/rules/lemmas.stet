@@ -86,3 +86,130 @@ pub proof fn nothing_waits(queue: Queue, from: Int, to: Int) {
   unfold queue.memory_for(to)
   if from < to { nothing_waits(queue, from, to - 1) }
 }
+
+pub spec fn is_named(program: [Instruction], number: Int) -> Bool {
+  opaque
+
+  any instruction in program { Int(instruction.a) == number }
+}
+
+// Only the registers that the program names as results have ever changed.
+pub spec fn Core.keeps_to(self, program: [Instruction]) -> Bool {
+  opaque
+
+  @registers.size == 256
+    and every number in 0..256 { @registers[number] == 0 or is_named(program, number) }
+}
+
+pub spec fn Core.is_between_rounds(self, program: [Instruction]) -> Bool {
+  @used == 0 and not @is_waiting and @writes == no_writes() and @keeps_to(program)
+}
+
+proof fn step_is_sound(core: Core, id: Int, world: World) {
+  require world.program.size <= 1 << 56
+  require core.is_ready(),
+    core.is_sound(world.program, world.memory_size),
+    core.keeps_to(world.program)
+
+  spec after = core.step(id, world)
+  claim after.is_sound(world.program, world.memory_size) and after.keeps_to(world.program)
+
+  unfold core.step(id, world)
+  unfold core.is_sound(world.program, world.memory_size)
+  unfold after.is_sound(world.program, world.memory_size)
+  unfold core.keeps_to(world.program)
+  unfold after.keeps_to(world.program)
+  if world.program.get(Int(core.next)) is some(instruction) {
+    prove is_named(world.program, Int(instruction.a))
+    effect = core.effect(instruction, id, world)
+    effect_is_sound(core, instruction, id, world)
+    prove effect.writes_after(core.writes).fit(world.memory_size) by {
+      unfold core.writes.fit(world.memory_size)
+      unfold effect.writes_after(core.writes).fit(world.memory_size)
+    }
+  }
+}
+
+proof fn effect_is_sound(core: Core, instruction: Instruction, id: Int, world: World) {
+  spec effect = core.effect(instruction, id, world)
+  claim if effect is :store(address, width, _) { address + width <= world.memory_size }
+  claim if effect is :synchronize {
+    instruction.operation is :fence
+      or (instruction.operation is :swap | :fetch_add | :compare_swap
+        and bad_access(core.address_of(instruction), 8, world.memory_size) is none)
+  }
+
+  unfold core.effect(instruction, id, world)
+}
+
+proof fn run_is_sound(core: Core, id: Int, world: World, allowance: Int) {
+  require world.program.size <= 1 << 56
+  require core.is_sound(world.program, world.memory_size), core.keeps_to(world.program)
+  decreases max(allowance - core.used, 0) + Int(core.is_ready())
+
+  spec after = core.run(id, world, allowance)
+  claim after.is_sound(world.program, world.memory_size) and after.keeps_to(world.program)
+
+  is_finished(core, id, world, allowance)
+  if core.is_ready() and core.used < allowance {
+    takes_a_step(core, id, world, allowance)
+    step_is_sound(core, id, world)
+    run_is_sound(core.step(id, world), id, world, allowance)
+  }
+}
+
+pub proof fn all_are_sound(cores: [Core], world: World, allowance: Int) {
+  require world.program.size <= 1 << 56
+  require every core in cores { core.is_between_rounds(world.program) }
+
+  spec after = run_all(cores, world, allowance)
+  claim every id in 0..cores.size {
+    after[id].is_sound(world.program, world.memory_size)
+      and after[id].keeps_to(world.program)
+      and after[id].writes.fit(world.memory_size)
+  } by {
+    prove cores[id].is_sound(world.program, world.memory_size)
+    run_is_sound(cores[id], id, world, allowance)
+  }
+}
+
+pub proof fn all_are_between_rounds(queue: Queue) {
+  require every core in queue.cores { core.keeps_to(queue.program) }
+  claim every id in 0..queue.cores.size {
+    queue.cores_after()[id].is_between_rounds(queue.program)
+  } by {
+    unfold queue.cores[id].keeps_to(queue.program)
+    unfold queue.core_after(id).keeps_to(queue.program)
+    if queue.cores[id].update(queue.program) is some(update) {
+      prove is_named(queue.program, Int(update.a))
+    }
+  }
+}
+
+// Every tick of a core that's still running is either work or waiting, and no count is negative.
+pub spec fn Run.is_accounted_for(self) -> Bool {
+  @times.size == @state.cores.size and every id in 0..@times.size {
+    Time { working, waiting_for_merge, waiting_for_turns } = @times[id]
+    total = working + waiting_for_merge + waiting_for_turns
+    working >= 0
+      and waiting_for_merge >= 0
+      and waiting_for_turns >= 0
+      and if @state.cores[id].status is :running { total == @ticks } else { total <= @ticks }
+  }
+}
+
+pub proof fn stays_accounted_for(run: Run) {
+  require run.is_accounted_for(), every core in run.state.cores { core.used == 0 }
+  claim run.after_round().is_accounted_for()
+
+  unfold run.after_round()
+  State { world, allowance, cores: start, .. } = run.state
+  cores = run_all(start, world, allowance)
+  prove every id in 0..start.size { start[id].status is :running or cores[id] == start[id] } by {
+    is_finished(start[id], id, world, allowance)
+  }
+
+  prove every id in 0..cores.size {
+    0 <= cores[id].used <= longest(cores) and Int(cores[id].is_waiting) <= turns(cores)
+  }
+}

@@ -43,13 +43,13 @@ pub spec fn Time.after(self, core: Core, longest_run: Int, all_turns: Int) -> Ti
 pub spec fn times_after(times: [Time], cores: [Core]) -> List<Time> {
   opaque
 
-  require times.size == cores.size
   claim result.size == cores.size
   claim every id in 0..cores.size {
-    result[id] == times[id].after(cores[id], longest(cores), turns(cores))
+    result[id] == (times.get(id) else Time {}).after(cores[id], longest(cores), turns(cores))
   }
 
-  range_list(0, cores.size).map(id => times[id].after(cores[id], longest(cores), turns(cores)))
+  range_list(0, cores.size)
+    .map(id => (times.get(id) else Time {}).after(cores[id], longest(cores), turns(cores)))
 }
 
 // The `swap`, `xadd` or `cas` that a core is waiting to perform.
@@ -123,4 +123,66 @@ pub spec fn Queue.cores_after(self) -> List<Core> {
   claim result.size == @cores.size and every id in 0..@cores.size { result[id] == @core_after(id) }
 
   range_list(0, @cores.size).map(id => @core_after(id))
+}
+
+// A machine between two rounds.
+pub spec data State { world: World, allowance: Int, cores: List<Core>, rounds_run: Int }
+
+pub spec fn State.is_running(self) -> Bool {
+  any core in @cores { core.status is :running }
+}
+
+// A run so far: the state that it has reached, and what it has to report.
+pub spec data Run {
+  state: State,
+  rounds: Int = 0,
+  ticks: Int = 0,
+  times: List<Time>,
+  losses: List<Loss> = [],
+}
+
+// A round runs the cores, merges their writes, and then gives each its turn to synchronize.
+pub spec fn Run.after_round(self) -> Run {
+  opaque
+
+  claim result.rounds == @rounds + 1 and result.state.rounds_run == @state.rounds_run + 1
+  claim result.state.allowance == @state.allowance
+  claim result.state.world == World { ..@state.world, memory: result.state.world.memory }
+
+  State { world, allowance, rounds_run, .. } = @state
+  cores = run_all(@state.cores, world, allowance)
+  queue = Queue { cores, program: world.program, memory: merged(writes_of(cores), world.memory) }
+  Run {
+    state: State {
+      world: World { ..world, memory: queue.memory_for(cores.size) },
+      allowance,
+      cores: queue.cores_after(),
+      rounds_run: rounds_run + 1,
+    },
+    rounds: @rounds + 1,
+    ticks: @ticks + longest(cores) + turns(cores),
+    times: times_after(@times, cores),
+    losses: @losses + losses_in(writes_of(cores), rounds_run),
+  }
+}
+
+pub spec fn Run.finished(self, max_rounds: Int, max_losses: Int) -> Run {
+  opaque
+
+  decreases max_rounds - @rounds
+
+  if @rounds >= max_rounds or @losses.size >= max_losses or not @state.is_running() { return self }
+  @after_round().finished(max_rounds, max_losses)
+}
+
+pub spec fn State.start(self) -> Run { Run { state: self, times: @cores.map(_ => Time {}) } }
+
+// All that a call of `Machine.run` has to do. The number of host threads isn't part of it.
+pub spec fn State.run(self, max_rounds: Int, max_losses: Int) -> Run {
+  @start().finished(max_rounds, max_losses)
+}
+
+// The lowest core that has faulted.
+pub spec fn first_faulted(cores: [Core]) -> Int? {
+  cores.find_where(core => core.status is :faulted(_))
 }

@@ -1,0 +1,62 @@
+// One round of the whole machine.
+
+import ../instruction { Instruction }
+import ./crew { Crew, Threads }
+import ./gang { Shared }
+import ./layout { ready_to_merge, same_cores }
+import ./merge { Merger }
+import ./overlap { Overlap, as_losses }
+import ./rules { Queue, Run, all_are_between_rounds, all_are_sound, stays_accounted_for }
+import ./step { Step, are_steps_for }
+import ./write { is_memory }
+
+// Whether these parts of a machine are in the state that a run has reached by the rules.
+pub spec fn have_reached(run: Run, crew: Crew, memory: [u8], overlaps: [Overlap]) -> Bool {
+  crew.is_valid()
+    and crew.cores == run.state.world.core_count
+    and crew.states() == run.state.cores
+    and crew.times() == run.times
+    and memory == run.state.world.memory
+    and as_losses(overlaps) == run.losses
+    and run.is_accounted_for()
+    and every core in run.state.cores { core.is_between_rounds(run.state.world.program) }
+}
+
+// Returns the round's ticks.
+pub inline fn run_round(
+  edit crew: Crew,
+  edit merger: Merger,
+  edit memory: [u8],
+  edit overlaps: List<Overlap>,
+  program: [Step],
+  memory_size: Size,
+  allowance: Size,
+  round: Int,
+  max_threads: Threads?,
+  run: ProofOnly<Run>,
+) -> Int {
+  spec world = run.state.world
+  proved require have_reached(run, crew, memory, overlaps), are_steps_for(program, world.program)
+  proved require is_memory(memory), memory_size <= memory.size, memory_size == world.memory_size
+  proved require allowance == run.state.allowance, round == run.state.rounds_run
+  claim have_reached(run.after_round(), crew, memory, overlaps)
+  claim run.after_round().ticks == run.ticks + result
+
+  instructions: ProofOnly<List<Instruction>> = proof_only(world.program)
+  shared = Shared { program, memory, memory_size, core_count: crew.cores, instructions }
+  prove shared.world() == world
+  crew.run(shared, allowance, max_threads)
+
+  spec (cores, gangs) = (crew.states(), crew.gangs)
+  proof all_are_sound(run.state.cores, world, allowance)
+  proof ready_to_merge(gangs, crew.cores, memory_size)
+  merger.merge(edit crew.gangs, edit memory, round, edit overlaps)
+  proof same_cores(crew.gangs, gangs, crew.cores)
+
+  spec queue = Queue { cores, program: world.program, memory }
+  ticks = crew.end_round(program, edit memory, proof_only(queue), proof_only(memory_size))
+  proof all_are_between_rounds(queue)
+  proof stays_accounted_for(run)
+  proof unfold run.after_round()
+  ticks
+}
