@@ -11,15 +11,17 @@
 
 pub module
 
+must only panic explicitly
+
 import ./instruction { Instruction, decode }
 import ./machine/crew { Crew }
-import ./machine/merge { Merger }
+import ./machine/merge { Merger, count_writes }
 import ./machine/overlap { as_losses }
 import ./machine/round { have_reached, run_round }
 import ./machine/rules { Run, State, Time, World, first_faulted, is_named, new_core }
 import ./machine/status as stopping
 import ./machine/step { Step, are_steps_for, steps_for }
-import ./machine/timing { as_time }
+import ./machine/timing { add_ticks, as_time }
 import ./machine/write { is_memory, word_size }
 
 pub type InvalidProgram = instruction.InvalidProgram
@@ -52,9 +54,21 @@ pub data Report {
 }
 
 // The ticks that all the cores together lost to waiting.
-pub fn Report.waiting(self) -> Int { @times.sum(time => time.waiting()) }
+pub fn Report.waiting(self) -> Int {
+  claim result == @times.sum(time => time.waiting_for_merge + time.waiting_for_turns)
 
-pub fn Report.instructions(self) -> Int { @times.sum(time => time.working) }
+  var total = 0
+  for time in @times { total = add_ticks(total, time.waiting()) }
+  total
+}
+
+pub fn Report.instructions(self) -> Int {
+  claim result == @times.sum(time => time.working)
+
+  var total = 0
+  for time in @times { total = add_ticks(total, time.working) }
+  total
+}
 
 pub data OutsideMemory { address: Int, size: Size }
 
@@ -103,6 +117,8 @@ spec fn Machine.state(self) -> State {
 
 // Every core starts at the program's first instruction. Registers and memory start as zeros.
 pub fn Machine.new(program: [u8], config: Config) -> Machine fails InvalidProgram {
+  claim never panics
+  claim terminates
   claim fails == (decode(program) fails)
   claim if succeeds {
     result.config == config
@@ -154,6 +170,7 @@ pub fn Machine.memory(self) -> [u8] { @padded_memory[..@config.memory_size] }
 // value of `rounds_run`.
 pub fn Machine.write(edit self, address: Int, bytes: [u8]) fails OutsideMemory {
   spec before = (old self).state()
+  claim never panics
   claim fails == (address < 0 or address + bytes.size > @config.memory_size)
   claim @config == old @config
   claim @state() == State { ..before, world: World { ..before.world, memory: @padded_memory } }
@@ -203,6 +220,10 @@ pub fn Machine.run(
   max_overlaps: Count = 1_000_000,
 ) -> Report {
   spec expected = (old self).state().run(max_rounds, max_overlaps)
+
+  // No program can hang the host or make it panic, short of numbers that no host lives to reach.
+  claim terminates
+  claim never panics except [add_ticks, count_writes]
   claim result.rounds <= max_rounds and @rounds_run == old @rounds_run + result.rounds
   claim result.rounds == max_rounds or result.overlaps.size >= max_overlaps or not @is_running()
 
@@ -231,11 +252,12 @@ pub fn Machine.run(
     invariant @padded_memory.size == old @padded_memory.size
 
     proof unfold run.finished(max_rounds, max_overlaps)
-    ticks += run_round(
+    run_round(
       edit @crew,
       edit @merger,
       edit @padded_memory,
       edit overlaps,
+      edit ticks,
       @program,
       memory_size,
       allowance,
@@ -245,7 +267,7 @@ pub fn Machine.run(
     )
 
     spec run = run.after_round()
-    @rounds_run += 1
+    @rounds_run = add_ticks(@rounds_run, 1)
     rounds += 1
   }
 

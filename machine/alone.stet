@@ -44,7 +44,7 @@ inline fn Gang.run_alone(edit self, lane: Lane, shared: Shared, allowance: Size)
 
   // A synchronizing instruction is counted when it's performed.
   used = u64(allowance) - at.remaining() - u64(ending is :synchronizing)
-  @used_alone += Int(used - @used[lane])
+  @used_alone +%= Int(used - @used[lane])
   (@next[lane], @used[lane]) = (at.next, used)
   match ending {
     :used_allowance => {}

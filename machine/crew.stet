@@ -48,6 +48,7 @@ pub type Crew {
 pub type Threads = Size where it >= 1
 
 // The host's work for a round. The part `by_gang` is the same however few cores a gang has.
+// It's only an estimate, which changes no result, so its arithmetic wraps.
 type Effort { by_core: Int = 0, by_gang: Int = 0 }
 
 pub spec fn Crew.is_valid(self) -> Bool { are_valid(@gangs, @cores) }
@@ -126,7 +127,7 @@ pub inline fn Crew.run(edit self, shared: Shared, allowance: Size, max_threads: 
       @regroup(min(@cores.ceil_div(min(max_threads else lane_count, most_small_gangs)), lane_count))
     }
 
-    if @gangs.size > 1 and max(@expected.by_core, 0) + @expected.by_gang >= long_round {
+    if @gangs.size > 1 and max(@expected.by_core, 0) +% @expected.by_gang >= long_round {
       limit = min(allowance, max(limit, first_slice * slice_growth))
       @run_gangs(shared, limit, max_threads else @gangs.size)
     } else {
@@ -143,8 +144,10 @@ pub inline fn Crew.run(edit self, shared: Shared, allowance: Size, max_threads: 
   }
 
   @expected = @effort(1)
-  if @gangs[0].size < min(@cores, lane_count) { @rounds_spread += 1 }
-  if @rounds_spread == rounds_between_tries {
+  if @gangs[0].size == min(@cores, lane_count) { return }
+  if @rounds_spread + 1 < rounds_between_tries {
+    @rounds_spread += 1
+  } else {
     @regroup(lane_count)
     (@expected, @rounds_spread) = (Effort {}, 0)
   }
@@ -153,7 +156,7 @@ pub inline fn Crew.run(edit self, shared: Shared, allowance: Size, max_threads: 
 // With a thread for every core or two, threads are faster than vector instructions too.
 inline fn Crew.wants_small_gangs(self, max_threads: Threads?) -> Bool {
   are_few = @cores < break_even * (max_threads else usual_threads)
-  @expected.by_core + (if are_few { @expected.by_gang } else { 0 }) >= long_round
+  @expected.by_core +% (if are_few { @expected.by_gang } else { 0 }) >= long_round
 }
 
 // Runs the gangs on this many threads, or else on the caller's.
@@ -202,8 +205,8 @@ fn run_on_threads(edit gangs: [Gang], shared: Shared, allowance: Size, threads: 
 inline fn Crew.effort(self, factor: Int) -> Effort {
   var effort = Effort {}
   for gang in @gangs {
-    effort.by_core += factor * gang.effort_by_core()
-    effort.by_gang += factor * gang.effort_by_gang()
+    effort.by_core +%= factor *% gang.effort_by_core()
+    effort.by_gang +%= factor *% gang.effort_by_gang()
   }
 
   effort
@@ -266,25 +269,26 @@ fn gather(edit gang: Gang, before: [Gang], cores: ProofOnly<Int>) {
   }
 }
 
-// Performs the synchronizing instructions on the merged memory. Returns the round's ticks.
+// Performs the synchronizing instructions on the merged memory. The other two numbers are those of
+// `round_length`.
 pub inline fn Crew.end_round(
   edit self,
   program: [Step],
   edit memory: [u8],
+  most: Size,
+  all_turns: Size,
   queue: ProofOnly<Queue>,
   memory_size: ProofOnly<Int>,
-) -> Int {
+) {
+  proved require most == longest(queue.cores), all_turns == turns(queue.cores)
+  proved require every time in times_after(@times(), queue.cores) { time.fits() }
   proved require @is_valid(), queue.cores == @states(), queue.memory == memory
   proved require are_steps_for(program, queue.program), memory_size <= memory.size <= address_limit
   proved require every core in queue.cores { core.is_sound(queue.program, memory_size) }
   claim @is_valid() and @cores == old @cores
   claim @states() == queue.cores_after() and memory == queue.memory_for(@cores)
-
-  // The length that's reported is the one that each core's ticks are counted against.
-  claim result == longest(queue.cores) + turns(queue.cores)
   claim @times() == times_after((old self).times(), queue.cores)
 
-  (most, all_turns) = @round_length()
   spec times = times_after(@times(), queue.cores)
   spec (start, before) = (@times(), @gangs)
   proof unfold queue.memory_for(0)
@@ -301,17 +305,20 @@ pub inline fn Crew.end_round(
 
     proof follows(before, done)
     prove holds(gang, queue.cores, start)
+    prove every lane in 0..gang.size {
+      gang.core(lane).used <= most and times[gang.first_core + lane].fits()
+    }
+
     gang.end_round(program, edit memory, most, all_turns, queue, memory_size)
     prove holds(gang, queue.cores_after(), times)
   }
 
   proof still_divided(@gangs, before, @cores)
   proof only_cores(@gangs, queue.cores_after(), times)
-  most + all_turns
 }
 
 // The most instructions that any core ran in this round, and how many cores synchronize.
-inline fn Crew.round_length(self) -> (Size, Size) {
+pub inline fn Crew.round_length(self) -> (Size, Size) {
   proved require @is_valid()
   spec cores = @states()
   claim result == (longest(cores), turns(cores))

@@ -7,12 +7,9 @@ fn Crew.gangs_after(edit self, source: Str, threads: Threads) -> Int {
   program = steps_for(decode(assemble(source)))
   var memory = List.filled(256, u8(0))
   @run(Shared { program, memory, memory_size: 256, core_count: @cores }, 5000, threads)
-  _ = @end_round(
-    program,
-    edit memory,
-    proof_only(Queue { cores: [], program: [], memory: [] }),
-    proof_only(256),
-  )
+  (most, all_turns) = @round_length()
+  queue: ProofOnly<Queue> = proof_only(Queue { cores: [], program: [], memory: [] })
+  @end_round(program, edit memory, most, all_turns, queue, proof_only(256))
   @gangs.size
 }
 

@@ -55,9 +55,10 @@ pub type Gang {
   pub buffer: WriteBuffer = WriteBuffer(),
   pub readonly statuses: [Status; lane_count] = [:running; lane_count],
   registers: Box<Registers>,
-}
+} where first_core + size <= 1 << 56
 
 pub fn Gang.new(first_core: Size, size: GangSize) -> Gang {
+  require first_core + size <= 1 << 56
   claim result.is_valid() and result.first_core == first_core and result.size == size
   claim every lane in 0..lane_count {
     result.core(lane) == new_core() and result.time(lane) == Time {}
@@ -158,7 +159,7 @@ pub simd fn Gang.run(edit self, shared: Shared, allowance: Size) {
 // Roughly what this round has cost the host, in instructions on one core at a time. A write counts
 // against it, since it's slower to merge when another thread has made it.
 pub inline fn Gang.effort_by_core(self) -> Int {
-  @used_alone + 4 * (@buffer.searches - @buffer.count)
+  @used_alone +% 4 *% (@buffer.searches -% @buffer.count)
 }
 
 pub inline fn Gang.effort_by_gang(self) -> Int { break_even * @longest + 4 * @size }
@@ -189,6 +190,11 @@ pub simd fn Gang.end_round(
   proved require @is_valid(),
     @is_in(queue, program, memory_size),
     memory == queue.memory_for(@first_core)
+  proved require every lane in 0..@size {
+    @time(lane).after(@core(lane), longest, all_turns).fits()
+  }
+
+  proved require @longest <= longest
   claim @is_valid() and (@first_core, @size) == (old @first_core, old @size)
   claim memory == queue.memory_for(@end())
   claim every lane in 0..@size {

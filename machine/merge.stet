@@ -21,6 +21,9 @@ import ./write_buffer {
   WriteBuffer, empty_log, entries_are_valid, entries_are_whole, entries_fit, has_sources,
 }
 
+// The logs of this many writes would take over 500 TB of the host's memory.
+const most_writes = (1 << 45) - 1
+
 // Scratch space, which is kept from round to round.
 pub type Merger {
   writers: List<u64> = [],
@@ -51,7 +54,7 @@ pub fn Merger.merge(
   // The gangs stay as they were.
   claim every i in 0..gangs.size { gangs[i].is_like((old gangs)[i]) }
 
-  count = gangs.sum(gang => gang.buffer.count)
+  count = count_writes(gangs)
   if count == 0 {
     proof nothing_written(gangs)
     proof no_losses(writes, round)
@@ -76,6 +79,20 @@ pub fn Merger.merge(
   spec added = found
   overlaps.append(found)
   prove overlaps[(old overlaps).size..] == added
+}
+
+pub inline fn count_writes(gangs: [Gang]) -> Size {
+  claim result == gangs.sum(gang => gang.buffer.count) and result <= most_writes
+
+  var count: Size = 0
+  for done, gang in gangs {
+    invariant count == gangs[..done].sum(each => each.buffer.count) and count <= most_writes
+
+    if gang.buffer.count > most_writes - count { panic("more writes than a host could hold") }
+    count += gang.buffer.count
+  }
+
+  count
 }
 
 // Writes every log to memory.
@@ -134,6 +151,7 @@ const word_bits: u64 = (1 << gang_shift) - 256
 
 // Lists the address of each word that several cores wrote, maybe more than once.
 fn Merger.find_contested(edit self, gangs: [Gang], writes: Size) {
+  require writes <= most_writes
   proved require are_in_order(gangs), writes == gangs.sum(gang => gang.buffer.count)
   claim has_races(@contested, writes_by_core(gangs))
 
@@ -311,7 +329,7 @@ inline fn add_rivals(
   spec buffer = gang.buffer
   proof entries_fit(buffer, gang.size, memory_size)
   proof entries_are_whole(buffer)
-  gang.buffer.each_write((position, write) => {
+  for position in 0..gang.buffer.count {
     invariant are_rivals(rivals, writes, memory_size), has_racers(rivals, writes, gang.first_core)
     invariant every rival in rivals { rival.core < gang.end() }
     invariant every i in position..buffer.count {
@@ -323,13 +341,15 @@ inline fn add_rivals(
         or has_rival(rivals, gang.first_core + buffer.entry(i).lane(), buffer.entry(i).address())
     }
 
+    write = gang.buffer.write(position)
     prove write == buffer.entry(position)
     if is_wanted[first_slot(u64(write.address()), bits)] {
+      prove write.lane() < gang.size
       rival = Rival { core: gang.first_core + write.lane(), write }
       proof one_more_rival(rivals, rival, writes, memory_size)
       rivals.push(rival)
     }
-  })
+  }
 
   proof has_sources(buffer)
   prove every core in gang.first_core..gang.end() {

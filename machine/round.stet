@@ -8,6 +8,7 @@ import ./merge { Merger }
 import ./overlap { Overlap, as_losses }
 import ./rules { Queue, Run, all_are_between_rounds, all_are_sound, stays_accounted_for }
 import ./step { Step, are_steps_for }
+import ./timing { add_ticks }
 import ./write { is_memory }
 
 // Whether these parts of a machine are in the state that a run has reached by the rules.
@@ -22,25 +23,26 @@ pub spec fn have_reached(run: Run, crew: Crew, memory: [u8], overlaps: [Overlap]
     and every core in run.state.cores { core.is_between_rounds(run.state.world.program) }
 }
 
-// Returns the round's ticks.
+// Adds the round's length to `ticks`.
 pub inline fn run_round(
   edit crew: Crew,
   edit merger: Merger,
   edit memory: [u8],
   edit overlaps: List<Overlap>,
+  edit ticks: Int,
   program: [Step],
   memory_size: Size,
   allowance: Size,
   round: Int,
   max_threads: Threads?,
   run: ProofOnly<Run>,
-) -> Int {
+) {
   spec world = run.state.world
   proved require have_reached(run, crew, memory, overlaps), are_steps_for(program, world.program)
   proved require is_memory(memory), memory_size <= memory.size, memory_size == world.memory_size
-  proved require allowance == run.state.allowance, round == run.state.rounds_run
+  proved require allowance == run.state.allowance, round == run.state.rounds_run, ticks == run.ticks
   claim have_reached(run.after_round(), crew, memory, overlaps)
-  claim run.after_round().ticks == run.ticks + result
+  claim run.after_round().ticks == ticks
 
   instructions: ProofOnly<List<Instruction>> = proof_only(world.program)
   shared = Shared { program, memory, memory_size, core_count: crew.cores, instructions }
@@ -54,9 +56,11 @@ pub inline fn run_round(
   proof same_cores(crew.gangs, gangs, crew.cores)
 
   spec queue = Queue { cores, program: world.program, memory }
-  ticks = crew.end_round(program, edit memory, proof_only(queue), proof_only(memory_size))
-  proof all_are_between_rounds(queue)
+  (longest, turns) = crew.round_length()
+  ticks = add_ticks(ticks, longest + turns)
   proof stays_accounted_for(run)
   proof unfold run.after_round()
-  ticks
+  prove every time in run.after_round().times { time.fits() }
+  crew.end_round(program, edit memory, longest, turns, proof_only(queue), proof_only(memory_size))
+  proof all_are_between_rounds(queue)
 }

@@ -9,7 +9,13 @@ import ./rules { Time }
 // How a core spent its ticks. It waits for nothing from the round in which it stops.
 pub data CoreTime { working: Int = 0, waiting_for_merge: Int = 0, waiting_for_turns: Int = 0 }
 
-pub fn CoreTime.waiting(self) -> Int { @waiting_for_merge + @waiting_for_turns }
+pub fn CoreTime.waiting(self) -> Int { add_ticks(@waiting_for_merge, @waiting_for_turns) }
+
+pub inline fn add_ticks(a: Int, b: Int) -> Int {
+  claim result == a + b
+
+  a.checked_add(b) else panic("more ticks than an Int can hold")
+}
 
 // A count for each lane.
 type Counts = [Int; lane_count]
@@ -56,6 +62,18 @@ pub inline fn Times.add_round(
   longest: Size,
   turns: Size,
 ) {
+  proved require every lane in 0..lane_count {
+    (ran, own_turns) = (Int(instructions[lane]), Int(has_lane(synchronizing, lane)))
+    ran <= longest
+      and @working[lane] + ran + own_turns <= Int.max_value()
+      and if has_lane(running, lane) {
+        0 <= @waiting_for_merge[lane] + longest - ran <= Int.max_value()
+          and 0 <= @waiting_for_turns[lane] + turns - own_turns <= Int.max_value()
+      } else {
+        true
+      }
+  }
+
   // Every tick of a core that's still running is either work or waiting.
   claim every lane in 0..lane_count {
     if has_lane(running, lane) { @total(lane) == (old self).total(lane) + longest + turns }

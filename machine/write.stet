@@ -147,6 +147,8 @@ pub inline fn Write.after(self, earlier: Write) -> Write {
 }
 
 pub inline fn Write.merge_into(self, edit memory: [u8]) {
+  proved require @address() + word_size <= memory.size
+
   // It changes just its own word, and there `over` says which bytes.
   claim memory.load_le64(@address()) == @over((old memory).load_le64(@address()))
     and every at in 0..memory.size {
@@ -220,6 +222,7 @@ pub type SlotBits = Int where 1 <= it <= 56
 // A sparse table settles most searches at the first slot, which the host can predict. This gives
 // it four to eight slots for each item.
 pub inline fn slot_bits_for(items: Size) -> SlotBits {
+  require items < 1 << 54
   claim result > 1 and 4 * items < 1 << result
 
   items.bit_width() + 2

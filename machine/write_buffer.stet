@@ -20,7 +20,9 @@ import ./write {
 // A log that's this long combines its writes before it grows, so that it can't grow without end.
 const long_log = 1 << 16
 
-type Base = Int where it >= 1
+const last_base = 1 << 62
+
+type Base = Int where 1 <= it <= last_base
 
 // The log is the first `count` of `keys` and `values`. The first `indexed` of those are all to
 // different places, and are in the hash table, which is the start of `slots`. A slot has a position
@@ -333,7 +335,7 @@ fn WriteBuffer.search(edit self, lanes: Lanes) {
     }
   }
 
-  @searches += lanes.count_ones()
+  @searches +%= lanes.count_ones()
   @combine()
   spec before = self
   var remaining = lanes
@@ -369,7 +371,9 @@ inline fn WriteBuffer.own_view(self, lane: Lane, address: u64, shared_word: u64)
   @write(position).over(shared_word)
 }
 
-inline fn WriteBuffer.write(self, position: Size) -> Write {
+pub inline fn WriteBuffer.write(self, position: Size) -> Write {
+  proved require position < @count
+
   Write { key: @keys[position], value: @values[position] }
 }
 
@@ -506,7 +510,13 @@ fn WriteBuffer.empty_index(edit self, room: Size) {
   proved require room <= @count
   claim @indexed == 0 and room < 1 << @slot_bits and @slot_bits > 1
 
-  @base += @indexed
+  if @base + @indexed <= last_base {
+    @base += @indexed
+  } else {
+    @slots.fill(0)
+    @base = 1
+  }
+
   (@indexed, @homes) = (0, proof_only([]))
   @slot_bits = slot_bits_for(max(room, 32))
   @slots.grow_to(1 << @slot_bits, 0)

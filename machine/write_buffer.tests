@@ -74,3 +74,17 @@ fn random_access(edit rng: random.Rng, memory_size: Size) -> (Int, Int) {
   width = 1 << rng.below(4)
   (rng.below(memory_size / width) * width, width)
 }
+
+test "the index starts again when its base has no room to rise" {
+  var buffer = WriteBuffer { base: last_base - each(0..3) }
+  memory = List.filled(16, u8(0x11))
+  for round in 0..4 {
+    (own, other) = (round % 2 * 8, 8 - round % 2 * 8)
+    buffer.store(0, own, 1, 7)
+    buffer.store(0, other + 1, 1, 9)
+    expect buffer.load(0, memory, own, 2) == 0x1107 and buffer.load(0, memory, other, 2) == 0x0911
+    buffer.clear()
+  }
+
+  expect buffer.base < 9
+}

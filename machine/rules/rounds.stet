@@ -5,6 +5,12 @@ part of rules
 // How a core has spent its ticks.
 pub spec data Time { working: Int = 0, waiting_for_merge: Int = 0, waiting_for_turns: Int = 0 }
 
+// Whether each of its counts fits in an Int.
+pub spec fn Time.fits(self) -> Bool {
+  0 <= min(@working, min(@waiting_for_merge, @waiting_for_turns))
+    and max(@working, max(@waiting_for_merge, @waiting_for_turns)) <= Int.max_value()
+}
+
 // No core's round depends on another's.
 pub spec fn run_all(cores: [Core], world: World, allowance: Int) -> List<Core> {
   opaque
