@@ -90,20 +90,45 @@ InvalidProgram is Shown {
 }
 
 pub fn encode(program: [Instruction]) -> List<u8> {
+  claim spells(result, program)
+
   var bytes = List<u8>()
-  for instruction in program { bytes.put_le64(to_word(instruction)) }
+  for done, instruction in program {
+    invariant spells(bytes, program[..done])
+
+    bytes.put_le64(to_word(instruction))
+  }
+
   bytes
 }
 
 pub fn decode(bytes: [u8]) -> List<Instruction> fails InvalidProgram {
+  claim if succeeds { spells(bytes, result) }
+
+  // It refuses only bytes that are cut short or have an unknown operation.
+  claim succeeds
+    == (bytes.size % encoded_size == 0 and every i in 0..bytes.size / encoded_size {
+      from_word(bytes.load_le64(i * encoded_size)) is not none
+    })
+
   var program = List<Instruction>()
   for offset in 0..bytes.size by encoded_size {
+    invariant offset <= bytes.size and spells(bytes[..offset], program)
+
     word = bytes.le64(offset) else fail :truncated(offset)
     program.push(from_word(word) else fail :unknown_operation(offset))
   }
 
   program
 }
+
+// Whether each eight bytes are the next instruction, with none left over.
+spec fn spells(bytes: [u8], program: [Instruction]) -> Bool {
+  bytes.size == program.size * encoded_size
+    and every i in 0..program.size { from_word(bytes.load_le64(i * encoded_size)) == program[i] }
+}
+
+pub proof fn decodes_to_itself(program: [Instruction]) { claim decode(encode(program)) == program }
 
 fn to_word(instruction: Instruction) -> u64 {
   claim from_word(result) == instruction

@@ -115,6 +115,9 @@ spec fn Machine.state(self) -> State {
   }
 }
 
+// Whether two machines will give the same answers from here on. It's for claims.
+pub spec fn Machine.is_replica_of(self, other: Machine) -> Bool { @state() == other.state() }
+
 // Every core starts at the program's first instruction. Registers and memory start as zeros.
 pub fn Machine.new(program: [u8], config: Config) -> Machine fails InvalidProgram {
   claim never panics
@@ -164,7 +167,11 @@ fn named_registers(program: [Instruction]) -> List<u8> {
   numbers
 }
 
-pub fn Machine.memory(self) -> [u8] { @padded_memory[..@config.memory_size] }
+pub fn Machine.memory(self) -> [u8] {
+  claim result == @state().world.memory[..@config.memory_size]
+
+  @padded_memory[..@config.memory_size]
+}
 
 // Puts input into memory, before or between runs. Replicas have to make the same writes at the same
 // value of `rounds_run`.

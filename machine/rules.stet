@@ -1,7 +1,7 @@
 // What the machine has to do, in the plainest terms. None of this is built. The claims in the other
 // files say that their shortcuts give these answers.
 
-part rules/core, rules/rounds, rules/lemmas
+part rules/core, rules/rounds, rules/lemmas, rules/harms
 
 import ../instruction { Instruction, Operation }
 import ./status { Cause, Fault, Status }

@@ -1,0 +1,52 @@
+// The rule that a payment network relies on, stated from outside the package.
+
+import ./lockstep { Config, Count, Machine, Report }
+
+// Some input, and then a run. The two replicas differ only in their threads.
+pub data Call {
+  address: Int,
+  input: List<u8>,
+  max_rounds: Size,
+  max_overlaps: Count,
+  primary_threads: Count?,
+  standby_threads: Count?,
+}
+
+// A standby never drifts from its primary, whatever the program, the input and the threads.
+pub fn standby_keeps_up(program: [u8], config: Config, calls: [Call]) -> Bool {
+  claim if succeeds { result }
+
+  var primary = Machine(program, config), standby = Machine(program, config)
+  for call in calls {
+    invariant standby.is_replica_of(primary)
+
+    if make(call, edit primary, call.primary_threads)
+        != make(call, edit standby, call.standby_threads) {
+      return false
+    }
+
+    if not look_the_same(primary, standby) { return false }
+  }
+
+  true
+}
+
+// Input that doesn't fit is refused by both, and the run goes ahead without it.
+inline fn make(call: Call, edit machine: Machine, threads: Count?) -> Report {
+  machine.write(call.address, call.input) catch _ {}
+  machine.run(call.max_rounds, threads, call.max_overlaps)
+}
+
+fn look_the_same(a: Machine, b: Machine) -> Bool {
+  claim if a.is_replica_of(b) { result }
+
+  if a.config != b.config or a.rounds_run != b.rounds_run or a.memory() != b.memory() {
+    return false
+  }
+
+  for core in 0..a.config.cores {
+    if a.registers(core) != b.registers(core) or a.status(core) != b.status(core) { return false }
+  }
+
+  true
+}
