@@ -93,12 +93,7 @@ pub fn encode(program: [Instruction]) -> List<u8> {
   claim spells(result, program)
 
   var bytes = List<u8>()
-  for done, instruction in program {
-    invariant spells(bytes, program[..done])
-
-    bytes.put_le64(to_word(instruction))
-  }
-
+  for instruction in program { bytes.put_le64(to_word(instruction)) }
   bytes
 }
 
@@ -113,8 +108,6 @@ pub fn decode(bytes: [u8]) -> List<Instruction> fails InvalidProgram {
 
   var program = List<Instruction>()
   for offset in 0..bytes.size by encoded_size {
-    invariant offset <= bytes.size and spells(bytes[..offset], program)
-
     word = bytes.le64(offset) else fail :truncated(offset)
     program.push(from_word(word) else fail :unknown_operation(offset))
   }

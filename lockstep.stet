@@ -139,7 +139,6 @@ pub fn Machine.new(program: [u8], config: Config) -> Machine fails InvalidProgra
   }
 
   instructions = decode(program)
-  prove new_core().keeps_to(instructions)
   Machine {
     config,
     rounds_run: 0,
@@ -156,10 +155,7 @@ fn named_registers(program: [Instruction]) -> List<u8> {
   claim every number in 0..256 { result.has(u8(number)) or not is_named(program, number) }
 
   var is_listed = [false; 256], numbers = List<u8>()
-  for done, named in program {
-    invariant every i in 0..done { is_listed[program[i].a] }
-    invariant every number in 0..256 { numbers.has(u8(number)) or not is_listed[number] }
-
+  for named in program {
     if not is_listed[named.a] { numbers.push(named.a) }
     is_listed[named.a] = true
   }

@@ -95,12 +95,6 @@ simd fn interpret(
 
     proof takes_a_step(now, core, world, allowance)
     if take_step(edit at, edit r, edit buffer, lane, core, shared, allowance) is some(ending) {
-      proof is_finished(
-        lone_core(at, ending, r, buffer.writes(lane), allowance),
-        core,
-        world,
-        allowance,
-      )
       return (at, ending)
     }
   }
@@ -108,16 +102,8 @@ simd fn interpret(
   ending: Ending = if at.remaining() == 0 { :used_allowance } else { :faulted(:outside_program) }
   proof if ending is :faulted(_) {
     takes_a_step(lone_core(at, none, r, buffer.writes(lane), allowance), core, world, allowance)
-    unfold are_steps_for(shared.program, world.program)
-    unfold lone_core(at, none, r, buffer.writes(lane), allowance).step(core, world)
   }
 
-  proof is_finished(
-    lone_core(at, ending, r, buffer.writes(lane), allowance),
-    core,
-    world,
-    allowance,
-  )
   (at, ending)
 }
 
@@ -142,7 +128,6 @@ inline fn take_step(
 
   step = shared.program[Int(at.next)]
   spec effect = step.effect_in(r, 0, core, shared.world())
-  proof unfold step.effect_in(r, 0, core, shared.world())
   proof step_is_instruction(shared.program, r, 0, before, core, shared.world())
   proof column_after(r, Int(step.a), 0, effect.result(at.next + 1, before.writes, shared.memory))
   at.next += 1

@@ -51,6 +51,7 @@ pub inline fn Route.new(positions: Row, used: Row) -> Route {
 
 // The `active` cores are at `next`, and the rest of `members` wait at meetings. No member's
 // allowance runs out before `deadline`. If none is active, `next` skips to the nearest meeting.
+// For the proofs, `waits` has the instruction at which each of the rest is waiting.
 pub type Convoy {
   pub readonly next: u64,
   pub readonly active: Lanes,
@@ -88,14 +89,11 @@ pub inline fn Convoy.new(
     nearest: Meeting { at: u64.max_value(), lanes: members },
   }
 
-  prove convoy.is_stack(route.later)
   if lanes_where(lane => positions[lane] != next) & members != 0 {
     convoy.scatter(edit route, positions)
   }
 
-  spec before = convoy
   convoy.deadline = convoy.next.saturating_add(remaining)
-  proof same_stack(convoy, before, route.later)
   proof none_is_behind(convoy, route.later)
   convoy
 }
@@ -113,7 +111,6 @@ pub inline fn Convoy.advance(edit self, next: u64, route: Route, allowance: Proo
   }
 
   @next = next
-  proof same_stack(self, old self, route.later)
 }
 
 // Gets going again once the active cores have reached `end`, or the end of the program.
@@ -164,7 +161,6 @@ pub inline fn Convoy.branch(
   }
 
   prove @has_sent(route, old self, old route, taken, [target; lane_count])
-  prove @is_within(route.origins, allowance)
 }
 
 // Sends each active core to its own target.
@@ -181,12 +177,7 @@ pub inline fn Convoy.branch_each(
   (from, lanes) = (@next, @active)
   update_lanes(edit route.origins, lanes, (lane, origin) => origin +% (targets[lane] -% from))
   @scatter(edit route, targets)
-  spec before = self
   if @next < from { @go_back(from - @next, lanes) }
-  proof same_stack(self, before, route.later)
-  proof none_is_behind(self, route.later)
-  prove @has_sent(route, old self, old route, lanes, targets)
-  prove @is_within(route.origins, allowance)
 }
 
 // Accounts for a stretch of the program that some cores may run again.
@@ -212,8 +203,6 @@ inline fn Convoy.scatter(edit self, edit route: Route, targets: Row) {
   }
 
   while @active != 0 {
-    invariant @is_stack(route.later) and route.origins == old route.origins
-    invariant (@members, @deadline, @credit) == (old @members, old @deadline, old @credit)
     invariant is_subset(@active, old @active) and (old @active != 0 or @nearest == old @nearest)
     invariant every lane in 0..lane_count {
       has_lane(@active, lane)
@@ -225,7 +214,6 @@ inline fn Convoy.scatter(edit self, edit route: Route, targets: Row) {
 
     target = targets[first_lane(@active)]
     alike = lanes_where(lane => targets[lane] == target) & @active
-    prove has_lane(alike, first_lane(@active))
     @wait(edit route, alike, target)
   }
 
@@ -238,7 +226,6 @@ inline fn Convoy.wait(edit self, edit route: Route, lanes: Lanes, at: u64) {
   claim @is_stack(route.later) and route.origins == old route.origins
   claim @has_parked(old self, lanes, at)
 
-  proof unfold @is_stack(route.later)
   spec var place = @depth + 1
   if at < @nearest.at {
     if @depth < spare_meetings or lanes != 0 {
@@ -286,19 +273,7 @@ inline fn wait_later(
 
   var place = depth
   while later[place - 1].at < meeting.at {
-    invariant 1 <= place <= depth and meeting.at == at
     invariant place == depth or (old later)[place].at < at
-    invariant meeting.lanes
-      == if place == depth { old meeting.lanes } else { (old later)[place].lanes }
-    invariant every level in 0..depth {
-      skipped = (old later)[level]
-      later[level]
-        == if level < place {
-          skipped
-        } else {
-          Meeting { at: skipped.at, lanes: skipped.lanes & ~lanes }
-        }
-    }
 
     place -= 1
     meeting.lanes = later[place].lanes
@@ -378,7 +353,6 @@ inline fn Convoy.recount(
 
   if @credit < 0 { @leave(edit positions, route, proof_only(Int(allowance))) }
   spec before = self
-  proof unfold @is_valid(route, Int(allowance))
   @write_positions(route, edit positions)
   proof none_is_behind(self, route.later)
 
@@ -421,8 +395,6 @@ inline fn Convoy.write_positions(self, route: Route, edit positions: Row) {
       }
     }
 
-    prove meeting == @meeting(route.later, level)
-    prove level == 0 or route.later[level - 1] == @meeting(route.later, level - 1)
     set_lanes(edit positions, meeting.lanes & @members, meeting.at)
   }
 

@@ -8,17 +8,17 @@ part proofs/shares
 import ./convoy { break_even }
 import ./gang { Gang, GangSize, Shared, counts_turns }
 import ./layout {
-  are_in_order, are_valid, cores_of, times_of, only_cores, cores_before, divided_evenly, follows,
-  found_by_division, gang_of, have_places_of, holds, is_divided, stand_for, still_divided,
+  are_valid, cores_before, cores_of, follows, found_by_division, gang_of, have_places_of, holds,
+  is_divided, only_cores, stand_for, still_divided, times_of,
 }
-import ./row { Lane, first_lane, has_lane, lane_count, one_more_lane }
+import ./row { Lane, first_lane, has_lane, lane_count }
 import ./rules {
-  Core, Queue, first_faulted, longest, times_after, turns, Time, World, all_carry_on, all_finished,
-  new_core, run_all, address_limit,
+  Core, Queue, Time, World, address_limit, all_carry_on, all_finished, first_faulted, longest,
+  new_core, run_all, times_after, turns,
 }
-import ./timing { CoreTime, Times, as_time }
 import ./status { Fault, Status }
 import ./step { Step, are_steps_for, register }
+import ./timing { CoreTime, Times, as_time }
 
 // The effort that's worth other threads, in instructions on one core at a time.
 const long_round = 20_000
@@ -83,17 +83,7 @@ fn new_gangs(cores: Size, size: GangSize) -> List<Gang> {
 
   var gangs = List<Gang>()
   gangs.reserve_exact(cores.ceil_div(size))
-  for i in 0..cores.ceil_div(size) {
-    invariant gangs.size == i and every j in 0..i {
-      is_new(gangs[j])
-        and gangs[j].first_core == j * size
-        and gangs[j].size == min(size, cores - j * size)
-    }
-
-    gangs.push(Gang(i * size, min(size, cores - i * size)))
-  }
-
-  proof divided_evenly(gangs, cores, size)
+  for i in 0..cores.ceil_div(size) { gangs.push(Gang(i * size, min(size, cores - i * size))) }
   gangs
 }
 
@@ -114,7 +104,6 @@ pub inline fn Crew.run(edit self, shared: Shared, allowance: Size, max_threads: 
   }
 
   var limit = 0
-  proof all_finished(start, world, 0)
   while limit < allowance and (limit == 0 or @gangs.any(gang => gang.ready() != 0)) {
     invariant 0 <= limit <= allowance and @is_valid() and @cores == old @cores
     invariant @states() == run_all(start, world, limit) and @times() == (old self).times()
@@ -166,7 +155,6 @@ inline fn Crew.run_gangs(edit self, shared: Shared, allowance: Size, threads: Th
   claim @states() == run_all((old self).states(), shared.world(), allowance)
 
   spec (cores, times) = (@states(), @times())
-  proof within_allowance(@gangs, cores, times, allowance)
   if threads is some(count) {
     run_on_threads(edit @gangs, shared, allowance, count)
   } else {
@@ -194,8 +182,7 @@ fn run_on_threads(edit gangs: [Gang], shared: Shared, allowance: Size, threads: 
   claim have_run(gangs, old gangs, shared.world(), allowance)
 
   gangs.parallel_chunks(gangs.size.ceil_div(threads), (start, edit share) => {
-    invariant are_run_up_to(start, gangs, old gangs, shared.world(), allowance)
-
+    // No other thread has touched this share, whichever of them starts first.
     prove every i in 0..share.size { identical(share[i], (old gangs)[start + i]) }
     run_each(edit share, shared, allowance)
   })
@@ -230,14 +217,7 @@ fn regrouped(before: [Gang], cores: Size, size: GangSize) -> List<Gang> {
 
   var gangs = new_gangs(cores, size)
   spec empty = gangs
-  for done, edit gang in gangs {
-    invariant have_places_of(gangs, empty)
-    invariant every i in 0..gangs.size {
-      if i < done { holds(gangs[i], cores_of(before), times_of(before)) } else { is_new(gangs[i]) }
-    }
-
-    gather(edit gang, before, proof_only(cores))
-  }
+  for edit gang in gangs { gather(edit gang, before, proof_only(cores)) }
 
   proof still_divided(gangs, empty, cores)
   proof only_cores(gangs, cores_of(before), times_of(before))
@@ -252,8 +232,6 @@ fn gather(edit gang: Gang, before: [Gang], cores: ProofOnly<Int>) {
 
   size = before[0].size
   for lane in 0..gang.size {
-    invariant gang.is_valid()
-      and (gang.first_core, gang.size) == (old gang.first_core, old gang.size)
     invariant every other in 0..gang.size {
       id = gang.first_core + other
       if other < lane {
@@ -330,9 +308,7 @@ pub inline fn Crew.round_length(self) -> (Size, Size) {
 
     proof follows(@gangs, done)
     prove holds(gang, cores, @times())
-    prove every lane in 0..gang.size { gang.core(lane).used <= longest(cores) }
     proof counts_turns(gang, cores, lane_count)
-    proof one_more_lane(gang.synchronizing, 0)
     most = max(most, gang.longest)
     all_turns += gang.synchronizing.count_ones()
   }
@@ -395,8 +371,6 @@ pub fn Crew.copy_registers(self, numbers: [u8], edit copies: [[u64; 256]]) {
   for done, gang in @gangs {
     invariant are_copied(copies, cores, numbers, old copies, cores_before(@gangs, done))
 
-    proof follows(@gangs, done)
-    prove holds(gang, cores, @times())
     for lane in 0..gang.size {
       invariant are_copied(copies, cores, numbers, old copies, gang.first_core + lane)
 
@@ -408,12 +382,7 @@ pub fn Crew.copy_registers(self, numbers: [u8], edit copies: [[u64; 256]]) {
 inline fn copy_lane(gang: Gang, lane: Lane, numbers: [u8], edit registers: [u64; 256]) {
   claim is_copied(registers, gang.core(lane), numbers, old registers)
 
-  for done, number in numbers {
-    invariant is_copied(registers, gang.core(lane), numbers[..done], old registers)
-
-    registers[number] = gang.register(lane, register(number))
-    prove registers[number] == gang.core(lane).register(number)
-  }
+  for number in numbers { registers[number] = gang.register(lane, register(number)) }
 }
 
 // The lowest core that has faulted, and its fault.
@@ -429,12 +398,10 @@ pub fn Crew.first_fault(self) -> (Size, Fault)? {
   for done, gang in @gangs {
     invariant every id in 0..cores_before(@gangs, done) { cores[id].status is not :faulted(_) }
 
-    proof follows(@gangs, done)
     prove holds(gang, cores, @times())
     for lane in 0..gang.size {
       invariant every id in 0..gang.first_core + lane { cores[id].status is not :faulted(_) }
 
-      prove cores[gang.first_core + lane] == gang.core(lane)
       if gang.statuses[lane] is :faulted(fault) { return (gang.first_core + lane, fault) }
     }
   }

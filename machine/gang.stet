@@ -9,16 +9,16 @@ import cpu/simd512
 import ../instruction { Instruction }
 import ./convoy { Convoy, Route, break_even, can_go_to_end, less_left }
 import ./row {
-  Lane, Lanes, Row, first_lane, has_lane, highest, is_subset, count_below, one_more_lane,
-  lane_count, lanes_where, only, pop_lane, update_lanes,
+  Lane, Lanes, Row, count_below, first_lane, has_lane, highest, is_subset, lane_count, lanes_where,
+  one_more_lane, only, pop_lane, update_lanes,
 }
 import ./rules {
-  Core, Effect, Time, is_finished, takes_a_step, World, Writes, address_limit, bad_access, Queue,
-  nothing_waits, turns, updated, with_word, word_at, new_core, no_writes, with_result,
+  Core, Effect, Queue, Time, World, Writes, address_limit, bad_access, is_finished, new_core,
+  no_writes, nothing_waits, takes_a_step, turns, updated, with_result, with_word, word_at,
 }
 import ./status { Cause, Fault, Status }
 import ./step {
-  Register, Registers, Step, are_steps_for, column, column_after, columns_after, chains_to_result,
+  Register, Registers, Step, are_steps_for, chains_to_result, column, column_after, columns_after,
   copy_column, has_row, read_row, step_is_instruction, write_row,
 }
 import ./timing { Times }
@@ -122,9 +122,7 @@ pub simd fn Gang.run(edit self, shared: Shared, allowance: Size) {
     }
 
     group = alike & ungrouped
-    prove group != 0 by {
-      prove ungrouped & @paused != 0 or has_lane(group, first_lane(ungrouped))
-    }
+    prove group != 0
 
     prove every lane in 0..lane_count {
       not has_lane(ungrouped, lane) or @core(lane) == (old self).core(lane)
@@ -206,7 +204,6 @@ pub simd fn Gang.end_round(
   spec var done = 0
   while waiting != 0 {
     invariant 0 <= done <= @size and memory == queue.memory_for(@first_core + done)
-    invariant identical(self, Gang { ..old self, registers: @registers })
     invariant every lane in 0..lane_count {
       has_lane(waiting, lane) == (lane >= done and has_lane(@synchronizing, lane))
     }
@@ -221,18 +218,11 @@ pub simd fn Gang.end_round(
     }
 
     lane = pop_lane(edit waiting)
-    prove every id in @first_core + done..@first_core + lane { not queue.cores[id].is_waiting } by {
-      prove queue.cores[id] == (old self).core(id - @first_core)
-    }
 
     proof nothing_waits(queue, @first_core + done, @first_core + lane)
     proof took_its_turn(queue, @first_core + lane, program, memory_size, @registers, lane)
     synchronize(program[Int(@next[lane]) - 1], edit @registers, lane, edit memory)
     spec done = lane + 1
-  }
-
-  prove every id in @first_core + done..@end() { not queue.cores[id].is_waiting } by {
-    prove queue.cores[id] == (old self).core(id - @first_core)
   }
 
   proof nothing_waits(queue, @first_core + done, @end())
@@ -266,7 +256,6 @@ inline fn synchronize(step: Step, edit r: Registers, lane: Lane, edit memory: [u
   (a, b, c) = (Int(step.a) + lane, Int(step.b) + lane, Int(step.c) + lane)
   address = Int(r[b] +% step.n)
   found = memory.load_le64(address)
-  proof word_has_bytes(memory, address)
   proof same_bytes(found, seen)
   stored = match step.operation {
     :swap => r[c]
@@ -276,7 +265,5 @@ inline fn synchronize(step: Step, edit r: Registers, lane: Lane, edit memory: [u
 
   memory.store_le64(address, stored)
   proof word_has_bytes(memory, address)
-  prove memory == with_word(old memory, word, stored)
-  proof column_after(r, Int(step.a), lane, found)
   r[a] = found
 }

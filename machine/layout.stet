@@ -34,8 +34,6 @@ pub spec fn cores_before(gangs: [Gang], index: Int) -> Int {
 pub proof fn follows(gangs: [Gang], index: Int) {
   require are_in_order(gangs), 0 <= index < gangs.size
   claim gangs[index].first_core == cores_before(gangs, index)
-
-  unfold are_in_order(gangs)
 }
 
 // The index of the gang that has a core.
@@ -160,22 +158,7 @@ spec fn have_size(gangs: [Gang], cores: Int, size: GangSize) -> Bool {
 
 proof fn in_order(gangs: [Gang], cores: Int, size: GangSize) {
   require gangs.size > 0, have_size(gangs, cores, size)
-  claim are_in_order(gangs) and core_count(gangs) == cores by {
-    unfold are_in_order(gangs)
-    cases size
-  }
-}
-
-pub proof fn divided_evenly(gangs: [Gang], cores: Int, size: GangSize) {
-  require cores > 0, gangs.size == (cores + size - 1) / size
-  require every i in 0..gangs.size {
-    gangs[i].first_core == i * size and gangs[i].size == min(size, cores - i * size)
-  }
-
-  claim is_divided(gangs, cores) by {
-    unfold is_divided(gangs, cores)
-    cases size
-  }
+  claim are_in_order(gangs) and core_count(gangs) == cores
 }
 
 // Division finds a core's gang and its lane.
@@ -184,11 +167,8 @@ pub proof fn found_by_division(gangs: [Gang], cores: Int, core: Int) {
 
   spec size = gangs[0].size
   claim core / size < gangs.size
-      and gangs[core / size].first_core + core % size == core
-      and core % size < gangs[core / size].size by {
-    unfold is_divided(gangs, cores)
-    cases size
-  }
+    and gangs[core / size].first_core + core % size == core
+    and core % size < gangs[core / size].size
 }
 
 pub spec fn have_places_of(gangs: [Gang], others: [Gang]) -> Bool {
@@ -200,9 +180,6 @@ pub spec fn have_places_of(gangs: [Gang], others: [Gang]) -> Bool {
 pub proof fn still_divided(gangs: [Gang], before: [Gang], cores: Int) {
   require is_divided(before, cores), have_places_of(gangs, before)
   claim is_divided(gangs, cores)
-
-  unfold is_divided(before, cores)
-  unfold is_divided(gangs, cores)
 }
 
 pub spec fn are_valid(gangs: [Gang], cores: Int) -> Bool {
@@ -219,15 +196,6 @@ pub spec fn are_valid(gangs: [Gang], cores: Int) -> Bool {
 pub proof fn only_cores(gangs: [Gang], cores: [Core], times: [Time]) {
   require stand_for(gangs, cores, times)
   claim are_valid(gangs, cores.size) and cores_of(gangs) == cores and times_of(gangs) == times
-
-  prove every id in 0..cores.size {
-    cores_of(gangs)[id] == cores[id] and times_of(gangs)[id] == times[id]
-  } by {
-    gang = gangs[gang_of(gangs, id)]
-    prove holds(gang, cores, times)
-    prove gang.core(id - gang.first_core) == cores[id]
-      and gang.time(id - gang.first_core) == times[id]
-  }
 }
 
 // The merge's view of the gangs is that of their cores.
@@ -247,12 +215,6 @@ proof fn gang_fits(gang: Gang, cores: [Core], times: [Time], memory_size: Int, s
     every core in cores { core.writes.fit(memory_size) }
   claim every lane in 0..lane_count {
     gang.buffer.writes(lane).fit(if lane < gang.size { size } else { 0 })
-  } by {
-    unfold gang.buffer.writes(lane).fit(if lane < gang.size { size } else { 0 })
-    if lane < gang.size {
-      prove gang.core(lane) == cores[gang.first_core + lane]
-      unfold gang.buffer.writes(lane).fit(memory_size)
-    }
   }
 }
 

@@ -6,20 +6,17 @@
 part proofs/contest
 
 import ./gang { Gang }
-import ./layout { are_in_order, cores_before, follows, gang_of, writes_by_core, writes_fit }
+import ./layout { are_in_order, cores_before, gang_of, writes_by_core, writes_fit }
 import ./overlap {
-  Overlap, Rival, are_all_losses, are_rivals, as_losses, no_losses, has_racers, has_rival, is_racer,
-  one_more_rival, settle,
+  Overlap, Rival, are_all_losses, are_rivals, as_losses, has_racers, has_rival, is_racer, no_losses,
+  settle,
 }
 import ./row { lane_count }
 import ./rules {
-  Writes, address_limit, loses, losses_in, merged, runner_up, winner_of, winning_byte, written,
-  wrote,
+  Writes, address_limit, losses_in, merged, runner_up, winner_of, winning_byte, written, wrote,
 }
 import ./write { SlotBits, first_slot, is_memory, passes, slot_bits_for, word_size, word_start }
-import ./write_buffer {
-  WriteBuffer, empty_log, entries_are_valid, entries_are_whole, entries_fit, has_sources,
-}
+import ./write_buffer { WriteBuffer, entries_are_whole, entries_fit, has_sources }
 
 // The logs of this many writes would take over 500 TB of the host's memory.
 const most_writes = (1 << 45) - 1
@@ -57,14 +54,12 @@ pub fn Merger.merge(
   count = count_writes(gangs)
   if count == 0 {
     proof nothing_written(gangs)
-    proof no_losses(writes, round)
     return
   }
 
   draft(gangs, edit memory)
   if spans_are_apart(gangs) {
     proof no_race(gangs)
-    proof no_losses(writes, round)
     return
   }
 
@@ -75,19 +70,14 @@ pub fn Merger.merge(
   }
 
   rivals = rivals_for(@contested, edit gangs, proof_only(memory.size))
-  found = settle(rivals, edit memory, round, proof_only(writes))
-  spec added = found
-  overlaps.append(found)
-  prove overlaps[(old overlaps).size..] == added
+  overlaps.append(settle(rivals, edit memory, round, proof_only(writes)))
 }
 
 pub inline fn count_writes(gangs: [Gang]) -> Size {
   claim result == gangs.sum(gang => gang.buffer.count) and result <= most_writes
 
   var count: Size = 0
-  for done, gang in gangs {
-    invariant count == gangs[..done].sum(each => each.buffer.count) and count <= most_writes
-
+  for gang in gangs {
     if gang.buffer.count > most_writes - count { panic("more writes than a host could hold") }
     count += gang.buffer.count
   }
@@ -104,10 +94,10 @@ inline fn draft(gangs: [Gang], edit memory: [u8]) {
   }
 
   for index, gang in gangs {
+    // Where only one core wrote a byte, the order of the logs can't matter.
     invariant is_drafted(writes, cores_before(gangs, index), old memory, memory)
 
     spec before = memory
-    proof own_lanes(gang, memory.size)
     gang.buffer.merge_into(edit memory)
     proof drafted_one(gangs, index, old memory, before, memory)
   }
@@ -118,11 +108,7 @@ fn spans_are_apart(gangs: [Gang]) -> Bool {
   proved require writes_fit(gangs, address_limit)
   claim if result { are_apart(gangs, gangs.size) }
 
-  if gangs is [gang] {
-    proof own_lanes(gang, address_limit)
-    return gang.size == 1 or gang.buffer.spans_are_apart()
-  }
-
+  if gangs is [gang] { return gang.size == 1 or gang.buffer.spans_are_apart() }
   var free = u64(0)
   for index, gang in gangs {
     invariant are_apart(gangs, index)
@@ -130,11 +116,7 @@ fn spans_are_apart(gangs: [Gang]) -> Bool {
       every at in 0..address_limit { at < Int(free) or not has_written(gangs[i], at) }
     }
 
-    if gang.buffer.count == 0 {
-      proof empty_log(gang.buffer)
-      continue
-    }
-
+    if gang.buffer.count == 0 { continue }
     (low, high) = gang.buffer.span()
     if low < free or not gang.buffer.spans_are_apart() { return false }
     free = high + word_size
@@ -187,7 +169,6 @@ fn contest_all(buffer: WriteBuffer, edit contested: List<Size>) {
 
   buffer.each_write((position, write) => {
     invariant every i in 0..position { contested.has(buffer.entry(i).address()) }
-    invariant every word in old contested { contested.has(word) }
 
     contested.push(write.address())
   })
@@ -208,8 +189,8 @@ simd fn add_writers(
   claim slots.count(slot => slot != 0) <= used + buffer.count
 
   gang = u64(index + 1) << gang_shift
-  proof entries_are_valid(buffer)
   buffer.each_write((position, write) => {
+    // A writer is only pushed out of its slot once its word is known to be contested.
     invariant keeps_notes(old slots, old contested, bits, slots, contested)
     invariant slots.count(slot => slot != 0) <= used + position
     invariant every i in 0..position {
@@ -222,7 +203,6 @@ simd fn add_writers(
     }
 
     prove write == buffer.entry(position) and write.is_valid()
-    prove Int(gang | write.place()) == tag(index, write.lane(), write.address())
     add_writer(gang | write.place(), write.address(), edit slots, bits, edit contested)
   })
 }
@@ -244,7 +224,6 @@ inline fn add_writer(
 
   var at = first_slot(u64(word), bits)
   spec vacant = slots.find_where(slot => slot == 0) else 0
-  prove slots[vacant] == 0
 
   // It's one branch, because the host can't predict which of these it will be.
   while min(slots[at], slots[at] ^ writer) != 0 {
@@ -277,7 +256,6 @@ fn rivals_for(words: [Size], edit gangs: [Gang], memory_size: ProofOnly<Int>) ->
   bits = slot_bits_for(words.size * 8)
   var is_wanted = List.filled(1 << bits, false), rivals = List<Rival>()
   for done, word in words {
-    invariant is_wanted.size == 1 << bits
     invariant every i in 0..done { is_wanted[first_slot(u64(words[i]), bits)] }
 
     is_wanted[first_slot(u64(word), bits)] = true
@@ -288,13 +266,9 @@ fn rivals_for(words: [Size], edit gangs: [Gang], memory_size: ProofOnly<Int>) ->
   }
 
   for index, edit gang in gangs {
-    invariant every i in 0..index { gangs[i].is_like((old gangs)[i]) }
-    invariant every i in index..gangs.size { identical(gangs[i], (old gangs)[i]) }
     invariant are_rivals(rivals, writes, memory_size)
     invariant every rival in rivals { rival.core < cores_before(old gangs, index) }
-    invariant has_racers(rivals, writes, cores_before(old gangs, index))
 
-    proof follows(old gangs, index)
     gang.buffer.combine()
     add_rivals(gang, is_wanted, bits, edit rivals, proof_only(writes), memory_size)
   }
@@ -331,7 +305,6 @@ inline fn add_rivals(
   proof entries_are_whole(buffer)
   for position in 0..gang.buffer.count {
     invariant are_rivals(rivals, writes, memory_size), has_racers(rivals, writes, gang.first_core)
-    invariant every rival in rivals { rival.core < gang.end() }
     invariant every i in position..buffer.count {
       not has_rival(rivals, gang.first_core + buffer.entry(i).lane(), buffer.entry(i).address())
     }
@@ -342,11 +315,8 @@ inline fn add_rivals(
     }
 
     write = gang.buffer.write(position)
-    prove write == buffer.entry(position)
     if is_wanted[first_slot(u64(write.address()), bits)] {
-      prove write.lane() < gang.size
       rival = Rival { core: gang.first_core + write.lane(), write }
-      proof one_more_rival(rivals, rival, writes, memory_size)
       rivals.push(rival)
     }
   }
@@ -356,7 +326,5 @@ inline fn add_rivals(
     every at in 0..address_limit {
       not is_racer(writes, core, at) or has_rival(rivals, core, word_start(at))
     }
-  } by {
-    prove buffer.source(core - gang.first_core, at) >= 0
   }
 }

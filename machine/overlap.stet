@@ -65,26 +65,18 @@ pub fn settle(
   rivals.sort_by_int(rival => rival.write.address())
   proof reordered(unsorted, rivals, writes, memory.size)
   spec sorted = rivals
-  prove is_by_address(sorted)
   proof no_race_between(sorted, 0, writes)
   var losses = List<Overlap>(), start = 0
   while start < rivals.size {
     invariant 0 <= start <= rivals.size == sorted.size and rivals[start..] == sorted[start..]
-    invariant starts_word(sorted, start)
     invariant is_settled(writes, reached(sorted, start), old memory, memory)
     invariant are_pieces(losses, writes, round, reached(sorted, start))
     decreases rivals.size - start
 
     word = rivals[start].write.address()
     var end = start + 1
-    while end < rivals.size and rivals[end].write.address() == word {
-      invariant start < end <= rivals.size
-      invariant every i in start..end { sorted[i].write.address() == word }
+    while end < rivals.size and rivals[end].write.address() == word { end += 1 }
 
-      end += 1
-    }
-
-    prove rivals[start..end] == sorted[start..end]
     proof one_word(sorted, start, end, writes, memory.size)
     proof no_race_between(sorted, end, writes)
     if end - start > 1 {
@@ -126,14 +118,10 @@ fn settle_word(
 
   rivals.sort_by(rival => rival.core)
   proof reordered(old rivals, rivals, writes, memory.size)
-  prove is_one_word(rivals, writes, word)
-  prove is_by_core(rivals)
   winners = award(rivals, edit memory, writes)
   proof has_winners(rivals, writes, word, memory.size)
   proof none_between(rivals, 0, writes, word)
   for done, rival in rivals[..rivals.size - 1] {
-    invariant are_true(losses, writes, round, word + word_size)
-    invariant every loss in losses { loss.end() <= word or loss.loser < rivals[done].core }
     invariant every core in 0..writes.size {
       every at in 0..word + word_size {
         not loses(writes, core, at)
@@ -145,8 +133,6 @@ fn settle_word(
     add_losses(rival, winners, round, edit losses, writes)
     proof none_between(rivals, done, writes, word)
   }
-
-  proof none_between(rivals, rivals.size - 1, writes, word)
 }
 
 // Adds a piece for each run of a word's bytes that a rival loses to one winner.
@@ -177,7 +163,6 @@ inline fn add_losses(
   var i = 0
   while i < word_size {
     invariant 0 <= i <= word_size and are_true(losses, writes, round, word + word_size)
-    invariant reports_as_much(losses, old losses, writes.size)
     invariant every loss in losses {
       loss.end() <= word or loss.loser < loser or (loss.loser == loser and loss.end() <= word + i)
     }
@@ -190,7 +175,6 @@ inline fn add_losses(
     i += 1
     if not write.has_byte(start) or winner == loser { continue }
     while write.has_byte(i) and winners[i] == winner {
-      invariant start < i <= word_size
       invariant every at in word + start..word + i { loses_to(writes, loser, winner, at) }
 
       i += 1
@@ -235,14 +219,9 @@ inline fn award(
       }
     }
 
-    spec before = winners
     rival.write.merge_into(edit memory)
     for i in 0..word_size {
       winners[i] = if rival.write.has_byte(i) { rival.core } else { winners[i] }
-    }
-
-    prove every i in 0..word_size {
-      winners[i] == if wrote(writes, rival.core, word + i) { rival.core } else { before[i] }
     }
   }
 
@@ -262,19 +241,15 @@ fn joined(
   for done, piece in pieces {
     invariant are_joined(overlaps, pieces, done, writes, round)
 
-    spec before = overlaps
     if edit overlaps.last() is some(last)
         and last.loser == piece.loser
         and last.winner == piece.winner
         and last.address + last.size == piece.address {
       last.size += piece.size
-      proof extended(before, overlaps, pieces, done, writes, round)
     } else {
       overlaps.push(piece)
-      proof pushed(before, pieces, done, writes, round)
     }
   }
 
-  prove pieces[..pieces.size] == pieces
   overlaps
 }

@@ -73,21 +73,6 @@ pub proof fn one_more_lane(lanes: Lanes, lane: Lane) {
   claim count_below(lanes, lane_count) == lanes.count_ones()
 }
 
-pub proof fn ranks_are_in_order(lanes: Lanes) {
-  claim every n in 0..lanes.count_ones() {
-    has_lane(lanes, nth_lane(lanes, n)) and rank(lanes, nth_lane(lanes, n)) == n
-  }
-
-  claim every lane in 0..lane_count {
-    if has_lane(lanes, lane) { nth_lane(lanes, rank(lanes, lane)) == lane }
-  }
-
-  prove count_below(lanes, lane_count) == lanes.count_ones()
-  prove every b in 0..lane_count {
-    every a in 0..b { not has_lane(lanes, a) or rank(lanes, a) < rank(lanes, b) }
-  }
-}
-
 // Removes the lowest lane, and returns it.
 pub inline fn pop_lane(edit lanes: Lanes) -> Lane {
   require lanes != 0
@@ -146,10 +131,6 @@ pub inline fn pack(value: fn(Lane) -> u64, lanes: Lanes, edit target: [u64]) {
   prove every lane in 0..8 {
     not has_lane(lanes, lane) or target[rank(lanes, lane)] == low[lane]
   }
-
-  prove every lane in 8..lane_count {
-    not has_lane(lanes, lane) or target[rank(lanes, lane)] == high[lane - 8]
-  }
 }
 
 inline fn pack_half(values: [u64; 8], lanes: u8) -> [u64; 8] {
@@ -157,10 +138,6 @@ inline fn pack_half(values: [u64; 8], lanes: u8) -> [u64; 8] {
     if has_lane(lanes, lane) {
       rank(lanes, lane) < 8 and result[rank(lanes, lane)] == values[lane]
     }
-  }
-
-  prove every lane in 0..8 {
-    rank(lanes, lane) == (lanes & ((u8(1) << lane) -% 1)).count_ones()
   }
 
   simd512.compress_u64x8(values, u64(lanes))

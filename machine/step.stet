@@ -78,14 +78,12 @@ pub fn steps_for(program: [Instruction]) -> List<Step> {
       n: u64.wrap(n),
     })
 
-    prove steps[done].stands_for(instruction) by { cases operation }
+    prove steps[done].stands_for(instruction)
     last_result = if has_result(operation) { a } else { none }
   }
 
   // A jump may come from anywhere.
   for instruction in program {
-    invariant are_steps_for(steps, program)
-
     if has_target(instruction.operation) and edit steps.get(instruction.n) is some(target) {
       target.chains = false
     }

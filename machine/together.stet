@@ -41,13 +41,8 @@ simd fn Gang.run_together(edit self, group: Lanes, shared: Shared, allowance: Si
     end = min(convoy.end(), u64(program.size))
     if convoy.next >= end {
       spec before = convoy
-      spec places = @next
       convoy.resume(route, edit @next, u64(allowance), u64(program.size))
       proof if convoy.members == before.members {
-        prove every lane in 0..lane_count {
-          convoy.place(@next, lane) == before.place(places, lane)
-        }
-
         less_left(convoy, route, before, route, 0, allowance, lane_count)
       }
 
@@ -137,7 +132,6 @@ inline fn Gang.run_to_turn(
   spec gone = at - Int(convoy.next)
   spec ran = self
   convoy.advance(u64(at) + u64(turn is not :arrive | :decline), route, allowance)
-  spec advanced = convoy
   match turn {
     :arrive => {}
     :branch(lanes) => convoy.branch(edit route, lanes, shared.program[at].n, allowance)
@@ -155,10 +149,6 @@ inline fn Gang.run_to_turn(
       core = lane_core(@registers, @buffer, lane, at, used.of(lane) + gone)
       @moving_core(convoy, route, lane) == turned(core, turn, lane, shared.program, ran.next[lane])
     }
-  } by {
-    prove has_lane((old convoy).members, lane) and has_lane((old self).ready(), lane)
-    prove advanced.position(lane) == advanced.next
-    cases turn
   }
 
   prove every lane in 0..lane_count {
@@ -343,7 +333,6 @@ inline fn step_together(
   } by {
     core = lane_core(old r, old buffer, lane, at, used.of(lane))
     step_is_instruction(shared.program, old r, lane, core, first_core + lane, world)
-    unfold step.effect_in(old r, lane, first_core + lane, world)
   }
 
   prove every lane in 0..lane_count {
@@ -351,13 +340,6 @@ inline fn step_together(
     not has_lane(active, lane)
       or core.run(first_core + lane, world, allowance)
         == core.step(first_core + lane, world).run(first_core + lane, world, allowance)
-  } by {
-    takes_a_step(
-      lane_core(old r, old buffer, lane, at, used.of(lane)),
-      first_core + lane,
-      world,
-      allowance,
-    )
   }
 
   turn
@@ -527,7 +509,6 @@ inline fn divide(edit r: Registers, lanes: Lanes, step: Step, edit x: Row, wants
   }
 
   if compare(r, step, x, (_, c) => c == 0) & lanes != 0 { fail Declined {} }
-  prove every lane in 0..lane_count { not has_lane(lanes, lane) or r[Int(step.c) + lane] != 0 }
   var remaining = lanes
   while remaining != 0 {
     invariant is_subset(remaining, lanes)
@@ -543,7 +524,6 @@ inline fn divide(edit r: Registers, lanes: Lanes, step: Step, edit x: Row, wants
 
     lane = pop_lane(edit remaining)
     (b, c) = (r[Int(step.b) + lane], r[Int(step.c) + lane])
-    prove b == (old r)[Int(step.b) + lane] and c == (old r)[Int(step.c) + lane]
     r[Int(step.a) + lane] = if wants_remainder { b % c } else { b / c }
   }
 

@@ -7,13 +7,12 @@
 part proofs/log, proofs/entries
 
 import ./row {
-  Lane, Lanes, Row, has_lane, lane_count, lanes_where, nth_lane, pack, pop_lane, rank,
-  ranks_are_in_order, update_lanes,
+  Lane, Lanes, Row, has_lane, lane_count, lanes_where, nth_lane, pack, pop_lane, rank, update_lanes,
 }
 import ./rules { Writes, address_limit, byte_of, no_writes, same_writes, stored_byte }
 import ./write {
   SlotBits, Width, Write, first_slot, holds_its_store, is_access, is_memory, load_number, number_in,
-  passes, place_of, same_bytes, stored_whole, slot_bits_for, word_has_bytes, word_of, word_size,
+  passes, place_of, same_bytes, slot_bits_for, stored_whole, word_has_bytes, word_of, word_size,
   word_start,
 }
 
@@ -31,7 +30,7 @@ type Base = Int where 1 <= it <= last_base
 //
 // `lowest` and `highest` have the addresses of the words at the ends of each core's span.
 // `searches` counts the words that `load_lanes` has had to look up in this round, and it passes
-// them to `search` in `wanted` and `found`.
+// them to `search` in `wanted` and `found`. For the proofs, `homes` has each indexed write's slot.
 pub type WriteBuffer {
   keys: List<u64> = [],
   values: List<u64> = [],
@@ -78,7 +77,6 @@ pub fn WriteBuffer.new() -> WriteBuffer {
   claim result.is_clear()
 
   buffer = WriteBuffer {}
-  proof empty_log(buffer)
   buffer
 }
 
@@ -122,7 +120,6 @@ inline fn WriteBuffer.overwrite(edit self, position: Size, write: Write) {
 
   Write { key, value } = write.after(@write(position))
   (@keys[position], @values[position]) = (key, value)
-  prove every i in 0..@count { place_at(@keys, i) == place_at(old @keys, i) }
   proof overwritten(old @keys, old @values, @keys, @values, @indexed, position, write)
 }
 
@@ -131,7 +128,6 @@ pub fn WriteBuffer.adopt(edit self, lane: Lane, from: WriteBuffer, from_lane: La
   proved require @writes(lane) == no_writes()
   claim @writes(lane) == from.writes(from_lane) and @has_others_of(old self, lane)
 
-  proof entries_are_valid(from)
   from.each_write((position, write) => {
     invariant every other in 0..lane_count {
       every address in 0..address_limit {
@@ -144,16 +140,10 @@ pub fn WriteBuffer.adopt(edit self, lane: Lane, from: WriteBuffer, from_lane: La
       }
     }
 
-    prove write == from.entry(position)
     if write.lane() == from_lane { @add(write.in_lane(lane)) }
   })
 
-  proof same_writes(@writes(lane), from.writes(from_lane))
-  prove every other in 0..lane_count {
-    other == lane or @writes(other) == (old self).writes(other)
-  } by {
-    same_writes(@writes(other), (old self).writes(other))
-  }
+  prove every other in 0..lane_count { other == lane or @writes(other) == (old self).writes(other) }
 }
 
 inline fn WriteBuffer.add(edit self, write: Write) {
@@ -174,7 +164,6 @@ inline fn WriteBuffer.add(edit self, write: Write) {
   @lowest[write.lane()] = min(@lowest[write.lane()], u64(write.address()))
   @highest[write.lane()] = max(@highest[write.lane()], u64(write.address()))
   proof same_start(before.keys, before.values, @keys, @values, before.count)
-  prove every i in 0..@indexed { place_at(@keys, i) == place_at(before.keys, i) }
 }
 
 pub inline fn WriteBuffer.load(
@@ -241,26 +230,10 @@ pub inline fn WriteBuffer.store_lanes(
   @count = at + lanes.count_ones()
   update_lanes(edit @lowest, lanes, (lane, low) => min(low, word_of(addresses[lane])))
   update_lanes(edit @highest, lanes, (lane, high) => max(high, word_of(addresses[lane])))
-  prove every i in 0..at {
-    entry(@keys, @values, i) == entry(before.keys, before.values, i)
-  }
-
-  prove every lane in 0..lane_count {
-    if has_lane(lanes, lane) {
-      entry(@keys, @values, at + rank(lanes, lane)) == writes[lane]
-    }
-  }
 
   proof packed(@keys, @values, at, lanes, writes)
   proof same_start(before.keys, before.values, @keys, @values, at)
-  prove every i in 0..@indexed { place_at(@keys, i) == place_at(before.keys, i) }
-  prove is_index(@keys, @slots, @slot_bits, @base, @homes)
-  prove is_log(@keys, @values, @count, @first_partial, @lowest, @highest) by {
-    unfold is_log(
-      before.keys, before.values, at, before.first_partial, before.lowest, before.highest,
-    )
-    unfold is_log(@keys, @values, @count, @first_partial, @lowest, @highest)
-  }
+  prove is_log(@keys, @values, @count, @first_partial, @lowest, @highest)
 
   prove every lane in 0..lane_count {
     if has_lane(lanes, lane) {
@@ -340,7 +313,6 @@ fn WriteBuffer.search(edit self, lanes: Lanes) {
   spec before = self
   var remaining = lanes
   while remaining != 0 {
-    invariant identical(self, WriteBuffer { ..before, found: @found })
     invariant every lane in 0..lane_count {
       if has_lane(lanes, lane) and not has_lane(remaining, lane) {
         is_view(@found[lane], before.writes(lane), Int(word_of(@wanted[lane])), before.found[lane])
@@ -359,8 +331,6 @@ inline fn WriteBuffer.own_view(self, lane: Lane, address: u64, shared_word: u64)
   proved require 0 < @indexed == @count, address < address_limit
   claim is_view(result, @writes(lane), Int(word_of(address)), shared_word)
 
-  prove Int(place_of(lane, address)) == Int(word_of(address)) * 256 + lane
-  prove Int(word_of(address)) % word_size == 0
   position = @find(place_of(lane, address)).1 else {
     proof no_write(@keys, @values, @count, lane, Int(word_of(address)))
     return shared_word
@@ -401,15 +371,12 @@ pub fn WriteBuffer.merge_into(self, edit memory: [u8]) {
     spec before = memory
     memory.store_le64(Write { key: keys[i], value: 0 }.address(), values[i])
     proof stored_whole(@entry(i), before, memory)
-    proof replayed_one(@keys, @values, i, old memory, before, memory)
   }
 
   for i in whole..@count {
     invariant is_replayed(@keys, @values, i, old memory, memory)
 
-    spec before = memory
     Write { key: keys[i], value: values[i] }.merge_into(edit memory)
-    proof replayed_one(@keys, @values, i, old memory, before, memory)
   }
 }
 
@@ -429,8 +396,6 @@ fn WriteBuffer.index_the_rest(edit self) {
   if @first_partial < @count { @first_partial = min(@first_partial, @indexed) }
   for position in @indexed..@count {
     invariant @indexed <= position and (position == 0 or @indexed > 0)
-    invariant @count == old @count < 1 << @slot_bits and @slot_bits > 1
-    invariant @first_partial <= @indexed or @first_partial >= @count
     invariant every i in position..@count {
       entry(@keys, @values, i) == entry(old @keys, old @values, i)
     }
@@ -443,13 +408,11 @@ fn WriteBuffer.index_the_rest(edit self) {
     }
 
     write = @write(position)
-    prove write == entry(@keys, @values, position) and write.is_valid()
     (at, found) = @find(write.place())
     if found is some(earlier) { @overwrite(earlier, write) } else { @index(position, write, at) }
   }
 
   @count = @indexed
-  proof same_log(self, old self)
 }
 
 // Moves a write up to follow the indexed ones, and gives it the vacant slot `at`.
@@ -471,8 +434,6 @@ inline fn WriteBuffer.index(edit self, position: Size, write: Write, at: Size) {
   @values[@indexed] = write.value
   @slots[at] = @base + @indexed
   @homes = proof_only(@homes + [at])
-  proof same_start(old @keys, old @values, @keys, @values, @indexed)
-  prove every i in 0..@indexed { place_at(@keys, i) == place_at(old @keys, i) }
   @indexed += 1
 }
 
@@ -491,7 +452,6 @@ inline fn WriteBuffer.find(self, place: u64) -> (Size, Size?) {
   spec size = 1 << @slot_bits
   spec vacant = vacancy(@slots, size, @base, @homes)
   loop {
-    invariant 0 <= at < size and is_full(@slots, @base, start, at, size)
     invariant every i in 0..@indexed {
       place_at(@keys, i) != place or not passes(start, @homes[i], at)
     }
@@ -532,7 +492,6 @@ fn WriteBuffer.make_room(edit self) {
   @values.grow_to(size, 0)
   prove every i in 0..@count { place_at(@keys, i) == place_at(before.keys, i) }
   proof same_start(before.keys, before.values, @keys, @values, @count)
-  proof same_log(self, before)
 }
 
 // Whether the log has about one write for each word of the spans, as when the cores fill arrays.
@@ -571,8 +530,6 @@ pub fn WriteBuffer.span(self) -> (u64, u64) {
 pub simd fn WriteBuffer.spans_are_apart(self) -> Bool {
   claim if result { @has_no_race() }
 
-  proof inside_spans(self)
-
   (lowest, highest) = (@lowest, @highest)
   var met = [u64(0); lane_count]
   for other in 0..lane_count {
@@ -598,5 +555,4 @@ pub inline fn WriteBuffer.clear(edit self) {
   (@count, @searches, @first_partial) = (0, 0, Int.max_value())
   @lowest = [u64.max_value(); lane_count]
   @highest = [0; lane_count]
-  proof empty_log(self)
 }

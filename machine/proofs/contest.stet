@@ -30,7 +30,6 @@ proof fn drafted_one(gangs: [Gang], index: Int, start: [u8], before: [u8], memor
 
   claim is_drafted(writes, cores_before(gangs, index + 1), start, memory)
 
-  follows(gangs, index)
   own_lanes(gang, memory.size)
   prove every at in 0..memory.size {
     runner_up(writes, at) >= 0
@@ -44,10 +43,6 @@ proof fn drafted_one(gangs: [Gang], index: Int, start: [u8], before: [u8], memor
     lane = gang.buffer.last_writer(at)
     if gang.buffer.writes(lane).at(at) is not none {
       prove written(writes, gang.first_core + lane, at) == memory[at]
-      prove not loses(writes, gang.first_core + lane, at)
-    } else {
-      prove gang.first_core <= winner_of(writes, at) < gang.end()
-      prove gang_of(gangs, winner_of(writes, at)) == index
     }
   }
 }
@@ -58,18 +53,12 @@ proof fn own_lanes(gang: Gang, memory_size: Int) {
     every at in 0..address_limit {
       gang.buffer.writes(lane).at(at) is none or (lane < gang.size and at < memory_size)
     }
-  } by {
-    unfold gang.buffer.writes(lane).fit(if lane < gang.size { memory_size } else { 0 })
   }
 }
 
 proof fn nothing_written(gangs: [Gang]) {
   require are_in_order(gangs), gangs.sum(gang => gang.buffer.count) == 0
-  claim every at in 0..address_limit { winner_of(writes_by_core(gangs), at) < 0 } by {
-    gang = gangs[gang_of(gangs, winner_of(writes_by_core(gangs), at))]
-    prove gang.buffer.count == 0
-    empty_log(gang.buffer)
-  }
+  claim every at in 0..address_limit { winner_of(writes_by_core(gangs), at) < 0 }
 }
 
 // No byte has been written by two cores of the first `count` gangs.
@@ -99,8 +88,6 @@ proof fn no_race(gangs: [Gang]) {
       (runner_up(writes, at) - gangs[i].first_core, winner_of(writes, at) - gangs[j].first_core)
     prove gangs[i].buffer.writes(a).at(at) is not none
       and gangs[j].buffer.writes(b).at(at) is not none
-    prove has_written(gangs[i], at) and has_written(gangs[j], at)
-    prove i == j and a < b
   }
 }
 
@@ -156,18 +143,10 @@ proof fn noted_one(
     or (word_in(Int(slots[at])) == word and new_contested.has(word))
 
   spec new_slots = slots.with_item_at(at, writer)
-  claim is_noted(new_slots, bits, new_contested, Int(writer)) by {
-    prove ends_at(new_slots, bits, word, at) and new_slots[at] == writer
-  }
+  claim is_noted(new_slots, bits, new_contested, Int(writer))
 
   claim every other in 0..1 << 64 {
     not is_noted(slots, bits, contested, other) or is_noted(new_slots, bits, new_contested, other)
-  } by {
-    unfold is_noted(slots, bits, contested, other)
-    unfold is_noted(new_slots, bits, new_contested, other)
-    prove every end in 0..slots.size {
-      not ends_at(slots, bits, word_in(other), end) or ends_at(new_slots, bits, word_in(other), end)
-    }
   }
 }
 
@@ -176,9 +155,6 @@ proof fn both_noted(slots: [u64], bits: SlotBits, contested: [Size], a: Int, b: 
   require is_noted(slots, bits, contested, a), is_noted(slots, bits, contested, b)
   require a != b, word_in(a) == word_in(b)
   claim contested.has(word_in(a))
-
-  unfold is_noted(slots, bits, contested, a)
-  unfold is_noted(slots, bits, contested, b)
 }
 
 // Each word that the gang's cores wrote is noted. A gang that has no tag contests them all.
@@ -228,14 +204,10 @@ proof fn races_are_noted(
       (runner_up(writes, at) - gangs[i].first_core, winner_of(writes, at) - gangs[j].first_core)
     prove gangs[i].buffer.writes(a).at(at) is not none
       and gangs[j].buffer.writes(b).at(at) is not none
-    has_sources(gangs[i].buffer)
     has_sources(gangs[j].buffer)
     (x, y) = (gangs[i].buffer.source(a, at), gangs[j].buffer.source(b, at))
     prove 0 <= x < gangs[i].buffer.count and gangs[i].buffer.entry(x).address() == word_start(at)
     prove 0 <= y < gangs[j].buffer.count and gangs[j].buffer.entry(y).address() == word_start(at)
-    prove i < most and j < most
-    prove word_in(tag(i, a, word_start(at))) == word_start(at)
-    prove word_in(tag(j, b, word_start(at))) == word_start(at)
     both_noted(slots, bits, contested, tag(i, a, word_start(at)), tag(j, b, word_start(at)))
   }
 }

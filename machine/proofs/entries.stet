@@ -37,10 +37,6 @@ pub proof fn has_sources(buffer: WriteBuffer) {
   }
 }
 
-pub proof fn entries_are_valid(buffer: WriteBuffer) {
-  claim every i in 0..buffer.count { buffer.entry(i).is_valid() }
-}
-
 pub proof fn entries_fit(buffer: WriteBuffer, cores: Int, memory_size: Int) {
   require buffer.fits(cores, memory_size)
   claim every i in 0..buffer.count {
@@ -51,7 +47,6 @@ pub proof fn entries_fit(buffer: WriteBuffer, cores: Int, memory_size: Int) {
     prove write.is_valid()
     prove buffer.source(write.lane(), write.some_address()) >= i
     prove buffer.writes(write.lane()).at(write.some_address()) is not none
-    unfold buffer.writes(write.lane()).fit(if write.lane() < cores { memory_size } else { 0 })
   }
 }
 
@@ -72,11 +67,6 @@ pub proof fn entries_are_whole(buffer: WriteBuffer) {
   } by {
     only_write(buffer.keys, buffer.values, buffer.count, i)
   }
-
-  prove are_apart(buffer.keys, buffer.count)
-  prove every i in 0..buffer.count {
-    buffer.entry(i).is_valid() and buffer.entry(i).place() == place_at(buffer.keys, i)
-  }
 }
 
 spec fn is_replayed(keys: [u64], values: [u64], count: Int, start: [u8], memory: [u8]) -> Bool {
@@ -84,24 +74,6 @@ spec fn is_replayed(keys: [u64], values: [u64], count: Int, start: [u8], memory:
     memory[at]
       == (latest(keys, values, count, last_lane(keys, values, count, at), at) else start[at])
   }
-}
-
-proof fn replayed_one(
-  keys: [u64],
-  values: [u64],
-  count: Int,
-  start: [u8],
-  before: [u8],
-  memory: [u8],
-) {
-  spec write = entry(keys, values, count)
-
-  require count >= 0, is_replayed(keys, values, count, start, before), memory.size == before.size
-  require every at in 0..memory.size {
-    memory[at] == (write.byte(write.lane(), at) else before[at])
-  }
-
-  claim is_replayed(keys, values, count + 1, start, memory)
 }
 
 proof fn inside_spans(buffer: WriteBuffer) {
@@ -114,8 +86,6 @@ proof fn inside_spans(buffer: WriteBuffer) {
 
   claim every lane in 0..lane_count { buffer.highest[lane] < address_limit }
   claim buffer.count == 0 or buffer.spans_meet(buffer.entry(0).lane(), buffer.entry(0).lane())
-
-  has_sources(buffer)
 }
 
 // Whether no byte has been written by two cores.
@@ -157,9 +127,4 @@ proof fn no_spans_meet(buffer: WriteBuffer) {
   claim buffer.has_no_race()
 
   inside_spans(buffer)
-  prove every b in 0..lane_count {
-    every a in 0..b { not (buffer.spans_meet(a, a) and buffer.spans_meet(a, b)) }
-  } by {
-    prove buffer.spans_met(a, lane_count) <= 1
-  }
 }

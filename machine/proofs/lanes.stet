@@ -110,11 +110,4 @@ proof fn own_registers(all: Registers, before: Registers, lane: Lane) {
   claim every other in 0..lane_count {
     other == lane or column(all, other) == column(before, other)
   }
-
-  unfold has_same_gaps(all[lane..end], before[lane..end])
-  prove every i in 0..all.size { i % lane_count == lane or all[i] == before[i] } by {
-    if lane <= i < end {
-      prove all[lane..end][i - lane] == before[lane..end][i - lane]
-    }
-  }
 }

@@ -136,9 +136,6 @@ proof fn only_write(keys: [u64], values: [u64], count: Int, position: Int) {
   spec write = entry(keys, values, position)
   claim every address in write.address()..write.address() + word_size {
     latest(keys, values, count, write.lane(), address) == write.byte(write.lane(), address)
-  } by {
-    spec from = source(keys, values, count, write.lane(), address)
-    prove from < 0 or place_at(keys, from) == place_at(keys, position)
   }
 }
 
@@ -151,8 +148,6 @@ proof fn no_write(keys: [u64], values: [u64], count: Int, lane: Int, word: Int) 
 
   claim every address in word..word + word_size {
     latest(keys, values, count, lane, address) is none
-  } by {
-    prove source(keys, values, count, lane, address) < 0
   }
 }
 
@@ -181,11 +176,8 @@ proof fn overwritten(
     }
   }
 
-  if position == count - 1 {
-    same_start(keys, values, new_keys, new_values, count - 1)
-  } else {
+  if position < count - 1 {
     overwritten(keys, values, new_keys, new_values, count - 1, position, write)
-    prove entry(keys, values, count - 1).place() != write.place()
   }
 }
 
@@ -219,7 +211,6 @@ proof fn number_in_view(view: u64, writes: Writes, memory: [u8], address: u64, w
   claim number_in(view, address, width) == writes.load(memory, Int(address), width)
 
   word_has_bytes(memory, word)
-  prove word + Int(address % 8) == Int(address) and Int(address % 8) + width <= word_size
   same_bytes(number_in(view, address, width), writes.load(memory, Int(address), width))
 }
 
@@ -228,8 +219,6 @@ proof fn outside_span(buffer: WriteBuffer, lane: Lane, word: u64) {
   require word % 8 == 0, word < address_limit
   claim if word < buffer.lowest[lane] or word > buffer.highest[lane] {
     every i in 0..word_size { buffer.writes(lane).at(Int(word) + i) is none }
-  } by {
-    no_write(buffer.keys, buffer.values, buffer.count, lane, Int(word))
   }
 }
 
@@ -254,33 +243,8 @@ proof fn added_lanes(
       latest(keys, values, count, lane, address)
     }
 
-  ranks_are_in_order(lanes)
   if done > 0 {
     added_lanes(keys, values, count, lanes, done - 1, lane, address)
-  }
-}
-
-pub proof fn empty_log(buffer: WriteBuffer) {
-  require buffer.count == 0
-  claim buffer.is_clear()
-
-  prove every lane in 0..lane_count { buffer.writes(lane) == no_writes() } by {
-    same_writes(buffer.writes(lane), no_writes())
-  }
-}
-
-proof fn same_log(buffer: WriteBuffer, before: WriteBuffer) {
-  require every lane in 0..lane_count {
-    every address in 0..address_limit {
-      latest(buffer.keys, buffer.values, buffer.count, lane, address)
-        == latest(before.keys, before.values, before.count, lane, address)
-    }
-  }
-
-  claim buffer.has_writes_of(before)
-
-  prove every lane in 0..lane_count { buffer.writes(lane) == before.writes(lane) } by {
-    same_writes(buffer.writes(lane), before.writes(lane))
   }
 }
 
@@ -308,8 +272,6 @@ proof fn packed(keys: [u64], values: [u64], count: Int, lanes: Lanes, writes: [W
     added_lanes(keys, values, count, lanes, lanes.count_ones(), lane, address)
   }
 
-  ranks_are_in_order(lanes)
-  prove lanes.count_ones() <= lane_count
   prove every i in 0..lanes.count_ones() {
     entry(keys, values, count + i) == writes[nth_lane(lanes, i)]
   }

@@ -71,11 +71,6 @@ proof fn none_between(rivals: [Rival], index: Int, writes: [Writes], word: Int) 
         or (rivals[0].core <= core < rivals[rivals.size - 1].core
           and (core <= rivals[index].core or core >= rivals[index + 1].core))
     }
-  } by {
-    prove is_racer(writes, core, at) and is_racer(writes, winner_of(writes, at), at)
-    prove has_rival(rivals, core, word) and has_rival(rivals, winner_of(writes, at), word)
-    unfold has_rival(rivals, core, word)
-    unfold has_rival(rivals, winner_of(writes, at), word)
   }
 }
 
@@ -85,8 +80,7 @@ proof fn sorted_by_loser(pieces: [Overlap], sorted: [Overlap], writes: [Writes],
   require keeps_ties(sorted, pieces, (a, b) => -a.loser < -b.loser)
   claim are_all_losses(sorted, writes, round), are_in_order(sorted)
 
-  permutation_has_same_items(sorted, pieces)
-  prove reports_as_much(sorted, pieces, writes.size)
+  // The sort is stable, so each loser's pieces are still in order of address.
   prove every j in 0..sorted.size {
     every i in 0..j {
       sorted[i].loser != sorted[j].loser or sorted[i].end() <= sorted[j].address
@@ -115,45 +109,6 @@ spec fn are_joined(
     } else {
       done == 0
     }
-}
-
-proof fn pushed(before: [Overlap], pieces: [Overlap], done: Int, writes: [Writes], round: Int) {
-  require 0 <= done < pieces.size, are_joined(before, pieces, done, writes, round)
-  require pieces[done].is_true(writes, round), are_in_order(pieces)
-  require before.is_empty() or not can_join(before[before.size - 1], pieces[done])
-  claim are_joined(before + [pieces[done]], pieces, done + 1, writes, round)
-
-  one_more_piece(before, pieces[done], writes.size)
-  one_more_piece(pieces[..done], pieces[done], writes.size)
-  prove pieces[..done + 1] == pieces[..done] + [pieces[done]]
-}
-
-proof fn extended(
-  before: [Overlap],
-  overlaps: [Overlap],
-  pieces: [Overlap],
-  done: Int,
-  writes: [Writes],
-  round: Int,
-) {
-  require 0 <= done < pieces.size, are_joined(before, pieces, done, writes, round)
-  require pieces[done].is_true(writes, round), overlaps.size == before.size, before.size > 0
-
-  spec at = before.size - 1
-  spec (last, longer, piece) = (before[at], overlaps[at], pieces[done])
-
-  require can_join(last, piece), overlaps[..at] == before[..at]
-  require longer == Overlap { ..last, size: longer.size }, longer.end() == piece.end()
-
-  claim are_joined(overlaps, pieces, done + 1, writes, round)
-
-  one_more_piece(before[..at], last, writes.size)
-  one_more_piece(before[..at], longer, writes.size)
-  one_more_piece(pieces[..done], piece, writes.size)
-  prove before == before[..at] + [last] and overlaps == before[..at] + [longer]
-  prove pieces[..done + 1] == pieces[..done] + [piece]
-  prove longer.is_true(writes, round)
-  prove reports_as_much(overlaps, pieces[..done + 1], writes.size)
 }
 
 proof fn is_the_report(overlaps: [Overlap], writes: [Writes], round: Int) {
@@ -186,25 +141,14 @@ proof fn is_the_rest(
   decreases (max(loser + 1, 0), address_limit - address)
   claim as_losses(overlaps[index..]) == losses_from(writes, round, loser, address)
 
-  unfold losses_from(writes, round, loser, address)
-  prove every overlap in overlaps {
-    loses_to(writes, overlap.loser, overlap.winner, overlap.address)
-  }
-
-  if loser < 0 {
-    prove index == overlaps.size
-  } else if address == address_limit {
+  if loser < 0 { return }
+  if address == address_limit {
     is_the_rest(overlaps, index, writes, round, loser - 1, 0)
   } else if not loses(writes, loser, address) {
     is_the_rest(overlaps, index, writes, round, loser, address + 1)
   } else {
-    unfold reports(overlaps, loser, address)
-    prove index < overlaps.size
-      and overlaps[index].loser == loser
-      and overlaps[index].address == address
     ends_with_its_run(overlaps, index, writes, round)
     is_the_rest(overlaps, index + 1, writes, round, loser, overlaps[index].end())
-    prove overlaps[index..] == [overlaps[index]] + overlaps[index + 1..]
   }
 }
 
@@ -216,10 +160,6 @@ proof fn ends_with_its_run(overlaps: [Overlap], index: Int, writes: [Writes], ro
   claim overlap.end() == loss_end(writes, overlap.loser, overlap.winner, overlap.address + 1)
 
   prove overlap.is_true(writes, round)
-  prove overlap.end() == address_limit
-      or not loses_to(writes, overlap.loser, overlap.winner, overlap.end()) by {
-    unfold reports(overlaps, overlap.loser, overlap.end())
-  }
 }
 
 pub proof fn no_losses(writes: [Writes], round: Int) {

@@ -156,8 +156,6 @@ pub proof fn can_go_to_end(convoy: Convoy, route: Route, allowance: Int) {
           + max(Int(convoy.end()) - Int(convoy.position(lane)), 0)
         <= allowance
   }
-
-  unfold convoy.is_valid(route, allowance)
 }
 
 // The stack depends on nothing but these fields, and stays right when cores leave.
@@ -168,18 +166,12 @@ proof fn same_stack(convoy: Convoy, before: Convoy, later: Meetings) {
   require is_subset(convoy.members, before.members), convoy.active == before.active & convoy.members
   claim convoy.is_stack(later)
 
-  unfold before.is_stack(later)
-  unfold convoy.is_stack(later)
-  fewer_lanes(convoy.members)
   prove every level in 0..convoy.depth + 1 {
     convoy.meeting(later, level) == before.meeting(later, level)
   }
 
   prove convoy.is_sorted(later)
   prove convoy.has_room(later)
-  prove every lane in 0..lane_count {
-    convoy.is_waiting(later, lane) == before.is_waiting(later, lane)
-  }
 }
 
 proof fn none_is_behind(convoy: Convoy, later: Meetings) {
@@ -189,8 +181,6 @@ proof fn none_is_behind(convoy: Convoy, later: Meetings) {
       or has_lane(convoy.active, lane)
       or convoy.waits[lane] >= convoy.nearest.at
   }
-
-  unfold convoy.is_stack(later)
 }
 
 // The cores in `lanes` have left the meetings from `place` on. If the one before that isn't theirs,
@@ -240,14 +230,12 @@ proof fn parked(
   claim convoy.is_stack(later)
 
   unfold before.is_stack(earlier)
-  unfold convoy.is_stack(later)
   fewer_lanes(lanes)
   prove convoy.is_sorted(later)
   prove convoy.has_room(later)
   prove every lane in 0..lane_count {
     not has_lane(lanes, lane) or convoy.is_waiting(later, lane)
   } by {
-    prove lanes != 0 and convoy.waits[lane] == at
     prove convoy.meeting(later, place + added - 1).at == at
     prove every level in 0..convoy.depth + 1 {
       has_lane(convoy.meeting(later, level).lanes, lane) == (level < place + added)
@@ -263,28 +251,10 @@ proof fn parked(
   } by {
     prove not has_lane(lanes, lane) and before.is_waiting(earlier, lane)
     own = before.waits[lane]
-    prove convoy.waits[lane] == own
     prove before.nearest == before.meeting(earlier, before.depth)
     prove convoy.nearest == convoy.meeting(later, convoy.depth)
-    prove own >= convoy.nearest.at
     prove every level in 0..convoy.depth + 1 {
       has_lane(convoy.meeting(later, level).lanes, lane) == (own <= convoy.meeting(later, level).at)
-    } by {
-      cases level < place, level < place + added
-    }
-
-    prove every level in 0..convoy.depth {
-      own >= convoy.meeting(later, level).at or own <= convoy.meeting(later, level + 1).at
-    } by {
-      prove convoy.meeting(later, level).at > convoy.meeting(later, level + 1).at
-      if level + 1 < place {
-        prove before.meeting(earlier, level + 1) == convoy.meeting(later, level + 1)
-      } else if level >= place + added {
-        prove before.meeting(earlier, level - added + 1).at == convoy.meeting(later, level + 1).at
-      } else {
-        prove own >= before.meeting(earlier, place - 1).at
-          or own <= before.meeting(earlier, place).at
-      }
     }
   }
 }
@@ -304,7 +274,6 @@ proof fn has_met(convoy: Convoy, before: Convoy, later: Meetings) {
 
   unfold before.is_stack(later)
   unfold convoy.is_stack(later)
-  fewer_lanes(before.members)
   prove before.nearest == before.meeting(later, before.depth)
   prove every level in 0..convoy.depth + 1 {
     convoy.meeting(later, level) == before.meeting(later, level)
@@ -322,17 +291,7 @@ proof fn has_met(convoy: Convoy, before: Convoy, later: Meetings) {
     }
   }
 
-  prove convoy.is_sorted(later)
   prove convoy.has_room(later)
-  prove every lane in 0..lane_count {
-    not has_lane(convoy.members, lane)
-      or has_lane(convoy.active, lane)
-      or convoy.is_waiting(later, lane)
-  } by {
-    prove before.is_waiting(later, lane) and before.waits[lane] > before.nearest.at
-    prove before.depth > 0 and before.waits[lane] > before.meeting(later, convoy.depth + 1).at
-    prove convoy.waits[lane] >= convoy.nearest.at
-  }
 }
 
 // How many instructions the first `count` lanes have left, if they're members.

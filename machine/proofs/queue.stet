@@ -47,18 +47,6 @@ proof fn took_its_turn(
         updated(step.operation, found, r[Int(step.a) + lane], r[Int(step.c) + lane]),
       )
   }
-
-  unfold core.is_sound(queue.program, memory_size)
-  unfold are_steps_for(program, queue.program)
-  instruction = queue.program[Int(core.next) - 1]
-  unfold step.stands_for(instruction)
-  unfold queue.memory_for(id + 1)
-  if step.operation is not :fence {
-    prove core.update(queue.program) == instruction
-    prove core.address_of(instruction) == address
-    prove core.register(instruction.a) == r[Int(step.a) + lane]
-    prove core.register(instruction.c) == r[Int(step.c) + lane]
-  }
 }
 
 // How many of the cores before the end of these lanes of a gang are waiting.

@@ -36,18 +36,6 @@ pub spec fn has_racers(rivals: [Rival], writes: [Writes], end: Int) -> Bool {
   }
 }
 
-pub proof fn one_more_rival(rivals: [Rival], rival: Rival, writes: [Writes], memory_size: Int) {
-  require are_rivals(rivals, writes, memory_size), rival.is_whole(writes, memory_size)
-  require not has_rival(rivals, rival.core, rival.write.address())
-  claim are_rivals(rivals + [rival], writes, memory_size)
-  claim every core in 0..writes.size {
-    every word in 0..address_limit {
-      has_rival(rivals + [rival], core, word)
-        == (has_rival(rivals, core, word) or (core == rival.core and word == rival.write.address()))
-    }
-  }
-}
-
 proof fn reordered(before: [Rival], rivals: [Rival], writes: [Writes], memory_size: Int) {
   require is_permutation(rivals, before), are_rivals(before, writes, memory_size)
   claim are_rivals(rivals, writes, memory_size)
@@ -56,9 +44,6 @@ proof fn reordered(before: [Rival], rivals: [Rival], writes: [Writes], memory_si
       not has_rival(before, core, word) or has_rival(rivals, core, word)
     }
   }
-
-  permutation_has_same_items(rivals, before)
-  permutation_distinct(rivals, before, rival => (rival.core, rival.write.address()))
 }
 
 // Each byte before `end` that's raced for has its winner's value. Any other has that too, or is as
@@ -115,11 +100,6 @@ proof fn no_race_between(rivals: [Rival], index: Int, writes: [Writes]) {
   require every rival in rivals { rival.write.is_valid() }
   claim every at in reached(rivals, index - 1) + word_size..reached(rivals, index) {
     runner_up(writes, at) < 0
-  } by {
-    prove is_racer(writes, winner_of(writes, at), at)
-    prove has_rival(rivals, winner_of(writes, at), word_start(at))
-    unfold has_rival(rivals, winner_of(writes, at), word_start(at))
-    prove reached(rivals, index - 1) < word_start(at) < reached(rivals, index)
   }
 }
 
@@ -137,22 +117,6 @@ proof fn one_word(rivals: [Rival], start: Int, end: Int, writes: [Writes], memor
   claim if end - start == 1 {
     every at in word..word + word_size { runner_up(writes, at) < 0 }
   }
-
-  prove every core in 0..writes.size {
-    not has_rival(rivals, core, word) or has_rival(rivals[start..end], core, word)
-  } by {
-    unfold has_rival(rivals, core, word)
-    unfold has_rival(rivals[start..end], core, word)
-    prove every i in 0..rivals.size { rivals[i].write.address() != word or start <= i < end }
-    prove every i in start..end { rivals[start..end][i - start] == rivals[i] }
-  }
-
-  prove every at in word..word + word_size { word_start(at) == word and 0 <= at < address_limit }
-  prove is_one_word(rivals[start..end], writes, word)
-  prove every at in word..word + word_size { end - start > 1 or runner_up(writes, at) < 0 } by {
-    prove has_rival(rivals[start..end], winner_of(writes, at), word)
-    prove has_rival(rivals[start..end], runner_up(writes, at), word)
-  }
 }
 
 // The winner of each byte that a rival has, or that's raced for, is among them.
@@ -169,7 +133,5 @@ proof fn has_winners(rivals: [Rival], writes: [Writes], word: Int, memory_size: 
   claim every i in 0..word_size {
     runner_up(writes, word + i) < 0
       or any rival in rivals { rival.core == winner_of(writes, word + i) }
-  } by {
-    prove has_rival(rivals, winner_of(writes, word + i), word)
   }
 }

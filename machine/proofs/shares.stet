@@ -28,17 +28,6 @@ spec fn can_run(gangs: [Gang], allowance: Int) -> Bool {
   every i in 0..gangs.size { gangs[i].is_valid() and gangs[i].longest <= allowance }
 }
 
-proof fn within_allowance(gangs: [Gang], cores: [Core], times: [Time], allowance: Int) {
-  require stand_for(gangs, cores, times),
-    allowance >= 0,
-    every core in cores { core.used <= allowance }
-  claim can_run(gangs, allowance)
-
-  prove every i in 0..gangs.size { gangs[i].longest <= allowance } by {
-    prove every lane in 0..gangs[i].size { gangs[i].core(lane).used <= allowance }
-  }
-}
-
 proof fn none_is_ready(gangs: [Gang], cores: [Core], times: [Time]) {
   require stand_for(gangs, cores, times), every gang in gangs { gang.ready() == 0 }
   claim every id in 0..cores.size { not cores[id].is_ready() } by {
@@ -73,10 +62,6 @@ proof fn who_is_running(gangs: [Gang], cores: [Core], times: [Time]) {
   require stand_for(gangs, cores, times)
   claim every id in 0..cores.size {
     cores[id].status is not :running or gangs[gang_of(gangs, id)].running != 0
-  } by {
-    gang = gangs[gang_of(gangs, id)]
-    prove cores[id] == gang.core(id - gang.first_core) and gang.is_valid()
-    prove has_lane(gang.running, id - gang.first_core)
   }
 
   claim every gang in gangs {
@@ -84,8 +69,6 @@ proof fn who_is_running(gangs: [Gang], cores: [Core], times: [Time]) {
   } by {
     lane = first_lane(gang.running)
     prove has_lane(gang.running, lane) and holds(gang, cores, times)
-    prove cores[gang.first_core + lane] == gang.core(lane)
-    prove cores[gang.first_core + lane].status is :running
   }
 }
 

@@ -97,10 +97,8 @@ pub proof fn step_is_instruction(
   claim core.step(id, world)
     == core.after(step.effect_in(r, lane, id, world), u8(step.a / lane_count), world.memory)
 
-  unfold are_steps_for(steps, world.program)
   instruction = world.program[Int(core.next)]
   same_effect(step, instruction, r, lane, core, id, world)
-  unfold core.step(id, world)
 }
 
 proof fn same_effect(
@@ -114,13 +112,9 @@ proof fn same_effect(
 ) {
   require step.stands_for(instruction), core.registers == column(r, lane)
   claim step.effect_in(r, lane, id, world) == core.effect(instruction, id, world) by {
-    unfold step.stands_for(instruction)
-    unfold step.effect_in(r, lane, id, world)
-    unfold core.effect(instruction, id, world)
     prove core.register(instruction.a) == (r.get(Int(instruction.a) * lane_count + lane) else 0)
     prove core.register(instruction.b) == (r.get(Int(instruction.b) * lane_count + lane) else 0)
     prove core.register(instruction.c) == (r.get(Int(instruction.c) * lane_count + lane) else 0)
-    cases instruction.operation
   }
 }
 
@@ -153,13 +147,9 @@ pub proof fn columns_after(r: Registers, before: Registers, at: Register, lanes:
       if has_lane(lanes, lane) { row[lane] } else { none },
     )
   }
-
-  unfold has_row(r, before, at, lanes, row)
 }
 
 pub proof fn chains_to_result(steps: [Step], program: [Instruction], at: Int) {
   require are_steps_for(steps, program), 0 < at < steps.size
   claim not steps[at].chains or (steps[at - 1].has_result() and steps[at].b == steps[at - 1].a)
-
-  unfold are_steps_for(steps, program)
 }

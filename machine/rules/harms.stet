@@ -40,11 +40,6 @@ pub proof fn synchronizing_ends_the_round(core: Core, id: Int, world: World, all
     and after.writes == core.writes
     and after.used == core.used
   claim after.status is :faulted(_) or (after.is_waiting and after.next == core.next + 1)
-
-  takes_a_step(core, id, world, allowance)
-  unfold core.step(id, world)
-  unfold core.effect(world.program[Int(core.next)], id, world)
-  is_finished(core.step(id, world), id, world, allowance)
 }
 
 // The first core to synchronize finds every core's writes of that round, and its own.
@@ -61,8 +56,6 @@ pub proof fn first_turn_sees_the_merge(run: Run, id: Int) {
   }
 
   queue = Queue { cores, program: world.program, memory: merged(writes_of(cores), world.memory) }
-  unfold run.after_round()
-  unfold queue.memory_for(0)
   nothing_waits(queue, 0, id)
 }
 
@@ -78,6 +71,4 @@ pub proof fn no_addition_is_lost(queue: Queue, id: Int, update: Instruction) {
   claim every i in 0..8 {
     byte_of(word_at(queue.memory_for(id + 1), address), i) == byte_of(total, i)
   }
-
-  unfold queue.memory_for(id + 1)
 }

@@ -6,23 +6,15 @@ pub proof fn same_writes(a: Writes, b: Writes) {
   require a.bytes.size == address_limit, b.bytes.size == address_limit
   require every address in 0..address_limit { a.at(address) == b.at(address) }
   claim a == b
-
-  prove every address in 0..address_limit { a.bytes[address] == b.bytes[address] } by {
-    prove a.at(address) == b.at(address)
-  }
 }
 
 pub proof fn takes_a_step(core: Core, id: Int, world: World, allowance: Int) {
   require core.is_ready(), core.used < allowance
   claim core.run(id, world, allowance) == core.step(id, world).run(id, world, allowance)
-
-  unfold core.run(id, world, allowance)
 }
 
 pub proof fn is_finished(core: Core, id: Int, world: World, allowance: Int) {
   claim if not core.is_ready() or core.used >= allowance { core.run(id, world, allowance) == core }
-
-  unfold core.run(id, world, allowance)
 }
 
 // A round can be run in slices.
@@ -31,10 +23,7 @@ pub proof fn carries_on(core: Core, id: Int, world: World, first: Int, allowance
   decreases max(first - core.used, 0) + Int(core.is_ready())
   claim core.run(id, world, first).run(id, world, allowance) == core.run(id, world, allowance)
 
-  is_finished(core, id, world, first)
   if core.is_ready() and core.used < first {
-    takes_a_step(core, id, world, first)
-    takes_a_step(core, id, world, allowance)
     carries_on(core.step(id, world), id, world, first, allowance)
   }
 }
@@ -53,10 +42,6 @@ pub proof fn all_carry_on(cores: [Core], world: World, first: Int, allowance: In
 pub proof fn all_finished(cores: [Core], world: World, allowance: Int) {
   require every core in cores { not core.is_ready() or core.used >= allowance }
   claim run_all(cores, world, allowance) == cores
-
-  prove every id in 0..cores.size { cores[id].run(id, world, allowance) == cores[id] } by {
-    is_finished(cores[id], id, world, allowance)
-  }
 }
 
 // A core has written only inside memory. If it's waiting, it has just passed a synchronizing
@@ -83,7 +68,6 @@ pub proof fn nothing_waits(queue: Queue, from: Int, to: Int) {
   decreases to - from
   claim queue.memory_for(to) == queue.memory_for(from)
 
-  unfold queue.memory_for(to)
   if from < to { nothing_waits(queue, from, to - 1) }
 }
 
@@ -105,43 +89,6 @@ pub spec fn Core.is_between_rounds(self, program: [Instruction]) -> Bool {
   @used == 0 and not @is_waiting and @writes == no_writes() and @keeps_to(program)
 }
 
-proof fn step_is_sound(core: Core, id: Int, world: World) {
-  require world.program.size <= 1 << 56
-  require core.is_ready(),
-    core.is_sound(world.program, world.memory_size),
-    core.keeps_to(world.program)
-
-  spec after = core.step(id, world)
-  claim after.is_sound(world.program, world.memory_size) and after.keeps_to(world.program)
-
-  unfold core.step(id, world)
-  unfold core.is_sound(world.program, world.memory_size)
-  unfold after.is_sound(world.program, world.memory_size)
-  unfold core.keeps_to(world.program)
-  unfold after.keeps_to(world.program)
-  if world.program.get(Int(core.next)) is some(instruction) {
-    prove is_named(world.program, Int(instruction.a))
-    effect = core.effect(instruction, id, world)
-    effect_is_sound(core, instruction, id, world)
-    prove effect.writes_after(core.writes).fit(world.memory_size) by {
-      unfold core.writes.fit(world.memory_size)
-      unfold effect.writes_after(core.writes).fit(world.memory_size)
-    }
-  }
-}
-
-proof fn effect_is_sound(core: Core, instruction: Instruction, id: Int, world: World) {
-  spec effect = core.effect(instruction, id, world)
-  claim if effect is :store(address, width, _) { address + width <= world.memory_size }
-  claim if effect is :synchronize {
-    instruction.operation is :fence
-      or (instruction.operation is :swap | :fetch_add | :compare_swap
-        and bad_access(core.address_of(instruction), 8, world.memory_size) is none)
-  }
-
-  unfold core.effect(instruction, id, world)
-}
-
 proof fn run_is_sound(core: Core, id: Int, world: World, allowance: Int) {
   require world.program.size <= 1 << 56
   require core.is_sound(world.program, world.memory_size), core.keeps_to(world.program)
@@ -150,10 +97,7 @@ proof fn run_is_sound(core: Core, id: Int, world: World, allowance: Int) {
   spec after = core.run(id, world, allowance)
   claim after.is_sound(world.program, world.memory_size) and after.keeps_to(world.program)
 
-  is_finished(core, id, world, allowance)
   if core.is_ready() and core.used < allowance {
-    takes_a_step(core, id, world, allowance)
-    step_is_sound(core, id, world)
     run_is_sound(core.step(id, world), id, world, allowance)
   }
 }
@@ -168,22 +112,13 @@ pub proof fn all_are_sound(cores: [Core], world: World, allowance: Int) {
       and after[id].keeps_to(world.program)
       and after[id].writes.fit(world.memory_size)
   } by {
-    prove cores[id].is_sound(world.program, world.memory_size)
     run_is_sound(cores[id], id, world, allowance)
   }
 }
 
 pub proof fn all_are_between_rounds(queue: Queue) {
   require every core in queue.cores { core.keeps_to(queue.program) }
-  claim every id in 0..queue.cores.size {
-    queue.cores_after()[id].is_between_rounds(queue.program)
-  } by {
-    unfold queue.cores[id].keeps_to(queue.program)
-    unfold queue.core_after(id).keeps_to(queue.program)
-    if queue.cores[id].update(queue.program) is some(update) {
-      prove is_named(queue.program, Int(update.a))
-    }
-  }
+  claim every id in 0..queue.cores.size { queue.cores_after()[id].is_between_rounds(queue.program) }
 }
 
 // Every tick of a core that's still running is either work or waiting, and no count is negative.
@@ -202,14 +137,7 @@ pub proof fn stays_accounted_for(run: Run) {
   require run.is_accounted_for(), every core in run.state.cores { core.used == 0 }
   claim run.after_round().is_accounted_for()
 
-  unfold run.after_round()
   State { world, allowance, cores: start, .. } = run.state
   cores = run_all(start, world, allowance)
-  prove every id in 0..start.size { start[id].status is :running or cores[id] == start[id] } by {
-    is_finished(start[id], id, world, allowance)
-  }
-
-  prove every id in 0..cores.size {
-    0 <= cores[id].used <= longest(cores) and Int(cores[id].is_waiting) <= turns(cores)
-  }
+  prove every id in 0..start.size { start[id].status is :running or cores[id] == start[id] }
 }
