@@ -23,4 +23,5 @@ SPEC.md is a brief, so these were decided here. Replicas have to agree on each a
 - An address that's both misaligned and outside memory is reported as misaligned.
 - An unknown operation anywhere in a program is refused when the machine is made. A jump's target is only checked when a core gets there.
 - If several cores have faulted, the outcome names the lowest.
+- Counts of ticks and rounds are Ints, and one that would overflow panics instead of wrapping. That's the one exception to rule 7, besides the host running out of memory.
 - An overlap's round counts from the machine's start, while a report's rounds and ticks cover only that run.

@@ -74,20 +74,30 @@ Every core starts at instruction 0, with its 64-bit registers r0 to r255 at zero
 A core faults if it divides by zero, leaves the program, or uses an address that's outside memory or isn't a multiple of the access's width. Release a lock with `swap`, so that the next core in order can take it in the same round. After a plain store the lowest cores get it first, and can starve the rest.
 
 ## What's proved
-These hold for every call that returns.
-- The record of one aligned store holds and marks exactly its own bytes. Laying that record over memory sets those bytes and changes no other. Keeping the records, combining them, loading from them and the merge's shortcut for whole words are only tested.
-- `swap`, `xadd` and `cas` return the word that was in memory at their turn, and change no other. The value that they store is only tested.
-- Given what each core did in a round, and the round's length, every tick of a core that's still running is counted as work or as waiting. Finding that length is only tested.
+machine/rules.stet and its parts say what the machine has to do, a byte and an instruction at a time, with no threads, gangs or logs. For every program, configuration and input, `Machine.run` is proved to leave the memory, registers and statuses that those rules give, and to return their report. That covers both interpreters, the shared log, the merge and its shortcuts, and moving cores between gangs in the middle of a round. So:
+- Memory, registers and the whole report are the same for any number of host threads. A standby that gets the same input and runs as its primary never differs from it (proved.stet).
+- A load returns the core's own last store to each byte, or else memory as the round found it. No core's instructions can see another's writes of that round.
+- A merge gives each byte the value from the highest core that wrote it, and changes no other byte. So writes to different bytes of one word all survive.
+- A synchronizing instruction ends its core's round, and is performed on the merged memory in order of core. `swap`, `xadd` and `cas` return the word that's there at their turn, store what the table above says, and change no other word.
+- The overlaps are exactly the bytes that lose in a merge, each with its winner, in runs that are as long as they can be and in one fixed order.
+- For a core that's still running, work and waiting add up to the report's `ticks`. For one that has stopped they add up to no more, and no count is negative.
 - A run never takes more rounds than it was given, and takes fewer only if every core has stopped or the report is full.
-- One instruction's encoding decodes to that instruction.
+- A run always ends, and no program makes it panic, apart from the two limits below. `Machine(…)` and `write` never panic.
+- `Machine(…)` refuses only bytes that are cut short or have an unknown operation. `write` refuses only input that doesn't fit, and otherwise changes just its own bytes.
+- Decoding an encoded program gives that program.
+
+## Where the proofs stop
+- They take the compiler's word that a parallel loop gives the results of a plain one, and that vector instructions do what its library says.
+- They don't cover running out of the host's memory, or how long a run takes. Both grow with `cores` and `allowance`, which the host chooses.
+- Two limits are checked at run time, and panic. A count of ticks or rounds has to fit in an Int, and that includes the totals of `waiting()` and `instructions()`. A round has to buffer fewer than 2^45 writes.
+- `registers(core)` and `status(core)` check at run time that the machine has such a core.
 
 ## What's only tested
-- Memory, registers and the report are the same on any number of host threads, with AVX-512 or without. test/threads.sh compares 400 random programs on real threads with the plain machine in tests/plain.stet. The compiler also checks that a thread edits only its own cores.
-- A whole merge gives each byte the value from the highest core that wrote it, and changes no other byte. So writes to different bytes of one word all survive. That's a `tested claim` in machine/merge.stet.
+- That the rules say what this page does, such as each instruction's effect and the code of each operation. Random programs are compared with the plain machine in tests/plain.stet, which shares no code with the rules. Those tests include input between runs, pauses for a full report and checkpoints. machine/rules/harms.stet also proves a few things of the rules themselves.
+- Real threads and vector instructions. test/threads.sh compares 400 random programs with the plain machine, with AVX-512 and without.
 - The payment network's day. test/day.sh compares its start with the plain machine, and all of it with the results from before the package was tuned.
-- A core sees its own writes, and a synchronizing instruction ends its round and comes after the merge.
-- Each instruction's effect, the list of overlaps and the assembler's output.
-- No program makes the host panic. The interpreters' indexes are checked at run time.
+- The assembler, and the text of faults, overlaps and errors.
+- That a log of writes to a few places stays short, and that cores spread over threads for long rounds.
 
 ## Speed
 Up to sixteen cores form a gang, which runs each instruction on all of them at once with vector instructions. So a program is fastest when its cores run the same code in the same rounds. A core that strays from the others runs alone, at about a billion instructions a second. Other host threads join in only for long rounds, since waking one takes longer than a short round does. The merge runs on one thread.

@@ -7,7 +7,8 @@
 //   2. The buffers are merged into memory byte by byte, from core 0 upward.
 //   3. The synchronizing instructions are performed one at a time, in the same order.
 //
-// That's what a program sees. machine/ takes whatever shortcuts leave it unchanged.
+// That's what a program sees, and machine/rules.stet says it exactly. The rest of machine/ takes
+// whatever shortcuts leave it unchanged.
 
 pub module
 
@@ -224,7 +225,7 @@ pub fn Machine.run(
 ) -> Report {
   spec expected = (old self).state().run(max_rounds, max_overlaps)
 
-  // No program can hang the host or make it panic, short of numbers that no host lives to reach.
+  // No program can hang the host or make it panic, unless a count of ticks or writes is too large.
   claim terminates
   claim never panics except [add_ticks, count_writes]
   claim result.rounds <= max_rounds and @rounds_run == old @rounds_run + result.rounds
