@@ -15,7 +15,9 @@ import ./row { lane_count }
 import ./rules {
   Writes, address_limit, losses_in, merged, runner_up, winner_of, winning_byte, written, wrote,
 }
-import ./write { SlotBits, first_slot, is_memory, passes, slot_bits_for, word_size, word_start }
+import ./write {
+  SlotBits, first_slot, is_memory, longest_search, passes, slot_bits_for, word_size, word_start,
+}
 import ./write_buffer { WriteBuffer, entries_are_whole, entries_fit, has_sources }
 
 // The logs of this many writes would take over 500 TB of the host's memory.
@@ -131,10 +133,11 @@ const gang_shift = 45
 const most_tags = (1 << (64 - gang_shift)) - 1
 const word_bits: u64 = (1 << gang_shift) - 256
 
-// Lists the address of each word that several cores wrote, maybe more than once.
+// Lists the address of each word that several cores wrote, maybe more than once, and of any for
+// which `writers` is too crowded.
 fn Merger.find_contested(edit self, gangs: [Gang], writes: Size) {
   require writes <= most_writes
-  proved require are_in_order(gangs), writes == gangs.sum(gang => gang.buffer.count)
+  proved require are_in_order(gangs)
   claim has_races(@contested, writes_by_core(gangs))
 
   @contested.clear()
@@ -143,7 +146,6 @@ fn Merger.find_contested(edit self, gangs: [Gang], writes: Size) {
   edit slots = @writers[..1 << bits]
   slots.fill(0)
   for index, gang in gangs {
-    invariant slots.count(slot => slot != 0) <= gangs[..index].sum(each => each.buffer.count)
     invariant every i in 0..index {
       if i < @most_gangs {
         has_noted(slots, bits, @contested, i, gangs[i].buffer)
@@ -153,7 +155,6 @@ fn Merger.find_contested(edit self, gangs: [Gang], writes: Size) {
     }
 
     if index < @most_gangs {
-      prove gangs[..index + 1].sum(each => each.buffer.count) <= writes
       add_writers(gang.buffer, index, edit slots, bits, edit @contested)
     } else {
       contest_all(gang.buffer, edit @contested)
@@ -182,17 +183,13 @@ simd fn add_writers(
   edit contested: List<Size>,
 ) {
   require index < most_tags, slots.size == 1 << bits
-  proved require slots.count(slot => slot != 0) + buffer.count < slots.size
-  spec used = (old slots).count(slot => slot != 0)
   claim has_noted(slots, bits, contested, index, buffer)
   claim keeps_notes(old slots, old contested, bits, slots, contested)
-  claim slots.count(slot => slot != 0) <= used + buffer.count
 
   gang = u64(index + 1) << gang_shift
   buffer.each_write((position, write) => {
     // A writer is only pushed out of its slot once its word is known to be contested.
     invariant keeps_notes(old slots, old contested, bits, slots, contested)
-    invariant slots.count(slot => slot != 0) <= used + position
     invariant every i in 0..position {
       is_noted(
         slots,
@@ -215,25 +212,28 @@ inline fn add_writer(
   edit contested: List<Size>,
 ) {
   require slots.size == 1 << bits
-  proved require writer != 0,
-    word_in(Int(writer)) == word,
-    slots.count(slot => slot != 0) < slots.size
+  proved require writer != 0, word_in(Int(writer)) == word
   claim is_noted(slots, bits, contested, Int(writer))
   claim keeps_notes(old slots, old contested, bits, slots, contested)
-  claim slots.count(slot => slot != 0) <= (old slots).count(slot => slot != 0) + 1
 
-  var at = first_slot(u64(word), bits)
-  spec vacant = slots.find_where(slot => slot == 0) else 0
+  var at = first_slot(u64(word), bits), searched = 0
 
   // It's one branch, because the host can't predict which of these it will be.
   while min(slots[at], slots[at] ^ writer) != 0 {
     invariant ends_at(slots, bits, word, at) and contested == old contested
-    decreases if at <= vacant { vacant - at } else { vacant + slots.size - at }
+    decreases longest_search - searched
 
     prove ((slots[at] ^ writer) & word_bits == 0) == (word_in(Int(slots[at])) == word)
     if (slots[at] ^ writer) & word_bits == 0 {
       contested.push(word)
       break
+    }
+
+    // It does no harm to settle a word that only one core wrote.
+    searched += 1
+    if searched >= longest_search {
+      contested.push(word)
+      return
     }
 
     prove (at + 1) & (slots.size - 1) == if at + 1 == slots.size { 0 } else { at + 1 }

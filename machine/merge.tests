@@ -34,3 +34,24 @@ test "gangs with the very highest indexes still overlap" {
   merger.merge(edit gangs, edit memory, 0, edit overlaps)
   expect overlaps == [Overlap { round: 0, address: 0, size: 1, loser: 15, winner: 31 }]
 }
+
+test "of words that crowd the merge's table, just those that two cores wrote overlap" {
+  part = each(0, 255)
+  var gangs: List<Gang> = [Gang(0, 2)], memory = List.filled(1 << 18, u8(0))
+  addresses = List
+    .filled_by(memory.size / word_size, i => i * word_size)
+    .filter(address => first_slot(u64(address), 8) == part)
+
+  shared = addresses.filter(address => address % 3 == 0)
+  for address in shared { gangs[0].buffer.store(1, address, 1, 9) }
+  for address in addresses { gangs[0].buffer.store(0, address, 2, 0x0707) }
+  var merger = Merger(), overlaps = List<Overlap>()
+  merger.merge(edit gangs, edit memory, 0, edit overlaps)
+
+  expect merger.contested.size > shared.size + longest_search
+  expect overlaps
+    == shared.map(address => Overlap { round: 0, address, size: 1, loser: 0, winner: 1 })
+  for address in addresses {
+    expect memory.load_le64(address) == if shared.has(address) { 0x0709 } else { 0x0707 }
+  }
+}

@@ -212,6 +212,10 @@ pub inline fn first_slot(number: u64, bits: SlotBits) -> Size {
   Int((number *% 0x9e37_79b9_7f4a_7c15) >> (64 - bits))
 }
 
+// A search gives up after this many slots. That hardly ever happens by chance, but a program's
+// addresses can crowd one part of a table, and searching on would then take quadratic time.
+pub const longest_search = 32
+
 // Whether a search from `start` passes `slot` before it gets to `end`. It may wrap around.
 pub spec fn passes(start: Int, slot: Int, end: Int) -> Bool {
   if start <= end { start <= slot < end } else { start <= slot or slot < end }

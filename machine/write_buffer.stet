@@ -11,9 +11,9 @@ import ./row {
 }
 import ./rules { Writes, address_limit, byte_of, no_writes, same_writes, stored_byte }
 import ./write {
-  SlotBits, Width, Write, first_slot, holds_its_store, is_access, is_memory, load_number, number_in,
-  passes, place_of, same_bytes, slot_bits_for, stored_whole, word_has_bytes, word_of, word_size,
-  word_start,
+  SlotBits, Width, Write, first_slot, holds_its_store, is_access, is_memory, load_number,
+  longest_search, number_in, passes, place_of, same_bytes, slot_bits_for, stored_whole,
+  word_has_bytes, word_of, word_size, word_start,
 }
 
 // A log that's this long combines its writes before it grows, so that it can't grow without end.
@@ -25,12 +25,14 @@ type Base = Int where 1 <= it <= last_base
 
 // The log is the first `count` of `keys` and `values`. The first `indexed` of those are all to
 // different places, and are in the hash table, which is the start of `slots`. A slot has a position
-// in the log plus `base`. Lower numbers are vacant, so raising `base` empties the table. The
-// writes before `first_partial` are all of whole words.
+// in the log plus `base`. Lower numbers are vacant, so raising `base` empties the table. A place
+// whose search found no vacant slot has its position in `crowded_out` instead, since a program
+// can't predict a Map's hash. The writes before `first_partial` are all of whole words.
 //
 // `lowest` and `highest` have the addresses of the words at the ends of each core's span.
 // `searches` counts the words that `load_lanes` has had to look up in this round, and it passes
-// them to `search` in `wanted` and `found`. For the proofs, `homes` has each indexed write's slot.
+// them to `search` in `wanted` and `found`. For the proofs, `homes` has each indexed write's slot,
+// or -1 if it was crowded out.
 pub type WriteBuffer {
   keys: List<u64> = [],
   values: List<u64> = [],
@@ -40,6 +42,7 @@ pub type WriteBuffer {
   slots: List<Int> = [],
   slot_bits: SlotBits = 1,
   base: Base = 1,
+  crowded_out: Map<u64, Size> = Map(),
   pub readonly searches: Int = 0,
   lowest: Row = [u64.max_value(); lane_count],
   highest: Row = [0; lane_count],
@@ -49,7 +52,7 @@ pub type WriteBuffer {
 }
   claim @homes.size == @indexed <= @count <= @keys.size == @values.size
   claim is_log(@keys, @values, @count, @first_partial, @lowest, @highest)
-  claim is_index(@keys, @slots, @slot_bits, @base, @homes)
+  claim is_index(@keys, @slots, @slot_bits, @base, @crowded_out, @homes)
 
 // What one lane's core has stored in this round.
 pub spec fn WriteBuffer.writes(self, lane: Int) -> Writes { logged(@keys, @values, @count, lane) }
@@ -336,8 +339,14 @@ inline fn WriteBuffer.own_view(self, lane: Lane, address: u64, shared_word: u64)
     return shared_word
   }
 
+  prove are_apart(@keys, @count)
   proof only_write(@keys, @values, @count, position)
   prove @write(position).lane() == lane and @write(position).address() == Int(word_of(address))
+  prove every i in 0..word_size {
+    at = Int(word_of(address)) + i
+    @writes(lane).at(at) == @write(position).byte(lane, at)
+  }
+
   @write(position).over(shared_word)
 }
 
@@ -349,6 +358,8 @@ pub inline fn WriteBuffer.write(self, position: Size) -> Write {
 
 // Visits the writes and their positions, with each core's in the order that it made them.
 pub inline fn WriteBuffer.each_write(self, visit: fn(Int, Write)) {
+  // The type's claim says so too, but the guards below aren't proved without this.
+  prove @count <= @keys.size == @values.size
   (keys, values) = (@keys[..@count], @values[..@count])
   for i, key in keys { visit(i, Write { key, value: values[i] }) }
 }
@@ -415,8 +426,8 @@ fn WriteBuffer.index_the_rest(edit self) {
   @count = @indexed
 }
 
-// Moves a write up to follow the indexed ones, and gives it the vacant slot `at`.
-inline fn WriteBuffer.index(edit self, position: Size, write: Write, at: Size) {
+// Moves a write up to follow the indexed ones, and gives it the vacant slot `at` if there is one.
+inline fn WriteBuffer.index(edit self, position: Size, write: Write, at: Size?) {
   proved require @indexed <= position < @count < 1 << @slot_bits, @slot_bits > 1
   proved require write == entry(@keys, @values, position), @has_room_at(write.place(), at)
   proved require @first_partial <= @indexed or @first_partial >= @count
@@ -432,14 +443,19 @@ inline fn WriteBuffer.index(edit self, position: Size, write: Write, at: Size) {
 
   @keys[@indexed] = write.key
   @values[@indexed] = write.value
-  @slots[at] = @base + @indexed
-  @homes = proof_only(@homes + [at])
+  if at is some(slot) {
+    @slots[slot] = @base + @indexed
+  } else {
+    @crowded_out[write.place()] = @indexed
+  }
+
+  @homes = proof_only(@homes + [at else -1])
   @indexed += 1
 }
 
-// Returns the slot that has the place and its position in the log, or else the vacant slot where it
-// belongs.
-inline fn WriteBuffer.find(self, place: u64) -> (Size, Size?) {
+// Returns the place's position in the log. If it isn't indexed, the first result is the vacant slot
+// where it belongs, or none if it belongs in `crowded_out`.
+inline fn WriteBuffer.find(self, place: u64) -> (Size?, Size?) {
   proved require @slot_bits > 1
   claim if result.1 is some(position) {
     position < @indexed and place_at(@keys, position) == place
@@ -450,20 +466,20 @@ inline fn WriteBuffer.find(self, place: u64) -> (Size, Size?) {
   var at = first_slot(place, @slot_bits)
   spec start = at
   spec size = 1 << @slot_bits
-  spec vacant = vacancy(@slots, size, @base, @homes)
-  loop {
+  for searched in 0..longest_search {
+    invariant at == slot_after(start, searched, size) and is_full(@slots, @base, start, at, size)
     invariant every i in 0..@indexed {
-      place_at(@keys, i) != place or not passes(start, @homes[i], at)
+      place_at(@keys, i) != place or not passes(start, @homes[i], at) or @homes[i] < 0
     }
-
-    decreases if at <= vacant { vacant - at } else { vacant + size - at }
 
     if @slots[at] < @base { return (at, none) }
     position = @slots[at] - @base
-    if @keys[position] >> 8 == place { return (at, position) }
+    if @keys[position] >> 8 == place { return (none, position) }
     prove (at + 1) & (size - 1) == if at + 1 == size { 0 } else { at + 1 }
     at = (at + 1) & ((1 << @slot_bits) - 1)
   }
+
+  (none, @crowded_out.get(place))
 }
 
 fn WriteBuffer.empty_index(edit self, room: Size) {
@@ -477,6 +493,7 @@ fn WriteBuffer.empty_index(edit self, room: Size) {
     @base = 1
   }
 
+  @crowded_out.clear()
   (@indexed, @homes) = (0, proof_only([]))
   @slot_bits = slot_bits_for(max(room, 32))
   @slots.grow_to(1 << @slot_bits, 0)

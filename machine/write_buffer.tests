@@ -88,3 +88,30 @@ test "the index starts again when its base has no room to rise" {
 
   expect buffer.base < 9
 }
+
+test "a core sees its own writes to places that crowd the index, and only in that round" {
+  part = each(0, 255)
+  var memory = List.filled(1 << 20, u8(0x11)), buffer = WriteBuffer()
+  addresses = List
+    .filled_by(memory.size / word_size, i => i * word_size)
+    .filter(address => first_slot(place_of(5, u64(address)), 8) == part)
+
+  for round in 0..2 {
+    var private = copy memory
+    for offset in [round, 7] {
+      for i, address in addresses {
+        if i % 2 == round {
+          buffer.store(5, address + offset, 1, u64(i))
+          private[address + offset] = u8.wrap(i)
+        }
+      }
+
+      for address in addresses {
+        expect buffer.load(5, memory, address, 8) == private.load_le64(address)
+      }
+    }
+
+    expect buffer.crowded_out.size > longest_search
+    buffer.clear()
+  }
+}

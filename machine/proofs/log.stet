@@ -66,20 +66,53 @@ spec fn is_log(
 
 spec fn place_at(keys: [u64], position: Int) -> u64 { (keys.get(position) else 0) >> 8 }
 
-// `homes` has the slot of each indexed write. No search for one meets a vacant slot on its way.
-spec fn is_index(keys: [u64], slots: [Int], bits: SlotBits, base: Int, homes: [Int]) -> Bool {
+// `homes` has the slot of each indexed write, or -1 for one that's in `crowded_out`.
+spec fn is_index(
+  keys: [u64],
+  slots: [Int],
+  bits: SlotBits,
+  base: Int,
+  crowded_out: Map<u64, Size>,
+  homes: [Int],
+) -> Bool {
   opaque
   (if bits == 1 { homes.is_empty() } else { homes.size < 1 << bits <= slots.size })
+    and (bits == 1 or longest_search < 1 << bits)
     and are_homes(slots, 1 << bits, base, homes)
     and are_apart(keys, homes.size)
+    and are_crowded_out(keys, crowded_out, homes)
     and every i in 0..homes.size {
-      is_full(slots, base, first_slot(place_at(keys, i), bits), homes[i], 1 << bits)
+      reaches(slots, base, first_slot(place_at(keys, i), bits), homes[i], 1 << bits)
     }
 }
 
 spec fn are_homes(slots: [Int], size: Int, base: Int, homes: [Int]) -> Bool {
-  (every i in 0..homes.size { 0 <= homes[i] < size and slots.get(homes[i]) == base + i })
-    and every at in 0..slots.size { slots[at] < base or homes.get(slots[at] - base) == at }
+  (every i in 0..homes.size {
+    homes[i] == -1 or (0 <= homes[i] < size and slots.get(homes[i]) == base + i)
+  }) and every at in 0..slots.size { slots[at] < base or homes.get(slots[at] - base) == at }
+}
+
+// The Map has each write that has no slot, and only true positions.
+spec fn are_crowded_out(keys: [u64], crowded_out: Map<u64, Size>, homes: [Int]) -> Bool {
+  (every i in 0..homes.size { homes[i] >= 0 or crowded_out.get(place_at(keys, i)) == i })
+    and every place: u64 {
+      if crowded_out.get(place) is some(i) { i < homes.size and place_at(keys, i) == place }
+    }
+}
+
+// A search from `start` gets to `home` before it meets a vacant slot or gives up. If `home` is -1,
+// it meets no vacant slot at all.
+spec fn reaches(slots: [Int], base: Int, start: Int, home: Int, size: Int) -> Bool {
+  end = slot_after(start, longest_search, size)
+  if home < 0 {
+    is_full(slots, base, start, end, size)
+  } else {
+    passes(start, home, end) and is_full(slots, base, start, home, size)
+  }
+}
+
+spec fn slot_after(start: Int, steps: Int, size: Int) -> Int {
+  if start + steps < size { start + steps } else { start + steps - size }
 }
 
 // No two of the first `count` writes are to the same place.
@@ -93,27 +126,14 @@ spec fn is_full(slots: [Int], base: Int, start: Int, end: Int, size: Int) -> Boo
   every at in 0..min(size, slots.size) { not passes(start, at, end) or slots[at] >= base }
 }
 
-// The index doesn't have this place, and a search for it would end at this vacant slot.
-spec fn WriteBuffer.has_room_at(self, place: u64, at: Int) -> Bool {
-  0 <= at < 1 << @slot_bits <= @slots.size
-    and @slots[at] < @base
-    and is_full(@slots, @base, first_slot(place, @slot_bits), at, 1 << @slot_bits)
+// The index doesn't have this place, and a search for it would end at this vacant slot, or else
+// give up.
+spec fn WriteBuffer.has_room_at(self, place: u64, at: Size?) -> Bool {
+  (if at is some(slot) {
+    slot < 1 << @slot_bits <= @slots.size and @slots[slot] < @base
+  })
+    and reaches(@slots, @base, first_slot(place, @slot_bits), at else -1, 1 << @slot_bits)
     and every i in 0..@indexed { place_at(@keys, i) != place }
-}
-
-// A table always has a vacant slot, so every search ends.
-spec fn vacancy(slots: [Int], size: Int, base: Int, homes: [Int]) -> Int {
-  opaque
-
-  require homes.size < size <= slots.size, are_homes(slots, size, base, homes)
-  claim 0 <= result < size and slots[result] < base
-
-  found = slots[..size].find_where(slot => slot < base)
-  proof if found is none {
-    pigeonhole_in_range(slots[..size], slot => slot, base, base + homes.size)
-  }
-
-  found else 0
 }
 
 proof fn same_start(keys: [u64], values: [u64], new_keys: [u64], new_values: [u64], count: Int) {
