@@ -90,7 +90,6 @@ simd fn interpret(
 
     invariant at.is_valid(shared.program, allowance)
       and is_on_course(now, start, core, world, allowance)
-    invariant has_same_gaps(r, old r) and buffer.has_others_of(old buffer, lane)
     decreases at.remaining()
 
     proof takes_a_step(now, core, world, allowance)
@@ -127,9 +126,7 @@ inline fn take_step(
   claim has_same_gaps(r, old r) and buffer.has_others_of(old buffer, lane)
 
   step = shared.program[Int(at.next)]
-  spec effect = step.effect_in(r, 0, core, shared.world())
   proof step_is_instruction(shared.program, r, 0, before, core, shared.world())
-  proof column_after(r, Int(step.a), 0, effect.result(at.next + 1, before.writes, shared.memory))
   at.next += 1
   execute(step, edit at, edit r, edit buffer, lane, core, shared) catch cause {
     at.next -= 1

@@ -94,7 +94,6 @@ pub inline fn Convoy.new(
   }
 
   convoy.deadline = convoy.next.saturating_add(remaining)
-  proof none_is_behind(convoy, route.later)
   convoy
 }
 
@@ -354,7 +353,6 @@ inline fn Convoy.recount(
   if @credit < 0 { @leave(edit positions, route, proof_only(Int(allowance))) }
   spec before = self
   @write_positions(route, edit positions)
-  proof none_is_behind(self, route.later)
 
   @credit = patience
   deadlines = row_of(lane => route.origins[lane] +% allowance)
@@ -374,8 +372,6 @@ inline fn Convoy.recount(
           == Int(positions[lane]) + Int(allowance) - route.used(lane, positions[lane])
     }
   }
-
-  prove @is_within(route.origins, Int(allowance))
 }
 
 // Sets the position of each member.

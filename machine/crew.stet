@@ -398,7 +398,6 @@ pub fn Crew.first_fault(self) -> (Size, Fault)? {
   for done, gang in @gangs {
     invariant every id in 0..cores_before(@gangs, done) { cores[id].status is not :faulted(_) }
 
-    prove holds(gang, cores, @times())
     for lane in 0..gang.size {
       invariant every id in 0..gang.first_core + lane { cores[id].status is not :faulted(_) }
 

@@ -261,12 +261,7 @@ fn rivals_for(words: [Size], edit gangs: [Gang], memory_size: ProofOnly<Int>) ->
     is_wanted[first_slot(u64(word), bits)] = true
   }
 
-  prove every at in 0..address_limit {
-    runner_up(writes, at) < 0 or is_wanted[first_slot(u64(word_start(at)), bits)]
-  }
-
   for index, edit gang in gangs {
-    invariant are_rivals(rivals, writes, memory_size)
     invariant every rival in rivals { rival.core < cores_before(old gangs, index) }
 
     gang.buffer.combine()

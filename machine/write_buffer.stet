@@ -339,7 +339,6 @@ inline fn WriteBuffer.own_view(self, lane: Lane, address: u64, shared_word: u64)
     return shared_word
   }
 
-  prove are_apart(@keys, @count)
   proof only_write(@keys, @values, @count, position)
   prove @write(position).lane() == lane and @write(position).address() == Int(word_of(address))
   prove every i in 0..word_size {

@@ -39,11 +39,6 @@ proof fn drafted_one(gangs: [Gang], index: Int, start: [u8], before: [u8], memor
         } else {
           before[at]
         }
-  } by {
-    lane = gang.buffer.last_writer(at)
-    if gang.buffer.writes(lane).at(at) is not none {
-      prove written(writes, gang.first_core + lane, at) == memory[at]
-    }
   }
 }
 

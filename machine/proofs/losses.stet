@@ -85,8 +85,6 @@ proof fn sorted_by_loser(pieces: [Overlap], sorted: [Overlap], writes: [Writes],
     every i in 0..j {
       sorted[i].loser != sorted[j].loser or sorted[i].end() <= sorted[j].address
     }
-  } by {
-    tied_items_kept_order(sorted, pieces, i, j, (a, b) => -a.loser < -b.loser)
   }
 }
 
@@ -147,19 +145,8 @@ proof fn is_the_rest(
   } else if not loses(writes, loser, address) {
     is_the_rest(overlaps, index, writes, round, loser, address + 1)
   } else {
-    ends_with_its_run(overlaps, index, writes, round)
     is_the_rest(overlaps, index + 1, writes, round, loser, overlaps[index].end())
   }
-}
-
-proof fn ends_with_its_run(overlaps: [Overlap], index: Int, writes: [Writes], round: Int) {
-  require are_all_losses(overlaps, writes, round), are_in_order(overlaps), are_longest(overlaps)
-  require 0 <= index < overlaps.size
-
-  spec overlap = overlaps[index]
-  claim overlap.end() == loss_end(writes, overlap.loser, overlap.winner, overlap.address + 1)
-
-  prove overlap.is_true(writes, round)
 }
 
 pub proof fn no_losses(writes: [Writes], round: Int) {

@@ -174,15 +174,6 @@ proof fn same_stack(convoy: Convoy, before: Convoy, later: Meetings) {
   prove convoy.has_room(later)
 }
 
-proof fn none_is_behind(convoy: Convoy, later: Meetings) {
-  require convoy.is_stack(later)
-  claim every lane in 0..lane_count {
-    not has_lane(convoy.members, lane)
-      or has_lane(convoy.active, lane)
-      or convoy.waits[lane] >= convoy.nearest.at
-  }
-}
-
 // The cores in `lanes` have left the meetings from `place` on. If the one before that isn't theirs,
 // theirs has been put there.
 proof fn parked(
@@ -236,7 +227,6 @@ proof fn parked(
   prove every lane in 0..lane_count {
     not has_lane(lanes, lane) or convoy.is_waiting(later, lane)
   } by {
-    prove convoy.meeting(later, place + added - 1).at == at
     prove every level in 0..convoy.depth + 1 {
       has_lane(convoy.meeting(later, level).lanes, lane) == (level < place + added)
     }
@@ -252,7 +242,6 @@ proof fn parked(
     prove not has_lane(lanes, lane) and before.is_waiting(earlier, lane)
     own = before.waits[lane]
     prove before.nearest == before.meeting(earlier, before.depth)
-    prove convoy.nearest == convoy.meeting(later, convoy.depth)
     prove every level in 0..convoy.depth + 1 {
       has_lane(convoy.meeting(later, level).lanes, lane) == (own <= convoy.meeting(later, level).at)
     }
@@ -273,7 +262,6 @@ proof fn has_met(convoy: Convoy, before: Convoy, later: Meetings) {
   }
 
   unfold before.is_stack(later)
-  unfold convoy.is_stack(later)
   prove before.nearest == before.meeting(later, before.depth)
   prove every level in 0..convoy.depth + 1 {
     convoy.meeting(later, level) == before.meeting(later, level)

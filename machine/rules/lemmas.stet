@@ -136,8 +136,4 @@ pub spec fn Run.is_accounted_for(self) -> Bool {
 pub proof fn stays_accounted_for(run: Run) {
   require run.is_accounted_for(), every core in run.state.cores { core.used == 0 }
   claim run.after_round().is_accounted_for()
-
-  State { world, allowance, cores: start, .. } = run.state
-  cores = run_all(start, world, allowance)
-  prove every id in 0..start.size { start[id].status is :running or cores[id] == start[id] }
 }
