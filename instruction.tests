@@ -22,3 +22,11 @@ test "an unknown operation is refused" {
   bytes[16] = 0xff
   expect decode(bytes) fails :unknown_operation(16)
 }
+
+fn refusal(bytes: [u8]) -> Text {
+  _ = decode(bytes) catch error { return "{error}" }
+  "accepted"
+}
+
+expect refusal([0; 9]) == "the instruction at byte 8 is incomplete"
+expect refusal([0xff; 8]) == "the instruction at byte 0 has an unknown operation"

@@ -83,6 +83,18 @@ test "input that doesn't fit in memory is refused whole" {
   expect machine.memory() == [0, 7, 7]
 }
 
+fn input_refusal(address: Int, size: Size) -> Text {
+  var machine = machine_for("halt", 1)
+  machine.write(address, List.filled(size, u8(7))) catch error { return "{error}" }
+  "accepted"
+}
+
+test input_refusal {
+  -1, 1  => "memory has no room for 1 byte at address -1"
+  255, 2 => "memory has no room for 2 bytes at address 255"
+  256, 0 => "accepted"
+}
+
 test "a machine refuses bytes that aren't a program" {
   expect Machine([0, 0, 0], Config { cores: 1, memory_size: 0 }) fails :truncated(0)
 }
