@@ -3,10 +3,15 @@
 ## Open questions
 SPEC.md is a brief, so these were decided here. Replicas have to agree on each answer.
 
-- **Which fixed order?** Cores merge, and then synchronize, from core 0 upward in every round. So the highest core wins a byte that several wrote, and the lowest gets a free lock first.
+- **Which fixed order?** Cores merge, and then synchronize, from core 0 upward in every round. So the highest core wins a byte that several wrote, and the lowest gets a free lock first. A lock that cores wait for with plain loads, or release with a plain store, can then go to core 0 every time. An order that rotates each round would be fairer, but would change programs' results.
 - **What is "time lost waiting"?** It's counted in the machine's own ticks, one for each instruction, so that every replica reports the same. The merge takes no ticks. Spinning on a lock counts as work.
 - **Do equal writes overlap?** Yes. Two cores that write one byte in one round are reported, even if they wrote the same value.
-- **Should one core's fault stop the machine?** It doesn't. That core stops, its earlier writes are merged, and the others go on.
+- **Does a synchronizing instruction overlap a store?** No. A `swap` that replaces another core's store of the same round isn't reported, since it sees that store first.
+- **Should one core's fault stop the machine?** It doesn't. That core stops, its earlier writes are merged, and the others go on. Every later outcome is `:faulted`, even where a run only paused.
+- **Should a round's memory have a limit?** It has none but `cores` and `allowance`. 10,000 cores that keep storing to one byte take about 5 GB at the default allowance, and a host that runs out ends.
+- **Should a checkpoint be able to leave its process?** It can't, so a new standby has to replay all the input from round 0.
+- **Should the assembler refuse a label that looks like a register?** It doesn't, so with a label `r2`, `addi r1, r1, r2` adds that label's index.
+- **Does a lone carriage return end a line of assembly?** No, only LF or CR LF does, so a comment runs on past one.
 
 ## Rules that must always hold
 1. Memory is byte for byte the same for any number of host threads, and so is the whole report.
@@ -16,6 +21,7 @@ SPEC.md is a brief, so these were decided here. Replicas have to agree on each a
 5. Every write that loses to another core's in a merge is reported, and no other is.
 6. Every tick of a running core is reported either as work or as waiting.
 7. No program bytes can crash the host, or run for more rounds than it allowed.
+8. A round's time grows in step with its instructions, or nearly so, whichever addresses they use.
 
 ## Other rules
 - `halt` and a synchronizing instruction each use one instruction of the allowance, and one tick. An instruction that faults uses neither.

@@ -48,8 +48,8 @@ demo/main.stet runs payments on a primary and a standby. Build it with `stet bui
 | `memory()`, `registers(core)`, `status(core)`, `is_running()` | Read the state. A copy of a Machine is a checkpoint. |
 
 A report has:
-- `outcome`: `:halted`, `:out_of_rounds`, `:report_full`, or `:faulted(core, fault)` once any core has faulted.
-- `overlaps`: each run of bytes that one core lost to another in a merge. A race between a read and a write, or between different rounds, isn't an overlap.
+- `outcome`: `:halted`, `:out_of_rounds`, `:report_full`, or `:faulted(core, fault)` once any core has faulted. Other cores may still be running then, so ask `is_running()` whether to carry on.
+- `overlaps`: each run of bytes that one core lost to another in a merge. A race between a read and a write, between different rounds, or with a synchronizing instruction isn't an overlap.
 - `rounds`, `ticks`, and `times` for each core: ticks spent working, waiting for the merge, and waiting for other cores' turns to synchronize. An instruction takes one tick.
 
 ## The instruction set
@@ -71,7 +71,9 @@ Every core starts at instruction 0, with its 64-bit registers r0 to r255 at zero
 | `xadd a, c, [b + n]` | The same, but adds c to the word |
 | `cas a, c, [b + n]` | The same as `swap`, but sets the word only if it equals a |
 
-A core faults if it divides by zero, leaves the program, or uses an address that's outside memory or isn't a multiple of the access's width. Release a lock with `swap`, so that the next core in order can take it in the same round. After a plain store the lowest cores get it first, and can starve the rest.
+A core faults if it divides by zero, leaves the program, or uses an address that's outside memory or isn't a multiple of the access's width.
+
+For a fair lock, retry with `swap` and release with `swap`, so that the next core in order can take it in the same round. If it's released with a plain store, or the cores wait for it with plain loads, the lowest can starve the rest.
 
 ## What's proved
 machine/rules.stet and its parts say what the machine has to do, a byte and an instruction at a time, with no threads, gangs or logs. For every program, configuration and input, `Machine.run` is proved to leave the memory, registers and statuses that those rules give, and to return their report. That covers both interpreters, the shared log, the merge and its shortcuts, and moving cores between gangs in the middle of a round. So:
@@ -88,16 +90,17 @@ machine/rules.stet and its parts say what the machine has to do, a byte and an i
 
 ## Where the proofs stop
 - They take the compiler's word that a parallel loop gives the results of a plain one, and that vector instructions do what its library says.
-- They don't cover running out of the host's memory, or how long a run takes. Both grow with `cores` and `allowance`, which the host chooses.
+- They don't cover running out of the host's memory, or how long a run takes. Both grow with `cores` and `allowance`, which the host chooses. A round can take 100 bytes or more for each store, even if they're all to one address.
 - Two limits are checked at run time, and panic. A count of ticks or rounds has to fit in an Int, and that includes the totals of `waiting()` and `instructions()`. A round has to buffer fewer than 2^45 writes.
-- `registers(core)` and `status(core)` check at run time that the machine has such a core.
+- `registers(core)` and `status(core)` check at run time that the machine has such a core. An argument outside its type's range panics too, such as 0 cores, 0 threads or more than 2^56 rounds.
 
 ## What's only tested
 - That the rules say what this page does, such as each instruction's effect and the code of each operation. Random programs are compared with the plain machine in tests/plain.stet, which shares no code with the rules. Those tests include input between runs, pauses for a full report and checkpoints. machine/rules/harms.stet also proves a few things of the rules themselves.
 - Real threads and vector instructions. test/threads.sh compares 400 random programs with the plain machine, with AVX-512 and without.
 - The payment network's day. test/day.sh compares its start with the plain machine, and all of it with the results from before the package was tuned.
-- The assembler, and the text of faults, overlaps and errors.
-- That a log of writes to a few places stays short, and that cores spread over threads for long rounds.
+- The assembler, the text of faults and overlaps, and what each error says.
+- That no choice of addresses makes a round far slower. test/layouts.sh times records of every size up to 64 KiB, and addresses that are picked to collide in the hash tables.
+- That a log of writes to a few places stops growing, at about 2 MB for each gang, and that cores spread over threads for long rounds.
 
 ## Speed
 Up to sixteen cores form a gang, which runs each instruction on all of them at once with vector instructions. So a program is fastest when its cores run the same code in the same rounds. A core that strays from the others runs alone, at about a billion instructions a second. Other host threads join in only for long rounds, since waking one takes longer than a short round does. The merge runs on one thread.
