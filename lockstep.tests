@@ -65,6 +65,26 @@ test "a fault is reported even while another core spins" {
   expect machine.is_running()
 }
 
+// A slash separates lines of assembly.
+fn small_machine(source: Str, cores: Count) -> Machine {
+  Machine(assemble(source.replace("/", "\n")), Config { cores, memory_size: 16, allowance: 100 })
+}
+
+// Core 0 faults in the first round, and core 2 in the second. Core 1 never stops.
+const two_faults = "core r1 / bne r1, r0, 3 / divu r2, r1, r0 / fence / addi r2, r1, -2"
+  + " / bne r2, r0, 7 / ld64 r3, [r0 + 16] / fence / jmp 7"
+
+fn by_zero(instruction: u64) -> Fault { Fault { instruction, cause: :division_by_zero } }
+
+const past_the_end = Fault { instruction: 6, cause: :outside_memory(16) }
+
+test "an old fault hides neither a new one nor why a run paused" {
+  var machine = small_machine(two_faults, 3)
+  expect machine.run(1).outcome == :faulted(0, by_zero(2))
+  expect machine.run(1).outcome == :faulted(2, past_the_end)
+  expect machine.run(1).outcome == :out_of_rounds
+}
+
 test "an endless program stops after the rounds that it was given, and can carry on" {
   var machine = machine_for("addi r1, r1, 1\njmp 0", 1, 10)
   for rounds in [0, 3, 4] {
