@@ -19,7 +19,9 @@ import ./machine/crew { Crew }
 import ./machine/merge { Merger, count_writes }
 import ./machine/overlap { as_losses }
 import ./machine/round { have_reached, run_round }
-import ./machine/rules { Run, State, Time, World, first_faulted, is_named, new_core }
+import ./machine/rules {
+  Run, State, Time, World, faults_between, first_faulted, is_named, new_core,
+}
 import ./machine/status as stopping
 import ./machine/step { Step, are_steps_for, steps_for }
 import ./machine/timing { add_ticks, as_time }
@@ -28,6 +30,7 @@ import ./machine/write { is_memory, word_size }
 pub type InvalidProgram = instruction.InvalidProgram
 pub type Status = stopping.Status
 pub type Fault = stopping.Fault
+pub type CoreFault = stopping.CoreFault
 pub type Cause = stopping.Cause
 pub type Overlap = overlap.Overlap
 pub type CoreTime = timing.CoreTime
@@ -52,6 +55,7 @@ pub data Report {
   ticks: Int,
   times: List<CoreTime>,
   overlaps: List<Overlap>,
+  faults: List<CoreFault>,
 }
 
 // The ticks that all the cores together lost to waiting.
@@ -233,7 +237,18 @@ pub fn Machine.run(
 
   // The state and the whole report are those that the rules give, whatever `max_threads` is.
   claim @state() == expected.state and @config == old @config
-  claim result.tells_of(expected, max_rounds)
+  claim result.tells_of((old self).state(), expected, max_rounds)
+
+  // A core is listed once if it faulted in this run, and otherwise not at all.
+  claim every core in 0..@config.cores {
+    result.faults.count(listed => listed.core == core)
+      == Int((old self).status(core) is :running and @status(core) is :faulted(_))
+  }
+
+  // A machine with a fault never passes for one that finished cleanly.
+  claim if result.outcome is :halted {
+    every core in 0..@config.cores { @status(core) is :halted }
+  }
 
   // Every tick of a core that's still running is reported as work or as waiting.
   claim result.times.size == @config.cores and every core, time in result.times {
@@ -284,7 +299,9 @@ pub fn Machine.run(
     prove (old @core_registers)[id] == start.cores[id].registers
   }
 
+  var faults = List<CoreFault>()
   outcome: Outcome = if @crew.first_fault() is some((core, fault)) {
+    faults.push(CoreFault { core, fault })
     :faulted(core, fault)
   } else if not @crew.is_running() {
     :halted
@@ -294,23 +311,24 @@ pub fn Machine.run(
     :report_full
   }
 
-  Report { outcome, rounds, ticks, times, overlaps }
+  Report { outcome, rounds, ticks, times, overlaps, faults }
 }
 
-// Whether this is the report of a run by the rules.
-spec fn Report.tells_of(self, run: Run, max_rounds: Int) -> Bool {
+// Whether this is the report of a run by the rules, which began at `start`.
+spec fn Report.tells_of(self, start: State, run: Run, max_rounds: Int) -> Bool {
   (@rounds, @ticks) == (run.rounds, run.ticks)
     and @times.map(time => as_time(time)) == run.times
     and as_losses(@overlaps) == run.losses
-    and if first_faulted(run.state.cores) is some(id) {
+    and @faults == faults_between(start.cores, run.state.cores, start.world.core_count)
+    and if @faults.first() is some(first) {
+      @outcome == :faulted(first.core, first.fault)
+    } else if run.state.is_running() {
+      @outcome == if run.rounds == max_rounds { :out_of_rounds } else { :report_full }
+    } else if first_faulted(run.state.cores) is some(id) {
       @outcome is :faulted(core, fault)
         and core == id
         and run.state.cores[id].status == :faulted(fault)
-    } else if not run.state.is_running() {
-      @outcome is :halted
-    } else if run.rounds == max_rounds {
-      @outcome is :out_of_rounds
     } else {
-      @outcome is :report_full
+      @outcome is :halted
     }
 }

@@ -1,4 +1,4 @@
-// The rule that a payment network relies on, stated from outside the package.
+// The rules that a payment network relies on, stated from outside the package.
 
 import ./lockstep { Config, Count, Machine, Report }
 
@@ -26,6 +26,31 @@ pub fn standby_keeps_up(program: [u8], config: Config, calls: [Call]) -> Bool {
     }
 
     if not look_the_same(primary, standby) { return false }
+  }
+
+  true
+}
+
+// A host hears of a core's fault exactly once, in the report of the run in which it happens,
+// however it splits the rounds into runs. From then on, it's never told that the machine has
+// halted.
+pub fn hears_of_a_fault_once(program: [u8], config: Config, calls: [Call], core: Size) -> Bool {
+  require core < config.cores
+  claim if succeeds { result }
+
+  var machine = Machine(program, config), times_listed = 0
+  for call in calls {
+    invariant machine.config == config
+    invariant times_listed == Int(machine.status(core) is :faulted(_))
+
+    report = make(call, edit machine, call.primary_threads)
+    times_listed += report.faults.count(listed => listed.core == core)
+    if machine.status(core) is :faulted(fault) {
+      if times_listed != 1 or report.outcome is :halted { return false }
+      if report.faults.any(listed => listed.core == core and listed.fault != fault) { return false }
+    } else if times_listed != 0 {
+      return false
+    }
   }
 
   true

@@ -14,3 +14,18 @@ test "a standby keeps up with a primary that has more threads" {
 
   expect standby_keeps_up(program, Config { cores: 16, memory_size: 8, allowance: 3000 }, calls)
 }
+
+test "a host hears once of each core's fault, a round at a time" {
+  program = assemble("core r1\nagain: fence\naddi r1, r1, -1\nbge r1, r0, again")
+  call = Call {
+    address: 0,
+    input: [],
+    max_rounds: 1,
+    max_overlaps: 1,
+    primary_threads: none,
+    standby_threads: none,
+  }
+
+  config = Config { cores: 3, memory_size: 0 }
+  expect hears_of_a_fault_once(program, config, List.filled(6, call), each(0..3))
+}

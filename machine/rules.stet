@@ -4,7 +4,7 @@
 part rules/core, rules/rounds, rules/lemmas, rules/harms
 
 import ../instruction { Instruction, Operation }
-import ./status { Cause, Fault, Status }
+import ./status { Cause, CoreFault, Fault, Status }
 
 // No memory is larger than this.
 pub const address_limit = 1 << 37

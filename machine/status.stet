@@ -5,6 +5,8 @@ pub type Status = running | halted | faulted(Fault)
 // `instruction` is an index into the program. That instruction had no effect.
 pub data Fault { instruction: u64, cause: Cause }
 
+pub data CoreFault { core: Size, fault: Fault }
+
 // The cases with a number hold the address.
 pub type Cause = outside_program | outside_memory(u64) | misaligned(u64) | division_by_zero
 

@@ -98,7 +98,19 @@ test "a copy taken between runs catches up with a machine that never paused" (
   second = standby.run(12 - pause % 13)
   expect standby.memory() == primary.memory() and standby.rounds_run == primary.rounds_run
   expect first.overlaps + second.overlaps == whole.overlaps
-  expect first.ticks + second.ticks == whole.ticks and second.outcome == whole.outcome
+  expect (first.faults + second.faults).sorted_by(listed => listed.core) == whole.faults
+  expect first.ticks + second.ticks == whole.ticks
+
+  // A fault that the first run listed is only named again once no core is running.
+  expect second.outcome
+    == if second.faults is [lowest, ..] {
+      :faulted(lowest.core, lowest.fault)
+    } else if standby.is_running() {
+      :out_of_rounds
+    } else {
+      whole.outcome
+    }
+
   expect paused.rounds_run == first.rounds
 }
 
@@ -116,6 +128,52 @@ test "the sessions do pause for full reports, and have input taken and refused" 
   expect sessions.count(session => session.pauses > 0) > 10
   expect sessions.count(session => session.inputs > 0) > 40
   expect sessions.count(session => session.refusals > 0) > 10
+}
+
+// Each core takes a number of rounds that's drawn from the seed and its id. Then it halts, faults
+// in one of two ways, or races for ever.
+fn staggered_case(seed: u32) -> (List<u8>, Config) {
+  var rng = random.new(seed)
+  source = """
+           core r1
+           addi r1, r1, {rng.below(1000)}
+           mul  r1, r1, r1
+           muli r1, r1, {rng.below(1 << 31)}
+           shri r2, r1, 20
+           andi r2, r2, 7
+    delay: fence
+           addi r2, r2, -1
+           bge  r2, r0, delay
+           shri r2, r1, 24
+           andi r2, r2, {pick(edit rng, [1, 2, 3])}
+           addi r2, r2, fates
+           jr   r2
+    fates: halt
+           divu r1, r1, r0
+           ld16 r1, [r0 + 1]
+    race:  st8  r1, [r0]
+           jmp  race
+    """
+
+  (
+    assemble(source),
+    Config { cores: pick(edit rng, [2, 5, 16, 35]), memory_size: 32, allowance: 20 },
+  )
+}
+
+test "sessions whose cores fault in different runs agree with the plain machine" (seed: u32) {
+  (program, config) = staggered_case(seed)
+  expect run_session(program, config, Int(seed)) succeeds
+}
+
+test "those sessions do have faults in several runs, and pause as well" {
+  sessions = List.filled_by(40, seed => {
+    (program, config) = staggered_case(u32(seed))
+    run_session(program, config, seed)
+  })
+
+  expect sessions.count(session => session.runs_with_faults > 1) > 15
+  expect sessions.count(session => session.runs_with_faults > 1 and session.pauses > 0) > 3
 }
 
 test "the largest allowance and limits agree with the plain machine" {

@@ -1,7 +1,7 @@
 // A slow and obvious version of the machine, to test the real one against. It shares the types of a
 // report and none of the code: it reads the program's bytes as it goes, and buffers single bytes.
 
-import lockstep { Cause, Config, CoreTime, Fault, Outcome, Overlap, Report, Status }
+import lockstep { Cause, Config, CoreFault, CoreTime, Fault, Outcome, Overlap, Report, Status }
 
 pub data PlainCore {
   registers: [u64; 256] = [0; 256],
@@ -34,7 +34,7 @@ pub fn PlainMachine.write(edit self, address: Int, bytes: [u8]) -> Bool {
 }
 
 pub fn PlainMachine.run(edit self, max_rounds: Size, max_overlaps: Size = 1_000_000) -> Report {
-  var rounds = 0, ticks = 0, overlaps = List<Overlap>()
+  var rounds = 0, ticks = 0, overlaps = List<Overlap>(), faults = List<CoreFault>()
   var times = List.filled(@cores.size, CoreTime {})
   while rounds < max_rounds and @cores.any(core => core.status is :running) {
     // The cores take one step each in turn, where the real ones each run to the end.
@@ -43,7 +43,9 @@ pub fn PlainMachine.run(edit self, max_rounds: Size, max_overlaps: Size = 1_000_
       for id, edit core in @cores {
         if core.status is not :running or core.synchronizing is not none { continue }
         core.next = core.step(id, @config.cores, @program, @memory) catch cause {
-          core.status = :faulted(Fault { instruction: core.next, cause })
+          fault = Fault { instruction: core.next, cause }
+          core.status = :faulted(fault)
+          faults.push(CoreFault { core: id, fault })
           continue
         }
 
@@ -91,11 +93,15 @@ pub fn PlainMachine.run(edit self, max_rounds: Size, max_overlaps: Size = 1_000_
     :out_of_rounds
   }
 
-  for id, core in reverse @cores {
-    if core.status is :faulted(fault) { outcome = :faulted(id, fault) }
+  if @cores.all(core => core.status is not :running) {
+    for id, core in reverse @cores {
+      if core.status is :faulted(fault) { outcome = :faulted(id, fault) }
+    }
   }
 
-  Report { outcome, rounds, ticks, times, overlaps }
+  faults.sort_by(listed => listed.core)
+  if faults is [first, ..] { outcome = :faulted(first.core, first.fault) }
+  Report { outcome, rounds, ticks, times, overlaps, faults }
 }
 
 fn PlainMachine.overlaps(self, round: Int) -> List<Overlap> {

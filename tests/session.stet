@@ -10,7 +10,7 @@ import ./racy { pick }
 const runs = 8
 
 // What a session happened to try.
-pub data Session { pauses: Int = 0, inputs: Int = 0, refusals: Int = 0 }
+pub data Session { pauses: Int = 0, inputs: Int = 0, refusals: Int = 0, runs_with_faults: Int = 0 }
 
 pub data Disagreement { run: Int, part: Text }
 
@@ -41,6 +41,7 @@ pub fn run_session(program: [u8], config: Config, seed: Int) -> Session {
     if report != model.run(rounds, max_overlaps) { fail Disagreement { run, part: "the report" } }
     if not has_same_state(machine, model) { fail Disagreement { run, part: "the state" } }
     if report.rounds < rounds and machine.is_running() { session.pauses += 1 }
+    if not report.faults.is_empty() { session.runs_with_faults += 1 }
   }
 
   session

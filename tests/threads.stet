@@ -1,7 +1,7 @@
 // Runs random programs on real host threads, and compares each run with the plain machine. Ordinary
 // tests run everything on one thread, so test/threads.sh builds and runs this.
 
-import lockstep { Config, Count, Machine, Overlap, Report }
+import lockstep { Config, CoreFault, Count, Machine, Overlap, Report }
 import random
 
 import ./plain { PlainMachine }
@@ -41,15 +41,18 @@ fn agrees_when_threads_change(
   expected: Report,
 ) -> Bool {
   var machine = Machine(program, config), overlaps = List<Overlap>(), waiting = 0
+  var faults = List<CoreFault>()
   counts: List<Count?> = [none, 1, 3, 8, 2]
   for threads in counts {
     report = machine.run(rounds / counts.size, threads)
     overlaps.extend(report.overlaps)
+    faults.extend(report.faults)
     waiting += report.waiting()
   }
 
   machine.memory() == model.memory
     and overlaps == expected.overlaps
+    and faults.sorted_by(listed => listed.core) == expected.faults
     and waiting == expected.waiting()
 }
 

@@ -55,6 +55,7 @@ pub spec fn Core.run(self, id: Int, world: World, allowance: Int) -> Core {
   decreases max(allowance - @used, 0) + Int(@is_ready())
   claim @used <= result.used <= max(@used, allowance)
   claim not result.is_ready() or result.used >= allowance
+  claim @status is :running or result == self
 
   if not @is_ready() or @used >= allowance { return self }
   @step(id, world).run(id, world, allowance)

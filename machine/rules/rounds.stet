@@ -138,6 +138,13 @@ pub spec fn State.is_running(self) -> Bool {
   any core in @cores { core.status is :running }
 }
 
+// Whether each core that had halted or faulted still has the same status.
+pub spec fn stay_stopped(before: [Core], after: [Core]) -> Bool {
+  after.size == before.size and every id in 0..before.size {
+    before[id].status is :running or after[id].status == before[id].status
+  }
+}
+
 // A run so far: the state that it has reached, and what it has to report.
 pub spec data Run {
   state: State,
@@ -154,6 +161,7 @@ pub spec fn Run.after_round(self) -> Run {
   claim result.rounds == @rounds + 1 and result.state.rounds_run == @state.rounds_run + 1
   claim result.state.allowance == @state.allowance
   claim result.state.world == World { ..@state.world, memory: result.state.world.memory }
+  claim stay_stopped(@state.cores, result.state.cores)
 
   State { world, allowance, rounds_run, .. } = @state
   cores = run_all(@state.cores, world, allowance)
@@ -176,6 +184,7 @@ pub spec fn Run.finished(self, max_rounds: Int, max_losses: Int) -> Run {
   opaque
 
   decreases max_rounds - @rounds
+  claim stay_stopped(@state.cores, result.state.cores)
 
   if @rounds >= max_rounds or @losses.size >= max_losses or not @state.is_running() { return self }
   @after_round().finished(max_rounds, max_losses)
@@ -186,6 +195,31 @@ pub spec fn State.start(self) -> Run { Run { state: self, times: @cores.map(_ =>
 // All that a call of `Machine.run` has to do. The number of host threads isn't part of it.
 pub spec fn State.run(self, max_rounds: Int, max_losses: Int) -> Run {
   @start().finished(max_rounds, max_losses)
+}
+
+// The faults that happened between two states, in order of core, among the cores below `end`.
+pub spec fn faults_between(before: [Core], after: [Core], end: Size) -> List<CoreFault> {
+  opaque
+
+  require end <= before.size, end <= after.size
+  decreases end
+  claim every listed in result {
+    listed.core < end and after[listed.core].status == :faulted(listed.fault)
+  }
+
+  claim every id in 0..end {
+    result.count(listed => listed.core == id)
+      == Int(before[id].status is :running and after[id].status is :faulted(_))
+  }
+
+  if end == 0 { return [] }
+  core = end - 1
+  lower = faults_between(before, after, core)
+  if before[core].status is :running and after[core].status is :faulted(fault) {
+    lower + [CoreFault { core, fault }]
+  } else {
+    lower
+  }
 }
 
 // The lowest core that has faulted.
