@@ -7,7 +7,6 @@ SPEC.md is a brief, so these were decided here. Replicas have to agree on each a
 - **What is "time lost waiting"?** It's counted in the machine's own ticks, one for each instruction, so that every replica reports the same. The merge takes no ticks. Spinning on a lock counts as work.
 - **Do equal writes overlap?** Yes. Two cores that write one byte in one round are reported, even if they wrote the same value.
 - **Does a synchronizing instruction overlap a store?** No. A `swap` that replaces another core's store of the same round isn't reported, since it sees that store first.
-- **Should one core's fault stop the machine?** It doesn't. That core stops, its earlier writes are merged, and the others go on. Every later outcome is `:faulted`, even where a run only paused.
 - **Should a round's memory have a limit?** It has none but `cores` and `allowance`. 10,000 cores that keep storing to one byte take about 5 GB at the default allowance, and a host that runs out ends.
 - **Should a checkpoint be able to leave its process?** It can't, so a new standby has to replay all the input from round 0.
 - **Should the assembler refuse a label that looks like a register?** It doesn't, so with a label `r2`, `addi r1, r1, r2` adds that label's index.
@@ -22,12 +21,14 @@ SPEC.md is a brief, so these were decided here. Replicas have to agree on each a
 6. Every tick of a running core is reported either as work or as waiting.
 7. No program bytes can crash the host, or run for more rounds than it allowed.
 8. A round's time grows in step with its instructions, or nearly so, whichever addresses they use.
+9. Every fault is listed exactly once, in the report of the run in which it happened, however the rounds are split into runs and on any number of host threads.
+10. A machine on which any core has faulted never reports halted.
 
 ## Other rules
 - `halt` and a synchronizing instruction each use one instruction of the allowance, and one tick. An instruction that faults uses neither.
 - A core waits for nothing in the round in which it stops, or afterward.
 - An address that's both misaligned and outside memory is reported as misaligned.
 - An unknown operation anywhere in a program is refused when the machine is made. A jump's target is only checked when a core gets there.
-- If several cores have faulted, the outcome names the lowest.
+- The writes that a core made before its fault are still merged.
 - Counts of ticks and rounds are Ints, and one that would overflow panics instead of wrapping. That's the one exception to rule 7, besides the host running out of memory.
 - An overlap's round counts from the machine's start, while a report's rounds and ticks cover only that run.

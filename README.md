@@ -48,7 +48,11 @@ demo/main.stet runs payments on a primary and a standby. Build it with `stet bui
 | `memory()`, `registers(core)`, `status(core)`, `is_running()` | Read the state. A copy of a Machine is a checkpoint. |
 
 A report has:
-- `outcome`: `:halted`, `:out_of_rounds`, `:report_full`, or `:faulted(core, fault)` once any core has faulted. Other cores may still be running then, so ask `is_running()` whether to carry on.
+- `faults`: the faults that happened during this run, each with its `core` and its `fault`, from core 0 upward. A checkpoint doesn't list again what was listed before it was taken.
+- `outcome`: the first of these that applies.
+  1. `:faulted(core, fault)` with the first of `faults`, if there are any. Other cores may still be running then, so ask `is_running()` whether to carry on.
+  2. If no core is running, `:faulted(core, fault)` with the lowest core that has ever faulted, or `:halted` if none has. So alert on `faults`, since this outcome repeats.
+  3. `:out_of_rounds` if the run used all its rounds, or else `:report_full`.
 - `overlaps`: each run of bytes that one core lost to another in a merge. A race between a read and a write, between different rounds, or with a synchronizing instruction isn't an overlap.
 - `rounds`, `ticks`, and `times` for each core: ticks spent working, waiting for the merge, and waiting for other cores' turns to synchronize. An instruction takes one tick.
 
@@ -71,7 +75,7 @@ Every core starts at instruction 0, with its 64-bit registers r0 to r255 at zero
 | `xadd a, c, [b + n]` | The same, but adds c to the word |
 | `cas a, c, [b + n]` | The same as `swap`, but sets the word only if it equals a |
 
-A core faults if it divides by zero, leaves the program, or uses an address that's outside memory or isn't a multiple of the access's width.
+A core faults if it divides by zero, leaves the program, or uses an address that's outside memory or isn't a multiple of the access's width. That stops only its own core, and doesn't end the run.
 
 For a fair lock, retry with `swap` and release with `swap`, so that the next core in order can take it in the same round. If it's released with a plain store, or the cores wait for it with plain loads, the lowest can starve the rest.
 
@@ -82,6 +86,7 @@ machine/rules.stet and its parts say what the machine has to do, a byte and an i
 - A merge gives each byte the value from the highest core that wrote it, and changes no other byte. So writes to different bytes of one word all survive.
 - A synchronizing instruction ends its core's round, and is performed on the merged memory in order of core. `swap`, `xadd` and `cas` return the word that's there at their turn, store what the table above says, and change no other word.
 - The overlaps are exactly the bytes that lose in a merge, each with its winner, in runs that are as long as they can be and in one fixed order.
+- Each fault is listed exactly once, in the report of the run in which it happened, however the rounds are split into runs (proved.stet). Nothing else is listed, the list is in order of core, and the outcome is as given above. A machine on which a core has faulted never reports `:halted`.
 - For a core that's still running, work and waiting add up to the report's `ticks`. For one that has stopped they add up to no more, and no count is negative.
 - A run never takes more rounds than it was given, and takes fewer only if every core has stopped or the report is full.
 - A run always ends, and no program makes it panic, apart from the two limits below. `Machine(…)` and `write` never panic.
@@ -95,7 +100,7 @@ machine/rules.stet and its parts say what the machine has to do, a byte and an i
 - `registers(core)` and `status(core)` check at run time that the machine has such a core. An argument outside its type's range panics too, such as 0 cores, 0 threads or more than 2^56 rounds.
 
 ## What's only tested
-- That the rules say what this page does, such as each instruction's effect and the code of each operation. Random programs are compared with the plain machine in tests/plain.stet, which shares no code with the rules. Those tests include input between runs, pauses for a full report and checkpoints. machine/rules/harms.stet also proves a few things of the rules themselves.
+- That the rules say what this page does, such as each instruction's effect and the code of each operation. Random programs are compared with the plain machine in tests/plain.stet, which shares no code with the rules. Those tests include input between runs, pauses for a full report, checkpoints and cores that fault in different runs. machine/rules/harms.stet also proves a few things of the rules themselves.
 - Real threads and vector instructions. test/threads.sh compares 400 random programs with the plain machine, with AVX-512 and without.
 - The payment network's day. test/day.sh compares its start with the plain machine, and all of it with the results from before the package was tuned.
 - The assembler, the text of faults and overlaps, and what each error says.

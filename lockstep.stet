@@ -15,7 +15,7 @@ pub module
 must only panic explicitly
 
 import ./instruction { Instruction, decode }
-import ./machine/crew { Crew }
+import ./machine/crew { Crew, marks_faults }
 import ./machine/merge { Merger, count_writes }
 import ./machine/overlap { as_losses }
 import ./machine/round { have_reached, run_round }
@@ -44,11 +44,13 @@ pub type MemorySize = Size where it <= 1 << 37
 // `allowance` is the most instructions that a core runs in one round.
 pub data Config { cores: Count, memory_size: MemorySize, allowance: Count = 10_000 }
 
-// `faulted` names the lowest core that has ever faulted, even if others are still running.
+// `faulted` names the first of the report's faults, even if other cores are still running. If it
+// has none and every core has stopped, it names the lowest core that has ever faulted.
 pub type Outcome = halted | out_of_rounds | report_full | faulted(Size, Fault)
 
 // What happened during one call of `run`. An instruction takes one tick, and `times` has an item
 // for each core. `overlaps` is in order of round, then of loser from the highest, then of address.
+// `faults` is in order of core, and has none that an earlier run listed.
 pub data Report {
   outcome: Outcome,
   rounds: Int,
@@ -86,7 +88,8 @@ OutsideMemory is Shown {
 // A copy of a Machine is a checkpoint, which carries on exactly as the original does.
 //
 // A gang interleaves its cores' registers. So each run ends by copying them to `core_registers`,
-// for callers to borrow. Only `named_registers` can have changed.
+// for callers to borrow. Only `named_registers` can have changed. `is_fault_listed` says for each
+// core whether a report has listed its fault.
 pub type Machine {
   pub readonly config: Config,
   pub readonly rounds_run: Int,
@@ -96,11 +99,13 @@ pub type Machine {
   merger: Merger = Merger(),
   named_registers: List<u8>,
   core_registers: List<[u64; 256]>,
+  is_fault_listed: List<Bool>,
   instructions: ProofOnly<List<Instruction>>,
 } where core_registers.size == config.cores and padded_memory.size >= config.memory_size
   claim is_memory(@padded_memory) and are_steps_for(@program, @instructions)
   claim @crew.is_valid() and @crew.cores == @config.cores
   claim @crew.times() == @crew.states().map(_ => Time {})
+  claim marks_faults(@is_fault_listed, @crew.states())
   claim every core in @crew.states() { core.is_between_rounds(@instructions) }
   claim every number in 0..256 {
     @named_registers.has(u8(number)) or not is_named(@instructions, number)
@@ -152,6 +157,7 @@ pub fn Machine.new(program: [u8], config: Config) -> Machine fails InvalidProgra
     crew: Crew(config.cores),
     named_registers: named_registers(instructions),
     core_registers: List.filled(config.cores, [0; 256]),
+    is_fault_listed: List.filled(config.cores, false),
     instructions: proof_only(instructions),
   }
 }
@@ -299,12 +305,11 @@ pub fn Machine.run(
     prove (old @core_registers)[id] == start.cores[id].registers
   }
 
-  var faults = List<CoreFault>()
-  outcome: Outcome = if @crew.first_fault() is some((core, fault)) {
-    faults.push(CoreFault { core, fault })
-    :faulted(core, fault)
+  faults = @crew.list_faults(edit @is_fault_listed, proof_only(start.cores))
+  outcome: Outcome = if faults.first() is some(first) {
+    :faulted(first.core, first.fault)
   } else if not @crew.is_running() {
-    :halted
+    if @crew.first_fault() is some((core, fault)) { :faulted(core, fault) } else { :halted }
   } else if rounds == max_rounds {
     :out_of_rounds
   } else {

@@ -78,11 +78,67 @@ fn by_zero(instruction: u64) -> Fault { Fault { instruction, cause: :division_by
 
 const past_the_end = Fault { instruction: 6, cause: :outside_memory(16) }
 
+fn Report.listed(self) -> List<Text> { @faults.map(listed => "{listed}") }
+
 test "an old fault hides neither a new one nor why a run paused" {
   var machine = small_machine(two_faults, 3)
-  expect machine.run(1).outcome == :faulted(0, by_zero(2))
-  expect machine.run(1).outcome == :faulted(2, past_the_end)
-  expect machine.run(1).outcome == :out_of_rounds
+  first = machine.run(1)
+  expect first.outcome == :faulted(0, by_zero(2))
+  expect first.listed() == ["core 0: instruction 2 divides by zero"]
+
+  var checkpoint = copy machine
+  second = machine.run(1)
+  expect second.outcome == :faulted(2, past_the_end)
+  expect second.listed() == ["core 2: instruction 6 reaches outside memory at address 16"]
+  third = machine.run(1)
+  expect third.outcome == :out_of_rounds and third.faults == []
+  fourth = machine.run(0)
+  expect fourth.outcome == :out_of_rounds and fourth.faults == []
+  expect checkpoint.run(1) == second
+  expect checkpoint.run(1) == third
+}
+
+test "a run goes on after a fault, and lists each one" {
+  var machine = small_machine(two_faults, 3)
+  report = machine.run(3)
+  expect report.rounds == 3 and report.ticks == 9 and report.outcome == :faulted(0, by_zero(2))
+  expect report.faults
+    == [CoreFault { core: 0, fault: by_zero(2) }, CoreFault { core: 2, fault: past_the_end }]
+}
+
+test "a new fault outranks a full report, and an old one doesn't" {
+  var machine = small_machine("core r1 / divu r2, r1, r1 / st8 r1, [r0] / fence / jmp 2", 3)
+  first = machine.run(10, max_overlaps: 1)
+  expect first.rounds == 1 and first.overlaps.size == 1 and first.outcome == :faulted(0, by_zero(1))
+  expect first.listed() == ["core 0: instruction 1 divides by zero"]
+  second = machine.run(10, max_overlaps: 1)
+  expect second.rounds == 1 and second.overlaps.size == 1 and second.outcome == :report_full
+  expect second.faults == []
+}
+
+test "a machine with an old fault ends as faulted, though its other cores halt" {
+  var machine = small_machine("core r1 / divu r2, r1, r1 / fence / halt", 2)
+  expect machine.run(1).listed() == ["core 0: instruction 1 divides by zero"]
+  second = machine.run(10)
+  expect second.rounds == 1 and second.faults == [] and second.outcome == :faulted(0, by_zero(1))
+}
+
+test "the run in which the last core faults names it, and later runs name the lowest" {
+  var machine = small_machine("core r1 / divu r2, r1, r1 / fence / divu r2, r1, r0", 2)
+  expect machine.run(1).listed() == ["core 0: instruction 1 divides by zero"]
+  second = machine.run(10)
+  expect second.outcome == :faulted(1, by_zero(3))
+  expect second.listed() == ["core 1: instruction 3 divides by zero"]
+  third = machine.run(10)
+  expect third.rounds == 0 and third.faults == [] and third.outcome == :faulted(0, by_zero(1))
+}
+
+test "faults are listed in order of core, and not of time" {
+  var machine = small_machine("core r1 / bne r1, r0, 3 / fence / divu r2, r1, r0", 2)
+  report = machine.run(10)
+  expect report.rounds == 2 and report.outcome == :faulted(0, by_zero(3))
+  expect report.listed()
+    == ["core 0: instruction 3 divides by zero", "core 1: instruction 3 divides by zero"]
 }
 
 test "an endless program stops after the rounds that it was given, and can carry on" {

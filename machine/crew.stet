@@ -13,10 +13,10 @@ import ./layout {
 }
 import ./row { Lane, first_lane, has_lane, lane_count }
 import ./rules {
-  Core, Queue, Time, World, address_limit, all_carry_on, all_finished, first_faulted, longest,
-  new_core, run_all, times_after, turns,
+  Core, Queue, Time, World, address_limit, all_carry_on, all_finished, faults_between,
+  first_faulted, longest, new_core, run_all, stay_stopped, times_after, turns,
 }
-import ./status { Fault, Status }
+import ./status { CoreFault, Fault, Status }
 import ./step { Step, are_steps_for, register }
 import ./timing { CoreTime, Times, as_time }
 
@@ -383,6 +383,38 @@ inline fn copy_lane(gang: Gang, lane: Lane, numbers: [u8], edit registers: [u64;
   claim is_copied(registers, gang.core(lane), numbers, old registers)
 
   for number in numbers { registers[number] = gang.register(lane, register(number)) }
+}
+
+// Returns the faults of the cores that aren't marked in `is_listed`, and marks those.
+pub fn Crew.list_faults(
+  self,
+  edit is_listed: [Bool],
+  before: ProofOnly<List<Core>>,
+) -> List<CoreFault> {
+  spec cores = @states()
+  proved require @is_valid(), stay_stopped(before, cores), marks_faults(is_listed, before)
+  claim result == faults_between(before, cores, @cores) and marks_faults(is_listed, cores)
+
+  var faults = List<CoreFault>()
+  proof unfold faults_between(before, cores, 0)
+  for done, gang in @gangs {
+    invariant faults == faults_between(before, cores, cores_before(@gangs, done))
+    invariant are_marked_up_to(cores_before(@gangs, done), is_listed, before, cores)
+
+    for lane in 0..gang.size {
+      invariant faults == faults_between(before, cores, gang.first_core + lane)
+      invariant are_marked_up_to(gang.first_core + lane, is_listed, before, cores)
+
+      core = gang.first_core + lane
+      proof unfold faults_between(before, cores, core + 1)
+      if gang.statuses[lane] is :faulted(fault) and not is_listed[core] {
+        faults.push(CoreFault { core, fault })
+        is_listed[core] = true
+      }
+    }
+  }
+
+  faults
 }
 
 // The lowest core that has faulted, and its fault.

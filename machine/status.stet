@@ -22,3 +22,7 @@ Fault is Shown {
     "instruction {@instruction} {problem}"
   }
 }
+
+CoreFault is Shown {
+  fn text(self) -> Text { "core {@core}: {@fault}" }
+}
