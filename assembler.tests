@@ -58,3 +58,9 @@ test refusal {
   "jmp nowhere"        => "line 1: the label 'nowhere' isn't defined"
   ""                   => "accepted"
 }
+
+test "a label can't pass for a register" {
+  expect refusal("set r2, 500\nr2: addi r1, r1, r2\nhalt") == "line 2: 'r2' can't be a label"
+  expect refusal("set r2, 500\naddi r1, r1, r2\nhalt")
+    == "line 2: 'r2' isn't a signed 32-bit number"
+}
