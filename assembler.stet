@@ -118,6 +118,9 @@ fn parse_register(text: Str) -> u8 fails Problem {
 
 // Reads a label, or a decimal or hexadecimal number that may be negative.
 fn parse_number(text: Str, labels: Labels) -> i32 fails Problem {
+  // No word can be read both ways, whatever labels there are.
+  claim if succeeds { parse_register(text) fails }
+
   unsigned = text.trim_prefix("-").trim()
   magnitude = if is_label(unsigned) {
     labels.get(unsigned) else fail :unknown_label(unsigned)

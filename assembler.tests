@@ -64,3 +64,22 @@ test "a label can't pass for a register" {
   expect refusal("set r2, 500\naddi r1, r1, r2\nhalt")
     == "line 2: 'r2' isn't a signed 32-bit number"
 }
+
+test "a word can be a label or look like a register, but never both" {
+  letters = each("r", "R", "rr", "_r", "retry")
+  digits = each("", "0", "2", "9", "007", "255", "256", "9".repeat(30))
+  ending = each("", "d", "_", "r2")
+  use = each("jmp #", "set r1, #", "addi r1, r1, -#", "ld64 r1, [r3 + #]", "cas r1, r2, [r3 - #]")
+  word = "{letters}{digits}{ending}"
+  statement = use.replace("#", word)
+  is_negated = use.has('-')
+  if letters == "r" and digits != "" and ending == "" {
+    number = if is_negated { "-{word}" } else { word }
+    expect refusal(statement) == "line 1: '{number}' isn't a signed 32-bit number"
+    expect refusal("{word}: halt") == "line 1: '{word}' can't be a label"
+    expect refusal("{statement}\n{word}: halt") == "line 2: '{word}' can't be a label"
+  } else {
+    expect decode(assemble("{statement}\n{word}: halt"))[0].n == if is_negated { -1 } else { 1 }
+    expect refusal("core {word}") == "line 1: '{word}' isn't a register from r0 to r255"
+  }
+}
