@@ -9,7 +9,6 @@ SPEC.md is a brief, so these were decided here. Replicas have to agree on each a
 - **Does a synchronizing instruction overlap a store?** No. A `swap` that replaces another core's store of the same round isn't reported, since it sees that store first.
 - **Should a round's memory have a limit?** It has none but `cores` and `allowance`. 10,000 cores that keep storing to one byte take about 5 GB at the default allowance, and a host that runs out ends.
 - **Should a checkpoint be able to leave its process?** It can't, so a new standby has to replay all the input from round 0.
-- **Should the assembler refuse a label that looks like a register?** It doesn't, so with a label `r2`, `addi r1, r1, r2` adds that label's index.
 - **Does a lone carriage return end a line of assembly?** No, only LF or CR LF does, so a comment runs on past one.
 
 ## Rules that must always hold
@@ -29,6 +28,7 @@ SPEC.md is a brief, so these were decided here. Replicas have to agree on each a
 - A core waits for nothing in the round in which it stops, or afterward.
 - An address that's both misaligned and outside memory is reported as misaligned.
 - An unknown operation anywhere in a program is refused when the machine is made. A jump's target is only checked when a core gets there.
+- Defining a label that looks like a register is refused as an invalid label, and using one where a number belongs is refused as not a number. If a program does both, the definition is reported.
 - The writes that a core made before its fault are still merged.
 - Counts of ticks and rounds are Ints, and one that would overflow panics instead of wrapping. That's the one exception to rule 7, besides the host running out of memory.
 - An overlap's round counts from the machine's start, while a report's rounds and ticks cover only that run.

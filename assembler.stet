@@ -6,6 +6,7 @@
 //           bne   r1, r0, again
 //
 // A label stands for the index of the next instruction, and can be used in place of any number.
+// It can't look like a register.
 
 pub module
 
@@ -150,4 +151,11 @@ fn is_label(text: Str) -> Bool {
   text.bytes is [first, ..]
     and not first.is_digit()
     and text.bytes.all(byte => byte.is_letter() or byte.is_digit() or byte == '_')
+    and not looks_like_register(text)
+}
+
+// There needn't be such a register, so this is true of "r256" too.
+fn looks_like_register(text: Str) -> Bool {
+  digits = text.strip_prefix("r") else return false
+  not digits.is_empty() and digits.bytes.all(byte => byte.is_digit())
 }

@@ -54,6 +54,13 @@ test refusal {
   "set r1,"            => "line 1: '' isn't a signed 32-bit number"
   "ld8 r1, r2"         => "line 1: 'r2' isn't an address such as [r1 + 8]"
   "1st: halt"          => "line 1: '1st' can't be a label"
+  "r256: halt"         => "line 1: 'r256' can't be a label"
+  "r007: halt"         => "line 1: 'r007' can't be a label"
+  "r: jmp r"           => "accepted"
+  "r2d: jmp r2d"       => "accepted"
+  "R2: jmp R2"         => "accepted"
+  "retry: jmp retry"   => "accepted"
+  "ld64 r1, [r3 + r2]" => "line 1: 'r2' isn't a signed 32-bit number"
   "a: halt\na: halt"   => "line 2: the label 'a' is already defined"
   "jmp nowhere"        => "line 1: the label 'nowhere' isn't defined"
   ""                   => "accepted"
