@@ -90,3 +90,13 @@ test "a word can be a label or look like a register, but never both" {
     expect refusal("core {word}") == "line 1: '{word}' isn't a register from r0 to r255"
   }
 }
+
+test "a comment ends at a lone carriage return" {
+  expect decode(assemble("set r1, 5 ; fee\raddi r1, r1, 2\nhalt")) == [
+    Instruction { operation: :set, a: 1, n: 5 },
+    Instruction { operation: :add_n, a: 1, b: 1, n: 2 },
+    Instruction { operation: :halt },
+  ]
+
+  expect refusal("halt\rhalt\r\n\roops") == "line 4: there's no operation named 'oops'"
+}
