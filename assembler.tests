@@ -100,3 +100,37 @@ test "a comment ends at a lone carriage return" {
 
   expect refusal("halt\rhalt\r\n\roops") == "line 4: there's no operation named 'oops'"
 }
+
+table Ending | bytes: Str {
+  lf         | "\n"
+  cr_lf      | "\r\n"
+  cr         | "\r"
+}
+
+data Line { has_label: Bool, has_instruction: Bool, has_comment: Bool, ending: Ending }
+
+test "every line counts once, and loses no instruction, however the lines end" (lines: List<Line>) {
+  var source = "", expected = List<Instruction>()
+  for index, line in lines {
+    var text = if line.has_label { "at{index}:" } else { "" }
+    if line.has_instruction {
+      text.add("set r1, {if line.has_label { "at{index}" } else { "{expected.size}" }}")
+      expected.push(Instruction { operation: :set, a: 1, n: i32(expected.size) })
+    }
+
+    if line.has_comment { text.add("; note: halt") }
+
+    // With nothing between them, a CR and an LF would be one ending.
+    if source.ends_with("\r") and text.is_empty() and line.ending is :lf { text.add(" ") }
+    source.add("{text}{line.ending.bytes}")
+  }
+
+  expect decode(assemble(source)) == expected
+  expect refusal("{source}oops") == "line {lines.size + 1}: there's no operation named 'oops'"
+  expect refusal("{source}1st:") == "line {lines.size + 1}: '1st' can't be a label"
+}
+
+test "a byte order mark is skipped, however the lines end" {
+  ending = each(Ending.all).bytes
+  expect assemble("\u{feff}fence{ending}halt{ending}") == assemble("fence\nhalt")
+}
