@@ -9,7 +9,7 @@ SPEC.md is a brief, so these were decided here. Replicas have to agree on each a
 - **Does a synchronizing instruction overlap a store?** No. A `swap` that replaces another core's store of the same round isn't reported, since it sees that store first.
 - **Should a round's memory have a limit?** It has none but `cores` and `allowance`. 10,000 cores that keep storing to one byte take about 5 GB at the default allowance, and a host that runs out ends.
 - **Should a checkpoint be able to leave its process?** It can't, so a new standby has to replay all the input from round 0.
-- **Does a lone carriage return end a line of assembly?** No, only LF or CR LF does, so a comment runs on past one.
+- **Should any other character end a line of assembly?** Only LF, CR LF and CR do. So a comment runs on past a form feed, U+0085, U+2028 or U+2029, which a few editors show as a line break.
 
 ## Rules that must always hold
 1. Memory is byte for byte the same for any number of host threads, and so is the whole report.
@@ -22,6 +22,7 @@ SPEC.md is a brief, so these were decided here. Replicas have to agree on each a
 8. A round's time grows in step with its instructions, or nearly so, whichever addresses they use.
 9. Every fault is listed exactly once, in the report of the run in which it happened, however the rounds are split into runs and on any number of host threads.
 10. A machine on which any core has faulted never reports halted.
+11. A program assembles to the same bytes whichever of the three line endings it uses.
 
 ## Other rules
 - `halt` and a synchronizing instruction each use one instruction of the allowance, and one tick. An instruction that faults uses neither.

@@ -59,7 +59,7 @@ A report has:
 ## The instruction set
 Every core starts at instruction 0, with its 64-bit registers r0 to r255 at zero. Programs leave r0 at zero by convention. The program isn't in memory, so it can't change. `n` is a signed 32-bit number or a label, and is extended to 64 bits with its sign. instruction.stet has the eight-byte encoding, with `encode` and `decode`.
 
-In assembly, a word that's a small `r` and then only digits is never a label, whether or not there's such a register.
+In assembly, LF, CR LF and a lone CR each end one line. A word that's a small `r` and then only digits is never a label, whether or not there's such a register.
 
 | Instruction | Effect |
 |-|-|
@@ -106,7 +106,8 @@ machine/rules.stet and its parts say what the machine has to do, a byte and an i
 - That the rules say what this page does, such as each instruction's effect and the code of each operation. Random programs are compared with the plain machine in tests/plain.stet, which shares no code with the rules. Those tests include input between runs, pauses for a full report, checkpoints and cores that fault in different runs. machine/rules/harms.stet also proves a few things of the rules themselves.
 - Real threads and vector instructions. test/threads.sh compares 400 random programs with the plain machine, with AVX-512 and without.
 - The payment network's day. test/day.sh compares its start with the plain machine, and all of it with the results from before the package was tuned.
-- The rest of the assembler, the text of faults and overlaps, and what each error says.
+- The rest of the assembler, including that it gives the same bytes for any line endings.
+- The text of faults and overlaps, and what each error says.
 - That no choice of addresses makes a round far slower. test/layouts.sh times records of every size up to 64 KiB, and addresses that are picked to collide in the hash tables.
 - That a log of writes to a few places stops growing, at about 2 MB for each gang, and that cores spread over threads for long rounds.
 

@@ -48,9 +48,12 @@ InvalidAssembly is Shown {
 type Labels = Map<Text, Size>
 
 pub fn assemble(source: Str) -> List<u8> fails InvalidAssembly {
+  // `lines` doesn't end a line at a lone carriage return, but an editor does.
+  with_line_feeds = source.replace("\r\n", "\n").replace("\r", "\n")
+
   // A jump may name a later label, so all the labels are collected first.
   var labels = Labels(), statements = List<(Int, Str)>()
-  for index, text in source.lines() {
+  for index, text in with_line_feeds.lines() {
     line = index + 1
     (code, _) = text.cut(';')
     (before_colon, after_colon) = code.cut(':')
