@@ -1,14 +1,6 @@
 # Notes
 
 ## Open questions
-SPEC.md is a brief, so these were decided here. Replicas have to agree on each answer.
-
-- **Which fixed order?** Cores merge, and then synchronize, from core 0 upward in every round. So the highest core wins a byte that several wrote, and the lowest gets a free lock first. A lock that cores wait for with plain loads, or release with a plain store, can then go to core 0 every time. An order that rotates each round would be fairer, but would change programs' results.
-- **What is "time lost waiting"?** It's counted in the machine's own ticks, one for each instruction, so that every replica reports the same. The merge takes no ticks. Spinning on a lock counts as work.
-- **Do equal writes overlap?** Yes. Two cores that write one byte in one round are reported, even if they wrote the same value.
-- **Does a synchronizing instruction overlap a store?** No. A `swap` that replaces another core's store of the same round isn't reported, since it sees that store first.
-- **Should a round's memory have a limit?** It has none but `cores` and `allowance`. 10,000 cores that keep storing to one byte take about 5 GB at the default allowance, and a host that runs out ends.
-- **Should a checkpoint be able to leave its process?** It can't, so a new standby has to replay all the input from round 0.
 - **Should any other character end a line of assembly?** Only LF, CR LF and CR do. So a comment runs on past a form feed, U+0085, U+2028 or U+2029, which a few editors show as a line break.
 
 ## Rules that must always hold
@@ -25,6 +17,10 @@ SPEC.md is a brief, so these were decided here. Replicas have to agree on each a
 11. A program assembles to the same bytes whichever of the three line endings it uses.
 
 ## Other rules
+- Two cores that write one byte in one round overlap, even if they wrote the same value.
+- Spinning on a lock counts as work, and the merge takes no ticks.
+- A round's memory is limited only by `cores` and `allowance`. 10,000 cores that keep storing to one byte take about 5 GB at the default allowance, and a host that runs out ends.
+- A checkpoint can't leave its process, so a new standby has to replay all the input from round 0.
 - `halt` and a synchronizing instruction each use one instruction of the allowance, and one tick. An instruction that faults uses neither.
 - A core waits for nothing in the round in which it stops, or afterward.
 - An address that's both misaligned and outside memory is reported as misaligned.
