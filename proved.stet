@@ -40,7 +40,6 @@ pub fn hears_of_a_fault_once(program: [u8], config: Config, calls: [Call], core:
 
   var machine = Machine(program, config), times_listed = 0
   for call in calls {
-    invariant machine.config == config
     invariant times_listed == Int(machine.status(core) is :faulted(_))
 
     report = make(call, edit machine, call.primary_threads)
