@@ -122,8 +122,9 @@ fn parse_register(text: Str) -> u8 fails Problem {
 
 // Reads a label, or a decimal or hexadecimal number that may be negative.
 fn parse_number(text: Str, labels: Labels) -> i32 fails Problem {
-  // No word can be read both ways, whatever labels there are.
+  // No word can be read both ways, whatever labels there are, even after a minus sign.
   claim if succeeds { parse_register(text) fails }
+  claim if succeeds and text.strip_prefix("-") is some(word) { parse_register(word.trim()) fails }
 
   unsigned = text.trim_prefix("-").trim()
   magnitude = if is_label(unsigned) {
