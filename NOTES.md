@@ -1,7 +1,7 @@
 # Notes
 
 ## Open questions
-- **Should any other character end a line of assembly?** Only LF, CR LF and CR do. So a comment runs on past a form feed, U+0085, U+2028 or U+2029, which a few editors show as a line break.
+- **Do checkpoints and segments have to prove who made them?** The ticket only asks that a forged one can't crash the host or overrun its rounds. So they have a checksum and no signature, and a well-formed forgery is accepted. Until that's settled, send them over a channel that you trust, and compare digests.
 
 ## Rules that must always hold
 1. Memory is byte for byte the same for any number of host threads, and so is the whole report.
@@ -15,12 +15,19 @@
 9. Every fault is listed exactly once, in the report of the run in which it happened, however the rounds are split into runs and on any number of host threads.
 10. A machine on which any core has faulted never reports halted.
 11. A program assembles to the same bytes whichever of the three line endings it uses.
+12. A restored machine is in exactly the state that was saved, and a standby that has caught up is in exactly the state in which the segment was taken. From there, each gives the same answers as the original would.
+13. A refused checkpoint or segment changes nothing.
+14. No checkpoint or segment, even a forged one, can crash the host or run more rounds than it allowed.
+15. A segment from another program, configuration or past input never matches.
+16. Equal states have equal digests, however they came about, and any difference changes the digest.
+17. Checkpoints, segments and digests are the same bytes on any host, for any threads, and however the rounds were split into runs.
+18. Every release reads the checkpoints and segments of earlier ones. Bytes that are cut short, extended, damaged or of an unknown version are refused, with the reason.
+19. A segment takes at most 256 bytes, plus each write's bytes and 32 more for each write. Memory that's zero takes next to no room in a checkpoint.
 
 ## Other rules
 - Two cores that write one byte in one round overlap, even if they wrote the same value.
 - Spinning on a lock counts as work, and the merge takes no ticks.
 - A round's memory is limited only by `cores` and `allowance`. 10,000 cores that keep storing to one byte take about 5 GB at the default allowance, and a host that runs out ends.
-- A checkpoint can't leave its process, so a new standby has to replay all the input from round 0.
 - `halt` and a synchronizing instruction each use one instruction of the allowance, and one tick. An instruction that faults uses neither.
 - A core waits for nothing in the round in which it stops, or afterward.
 - An address that's both misaligned and outside memory is reported as misaligned.
@@ -29,3 +36,9 @@
 - The writes that a core made before its fault are still merged.
 - Counts of ticks and rounds are Ints, and one that would overflow panics instead of wrapping. That's the one exception to rule 7, besides the host running out of memory.
 - An overlap's round counts from the machine's start, while a report's rounds and ticks cover only that run.
+- No character but LF and CR ends a line of assembly. So a comment runs on past a form feed, U+0085, U+2028 or U+2029.
+- Past input is the exact series of accepted writes, each with its round and address. A write of no bytes counts, and so does one that changes nothing. Two small writes don't match one large one.
+- Two programs are the same only if their bytes are, including the fields that an operation ignores.
+- Starting to record while recording changes nothing. A copy of a recording machine records too, and has what the original had kept.
+- A checkpoint of more than 2^62 rounds is refused as damaged. No machine gets that far, and a forged count could otherwise overflow.
+- A forged segment can go on past the round in which every core stops. The standby then stops there without catching up, and following again is refused as a mismatch.
