@@ -134,3 +134,9 @@ test "a byte order mark is skipped, however the lines end" {
   ending = each(Ending.all).bytes
   expect assemble("\u{feff}fence{ending}halt{ending}") == assemble("fence\nhalt")
 }
+
+test "no other character ends a line" {
+  other = each("\u{b}", "\u{c}", "\u{85}", "\u{2028}", "\u{2029}")
+  expect assemble("fence ; note{other}halt") == assemble("fence")
+  expect refusal("fence ; note{other}\noops") == "line 2: there's no operation named 'oops'"
+}
