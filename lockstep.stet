@@ -14,6 +14,10 @@ pub module
 
 must only panic explicitly
 
+part digest
+
+import sha256 { Sha256, sha256 }
+
 import ./instruction { Instruction, decode }
 import ./machine/crew { Crew, marks_faults }
 import ./machine/merge { Merger, count_writes }
@@ -94,6 +98,7 @@ pub type Machine {
   pub readonly config: Config,
   pub readonly rounds_run: Int,
   program: List<Step>,
+  program_hash: [u8; 32],
   padded_memory: List<u8>,
   crew: Crew,
   merger: Merger = Merger(),
@@ -102,7 +107,7 @@ pub type Machine {
   is_fault_listed: List<Bool>,
   instructions: ProofOnly<List<Instruction>>,
 } where core_registers.size == config.cores and padded_memory.size >= config.memory_size
-  claim is_memory(@padded_memory) and are_steps_for(@program, @instructions)
+  claim @rounds_run >= 0 and is_memory(@padded_memory) and are_steps_for(@program, @instructions)
   claim @crew.is_valid() and @crew.cores == @config.cores
   claim @crew.times() == @crew.states().map(_ => Time {})
   claim marks_faults(@is_fault_listed, @crew.states())
@@ -153,6 +158,7 @@ pub fn Machine.new(program: [u8], config: Config) -> Machine fails InvalidProgra
     config,
     rounds_run: 0,
     program: steps_for(instructions),
+    program_hash: sha256(program),
     padded_memory: List.filled(config.memory_size.round_up(word_size), u8(0)),
     crew: Crew(config.cores),
     named_registers: named_registers(instructions),

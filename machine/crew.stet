@@ -456,3 +456,12 @@ pub fn Crew.status(self, core: Size) -> Status {
   size = @gangs[0].size
   @gangs[core / size].statuses[core % size]
 }
+
+pub fn Crew.next_instruction(self, core: Size) -> u64 {
+  proved require @is_valid(), core < @cores
+  claim result == @states()[core].next
+
+  proof found_by_division(@gangs, @cores, core)
+  size = @gangs[0].size
+  @gangs[core / size].next[core % size]
+}

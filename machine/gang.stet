@@ -47,7 +47,7 @@ pub type Gang {
   pub readonly running: Lanes,
   pub readonly synchronizing: Lanes = 0,
   paused: Lanes = 0,
-  next: Row = [0; lane_count],
+  pub readonly next: Row = [0; lane_count],
   used: Row = [0; lane_count],
   pub readonly longest: Size = 0,
   used_alone: Int = 0,

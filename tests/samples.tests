@@ -1,0 +1,14 @@
+// The machines that the tests of digests, checkpoints and segments share.
+
+import lockstep { Config, Machine }
+import lockstep/assembler { assemble }
+
+pub const usual = Config { cores: 2, memory_size: 32, allowance: 100 }
+
+// In each round, both cores race for byte 16, and add the word at 0 to the total.
+pub const adder = "core r1 / ld64 r2, [r0] / st8 r1, [r0 + 16] / xadd r3, r2, [r0 + 8] / jmp 1"
+
+// A slash separates lines of assembly.
+pub fn machine_for(source: Str = adder, config: Config = usual) -> Machine {
+  Machine(assemble(source.replace("/", "\n")), config)
+}
