@@ -1,0 +1,65 @@
+// The header that goes before a checkpoint or a segment, and shows that its bytes arrived whole.
+//
+//   8 bytes  a mark that says which of the two it is
+//   4 bytes  the version of the body's format
+//   8 bytes  the size of the body
+//   8 bytes  the CRC-64 of the body
+//   4 bytes  the CRC-32 of all the above, so that damage to them isn't taken for something else
+//
+// Numbers have their lowest byte first. Every version has to keep this header.
+
+import crc { crc32, crc64 }
+
+pub const header_size = 32
+
+const version: u32 = 1
+const version_at = 8
+const size_at = 12
+const body_check_at = 20
+const header_check_at = 28
+
+pub table Kind | mark: Str {
+  checkpoint   | "LSTPCHKP"
+  segment      | "LSTPSGMT"
+}
+
+// Why bytes aren't a checkpoint, or aren't a segment. `damaged` is also for bytes whose checksums
+// are right, but which no machine could have written.
+pub type InvalidBytes = wrong_kind | cut_short | extended | damaged | unknown_version(u32)
+
+InvalidBytes is Shown {
+  fn text(self) -> Text {
+    match self {
+      :wrong_kind => "the bytes are of another kind"
+      :cut_short => "the bytes are cut short"
+      :extended => "the bytes go on past their end"
+      :damaged => "the bytes are damaged"
+      :unknown_version(number) => "the bytes are of the unknown version {number}"
+    }
+  }
+}
+
+pub fn framed(kind: Kind, body: [u8]) -> List<u8> {
+  var frame = List<u8>()
+  frame.reserve_exact(header_size + body.size)
+  frame.extend(kind.mark)
+  frame.put_le32(version)
+  frame.put_le64(u64(body.size))
+  frame.put_le64(crc64(0, body))
+  frame.put_le32(crc32(0, frame))
+  frame.extend(body)
+  frame
+}
+
+pub fn body_of(kind: Kind, frame: [u8]) -> [u8] fails InvalidBytes {
+  if not kind.mark.bytes.starts_with(frame.first_items(version_at)) { fail :wrong_kind }
+  if frame.size < header_size { fail :cut_short }
+  if frame.load_le32(header_check_at) != crc32(0, frame[..header_check_at]) { fail :damaged }
+  if frame.load_le32(version_at) != version { fail :unknown_version(frame.load_le32(version_at)) }
+
+  body = frame[header_size..]
+  if u64(body.size) < frame.load_le64(size_at) { fail :cut_short }
+  if u64(body.size) > frame.load_le64(size_at) { fail :extended }
+  if frame.load_le64(body_check_at) != crc64(0, body) { fail :damaged }
+  body
+}
