@@ -14,24 +14,29 @@ pub module
 
 must only panic explicitly
 
-part digest
+part checkpoint, digest
 
+import bytes { Bytes, encode, try_decode }
 import sha256 { Sha256, sha256 }
 
 import ./instruction { Instruction, decode }
 import ./machine/crew { Crew, marks_faults }
+import ./machine/frame { body_of, framed }
 import ./machine/merge { Merger, count_writes }
 import ./machine/overlap { as_losses }
 import ./machine/round { have_reached, run_round }
 import ./machine/rules {
   Run, State, Time, World, faults_between, first_faulted, is_named, new_core,
 }
+import ./machine/saved_core { SavedCore }
+import ./machine/spans { Span, memory_from, spans_of }
 import ./machine/status as stopping
 import ./machine/step { Step, are_steps_for, steps_for }
 import ./machine/timing { add_ticks, as_time }
 import ./machine/write { is_memory, word_size }
 
 pub type InvalidProgram = instruction.InvalidProgram
+pub type InvalidBytes = frame.InvalidBytes
 pub type Status = stopping.Status
 pub type Fault = stopping.Fault
 pub type CoreFault = stopping.CoreFault
@@ -89,7 +94,7 @@ OutsideMemory is Shown {
   }
 }
 
-// A copy of a Machine is a checkpoint, which carries on exactly as the original does.
+// A copy of a Machine carries on exactly as the original does.
 //
 // A gang interleaves its cores' registers. So each run ends by copying them to `core_registers`,
 // for callers to borrow. Only `named_registers` can have changed. `is_fault_listed` says for each
@@ -98,6 +103,7 @@ pub type Machine {
   pub readonly config: Config,
   pub readonly rounds_run: Int,
   program: List<Step>,
+  program_bytes: List<u8>,
   program_hash: [u8; 32],
   padded_memory: List<u8>,
   crew: Crew,
@@ -158,6 +164,7 @@ pub fn Machine.new(program: [u8], config: Config) -> Machine fails InvalidProgra
     config,
     rounds_run: 0,
     program: steps_for(instructions),
+    program_bytes: program,
     program_hash: sha256(program),
     padded_memory: List.filled(config.memory_size.round_up(word_size), u8(0)),
     crew: Crew(config.cores),

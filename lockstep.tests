@@ -318,3 +318,42 @@ test "a round is the same on either side of the length at which it moves to othe
   expect machine.column(1) == List.filled(3, u64(min(length, allowance)))
   expect report.instructions() == 3 * min(length + 1, allowance)
 }
+
+// A forger can make the checksums right. This has a valid checkpoint to start from.
+fn forged(change: fn(edit Checkpoint)) -> List<u8> {
+  saved = small_machine("core r1 / xadd r2, r1, [r0] / jmp 1", 2).save()
+  var checkpoint = try_decode<Checkpoint>(body_of(:checkpoint, saved)) else panic("unreadable")
+  change(edit checkpoint)
+  framed(:checkpoint, encode(checkpoint))
+}
+
+const small = Config { cores: 2, memory_size: 16, allowance: 100 }
+
+test "a forged checkpoint that no machine could have saved is refused" {
+  saved = each(
+    forged((edit it) => { it.rounds_run = -1 }),
+    forged((edit it) => { it.rounds_run = most_rounds + 1 }),
+    forged((edit it) => { it.rounds_run = Int.max_value() }),
+    forged((edit it) => { it.program = "cut" }),
+    forged((edit it) => { it.cores = [] }),
+    forged((edit it) => { it.cores.push(it.cores[0]) }),
+    forged((edit it) => { it.cores[1].registers = [0, 0, 0, 7] }),
+    forged((edit it) => { it.memory = [Span { zeros: 16, bytes: "a" }] }),
+    framed(:checkpoint, "nonsense"),
+  )
+
+  expect Machine.restore(saved, small) fails InvalidBytes.damaged
+}
+
+test "a forged checkpoint that's accepted runs like any other machine" {
+  saved = forged((edit it) => {
+    it.rounds_run = most_rounds
+    it.cores[0].next = u64.max_value()
+  })
+
+  var machine = Machine.restore(saved, small)
+  report = machine.run(3)
+  expect report.rounds == 3 and machine.rounds_run == most_rounds + 3 and machine.word(0) == 3
+  expect report.outcome
+    == :faulted(0, Fault { instruction: u64.max_value(), cause: :outside_program })
+}

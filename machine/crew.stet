@@ -16,6 +16,7 @@ import ./rules {
   Core, Queue, Time, World, address_limit, all_carry_on, all_finished, faults_between,
   first_faulted, longest, new_core, run_all, stay_stopped, times_after, turns,
 }
+import ./saved_core { SavedCore }
 import ./status { CoreFault, Fault, Status }
 import ./step { Step, are_steps_for, register }
 import ./timing { CoreTime, Times, as_time }
@@ -75,6 +76,17 @@ pub fn Crew.new(cores: Size) -> Crew {
     range_list(0, cores).map(_ => Time {}),
   )
   Crew { cores, gangs }
+}
+
+pub fn Crew.restore(saved: [SavedCore]) -> Crew {
+  require saved.size > 0
+
+  var gangs = new_gangs(saved.size, lane_count)
+  for edit gang in gangs {
+    for lane in 0..gang.size { gang.restore(lane, saved[gang.first_core + lane]) }
+  }
+
+  Crew { cores: saved.size, gangs }
 }
 
 fn new_gangs(cores: Size, size: GangSize) -> List<Gang> {

@@ -16,6 +16,7 @@ import ./rules {
   Core, Effect, Queue, Time, World, Writes, address_limit, bad_access, is_finished, new_core,
   no_writes, nothing_waits, takes_a_step, turns, updated, with_result, with_word, word_at,
 }
+import ./saved_core { SavedCore }
 import ./status { Cause, Fault, Status }
 import ./step {
   Register, Registers, Step, are_steps_for, chains_to_result, column, column_after, columns_after,
@@ -95,6 +96,13 @@ pub fn Gang.adopt(edit self, lane: Lane, from: Gang, from_lane: Lane) {
   if has_lane(from.synchronizing, from_lane) { @synchronizing |= only(lane) }
   if has_lane(from.paused, from_lane) { @paused |= only(lane) }
   if from.statuses[from_lane] is not :running { @stop(lane, from.statuses[from_lane]) }
+}
+
+// Makes one of its new cores the one that was saved.
+pub fn Gang.restore(edit self, lane: Lane, saved: SavedCore) {
+  for number, value in saved.registers { @registers[number * lane_count + lane] = value }
+  @next[lane] = saved.next
+  if saved.status is not :running { @stop(lane, saved.status) }
 }
 
 // Runs each core until it has used `allowance` in this round, reaches a synchronizing instruction,

@@ -1,9 +1,11 @@
 // Whether a core is running, and if not, why it stopped.
 
+import bytes { Bytes }
+
 pub type Status = running | halted | faulted(Fault)
 
 // `instruction` is an index into the program. That instruction had no effect.
-pub data Fault { instruction: u64, cause: Cause }
+pub data Fault is Bytes { instruction: u64, cause: Cause }
 
 pub data CoreFault { core: Size, fault: Fault }
 

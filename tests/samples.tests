@@ -12,3 +12,9 @@ pub const adder = "core r1 / ld64 r2, [r0] / st8 r1, [r0 + 16] / xadd r3, r2, [r
 pub fn machine_for(source: Str = adder, config: Config = usual) -> Machine {
   Machine(assemble(source.replace("/", "\n")), config)
 }
+
+pub fn total(machine: Machine) -> u64 { machine.memory().load_le64(8) }
+
+// On three cores, core 0 faults in the first round and core 2 in the second. Core 1 never stops.
+pub const two_faults = "core r1 / bne r1, r0, 3 / divu r2, r1, r0 / fence / addi r2, r1, -2"
+  + " / bne r2, r0, 7 / ld64 r3, [r0 + 32] / fence / jmp 7"

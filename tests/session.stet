@@ -37,6 +37,8 @@ pub fn run_session(program: [u8], config: Config, seed: Int) -> Session {
       machine = checkpoint
     }
 
+    if rng.below(3) == 0 { machine = Machine.restore(machine.save(), config) }
+
     report = machine.run(rounds, threads, max_overlaps)
     if report != model.run(rounds, max_overlaps) { fail Disagreement { run, part: "the report" } }
     if not has_same_state(machine, model) { fail Disagreement { run, part: "the state" } }

@@ -1,0 +1,62 @@
+import lockstep { Config, InvalidBytes, Machine, OtherConfig }
+
+import ./samples { adder, machine_for, total, two_faults, usual }
+
+fn after_a_round() -> Machine {
+  var machine = machine_for()
+  machine.write(0, [5])
+  _ = machine.run(1)
+  machine
+}
+
+test "a restored machine carries on as the original does" {
+  var original = after_a_round()
+  var restored = Machine.restore(original.save(), usual)
+  expect total(restored) == 10 and restored.rounds_run == 1
+  expect restored.digest() == original.digest() and restored.save() == original.save()
+  expect restored.run(2) == original.run(2) and restored.digest() == original.digest()
+}
+
+test "a checkpoint of another configuration is refused" {
+  expected = each(
+    Config { ..usual, allowance: 99 },
+    Config { ..usual, memory_size: 31 },
+    Config { ..usual, cores: 1 << 56, memory_size: 1 << 37 },
+  )
+
+  expect Machine.restore(after_a_round().save(), expected) fails OtherConfig { saved: usual }
+  expect "{OtherConfig { saved: usual }}"
+    == "the checkpoint is of another configuration, "
+      + "with 2 cores, 32 bytes of memory and an allowance of 100"
+}
+
+test "a fault that was listed before the save isn't listed again" {
+  config = Config { ..usual, cores: 3 }
+  var original = machine_for(two_faults, config)
+  expect original.run(1).faults.map(listed => listed.core) == [0]
+  var restored = Machine.restore(original.save(), config)
+  expect restored.status(0) is :faulted(fault) and "{fault}" == "instruction 2 divides by zero"
+  expect restored.run(2).faults.map(listed => listed.core) == [2]
+}
+
+test "a checkpoint that's cut short, extended or changed is refused" {
+  saved = after_a_round().save()
+  expect Machine.restore(saved + [0], usual) fails InvalidBytes.extended
+  for at in 0..saved.size {
+    expect Machine.restore(saved[..at], usual) fails InvalidBytes.cut_short
+    for change in 1..256 {
+      var changed = copy saved
+      changed[at] ^= u8(change)
+      expect Machine.restore(changed, usual) fails InvalidBytes(_)
+    }
+  }
+}
+
+test "zeros take next to no room, even between bytes that aren't zero" {
+  config = Config { ..usual, memory_size: 1 << 18 }
+  var machine = machine_for(adder, config)
+  empty_size = machine.save().size
+  for page in 0..64 { machine.write(page * 4096 + page, [1]) }
+  expect empty_size < 300 and machine.save().size <= empty_size + 64 * 16
+  expect Machine.restore(machine.save(), config).memory() == machine.memory()
+}
