@@ -11,6 +11,7 @@ data Checkpoint is Bytes {
   config: Config,
   program: [u8],
   rounds_run: Int,
+  history: History,
   cores: List<SavedCore>,
   memory: List<Span>,
 }
@@ -32,6 +33,7 @@ pub fn Machine.save(self) -> List<u8> {
     config: @config,
     program: @program_bytes,
     rounds_run: @rounds_run,
+    history: @history,
     cores: List.filled_by(@config.cores, core => {
       SavedCore(@core_registers[core], @crew.next_instruction(core), @crew.status(core))
     }),
@@ -42,7 +44,7 @@ pub fn Machine.save(self) -> List<u8> {
 }
 
 // Makes a machine from what `save` returned. `config` is the one that this host expects, so a
-// checkpoint can't choose how much memory the machine takes.
+// checkpoint can't choose how much memory the machine takes. The machine doesn't record.
 pub fn Machine.restore(saved: [u8], config: Config) -> Machine fails InvalidBytes | OtherConfig {
   checkpoint = try_decode<Checkpoint>(body_of(:checkpoint, saved)) else fail InvalidBytes.damaged
   if checkpoint.config != config { fail OtherConfig { saved: checkpoint.config } }
@@ -68,6 +70,7 @@ pub fn Machine.restore(saved: [u8], config: Config) -> Machine fails InvalidByte
     named_registers: named,
     core_registers: cores.map(core => core.all_registers()),
     is_fault_listed: cores.map(core => core.status is :faulted(_)),
+    history: checkpoint.history,
     instructions: proof_only(instructions),
   }
 }

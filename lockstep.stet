@@ -14,7 +14,7 @@ pub module
 
 must only panic explicitly
 
-part checkpoint, digest
+part checkpoint, digest, segment
 
 import bytes { Bytes, encode, try_decode }
 import sha256 { Sha256, sha256 }
@@ -22,6 +22,7 @@ import sha256 { Sha256, sha256 }
 import ./instruction { Instruction, decode }
 import ./machine/crew { Crew, marks_faults }
 import ./machine/frame { body_of, framed }
+import ./machine/input { History, Input, Recording }
 import ./machine/merge { Merger, count_writes }
 import ./machine/overlap { as_losses }
 import ./machine/round { have_reached, run_round }
@@ -98,7 +99,8 @@ OutsideMemory is Shown {
 //
 // A gang interleaves its cores' registers. So each run ends by copying them to `core_registers`,
 // for callers to borrow. Only `named_registers` can have changed. `is_fault_listed` says for each
-// core whether a report has listed its fault.
+// core whether a report has listed its fault. `history` is kept even while the machine isn't
+// recording, since it shows which segments the machine can follow.
 pub type Machine {
   pub readonly config: Config,
   pub readonly rounds_run: Int,
@@ -111,6 +113,8 @@ pub type Machine {
   named_registers: List<u8>,
   core_registers: List<[u64; 256]>,
   is_fault_listed: List<Bool>,
+  history: History,
+  recording: Recording? = none,
   instructions: ProofOnly<List<Instruction>>,
 } where core_registers.size == config.cores and padded_memory.size >= config.memory_size
   claim @rounds_run >= 0 and is_memory(@padded_memory) and are_steps_for(@program, @instructions)
@@ -171,6 +175,7 @@ pub fn Machine.new(program: [u8], config: Config) -> Machine fails InvalidProgra
     named_registers: named_registers(instructions),
     core_registers: List.filled(config.cores, [0; 256]),
     is_fault_listed: List.filled(config.cores, false),
+    history: History(),
     instructions: proof_only(instructions),
   }
 }
@@ -213,6 +218,10 @@ pub fn Machine.write(edit self, address: Int, bytes: [u8]) fails OutsideMemory {
   }
 
   @padded_memory[address..address + bytes.size].copy_from(bytes)
+  @history = @history.after(@rounds_run, address, bytes)
+  if edit @recording is some(recording) {
+    recording.inputs.push(Input { round: @rounds_run, address, bytes })
+  }
 }
 
 pub fn Machine.registers(self, core: Size) -> [u64] {

@@ -357,3 +357,73 @@ test "a forged checkpoint that's accepted runs like any other machine" {
   expect report.outcome
     == :faulted(0, Fault { instruction: u64.max_value(), cause: :outside_program })
 }
+
+fn Machine.take_inputs(edit self) -> (Int, List<Input>, Int) {
+  saved = Segment(@take_segment()).saved
+  (saved.recording.round, saved.recording.inputs, saved.end_round)
+}
+
+test "a segment has just the writes that were accepted since the last, with their rounds" {
+  var machine = small_machine("jmp 0", 2)
+  machine.write(0, [1])
+  _ = machine.run(2)
+  machine.start_recording()
+  machine.write(3, [2, 3])
+  _ = machine.run(1)
+  machine.start_recording()
+  expect machine.write(16, [4]) fails OutsideMemory { .. }
+  machine.write(16, [])
+  _ = machine.run(4)
+  inputs = [
+    Input { round: 2, address: 3, bytes: [2, 3] },
+    Input { round: 3, address: 16, bytes: [] },
+  ]
+  expect machine.take_inputs() == (2, inputs, 7)
+  expect machine.take_inputs() == (7, [], 7)
+}
+
+test "a segment is small even if all its numbers are as large as they can be" {
+  (size, count) = (each(0, 1, 24, 70_000), each(0, 1, 30))
+  (round, hash) = (Int.max_value(), [u8(255); 32])
+  input = Input { round, address: 1 << 37, bytes: List.filled(size, u8(255)) }
+  saved = SavedSegment {
+    config: Config { cores: 1 << 56, memory_size: 1 << 37, allowance: 1 << 56 },
+    program_hash: hash,
+    recording: Recording {
+      round,
+      history: History { count: u64.max_value(), hash },
+      inputs: List.filled(count, input),
+    },
+    end_round: round,
+  }
+
+  expect framed(:segment, encode(saved)).size <= 256 + count * (size + 32)
+}
+
+// This starts from a segment of rounds 0 to 3, which has writes at rounds 1 and 2.
+fn forged_segment(change: fn(edit SavedSegment)) -> List<u8> {
+  var machine = small_machine("fence / fence / fence / halt", 2)
+  machine.start_recording()
+  for byte in [u8(1), 2] {
+    _ = machine.run(1)
+    machine.write(0, [byte])
+  }
+
+  _ = machine.run(1)
+  var saved = take Segment(machine.take_segment()).saved
+  change(edit saved)
+  framed(:segment, encode(saved))
+}
+
+test "a forged segment that no machine could have recorded is refused" {
+  taken = each(
+    forged_segment((edit it) => { it.recording.round = -1 }),
+    forged_segment((edit it) => { it.recording.round = 2 }),
+    forged_segment((edit it) => { it.recording.inputs.reverse() }),
+    forged_segment((edit it) => { it.recording.inputs[1].address = 16 }),
+    forged_segment((edit it) => { it.end_round = 1 }),
+    framed(:segment, "nonsense"),
+  )
+
+  expect Segment(taken) fails :damaged
+}
