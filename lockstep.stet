@@ -285,20 +285,50 @@ pub fn Machine.run(
       and if @status(core) is :running { total == result.ticks } else { total <= result.ticks }
   }
 
+  @run_with([], max_rounds, max_threads, max_overlaps)
+}
+
+// A run that also puts each input into memory, as soon as its round is reached. It leaves the
+// history and the recording to its caller.
+fn Machine.run_with(
+  edit self,
+  inputs: [Input],
+  max_rounds: Size,
+  max_threads: Count?,
+  max_overlaps: Count,
+) -> Report {
+  spec expected = (old self).state().start().followed(inputs, max_rounds, max_overlaps)
+  proved require every input in inputs { input.address + input.bytes.size <= @config.memory_size }
+  claim terminates
+  claim never panics except [add_ticks, count_writes]
+  claim result.rounds <= max_rounds and @rounds_run == old @rounds_run + result.rounds
+  claim result.rounds == max_rounds or result.overlaps.size >= max_overlaps or not @is_running()
+  claim @state() == expected.state and @config == old @config
+  claim result.tells_of((old self).state(), expected, max_rounds) and expected.is_accounted_for()
+
   Config { memory_size, allowance, .. } = @config
-  var rounds = 0, ticks = 0, overlaps = List<Overlap>()
+  var rounds = 0, ticks = 0, overlaps = List<Overlap>(), written = 0
   spec start = @state()
   spec var run = start.start()
-  while rounds < max_rounds and overlaps.size < max_overlaps and @crew.is_running() {
+  loop {
     invariant have_reached(run, @crew, @padded_memory, overlaps) and is_memory(@padded_memory)
-    invariant run.finished(max_rounds, max_overlaps) == expected
-      and run.state.allowance == allowance
+    invariant 0 <= written <= inputs.size and run.state.allowance == allowance
+    invariant run.followed(inputs[written..], max_rounds, max_overlaps) == expected
     invariant run.state.world == World { ..start.world, memory: @padded_memory }
     invariant 0 <= rounds <= max_rounds and (run.rounds, run.ticks) == (rounds, ticks)
     invariant run.state.rounds_run == @rounds_run == old @rounds_run + rounds
     invariant @padded_memory.size == old @padded_memory.size
+    decreases (inputs.size - written, max_rounds - rounds)
 
-    proof unfold run.finished(max_rounds, max_overlaps)
+    proof unfold run.followed(inputs[written..], max_rounds, max_overlaps)
+    if inputs.get(written) is some(input) and input.round <= @rounds_run {
+      @padded_memory[input.address..input.address + input.bytes.size].copy_from(input.bytes)
+      spec run = Run { ..run, state: run.state.with_input(input) }
+      written += 1
+      continue
+    }
+
+    if rounds >= max_rounds or overlaps.size >= max_overlaps or not @crew.is_running() { break }
     run_round(
       edit @crew,
       edit @merger,
@@ -318,7 +348,7 @@ pub fn Machine.run(
     rounds += 1
   }
 
-  prove run == expected by { unfold run.finished(max_rounds, max_overlaps) }
+  prove run == expected
   times = @crew.take_times()
   @crew.copy_registers(@named_registers, edit @core_registers)
   prove every id in 0..@config.cores { @core_registers[id] == run.state.cores[id].registers } by {

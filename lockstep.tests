@@ -427,3 +427,13 @@ test "a forged segment that no machine could have recorded is refused" {
 
   expect Segment(taken) fails :damaged
 }
+
+test "a forged segment runs no more rounds than it's allowed, and can't be followed for ever" {
+  segment = Segment(forged_segment((edit it) => { it.end_round = Int.max_value() }))
+  var standby = small_machine("fence / fence / fence / halt", 2)
+  first = standby.follow(segment, 2)
+  expect first.report.rounds == 2 and not first.is_caught_up
+  second = standby.follow(segment, 1 << 56)
+  expect second.report.rounds == 2 and second.report.outcome == :halted and not second.is_caught_up
+  expect standby.follow(segment, 1) fails :mismatch
+}

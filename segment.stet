@@ -68,3 +68,62 @@ pub fn Segment.new(taken: [u8]) -> Segment fails InvalidBytes {
   if saved.end_round < round { fail :damaged }
   Segment { saved, histories }
 }
+
+// Why a standby can't follow a segment. An `early` one starts at a later round than the standby's,
+// and a `stale` one ends at an earlier round.
+pub type Refusal = early | stale | mismatch
+
+Refusal is Shown {
+  fn text(self) -> Text {
+    match self {
+      :early => "the segment starts after this machine's round"
+      :stale => "the segment ends before this machine's round"
+      :mismatch => "the segment is of another program, configuration or past input"
+    }
+  }
+}
+
+// What happened during one call of `follow`.
+pub data Progress { report: Report, is_caught_up: Bool }
+
+// Runs a segment's rounds, and makes each of its writes as soon as its round is reached. The
+// machine may be at any point that the primary passed through in the segment. The limits are those
+// of `run`, and reaching the segment's end counts as using all the rounds. If the machine hasn't
+// caught up, another call with the same segment carries on.
+pub fn Machine.follow(
+  edit self,
+  segment: Segment,
+  max_rounds: Size,
+  max_threads: Count? = none,
+  max_overlaps: Count = 1_000_000,
+) -> Progress fails Refusal {
+  SavedSegment { recording: Recording { round: start_round, inputs, .. }, end_round, .. } =
+    segment.saved
+  if start_round > @rounds_run { fail :early }
+  if end_round < @rounds_run { fail :stale }
+  var written = @place_in(segment) else fail :mismatch
+
+  rounds = min(max_rounds, end_round - @rounds_run)
+  report = @run_with(inputs[written..], rounds, max_threads, max_overlaps)
+  while inputs.get(written) is some(input) and input.round <= @rounds_run {
+    if edit @recording is some(recording) { recording.inputs.push(input) }
+    written += 1
+  }
+
+  @history = segment.histories[written]
+  Progress { report, is_caught_up: @rounds_run == end_round }
+}
+
+// How many of a segment's writes the machine has made, if it's where the primary once was. Its
+// round has to be one of the segment's.
+fn Machine.place_in(self, segment: Segment) -> Size? {
+  SavedSegment { config, program_hash, recording, end_round } = segment.saved
+  if config != @config or program_hash != @program_hash { return none }
+  written = try Size.of(@history.count -% recording.history.count)
+  if segment.histories.get(written) != @history { return none }
+  if recording.inputs.get(written) is some(missed) and missed.round < @rounds_run { return none }
+
+  // Only a forged segment goes on after every core has stopped, and its end would never come.
+  if @rounds_run < end_round and not @is_running() { return none }
+  written
+}

@@ -1,9 +1,10 @@
 // What the machine has to do, in the plainest terms. None of this is built. The claims in the other
 // files say that their shortcuts give these answers.
 
-part rules/core, rules/rounds, rules/lemmas, rules/harms
+part rules/core, rules/rounds, rules/following, rules/lemmas, rules/harms
 
 import ../instruction { Instruction, Operation }
+import ./input { Input }
 import ./status { Cause, CoreFault, Fault, Status }
 
 // No memory is larger than this.
