@@ -3,6 +3,7 @@ import random
 import lockstep/assembler { assemble }
 import lockstep/instruction { Instruction, encode }
 
+import ./cluster { run_cluster }
 import ./plain { PlainMachine }
 import ./racy { pick, racy_program }
 import ./session { run_session }
@@ -185,4 +186,25 @@ test "the largest allowance and limits agree with the plain machine" {
   var model = PlainMachine(program, config)
   expect machine.run(1 << 56, threads, 1 << 56) == model.run(9)
   expect machine.memory() == model.memory
+}
+
+fn cluster_case(seed: u32) -> (List<u8>, Config) {
+  if seed % 2 == 0 { random_case(seed) } else { staggered_case(seed) }
+}
+
+test "hosts that join, follow and take over agree with the plain machine" (seed: u32) {
+  (program, config) = cluster_case(seed)
+  expect run_cluster(program, config, Int(seed)) succeeds
+}
+
+test "those hosts do catch up, pause, and refuse segments for each reason" {
+  var endings = List<Text>()
+  for seed in 0..20 {
+    (program, config) = cluster_case(u32(seed))
+    endings.append(run_cluster(program, config, seed))
+  }
+
+  for ending in ["caught up", "behind", "early", "stale", "mismatch"] {
+    expect endings.count(found => found == ending) > 20
+  }
 }

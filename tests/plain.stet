@@ -1,7 +1,9 @@
 // A slow and obvious version of the machine, to test the real one against. It shares the types of a
 // report and none of the code: it reads the program's bytes as it goes, and buffers single bytes.
 
-import lockstep { Cause, Config, CoreFault, CoreTime, Fault, Outcome, Overlap, Report, Status }
+import lockstep {
+  Cause, Config, CoreFault, CoreTime, Fault, Outcome, Overlap, Progress, Refusal, Report, Status,
+}
 
 pub data PlainCore {
   registers: [u64; 256] = [0; 256],
@@ -17,7 +19,16 @@ pub data PlainMachine {
   memory: List<u8>,
   cores: List<PlainCore>,
   rounds_run: Int = 0,
+  past: List<PlainWrite> = [],
+  points: List<Point>? = none,
 }
+
+pub data PlainWrite { round: Int, address: Int, bytes: List<u8> }
+
+// Where a machine has got to. One that records keeps every point that it passes through.
+pub data Point { round: Int, past: List<PlainWrite> }
+
+pub data PlainSegment { config: Config, program: List<u8>, points: List<Point> }
 
 pub data Fields { code: u8, a: u8, b: u8, c: u8, n: u64 }
 
@@ -30,10 +41,57 @@ pub fn PlainMachine.new(program: [u8], config: Config) -> PlainMachine {
 pub fn PlainMachine.write(edit self, address: Int, bytes: [u8]) -> Bool {
   if address < 0 or address + bytes.size > @memory.size { return false }
   for i, byte in bytes { @memory[address + i] = byte }
+  @past.push(PlainWrite { round: @rounds_run, address, bytes })
+  @note_point()
   true
 }
 
-pub fn PlainMachine.run(edit self, max_rounds: Size, max_overlaps: Size = 1_000_000) -> Report {
+fn PlainMachine.point(self) -> Point { Point { round: @rounds_run, past: @past } }
+
+fn PlainMachine.note_point(edit self) {
+  point = @point()
+  if edit @points is some(points) { points.push(point) }
+}
+
+pub fn PlainMachine.start_recording(edit self) {
+  if @points is none { @points = [@point()] }
+}
+
+pub fn PlainMachine.take_segment(edit self) -> PlainSegment? {
+  points = try @points.take()
+  @start_recording()
+  PlainSegment { config: @config, program: @program, points }
+}
+
+pub fn PlainMachine.follow(
+  edit self,
+  segment: PlainSegment,
+  max_rounds: Size,
+  max_overlaps: Size,
+) -> Progress fails Refusal {
+  (start, end) = (segment.points[0], segment.points[segment.points.size - 1])
+  if (segment.config, segment.program) != (@config, @program) or not segment.points.has(@point()) {
+    if start.round > @rounds_run { fail :early }
+    fail if end.round < @rounds_run { :stale } else { :mismatch }
+  }
+
+  report = @run(min(max_rounds, end.round - @rounds_run), max_overlaps, end.past[@past.size..])
+  Progress { report, is_caught_up: @point() == end }
+}
+
+fn PlainMachine.make_due(edit self, writes: [PlainWrite]) {
+  for write in writes {
+    if write.round == @rounds_run { _ = @write(write.address, write.bytes) }
+  }
+}
+
+pub fn PlainMachine.run(
+  edit self,
+  max_rounds: Size,
+  max_overlaps: Size = 1_000_000,
+  writes: [PlainWrite] = [],
+) -> Report {
+  @make_due(writes)
   var rounds = 0, ticks = 0, overlaps = List<Overlap>(), faults = List<CoreFault>()
   var times = List.filled(@cores.size, CoreTime {})
   while rounds < max_rounds and @cores.any(core => core.status is :running) {
@@ -82,6 +140,8 @@ pub fn PlainMachine.run(edit self, max_rounds: Size, max_overlaps: Size = 1_000_
 
     rounds += 1
     @rounds_run += 1
+    @note_point()
+    @make_due(writes)
     if overlaps.size >= max_overlaps { break }
   }
 

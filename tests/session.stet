@@ -49,12 +49,12 @@ pub fn run_session(program: [u8], config: Config, seed: Int) -> Session {
   session
 }
 
-fn try_write(edit machine: Machine, address: Int, bytes: [u8]) -> Bool {
+pub fn try_write(edit machine: Machine, address: Int, bytes: [u8]) -> Bool {
   machine.write(address, bytes) catch _ { return false }
   true
 }
 
-fn has_same_state(machine: Machine, model: PlainMachine) -> Bool {
+pub fn has_same_state(machine: Machine, model: PlainMachine) -> Bool {
   for id, core in model.cores {
     if machine.registers(id) != core.registers or machine.status(id) != core.status { return false }
   }

@@ -4,6 +4,7 @@
 import lockstep { Config, CoreFault, Count, Machine, Overlap, Report }
 import random
 
+import ./cluster { run_cluster }
 import ./plain { PlainMachine }
 import ./racy { pick, racy_program }
 import ./session { run_session }
@@ -84,6 +85,13 @@ fn main() -> u8 {
     _ = run_session(program, config, seed) catch e {
       Log.line("program {seed}: {e}")
       return 1
+    }
+
+    if seed % 10 == 0 {
+      _ = run_cluster(program, config, seed) catch e {
+        Log.line("program {seed}, on several hosts: {e}")
+        return 1
+      }
     }
 
     instructions += expected.instructions()
