@@ -437,3 +437,43 @@ test "a forged segment runs no more rounds than it's allowed, and can't be follo
   expect second.report.rounds == 2 and second.report.outcome == :halted and not second.is_caught_up
   expect standby.follow(segment, 1) fails :mismatch
 }
+
+// Each edit replaces, inserts or removes a byte of the body, and the checksums are then made right.
+fn tampered(kind: frame.Kind, saved: [u8], edits: [(u16, u8, u8)]) -> List<u8> {
+  var body = copy body_of(kind, saved)
+  for (place, byte, way) in edits.first_items(3) {
+    at = Int(place) % body.size
+    match way % 8 {
+      0 => body.insert(at, byte)
+      1 => _ = body.remove(at)
+      else => body[at] = byte
+    }
+  }
+
+  framed(kind, body)
+}
+
+test "tampered bytes are refused, or else keep to their rounds" (edits: List<(u16, u8, u8)>) {
+  config = Config { ..small, cores: 3 }
+  var primary = small_machine(two_faults, 3)
+  primary.start_recording()
+  primary.write(8, [1, 2])
+  _ = primary.run(1)
+  saved = primary.save()
+  primary.write(15, [3])
+  _ = primary.run(2)
+  taken = primary.take_segment()
+
+  (is_checkpoint_forged, is_segment_forged) = each((true, false), (false, true))
+  checkpoint = if is_checkpoint_forged { tampered(:checkpoint, saved, edits) } else { saved }
+  var standby = Machine.restore(checkpoint, config) catch _ { return }
+  segment = Segment(
+    if is_segment_forged { tampered(:segment, taken, edits) } else { taken }
+  ) catch _ {
+    return
+  }
+
+  (before, round) = (standby.save(), standby.rounds_run)
+  _ = standby.follow(segment, 4) catch _ { expect standby.save() == before }
+  expect standby.rounds_run <= round + 4 and standby.run(2).rounds <= 2
+}
