@@ -7,7 +7,7 @@ import lockstep/assembler { assemble }
 
 pub const cores = 16
 const accounts = 1_000_000
-const batches = 40
+pub const batches = 40
 pub const batch_size = 100_000
 
 // A payment has the payer and the payee in 32 bits each, and then a 64-bit amount.
@@ -16,7 +16,7 @@ const share_size = batch_size / cores * payment_size
 
 // Where things are in memory. An account is a lock and a balance.
 pub const posted = 0
-const finished = 64
+pub const finished = 64
 const scratch = 1 << 16
 pub const inbox = 1 << 20
 const ledger = 16 << 20
