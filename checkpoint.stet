@@ -46,6 +46,13 @@ pub fn Machine.save(self) -> List<u8> {
 // Makes a machine from what `save` returned. `config` is the one that this host expects, so a
 // checkpoint can't choose how much memory the machine takes. The machine doesn't record.
 pub fn Machine.restore(saved: [u8], config: Config) -> Machine fails InvalidBytes | OtherConfig {
+  // No bytes can hang the host or make it panic. Like any Machine, the result is safe to run, and
+  // its count of rounds is far from overflowing.
+  claim never panics
+  claim terminates
+  claim if succeeds { result.config == config and result.rounds_run <= most_rounds }
+  claim if succeeds { result.recording is none }
+
   checkpoint = try_decode<Checkpoint>(body_of(:checkpoint, saved)) else fail InvalidBytes.damaged
   if checkpoint.config != config { fail OtherConfig { saved: checkpoint.config } }
 

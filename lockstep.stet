@@ -22,7 +22,7 @@ import sha256 { Sha256, sha256 }
 import ./instruction { Instruction, decode }
 import ./machine/crew { Crew, marks_faults }
 import ./machine/frame { body_of, framed }
-import ./machine/input { History, Input, Recording }
+import ./machine/input { History, Input, Recording, are_in_order }
 import ./machine/merge { Merger, count_writes }
 import ./machine/overlap { as_losses }
 import ./machine/round { have_reached, run_round }
@@ -181,7 +181,7 @@ pub fn Machine.new(program: [u8], config: Config) -> Machine fails InvalidProgra
 }
 
 fn named_registers(program: [Instruction]) -> List<u8> {
-  claim every number in 0..256 { result.has(u8(number)) or not is_named(program, number) }
+  claim every number in 0..256 { result.has(u8(number)) == is_named(program, number) }
 
   var is_listed = [false; 256], numbers = List<u8>()
   for named in program {

@@ -46,16 +46,45 @@ fn Machine.new_recording(self) -> Recording {
 //
 // `histories` has the primary's history before each of the writes, and after the last.
 pub type Segment { saved: SavedSegment, histories: List<History> }
+  claim @saved.is_sound() and @histories.size == @saved.recording.inputs.size + 1
+
+// Its writes are in order, within its rounds and inside memory.
+spec fn SavedSegment.is_sound(self) -> Bool {
+  0 <= @recording.round <= @end_round
+    and are_in_order(@recording.inputs, @recording.round, @end_round)
+    and every input in @recording.inputs { input.address + input.bytes.size <= @config.memory_size }
+}
+
+spec fn Segment.writes_before(self, history: History) -> Int {
+  Int(history.count -% @saved.recording.history.count)
+}
+
+// The writes that a machine with this history has yet to make.
+spec fn Segment.after(self, history: History) -> List<Input> {
+  inputs = @saved.recording.inputs
+  inputs[min(@writes_before(history), inputs.size)..]
+}
 
 // Reads what `take_segment` returned.
 pub fn Segment.new(taken: [u8]) -> Segment fails InvalidBytes {
+  claim never panics
+  claim terminates
+
   saved = try_decode<SavedSegment>(body_of(:segment, taken)) else fail :damaged
 
   // Anyone can make the checksums right, so all that following relies on is tested here.
   var round = saved.recording.round, history = saved.recording.history
   var histories: List<History> = [history]
   if round < 0 { fail :damaged }
-  for input in saved.recording.inputs {
+  for done, input in saved.recording.inputs {
+    invariant SavedSegment {
+      ..saved,
+      recording: Recording { ..saved.recording, inputs: saved.recording.inputs[..done] },
+      end_round: round,
+    }.is_sound()
+
+    invariant histories.size == done + 1
+
     if input.round < round or input.address + input.bytes.size > saved.config.memory_size {
       fail :damaged
     }
@@ -97,6 +126,24 @@ pub fn Machine.follow(
   max_threads: Count? = none,
   max_overlaps: Count = 1_000_000,
 ) -> Progress fails Refusal {
+  spec before = (old self).state()
+  spec end = segment.saved.end_round
+  spec allowed = min(max_rounds, end - before.rounds_run)
+  spec expected = before.start().followed(segment.after((old self).history), allowed, max_overlaps)
+
+  // No segment can hang the host, or make it panic where a run wouldn't, or overrun its rounds.
+  claim terminates
+  claim never panics except [add_ticks, count_writes]
+  claim @rounds_run <= old @rounds_run + max_rounds
+  claim if fails { identical(self, old self) }
+
+  // The state and the one report are those that the rules give, whatever `max_threads` is.
+  claim if succeeds {
+    @state() == expected.state
+      and result.report.tells_of(before, expected, allowed)
+      and result.is_caught_up == (@rounds_run == end)
+  }
+
   SavedSegment { recording: Recording { round: start_round, inputs, .. }, end_round, .. } =
     segment.saved
   if start_round > @rounds_run { fail :early }
@@ -117,6 +164,12 @@ pub fn Machine.follow(
 // How many of a segment's writes the machine has made, if it's where the primary once was. Its
 // round has to be one of the segment's.
 fn Machine.place_in(self, segment: Segment) -> Size? {
+  claim if result is some(written) {
+    written == segment.writes_before(@history)
+      and written < segment.histories.size
+      and segment.saved.config == @config
+  }
+
   SavedSegment { config, program_hash, recording, end_round } = segment.saved
   if config != @config or program_hash != @program_hash { return none }
   written = try Size.of(@history.count -% recording.history.count)

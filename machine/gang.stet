@@ -20,7 +20,7 @@ import ./saved_core { SavedCore }
 import ./status { Cause, Fault, Status }
 import ./step {
   Register, Registers, Step, are_steps_for, chains_to_result, column, column_after, columns_after,
-  copy_column, has_row, read_row, step_is_instruction, write_row,
+  copy_column, has_row, read_row, set_column, step_is_instruction, write_row,
 }
 import ./timing { Times }
 import ./write { Width, is_access, is_memory, same_bytes, word_has_bytes, word_size }
@@ -100,7 +100,12 @@ pub fn Gang.adopt(edit self, lane: Lane, from: Gang, from_lane: Lane) {
 
 // Makes one of its new cores the one that was saved.
 pub fn Gang.restore(edit self, lane: Lane, saved: SavedCore) {
-  for number, value in saved.registers { @registers[number * lane_count + lane] = value }
+  proved require @is_valid(), lane < @size, @core(lane) == new_core()
+  claim @is_valid() and (@first_core, @size, @times) == (old @first_core, old @size, old @times)
+  claim @core(lane) == saved.core()
+  claim every other in 0..lane_count { other == lane or @core(other) == (old self).core(other) }
+
+  set_column(edit @registers, lane, saved.all_registers())
   @next[lane] = saved.next
   if saved.status is not :running { @stop(lane, saved.status) }
 }

@@ -22,3 +22,10 @@ pub fn History.after(self, round: Int, address: Size, bytes: [u8]) -> History {
 
 // The writes that a machine has accepted since it had run `round` rounds and had this history.
 pub data Recording { round: Int, history: History, inputs: List<Input> }
+
+// Whether their rounds never go down, and are all from `first` to `last`.
+pub spec fn are_in_order(inputs: [Input], first: Int, last: Int) -> Bool {
+  every j in 0..inputs.size {
+    first <= inputs[j].round <= last and every i in 0..j { inputs[i].round <= inputs[j].round }
+  }
+}

@@ -51,6 +51,24 @@ pub fn copy_column(edit registers: Registers, lane: Lane, from: Registers, from_
   }
 }
 
+pub fn set_column(edit registers: Registers, lane: Lane, values: [u64; 256]) {
+  claim column(registers, lane) == values
+  claim every other in 0..lane_count {
+    other == lane or column(registers, other) == column(old registers, other)
+  }
+
+  for number in 0..256 {
+    invariant every n in 0..256 {
+      every other in 0..lane_count {
+        at = n * lane_count + other
+        registers[at] == if other == lane and n < number { values[n] } else { (old registers)[at] }
+      }
+    }
+
+    registers[number * lane_count + lane] = values[number]
+  }
+}
+
 // The fields are an Instruction's, except that the first operand is always b, and a branch's second
 // is c. `chains` says that b is the result of the step before, so it needn't be read again.
 pub data Step { operation: Operation, chains: Bool, a: Register, b: Register, c: Register, n: u64 }
