@@ -28,8 +28,12 @@ OtherConfig is Shown {
 }
 
 // Returns a checkpoint of the machine, with its program. Memory that's zero takes next to no room.
-pub fn Machine.save(self) -> List<u8> {
-  checkpoint = Checkpoint {
+pub fn Machine.save(self) -> List<u8> { framed(:checkpoint, encode(@checkpoint())) }
+
+fn Machine.checkpoint(self) -> Checkpoint {
+  claim result.is_of(self)
+
+  Checkpoint {
     config: @config,
     program: @program_bytes,
     rounds_run: @rounds_run,
@@ -39,8 +43,13 @@ pub fn Machine.save(self) -> List<u8> {
     }),
     memory: spans_of(@padded_memory),
   }
+}
 
-  framed(:checkpoint, encode(checkpoint))
+spec fn Checkpoint.is_of(self, machine: Machine) -> Bool {
+  (@config, @rounds_run, @history) == (machine.config, machine.rounds_run, machine.history)
+    and @program == machine.program_bytes
+    and @cores.map(core => core.core()) == machine.crew.states()
+    and make_up(@memory, machine.padded_memory)
 }
 
 // Makes a machine from what `save` returned. `config` is the one that this host expects, so a
@@ -55,15 +64,24 @@ pub fn Machine.restore(saved: [u8], config: Config) -> Machine fails InvalidByte
 
   checkpoint = try_decode<Checkpoint>(body_of(:checkpoint, saved)) else fail InvalidBytes.damaged
   if checkpoint.config != config { fail OtherConfig { saved: checkpoint.config } }
+  machine_from(checkpoint)
+}
 
-  // Anyone can make the checksums right, so all that a run relies on is tested here.
-  Checkpoint { program, rounds_run, cores, .. } = checkpoint
-  instructions = decode(program) catch _ { fail InvalidBytes.damaged }
-  named = named_registers(instructions)
-  if not (0 <= rounds_run <= most_rounds) { fail InvalidBytes.damaged }
-  if cores.size != config.cores or not cores.all(core => core.uses_only(named)) {
-    fail InvalidBytes.damaged
+// Anyone can make the checksums right, so all that a run relies on is tested here.
+fn machine_from(checkpoint: Checkpoint) -> Machine fails InvalidBytes {
+  claim if succeeds {
+    checkpoint.is_of(result) and result.rounds_run <= most_rounds and result.recording is none
   }
+
+  claim every original: Machine {
+    if checkpoint.is_of(original) and original.rounds_run <= most_rounds { succeeds }
+  }
+
+  Checkpoint { config, program, rounds_run, cores, .. } = checkpoint
+  instructions = decode(program) catch _ { fail :damaged }
+  named = named_registers(instructions)
+  if not (0 <= rounds_run <= most_rounds) { fail :damaged }
+  if cores.size != config.cores or not cores.all(core => core.uses_only(named)) { fail :damaged }
 
   padded_size = config.memory_size.round_up(word_size)
   Machine {
@@ -72,7 +90,7 @@ pub fn Machine.restore(saved: [u8], config: Config) -> Machine fails InvalidByte
     program: steps_for(instructions),
     program_bytes: program,
     program_hash: sha256(program),
-    padded_memory: memory_from(checkpoint.memory, padded_size) else fail InvalidBytes.damaged,
+    padded_memory: memory_from(checkpoint.memory, padded_size) else fail :damaged,
     crew: Crew.restore(cores),
     named_registers: named,
     core_registers: cores.map(core => core.all_registers()),
@@ -80,4 +98,14 @@ pub fn Machine.restore(saved: [u8], config: Config) -> Machine fails InvalidByte
     history: checkpoint.history,
     instructions: proof_only(instructions),
   }
+}
+
+// What `save` returns is accepted, and gives the same state, program and past input.
+pub proof fn restores_what_was_saved(machine: Machine) {
+  require machine.rounds_run <= most_rounds
+
+  spec restored = Machine.restore(machine.save(), machine.config)
+  claim Machine.restore(machine.save(), machine.config) succeeds
+  claim restored.is_replica_of(machine)
+  claim restored.history == machine.history and restored.program_hash == machine.program_hash
 }

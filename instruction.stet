@@ -116,7 +116,7 @@ pub fn decode(bytes: [u8]) -> List<Instruction> fails InvalidProgram {
 }
 
 // Whether each eight bytes are the next instruction, with none left over.
-spec fn spells(bytes: [u8], program: [Instruction]) -> Bool {
+internal spec fn spells(bytes: [u8], program: [Instruction]) -> Bool {
   bytes.size == program.size * encoded_size
     and every i in 0..program.size { from_word(bytes.load_le64(i * encoded_size)) == program[i] }
 }

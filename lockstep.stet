@@ -17,9 +17,9 @@ must only panic explicitly
 part checkpoint, digest, segment
 
 import bytes { Bytes, encode, try_decode }
-import sha256 { Sha256, sha256 }
+import sha256 { Sha256, sha256, sha256_of }
 
-import ./instruction { Instruction, decode }
+import ./instruction { Instruction, decode, spells }
 import ./machine/crew { Crew, marks_faults }
 import ./machine/frame { body_of, framed }
 import ./machine/input { History, Input, Recording, are_in_order }
@@ -30,7 +30,7 @@ import ./machine/rules {
   Run, State, Time, World, faults_between, first_faulted, is_named, new_core,
 }
 import ./machine/saved_core { SavedCore }
-import ./machine/spans { Span, memory_from, spans_of }
+import ./machine/spans { Span, make_up, memory_from, spans_of }
 import ./machine/status as stopping
 import ./machine/step { Step, are_steps_for, steps_for }
 import ./machine/timing { add_ticks, as_time }
@@ -118,6 +118,8 @@ pub type Machine {
   instructions: ProofOnly<List<Instruction>>,
 } where core_registers.size == config.cores and padded_memory.size >= config.memory_size
   claim @rounds_run >= 0 and is_memory(@padded_memory) and are_steps_for(@program, @instructions)
+  claim @padded_memory.size == (@config.memory_size + 7) / 8 * 8
+  claim spells(@program_bytes, @instructions) and @program_hash == sha256_of(@program_bytes)
   claim @crew.is_valid() and @crew.cores == @config.cores
   claim @crew.times() == @crew.states().map(_ => Time {})
   claim marks_faults(@is_fault_listed, @crew.states())

@@ -39,7 +39,23 @@ InvalidBytes is Shown {
   }
 }
 
+// Whether the header is the right one for the bytes after it.
+pub spec fn is_whole(kind: Kind, frame: [u8]) -> Bool {
+  opaque
+
+  claim if result { frame.size >= header_size }
+
+  frame.size >= header_size
+    and frame[..version_at] == kind.mark.bytes
+    and frame.load_le32(version_at) == version
+    and Int(frame.load_le64(size_at)) == frame.size - header_size
+    and frame.load_le64(body_check_at) == crc.crc64_of(0, frame[header_size..])
+    and frame.load_le32(header_check_at) == crc.crc32_of(0, frame[..header_check_at])
+}
+
 pub fn framed(kind: Kind, body: [u8]) -> List<u8> {
+  claim is_whole(kind, result) and result[header_size..] == body
+
   var frame = List<u8>()
   frame.reserve_exact(header_size + body.size)
   frame.extend(kind.mark)
@@ -52,6 +68,9 @@ pub fn framed(kind: Kind, body: [u8]) -> List<u8> {
 }
 
 pub fn body_of(kind: Kind, frame: [u8]) -> [u8] fails InvalidBytes {
+  claim succeeds == is_whole(kind, frame)
+  claim if succeeds { result == frame[header_size..] }
+
   if not kind.mark.bytes.starts_with(frame.first_items(version_at)) { fail :wrong_kind }
   if frame.size < header_size { fail :cut_short }
   if frame.load_le32(header_check_at) != crc32(0, frame[..header_check_at]) { fail :damaged }

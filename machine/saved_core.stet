@@ -25,6 +25,8 @@ pub spec fn SavedCore.core(self) -> Core {
 }
 
 pub fn SavedCore.new(registers: [u64; 256], next: u64, status: Status) -> SavedCore {
+  claim result.core().registers == registers and (result.next, result.status) == (next, status)
+
   last = registers.find_last_where(value => value != 0) else -1
   SavedCore { registers: registers[..last + 1], next, status }
 }
