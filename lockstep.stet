@@ -22,7 +22,7 @@ import sha256 { Sha256, sha256, sha256_of }
 import ./instruction { Instruction, decode, spells }
 import ./machine/crew { Crew, marks_faults }
 import ./machine/frame { body_of, framed }
-import ./machine/input { History, Input, Recording, are_in_order }
+import ./machine/input { History, Input, Recording }
 import ./machine/merge { Merger, count_writes }
 import ./machine/overlap { as_losses }
 import ./machine/round { have_reached, run_round }
@@ -120,6 +120,10 @@ pub type Machine {
   claim @rounds_run >= 0 and is_memory(@padded_memory) and are_steps_for(@program, @instructions)
   claim @padded_memory.size == (@config.memory_size + 7) / 8 * 8
   claim spells(@program_bytes, @instructions) and @program_hash == sha256_of(@program_bytes)
+  claim if @recording is some(kept) {
+    kept.is_sound(@rounds_run, @config.memory_size)
+      and kept.history.with_all(kept.inputs) == @history
+  }
   claim @crew.is_valid() and @crew.cores == @config.cores
   claim @crew.times() == @crew.states().map(_ => Time {})
   claim marks_faults(@is_fault_listed, @crew.states())
@@ -163,6 +167,7 @@ pub fn Machine.new(program: [u8], config: Config) -> Machine fails InvalidProgra
         cores: range_list(0, config.cores).map(_ => new_core()),
         rounds_run: 0,
       }
+      and result.recording is none
   }
 
   instructions = decode(program)
@@ -214,6 +219,13 @@ pub fn Machine.write(edit self, address: Int, bytes: [u8]) fails OutsideMemory {
     } else {
       before.world.memory[..address] + bytes + before.world.memory[address + bytes.size..]
     }
+
+  // A write is remembered, and kept by a machine that records, just if it's accepted.
+  claim if fails { identical(self, old self) }
+  claim if succeeds {
+    input = Input { round: @rounds_run, address, bytes }
+    @history == (old @history).with_input(input) and @has_recorded(old self, [input])
+  }
 
   if address < 0 or address > @config.memory_size - bytes.size {
     fail OutsideMemory { address, size: bytes.size }

@@ -19,12 +19,25 @@ NotRecording is Shown {
 // From now on, the machine keeps each write that it accepts, until a segment is taken. If it's
 // already recording, this changes nothing.
 pub fn Machine.start_recording(edit self) {
+  claim identical(self, Machine {
+    ..old self,
+    recording: (old @recording) else (old self).new_recording(),
+  })
+
   if @recording is none { @recording = @new_recording() }
 }
 
 // Returns bytes that cover everything since the last segment, or since recording began, and frees
 // what was kept. The machine goes on recording.
 pub fn Machine.take_segment(edit self) -> List<u8> fails NotRecording {
+  claim if (old self).segment_so_far() is some(saved) {
+    succeeds and saved.is_in(result) and @recording == @new_recording()
+  } else {
+    fails and identical(self, old self)
+  }
+
+  claim @state() == (old self).state() and @history == old @history
+
   recording = @recording.take() else fail NotRecording {}
   @recording = @new_recording()
   saved = SavedSegment {
@@ -41,18 +54,38 @@ fn Machine.new_recording(self) -> Recording {
   Recording { round: @rounds_run, history: @history, inputs: [] }
 }
 
+spec fn Machine.segment_so_far(self) -> SavedSegment? {
+  SavedSegment {
+    config: @config,
+    program_hash: @program_hash,
+    recording: try @recording,
+    end_round: @rounds_run,
+  }
+}
+
+// Whether it has kept just these writes since it was `before`, or else still isn't recording.
+spec fn Machine.has_recorded(self, before: Machine, inputs: [Input]) -> Bool {
+  if before.recording is some(earlier) {
+    @recording is some(kept)
+      and (kept.round, kept.history) == (earlier.round, earlier.history)
+      and kept.inputs == earlier.inputs + inputs
+  } else {
+    @recording is none
+  }
+}
+
 // A segment whose bytes have been checked. That takes time for each byte, so keep the Segment if
 // it's to be followed in several calls.
 //
 // `histories` has the primary's history before each of the writes, and after the last.
 pub type Segment { saved: SavedSegment, histories: List<History> }
   claim @saved.is_sound() and @histories.size == @saved.recording.inputs.size + 1
+  claim every i in 0..@histories.size { @histories[i] == @saved.recording.history_at(i) }
 
-// Its writes are in order, within its rounds and inside memory.
-spec fn SavedSegment.is_sound(self) -> Bool {
-  0 <= @recording.round <= @end_round
-    and are_in_order(@recording.inputs, @recording.round, @end_round)
-    and every input in @recording.inputs { input.address + input.bytes.size <= @config.memory_size }
+spec fn SavedSegment.is_sound(self) -> Bool { @recording.is_sound(@end_round, @config.memory_size) }
+
+spec fn SavedSegment.is_in(self, taken: [u8]) -> Bool {
+  frame.is_whole(:segment, taken) and bytes.spells(taken[frame.header_size..], self)
 }
 
 spec fn Segment.writes_before(self, history: History) -> Int {
@@ -69,6 +102,9 @@ spec fn Segment.after(self, history: History) -> List<Input> {
 pub fn Segment.new(taken: [u8]) -> Segment fails InvalidBytes {
   claim never panics
   claim terminates
+  claim every sound: SavedSegment {
+    if sound.is_sound() and sound.is_in(taken) { succeeds and result.saved == sound }
+  }
 
   saved = try_decode<SavedSegment>(body_of(:segment, taken)) else fail :damaged
 
@@ -77,13 +113,13 @@ pub fn Segment.new(taken: [u8]) -> Segment fails InvalidBytes {
   var histories: List<History> = [history]
   if round < 0 { fail :damaged }
   for done, input in saved.recording.inputs {
-    invariant SavedSegment {
-      ..saved,
-      recording: Recording { ..saved.recording, inputs: saved.recording.inputs[..done] },
-      end_round: round,
-    }.is_sound()
-
-    invariant histories.size == done + 1
+    invariant Recording { ..saved.recording, inputs: saved.recording.inputs[..done] }.is_sound(
+      round, saved.config.memory_size,
+    )
+    invariant round
+      == if done == 0 { saved.recording.round } else { saved.recording.inputs[done - 1].round }
+    invariant histories.size == done + 1 and history == histories[done]
+    invariant every i in 0..histories.size { histories[i] == saved.recording.history_at(i) }
 
     if input.round < round or input.address + input.bytes.size > saved.config.memory_size {
       fail :damaged
@@ -152,7 +188,18 @@ pub fn Machine.follow(
 
   rounds = min(max_rounds, end_round - @rounds_run)
   report = @run_with(inputs[written..], rounds, max_threads, max_overlaps)
+  spec first = written
   while inputs.get(written) is some(input) and input.round <= @rounds_run {
+    invariant first <= written <= inputs.size
+    invariant every i in first..written { inputs[i].round <= @rounds_run }
+    invariant if @recording is some(kept) {
+      kept.history.with_all(kept.inputs) == segment.histories[written]
+        and kept.is_sound(
+          if written == first { before.rounds_run } else { inputs[written - 1].round },
+          @config.memory_size,
+        )
+    }
+
     if edit @recording is some(recording) { recording.inputs.push(input) }
     written += 1
   }
@@ -168,6 +215,8 @@ fn Machine.place_in(self, segment: Segment) -> Size? {
     written == segment.writes_before(@history)
       and written < segment.histories.size
       and segment.saved.config == @config
+      and segment.histories[written] == @history
+      and every input in segment.after(@history) { input.round >= @rounds_run }
   }
 
   SavedSegment { config, program_hash, recording, end_round } = segment.saved
