@@ -4,7 +4,7 @@ part of lockstep
 
 // No machine runs this many rounds, which would take over a century at a nanosecond each. A forged
 // checkpoint with more could make the count overflow in the next run.
-const most_rounds = 1 << 62
+internal const most_rounds = 1 << 62
 
 // The body of a checkpoint. Later releases have to read it, and saved/ has its layout.
 data Checkpoint is Bytes {
@@ -101,7 +101,7 @@ fn machine_from(checkpoint: Checkpoint) -> Machine fails InvalidBytes {
 }
 
 // What `save` returns is accepted, and gives the same state, program and past input.
-pub proof fn restores_what_was_saved(machine: Machine) {
+internal proof fn restores_what_was_saved(machine: Machine) {
   require machine.rounds_run <= most_rounds
 
   spec restored = Machine.restore(machine.save(), machine.config)

@@ -14,7 +14,7 @@ pub module
 
 must only panic explicitly
 
-part checkpoint, digest, segment
+part catching_up, checkpoint, digest, segment
 
 import bytes { Bytes, encode, try_decode }
 import sha256 { Sha256, sha256, sha256_of }
@@ -27,7 +27,8 @@ import ./machine/merge { Merger, count_writes }
 import ./machine/overlap { as_losses }
 import ./machine/round { have_reached, run_round }
 import ./machine/rules {
-  Run, State, Time, World, faults_between, first_faulted, is_named, new_core,
+  Run, State, Time, World, faults_between, first_faulted, is_named, new_core, due_by,
+  pausing_changes_nothing, replays_on,
 }
 import ./machine/saved_core { SavedCore }
 import ./machine/spans { Span, make_up, memory_from, spans_of }
@@ -227,6 +228,17 @@ pub fn Machine.write(edit self, address: Int, bytes: [u8]) fails OutsideMemory {
     @history == (old @history).with_input(input) and @has_recorded(old self, [input])
   }
 
+  // A standby that could catch up still can.
+  claim every standby: Machine {
+    if standby.is_behind(old self) { standby.is_behind(self) }
+  } by {
+    if succeeds {
+      input = Input { round: @rounds_run, address, bytes }
+      unfold before.replayed([input], @rounds_run) 2
+      stays_behind(standby, old self, self, [input])
+    }
+  }
+
   if address < 0 or address > @config.memory_size - bytes.size {
     fail OutsideMemory { address, size: bytes.size }
   }
@@ -297,6 +309,15 @@ pub fn Machine.run(
     total = time.working + time.waiting_for_merge + time.waiting_for_turns
     min(time.working, min(time.waiting_for_merge, time.waiting_for_turns)) >= 0
       and if @status(core) is :running { total == result.ticks } else { total <= result.ticks }
+  }
+
+  // A standby that could catch up still can.
+  claim every standby: Machine {
+    if standby.is_behind(old self) { standby.is_behind(self) }
+  } by {
+    pausing_changes_nothing((old self).state().start(), [], max_rounds, max_overlaps, @rounds_run)
+    unfold @state().replayed([], @rounds_run)
+    stays_behind(standby, old self, self, [])
   }
 
   @run_with([], max_rounds, max_threads, max_overlaps)

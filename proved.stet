@@ -1,6 +1,8 @@
 // The rules that a payment network relies on, stated from outside the package.
 
-import ./lockstep { Config, Count, Machine, Report }
+import ./lockstep {
+  Config, Count, Machine, Report, Segment, most_rounds, restores_what_was_saved, starts_level,
+}
 
 // Some input, and then a run. The two replicas differ only in their threads.
 pub data Call {
@@ -49,6 +51,38 @@ pub fn hears_of_a_fault_once(program: [u8], config: Config, calls: [Call], core:
       if report.faults.any(listed => listed.core == core and listed.fault != fault) { return false }
     } else if times_listed != 0 {
       return false
+    }
+  }
+
+  true
+}
+
+// A standby can join any primary, at any point in a segment, with nothing but bytes. Neither the
+// checkpoint nor the segment is refused. However the standby splits its following into calls, it's
+// in the primary's state whenever it says that it has caught up.
+pub fn standby_catches_up(take original: Machine, calls: [Call], follows: [Call]) -> Bool {
+  require original.rounds_run <= most_rounds
+  claim succeeds and result
+
+  var primary = original
+  primary.start_recording()
+  proof restores_what_was_saved(primary)
+  var standby = Machine.restore(primary.save(), primary.config)
+  proof starts_level(standby, primary)
+  for call in calls {
+    invariant standby.is_behind(primary)
+
+    _ = make(call, edit primary, call.primary_threads)
+  }
+
+  segment = Segment(primary.take_segment())
+  for call in follows {
+    invariant standby.is_led_to(primary, segment)
+
+    progress = standby.follow(segment, call.max_rounds, call.standby_threads, call.max_overlaps)
+    if progress.is_caught_up {
+      prove standby.is_replica_of(primary)
+      if not look_the_same(primary, standby) { return false }
     }
   }
 

@@ -29,3 +29,21 @@ test "a host hears once of each core's fault, a round at a time" {
   config = Config { cores: 3, memory_size: 0 }
   expect hears_of_a_fault_once(program, config, List.filled(6, call), each(0..3))
 }
+
+test "a standby joins a primary that's in the middle of a segment" {
+  program = assemble("core r1\nagain: ld8 r2, [r0]\nadd r2, r2, r1\nst8 r2, [r0]\njmp again")
+  var primary = Machine(program, Config { cores: 3, memory_size: 8, allowance: 30 })
+  primary.start_recording()
+  primary.write(0, [1])
+  _ = primary.run(1)
+  call = Call {
+    address: 0,
+    input: [5],
+    max_rounds: 2,
+    max_overlaps: 20,
+    primary_threads: 4,
+    standby_threads: 1,
+  }
+
+  expect standby_catches_up(primary, [call, call], [call, call, call])
+}

@@ -88,16 +88,6 @@ spec fn SavedSegment.is_in(self, taken: [u8]) -> Bool {
   frame.is_whole(:segment, taken) and bytes.spells(taken[frame.header_size..], self)
 }
 
-spec fn Segment.writes_before(self, history: History) -> Int {
-  Int(history.count -% @saved.recording.history.count)
-}
-
-// The writes that a machine with this history has yet to make.
-spec fn Segment.after(self, history: History) -> List<Input> {
-  inputs = @saved.recording.inputs
-  inputs[min(@writes_before(history), inputs.size)..]
-}
-
 // Reads what `take_segment` returned.
 pub fn Segment.new(taken: [u8]) -> Segment fails InvalidBytes {
   claim never panics
@@ -163,9 +153,10 @@ pub fn Machine.follow(
   max_overlaps: Count = 1_000_000,
 ) -> Progress fails Refusal {
   spec before = (old self).state()
-  spec end = segment.saved.end_round
-  spec allowed = min(max_rounds, end - before.rounds_run)
-  spec expected = before.start().followed(segment.after((old self).history), allowed, max_overlaps)
+  spec saved = segment.saved
+  spec rest = saved.after(old @history)
+  spec allowed = min(max_rounds, saved.end_round - before.rounds_run)
+  spec expected = before.start().followed(rest, allowed, max_overlaps)
 
   // No segment can hang the host, or make it panic where a run wouldn't, or overrun its rounds.
   claim terminates
@@ -177,8 +168,23 @@ pub fn Machine.follow(
   claim if succeeds {
     @state() == expected.state
       and result.report.tells_of(before, expected, allowed)
-      and result.is_caught_up == (@rounds_run == end)
+      and result.is_caught_up == (@rounds_run == saved.end_round)
+      and @has_recorded(old self, rest[..due_by(rest, @rounds_run)])
   }
+
+  // It takes a segment just from one of the segment's own points, and otherwise says why not.
+  claim succeeds
+    == ((old self).is_within(saved)
+      and (before.is_running() or before.rounds_run == saved.end_round))
+  claim (fails :early) == (saved.recording.round > before.rounds_run)
+  claim (fails :stale) == (saved.end_round < before.rounds_run)
+
+  // However it pauses, it stays on course, and has arrived when it says so.
+  claim if succeeds {
+    @is_within(saved) and @end_of(saved) == (old self).end_of(saved)
+  }
+
+  claim if succeeds and result.is_caught_up { @state() == @end_of(saved) }
 
   SavedSegment { recording: Recording { round: start_round, inputs, .. }, end_round, .. } =
     segment.saved
@@ -190,7 +196,7 @@ pub fn Machine.follow(
   report = @run_with(inputs[written..], rounds, max_threads, max_overlaps)
   spec first = written
   while inputs.get(written) is some(input) and input.round <= @rounds_run {
-    invariant first <= written <= inputs.size
+    invariant first <= written <= inputs.size and @has_recorded(old self, inputs[first..written])
     invariant every i in first..written { inputs[i].round <= @rounds_run }
     invariant if @recording is some(kept) {
       kept.history.with_all(kept.inputs) == segment.histories[written]
@@ -205,19 +211,19 @@ pub fn Machine.follow(
   }
 
   @history = segment.histories[written]
+  prove written - first == due_by(rest, @rounds_run) and saved.after(@history) == inputs[written..]
+  proof pausing_changes_nothing(before.start(), rest, allowed, max_overlaps, end_round)
+  proof unfold @state().replayed([], end_round)
   Progress { report, is_caught_up: @rounds_run == end_round }
 }
 
 // How many of a segment's writes the machine has made, if it's where the primary once was. Its
 // round has to be one of the segment's.
 fn Machine.place_in(self, segment: Segment) -> Size? {
-  claim if result is some(written) {
-    written == segment.writes_before(@history)
-      and written < segment.histories.size
-      and segment.saved.config == @config
-      and segment.histories[written] == @history
-      and every input in segment.after(@history) { input.round >= @rounds_run }
-  }
+  proved require segment.saved.recording.round <= @rounds_run <= segment.saved.end_round
+  claim (result is not none)
+    == (@is_within(segment.saved) and (@is_running() or @rounds_run == segment.saved.end_round))
+  claim if result is some(written) { written == segment.saved.writes_before(@history) }
 
   SavedSegment { config, program_hash, recording, end_round } = segment.saved
   if config != @config or program_hash != @program_hash { return none }
