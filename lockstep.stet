@@ -316,7 +316,6 @@ pub fn Machine.run(
     if standby.is_behind(old self) { standby.is_behind(self) }
   } by {
     pausing_changes_nothing((old self).state().start(), [], max_rounds, max_overlaps, @rounds_run)
-    unfold @state().replayed([], @rounds_run)
     stays_behind(standby, old self, self, [])
   }
 
@@ -352,10 +351,8 @@ fn Machine.run_with(
     invariant run.state.world == World { ..start.world, memory: @padded_memory }
     invariant 0 <= rounds <= max_rounds and (run.rounds, run.ticks) == (rounds, ticks)
     invariant run.state.rounds_run == @rounds_run == old @rounds_run + rounds
-    invariant @padded_memory.size == old @padded_memory.size
     decreases (inputs.size - written, max_rounds - rounds)
 
-    proof unfold run.followed(inputs[written..], max_rounds, max_overlaps)
     if inputs.get(written) is some(input) and input.round <= @rounds_run {
       @padded_memory[input.address..input.address + input.bytes.size].copy_from(input.bytes)
       spec run = Run { ..run, state: run.state.with_input(input) }
@@ -388,7 +385,6 @@ fn Machine.run_with(
   @crew.copy_registers(@named_registers, edit @core_registers)
   prove every id in 0..@config.cores { @core_registers[id] == run.state.cores[id].registers } by {
     unfold run.state.cores[id].keeps_to(@instructions)
-    unfold start.cores[id].keeps_to(@instructions)
     prove (old @core_registers)[id] == start.cores[id].registers
   }
 

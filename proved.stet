@@ -81,6 +81,7 @@ pub fn standby_catches_up(take original: Machine, calls: [Call], follows: [Call]
 
     progress = standby.follow(segment, call.max_rounds, call.standby_threads, call.max_overlaps)
     if progress.is_caught_up {
+      // This includes what a caller can't look at, such as each core's next instruction.
       prove standby.is_replica_of(primary)
       if not look_the_same(primary, standby) { return false }
     }

@@ -109,7 +109,6 @@ pub fn Segment.new(taken: [u8]) -> Segment fails InvalidBytes {
     invariant round
       == if done == 0 { saved.recording.round } else { saved.recording.inputs[done - 1].round }
     invariant histories.size == done + 1 and history == histories[done]
-    invariant every i in 0..histories.size { histories[i] == saved.recording.history_at(i) }
 
     if input.round < round or input.address + input.bytes.size > saved.config.memory_size {
       fail :damaged

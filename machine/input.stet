@@ -19,9 +19,7 @@ pub fn History.after(self, round: Int, address: Size, bytes: [u8]) -> History {
   start[..32].copy_from(@hash)
   start[32..40].copy_from(u64.wrap(round).le_bytes())
   start[40..].copy_from(u64(address).le_bytes())
-  spec empty = hash
   hash.add(start)
-  proof hash.add_appends_input(empty, [], start)
   proof hash.digest_after_matches_spec(start, bytes)
   History { count: @count +% 1, hash: hash.digest_with(bytes) }
 }

@@ -57,16 +57,7 @@ pub fn set_column(edit registers: Registers, lane: Lane, values: [u64; 256]) {
     other == lane or column(registers, other) == column(old registers, other)
   }
 
-  for number in 0..256 {
-    invariant every n in 0..256 {
-      every other in 0..lane_count {
-        at = n * lane_count + other
-        registers[at] == if other == lane and n < number { values[n] } else { (old registers)[at] }
-      }
-    }
-
-    registers[number * lane_count + lane] = values[number]
-  }
+  for number in 0..256 { registers[number * lane_count + lane] = values[number] }
 }
 
 // The fields are an Instruction's, except that the first operand is always b, and a branch's second

@@ -71,15 +71,11 @@ pub proof fn pausing_changes_nothing(
   claim paused.replayed(inputs[due_by(inputs, paused.rounds_run)..], end)
     == run.state.replayed(inputs, end)
 
-  unfold run.followed(inputs, max_rounds, max_losses)
-  unfold run.state.replayed(inputs, end)
   if inputs.first() is some(input) and input.round <= run.state.rounds_run {
     written = Run { ..run, state: run.state.with_input(input) }
     pausing_changes_nothing(written, inputs[1..], max_rounds, max_losses, end)
-    prove due_by(inputs, paused.rounds_run) == due_by(inputs[1..], paused.rounds_run) + 1
   } else if run.rounds < max_rounds and run.losses.size < max_losses and run.state.is_running() {
     pausing_changes_nothing(run.after_round(), inputs, max_rounds, max_losses, end)
-    prove run.after_round().state == run.state.start().after_round().state
   }
 }
 
@@ -94,14 +90,9 @@ pub proof fn replays_on(state: State, first: [Input], middle: Int, then: [Input]
 
   claim state.replayed(first + then, end) == halfway.replayed(then, end)
 
-  unfold state.replayed(first, middle)
-  unfold state.replayed(first + then, end)
   if first.first() is some(input) and input.round <= state.rounds_run {
-    prove (first + then)[1..] == first[1..] + then
     replays_on(state.with_input(input), first[1..], middle, then, end)
   } else if state.rounds_run < middle {
     replays_on(state.start().after_round().state, first, middle, then, end)
-  } else {
-    prove first + then == then
   }
 }
