@@ -323,8 +323,8 @@ pub fn Machine.run(
 }
 
 // A run that also puts each input into memory, as soon as its round is reached. It leaves the
-// history and the recording to its caller.
-fn Machine.run_with(
+// history and the recording to its caller. It's inline so that `run` doesn't look for input.
+inline fn Machine.run_with(
   edit self,
   inputs: [Input],
   max_rounds: Size,
