@@ -36,25 +36,63 @@ round 0: core 1 lost 1 byte at address 4 to core 2
 round 0: core 0 lost 1 byte at address 4 to core 2
 ```
 
-demo/main.stet runs payments on a primary and a standby. Build it with `stet build demo/main.stet -o tmp/demo`.
+demo/main.stet runs payments on a primary and a standby, and has a standby join late and take over. Build it with `stet build demo/main.stet -o tmp/demo`.
 
 | Call | What it does |
 |-|-|
 | `Machine(program, config)` | Checks the program's bytes, and allocates zeroed memory and about 4 KB for each core, in groups of sixteen. `allowance` is 10,000 unless the Config sets it. |
-| `write(address, bytes)` | Puts input into memory between runs. Replicas must make the same writes at the same `rounds_run`. |
+| `write(address, bytes)` | Puts input into memory between runs. Replicas must make the same writes at the same `rounds_run`, which following a segment does for them. |
 | `run(max_rounds)` | Runs until all cores stop or the rounds are used, and reports on those rounds. Call it again to carry on. |
 | `run(…, max_threads: n)` | Limits the host threads, which changes only the speed. Short rounds stay on the caller's thread. |
 | `run(…, max_overlaps: n)` | Pauses after the round that brings the report to n overlaps or more. The default is a million. |
-| `memory()`, `registers(core)`, `status(core)`, `is_running()` | Read the state. A copy of a Machine is a checkpoint. |
+| `memory()`, `registers(core)`, `status(core)`, `is_running()` | Read the state. A copy of a Machine carries on as the original does. |
 
 A report has:
-- `faults`: the faults that happened during this run, each with its `core` and its `fault`, from core 0 upward. A checkpoint doesn't list again what was listed before it was taken.
+- `faults`: the faults that happened during this run, each with its `core` and its `fault`, from core 0 upward. A copy or a restored machine doesn't list again what was listed before it was taken.
 - `outcome`: the first of these that applies.
   1. `:faulted(core, fault)` with the first of `faults`, if there are any. Other cores may still be running then, so ask `is_running()` whether to carry on.
   2. If no core is running, `:faulted(core, fault)` with the lowest core that has ever faulted, or `:halted` if none has. So alert on `faults`, since this outcome repeats.
   3. `:out_of_rounds` if the run used all its rounds, or else `:report_full`.
 - `overlaps`: each run of bytes that one core lost to another in a merge. A race between a read and a write, between different rounds, or with a synchronizing instruction isn't an overlap.
 - `rounds`, `ticks`, and `times` for each core: ticks spent working, waiting for the merge, and waiting for other cores' turns to synchronize. An instruction takes one tick.
+
+## A standby on another host
+The package makes and reads the bytes, and you carry them between hosts.
+
+```stet
+// On the primary:
+primary.start_recording()
+checkpoint = primary.save()
+primary.write(0, [5])
+_ = primary.run(1000)
+taken = primary.take_segment()
+digest = primary.digest()
+
+// On the standby:
+var standby = Machine.restore(checkpoint, config)
+segment = Segment(taken)  // This checks every byte, so do it once.
+loop {
+  progress = standby.follow(segment, 100)
+  for fault in progress.report.faults { Log.line("{fault}") }
+  if progress.is_caught_up { break }
+}
+
+if standby.digest() != digest { Log.line("the standby has drifted") }
+```
+
+| Call | What it does |
+|-|-|
+| `save()` | Returns a checkpoint, with the program. Memory that's zero takes next to no room. |
+| `Machine.restore(bytes, config)` | Makes the saved machine again. It fails with `OtherConfig`, before it allocates the machine's memory, unless the configuration is the one that you expect. |
+| `start_recording()` | Keeps each accepted write from now on, including those that the machine follows. New and restored machines don't record. |
+| `take_segment()` | Returns bytes that cover everything since the last segment, or since recording began, and frees what was kept. It fails with `NotRecording` if the machine isn't. A segment takes at most 256 bytes, plus each write's bytes and 32 more for each write. |
+| `Segment(bytes)` | Checks and reads those bytes. |
+| `follow(segment, max_rounds)` | Runs the segment's rounds, and makes each write as soon as its round is reached. It takes `max_threads` and `max_overlaps` as `run` does, and returns one `report` and `is_caught_up`. Reaching the segment's end counts as using all the rounds. Call it again to carry on. |
+| `digest()` | Returns a SHA-256 hash of the program, the configuration, the rounds run, memory, and each core's registers, next instruction and status. |
+
+A standby can follow a segment from any point that the primary passed through in it, including either end. Any other segment is refused: as `:early` if it starts at a later round than the standby's, as `:stale` if it ends at an earlier one, and otherwise as a `:mismatch`. To tell, every machine keeps a running hash of the writes that it has accepted. So two machines with one digest can't follow the same segments if their past input differs. To take over, a standby just writes and runs.
+
+Checkpoints, segments and digests are the same bytes on any host. Checkpoints and segments carry a version and checksums, and bad ones fail with an `InvalidBytes`: `:wrong_kind`, `:cut_short`, `:extended`, `:damaged` or `:unknown_version(n)`. They aren't signed or encrypted, so send them over a channel that you trust.
 
 ## The instruction set
 Every core starts at instruction 0, with its 64-bit registers r0 to r255 at zero. Programs leave r0 at zero by convention. The program isn't in memory, so it can't change. `n` is a signed 32-bit number or a label, and is extended to 64 bits with its sign. instruction.stet has the eight-byte encoding, with `encode` and `decode`.
@@ -93,11 +131,17 @@ machine/rules.stet and its parts say what the machine has to do, a byte and an i
 - A run never takes more rounds than it was given, and takes fewer only if every core has stopped or the report is full.
 - A run always ends, and no program makes it panic, apart from the two limits below. `Machine(…)` and `write` never panic.
 - `Machine(…)` refuses only bytes that are cut short or have an unknown operation. `write` refuses only input that doesn't fit, and otherwise changes just its own bytes.
+- What `save` returns is restored, to exactly the state that was saved, for any machine that has run at most 2^62 rounds. Machines in one state give the same answers to the same writes and runs.
+- A standby that's restored from a recording primary's checkpoint accepts the primary's next segment, whatever writes and runs came between. When it says that it has caught up, it's in exactly the state in which the segment was taken, whatever limits its calls had (proved.stet).
+- `follow` leaves the state and returns the report that the rules give, for any threads. It refuses a segment as early or stale just when the rounds say so, and accepts one only if the configuration and the hashes of the program and of past input match.
+- A machine that records keeps just the writes that it accepts or follows, and a refused write or segment changes nothing. `Machine.restore` and `Segment(…)` touch no existing machine.
+- No bytes, even forged ones, make `Machine.restore` or `Segment(…)` panic or hang. What they return is as safe to run or follow as any other, and `follow` never takes more rounds than it was given.
 - Decoding an encoded program gives that program.
 - A word that the assembler reads as a register is never read as a number, whatever labels there are.
 
 ## Where the proofs stop
 - They take the compiler's word that a parallel loop gives the results of a plain one, and that vector instructions do what its library says.
+- That different programs, past input or states have different hashes rests on SHA-256.
 - They don't cover running out of the host's memory, or how long a run takes. Both grow with `cores` and `allowance`, which the host chooses. A round can take 100 bytes or more for each store, even if they're all to one address.
 - Two limits are checked at run time, and panic. A count of ticks or rounds has to fit in an Int, and that includes the totals of `waiting()` and `instructions()`. A round has to buffer fewer than 2^45 writes.
 - `registers(core)` and `status(core)` check at run time that the machine has such a core. An argument outside its type's range panics too, such as 0 cores, 0 threads or more than 2^56 rounds.
@@ -106,6 +150,10 @@ machine/rules.stet and its parts say what the machine has to do, a byte and an i
 - That the rules say what this page does, such as each instruction's effect and the code of each operation. Random programs are compared with the plain machine in tests/plain.stet, which shares no code with the rules. Those tests include input between runs, pauses for a full report, checkpoints and cores that fault in different runs. machine/rules/harms.stet also proves a few things of the rules themselves.
 - Real threads and vector instructions. test/threads.sh compares 400 random programs with the plain machine, with AVX-512 and without.
 - The payment network's day. test/day.sh compares its start with the plain machine, and all of it with the results from before the package was tuned.
+- Digests: that equal states give equal ones, and that each part of the state changes them.
+- That bytes which are cut short, extended, damaged or of an unknown version are refused for the right reason, and that a checkpoint of another configuration is.
+- The sizes of checkpoints and segments, and that their bytes don't depend on the threads or the split into runs. tests/versions.tests keeps version 1's bytes, for later releases to read.
+- Following one segment after another, following a standby that records, and taking over. tests/cluster.stet compares hosts that do those in any order with the plain machine. test/standby.sh has a standby in another process, 1 GiB of memory and the payment network's day.
 - The rest of the assembler, including that it gives the same bytes for any line endings.
 - The text of faults and overlaps, and what each error says.
 - That no choice of addresses makes a round far slower. test/layouts.sh times records of every size up to 64 KiB, and addresses that are picked to collide in the hash tables.
@@ -117,6 +165,8 @@ Up to sixteen cores form a gang, which runs each instruction on all of them at o
 These are rough figures from a noisy four-CPU virtual machine with AVX-512.
 
 bench/day.stet is a payment network's day: 4 million payments under locks on 16 cores, and then a racy pass of totals. That's 1.7 billion instructions in a million rounds. It takes 1.3 s, or 2.2 s with only AVX2, and it's the same with four threads as with one, because its rounds gain nothing from them. Its peak is 143 MB, of which about 130 MB is the pages of the machine's memory that it touches.
+
+bench/standby.stet records and follows that day, and either takes about 0.1 s longer than running it. Its segments come to 64 MB and its last checkpoint to 84 MB. Saving and restoring take 0.07 s each, and a digest 0.16 s. A digest hashes all of memory, even the zeros, at about 0.6 s for each GiB. `write` hashes its input at the same rate, plus about 65 ns a call, whether or not the machine records. Those figures are with the processor's SHA instructions.
 
 bench/main.stet runs eight cores on 64 MiB. The table is in millions of instructions a second.
 
