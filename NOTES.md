@@ -1,7 +1,7 @@
 # Notes
 
 ## Open questions
-- **Do checkpoints and segments have to prove who made them?** The ticket only asks that a forged one can't crash the host or overrun its rounds. So they have a checksum and no signature, and a well-formed forgery is accepted. Until that's settled, send them over a channel that you trust, and compare digests.
+None.
 
 ## Rules that must always hold
 1. Memory is byte for byte the same for any number of host threads, and so is the whole report.
@@ -23,6 +23,8 @@
 17. Checkpoints, segments and digests are the same bytes on any host, for any threads, and however the rounds were split into runs.
 18. Every release reads the checkpoints and segments of earlier ones. Bytes that are cut short, extended, damaged or of an unknown version are refused, with the reason.
 19. A segment takes at most 256 bytes, plus each write's bytes and 32 more for each write. Memory that's zero takes next to no room in a checkpoint.
+20. In any round, the clock reads exactly the total of the ticks of all the earlier rounds, on a restored machine and a standby too.
+21. A program that doesn't use the clock gives the same answers as before there was one, and runs as fast. That includes its checkpoints, segments and digests.
 
 ## Other rules
 - Two cores that write one byte in one round overlap, even if they wrote the same value.
@@ -40,5 +42,8 @@
 - Past input is the exact series of accepted writes, each with its round and address. A write of no bytes counts, and so does one that changes nothing. Two small writes don't match one large one.
 - Two programs are the same only if their bytes are, including the fields that an operation ignores.
 - Starting to record while recording changes nothing. A copy of a recording machine records too, and has what the original had kept.
-- A checkpoint of more than 2^62 rounds is refused as damaged. No machine gets that far, and a forged count could otherwise overflow.
+- A program uses the clock if it has a `clock` instruction anywhere, even one that's never reached. Only then is the clock part of the machine's state, and so of its checkpoint and its digest.
+- A checkpoint with a clock is of version 2, which earlier releases refuse as an unknown version. All other checkpoints, and all segments, are of version 1.
+- A checkpoint of more than 2^62 rounds, or whose clock is past 2^62 ticks, is refused as damaged. No machine gets that far, and a forged count could otherwise overflow.
+- Checkpoints and segments needn't prove who made them, since hosts exchange them over a channel that they trust. A well-formed forgery is accepted.
 - A forged segment can go on past the round in which every core stops. The standby then stops there without catching up, and following again is refused as a mismatch.
