@@ -12,15 +12,24 @@ import crc { crc32, crc64 }
 
 pub const header_size = 32
 
-const version: u32 = 1
 const version_at = 8
 const size_at = 12
 const body_check_at = 20
 const header_check_at = 28
 
-pub table Kind | mark: Str {
-  checkpoint   | "LSTPCHKP"
-  segment      | "LSTPSGMT"
+pub table Kind       | mark: Str  | version: u32 {
+  checkpoint         | "LSTPCHKP" | 1
+  clocked_checkpoint | "LSTPCHKP" | 2
+  segment            | "LSTPSGMT" | 1
+}
+
+// Whether the header names this kind's version. It checks nothing else.
+pub fn has_version_of(kind: Kind, frame: [u8]) -> Bool {
+  claim every whole: Kind {
+    if is_whole(whole, frame) { result == (whole.version == kind.version) }
+  }
+
+  frame.le32(version_at) == kind.version
 }
 
 // Why bytes aren't a checkpoint, or aren't a segment. `damaged` is also for bytes whose checksums
@@ -47,7 +56,7 @@ pub spec fn is_whole(kind: Kind, frame: [u8]) -> Bool {
 
   frame.size >= header_size
     and frame[..version_at] == kind.mark.bytes
-    and frame.load_le32(version_at) == version
+    and frame.load_le32(version_at) == kind.version
     and Int(frame.load_le64(size_at)) == frame.size - header_size
     and frame.load_le64(body_check_at) == crc.crc64_of(0, frame[header_size..])
     and frame.load_le32(header_check_at) == crc.crc32_of(0, frame[..header_check_at])
@@ -59,7 +68,7 @@ pub fn framed(kind: Kind, body: [u8]) -> List<u8> {
   var frame = List<u8>()
   frame.reserve_exact(header_size + body.size)
   frame.extend(kind.mark)
-  frame.put_le32(version)
+  frame.put_le32(kind.version)
   frame.put_le64(u64(body.size))
   frame.put_le64(crc64(0, body))
   frame.put_le32(crc32(0, frame))
@@ -74,7 +83,8 @@ pub fn body_of(kind: Kind, frame: [u8]) -> [u8] fails InvalidBytes {
   if not kind.mark.bytes.starts_with(frame.first_items(version_at)) { fail :wrong_kind }
   if frame.size < header_size { fail :cut_short }
   if frame.load_le32(header_check_at) != crc32(0, frame[..header_check_at]) { fail :damaged }
-  if frame.load_le32(version_at) != version { fail :unknown_version(frame.load_le32(version_at)) }
+  version = frame.load_le32(version_at)
+  if version != kind.version { fail :unknown_version(version) }
 
   body = frame[header_size..]
   if u64(body.size) < frame.load_le64(size_at) { fail :cut_short }

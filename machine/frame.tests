@@ -30,6 +30,15 @@ test "a whole frame of another version is refused" {
   expect refusal(frame) == "the bytes are of the unknown version {number}"
 }
 
+test "the two versions of a checkpoint are told apart" (body: List<u8>) {
+  (first, second) = (framed(:checkpoint, body), framed(:clocked_checkpoint, body))
+  expect has_version_of(:clocked_checkpoint, second)
+    and not has_version_of(:clocked_checkpoint, first)
+  expect body_of(:clocked_checkpoint, second) == body
+  expect body_of(:checkpoint, second) fails :unknown_version(2)
+  expect body_of(:segment, second) fails :wrong_kind
+}
+
 fn refusal(frame: [u8]) -> Text {
   _ = body_of(:segment, frame) catch reason { return "{reason}" }
   "accepted"
