@@ -49,6 +49,9 @@ test refusal {
   "halt r1"            => "line 1: expected 'halt'"
   "core r256"          => "line 1: 'r256' isn't a register from r0 to r255"
   "core 1"             => "line 1: '1' isn't a register from r0 to r255"
+  "clock"              => "line 1: expected 'clock a'"
+  "clock 5"            => "line 1: '5' isn't a register from r0 to r255"
+  "clock r1, r2"       => "line 1: expected 'clock a'"
   "set r1, 0x80000000" => "line 1: '0x80000000' isn't a signed 32-bit number"
   "set r1, --1"        => "line 1: '--1' isn't a signed 32-bit number"
   "set r1,"            => "line 1: '' isn't a signed 32-bit number"
@@ -64,6 +67,10 @@ test refusal {
   "a: halt\na: halt"   => "line 2: the label 'a' is already defined"
   "jmp nowhere"        => "line 1: the label 'nowhere' isn't defined"
   ""                   => "accepted"
+}
+
+test "a label can be named clock" {
+  expect assemble("clock: clock r1\njmp clock") == assemble("clock r1\njmp 0")
 }
 
 test "a label can't pass for a register" {

@@ -6,6 +6,9 @@ part of lockstep
 // checkpoint with more could make the count overflow in the next run.
 internal const most_rounds = 1 << 62
 
+// The same goes for the clock, since the host runs an instruction for each tick.
+internal const most_ticks = 1 << 62
+
 // The body of a checkpoint. Later releases have to read it, and saved/ has its layout.
 data Checkpoint is Bytes {
   config: Config,
@@ -15,6 +18,10 @@ data Checkpoint is Bytes {
   cores: List<SavedCore>,
   memory: List<Span>,
 }
+
+// The body of version 2, which is only for a program that uses the clock. Any other is still saved
+// as version 1, so its bytes are the same in every release.
+data ClockedCheckpoint is Bytes { checkpoint: Checkpoint, clock: Int }
 
 // The checkpoint is sound, but its configuration isn't the one that was expected.
 pub data OtherConfig { saved: Config }
@@ -28,7 +35,11 @@ OtherConfig is Shown {
 }
 
 // Returns a checkpoint of the machine, with its program. Memory that's zero takes next to no room.
-pub fn Machine.save(self) -> List<u8> { framed(:checkpoint, encode(@checkpoint())) }
+pub fn Machine.save(self) -> List<u8> {
+  checkpoint = @checkpoint()
+  clock = @clock else return framed(:checkpoint, encode(checkpoint))
+  framed(:clocked_checkpoint, encode(ClockedCheckpoint { checkpoint, clock }))
+}
 
 fn Machine.checkpoint(self) -> Checkpoint {
   claim result.is_of(self)
@@ -56,37 +67,62 @@ spec fn Checkpoint.is_of(self, machine: Machine) -> Bool {
 // checkpoint can't choose how much memory the machine takes. The machine doesn't record.
 pub fn Machine.restore(saved: [u8], config: Config) -> Machine fails InvalidBytes | OtherConfig {
   // No bytes can hang the host or make it panic. Like any Machine, the result is safe to run, and
-  // its count of rounds is far from overflowing.
+  // its counts of rounds and ticks are far from overflowing.
   claim never panics
   claim terminates
   claim if succeeds { result.config == config and result.rounds_run <= most_rounds }
-  claim if succeeds { result.recording is none }
+  claim if succeeds {
+    result.clock_reading() <= most_ticks and result.recording is none
+  }
 
-  checkpoint = try_decode<Checkpoint>(body_of(:checkpoint, saved)) else fail InvalidBytes.damaged
+  (checkpoint, clock) = read_checkpoint(saved)
   if checkpoint.config != config { fail OtherConfig { saved: checkpoint.config } }
-  machine_from(checkpoint)
+  machine_from(checkpoint, clock)
+}
+
+// Returns the clock too, if the version has one.
+fn read_checkpoint(saved: [u8]) -> (Checkpoint, Int?) fails InvalidBytes {
+  if has_version_of(:clocked_checkpoint, saved) {
+    body = try_decode<ClockedCheckpoint>(body_of(:clocked_checkpoint, saved)) else fail :damaged
+    ClockedCheckpoint { checkpoint, clock } = take body
+    return (checkpoint, clock)
+  }
+
+  (try_decode<Checkpoint>(body_of(:checkpoint, saved)) else fail :damaged, none)
 }
 
 // Anyone can make the checksums right, so all that a run relies on is tested here.
-fn machine_from(checkpoint: Checkpoint) -> Machine fails InvalidBytes {
+fn machine_from(checkpoint: Checkpoint, clock: Int?) -> Machine fails InvalidBytes {
   claim if succeeds {
     checkpoint.is_of(result) and result.rounds_run <= most_rounds and result.recording is none
   }
 
+  claim if succeeds {
+    result.clock == clock and result.clock_reading() <= most_ticks
+  }
+
   claim every original: Machine {
-    if checkpoint.is_of(original) and original.rounds_run <= most_rounds { succeeds }
+    if checkpoint.is_of(original)
+        and original.clock == clock
+        and original.rounds_run <= most_rounds
+        and original.clock_reading() <= most_ticks {
+      succeeds
+    }
   }
 
   Checkpoint { config, program, rounds_run, cores, .. } = checkpoint
   instructions = decode(program) catch _ { fail :damaged }
   named = named_registers(instructions)
   if not (0 <= rounds_run <= most_rounds) { fail :damaged }
+  if (clock is not none) != uses_clock(instructions) { fail :damaged }
+  if clock is some(ticks) and not (0 <= ticks <= most_ticks) { fail :damaged }
   if cores.size != config.cores or not cores.all(core => core.uses_only(named)) { fail :damaged }
 
   padded_size = config.memory_size.round_up(word_size)
   Machine {
     config,
     rounds_run,
+    clock,
     program: steps_for(instructions),
     program_bytes: program,
     program_hash: sha256(program),
@@ -102,7 +138,7 @@ fn machine_from(checkpoint: Checkpoint) -> Machine fails InvalidBytes {
 
 // What `save` returns is accepted, and gives the same state, program and past input.
 internal proof fn restores_what_was_saved(machine: Machine) {
-  require machine.rounds_run <= most_rounds
+  require machine.rounds_run <= most_rounds, machine.clock_reading() <= most_ticks
 
   spec restored = Machine.restore(machine.save(), machine.config)
   claim Machine.restore(machine.save(), machine.config) succeeds

@@ -33,6 +33,7 @@ pub table Operation    | code: u8 | mnemonic: Str | form: Form {
   set_high             | 0x02     | "sethi"       | :a_n
   core_id              | 0x03     | "core"        | :a
   core_count           | 0x04     | "cores"       | :a
+  clock                | 0x05     | "clock"       | :a
   add                  | 0x10     | "add"         | :a_b_c
   subtract             | 0x11     | "sub"         | :a_b_c
   multiply             | 0x12     | "mul"         | :a_b_c

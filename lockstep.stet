@@ -21,14 +21,14 @@ import sha256 { Sha256, sha256, sha256_of }
 
 import ./instruction { Instruction, decode, spells }
 import ./machine/crew { Crew, marks_faults }
-import ./machine/frame { body_of, framed }
+import ./machine/frame { body_of, framed, has_version_of }
 import ./machine/input { History, Input, Recording }
 import ./machine/merge { Merger, count_writes }
 import ./machine/overlap { as_losses }
 import ./machine/round { have_reached, run_round }
 import ./machine/rules {
   Run, State, Time, World, faults_between, first_faulted, is_named, new_core, due_by,
-  pausing_changes_nothing, replays_on,
+  pausing_changes_nothing, reads_clock, replays_on,
 }
 import ./machine/saved_core { SavedCore }
 import ./machine/spans { Span, make_up, memory_from, spans_of }
@@ -102,9 +102,13 @@ OutsideMemory is Shown {
 // for callers to borrow. Only `named_registers` can have changed. `is_fault_listed` says for each
 // core whether a report has listed its fault. `history` is kept even while the machine isn't
 // recording, since it shows which segments the machine can follow.
+//
+// `clock` is the ticks of all the rounds so far. It's none if the program can't read it, since such
+// a machine may come from a checkpoint that doesn't say.
 pub type Machine {
   pub readonly config: Config,
   pub readonly rounds_run: Int,
+  clock: Int?,
   program: List<Step>,
   program_bytes: List<u8>,
   program_hash: [u8; 32],
@@ -119,6 +123,7 @@ pub type Machine {
   instructions: ProofOnly<List<Instruction>>,
 } where core_registers.size == config.cores and padded_memory.size >= config.memory_size
   claim @rounds_run >= 0 and is_memory(@padded_memory) and are_steps_for(@program, @instructions)
+  claim (@clock is not none) == reads_clock(@instructions) and (@clock else 0) >= 0
   claim @padded_memory.size == (@config.memory_size + 7) / 8 * 8
   claim spells(@program_bytes, @instructions) and @program_hash == sha256_of(@program_bytes)
   claim if @recording is some(kept) {
@@ -140,12 +145,20 @@ pub type Machine {
 spec fn Machine.state(self) -> State {
   Config { cores: core_count, memory_size, allowance } = @config
   State {
-    world: World { program: @instructions, memory: @padded_memory, memory_size, core_count },
+    world: World {
+      program: @instructions,
+      memory: @padded_memory,
+      memory_size,
+      core_count,
+      clock: @clock else 0,
+    },
     allowance,
     cores: @crew.states(),
     rounds_run: @rounds_run,
   }
 }
+
+internal fn Machine.clock_reading(self) -> Int { @clock else 0 }
 
 // Whether two machines will give the same answers from here on. It's for claims.
 pub spec fn Machine.is_replica_of(self, other: Machine) -> Bool { @state() == other.state() }
@@ -163,6 +176,7 @@ pub fn Machine.new(program: [u8], config: Config) -> Machine fails InvalidProgra
           memory: repeated_byte(0, (config.memory_size + 7) / 8 * 8),
           memory_size: config.memory_size,
           core_count: config.cores,
+          clock: 0,
         },
         allowance: config.allowance,
         cores: range_list(0, config.cores).map(_ => new_core()),
@@ -175,6 +189,7 @@ pub fn Machine.new(program: [u8], config: Config) -> Machine fails InvalidProgra
   Machine {
     config,
     rounds_run: 0,
+    clock: if uses_clock(instructions) { 0 } else { none },
     program: steps_for(instructions),
     program_bytes: program,
     program_hash: sha256(program),
@@ -186,6 +201,12 @@ pub fn Machine.new(program: [u8], config: Config) -> Machine fails InvalidProgra
     history: History(),
     instructions: proof_only(instructions),
   }
+}
+
+fn uses_clock(program: [Instruction]) -> Bool {
+  claim result == reads_clock(program)
+
+  program.any(found => found.operation is :clock)
 }
 
 fn named_registers(program: [Instruction]) -> List<u8> {
@@ -348,7 +369,9 @@ inline fn Machine.run_with(
     invariant have_reached(run, @crew, @padded_memory, overlaps) and is_memory(@padded_memory)
     invariant 0 <= written <= inputs.size and run.state.allowance == allowance
     invariant run.followed(inputs[written..], max_rounds, max_overlaps) == expected
-    invariant run.state.world == World { ..start.world, memory: @padded_memory }
+    invariant run.state.world
+      == World { ..start.world, memory: @padded_memory, clock: @clock else 0 }
+    invariant (@clock is not none) == reads_clock(@instructions) and (@clock else 0) >= 0
     invariant 0 <= rounds <= max_rounds and (run.rounds, run.ticks) == (rounds, ticks)
     invariant run.state.rounds_run == @rounds_run == old @rounds_run + rounds
     decreases (inputs.size - written, max_rounds - rounds)
@@ -361,6 +384,7 @@ inline fn Machine.run_with(
     }
 
     if rounds >= max_rounds or overlaps.size >= max_overlaps or not @crew.is_running() { break }
+    ticks_before = ticks
     run_round(
       edit @crew,
       edit @merger,
@@ -371,11 +395,13 @@ inline fn Machine.run_with(
       memory_size,
       allowance,
       @rounds_run,
+      u64(@clock else 0),
       max_threads,
       proof_only(run),
     )
 
     spec run = run.after_round()
+    if @clock is some(clock) { @clock = add_ticks(clock, ticks - ticks_before) }
     @rounds_run = add_ticks(@rounds_run, 1)
     rounds += 1
   }

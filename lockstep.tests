@@ -358,6 +358,34 @@ test "a forged checkpoint that's accepted runs like any other machine" {
     == :faulted(0, Fault { instruction: u64.max_value(), cause: :outside_program })
 }
 
+// The checksums are right, and it's of version 1 if it has no clock.
+fn with_clock(source: Str, clock: Int?) -> List<u8> {
+  machine = small_machine(source, 2)
+  checkpoint = machine.checkpoint()
+  ticks = clock else return framed(:checkpoint, encode(checkpoint))
+  framed(:clocked_checkpoint, encode(ClockedCheckpoint { checkpoint, clock: ticks }))
+}
+
+test "a forged clock that no machine could have saved is refused" {
+  saved = each(
+    with_clock("clock r1", -1),
+    with_clock("clock r1", most_ticks + 1),
+    with_clock("clock r1", Int.max_value()),
+    with_clock("clock r1", none),
+    with_clock("core r1", 0),
+    framed(:clocked_checkpoint, body_of(:checkpoint, with_clock("clock r1", none))),
+    framed(:checkpoint, body_of(:clocked_checkpoint, with_clock("clock r1", 0))),
+  )
+
+  expect Machine.restore(saved, small) fails InvalidBytes.damaged
+}
+
+test "the latest clock that's accepted goes on, and is read in full" {
+  var machine = Machine.restore(with_clock("clock r1 / jmp 0", most_ticks), small)
+  expect machine.run(3).ticks == 300
+  expect machine.column(1) == List.filled(2, u64(most_ticks + 200))
+}
+
 fn Machine.take_inputs(edit self) -> (Int, List<Input>, Int) {
   saved = Segment(@take_segment()).saved
   (saved.recording.round, saved.recording.inputs, saved.end_round)

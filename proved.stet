@@ -1,7 +1,8 @@
 // The rules that a payment network relies on, stated from outside the package.
 
 import ./lockstep {
-  Config, Count, Machine, Report, Segment, most_rounds, restores_what_was_saved, starts_level,
+  Config, Count, Machine, Report, Segment, most_rounds, most_ticks, restores_what_was_saved,
+  starts_level,
 }
 
 // Some input, and then a run. The two replicas differ only in their threads.
@@ -61,7 +62,7 @@ pub fn hears_of_a_fault_once(program: [u8], config: Config, calls: [Call], core:
 // checkpoint nor the segment is refused. However the standby splits its following into calls, it's
 // in the primary's state whenever it says that it has caught up.
 pub fn standby_catches_up(take original: Machine, calls: [Call], follows: [Call]) -> Bool {
-  require original.rounds_run <= most_rounds
+  require original.rounds_run <= most_rounds, original.clock_reading() <= most_ticks
   claim succeeds and result
 
   var primary = original

@@ -174,6 +174,7 @@ inline fn execute(
     :set_high => r[step.a] = (step.n <<% 32) | (r[step.b] & 0xffff_ffff)
     :core_id => r[step.a] = u64(core)
     :core_count => r[step.a] = u64(core_count)
+    :clock => r[step.a] = shared.clock
     :add => r[step.a] = r[step.b] +% r[step.c]
     :subtract => r[step.a] = r[step.b] -% r[step.c]
     :multiply => r[step.a] = r[step.b] *% r[step.c]

@@ -6,7 +6,7 @@ import ./step { steps_for }
 fn Crew.gangs_after(edit self, source: Str, threads: Threads) -> Int {
   program = steps_for(decode(assemble(source)))
   var memory = List.filled(256, u8(0))
-  @run(Shared { program, memory, memory_size: 256, core_count: @cores }, 5000, threads)
+  @run(Shared { program, memory, memory_size: 256, core_count: @cores, clock: 0 }, 5000, threads)
   (most, all_turns) = @round_length()
   queue: ProofOnly<Queue> = proof_only(Queue { cores: [], program: [], memory: [] })
   @end_round(program, edit memory, most, all_turns, queue, proof_only(256))

@@ -33,6 +33,7 @@ pub data Shared {
   memory: [u8],
   memory_size: Size,
   core_count: Size,
+  clock: u64,
   instructions: ProofOnly<List<Instruction>> = proof_only([]),
 } where memory_size <= memory.size <= address_limit and memory.size % word_size == 0
 

@@ -7,7 +7,7 @@ fn core_after(source: Str, allowance: Size = 100) -> Gang {
   program = steps_for(decode(assemble(source)))
   memory = List.filled_by(64, i => u8(0x80 + i))
   var core = Gang(2, 1)
-  core.run(Shared { program, memory, memory_size: 20, core_count: 5 }, allowance)
+  core.run(Shared { program, memory, memory_size: 20, core_count: 5, clock: 77 }, allowance)
   core
 }
 
@@ -21,6 +21,7 @@ test computed {
   "set r1, -1\nsethi r1, 2", 0, 0             => 0x2_ffff_ffff
   "core r1", 0, 0                             => 2
   "cores r1", 0, 0                            => 5
+  "clock r1", 0, 0                            => 77
   "add r1, r2, r3", -1, 3                     => 2
   "sub r1, r2, r3", 1, 3                      => -2
   "mul r1, r2, r3", -4, -5                    => 20

@@ -34,6 +34,7 @@ pub inline fn run_round(
   memory_size: Size,
   allowance: Size,
   round: Int,
+  clock: u64,
   max_threads: Threads?,
   run: ProofOnly<Run>,
 ) {
@@ -41,11 +42,12 @@ pub inline fn run_round(
   proved require have_reached(run, crew, memory, overlaps), are_steps_for(program, world.program)
   proved require is_memory(memory), memory_size <= memory.size, memory_size == world.memory_size
   proved require allowance == run.state.allowance, round == run.state.rounds_run, ticks == run.ticks
+  proved require Int(clock) == world.clock
   claim have_reached(run.after_round(), crew, memory, overlaps)
   claim run.after_round().ticks == ticks
 
   instructions: ProofOnly<List<Instruction>> = proof_only(world.program)
-  shared = Shared { program, memory, memory_size, core_count: crew.cores, instructions }
+  shared = Shared { program, memory, memory_size, core_count: crew.cores, clock, instructions }
   prove shared.world() == world
   crew.run(shared, allowance, max_threads)
 

@@ -391,6 +391,7 @@ inline fn execute_together(
     :set_high => apply_n(edit r, active, step, edit x, (b, n) => (n <<% 32) | (b & 0xffff_ffff))
     :core_id => compute(edit r, active, step, edit x, (lane, _) => u64(first_core + lane))
     :core_count => compute(edit r, active, step, edit x, (_, _) => u64(core_count))
+    :clock => compute(edit r, active, step, edit x, (_, _) => shared.clock)
     :add => apply(edit r, active, step, edit x, (b, c) => b +% c)
     :subtract => apply(edit r, active, step, edit x, (b, c) => b -% c)
     :multiply => apply(edit r, active, step, edit x, (b, c) => b *% c)

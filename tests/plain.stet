@@ -19,6 +19,7 @@ pub data PlainMachine {
   memory: List<u8>,
   cores: List<PlainCore>,
   rounds_run: Int = 0,
+  round_lengths: List<Int> = [],
   past: List<PlainWrite> = [],
   points: List<Point>? = none,
 }
@@ -95,12 +96,14 @@ pub fn PlainMachine.run(
   var rounds = 0, ticks = 0, overlaps = List<Overlap>(), faults = List<CoreFault>()
   var times = List.filled(@cores.size, CoreTime {})
   while rounds < max_rounds and @cores.any(core => core.status is :running) {
+    (clock, ticks_before) = (@round_lengths.sum(), ticks)
+
     // The cores take one step each in turn, where the real ones each run to the end.
     var steps = List.filled(@cores.size, 0)
     for _ in 0..@config.allowance {
       for id, edit core in @cores {
         if core.status is not :running or core.synchronizing is not none { continue }
-        core.next = core.step(id, @config.cores, @program, @memory) catch cause {
+        core.next = core.step(id, @config.cores, clock, @program, @memory) catch cause {
           fault = Fault { instruction: core.next, cause }
           core.status = :faulted(fault)
           faults.push(CoreFault { core: id, fault })
@@ -140,6 +143,7 @@ pub fn PlainMachine.run(
 
     rounds += 1
     @rounds_run += 1
+    @round_lengths.push(ticks - ticks_before)
     @note_point()
     @make_due(writes)
     if overlaps.size >= max_overlaps { break }
@@ -183,7 +187,7 @@ fn PlainMachine.overlaps(self, round: Int) -> List<Overlap> {
 }
 
 // Runs one instruction, and returns the index of the next.
-fn PlainCore.step(edit self, id: Size, cores: Size, program: [u8], memory: [u8]) -> u64
+fn PlainCore.step(edit self, id: Size, cores: Size, clock: Int, program: [u8], memory: [u8]) -> u64
     fails Cause {
   if @next >= u64(program.size / 8) { fail :outside_program }
   at = Int(@next) * 8
@@ -196,6 +200,7 @@ fn PlainCore.step(edit self, id: Size, cores: Size, program: [u8], memory: [u8])
     0x02 => @registers[a] = n *% 0x1_0000_0000 + x % 0x1_0000_0000
     0x03 => @registers[a] = u64(id)
     0x04 => @registers[a] = u64(cores)
+    0x05 => @registers[a] = u64(clock)
     0x10..=0x1f => @registers[a] = calculate(code - 0x10, y, @registers[c])
     0x20..=0x2f => @registers[a] = calculate(code - 0x20, y, n)
     0x30..=0x33 => {

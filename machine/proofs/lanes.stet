@@ -8,6 +8,7 @@ pub spec fn Shared.world(self) -> World {
     memory: @memory,
     memory_size: @memory_size,
     core_count: @core_count,
+    clock: Int(@clock),
   }
 }
 

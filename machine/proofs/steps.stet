@@ -22,6 +22,7 @@ pub spec fn Step.effect(self, a: u64, b: u64, c: u64, id: Int, world: World) -> 
     :set_high => :set((@n <<% 32) | (b & 0xffff_ffff))
     :core_id => :set(u64.wrap(id))
     :core_count => :set(u64(world.core_count))
+    :clock => :set(u64.wrap(world.clock))
     :add | :subtract | :multiply | :divide | :remainder | :bit_and | :bit_or | :bit_xor
       | :shift_left | :shift_right | :shift_right_signed => calculation(@operation, b, c)
     :add_n | :multiply_n | :bit_and_n | :bit_or_n | :bit_xor_n | :shift_left_n | :shift_right_n

@@ -14,11 +14,19 @@ pub spec data Core {
 }
 
 // All that a core can read during a round, besides itself. `memory` may have padding at its end.
+// `clock` is the ticks of all the earlier rounds, or stays at 0 if the program has no `clock`.
 pub spec data World {
   program: List<Instruction>,
   memory: List<u8>,
   memory_size: Size,
   core_count: Size,
+  clock: Int,
+}
+
+pub spec fn reads_clock(program: [Instruction]) -> Bool {
+  opaque
+
+  any instruction in program { instruction.operation is :clock }
 }
 
 // What an instruction does. `set`, `load` and `call` put their result in its register a.
@@ -84,6 +92,7 @@ pub spec fn Core.effect(self, instruction: Instruction, id: Int, world: World) -
     :set_high => :set((n <<% 32) | (a & 0xffff_ffff))
     :core_id => :set(u64.wrap(id))
     :core_count => :set(u64(world.core_count))
+    :clock => :set(u64.wrap(world.clock))
     :add | :subtract | :multiply | :divide | :remainder | :bit_and | :bit_or | :bit_xor
       | :shift_left | :shift_right | :shift_right_signed => calculation(operation, b, c)
     :add_n | :multiply_n | :bit_and_n | :bit_or_n | :bit_xor_n | :shift_left_n | :shift_right_n

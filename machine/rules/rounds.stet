@@ -154,27 +154,41 @@ pub spec data Run {
   losses: List<Loss> = [],
 }
 
+pub spec fn World.clock_after(self, ticks: Int) -> Int {
+  if reads_clock(@program) { @clock + ticks } else { @clock }
+}
+
 // A round runs the cores, merges their writes, and then gives each its turn to synchronize.
 pub spec fn Run.after_round(self) -> Run {
   opaque
 
   claim result.rounds == @rounds + 1 and result.state.rounds_run == @state.rounds_run + 1
   claim result.state.allowance == @state.allowance
-  claim result.state.world == World { ..@state.world, memory: result.state.world.memory }
+  claim result.state.world == World {
+    ..@state.world,
+    memory: result.state.world.memory,
+    clock: @state.world.clock_after(result.ticks - @ticks),
+  }
+
   claim stay_stopped(@state.cores, result.state.cores)
 
   State { world, allowance, rounds_run, .. } = @state
   cores = run_all(@state.cores, world, allowance)
   queue = Queue { cores, program: world.program, memory: merged(writes_of(cores), world.memory) }
+  length = longest(cores) + turns(cores)
   Run {
     state: State {
-      world: World { ..world, memory: queue.memory_for(cores.size) },
+      world: World {
+        ..world,
+        memory: queue.memory_for(cores.size),
+        clock: world.clock_after(length),
+      },
       allowance,
       cores: queue.cores_after(),
       rounds_run: rounds_run + 1,
     },
     rounds: @rounds + 1,
-    ticks: @ticks + longest(cores) + turns(cores),
+    ticks: @ticks + length,
     times: times_after(@times, cores),
     losses: @losses + losses_in(writes_of(cores), rounds_run),
   }

@@ -1,0 +1,65 @@
+import lockstep { Config, CoreFault, Count, Fault, Machine }
+
+import ./samples { machine_for }
+
+fn config_for(cores: Count, allowance: Count = 100) -> Config {
+  Config { cores, memory_size: 16, allowance }
+}
+
+// Returns one register of each core.
+fn column(machine: Machine, register: u8) -> List<u64> {
+  List.filled_by(machine.config.cores, core => machine.registers(core)[register])
+}
+
+// With an allowance of 3, each round takes 3 ticks and starts by reading the clock.
+const counter = "clock r1 / addi r2, r2, 1 / jmp 0"
+
+test "the clock reads 0 all through the first round" {
+  source = "clock r1 / set r2, 1 / clock r2 / fence / clock r3 / halt"
+  var machine = machine_for(source, config_for(1))
+  report = machine.run(9)
+  expect report.outcome == :halted and report.rounds == 2 and report.ticks == 6
+  expect machine.registers(0)[1..4] == [0, 0, 4]
+}
+
+test "the clock goes on from one run to the next, while a report covers only its own" {
+  var whole = machine_for(counter, config_for(1, 3)), split = machine_for(counter, config_for(1, 3))
+  report = whole.run(4)
+  expect report.rounds == 4 and report.ticks == 12 and column(whole, 1) == [9]
+  for (rounds, ticks, reading) in [(1, 3, 0), (0, 0, 0), (1, 3, 3), (2, 6, 9)] {
+    expect split.run(rounds).ticks == ticks and column(split, 1) == [u64(reading)]
+  }
+}
+
+test "the clock includes the time spent waiting" {
+  source = "core r1 / beq r1, r0, 4 / addi r2, r2, 1 / addi r2, r2, 1 / fence / clock r3 / halt"
+  var machine = machine_for(source, config_for(3))
+  report = machine.run(9)
+  expect report.outcome == :halted and report.rounds == 2 and report.ticks == 9
+  expect column(machine, 3) == [7, 7, 7] and report.times[0].working == 3 + 2
+}
+
+test "a core gives up on a lock whose holder has faulted" {
+  source = "set r1, 1 / set r2, 50 / swap r3, r1, [r0] / bne r3, r0, 5 / divu r3, r1, r0"
+    + " / clock r4 / bltu r4, r2, 2 / halt"
+  var machine = machine_for(source, config_for(2))
+  report = machine.run(100)
+  fault = Fault { instruction: 4, cause: :division_by_zero }
+  expect report.outcome == :faulted(0, fault) and report.faults == [CoreFault { core: 0, fault }]
+  expect report.rounds == 14 and report.ticks == 56
+  expect machine.status(1) == :halted and machine.registers(1)[4] == 52
+}
+
+test "every core reads the same time, on any threads" {
+  var machine = machine_for("clock r1 / jmp 0", config_for(40, 10_000))
+  _ = machine.run(5, each(1, 4))
+  expect column(machine, 1) == List.filled(40, u64(40_000))
+}
+
+test "a restored machine's clock goes on from where it was saved" {
+  (config, rounds) = (config_for(1, 3), each(0..4))
+  var original = machine_for(counter, config)
+  _ = original.run(rounds)
+  var restored = Machine.restore(original.save(), config)
+  expect restored.run(1).ticks == 3 and column(restored, 1) == [u64(3 * rounds)]
+}
