@@ -2,8 +2,9 @@
 
 part of lockstep
 
-// A SHA-256 hash of the program, the configuration, the rounds run, each core's next instruction,
-// status and registers, and memory. It doesn't depend on how the machine came to that state.
+// A SHA-256 hash of the program, the configuration, the rounds run, the clock if the program uses
+// it, each core's next instruction, status and registers, and memory. It doesn't depend on how the
+// machine came to that state.
 pub fn Machine.digest(self) -> [u8; 32] {
   // Hosts with different releases compare digests, so this layout has to stay as it is.
   var hash = Sha256(), words = List<u8>()
@@ -12,6 +13,7 @@ pub fn Machine.digest(self) -> [u8; 32] {
     hash.add(u64(count).le_bytes())
   }
 
+  if @clock is some(clock) { hash.add(u64(clock).le_bytes()) }
   for core in 0..@config.cores {
     words.clear()
     words.put_le64(@crew.next_instruction(core))

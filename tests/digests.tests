@@ -50,6 +50,15 @@ test "a digest has each core's status" {
   expect a.digest() != b.digest()
 }
 
+// The first round takes one tick more if the byte isn't zero, and leaves no other trace of it.
+test "a digest has the clock, just if the program can read it" {
+  mnemonic = each("clock", "cores")
+  source = "ld8 r1, [r0] / beq r1, r0, 3 / set r1, 0 / fence / {mnemonic} r2 / halt"
+  (a, b) = (after_reading(source, 0), after_reading(source, 1))
+  expect a.registers(0) == b.registers(0) and a.memory() == b.memory()
+  expect (a.digest() != b.digest()) == (mnemonic == "clock")
+}
+
 test "a digest has the program, the configuration and every byte of memory" {
   var digests = [
     machine_for(),
@@ -75,4 +84,12 @@ test "a digest is the same on every host and in every release" {
   _ = machine.run(1)
   expect codec.hex(machine.digest())
     == "af76b6fba9cf46d5ab19e2e8f792467864ca89fbcdbe5b413d4a703e7f42c3b3"
+}
+
+// So was this one.
+test "a digest with a clock is the same on every host and in every release" {
+  var machine = machine_for("clock r1 / addi r2, r2, 1 / jmp 0", Config { ..usual, allowance: 3 })
+  _ = machine.run(4)
+  expect codec.hex(machine.digest())
+    == "83ff725f2ab842a53f27601290f55ab60aef89d94fd735ac579702c0fc5db6d0"
 }
