@@ -1,4 +1,4 @@
-import lockstep { Config, CoreFault, Count, Fault, Machine }
+import lockstep { Config, CoreFault, Count, Fault, Machine, Segment }
 
 import ./samples { machine_for }
 
@@ -62,4 +62,28 @@ test "a restored machine's clock goes on from where it was saved" {
   _ = original.run(rounds)
   var restored = Machine.restore(original.save(), config)
   expect restored.run(1).ticks == 3 and column(restored, 1) == [u64(3 * rounds)]
+}
+
+// Each core stamps its own word. Byte 0 says how long core 0 delays, so rounds differ in length.
+const stamper = "core r1 / shli r1, r1, 2 / top: clock r2 / st32 r2, [r1 + 4] / bne r1, r0, wait"
+  + " / ld8 r3, [r0] / delay: addi r3, r3, -1 / bge r3, r0, delay / wait: fence / jmp top"
+
+test "a standby that joins late, follows and takes over keeps its primary's time" {
+  (config, joins_after, rounds_per_call) = (config_for(3), each(0..=3), each(1, 9))
+  var primary = machine_for(stamper, config), checkpoints = List<List<u8>>(), ticks = 0
+  primary.start_recording()
+  for delay in [u8(7), 0, 30, 2] {
+    checkpoints.push(primary.save())
+    primary.write(0, [delay])
+    ticks += primary.run(1).ticks
+  }
+
+  segment = Segment(primary.take_segment())
+  var standby = Machine.restore(checkpoints[joins_after], config)
+  while not standby.follow(segment, rounds_per_call).is_caught_up {}
+  expect standby.digest() == primary.digest() and standby.save() == primary.save()
+
+  _ = standby.run(1)
+  expect [4, 8, 12].map(address => Int(standby.memory().load_le32(address)))
+    == [ticks, ticks, ticks]
 }

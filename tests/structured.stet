@@ -107,7 +107,8 @@ fn Writer.statement(edit self, edit rng: random.Rng) {
     // Each of these faults in a few cores, and lets the others go on.
     48 => "andi r6, {b}, 63\n{any_word(edit rng, "divu remu")} {a}, {c}, r6"
     49 => "andi r6, {b}, 63\n{any_word(edit rng, "ld8 st8")} {a}, [r6 - 1]"
-    50..=74 => "{any_word(edit rng, "add sub mul xor or shr sar")} {a}, {b}, {c}"
+    50 => "clock {a}"
+    51..=74 => "{any_word(edit rng, "add sub mul xor or shr sar")} {a}, {b}, {c}"
     else => "{any_word(edit rng, "addi muli xori shri")} {a}, {b}, {rng.below(999) - 9}"
   })
 }

@@ -1,4 +1,4 @@
-// Bytes that version 1 wrote. Later releases have to read them, so never change them.
+// Bytes that versions 1 and 2 wrote. Later releases have to read them, so never change them.
 
 import codec
 import lockstep { Config, Machine, Segment }
@@ -65,4 +65,27 @@ test "version 1's checkpoint is restored, and follows its segment" {
 
   expect standby.follow(Segment(unhex(segment)), 2).is_caught_up
   expect codec.hex(standby.digest()) == digest
+}
+
+const clocked_checkpoint = "4c53545043484b50020000008a00000000000000ea5a9e805c26982e85073939"
+  + "82f91a9b520b86f51d38454f5b4775e6bcaecb03832e632d7ae6bc1820186402"
+  + "5818050100000000000052020001080000004000000000000000a102182fb5b5"
+  + "08481400000000000000a203a4cd5ed1a3d2c032a30243000706c032a3024300"
+  + "070d8214b945e458200000000000000000000000000000000000000000000000"
+  + "00000000000000000000"
+
+test "this host writes version 2's bytes, for any threads and any split into runs" {
+  (threads, first_run) = (each(1, 4), each(0..=3))
+  var primary = machine_for("clock r1 / xadd r2, r1, [r0 + 8] / jmp 0")
+  _ = primary.run(first_run, threads)
+  _ = primary.run(3 - first_run, threads)
+  expect codec.hex(primary.save()) == clocked_checkpoint
+}
+
+// Its rounds took 3, 4 and 4 ticks.
+test "version 2's checkpoint is restored, with its clock" {
+  var machine = Machine.restore(unhex(clocked_checkpoint), usual)
+  _ = machine.run(1)
+  expect machine.rounds_run == 4 and machine.registers(1)[1] == 11
+  expect machine.memory().load_le64(8) == 2 * (3 + 7 + 11)
 }
