@@ -36,6 +36,8 @@ OtherConfig is Shown {
 
 // Returns a checkpoint of the machine, with its program. Memory that's zero takes next to no room.
 pub fn Machine.save(self) -> List<u8> {
+  claim @checkpoint().is_in(result, @clock)
+
   checkpoint = @checkpoint()
   clock = @clock else return framed(:checkpoint, encode(checkpoint))
   framed(:clocked_checkpoint, encode(ClockedCheckpoint { checkpoint, clock }))
@@ -63,6 +65,18 @@ spec fn Checkpoint.is_of(self, machine: Machine) -> Bool {
     and make_up(@memory, machine.padded_memory)
 }
 
+spec fn Checkpoint.is_in(self, saved: [u8], clock: Int?) -> Bool {
+  if clock is some(ticks) {
+    frame.is_whole(:clocked_checkpoint, saved)
+      and bytes.spells(saved[frame.header_size..], ClockedCheckpoint {
+        checkpoint: self,
+        clock: ticks,
+      })
+  } else {
+    frame.is_whole(:checkpoint, saved) and bytes.spells(saved[frame.header_size..], self)
+  }
+}
+
 // Makes a machine from what `save` returned. `config` is the one that this host expects, so a
 // checkpoint can't choose how much memory the machine takes. The machine doesn't record.
 pub fn Machine.restore(saved: [u8], config: Config) -> Machine fails InvalidBytes | OtherConfig {
@@ -82,6 +96,10 @@ pub fn Machine.restore(saved: [u8], config: Config) -> Machine fails InvalidByte
 
 // Returns the clock too, if the version has one.
 fn read_checkpoint(saved: [u8]) -> (Checkpoint, Int?) fails InvalidBytes {
+  claim every checkpoint: Checkpoint, clock: Int? {
+    if checkpoint.is_in(saved, clock) { succeeds and result.0 == checkpoint and result.1 == clock }
+  }
+
   if has_version_of(:clocked_checkpoint, saved) {
     body = try_decode<ClockedCheckpoint>(body_of(:clocked_checkpoint, saved)) else fail :damaged
     ClockedCheckpoint { checkpoint, clock } = take body

@@ -27,7 +27,7 @@ import ./machine/merge { Merger, count_writes }
 import ./machine/overlap { as_losses }
 import ./machine/round { have_reached, run_round }
 import ./machine/rules {
-  Run, State, Time, World, faults_between, first_faulted, is_named, new_core, due_by,
+  Run, State, Time, World, faults_between, first_faulted, is_named, new_core, due_by, keeps_time,
   pausing_changes_nothing, reads_clock, replays_on,
 }
 import ./machine/saved_core { SavedCore }
@@ -158,6 +158,7 @@ spec fn Machine.state(self) -> State {
   }
 }
 
+// What `clock` would read in the next round. It's for claims.
 internal fn Machine.clock_reading(self) -> Int { @clock else 0 }
 
 // Whether two machines will give the same answers from here on. It's for claims.
@@ -313,6 +314,11 @@ pub fn Machine.run(
   // The state and the whole report are those that the rules give, whatever `max_threads` is.
   claim @state() == expected.state and @config == old @config
   claim result.tells_of((old self).state(), expected, max_rounds)
+
+  // The clock moves by just the ticks that the report has.
+  claim if old @clock is some(before) { @clock_reading() == before + result.ticks } by {
+    keeps_time((old self).state().start(), [], max_rounds, max_overlaps)
+  }
 
   // A core is listed once if it faulted in this run, and otherwise not at all.
   claim every core in 0..@config.cores {

@@ -1,5 +1,6 @@
 // The rules that a payment network relies on, stated from outside the package.
 
+import ./instruction { decode }
 import ./lockstep {
   Config, Count, Machine, Report, Segment, most_rounds, most_ticks, restores_what_was_saved,
   starts_level,
@@ -56,6 +57,22 @@ pub fn hears_of_a_fault_once(program: [u8], config: Config, calls: [Call], core:
   }
 
   true
+}
+
+// The clock starts at 0, and is always the total of the ticks in all the reports so far, however
+// the rounds are split into runs and whatever is written between them.
+pub fn clock_adds_up(program: [u8], config: Config, calls: [Call]) -> Bool {
+  claim if succeeds { result }
+
+  var machine = Machine(program, config), total = 0
+  has_clock = decode(program).any(found => found.operation is :clock)
+  for call in calls {
+    invariant not has_clock or machine.clock_reading() == total
+
+    total += make(call, edit machine, call.primary_threads).ticks
+  }
+
+  not has_clock or machine.clock_reading() == total
 }
 
 // A standby can join any primary, at any point in a segment, with nothing but bytes. Neither the

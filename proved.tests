@@ -47,3 +47,17 @@ test "a standby joins a primary that's in the middle of a segment" {
 
   expect standby_catches_up(primary, [call, call], [call, call, call])
 }
+
+test "the clock adds up over runs with input between them" {
+  program = assemble("again: clock r1\nxadd r2, r1, [r0]\njmp again")
+  calls = [2, 0, 3].map(max_rounds => Call {
+    address: 0,
+    input: [5],
+    max_rounds,
+    max_overlaps: 1,
+    primary_threads: none,
+    standby_threads: none,
+  })
+
+  expect clock_adds_up(program, Config { cores: 3, memory_size: 8 }, calls)
+}

@@ -30,6 +30,27 @@ pub spec fn Run.followed(self, inputs: [Input], max_rounds: Int, max_losses: Int
   @after_round().followed(inputs, max_rounds, max_losses)
 }
 
+// The clock moves by just the ticks that a run reports.
+pub proof fn keeps_time(run: Run, inputs: [Input], max_rounds: Int, max_losses: Int) {
+  spec end = run.followed(inputs, max_rounds, max_losses)
+
+  decreases (inputs.size, max_rounds - run.rounds)
+
+  claim end.state.world.program == run.state.world.program
+  claim end.state.world.clock == run.state.world.clock_after(end.ticks - run.ticks)
+
+  if inputs.first() is some(input) and input.round <= run.state.rounds_run {
+    keeps_time(
+      Run { ..run, state: run.state.with_input(input) },
+      inputs[1..],
+      max_rounds,
+      max_losses,
+    )
+  } else if run.rounds < max_rounds and run.losses.size < max_losses and run.state.is_running() {
+    keeps_time(run.after_round(), inputs, max_rounds, max_losses)
+  }
+}
+
 // How many of the first inputs are due by this round.
 pub spec fn due_by(inputs: [Input], round: Int) -> Int {
   opaque

@@ -72,3 +72,25 @@ pub proof fn no_addition_is_lost(queue: Queue, id: Int, update: Instruction) {
     byte_of(word_at(queue.memory_for(id + 1), address), i) == byte_of(total, i)
   }
 }
+
+// However many rounds of a run have gone by, and however far into the next a core is, `clock` gives
+// it the time at the run's start plus all their ticks. That costs it one instruction, and no more.
+pub proof fn clock_misses_no_tick(
+  start: State,
+  inputs: [Input],
+  rounds: Int,
+  max_losses: Int,
+  core: Core,
+  id: Int,
+  read: Instruction,
+) {
+  require start.world.program.get(Int(core.next)) == read, read.operation is :clock
+  require core.is_ready(), core.registers.size == 256
+
+  spec earlier = start.start().followed(inputs, rounds, max_losses)
+  spec after = core.step(id, earlier.state.world)
+  claim after.register(read.a) == u64.wrap(start.world.clock + earlier.ticks)
+  claim after.is_ready() and after.used == core.used + 1 and after.next == core.next +% 1
+
+  keeps_time(start.start(), inputs, rounds, max_losses)
+}
