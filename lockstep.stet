@@ -373,6 +373,8 @@ inline fn Machine.run_with(
   spec var run = start.start()
   loop {
     invariant have_reached(run, @crew, @padded_memory, overlaps) and is_memory(@padded_memory)
+
+    // The first `written` inputs are in memory, and the rest of the run has the others.
     invariant 0 <= written <= inputs.size and run.state.allowance == allowance
     invariant run.followed(inputs[written..], max_rounds, max_overlaps) == expected
     invariant run.state.world

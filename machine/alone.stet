@@ -53,6 +53,7 @@ inline fn Gang.run_alone(edit self, lane: Lane, shared: Shared, allowance: Size)
     :faulted(cause) => @stop(lane, :faulted(Fault { instruction: at.next, cause }))
   }
 
+  // The gang now has the core that the interpreter ended with.
   prove @core(lane) == lone_core(
     at,
     ending,

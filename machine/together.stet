@@ -250,6 +250,8 @@ inline fn run_straight(
     if turn is some(taken) { return taken }
     at += 1
     if at >= end { return :arrive }
+
+    // A step that chains finds its first operand in `x` already.
     proof chains_to_result(program, shared.instructions, at)
     if not program[at].chains { read_row(r, program[at].b, edit x) }
   }
