@@ -88,11 +88,11 @@ if standby.digest() != digest { Log.line("the standby has drifted") }
 | `take_segment()` | Returns bytes that cover everything since the last segment, or since recording began, and frees what was kept. It fails with `NotRecording` if the machine isn't. A segment takes at most 256 bytes, plus each write's bytes and 32 more for each write. |
 | `Segment(bytes)` | Checks and reads those bytes. |
 | `follow(segment, max_rounds)` | Runs the segment's rounds, and makes each write as soon as its round is reached. It takes `max_threads` and `max_overlaps` as `run` does, and returns one `report` and `is_caught_up`. Reaching the segment's end counts as using all the rounds. Call it again to carry on. |
-| `digest()` | Returns a SHA-256 hash of the program, the configuration, the rounds run, memory, and each core's registers, next instruction and status. |
+| `digest()` | Returns a SHA-256 hash of the program, the configuration, the rounds run, the clock if the program uses it, memory, and each core's registers, next instruction and status. |
 
 A standby can follow a segment from any point that the primary passed through in it, including either end. Any other segment is refused: as `:early` if it starts at a later round than the standby's, as `:stale` if it ends at an earlier one, and otherwise as a `:mismatch`. To tell, every machine keeps a running hash of the writes that it has accepted. So two machines with one digest can't follow the same segments if their past input differs. To take over, a standby just writes and runs.
 
-Checkpoints, segments and digests are the same bytes on any host. Checkpoints and segments carry a version and checksums, and bad ones fail with an `InvalidBytes`: `:wrong_kind`, `:cut_short`, `:extended`, `:damaged` or `:unknown_version(n)`. They aren't signed or encrypted, so send them over a channel that you trust.
+Checkpoints, segments and digests are the same bytes on any host. Checkpoints and segments carry a version and checksums, and bad ones fail with an `InvalidBytes`: `:wrong_kind`, `:cut_short`, `:extended`, `:damaged` or `:unknown_version(n)`. The checkpoint of a program that uses the clock has the clock too, and is of version 2. The bytes aren't signed or encrypted, so send them over a channel that you trust.
 
 ## The instruction set
 Every core starts at instruction 0, with its 64-bit registers r0 to r255 at zero. Programs leave r0 at zero by convention. The program isn't in memory, so it can't change. `n` is a signed 32-bit number or a label, and is extended to 64 bits with its sign. instruction.stet has the eight-byte encoding, with `encode` and `decode`.
@@ -104,6 +104,7 @@ In assembly, LF, CR LF and a lone CR each end one line. A word that's a small `r
 | `halt` | Stops this core |
 | `set a, n`, `sethi a, n` | Sets a, or just its high 32 bits |
 | `core a`, `cores a` | Sets a to this core's number, or to the number of cores |
+| `clock a` | Sets a to the ticks that all the earlier rounds took, waiting included. It's 0 in round 0, doesn't move during a round, and goes on from one run to the next |
 | `add sub mul divu remu and or xor shl shr sar` `a, b, c` | a = b op c. Arithmetic wraps, division is unsigned, a shift uses its count's low six bits, and `sar` keeps the sign |
 | `addi muli andi ori xori shli shri sari` `a, b, n` | a = b op n |
 | `ld8 ld16 ld32 ld64` `a, [b + n]` | Loads an unsigned number, lowest byte first |
@@ -119,6 +120,8 @@ A core faults if it divides by zero, leaves the program, or uses an address that
 
 For a fair lock, retry with `swap` and release with `swap`, so that the next core in order can take it in the same round. If it's released with a plain store, or the cores wait for it with plain loads, the lowest can starve the rest.
 
+For a timeout, add the ticks that you'll wait to a first reading of `clock`. After each failed try, read it again, and retry only while it's below that deadline, as in `clock r4` and then `bltu r4, r2, retry`.
+
 ## What's proved
 machine/rules.stet and its parts say what the machine has to do, a byte and an instruction at a time, with no threads, gangs or logs. For every program, configuration and input, `Machine.run` is proved to leave the memory, registers and statuses that those rules give, and to return their report. That covers both interpreters, the shared log, the merge and its shortcuts, and moving cores between gangs in the middle of a round. So:
 - Memory, registers and the whole report are the same for any number of host threads. A standby that gets the same input and runs as its primary never differs from it (proved.stet).
@@ -128,10 +131,11 @@ machine/rules.stet and its parts say what the machine has to do, a byte and an i
 - The overlaps are exactly the bytes that lose in a merge, each with its winner, in runs that are as long as they can be and in one fixed order.
 - Each fault is listed exactly once, in the report of the run in which it happened, however the rounds are split into runs (proved.stet). Nothing else is listed, the list is in order of core, and the outcome is as given above. A machine on which a core has faulted never reports `:halted`.
 - For a core that's still running, work and waiting add up to the report's `ticks`. For one that has stopped they add up to no more, and no count is negative.
+- In any round, `clock` gives every core the total of the ticks of all the earlier rounds, which is what their reports add up to, however they were split into runs (proved.stet). It uses one instruction of the allowance, and neither synchronizes nor faults.
 - A run never takes more rounds than it was given, and takes fewer only if every core has stopped or the report is full.
 - A run always ends, and no program makes it panic, apart from the two limits below. `Machine(…)` and `write` never panic.
 - `Machine(…)` refuses only bytes that are cut short or have an unknown operation. `write` refuses only input that doesn't fit, and otherwise changes just its own bytes.
-- What `save` returns is restored, to exactly the state that was saved, for any machine that has run at most 2^62 rounds. Machines in one state give the same answers to the same writes and runs.
+- What `save` returns is restored, to exactly the state that was saved, clock included, for any machine that has run at most 2^62 rounds and whose clock, if it has one, is at most 2^62. Machines in one state give the same answers to the same writes and runs.
 - A standby that's restored from a recording primary's checkpoint accepts the primary's next segment, whatever writes and runs came between. When it says that it has caught up, it's in exactly the state in which the segment was taken, whatever limits its calls had (proved.stet).
 - `follow` leaves the state and returns the report that the rules give, for any threads. It refuses a segment as early or stale just when the rounds say so, and accepts one only if the configuration and the hashes of the program and of past input match.
 - A machine that records keeps just the writes that it accepts or follows, and a refused write or segment changes nothing. `Machine.restore` and `Segment(…)` touch no existing machine.
@@ -143,7 +147,7 @@ machine/rules.stet and its parts say what the machine has to do, a byte and an i
 - They take the compiler's word that a parallel loop gives the results of a plain one, and that vector instructions do what its library says.
 - That different programs, past input or states have different hashes rests on SHA-256.
 - They don't cover running out of the host's memory, or how long a run takes. Both grow with `cores` and `allowance`, which the host chooses. A round can take 100 bytes or more for each store, even if they're all to one address.
-- Two limits are checked at run time, and panic. A count of ticks or rounds has to fit in an Int, and that includes the totals of `waiting()` and `instructions()`. A round has to buffer fewer than 2^45 writes.
+- Two limits are checked at run time, and panic. A count of ticks or rounds has to fit in an Int, and that includes the clock and the totals of `waiting()` and `instructions()`. A round has to buffer fewer than 2^45 writes.
 - `registers(core)` and `status(core)` check at run time that the machine has such a core. An argument outside its type's range panics too, such as 0 cores, 0 threads or more than 2^56 rounds.
 
 ## What's only tested
@@ -152,7 +156,8 @@ machine/rules.stet and its parts say what the machine has to do, a byte and an i
 - The payment network's day. test/day.sh compares its start with the plain machine, and all of it with the results from before the package was tuned.
 - Digests: that equal states give equal ones, and that each part of the state changes them.
 - That bytes which are cut short, extended, damaged or of an unknown version are refused for the right reason, and that a checkpoint of another configuration is.
-- The sizes of checkpoints and segments, and that their bytes don't depend on the threads or the split into runs. tests/versions.tests keeps version 1's bytes, for later releases to read.
+- The sizes of checkpoints and segments, and that their bytes don't depend on the threads or the split into runs. tests/versions.tests keeps the bytes of versions 1 and 2, for later releases to read.
+- That a program which doesn't use the clock has the same answers, checkpoints, segments and digests as before there was one.
 - Following one segment after another, following a standby that records, and taking over. tests/cluster.stet compares hosts that do those in any order with the plain machine. test/standby.sh has a standby in another process, 1 GiB of memory and the payment network's day.
 - The rest of the assembler, including that it gives the same bytes for any line endings.
 - The text of faults and overlaps, and what each error says.
