@@ -123,32 +123,45 @@ For a fair lock, retry with `swap` and release with `swap`, so that the next cor
 For a timeout, add the ticks that you'll wait to a first reading of `clock`. After each failed try, read it again, and retry only while it's below that deadline, as in `clock r4` and then `bltu r4, r2, retry`.
 
 ## What's proved
-machine/rules.stet and its parts say what the machine has to do, a byte and an instruction at a time, with no threads, gangs or logs. For every program, configuration and input, `Machine.run` is proved to leave the memory, registers and statuses that those rules give, and to return their report. That covers both interpreters, the shared log, the merge and its shortcuts, and moving cores between gangs in the middle of a round. So:
-- Memory, registers and the whole report are the same for any number of host threads. A standby that gets the same input and runs as its primary never differs from it (proved.stet).
-- A load returns the core's own last store to each byte, or else memory as the round found it. No core's instructions can see another's writes of that round.
+machine/rules.stet and its parts say what the machine has to do, a byte and an instruction at a time, with no threads or shortcuts. For every program, configuration and input, `Machine.run` is proved to leave the memory, registers and statuses that those rules give, and to return their report. proved.stet has the claims that span several calls. All that follows holds within the limits of the next section.
+
+Running:
+- Memory, registers and the whole report are the same for any number of host threads. Two machines with the same program and configuration never differ, if they're given the same writes and runs.
+- A load returns the core's own last store to each byte, or else memory as the round found it. It never sees another core's writes of that round.
 - A merge gives each byte the value from the highest core that wrote it, and changes no other byte. So writes to different bytes of one word all survive.
 - A synchronizing instruction ends its core's round, and is performed on the merged memory in order of core. `swap`, `xadd` and `cas` return the word that's there at their turn, store what the table above says, and change no other word.
-- The overlaps are exactly the bytes that lose in a merge, each with its winner, in runs that are as long as they can be and in one fixed order.
-- Each fault is listed exactly once, in the report of the run in which it happened, however the rounds are split into runs (proved.stet). Nothing else is listed, the list is in order of core, and the outcome is as given above. A machine on which a core has faulted never reports `:halted`.
-- For a core that's still running, work and waiting add up to the report's `ticks`. For one that has stopped they add up to no more, and no count is negative.
-- In any round, `clock` gives every core the total of the ticks of all the earlier rounds, which is what their reports add up to, however they were split into runs (proved.stet). It uses one instruction of the allowance, and neither synchronizes nor faults.
+- In any round, `clock` gives every core the total of the ticks that the reports count for all the earlier rounds, however those were split into runs. It uses one instruction of the allowance, and neither synchronizes nor faults.
 - A run never takes more rounds than it was given, and takes fewer only if every core has stopped or the report is full.
-- A run always ends, and no program makes it panic, apart from the two limits below. `Machine(…)` and `write` never panic.
+- A run always ends, and no program makes it panic. `Machine(…)` and `write` never panic.
 - `Machine(…)` refuses only bytes that are cut short or have an unknown operation. `write` refuses only input that doesn't fit, and otherwise changes just its own bytes.
-- What `save` returns is restored, to exactly the state that was saved, clock included, for any machine that has run at most 2^62 rounds and whose clock, if it has one, is at most 2^62. Machines in one state give the same answers to the same writes and runs.
-- A standby that's restored from a recording primary's checkpoint accepts the primary's next segment, whatever writes and runs came between. When it says that it has caught up, it's in exactly the state in which the segment was taken, whatever limits its calls had (proved.stet).
-- `follow` leaves the state and returns the report that the rules give, for any threads. It refuses a segment as early or stale just when the rounds say so, and accepts one only if the configuration and the hashes of the program and of past input match.
-- A machine that records keeps just the writes that it accepts or follows, and a refused write or segment changes nothing. `Machine.restore` and `Segment(…)` touch no existing machine.
-- No bytes, even forged ones, make `Machine.restore` or `Segment(…)` panic or hang. What they return is as safe to run or follow as any other, and `follow` never takes more rounds than it was given.
+
+Reports:
+- The overlaps are exactly the bytes that lose in a merge, each with its winner, in one fixed order. Neighboring bytes with the same round, loser and winner make one overlap.
+- Each fault is listed exactly once, in the report of the run in which it happened, however the rounds are split into runs. Nothing else is listed, the list is in order of core, and the outcome is as given above. A machine on which a core has faulted never reports `:halted`.
+- For a core that's still running, work and waiting add up to the report's `ticks`. For one that has stopped they add up to no more, and no count is negative.
+
+Checkpoints and standbys:
+- What `save` returns is restored to exactly the state that was saved, clock included. From there it gives the original's answers to the same writes and runs.
+- A standby that's restored from a recording primary's checkpoint accepts the primary's next segment, whatever the primary wrote and ran in between. When it says that it has caught up, it's in exactly the state in which the segment was taken, however its following was split into calls. That it then accepts the segments after that one is only tested.
+- `follow` leaves the state and returns the report that the rules give, for any threads, and never takes more rounds than it was given.
+- `follow` refuses a segment as early or stale just when the rounds say so. It accepts one only if the configuration, the program and the past input match.
+- A machine that records keeps just the writes that it accepts or follows. A refused write or segment changes nothing, and `Machine.restore` and `Segment(…)` touch no existing machine.
+- No bytes, even forged ones, make `Machine.restore` or `Segment(…)` panic or hang, though large ones can use up the host's memory. What they return is as safe to run or follow as any other.
+
+Programs:
 - Decoding an encoded program gives that program.
 - A word that the assembler reads as a register is never read as a number, whatever labels there are.
 
 ## Where the proofs stop
+- They don't cover how long a call takes, or running out of the host's memory, which ends its process.
+  - A round's time and memory grow with `cores` and `allowance`, and even a core that has stopped takes a little time. A round can take 100 bytes or more for each store, even if they're all to one address.
+  - While it saves, a host can need three to four times the machine's memory.
+  - Reading a checkpoint or a segment can take about 30 times its size, whatever the configuration. So limit the size of what you accept.
 - They take the compiler's word that a parallel loop gives the results of a plain one, and that vector instructions do what its library says.
-- That different programs, past input or states have different hashes rests on SHA-256.
-- They don't cover running out of the host's memory, or how long a run takes. Both grow with `cores` and `allowance`, which the host chooses. A round can take 100 bytes or more for each store, even if they're all to one address.
+- A segment's program and past input are compared by their hashes, so telling them apart rests on SHA-256. Nothing is proved about what a digest covers.
+- A checkpoint is refused if its rounds or its clock are past 2^62, which no real machine reaches.
 - Two limits are checked at run time, and panic. A count of ticks or rounds has to fit in an Int, and that includes the clock and the totals of `waiting()` and `instructions()`. A round has to buffer fewer than 2^45 writes.
-- `registers(core)` and `status(core)` check at run time that the machine has such a core. An argument outside its type's range panics too, such as 0 cores, 0 threads or more than 2^56 rounds.
+- `registers(core)` and `status(core)` panic if the machine has no such core. An argument outside its type's range panics too, such as 0 cores, 0 threads or more than 2^56 rounds.
 
 ## What's only tested
 - That the rules say what this page does, such as each instruction's effect and the code of each operation. Random programs are compared with the plain machine in tests/plain.stet, which shares no code with the rules. Those tests include input between runs, pauses for a full report, checkpoints and cores that fault in different runs. machine/rules/harms.stet also proves a few things of the rules themselves.
