@@ -1,5 +1,24 @@
 # Reviews
 
+## 2027-01-09, a second review, of commit af20984
+**No bug was found in the code.** One thing is for the owner to decide, besides the four in the review below.
+
+### For the owner
+1. **README.md's fair lock can starve every core but one. Should it say that a waiting core has to try in every round?** It says only to retry with `swap` and release with `swap`, and both programs here do. Each ran on four cores with 16 bytes of memory, and counts in r5 the times that a core took the lock. The machine keeps to its order of turns, so it's the advice that falls short.
+   - With the default allowance, `set r1, 1 / retry: swap r3, r1, [r0] / beq r3, r0, got / xadd r4, r1, [r0 + 8] / jmp retry / got: addi r5, r5, 1 / swap r3, r0, [r0] / jmp retry` also counts its failed tries. In a million rounds, core 0 took the lock 500,000 times and the other three never did. A `fence` in place of the `xadd` does the same. With `addi r4, r4, 1` there, each took it 200,000 times.
+   - README.md's timeout loop does it too, if the allowance is shorter than the loop. `set r1, 1 / set r2, -1 / retry: swap r3, r1, [r0] / beq r3, r0, got / clock r4 / bltu r4, r2, retry / halt / got: addi r5, r5, 1 / swap r3, r0, [r0] / jmp retry` ran for 10,000 rounds. With an allowance of 3, core 0 took the lock 5,000 times and the others never did. With 4, each took it 2,000 times.
+
+### What was tried
+All of it ran through a separate project that added the package with `stet add`.
+- Other kinds of host. 4,000 random sessions with checkpoints and chains of standbys gave the same reports, checkpoints, segments and digests with AVX-512, without it, in a development build, in JavaScript and in 32-bit Wasm. So did 2,000 of them in a release, and 200 under valgrind, which found no bad access. No ARM build could be made here.
+- 200 larger sessions, with up to 130 cores, allowances up to 300,000 and thread limits up to 2^56, agreed with AVX-512, without it, in a release and in Wasm. For those, Node 22 crashed unless it was given `--no-turbo-fast-api-calls`, which points to Node and not the package.
+- The package from before the clock, at commit 60bb947. 2,200 sessions without `clock` gave the same answers and bytes, and the payment network's day took as long, within this host's noise.
+- Three digests of a program that uses the clock, with 0 bytes, 61 bytes and 5 GiB of memory, matched those from another SHA-256.
+- 400,000 random pieces of assembly, many of them with a slip, against a new assembler. The bytes, or the line of the error, always agreed. A program of 2 million labeled lines assembled in under 2 s.
+- A segment of a million writes, followed a round at a time, in 0.4 s. A standby that recorded it made the same segment. Writing 5 GB took 4 MB without recording, and 355 MB when it was taken in 50 segments.
+- Eight copies of a machine running at once, each with four threads; eight threads on one CPU; and a thread limit that changes with every round. None hung, and the copies agreed.
+- About 15,000 random programs, timed on one thread and on four, in search of a slow one. None was unduly slow, though four threads can take two or three times as long as one on this noisy host.
+
 ## 2027-01-09, of commit 0723243
 **No bug was found in the code.** Four things are for the owner to decide.
 
