@@ -1,0 +1,12 @@
+#!/bin/sh
+# Checks that a checkpoint takes little of the host's memory, besides its bytes and the machine.
+set -e
+
+folder=$(mktemp -d)
+trap 'rm -r "$folder"' EXIT
+stet build tests/room.stet -o "$folder/room"
+cd "$folder"
+
+for filling in full ledger; do
+  ./room save $filling | ./room restore $filling
+done

@@ -1,0 +1,64 @@
+// Measures the host memory that checkpoints take. A process has just one peak, so test/room.sh runs
+// each case in a process of its own.
+
+import io
+import lockstep { Config, Machine }
+import unix
+import lockstep/assembler { assemble }
+
+const mib = 1 << 20
+
+data Wrong { problem: Text }
+
+Wrong is Shown {
+  fn text(self) -> Text { @problem }
+}
+
+// The most memory that this process has held so far.
+fn peak() -> Int {
+  :ok(_, _, bytes) = Process.resource_usage() else panic("the host doesn't report its memory")
+  bytes
+}
+
+fn check_peak(work: Str, limit: Int) {
+  if peak() >= limit {
+    fail Wrong { problem: "{work} peaked at {peak() / mib} MiB, with a limit of {limit / mib}" }
+  }
+}
+
+// A GiB of memory, with a word that isn't zero at every `step` bytes.
+table Filling | step: Int | saved_size: Int | limit: Int {
+  full        | 8         | 1_073_742_036   | 2150 * mib
+  ledger      | 16        | 671_088_850     | 1750 * mib
+}
+
+const large = Config { cores: 1, memory_size: 1 << 30 }
+
+// Writes the digest and then the checkpoint to standard output.
+fn save(filling: Filling) {
+  source = "set r2, 1073741824 / set r3, -1 / go: st64 r3, [r1] / addi r1, r1, {filling.step}"
+    + " / bltu r1, r2, go / halt"
+  var machine = Machine(assemble(source.replace("/", "\n")), large)
+  _ = machine.run(1 << 30)
+  saved = machine.save()
+  check_peak("saving", filling.limit)
+  if saved.size != filling.saved_size { fail Wrong { problem: "saved {saved.size} bytes" } }
+  Stdout.write(machine.digest())
+  for at in 0..saved.size by mib { Stdout.write(saved[at..].first_items(mib)) }
+}
+
+fn restore(filling: Filling) {
+  input = io.read_stdin()
+  digest = input.first_items(32)
+  machine = Machine.restore(input[digest.size..], large)
+  if machine.digest()[..] != digest { fail Wrong { problem: "the digest has changed" } }
+  check_peak("restoring", filling.limit)
+}
+
+fn main() {
+  match Env.args().map(arg => "{arg}")[..] {
+    ["save", name] if Filling.from_name(name) is some(filling) => save(filling)
+    ["restore", name] if Filling.from_name(name) is some(filling) => restore(filling)
+    else => fail Wrong { problem: "there's no such case" }
+  }
+}
