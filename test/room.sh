@@ -7,6 +7,7 @@ trap 'rm -r "$folder"' EXIT
 stet build tests/room.stet -o "$folder/room"
 cd "$folder"
 
-for filling in full ledger; do
+# A number is the seed of a drawn filling.
+for filling in full ledger $(seq 10); do
   ./room save $filling | ./room restore $filling
 done

@@ -3,6 +3,7 @@
 
 import io
 import lockstep { Config, Machine }
+import random
 import unix
 import lockstep/assembler { assemble }
 
@@ -34,7 +35,6 @@ table Filling | step: Int | saved_size: Int | limit: Int {
 
 const large = Config { cores: 1, memory_size: 1 << 30 }
 
-// Writes the digest and then the checkpoint to standard output.
 fn save(filling: Filling) {
   source = "set r2, 1073741824 / set r3, -1 / go: st64 r3, [r1] / addi r1, r1, {filling.step}"
     + " / bltu r1, r2, go / halt"
@@ -43,22 +43,64 @@ fn save(filling: Filling) {
   saved = machine.save()
   check_peak("saving", filling.limit)
   if saved.size != filling.saved_size { fail Wrong { problem: "saved {saved.size} bytes" } }
+  send(machine, saved)
+}
+
+fn restore(filling: Filling) {
+  _ = receive(large)
+  check_peak("restoring", filling.limit)
+}
+
+// Writes the digest and then the checkpoint to standard output.
+fn send(machine: Machine, saved: [u8]) {
   Stdout.write(machine.digest())
   for at in 0..saved.size by mib { Stdout.write(saved[at..].first_items(mib)) }
 }
 
-fn restore(filling: Filling) {
+// Restores what another process has sent, and returns the checkpoint's size.
+fn receive(config: Config) -> Size {
   input = io.read_stdin()
   digest = input.first_items(32)
-  machine = Machine.restore(input[digest.size..], large)
+  machine = Machine.restore(input[digest.size..], config)
   if machine.digest()[..] != digest { fail Wrong { problem: "the digest has changed" } }
-  check_peak("restoring", filling.limit)
+  input.size - digest.size
+}
+
+const drawn = Config { cores: 3, memory_size: 256 * mib }
+
+// What a host may take besides the machine and the checkpoint's bytes, whatever memory holds.
+const spare = 64 * mib
+
+// Memory is runs of zeros and of other bytes by turns. The seed draws a scale for each kind of run,
+// from a few bytes to a few pages.
+fn save_drawn(seed: Int) {
+  var rng = random.new(seed), block = List<u8>()
+  (most_zeros, most_others) = (16 << rng.below(1 + seed % 10), 16 << rng.below(1 + seed % 10))
+  while block.size < mib {
+    block.grow_by(rng.below(most_zeros), 0)
+    block.grow_by(rng.below(most_others), u8(1 + rng.below(255)))
+  }
+
+  var machine = Machine(assemble("halt"), drawn)
+  for address in 0..drawn.memory_size by mib { machine.write(address, block[..mib]) }
+  before = peak()
+  saved = machine.save()
+  check_peak("saving memory {seed}", before + saved.size + spare)
+  send(machine, saved)
+}
+
+fn restore_drawn(seed: Int) {
+  before = peak()
+  saved_size = receive(drawn)
+  check_peak("restoring memory {seed}", before + saved_size + drawn.memory_size + spare)
 }
 
 fn main() {
   match Env.args().map(arg => "{arg}")[..] {
     ["save", name] if Filling.from_name(name) is some(filling) => save(filling)
     ["restore", name] if Filling.from_name(name) is some(filling) => restore(filling)
+    ["save", number] if number.to_int() is some(seed) => save_drawn(seed)
+    ["restore", number] if number.to_int() is some(seed) => restore_drawn(seed)
     else => fail Wrong { problem: "there's no such case" }
   }
 }
