@@ -25,6 +25,7 @@ None.
 19. A segment takes at most 256 bytes, plus each write's bytes and 32 more for each write. Memory that's zero takes next to no room in a checkpoint.
 20. In any round, the clock reads exactly the total of the ticks of all the earlier rounds, on a restored machine and a standby too.
 21. A program that doesn't use the clock gives the same answers as before there was one, and runs as fast. That includes its checkpoints, segments and digests.
+22. Besides the machine and the checkpoint's bytes, saving or restoring takes at most 64 MiB, plus room in step with the cores and the program, whatever memory holds.
 
 ## Other rules
 - Two cores that write one byte in one round overlap, even if they wrote the same value.

@@ -90,6 +90,8 @@ if standby.digest() != digest { Log.line("the standby has drifted") }
 | `follow(segment, max_rounds)` | Runs the segment's rounds, and makes each write as soon as its round is reached. It takes `max_threads` and `max_overlaps` as `run` does, and returns one `report` and `is_caught_up`. Reaching the segment's end counts as using all the rounds. Call it again to carry on. |
 | `digest()` | Returns a SHA-256 hash of the program, the configuration, the rounds run, the clock if the program uses it, memory, and each core's registers, next instruction and status. |
 
+Besides the machine and the checkpoint's bytes, saving or restoring takes at most 64 MiB, plus room in step with the cores and the program, whatever memory holds.
+
 A standby can follow a segment from any point that the primary passed through in it, including either end. Any other segment is refused: as `:early` if it starts at a later round than the standby's, as `:stale` if it ends at an earlier one, and otherwise as a `:mismatch`. To tell, every machine keeps a running hash of the writes that it has accepted. So two machines with one digest can't follow the same segments if their past input differs. To take over, a standby just writes and runs.
 
 Checkpoints, segments and digests are the same bytes on any host. Checkpoints and segments carry a version and checksums, and bad ones fail with an `InvalidBytes`: `:wrong_kind`, `:cut_short`, `:extended`, `:damaged` or `:unknown_version(n)`. The checkpoint of a program that uses the clock has the clock too, and is of version 2. The bytes aren't signed or encrypted, so send them over a channel that you trust.
@@ -155,7 +157,6 @@ Programs:
 ## Where the proofs stop
 - They don't cover how long a call takes, or running out of the host's memory, which ends its process.
   - A round's time and memory grow with `cores` and `allowance`, and even a core that has stopped takes a little time. A round can take 100 bytes or more for each store, even if they're all to one address.
-  - While it saves, a host can need three to four times the machine's memory.
   - Reading a checkpoint or a segment can take about 30 times its size, whatever the configuration. So limit the size of what you accept.
 - They take the compiler's word that a parallel loop gives the results of a plain one, and that vector instructions do what its library says.
 - A segment's program and past input are compared by their hashes, so telling them apart rests on SHA-256. Nothing is proved about what a digest covers.
@@ -169,6 +170,8 @@ Programs:
 - The payment network's day. test/day.sh compares its start with the plain machine, and all of it with the results from before the package was tuned.
 - Digests: that equal states give equal ones, and that each part of the state changes them.
 - That bytes which are cut short, extended, damaged or of an unknown version are refused for the right reason, and that a checkpoint of another configuration is.
+- The host's memory for saving and restoring. test/room.sh measures real processes, with 1 GiB of memory and with drawn contents.
+- That checkpoints are written and read just as Stet's `bytes` library would, which earlier releases used.
 - The sizes of checkpoints and segments, and that their bytes don't depend on the threads or the split into runs. tests/versions.tests keeps the bytes of versions 1 and 2, for later releases to read.
 - That a program which doesn't use the clock has the same answers, checkpoints, segments and digests as before there was one.
 - Following one segment after another, following a standby that records, and taking over. tests/cluster.stet compares hosts that do those in any order with the plain machine. test/standby.sh has a standby in another process, 1 GiB of memory and the payment network's day.

@@ -9,19 +9,22 @@ internal const most_rounds = 1 << 62
 // The same goes for the clock, since the host runs an instruction for each tick.
 internal const most_ticks = 1 << 62
 
-// The body of a checkpoint. Later releases have to read it, and saved/ has its layout.
-data Checkpoint is Bytes {
+// What a checkpoint holds besides memory, which is written and read where it lies.
+data Outline {
   config: Config,
   program: [u8],
   rounds_run: Int,
   history: History,
   cores: List<SavedCore>,
-  memory: List<Span>,
+  clock: Int?,
 }
 
-// The body of version 2, which is only for a program that uses the clock. Any other is still saved
-// as version 1, so its bytes are the same in every release.
-data ClockedCheckpoint is Bytes { checkpoint: Checkpoint, clock: Int }
+// The body of version 1 is a record with these fields, and later releases have to read it.
+const names = names_of(["rounds_run", "config", "program", "memory", "cores", "history"])
+
+// Version 2 wraps that record, and is only for a program that uses the clock. Any other is still
+// saved as version 1, so its bytes are the same in every release.
+const clocked_names = names_of(["clock", "checkpoint"])
 
 // The checkpoint is sound, but its configuration isn't the one that was expected.
 pub data OtherConfig { saved: Config }
@@ -36,17 +39,31 @@ OtherConfig is Shown {
 
 // Returns a checkpoint of the machine, with its program. Memory that's zero takes next to no room.
 pub fn Machine.save(self) -> List<u8> {
-  claim @checkpoint().is_in(result, @clock)
+  claim @outline().is_in(result, spans_of(@padded_memory))
 
-  checkpoint = @checkpoint()
-  clock = @clock else return framed(:checkpoint, encode(checkpoint))
-  framed(:clocked_checkpoint, encode(ClockedCheckpoint { checkpoint, clock }))
+  outline = @outline()
+  var saved = List.filled(frame.header_size, u8(0)), ending = List<u8>()
+  if outline.clock is some(clock) {
+    put_record_start(edit saved, clocked_names)
+    encode_to(clock, edit saved)
+  }
+
+  put_record_start(edit saved, names)
+  encode_to(outline.rounds_run, edit saved)
+  encode_to(outline.config, edit saved)
+  put_bytes(edit saved, outline.program)
+  put_cores(edit ending, outline.cores)
+  encode_to(outline.history, edit ending)
+  put_memory(edit saved, @padded_memory, ending.size)
+  saved.extend(ending)
+  write_header(outline.kind(), edit saved)
+  saved
 }
 
-fn Machine.checkpoint(self) -> Checkpoint {
+fn Machine.outline(self) -> Outline {
   claim result.is_of(self)
 
-  Checkpoint {
+  Outline {
     config: @config,
     program: @program_bytes,
     rounds_run: @rounds_run,
@@ -54,27 +71,41 @@ fn Machine.checkpoint(self) -> Checkpoint {
     cores: List.filled_by(@config.cores, core => {
       SavedCore(@core_registers[core], @crew.next_instruction(core), @crew.status(core))
     }),
-    memory: spans_of(@padded_memory),
+    clock: @clock,
   }
 }
 
-spec fn Checkpoint.is_of(self, machine: Machine) -> Bool {
+fn Outline.kind(self) -> frame.Kind {
+  if @clock is none { :checkpoint } else { :clocked_checkpoint }
+}
+
+spec fn Outline.is_of(self, machine: Machine) -> Bool {
   (@config, @rounds_run, @history) == (machine.config, machine.rounds_run, machine.history)
+    and @clock == machine.clock
     and @program == machine.program_bytes
     and @cores.map(core => core.core()) == machine.crew.states()
-    and make_up(@memory, machine.padded_memory)
 }
 
-spec fn Checkpoint.is_in(self, saved: [u8], clock: Int?) -> Bool {
-  if clock is some(ticks) {
-    frame.is_whole(:clocked_checkpoint, saved)
-      and bytes.spells(saved[frame.header_size..], ClockedCheckpoint {
-        checkpoint: self,
-        clock: ticks,
-      })
-  } else {
-    frame.is_whole(:checkpoint, saved) and bytes.spells(saved[frame.header_size..], self)
-  }
+spec fn Outline.is_in(self, saved: [u8], memory: [Span]) -> Bool {
+  opaque
+  frame.is_whole(@kind(), saved) and saved[frame.header_size..] == @body(memory)
+}
+
+spec fn Outline.body(self, memory: [Span]) -> List<u8> {
+  opaque
+
+  clock = @clock else return @fields(memory)
+  record_start(clocked_names) + bytes.written(clock) + @fields(memory)
+}
+
+spec fn Outline.fields(self, memory: [Span]) -> List<u8> {
+  record_start(names)
+    + bytes.written(@rounds_run)
+    + bytes.written(@config)
+    + wire.sized(@program)
+    + spans.table_of(memory)
+    + saved_core.table_of(@cores)
+    + bytes.written(@history)
 }
 
 // Makes a machine from what `save` returned. `config` is the one that this host expects, so a
@@ -89,46 +120,78 @@ pub fn Machine.restore(saved: [u8], config: Config) -> Machine fails InvalidByte
     result.clock_reading() <= most_ticks and result.recording is none
   }
 
-  (checkpoint, clock) = read_checkpoint(saved)
-  if checkpoint.config != config { fail OtherConfig { saved: checkpoint.config } }
-  machine_from(checkpoint, clock)
+  (outline, memory_table) = read_checkpoint(saved)
+  if outline.config != config { fail OtherConfig { saved: outline.config } }
+  machine_from(outline, memory_table)
 }
 
-// Returns the clock too, if the version has one.
-fn read_checkpoint(saved: [u8]) -> (Checkpoint, Int?) fails InvalidBytes {
-  claim every checkpoint: Checkpoint, clock: Int? {
-    if checkpoint.is_in(saved, clock) { succeeds and result.0 == checkpoint and result.1 == clock }
+// Memory's spans are checked, but are left in their table.
+fn read_checkpoint(saved: [u8]) -> (Outline, [u8]) fails InvalidBytes {
+  claim every outline: Outline, memory: [Span] {
+    if outline.is_in(saved, memory) {
+      succeeds and result.0 == outline and result.1 == spans.table_of(memory)
+    }
   }
 
-  if has_version_of(:clocked_checkpoint, saved) {
-    body = try_decode<ClockedCheckpoint>(body_of(:clocked_checkpoint, saved)) else fail :damaged
-    ClockedCheckpoint { checkpoint, clock } = take body
-    return (checkpoint, clock)
+  has_clock = has_version_of(:clocked_checkpoint, saved)
+  body = body_of(if has_clock { :clocked_checkpoint } else { :checkpoint }, saved)
+  read_body(body, has_clock) else fail :damaged
+}
+
+fn read_body(body: [u8], has_clock: Bool) -> (Outline, [u8])? {
+  claim every outline: Outline, memory: [Span] {
+    if body == outline.body(memory) and has_clock == (outline.clock is not none) {
+      result is some(found) and found.0 == outline and found.1 == spans.table_of(memory)
+    }
   }
 
-  (try_decode<Checkpoint>(body_of(:checkpoint, saved)) else fail :damaged, none)
+  var reader = Reader { rest: body }
+  if not has_clock { return read_fields(edit reader, none) }
+  if not reader.record_start(clocked_names) { return none }
+  clock = try reader.value<Int>()
+  read_fields(edit reader, clock)
+}
+
+fn read_fields(edit reader: Reader, clock: Int?) -> (Outline, [u8])? {
+  claim every outline: Outline, memory: [Span] {
+    if (old reader).rest == outline.fields(memory) and clock == outline.clock {
+      result is some(found) and found.0 == outline and found.1 == spans.table_of(memory)
+    }
+  }
+
+  if not reader.record_start(names) { return none }
+  rounds_run = try reader.value<Int>()
+  config = try reader.value<Config>()
+  program = try reader.bytes()
+  memory_table = try read_table(edit reader)
+  cores = try read_cores(edit reader)
+  history = try reader.value<History>()
+  if not reader.rest.is_empty() { return none }
+  (Outline { config, program, rounds_run, history, cores, clock }, memory_table)
 }
 
 // Anyone can make the checksums right, so all that a run relies on is tested here.
-fn machine_from(checkpoint: Checkpoint, clock: Int?) -> Machine fails InvalidBytes {
+fn machine_from(outline: Outline, memory_table: [u8]) -> Machine fails InvalidBytes {
   claim if succeeds {
-    checkpoint.is_of(result) and result.rounds_run <= most_rounds and result.recording is none
+    outline.is_of(result) and result.rounds_run <= most_rounds and result.recording is none
   }
 
-  claim if succeeds {
-    result.clock == clock and result.clock_reading() <= most_ticks
+  claim if succeeds { result.clock_reading() <= most_ticks }
+  claim every memory: [Span] {
+    if succeeds and memory_table == spans.table_of(memory) { make_up(memory, result.padded_memory) }
   }
 
-  claim every original: Machine {
-    if checkpoint.is_of(original)
-        and original.clock == clock
+  claim every original: Machine, memory: [Span] {
+    if outline.is_of(original)
+        and memory_table == spans.table_of(memory)
+        and make_up(memory, original.padded_memory)
         and original.rounds_run <= most_rounds
         and original.clock_reading() <= most_ticks {
       succeeds
     }
   }
 
-  Checkpoint { config, program, rounds_run, cores, .. } = checkpoint
+  Outline { config, program, rounds_run, history, cores, clock } = outline
   instructions = decode(program) catch _ { fail :damaged }
   named = named_registers(instructions)
   if not (0 <= rounds_run <= most_rounds) { fail :damaged }
@@ -144,12 +207,12 @@ fn machine_from(checkpoint: Checkpoint, clock: Int?) -> Machine fails InvalidByt
     program: steps_for(instructions),
     program_bytes: program,
     program_hash: sha256(program),
-    padded_memory: memory_from(checkpoint.memory, padded_size) else fail :damaged,
+    padded_memory: memory_from(memory_table, padded_size) else fail :damaged,
     crew: Crew.restore(cores),
     named_registers: named,
     core_registers: cores.map(core => core.all_registers()),
     is_fault_listed: cores.map(core => core.status is :faulted(_)),
-    history: checkpoint.history,
+    history,
     instructions: proof_only(instructions),
   }
 }
@@ -162,4 +225,8 @@ internal proof fn restores_what_was_saved(machine: Machine) {
   claim Machine.restore(machine.save(), machine.config) succeeds
   claim restored.is_replica_of(machine)
   claim restored.history == machine.history and restored.program_hash == machine.program_hash
+
+  memory = spans_of(machine.padded_memory)
+  prove make_up(memory, machine.padded_memory)
+  prove machine.outline().is_in(machine.save(), memory)
 }

@@ -16,12 +16,12 @@ must only panic explicitly
 
 part catching_up, checkpoint, digest, segment
 
-import bytes { Bytes, encode, try_decode }
+import bytes { Bytes, encode, encode_to, try_decode }
 import sha256 { Sha256, sha256, sha256_of }
 
 import ./instruction { Instruction, decode, spells }
 import ./machine/crew { Crew, marks_faults }
-import ./machine/frame { body_of, framed, has_version_of }
+import ./machine/frame { body_of, framed, has_version_of, write_header }
 import ./machine/input { History, Input, Recording }
 import ./machine/merge { Merger, count_writes }
 import ./machine/overlap { as_losses }
@@ -30,11 +30,12 @@ import ./machine/rules {
   Run, State, Time, World, faults_between, first_faulted, is_named, new_core, due_by, keeps_time,
   pausing_changes_nothing, reads_clock, replays_on,
 }
-import ./machine/saved_core { SavedCore }
-import ./machine/spans { Span, make_up, memory_from, spans_of }
+import ./machine/saved_core { SavedCore, put_cores, read_cores }
+import ./machine/spans { Span, make_up, memory_from, put_memory, read_table, spans_of }
 import ./machine/status as stopping
 import ./machine/step { Step, are_steps_for, steps_for }
 import ./machine/timing { add_ticks, as_time }
+import ./machine/wire { Reader, names_of, put_bytes, put_record_start, record_start }
 import ./machine/write { is_memory, word_size }
 
 pub type InvalidProgram = instruction.InvalidProgram
@@ -53,7 +54,7 @@ pub type MemorySize = Size where it <= 1 << 37
 
 // Replicas need the same Config, since each field can change a program's results.
 // `allowance` is the most instructions that a core runs in one round.
-pub data Config { cores: Count, memory_size: MemorySize, allowance: Count = 10_000 }
+pub data Config is Bytes { cores: Count, memory_size: MemorySize, allowance: Count = 10_000 }
 
 // `faulted` names the first of the report's faults, even if other cores are still running. If it
 // has none and every core has stopped, it names the lowest core that has ever faulted.

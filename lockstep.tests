@@ -319,10 +319,53 @@ test "a round is the same on either side of the length at which it moves to othe
   expect report.instructions() == 3 * min(length + 1, allowance)
 }
 
+// The bodies of versions 1 and 2 as whole values, which is how earlier releases wrote and read
+// them.
+data Checkpoint is Bytes {
+  config: Config,
+  program: [u8],
+  rounds_run: Int,
+  history: History,
+  cores: List<CoreRow>,
+  memory: List<SpanRow>,
+}
+
+data ClockedCheckpoint is Bytes { checkpoint: Checkpoint, clock: Int }
+data SpanRow is Bytes { zeros: Size, bytes: [u8] }
+
+data CoreRow is Bytes { registers: List<u64>, next: u64, status: Status }
+  where registers.size <= 256
+
+fn checkpoint_in(saved: [u8]) -> Checkpoint {
+  body = saved[frame.header_size..]
+  if has_version_of(:checkpoint, saved) { return try_decode<Checkpoint>(body) else panic("unread") }
+  (try_decode<ClockedCheckpoint>(body) else panic("unread")).checkpoint
+}
+
+test "a checkpoint is what the library writes for the whole value" (words: List<u64?>, cores: u8) {
+  config = Config { cores: 1 + cores % 30, memory_size: 8 * words.size + 3 }
+  has_clock = each(false, true)
+  source = "core r1 / shl r9, r1, r1 / divu r2, r9, r1 / " + if has_clock { "clock r3" } else { "" }
+  var machine = Machine(assemble(source.replace("/", "\n")), config)
+  for i, word in words { machine.write(8 * i, (word else 0).le_bytes()) }
+  ticks = machine.run(1).ticks
+
+  saved = machine.save()
+  checkpoint = checkpoint_in(saved)
+  expect saved
+    == if has_clock {
+      framed(:clocked_checkpoint, encode(ClockedCheckpoint { checkpoint, clock: ticks }))
+    } else {
+      framed(:checkpoint, encode(checkpoint))
+    }
+
+  expect Machine.restore(saved, config).digest() == machine.digest()
+}
+
 // A forger can make the checksums right. This has a valid checkpoint to start from.
 fn forged(change: fn(edit Checkpoint)) -> List<u8> {
   saved = small_machine("core r1 / xadd r2, r1, [r0] / jmp 1", 2).save()
-  var checkpoint = try_decode<Checkpoint>(body_of(:checkpoint, saved)) else panic("unreadable")
+  var checkpoint = checkpoint_in(saved)
   change(edit checkpoint)
   framed(:checkpoint, encode(checkpoint))
 }
@@ -338,7 +381,7 @@ test "a forged checkpoint that no machine could have saved is refused" {
     forged((edit it) => { it.cores = [] }),
     forged((edit it) => { it.cores.push(it.cores[0]) }),
     forged((edit it) => { it.cores[1].registers = [0, 0, 0, 7] }),
-    forged((edit it) => { it.memory = [Span { zeros: 16, bytes: "a" }] }),
+    forged((edit it) => { it.memory = [SpanRow { zeros: 16, bytes: "a" }] }),
     framed(:checkpoint, "nonsense"),
   )
 
@@ -360,8 +403,8 @@ test "a forged checkpoint that's accepted runs like any other machine" {
 
 // The checksums are right, and it's of version 1 if it has no clock.
 fn with_clock(source: Str, clock: Int?) -> List<u8> {
-  machine = small_machine(source, 2)
-  checkpoint = machine.checkpoint()
+  saved = small_machine(source, 2).save()
+  checkpoint = checkpoint_in(saved)
   ticks = clock else return framed(:checkpoint, encode(checkpoint))
   framed(:clocked_checkpoint, encode(ClockedCheckpoint { checkpoint, clock: ticks }))
 }
@@ -504,4 +547,52 @@ test "tampered bytes are refused, or else keep to their rounds" (edits: List<(u1
   (before, round) = (standby.save(), standby.rounds_run)
   _ = standby.follow(segment, 4) catch _ { expect standby.save() == before }
   expect standby.rounds_run <= round + 4 and standby.run(2).rounds <= 2
+}
+
+// Why the bytes are refused, or else the checkpoint of the machine that they make.
+fn verdict(saved: [u8], config: Config) -> List<u8> {
+  machine = Machine.restore(saved, config) catch reason { return "{reason}".into_bytes() }
+  machine.save()
+}
+
+// A body is damaged if the library can't read it, and otherwise counts as the value that it reads.
+fn is_read_as_a_whole(body: [u8]) -> Bool {
+  [small, Config { ..small, cores: 1 }].all(config => {
+    found = verdict(framed(:checkpoint, body), config)
+    whole = try_decode<Checkpoint>(body) else return found == "{InvalidBytes.damaged}".bytes
+    if whole.config != config {
+      return found == "{OtherConfig { saved: whole.config }}".bytes
+    }
+
+    found == verdict(framed(:checkpoint, encode(whole)), config)
+  })
+}
+
+// It has two spans, and a core that has faulted.
+fn varied_checkpoint() -> List<u8> {
+  forged((edit it) => {
+    it.memory = [SpanRow { zeros: 1, bytes: "ab" }, SpanRow { zeros: 8, bytes: "c" }]
+    it.cores[1] = CoreRow { registers: [0, 300], next: 30, status: :faulted(past_the_end) }
+  })
+}
+
+test "a tampered checkpoint is read as the library reads it" (edits: List<(u16, u8, u8)>) {
+  expect is_read_as_a_whole(body_of(:checkpoint, tampered(:checkpoint, varied_checkpoint(), edits)))
+}
+
+test "the format's other ways to write a list are read as the library reads them" {
+  saved = varied_checkpoint()
+  (body, whole) = (body_of(:checkpoint, saved), checkpoint_in(saved))
+  (memory, cores) = (whole.memory, whole.cores)
+
+  // A tuple is written as a plain list. The last is a table of no rows, with another name.
+  (usual, other) = each(
+    (encode(memory), encode((memory[0], memory[1]))),
+    (encode(cores), encode((cores[0], cores[1]))),
+    (encode(memory), concat([[0xa0, 1], "??"])),
+  )
+
+  reworded = body.replace(usual, other)
+  expect reworded != body and is_read_as_a_whole(reworded)
+  expect Machine.restore(framed(:checkpoint, reworded), small) succeeds
 }

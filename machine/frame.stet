@@ -65,15 +65,23 @@ pub spec fn is_whole(kind: Kind, frame: [u8]) -> Bool {
 pub fn framed(kind: Kind, body: [u8]) -> List<u8> {
   claim is_whole(kind, result) and result[header_size..] == body
 
-  var frame = List<u8>()
-  frame.reserve_exact(header_size + body.size)
-  frame.extend(kind.mark)
-  frame.put_le32(kind.version)
-  frame.put_le64(u64(body.size))
-  frame.put_le64(crc64(0, body))
-  frame.put_le32(crc32(0, frame))
+  var frame = List.filled(header_size, u8(0))
+  frame.reserve_exact(body.size)
   frame.extend(body)
+  write_header(kind, edit frame)
   frame
+}
+
+// Fills in the room that was left for the header, so that a large body needn't be copied.
+pub fn write_header(kind: Kind, edit frame: [u8]) {
+  require frame.size >= header_size
+  claim is_whole(kind, frame) and frame[header_size..] == (old frame)[header_size..]
+
+  frame[..version_at].copy_from(kind.mark.bytes)
+  frame.store_le32(version_at, kind.version)
+  frame.store_le64(size_at, u64(frame.size - header_size))
+  frame.store_le64(body_check_at, crc64(0, frame[header_size..]))
+  frame.store_le32(header_check_at, crc32(0, frame[..header_check_at]))
 }
 
 pub fn body_of(kind: Kind, frame: [u8]) -> [u8] fails InvalidBytes {

@@ -1,12 +1,13 @@
 // The writes that a host has made between runs, and what a machine remembers of them.
 
+import bytes { Bytes }
 import sha256 { Sha256, sha256_of }
 
 // A write that was accepted when the machine had run `round` rounds.
 pub data Input { round: Int, address: Size, bytes: List<u8> }
 
 // Stands for all of a machine's past input, in a fixed size. `count` numbers the writes, and wraps.
-pub data History { count: u64, hash: [u8; 32] }
+pub data History is Bytes { count: u64, hash: [u8; 32] }
 
 pub fn History.new() -> History { History { count: 0, hash: [0; 32] } }
 

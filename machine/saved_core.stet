@@ -1,7 +1,10 @@
 // A core between two rounds, as a checkpoint has it.
 
+import bytes { encode_to, written }
+
 import ./rules { Core, no_writes }
 import ./status { Status }
+import ./wire { Reader, names_of, put_table_start, table_start }
 
 // The registers after the last in `registers` are zero.
 pub data SavedCore { registers: List<u64>, next: u64, status: Status } where registers.size <= 256
@@ -49,4 +52,70 @@ pub fn SavedCore.all_registers(self) -> [u64; 256] {
   var all = [u64(0); 256]
   all[..@registers.size].copy_from(@registers)
   all
+}
+
+const names = names_of(["status", "next", "registers"])
+
+// A reader gives up on a longer list before it finds room for it.
+type Registers = List<u64> where it.size <= 256
+
+spec fn row(core: SavedCore) -> List<u8> {
+  written(core.status) + written(core.next) + written<Registers>(core.registers)
+}
+
+spec fn rows(cores: [SavedCore]) -> List<u8> { cores.flat_map(core => row(core)) }
+
+// What a checkpoint has for these cores.
+pub spec fn table_of(cores: [SavedCore]) -> List<u8> {
+  opaque
+  table_start(cores.size, names) + rows(cores)
+}
+
+pub fn put_cores(edit out: List<u8>, cores: [SavedCore]) {
+  claim out == old out + table_of(cores)
+
+  put_table_start(edit out, cores.size, names)
+  for core in cores {
+    encode_to(core.status, edit out)
+    encode_to(core.next, edit out)
+    encode_to<Registers>(core.registers, edit out)
+  }
+}
+
+fn read_core(edit reader: Reader, is_record: Bool) -> SavedCore? {
+  claim every core: SavedCore {
+    if not is_record and (old reader).rest.starts_with(row(core)) {
+      result == core and reader.has_read(row(core), old reader)
+    }
+  }
+
+  if is_record and not reader.record_start(names) { return none }
+  SavedCore {
+    status: try reader.value<Status>(),
+    next: try reader.value<u64>(),
+    registers: try reader.value<Registers>(),
+  }
+}
+
+pub fn read_cores(edit reader: Reader) -> List<SavedCore>? {
+  claim every cores: [SavedCore] {
+    if (old reader).rest.starts_with(table_of(cores)) {
+      result == cores and reader.has_read(table_of(cores), old reader)
+    }
+  }
+
+  table = try reader.table_start(names)
+  var found = List<SavedCore>()
+  for done in 0..table.count {
+    invariant every cores: [SavedCore] {
+      if (old reader).rest.starts_with(table_of(cores)) {
+        found == cores[..done]
+          and reader.rest == rows(cores[done..]) + (old reader).rest[table_of(cores).size..]
+      }
+    }
+
+    found.push(try read_core(edit reader, table.has_records))
+  }
+
+  found
 }

@@ -1,9 +1,24 @@
-// Memory without its zeros, as a checkpoint has it.
+// Memory without its zeros, as a checkpoint has it. There can be a span for every other word, so
+// they're written and read one at a time.
 
+import ./rules { address_limit }
+import ./wire {
+  Reader, Table, head, head_size, names_of, put_bytes, put_head, put_table_start, sized,
+  table_start, table_start_size,
+}
 import ./write { word_size }
 
 // Some bytes, and the number of zeros between them and the span before.
 pub data Span { zeros: Size, bytes: [u8] }
+
+const names = names_of(["zeros", "bytes"])
+
+// Long runs of zeros are passed over this many bytes at a time.
+const block_size = 128
+
+// Saving measures the spans before it writes them, and a long one is slow to find again. So it
+// keeps up to this many of those, in 32 MiB.
+const most_kept = 1 << 20
 
 pub spec fn expanded(spans: [Span]) -> List<u8> {
   spans.flat_map(span => repeated_byte(0, span.zeros) + span.bytes)
@@ -15,50 +30,193 @@ pub spec fn make_up(spans: [Span], memory: [u8]) -> Bool {
   start.size <= memory.size and memory == start + repeated_byte(0, memory.size - start.size)
 }
 
-// Each span is a run of words that aren't zero. The zeros after the last are left out.
-pub fn spans_of(memory: [u8]) -> List<Span> {
+fn Span.end(self) -> Int { @zeros + @bytes.size }
+
+// A span is a run of words that aren't zero.
+inline fn first_span(memory: [u8]) -> Span? {
   require memory.size % word_size == 0
-  claim make_up(result, memory)
-
-  var spans = List<Span>(), done = 0
-  loop {
-    invariant 0 <= done <= memory.size and done % word_size == 0
-    invariant expanded(spans) == memory[..done]
-
-    var start = done
-    while start < memory.size and memory.load_le64(start) == 0 {
-      invariant done <= start <= memory.size and start % word_size == 0
-      invariant every at in done..start { memory[at] == 0 }
-
-      start += word_size
-    }
-
-    if start == memory.size { return spans }
-
-    var end = start + word_size
-    while end < memory.size and memory.load_le64(end) != 0 {
-      invariant start < end <= memory.size and end % word_size == 0
-
-      end += word_size
-    }
-
-    spans.push(Span { zeros: start - done, bytes: memory[start..end] })
-    done = end
+  claim never panics
+  claim terminates
+  claim if result is some(span) {
+    0 < span.end() <= memory.size
+      and span.end() % word_size == 0
+      and memory[..span.end()] == repeated_byte(0, span.zeros) + span.bytes
+  } else {
+    memory == repeated_byte(0, memory.size)
   }
+
+  var start = 0
+  while memory.size - start >= block_size and are_zeros(memory[start..start + block_size]) {
+    invariant 0 <= start <= memory.size and start % word_size == 0
+    invariant every at in 0..start { memory[at] == 0 }
+
+    start += block_size
+  }
+
+  while start < memory.size and memory.load_le64(start) == 0 {
+    invariant 0 <= start <= memory.size and start % word_size == 0
+    invariant every at in 0..start { memory[at] == 0 }
+
+    start += word_size
+  }
+
+  if start == memory.size { return none }
+
+  var end = start + word_size
+  while end < memory.size and memory.load_le64(end) != 0 {
+    invariant start < end <= memory.size and end % word_size == 0
+
+    end += word_size
+  }
+
+  Span { zeros: start, bytes: memory[start..end] }
+}
+
+inline fn are_zeros(block: [u8]) -> Bool {
+  require block.size == block_size
+  claim if result {
+    every byte in block { byte == 0 }
+  }
+
+  var bits = u64(0)
+  for i in 0..block_size / word_size { bits |= block.load_le64(i * word_size) }
+  bits == 0
+}
+
+// The zeros after the last span are left out.
+pub spec fn spans_of(memory: [u8]) -> List<Span> {
+  opaque
+
+  decreases memory.size
+  claim result.size <= min(memory.size, address_limit)
+  claim if memory.size <= address_limit and memory.size % word_size == 0 { make_up(result, memory) }
+
+  if memory.size > address_limit or memory.size % word_size != 0 { return [] }
+  first = first_span(memory) else return []
+  [first] + spans_of(memory[first.end()..])
+}
+
+spec fn row(span: Span) -> List<u8> { head(:integer, span.zeros) + sized(span.bytes) }
+
+spec fn rows(spans: [Span]) -> List<u8> { spans.flat_map(span => row(span)) }
+
+// The bytes that a checkpoint has for these spans.
+pub spec fn table_of(spans: [Span]) -> List<u8> {
+  opaque
+  table_start(spans.size, names) + rows(spans)
+}
+
+// A list that grows can be copied, so this first makes exact room for the table and `more` bytes.
+pub simd fn put_memory(edit out: List<u8>, memory: [u8], more: Size) {
+  require memory.size % word_size == 0, memory.size <= address_limit
+  claim never panics
+  claim out == old out + table_of(spans_of(memory))
+
+  var kept = List<(Size, Span)>(), count = 0, size = 0, done = 0
+  while first_span(memory[done..]) is some(span) {
+    invariant 0 <= done <= memory.size and done % word_size == 0 and 0 <= count <= done
+    invariant 0 <= size <= 4 * done
+    invariant count + spans_of(memory[done..]).size == spans_of(memory).size
+    invariant every entry in kept { starts_at(memory, entry.0, entry.1) }
+
+    if span.end() >= block_size and kept.size < most_kept { kept.push((done, span)) }
+    (count, done) = (count + 1, done + span.end())
+    size += head_size(span.zeros) + head_size(span.bytes.size) + span.bytes.size
+  }
+
+  out.reserve_exact(table_start_size(count, names) + size + more)
+  put_table_start(edit out, count, names)
+  spec start = out
+  var at = 0, next_kept = 0
+  for written in 0..count {
+    invariant 0 <= at <= memory.size and at % word_size == 0
+    invariant spans_of(memory[at..]) == spans_of(memory)[written..]
+    invariant out == start + rows(spans_of(memory)[..written])
+
+    span = if kept.get(next_kept) is some((kept_at, known)) and kept_at == at {
+      next_kept += 1
+      known
+    } else {
+      first_span(memory[at..]) else panic("a span that was counted is gone")
+    }
+
+    put_span(edit out, span)
+    at += span.end()
+  }
+}
+
+spec fn starts_at(memory: [u8], at: Size, span: Span) -> Bool {
+  at <= memory.size <= address_limit
+    and (memory.size - at) % word_size == 0
+    and first_span(memory[at..]) == span
+}
+
+inline fn put_span(edit out: List<u8>, span: Span) {
+  claim out == old out + row(span)
+
+  put_head(edit out, :integer, span.zeros)
+  put_bytes(edit out, span.bytes)
+}
+
+inline fn read_span(edit reader: Reader, is_record: Bool) -> Span? {
+  claim every span: Span {
+    if not is_record and (old reader).rest.starts_with(row(span)) {
+      result == span and reader.has_read(row(span), old reader)
+    }
+  }
+
+  if is_record and not reader.record_start(names) { return none }
+  Span { zeros: try reader.head(:integer), bytes: try reader.bytes() }
+}
+
+// Checks that a table of spans is next, and returns its bytes.
+pub fn read_table(edit reader: Reader) -> [u8]? {
+  claim never allocates
+  claim every spans: [Span] {
+    if (old reader).rest.starts_with(table_of(spans)) {
+      result == table_of(spans) and reader.has_read(table_of(spans), old reader)
+    }
+  }
+
+  start = reader.rest
+  Table { count, has_records } = try reader.table_start(names)
+  for done in 0..count {
+    invariant reader.rest.size <= start.size
+    invariant every spans: [Span] {
+      if start.starts_with(table_of(spans)) {
+        reader.rest == rows(spans[done..]) + start[table_of(spans).size..]
+      }
+    }
+
+    _ = try read_span(edit reader, has_records)
+  }
+
+  start[..start.size - reader.rest.size]
 }
 
 // Returns none if the spans don't fit. The host only has to find room for the pages that they
 // touch.
-pub fn memory_from(spans: [Span], size: Size) -> List<u8>? {
-  claim if result is some(memory) { memory.size == size and make_up(spans, memory) }
-  claim (result is none) == (expanded(spans).size > size)
+pub fn memory_from(table: [u8], size: Size) -> List<u8>? {
+  claim if result is some(memory) { memory.size == size }
+  claim every spans: [Span] {
+    if table == table_of(spans) {
+      if result is some(memory) { make_up(spans, memory) } else { expanded(spans).size > size }
+    }
+  }
 
-  var memory = List.filled(size, u8(0)), done = 0
-  for i, span in spans {
-    invariant memory.size == size
-      and done == expanded(spans[..i]).size
-      and make_up(spans[..i], memory)
+  var reader = Reader { rest: table }, memory = List.filled(size, u8(0)), done = 0
+  Table { count, has_records } = try reader.table_start(names)
+  for i in 0..count {
+    invariant memory.size == size and 0 <= done <= size
+    invariant every spans: [Span] {
+      if table == table_of(spans) {
+        reader.rest == rows(spans[i..])
+          and done == expanded(spans[..i]).size
+          and make_up(spans[..i], memory)
+      }
+    }
 
+    span = try read_span(edit reader, has_records)
     start = done + span.zeros
     if span.bytes.size > size - start { return none }
     done = start + span.bytes.size

@@ -4,6 +4,8 @@ import bytes { Bytes }
 
 pub type Status = running | halted | faulted(Fault)
 
+Status is Bytes
+
 // `instruction` is an index into the program. That instruction had no effect.
 pub data Fault is Bytes { instruction: u64, cause: Cause }
 

@@ -1,7 +1,7 @@
 // Writes and reads Stet's binary format (`stet doc BYTES`) a piece at a time. The library only
 // handles a whole value, and so needs every item of a list in memory at once.
 
-import bytes { Anywhere, Bytes, encode_to, number_of_name, try_decode_at, written }
+import bytes { Anywhere, Bytes, number_of_name, try_decode_at, written }
 
 // Each value starts with a head, which has its kind and a number. That's the integer itself, or a
 // count of bytes, items, fields or rows.
@@ -70,6 +70,15 @@ pub inline fn put_head(edit out: List<u8>, kind: Kind, number: Size) {
   }
 }
 
+pub spec fn sized(part: [u8]) -> List<u8> { head(:bytes, part.size) + part }
+
+pub inline fn put_bytes(edit out: List<u8>, part: [u8]) {
+  claim out == old out + sized(part)
+
+  put_head(edit out, :bytes, part.size)
+  out.extend(part)
+}
+
 // A record's fields have to be listed in order of `number_of_name`, which is that of their values.
 pub fn names_of(fields: [Str]) -> List<u8> {
   var names = List<u8>()
@@ -93,6 +102,10 @@ pub spec fn table_start(count: Int, names: [u8]) -> List<u8> {
 
   if count == 0 { return head(:list, 0) }
   head(:rows, count) + head(:integer, names.size / 2) + names
+}
+
+pub fn table_start_size(count: Size, names: [u8]) -> Int {
+  if count == 0 { 1 } else { head_size(count) + head_size(names.size / 2) + names.size }
 }
 
 pub fn put_table_start(edit out: List<u8>, count: Size, names: [u8]) {
@@ -124,7 +137,7 @@ pub inline fn Reader.head(edit self, kind: Kind) -> Size? {
   @rest = @rest[1..]
   if small < first_long { return small }
 
-  long = try @bytes(small - first_long + 1)
+  long = try @next(small - first_long + 1)
   var number = u64(0)
   for at, byte in reverse long {
     invariant Int(number) == little_endian(long[at..])
@@ -135,16 +148,30 @@ pub inline fn Reader.head(edit self, kind: Kind) -> Size? {
   if number < first_long or long.last() == 0 { none } else { Size.of(number) }
 }
 
-pub inline fn Reader.bytes(edit self, count: Size) -> [u8]? {
+inline fn Reader.next(edit self, count: Size) -> [u8]? {
   part = try @rest.slice(0, count)
   @rest = @rest[count..]
   part
 }
 
-pub inline fn Reader.value<T: Bytes<Anywhere>>(edit self) -> T? {
+pub inline fn Reader.bytes(edit self) -> [u8]? {
+  claim every part: [u8] {
+    if (old @rest).starts_with(sized(part)) { result == part and @has_read(sized(part), old self) }
+  }
+
+  @next(try @head(:bytes))
+}
+
+pub fn Reader.value<T: Bytes<Anywhere> + Equal>(edit self) -> T? {
+  claim every value: T {
+    if (old @rest).starts_with(written(value)) {
+      result == value and @has_read(written(value), old self)
+    }
+  }
+
   var end = 0
   value = try try_decode_at<T>(@rest, edit end)
-  _ = try @bytes(try Size.of(end))
+  _ = try @next(try Size.of(end))
   value
 }
 
@@ -153,7 +180,7 @@ pub fn Reader.record_start(edit self, names: [u8]) -> Bool {
     result and @has_read(record_start(names), old self)
   }
 
-  @head(:record) == names.size / 2 and @bytes(names.size) == names
+  @head(:record) == names.size / 2 and @next(names.size) == names
 }
 
 // The format also allows a plain list of whole records, although no machine writes one.
@@ -175,6 +202,6 @@ pub fn Reader.table_start(edit self, names: [u8]) -> Table? {
   }
 
   count = try @head(:rows)
-  found = try @bytes(try Size.of(2 * try @head(:integer)))
+  found = try @next(try Size.of(2 * try @head(:integer)))
   if count > 0 and found != names { none } else { Table { count, has_records: false } }
 }

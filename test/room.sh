@@ -8,6 +8,6 @@ stet build tests/room.stet -o "$folder/room"
 cd "$folder"
 
 # A number is the seed of a drawn filling.
-for filling in full ledger $(seq 10); do
+for filling in full ledger sparse $(seq 10); do
   ./room save $filling | ./room restore $filling
 done

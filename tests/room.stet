@@ -31,6 +31,7 @@ fn check_peak(work: Str, limit: Int) {
 table Filling | step: Int | saved_size: Int | limit: Int {
   full        | 8         | 1_073_742_036   | 2150 * mib
   ledger      | 16        | 671_088_850     | 1750 * mib
+  sparse      | 128       | 92_274_896      | 1200 * mib
 }
 
 const large = Config { cores: 1, memory_size: 1 << 30 }
