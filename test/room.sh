@@ -11,3 +11,7 @@ cd "$folder"
 for filling in full ledger sparse $(seq 10); do
   ./room save $filling | ./room restore $filling
 done
+
+for cores in 1 2; do
+  ./room forge crowd | ./room refuse crowd $cores
+done

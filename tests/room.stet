@@ -2,10 +2,13 @@
 // each case in a process of its own.
 
 import io
-import lockstep { Config, Machine }
+import lockstep { Config, Count, InvalidBytes, Machine, OtherConfig }
 import random
 import unix
 import lockstep/assembler { assemble }
+
+import ../machine/frame { body_of, framed }
+import ../machine/wire { names_of, put_table_start }
 
 const mib = 1 << 20
 
@@ -55,6 +58,10 @@ fn restore(filling: Filling) {
 // Writes the digest and then the checkpoint to standard output.
 fn send(machine: Machine, saved: [u8]) {
   Stdout.write(machine.digest())
+  write_out(saved)
+}
+
+fn write_out(saved: [u8]) {
   for at in 0..saved.size by mib { Stdout.write(saved[at..].first_items(mib)) }
 }
 
@@ -96,12 +103,52 @@ fn restore_drawn(seed: Int) {
   check_peak("restoring memory {seed}", before + saved_size + drawn.memory_size + spare)
 }
 
+const small = Config { cores: 1, memory_size: 16, allowance: 100 }
+const core_names = names_of(["status", "next", "registers"])
+
+// A running core at instruction 0, with no registers.
+const new_core: [u8] = [0xc0, 0x32, 0xa3, 0, 0x40]
+
+fn table(count: Size, names: [u8], row: [u8]) -> List<u8> {
+  var out = List<u8>()
+  put_table_start(edit out, count, names)
+  out + row.repeat(count)
+}
+
+// Writes the checkpoint of a new machine, with its one core repeated until there are ten million.
+fn forge_crowd() {
+  saved = Machine(assemble("halt"), small).save()
+  (one, crowd) = (table(1, core_names, new_core), table(10_000_000, core_names, new_core))
+  write_out(framed(:checkpoint, body_of(:checkpoint, saved).replace(one, crowd)))
+}
+
+// Checks what it takes to refuse the bytes on standard input, and returns the reason.
+fn refusal(expected: Config) -> Text {
+  before = peak()
+  saved = io.read_stdin()
+  _ = Machine.restore(saved, expected) catch reason {
+    check_peak("refusing {saved.size / mib} MiB", before + saved.size + spare)
+    return "{reason}"
+  }
+
+  fail Wrong { problem: "a forgery was accepted" }
+}
+
+fn refuse_crowd(cores: Count) {
+  reason = refusal(Config { ..small, cores })
+  expected = if cores == 1 { "{InvalidBytes.damaged}" } else { "{OtherConfig { saved: small }}" }
+  if reason != expected { fail Wrong { problem: "it was refused because {reason}" } }
+}
+
 fn main() {
   match Env.args().map(arg => "{arg}")[..] {
     ["save", name] if Filling.from_name(name) is some(filling) => save(filling)
     ["restore", name] if Filling.from_name(name) is some(filling) => restore(filling)
     ["save", number] if number.to_int() is some(seed) => save_drawn(seed)
     ["restore", number] if number.to_int() is some(seed) => restore_drawn(seed)
+    ["forge", "crowd"] => forge_crowd()
+    ["refuse", "crowd", "1"] => refuse_crowd(1)
+    ["refuse", "crowd", "2"] => refuse_crowd(2)
     else => fail Wrong { problem: "there's no such case" }
   }
 }
