@@ -12,6 +12,8 @@ for filling in full ledger sparse $(seq 10); do
   ./room save $filling | ./room restore $filling
 done
 
-for cores in 1 2; do
-  ./room forge crowd | ./room refuse crowd $cores
+for forgery in crowd program spans cores stated_cores registers hash; do
+  for cores in 1 2; do
+    ./room forge $forgery | ./room refuse $forgery $cores
+  done
 done

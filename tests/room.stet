@@ -1,6 +1,7 @@
 // Measures the host memory that checkpoints take. A process has just one peak, so test/room.sh runs
 // each case in a process of its own.
 
+import bytes { encode_to }
 import io
 import lockstep { Config, Count, InvalidBytes, Machine, OtherConfig }
 import random
@@ -8,7 +9,7 @@ import unix
 import lockstep/assembler { assemble }
 
 import ../machine/frame { body_of, framed }
-import ../machine/wire { names_of, put_table_start }
+import ../machine/wire { names_of, put_bytes, put_record_start, put_table_start }
 
 const mib = 1 << 20
 
@@ -122,22 +123,54 @@ fn forge_crowd() {
   write_out(framed(:checkpoint, body_of(:checkpoint, saved).replace(one, crowd)))
 }
 
-// Checks what it takes to refuse the bytes on standard input, and returns the reason.
-fn refusal(expected: Config) -> Text {
+// Checks that the bytes on standard input are refused in little memory. The reason has to be that
+// they're of the `other` configuration, or else that they're damaged.
+fn check_refusal(expected: Config, other: Config?) {
+  due = if other is some(saved) { "{OtherConfig { saved }}" } else { "{InvalidBytes.damaged}" }
   before = peak()
-  saved = io.read_stdin()
-  _ = Machine.restore(saved, expected) catch reason {
-    check_peak("refusing {saved.size / mib} MiB", before + saved.size + spare)
-    return "{reason}"
+  input = io.read_stdin()
+  _ = Machine.restore(input, expected) catch reason {
+    if "{reason}" != due { fail Wrong { problem: "it was refused because {reason}" } }
+    return check_peak("refusing {input.size / mib} MiB", before + input.size + spare)
   }
 
   fail Wrong { problem: "a forgery was accepted" }
 }
 
-fn refuse_crowd(cores: Count) {
-  reason = refusal(Config { ..small, cores })
-  expected = if cores == 1 { "{InvalidBytes.damaged}" } else { "{OtherConfig { saved: small }}" }
-  if reason != expected { fail Wrong { problem: "it was refused because {reason}" } }
+// Every part of a checkpoint whose length a forger can choose. With `stated_cores`, its
+// configuration has that many too.
+type Part = program | spans | cores | stated_cores | registers | hash
+
+// A forgery has about this many bytes in its one long part.
+const long = 80_000_000
+
+// Its spans go past the end of memory, so no host can accept it.
+fn forge(part: Part) {
+  cores = if part is :cores | :stated_cores { long / 10 } else { 1 }
+  var body = List<u8>(), core = copy new_core[..4]
+  put_bytes(edit core, List.filled(if part is :registers { long } else { 5 }, u8(0)))
+  put_record_start(edit body, names_of([
+    "rounds_run", "config", "program", "memory", "cores", "history",
+  ]))
+
+  encode_to(0, edit body)
+  encode_to(Config { ..small, cores: if part is :stated_cores { cores } else { 1 } }, edit body)
+  put_bytes(edit body, List.filled(if part is :program { long } else { 8 }, u8(0)))
+  spans = if part is :spans { long / 2 } else { 1 }
+  body.append(table(spans, names_of(["zeros", "bytes"]), [17, 0x40]))
+  body.append(table(cores, core_names, core))
+  put_record_start(edit body, names_of(["hash", "count"]))
+  put_bytes(edit body, List.filled(if part is :hash { long } else { 32 }, u8(0)))
+  encode_to(0, edit body)
+  write_out(framed(:checkpoint, body))
+}
+
+// Bytes that can't be read are damaged, whatever their configuration.
+fn refuse(part: Part, cores: Count) {
+  expected = Config { ..small, cores }
+  saved = Config { ..small, cores: if part is :stated_cores { long / 10 } else { 1 } }
+  is_damaged = part is :registers | :hash or saved == expected
+  check_refusal(expected, if is_damaged { none } else { saved })
 }
 
 fn main() {
@@ -147,8 +180,11 @@ fn main() {
     ["save", number] if number.to_int() is some(seed) => save_drawn(seed)
     ["restore", number] if number.to_int() is some(seed) => restore_drawn(seed)
     ["forge", "crowd"] => forge_crowd()
-    ["refuse", "crowd", "1"] => refuse_crowd(1)
-    ["refuse", "crowd", "2"] => refuse_crowd(2)
+    ["refuse", "crowd", "1"] => check_refusal(small, none)
+    ["refuse", "crowd", "2"] => check_refusal(Config { ..small, cores: 2 }, small)
+    ["forge", name] if Part.from_name(name) is some(part) => forge(part)
+    ["refuse", name, "1"] if Part.from_name(name) is some(part) => refuse(part, 1)
+    ["refuse", name, "2"] if Part.from_name(name) is some(part) => refuse(part, 2)
     else => fail Wrong { problem: "there's no such case" }
   }
 }
