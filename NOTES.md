@@ -17,7 +17,7 @@ None.
 11. A program assembles to the same bytes whichever of the three line endings it uses.
 12. A restored machine is in exactly the state that was saved, and a standby that has caught up is in exactly the state in which the segment was taken. From there, each gives the same answers as the original would.
 13. A refused checkpoint or segment changes nothing.
-14. No checkpoint or segment, even a forged one, can crash the host or run more rounds than it allowed.
+14. No checkpoint or segment, even a forged one, can crash the host or run more rounds than it allowed. The exception is running out of memory, within the limits that README.md gives.
 15. A segment from another program, configuration or past input never matches.
 16. Equal states have equal digests, however they came about, and any difference changes the digest.
 17. Checkpoints, segments and digests are the same bytes on any host, for any threads, and however the rounds were split into runs.
@@ -25,7 +25,7 @@ None.
 19. A segment takes at most 256 bytes, plus each write's bytes and 32 more for each write. Memory that's zero takes next to no room in a checkpoint.
 20. In any round, the clock reads exactly the total of the ticks of all the earlier rounds, on a restored machine and a standby too.
 21. A program that doesn't use the clock gives the same answers as before there was one, and runs as fast. That includes its checkpoints, segments and digests.
-22. Besides the machine and the checkpoint's bytes, saving or restoring takes at most 64 MiB, plus room in step with the cores and the program, whatever memory holds.
+22. Besides the machine and the checkpoint's bytes, saving or restoring takes at most 64 MiB, plus room in step with the cores and the program, whatever memory holds. So does refusing a checkpoint, counting only the cores and memory that the host expects.
 
 ## Other rules
 - Two cores that write one byte in one round overlap, even if they wrote the same value.
@@ -46,5 +46,6 @@ None.
 - A program uses the clock if it has a `clock` instruction anywhere, even one that's never reached. Only then is the clock part of the machine's state, and so of its checkpoint and its digest.
 - A checkpoint with a clock is of version 2, which earlier releases refuse as an unknown version. All other checkpoints, and all segments, are of version 1.
 - A checkpoint of more than 2^62 rounds, or whose clock is past 2^62 ticks, is refused as damaged. No machine gets that far, and a forged count could otherwise overflow.
+- A host doesn't say what program it expects. So a checkpoint that's refused only because of its program takes room in step with that program.
 - Checkpoints and segments needn't prove who made them, since hosts exchange them over a channel that they trust. A well-formed forgery is accepted.
 - A forged segment can go on past the round in which every core stops. The standby then stops there without catching up, and following again is refused as a mismatch.

@@ -90,7 +90,7 @@ if standby.digest() != digest { Log.line("the standby has drifted") }
 | `follow(segment, max_rounds)` | Runs the segment's rounds, and makes each write as soon as its round is reached. It takes `max_threads` and `max_overlaps` as `run` does, and returns one `report` and `is_caught_up`. Reaching the segment's end counts as using all the rounds. Call it again to carry on. |
 | `digest()` | Returns a SHA-256 hash of the program, the configuration, the rounds run, the clock if the program uses it, memory, and each core's registers, next instruction and status. |
 
-Besides the machine and the checkpoint's bytes, saving or restoring takes at most 64 MiB, plus room in step with the cores and the program, whatever memory holds.
+Besides the machine and the checkpoint's bytes, saving or restoring takes at most 64 MiB, plus room in step with the cores and the program, whatever memory holds. Refusing a checkpoint keeps to the same limit, counting only the cores and memory that you expect. Reading a segment can take about 30 times its size, so limit the size that you accept.
 
 A standby can follow a segment from any point that the primary passed through in it, including either end. Any other segment is refused: as `:early` if it starts at a later round than the standby's, as `:stale` if it ends at an earlier one, and otherwise as a `:mismatch`. To tell, every machine keeps a running hash of the writes that it has accepted. So two machines with one digest can't follow the same segments if their past input differs. To take over, a standby just writes and runs.
 
@@ -148,7 +148,7 @@ Checkpoints and standbys:
 - `follow` leaves the state and returns the report that the rules give, for any threads, and never takes more rounds than it was given.
 - `follow` refuses a segment as early or stale just when the rounds say so. It accepts one only if the configuration, the program and the past input match.
 - A machine that records keeps just the writes that it accepts or follows. A refused write or segment changes nothing, and `Machine.restore` and `Segment(…)` touch no existing machine.
-- No bytes, even forged ones, make `Machine.restore` or `Segment(…)` panic or hang, though large ones can use up the host's memory. What they return is as safe to run or follow as any other.
+- No bytes, even forged ones, make `Machine.restore` or `Segment(…)` panic or hang, though a large one can use up the host's memory, within the limits given above. What they return is as safe to run or follow as any other.
 
 Programs:
 - Decoding an encoded program gives that program.
@@ -157,7 +157,7 @@ Programs:
 ## Where the proofs stop
 - They don't cover how long a call takes, or running out of the host's memory, which ends its process.
   - A round's time and memory grow with `cores` and `allowance`, and even a core that has stopped takes a little time. A round can take 100 bytes or more for each store, even if they're all to one address.
-  - Reading a checkpoint or a segment can take about 30 times its size, whatever the configuration. So limit the size of what you accept.
+  - Saving, restoring and reading a segment take the memory that's given under "A standby on another host".
 - They take the compiler's word that a parallel loop gives the results of a plain one, and that vector instructions do what its library says.
 - A segment's program and past input are compared by their hashes, so telling them apart rests on SHA-256. Nothing is proved about what a digest covers.
 - A checkpoint is refused if its rounds or its clock are past 2^62, which no real machine reaches.
@@ -170,7 +170,7 @@ Programs:
 - The payment network's day. test/day.sh compares its start with the plain machine, and all of it with the results from before the package was tuned.
 - Digests: that equal states give equal ones, and that each part of the state changes them.
 - That bytes which are cut short, extended, damaged or of an unknown version are refused for the right reason, and that a checkpoint of another configuration is.
-- The host's memory for saving and restoring. test/room.sh measures real processes, with 1 GiB of memory and with drawn contents.
+- The host's memory for saving, restoring and refusing a checkpoint. test/room.sh measures real processes, with 1 GiB of memory, with drawn contents, and with each part of a checkpoint forged to be huge.
 - That checkpoints are written and read just as Stet's `bytes` library would, which earlier releases used.
 - The sizes of checkpoints and segments, and that their bytes don't depend on the threads or the split into runs. tests/versions.tests keeps the bytes of versions 1 and 2, for later releases to read.
 - That a program which doesn't use the clock has the same answers, checkpoints, segments and digests as before there was one.

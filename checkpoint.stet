@@ -120,41 +120,46 @@ pub fn Machine.restore(saved: [u8], config: Config) -> Machine fails InvalidByte
     result.clock_reading() <= most_ticks and result.recording is none
   }
 
-  (outline, memory_table) = read_checkpoint(saved)
+  (outline, memory_table) = read_checkpoint(saved, config.cores)
   if outline.config != config { fail OtherConfig { saved: outline.config } }
   machine_from(outline, memory_table)
 }
 
-// Memory's spans are checked, but are left in their table.
-fn read_checkpoint(saved: [u8]) -> (Outline, [u8]) fails InvalidBytes {
+// It checks every byte, in little memory. So the spans are left in their table, and the outline has
+// no cores unless there are `core_count` of them.
+fn read_checkpoint(saved: [u8], core_count: Count) -> (Outline, [u8]) fails InvalidBytes {
   claim every outline: Outline, memory: [Span] {
-    if outline.is_in(saved, memory) {
+    if outline.is_in(saved, memory) and outline.cores.size == core_count {
       succeeds and result.0 == outline and result.1 == spans.table_of(memory)
     }
   }
 
   has_clock = has_version_of(:clocked_checkpoint, saved)
   body = body_of(if has_clock { :clocked_checkpoint } else { :checkpoint }, saved)
-  read_body(body, has_clock) else fail :damaged
+  read_body(body, has_clock, core_count) else fail :damaged
 }
 
-fn read_body(body: [u8], has_clock: Bool) -> (Outline, [u8])? {
+fn read_body(body: [u8], has_clock: Bool, core_count: Count) -> (Outline, [u8])? {
   claim every outline: Outline, memory: [Span] {
-    if body == outline.body(memory) and has_clock == (outline.clock is not none) {
+    if body == outline.body(memory)
+        and has_clock == (outline.clock is not none)
+        and outline.cores.size == core_count {
       result is some(found) and found.0 == outline and found.1 == spans.table_of(memory)
     }
   }
 
   var reader = Reader { rest: body }
-  if not has_clock { return read_fields(edit reader, none) }
+  if not has_clock { return read_fields(edit reader, none, core_count) }
   if not reader.record_start(clocked_names) { return none }
   clock = try reader.value<Int>()
-  read_fields(edit reader, clock)
+  read_fields(edit reader, clock, core_count)
 }
 
-fn read_fields(edit reader: Reader, clock: Int?) -> (Outline, [u8])? {
+fn read_fields(edit reader: Reader, clock: Int?, core_count: Count) -> (Outline, [u8])? {
   claim every outline: Outline, memory: [Span] {
-    if (old reader).rest == outline.fields(memory) and clock == outline.clock {
+    if (old reader).rest == outline.fields(memory)
+        and clock == outline.clock
+        and outline.cores.size == core_count {
       result is some(found) and found.0 == outline and found.1 == spans.table_of(memory)
     }
   }
@@ -164,7 +169,7 @@ fn read_fields(edit reader: Reader, clock: Int?) -> (Outline, [u8])? {
   config = try reader.value<Config>()
   program = try reader.bytes()
   memory_table = try read_table(edit reader)
-  cores = try read_cores(edit reader)
+  cores = try read_cores(edit reader, core_count)
   history = try reader.value<History>()
   if not reader.rest.is_empty() { return none }
   (Outline { config, program, rounds_run, history, cores, clock }, memory_table)
@@ -192,14 +197,17 @@ fn machine_from(outline: Outline, memory_table: [u8]) -> Machine fails InvalidBy
   }
 
   Outline { config, program, rounds_run, history, cores, clock } = outline
+  if not (0 <= rounds_run <= most_rounds) or cores.size != config.cores { fail :damaged }
+  if clock is some(ticks) and not (0 <= ticks <= most_ticks) { fail :damaged }
+  padded_size = config.memory_size.round_up(word_size)
+  padded_memory = memory_from(memory_table, padded_size) else fail :damaged
+
+  // The program comes last, since the host hasn't said how large a one it expects.
   instructions = decode(program) catch _ { fail :damaged }
   named = named_registers(instructions)
-  if not (0 <= rounds_run <= most_rounds) { fail :damaged }
   if (clock is not none) != uses_clock(instructions) { fail :damaged }
-  if clock is some(ticks) and not (0 <= ticks <= most_ticks) { fail :damaged }
-  if cores.size != config.cores or not cores.all(core => core.uses_only(named)) { fail :damaged }
+  if not cores.all(core => core.uses_only(named)) { fail :damaged }
 
-  padded_size = config.memory_size.round_up(word_size)
   Machine {
     config,
     rounds_run,
@@ -207,7 +215,7 @@ fn machine_from(outline: Outline, memory_table: [u8]) -> Machine fails InvalidBy
     program: steps_for(instructions),
     program_bytes: program,
     program_hash: sha256(program),
-    padded_memory: memory_from(memory_table, padded_size) else fail :damaged,
+    padded_memory,
     crew: Crew.restore(cores),
     named_registers: named,
     core_registers: cores.map(core => core.all_registers()),

@@ -4,7 +4,7 @@ import bytes { encode_to, written }
 
 import ./rules { Core, no_writes }
 import ./status { Status }
-import ./wire { Reader, names_of, put_table_start, table_start }
+import ./wire { Reader, Table, names_of, put_table_start, table_start }
 
 // The registers after the last in `registers` are zero.
 pub data SavedCore { registers: List<u64>, next: u64, status: Status } where registers.size <= 256
@@ -97,25 +97,27 @@ fn read_core(edit reader: Reader, is_record: Bool) -> SavedCore? {
   }
 }
 
-pub fn read_cores(edit reader: Reader) -> List<SavedCore>? {
+// Checks every core, but keeps none unless there are as many as the host expects.
+pub fn read_cores(edit reader: Reader, expected: Size) -> List<SavedCore>? {
   claim every cores: [SavedCore] {
-    if (old reader).rest.starts_with(table_of(cores)) {
+    if (old reader).rest.starts_with(table_of(cores)) and cores.size == expected {
       result == cores and reader.has_read(table_of(cores), old reader)
     }
   }
 
-  table = try reader.table_start(names)
-  var found = List<SavedCore>()
-  for done in 0..table.count {
+  Table { count, has_records } = try reader.table_start(names)
+  var kept = List<SavedCore>()
+  for done in 0..count {
     invariant every cores: [SavedCore] {
-      if (old reader).rest.starts_with(table_of(cores)) {
-        found == cores[..done]
+      if (old reader).rest.starts_with(table_of(cores)) and cores.size == expected {
+        kept == cores[..done]
           and reader.rest == rows(cores[done..]) + (old reader).rest[table_of(cores).size..]
       }
     }
 
-    found.push(try read_core(edit reader, table.has_records))
+    core = try read_core(edit reader, has_records)
+    if count == expected { kept.push(core) }
   }
 
-  found
+  kept
 }
