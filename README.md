@@ -120,9 +120,26 @@ In assembly, LF, CR LF and a lone CR each end one line. A word that's a small `r
 
 A core faults if it divides by zero, leaves the program, or uses an address that's outside memory or isn't a multiple of the access's width. That stops only its own core, and doesn't end the run.
 
+## Locks
 For a fair lock, retry with `swap` and release with `swap`, so that the next core in order can take it in the same round. If it's released with a plain store, or the cores wait for it with plain loads, the lowest can starve the rest.
 
-For a timeout, add the ticks that you'll wait to a first reading of `clock`. After each failed try, read it again, and retry only while it's below that deadline, as in `clock r4` and then `bltu r4, r2, retry`.
+### A lock with a timeout
+This waits up to 5,000 ticks for the lock at address 0.
+
+```text
+        clock r2
+        addi  r2, r2, 5000      ; r2 is the deadline.
+        set   r1, 1
+retry:  swap  r3, r1, [r0]
+        beq   r3, r0, locked
+        clock r4
+        bltu  r4, r2, retry
+        ; The time is up.
+        halt
+locked: ; Work under the lock.
+        swap  r3, r0, [r0]      ; Release it.
+        halt
+```
 
 ## What's proved
 machine/rules.stet and its parts say what the machine has to do, a byte and an instruction at a time, with no threads or shortcuts. For every program, configuration and input, `Machine.run` is proved to leave the memory, registers and statuses that those rules give, and to return their report. proved.stet has the claims that span several calls. All that follows holds within the limits of the next section.

@@ -4,15 +4,33 @@ import lockstep { Config }
 
 import ./samples { machine_for }
 
-const timeout = "clock r2 / addi r2, r2, 5000 / set r1, 1 / retry: swap r3, r1, [r0]"
-  + " / beq r3, r0, locked / clock r4 / bltu r4, r2, retry / halt / locked: set r5, 1 / halt"
+const readme: [u8] = embed "../README.md"
+
+// The assembly under one of README.md's headings.
+fn advice(heading: Str) -> Text {
+  (_, section) = readme.utf8_lossy().cut_text("### {heading}\n")
+  (_, block) = (section else panic("no such heading")).cut_text("```text\n")
+  (block else panic("no assembly")).cut_text("```").0
+}
+
+// Puts some instructions in place of a line of the advice, or of its comment.
+fn filled(source: Str, part: Str, instructions: Str) -> Text {
+  expect source.count(part) == 1
+  source.replace(part, instructions)
+}
+
+// It sets r5 if it takes the lock.
+fn timeout(ticks: Int = 5000) -> Text {
+  source = filled(advice("A lock with a timeout"), "5000", "{ticks}")
+  filled(source, "; Work under the lock.", "set r5, 1")
+}
 
 // This takes 8,001 ticks.
 const work = "set r1, 4000 / w: addi r1, r1, -1 / bne r1, r0, w / "
 
 test "a core that has just worked still waits out its time" {
   config = Config { cores: 1, memory_size: 16, allowance: each(1, 3, 10_000) }
-  var machine = machine_for(work + timeout, config)
+  var machine = machine_for(work + timeout(), config)
   machine.write(0, [1])
   report = machine.run(20_000)
   expect report.outcome == :halted and machine.registers(0)[5] == 0
@@ -20,9 +38,50 @@ test "a core that has just worked still waits out its time" {
 }
 
 test "a core that has just worked takes a lock that's soon released" {
-  var machine = machine_for(work + timeout, Config { cores: 1, memory_size: 16 })
+  var machine = machine_for(work + timeout(), Config { cores: 1, memory_size: 16 })
   machine.write(0, [1])
   _ = machine.run(100)
   machine.write(0, [0])
   expect machine.run(100).outcome == :halted and machine.registers(0)[5] == 1
+}
+
+type Few = Int where 1 <= it <= 40
+type Deed = work(Few) | fence | update | read_clock | spoil_registers
+
+// Core 0 does these and then sets out to wait. The others make the rounds longer.
+data Past { deeds: List<Deed> where it.size <= 6, cores: Int where 1 <= it <= 3, bustle: Few }
+
+fn Past.source(self) -> Text {
+  var source = "core r9 / beq r9, r0, first / bustle: set r9, {@bustle} / spin: addi r9, r9, -1"
+    + " / bne r9, r0, spin / fence / jmp bustle / first: / "
+  for i, deed in @deeds {
+    source.add(match deed {
+      :work(turns) => "set r9, {turns} / work{i}: addi r9, r9, -1 / bne r9, r0, work{i} / "
+      :fence => "fence / "
+      :update => "xadd r9, r9, [r0 + 8] / "
+      :read_clock => "clock r2 / clock r4 / "
+      :spoil_registers => "set r1, 0 / set r2, -1 / set r3, -1 / set r4, -1 / "
+    })
+  }
+
+  source
+}
+
+// The tick at which core 0 halts, while the lock stays held.
+fn halting_time(source: Str, config: Config) -> Int {
+  var machine = machine_for(source, config), ticks = 0
+  machine.write(0, [1])
+  while machine.status(0) is :running {
+    time = machine.run(1).times[0]
+    ticks += time.working + time.waiting()
+  }
+
+  expect machine.status(0) is :halted and machine.registers(0)[5] == 0
+  ticks
+}
+
+test "a timeout never gives up before its time" (past: Past, ticks: u8, allowance: Few?) {
+  config = Config { cores: past.cores, memory_size: 16, allowance: allowance else 10_000 }
+  start = halting_time(past.source() + "halt", config)
+  expect halting_time(past.source() + timeout(ticks), config) - start >= ticks
 }
