@@ -124,15 +124,16 @@ A core faults if it divides by zero, leaves the program, or uses an address that
 For a fair lock, retry with `swap` and release with `swap`, so that the next core in order can take it in the same round. If it's released with a plain store, or the cores wait for it with plain loads, the lowest can starve the rest.
 
 ### A lock with a timeout
-This waits up to 5,000 ticks for the lock at address 0.
+This tries for the lock at address 0, and gives up only after a try that it makes 5,000 ticks or more after it set out. That holds at any allowance, whatever the core did before. It can wait a few rounds longer than that.
 
 ```text
+        fence                   ; The clock reads the round's start, so begin a new one.
         clock r2
         addi  r2, r2, 5000      ; r2 is the deadline.
         set   r1, 1
-retry:  swap  r3, r1, [r0]
+retry:  clock r4
+        swap  r3, r1, [r0]
         beq   r3, r0, locked
-        clock r4
         bltu  r4, r2, retry
         ; The time is up.
         halt

@@ -85,3 +85,22 @@ test "a timeout never gives up before its time" (past: Past, ticks: u8, allowanc
   start = halting_time(past.source() + "halt", config)
   expect halting_time(past.source() + timeout(ticks), config) - start >= ticks
 }
+
+test "a timeout takes a lock that's released in time" (past: Past, ticks: u8, allowance: Few?) {
+  config = Config { cores: past.cores, memory_size: 16, allowance: allowance else 10_000 }
+  deadline = halting_time(past.source() + "halt", config) - 1 + ticks
+  var machine = machine_for(past.source() + timeout(ticks), config), now = 0
+  machine.write(0, [1])
+
+  // The lock is held until the last moment, between two rounds, that isn't past the deadline.
+  loop {
+    var ahead = copy machine
+    now += ahead.run(1).ticks
+    if now > deadline { break }
+    machine = ahead
+  }
+
+  machine.write(0, [0])
+  while machine.status(0) is :running { _ = machine.run(1) }
+  expect machine.registers(0)[5] == 1
+}
