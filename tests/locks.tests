@@ -104,3 +104,18 @@ test "a timeout takes a lock that's released in time" (past: Past, ticks: u8, al
   while machine.status(0) is :running { _ = machine.run(1) }
   expect machine.registers(0)[5] == 1
 }
+
+// Takes the lock, does what comes `inside` and releases it, and then does what comes `after`.
+fn fair_lock(between_tries: Str, inside: Str, after: Str) -> Text {
+  "set r1, 1 / retry: swap r3, r1, [r0] / beq r3, r0, held / {between_tries} / jmp retry"
+    + " / held: {inside} / swap r3, r0, [r0] / {after}"
+}
+
+test "four cores take the fair lock equally often" {
+  config = Config { cores: 4, memory_size: 24, allowance: each(1, 2, 3, 4, 5, 10_000) }
+  between_tries = each("", "fence", "xadd r4, r1, [r0 + 16]")
+  var machine = machine_for(fair_lock(between_tries, "addi r5, r5, 1", "jmp 0"), config)
+  expect machine.run(10_000).outcome == :out_of_rounds
+  counts = List.filled_by(4, core => machine.registers(core)[5]).sorted()
+  expect counts[0] > 0 and counts[3] - counts[0] <= 1
+}
