@@ -121,7 +121,19 @@ In assembly, LF, CR LF and a lone CR each end one line. A word that's a small `r
 A core faults if it divides by zero, leaves the program, or uses an address that's outside memory or isn't a multiple of the access's width. That stops only its own core, and doesn't end the run.
 
 ## Locks
+### A fair lock
 For a fair lock, retry with `swap` and release with `swap`, so that the next core in order can take it in the same round. If it's released with a plain store, or the cores wait for it with plain loads, the lowest can starve the rest.
+
+```text
+        set   r1, 1
+wait:   swap  r3, r1, [r0]
+        beq   r3, r0, held
+        ; Anything between tries.
+        jmp   wait
+held:   ; Work under the lock.
+        swap  r3, r0, [r0]      ; Release it.
+        halt
+```
 
 ### A lock with a timeout
 This tries for the lock at address 0, and gives up only after a try that it makes 5,000 ticks or more after it set out. That holds at any allowance, whatever the core did before. It can wait a few rounds longer than that.

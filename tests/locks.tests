@@ -107,8 +107,8 @@ test "a timeout takes a lock that's released in time" (past: Past, ticks: u8, al
 
 // Takes the lock, does what comes `inside` and releases it, and then does what comes `after`.
 fn fair_lock(between_tries: Str, inside: Str, after: Str) -> Text {
-  "set r1, 1 / retry: swap r3, r1, [r0] / beq r3, r0, held / {between_tries} / jmp retry"
-    + " / held: {inside} / swap r3, r0, [r0] / {after}"
+  source = filled(advice("A fair lock"), "; Anything between tries.", between_tries)
+  filled(filled(source, "; Work under the lock.", inside), "halt", after)
 }
 
 test "four cores take the fair lock equally often" {
@@ -118,4 +118,47 @@ test "four cores take the fair lock equally often" {
   expect machine.run(10_000).outcome == :out_of_rounds
   counts = List.filled_by(4, core => machine.registers(core)[5]).sorted()
   expect counts[0] > 0 and counts[3] - counts[0] <= 1
+}
+
+// What a core does to pass some time. How long a `spin` takes depends on the core.
+type Pause = spin(Few) | fence | update | store
+type Pauses = List<Pause> where it.size <= 3
+
+fn pausing(pauses: Pauses, label: Str) -> Text {
+  var source = ""
+  for i, pause in pauses {
+    source.add(match pause {
+      :spin(factor) => "core r9 / muli r9, r9, {factor} / andi r9, r9, 7"
+        + " / {label}{i}: addi r9, r9, -1 / bge r9, r0, {label}{i} / "
+      :fence => "fence / "
+      :update => "xadd r9, r9, [r0 + 16] / "
+      :store => "st64 r9, [r0 + 16] / "
+    })
+  }
+
+  source
+}
+
+data Habits { before: Pauses, between_tries: Pauses, inside: Pauses }
+
+// Each core queues three times, and first draws its place in r6 from the word at 24. The word at 32
+// counts the holders with a plain load and store, and a core that's out of place divides by zero.
+test "cores get the fair lock in the order that they came" (habits: Habits, allowance: Few?) {
+  set_time_limit(120s)
+  config = Config { cores: each(2, 5), memory_size: 40, allowance: allowance else 10_000 }
+  inside = "ld64 r7, [r0 + 32] / beq r7, r6, next / divu r7, r7, r0 / next: / "
+    + pausing(habits.inside, "inside")
+    + "addi r7, r7, 1 / st64 r7, [r0 + 32]"
+  source = "set r8, 3 / again: / "
+    + pausing(habits.before, "before")
+    + "set r6, 1 / xadd r6, r6, [r0 + 24] / set r1, 7 / set r2, 7 / set r3, 7 / "
+    + fair_lock(
+      pausing(habits.between_tries, "between"),
+      inside,
+      "addi r8, r8, -1 / bne r8, r0, again / halt",
+    )
+
+  var machine = machine_for(source, config)
+  expect machine.run(10_000).outcome == :halted
+  expect Int(machine.memory().load_le64(32)) == 3 * config.cores
 }
