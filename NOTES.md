@@ -27,6 +27,7 @@ None.
 21. A program that doesn't use the clock gives the same answers as before there was one, and runs as fast. That includes its checkpoints, segments and digests.
 22. Besides the machine and the checkpoint's bytes, saving or restoring takes at most 64 MiB, plus room in step with the cores and the program, whatever memory holds. So does refusing a checkpoint, counting only the cores and memory that the host expects.
 23. README.md's timeout never gives up before its time has passed, at any allowance, whatever the core did before.
+24. Cores get README.md's fair lock in the order in which they began to wait, at any allowance, whatever they do between tries. So it starves no core while each holder releases it.
 
 ## Other rules
 - Two cores that write one byte in one round overlap, even if they wrote the same value.

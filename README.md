@@ -121,19 +121,25 @@ In assembly, LF, CR LF and a lone CR each end one line. A word that's a small `r
 A core faults if it divides by zero, leaves the program, or uses an address that's outside memory or isn't a multiple of the access's width. That stops only its own core, and doesn't end the run.
 
 ## Locks
+Each of these is a whole program. Put your own code before it, at its comments and in place of `halt`. Both need r0 to be zero and the lock's words to start at zero, and one lock can't be taken in both ways.
+
 ### A fair lock
-For a fair lock, retry with `swap` and release with `swap`, so that the next core in order can take it in the same round. If it's released with a plain store, or the cores wait for it with plain loads, the lowest can starve the rest.
+This lock is the two words at addresses 0 and 8. A core begins to wait by taking a ticket, and cores get the lock in that order, which within one round is from the lowest core. That holds at any allowance, whatever they do between tries, so long as they leave r2 and the lock's words alone. So no core starves while each holder releases it. A core can't give its ticket back, and one that stops with a ticket blocks all the later ones.
 
 ```text
         set   r1, 1
-wait:   swap  r3, r1, [r0]
-        beq   r3, r0, held
+        xadd  r2, r1, [r0]      ; r2 is this core's ticket.
+wait:   xadd  r3, r0, [r0 + 8]  ; r3 is the ticket whose turn it is.
+        beq   r3, r2, held
         ; Anything between tries.
         jmp   wait
 held:   ; Work under the lock.
-        swap  r3, r0, [r0]      ; Release it.
+        set   r1, 1
+        xadd  r3, r1, [r0 + 8]  ; Release it to the next ticket.
         halt
 ```
+
+A lock of one word, which is taken with `swap`, is fair so long as it's released with `swap` too and every waiting core tries in every round. So the retry loop has to fit in the allowance, and have no other synchronizing instruction. The lock then goes round the waiting cores by number, and not in the order that they came. Otherwise, as with a plain store to release it or plain loads to wait, one core can starve the rest.
 
 ### A lock with a timeout
 This tries for the lock at address 0, and gives up only after a try that it makes 5,000 ticks or more after it set out. That holds at any allowance, whatever the core did before. It can wait a few rounds longer than that.
@@ -153,6 +159,8 @@ locked: ; Work under the lock.
         swap  r3, r0, [r0]      ; Release it.
         halt
 ```
+
+A lock with a timeout isn't fair. It's a `swap` lock, since a core that gave up on a ticket would block the rest, so a core can give up while ones that came later get the lock. This loop does try in every round if the allowance is 4 or more. With less, one core can take the lock again and again while all the others time out.
 
 ## What's proved
 machine/rules.stet and its parts say what the machine has to do, a byte and an instruction at a time, with no threads or shortcuts. For every program, configuration and input, `Machine.run` is proved to leave the memory, registers and statuses that those rules give, and to return their report. proved.stet has the claims that span several calls. All that follows holds within the limits of the next section.
@@ -205,6 +213,7 @@ Programs:
 - The sizes of checkpoints and segments, and that their bytes don't depend on the threads or the split into runs. tests/versions.tests keeps the bytes of versions 1 and 2, for later releases to read.
 - That a program which doesn't use the clock has the same answers, checkpoints, segments and digests as before there was one.
 - Following one segment after another, following a standby that records, and taking over. tests/cluster.stet compares hosts that do those in any order with the plain machine. test/standby.sh has a standby in another process, 1 GiB of memory and the payment network's day.
+- The advice on locks. tests/locks.tests runs this page's own assembly, with drawn allowances and drawn code around it.
 - The rest of the assembler, including that it gives the same bytes for any line endings.
 - The text of faults and overlaps, and what each error says.
 - That no choice of addresses makes a round far slower. test/layouts.sh times records of every size up to 64 KiB, and addresses that are picked to collide in the hash tables.

@@ -1,6 +1,7 @@
 // Runs the locks that README.md advises.
 
-import lockstep { Config }
+import lockstep { Config, Machine }
+import lockstep/assembler { assemble }
 
 import ./samples { machine_for }
 
@@ -161,4 +162,20 @@ test "cores get the fair lock in the order that they came" (habits: Habits, allo
   var machine = machine_for(source, config)
   expect machine.run(10_000).outcome == :halted
   expect Int(machine.memory().load_le64(32)) == 3 * config.cores
+}
+
+test "the timeout's lock reaches every core only if its loop fits in the allowance" {
+  allowance = each(3, 4, 5, 10_000)
+  source = filled(timeout(500), "; Release it.", "/ jmp retry")
+  var machine = machine_for(source, Config { cores: 4, memory_size: 16, allowance })
+  _ = machine.run(1000)
+  expect List.filled_by(4, core => machine.registers(core)[5])
+    == if allowance < 4 { [1, 0, 0, 0] } else { [1, 1, 1, 1] }
+}
+
+test "each piece of advice runs as it's printed, and leaves its lock free" {
+  heading = each("A fair lock", "A lock with a timeout")
+  var machine = Machine(assemble(advice(heading)), Config { cores: 3, memory_size: 16 })
+  expect machine.run(100).outcome == :halted
+  expect machine.memory().load_le64(0) == machine.memory().load_le64(8)
 }
