@@ -1,7 +1,8 @@
 // Checks that cores which have stopped add no time to later rounds. Time is simulated in ordinary
 // tests, so test/stopped.sh builds and runs this.
 
-import lockstep { Config, Count, Machine }
+import lockstep { Config, Count, Machine, Segment }
+import random
 import lockstep/assembler { assemble }
 
 data Wrong { problem: Text }
@@ -49,7 +50,100 @@ fn check_faulted() {
   check_last_core("restored beside faulted cores", edit restored, none)
 }
 
+const drawn_cores = 20_000
+const rounds = 20_000
+
+// The cores that are left may take this many times as long as on a machine of their own, where they
+// share one gang. A busy host can slow any one run, so they get several tries.
+const most_slowdown = 20
+const tries = 5
+
+// What the cores that are left do in each round. Each takes another path through the merge.
+table Job  | source: Str {
+  update   | "xadd r3, r1, [r0]"
+  own_word | "st64 r1, [r4] / fence"
+  race     | "st64 r1, [r0] / fence"
+}
+
+type Way = run | restore | follow
+
+// A core's word from address 8 on says whether it halts (0), faults (1) or goes on. A third of the
+// cores wait a round before they look.
+fn machine_with(fates: [u64], job: Job) -> Machine {
+  source = "core r1 / shli r4, r1, 3 / addi r4, r4, 8 / set r2, 3 / remu r2, r1, r2"
+    + " / bne r2, r0, look / fence / look: ld64 r2, [r4] / bne r2, r0, on / halt"
+    + " / on: addi r2, r2, -1 / divu r2, r2, r2 / go: {job.source} / jmp go"
+  cores = Count(fates.size)
+  var machine = machine_for(source, Config { cores, memory_size: 8 + 8 * cores })
+  for core, fate in fates { machine.write(8 + 8 * core, fate.le_bytes()) }
+  _ = machine.run(2)
+  machine
+}
+
+// The time of some more rounds, less that of a call which runs none.
+fn time_rounds(take machine: Machine, way: Way, threads: Count?) -> Duration {
+  var timed = if way is :restore {
+    Machine.restore(machine.save(), machine.config)
+  } else {
+    machine
+  }
+
+  var segment: Segment? = none
+  if way is :follow {
+    var primary = copy timed
+    primary.start_recording()
+    _ = primary.run(rounds)
+    segment = Segment(primary.take_segment())
+  }
+
+  times = [0, 0, rounds].map(count => {
+    start = Clock.monotonic()
+    report = if segment is some(taken) {
+      timed.follow(taken, count, threads).report
+    } else {
+      timed.run(count, threads)
+    }
+
+    if report.rounds != count { panic("the run ended early") }
+    Clock.monotonic() - start
+  })
+
+  times[2] - times[1]
+}
+
+// The seed draws which cores are left, and they're often at the ends.
+fn check_drawn(seed: Int, job: Job, way: Way) {
+  var rng = random.new(seed), fates = List.filled_by(drawn_cores, _ => u64(rng.below(2)))
+  for _ in 0..=rng.below(6) {
+    fates[[0, drawn_cores - 1].get(rng.below(5)) else rng.below(drawn_cores)] = 2
+  }
+
+  limits: List<Count?> = [1, 4, none]
+  (left, threads) = (fates.filter(fate => fate == 2), limits[rng.below(limits.size)])
+  var time = 0s, alone = 0s
+  for _ in 0..tries {
+    alone = time_rounds(machine_with(left, job), way, threads)
+    time = time_rounds(machine_with(fates, job), way, threads)
+    if time <= alone * most_slowdown { return }
+  }
+
+  fail Wrong {
+    problem: "seed {seed}, {job}, {way}: {left.size.with_noun("core", "cores")} took {time} "
+      + "beside stopped ones, and {alone} alone",
+  }
+}
+
 fn main() {
+  var seed = 0
+  for job in Job.all {
+    for way in Way.all {
+      for _ in 0..3 {
+        seed += 1
+        check_drawn(seed, job, way)
+      }
+    }
+  }
+
   check_halted(1)
   check_halted(4)
   check_faulted()
