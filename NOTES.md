@@ -28,6 +28,7 @@ None.
 22. Besides the machine and the checkpoint's bytes, saving or restoring takes at most 64 MiB, plus room in step with the cores and the program, whatever memory holds. So does refusing a checkpoint, counting only the cores and memory that the host expects.
 23. README.md's timeout never gives up before its time has passed, at any allowance, whatever the core did before.
 24. Cores get README.md's fair lock in the order in which they began to wait, at any allowance, whatever they do between tries. So it starves no core while each holder releases it.
+25. A core that has halted or faulted adds no time to later rounds, whichever cores are left, on a restored machine and while following too. Each call may take a little time for every core.
 
 ## Other rules
 - Two cores that write one byte in one round overlap, even if they wrote the same value.

@@ -194,7 +194,7 @@ Programs:
 
 ## Where the proofs stop
 - They don't cover how long a call takes, or running out of the host's memory, which ends its process.
-  - A round's time and memory grow with `cores` and `allowance`, and even a core that has stopped takes a little time. A round can take 100 bytes or more for each store, even if they're all to one address.
+  - A round's time and memory grow with `allowance` and the cores that are running, and each call takes a little time for every core. A round can take 100 bytes or more for each store, even if they're all to one address.
   - Saving, restoring and reading a segment take the memory that's given under "A standby on another host".
 - They take the compiler's word that a parallel loop gives the results of a plain one, and that vector instructions do what its library says.
 - A segment's program and past input are compared by their hashes, so telling them apart rests on SHA-256. Nothing is proved about what a digest covers.
@@ -204,7 +204,7 @@ Programs:
 
 ## What's only tested
 - That the rules say what this page does, such as each instruction's effect and the code of each operation. Random programs are compared with the plain machine in tests/plain.stet, which shares no code with the rules. Those tests include input between runs, pauses for a full report, checkpoints and cores that fault in different runs. machine/rules/harms.stet also proves a few things of the rules themselves.
-- Real threads and vector instructions. test/threads.sh compares 400 random programs with the plain machine, with AVX-512 and without.
+- Real threads and vector instructions. test/threads.sh compares 420 random programs with the plain machine, with AVX-512 and without.
 - The payment network's day. test/day.sh compares its start with the plain machine, and all of it with the results from before the package was tuned.
 - Digests: that equal states give equal ones, and that each part of the state changes them.
 - That bytes which are cut short, extended, damaged or of an unknown version are refused for the right reason, and that a checkpoint of another configuration is.
@@ -217,10 +217,13 @@ Programs:
 - The rest of the assembler, including that it gives the same bytes for any line endings.
 - The text of faults and overlaps, and what each error says.
 - That no choice of addresses makes a round far slower. test/layouts.sh times records of every size up to 64 KiB, and addresses that are picked to collide in the hash tables.
+- That a core which has stopped adds no time to later rounds. test/stopped.sh times drawn sets of cores that are left, on machines that run, are restored and follow.
 - That a log of writes to a few places stops growing, at about 2 MB for each gang, and that cores spread over threads for long rounds.
 
 ## Speed
 Up to sixteen cores form a gang, which runs each instruction on all of them at once with vector instructions. So a program is fastest when its cores run the same code in the same rounds. A core that strays from the others runs alone, at about a billion instructions a second. Other host threads join in only for long rounds, since waking one takes longer than a short round does. The merge runs on one thread.
+
+A round skips the gangs whose cores have all stopped, so its time is in step with the cores that are left. Those keep their gangs, and cores that are far apart don't come to share one. Nor is a gang split among threads on a machine with sixteen cores or more for each thread.
 
 These are rough figures from a noisy four-CPU virtual machine with AVX-512.
 

@@ -5,16 +5,19 @@
 
 part proofs/shares
 
+import parallel
+
 import ./convoy { break_even }
 import ./gang { Gang, GangSize, Shared, counts_turns }
 import ./layout {
-  are_valid, cores_before, cores_of, follows, found_by_division, gang_of, have_places_of, holds,
-  is_divided, only_cores, stand_for, still_divided, times_of,
+  are_active, are_valid, cores_before, cores_of, follows, found_by_division, gang_of,
+  gap_has_stopped, gap_is_idle, gap_start, has_idle_cores, have_places_of, holds, is_ascending,
+  is_divided, is_idle, next_active, only_cores, stand_for, still_active, still_divided, times_of,
 }
 import ./row { Lane, first_lane, has_lane, lane_count }
 import ./rules {
   Core, Queue, Time, World, address_limit, all_carry_on, all_finished, faults_between,
-  first_faulted, longest, new_core, run_all, stay_stopped, times_after, turns,
+  first_faulted, longest, new_core, nothing_waits, run_all, stay_stopped, times_after, turns,
 }
 import ./saved_core { SavedCore }
 import ./status { CoreFault, Fault, Status }
@@ -29,7 +32,7 @@ pub const first_slice = 1024
 const slice_growth = 16
 
 // Small gangs can't tell how well the cores would run together, so full ones get another try this
-// often.
+// often. Regrouping moves the stopped cores as well, so it's rarer by the share of idle gangs.
 const rounds_between_tries = 256
 
 // Gangs are made smaller only until there are this many, since each has room for sixteen cores.
@@ -38,12 +41,15 @@ const most_small_gangs = 64
 // A package can't ask how many threads are free, so it's a guess for a caller who gives no limit.
 const usual_threads = 4
 
-// All the gangs but the last have the same size. `expected` is the last round's effort.
+// All the gangs but the last have the same size. `active` has the indexes of those that aren't
+// idle, so that a round can skip stopped cores. `expected` is the last round's effort, and
+// `turns_spread` adds up the active gangs of each round since they were made small.
 pub type Crew {
   pub readonly cores: Size,
   pub gangs: List<Gang>,
+  pub readonly active: List<Size>,
   expected: Effort = Effort {},
-  rounds_spread: Size = 0,
+  turns_spread: Int = 0,
 }
 
 pub type Threads = Size where it >= 1
@@ -52,7 +58,9 @@ pub type Threads = Size where it >= 1
 // It's only an estimate, which changes no result, so its arithmetic wraps.
 type Effort { by_core: Int = 0, by_gang: Int = 0 }
 
-pub spec fn Crew.is_valid(self) -> Bool { are_valid(@gangs, @cores) }
+pub spec fn Crew.is_valid(self) -> Bool {
+  are_valid(@gangs, @cores) and are_active(@active, @gangs)
+}
 
 // Each core's state, whichever gang it's in.
 pub spec fn Crew.states(self) -> List<Core> {
@@ -75,7 +83,7 @@ pub fn Crew.new(cores: Size) -> Crew {
     range_list(0, cores).map(_ => new_core()),
     range_list(0, cores).map(_ => Time {}),
   )
-  Crew { cores, gangs }
+  Crew { cores, active: active_among(gangs), gangs }
 }
 
 pub fn Crew.restore(saved: [SavedCore]) -> Crew {
@@ -90,7 +98,7 @@ pub fn Crew.restore(saved: [SavedCore]) -> Crew {
 
   proof still_divided(gangs, empty, saved.size)
   proof only_cores(gangs, cores, cores.map(_ => Time {}))
-  Crew { cores: saved.size, gangs }
+  Crew { cores: saved.size, active: active_among(gangs), gangs }
 }
 
 fn restore_gang(edit gang: Gang, saved: [SavedCore]) {
@@ -118,6 +126,19 @@ fn new_gangs(cores: Size, size: GangSize) -> List<Gang> {
   gangs
 }
 
+fn active_among(gangs: [Gang]) -> List<Size> {
+  claim are_active(result, gangs)
+
+  var active = List<Size>()
+  for index, gang in gangs {
+    invariant are_active(active, gangs[..index])
+
+    if not gang.is_idle() { active.push(index) }
+  }
+
+  active
+}
+
 // Runs every core to the end of its round, on at most `max_threads` threads if that's given.
 pub inline fn Crew.run(edit self, shared: Shared, allowance: Size, max_threads: Threads?) {
   spec world = shared.world()
@@ -135,7 +156,7 @@ pub inline fn Crew.run(edit self, shared: Shared, allowance: Size, max_threads: 
   }
 
   var limit = 0
-  while limit < allowance and (limit == 0 or @gangs.any(gang => gang.ready() != 0)) {
+  while limit < allowance and (limit == 0 or @is_any_ready()) {
     invariant 0 <= limit <= allowance and @is_valid() and @cores == old @cores
     invariant @states() == run_all(start, world, limit) and @times() == (old self).times()
     decreases allowance - limit
@@ -147,9 +168,9 @@ pub inline fn Crew.run(edit self, shared: Shared, allowance: Size, max_threads: 
       @regroup(min(@cores.ceil_div(min(max_threads else lane_count, most_small_gangs)), lane_count))
     }
 
-    if @gangs.size > 1 and max(@expected.by_core, 0) +% @expected.by_gang >= long_round {
+    if @active.size > 1 and max(@expected.by_core, 0) +% @expected.by_gang >= long_round {
       limit = min(allowance, max(limit, first_slice * slice_growth))
-      @run_gangs(shared, limit, max_threads else @gangs.size)
+      @run_gangs(shared, limit, max_threads else @active.size)
     } else {
       @run_gangs(shared, limit, none)
     }
@@ -165,12 +186,22 @@ pub inline fn Crew.run(edit self, shared: Shared, allowance: Size, max_threads: 
 
   @expected = @effort(1)
   if @gangs[0].size == min(@cores, lane_count) { return }
-  if @rounds_spread + 1 < rounds_between_tries {
-    @rounds_spread += 1
-  } else {
+  @turns_spread +%= @active.size
+  if @turns_spread / @gangs.size >= rounds_between_tries {
     @regroup(lane_count)
-    (@expected, @rounds_spread) = (Effort {}, 0)
+    (@expected, @turns_spread) = (Effort {}, 0)
   }
+}
+
+inline fn Crew.is_any_ready(self) -> Bool {
+  proved require @is_valid()
+  claim result or every gang in @gangs { gang.ready() == 0 }
+
+  for index in @active {
+    if @gangs[index].ready() != 0 { return true }
+  }
+
+  false
 }
 
 // With a thread for every core or two, threads are faster than vector instructions too.
@@ -182,18 +213,26 @@ inline fn Crew.wants_small_gangs(self, max_threads: Threads?) -> Bool {
 // Runs the gangs on this many threads, or else on the caller's.
 inline fn Crew.run_gangs(edit self, shared: Shared, allowance: Size, threads: Threads?) {
   proved require @is_valid(), shared.is_valid(), every core in @states() { core.used <= allowance }
+  proved require threads is none or @active.size > 0
   claim @is_valid() and @cores == old @cores and @times() == (old self).times()
   claim @states() == run_all((old self).states(), shared.world(), allowance)
 
   spec (cores, times) = (@states(), @times())
   if threads is some(count) {
-    run_on_threads(edit @gangs, shared, allowance, count)
+    // Equal shares are quicker to hand out, and are fair enough if few gangs are idle.
+    if 4 * @active.size > 3 * @gangs.size {
+      run_on_threads(edit @gangs, shared, allowance, count)
+    } else {
+      run_active_on_threads(edit @gangs, @active, shared, allowance, count)
+    }
   } else {
-    run_each(edit @gangs, shared, allowance)
+    run_active(edit @gangs, 0, @active, shared, allowance)
   }
 
+  proof idle_have_run(@gangs, old @gangs, @active, shared.world(), allowance)
   proof all_have_run(@gangs, old @gangs, cores, times, shared.world(), allowance)
   proof only_cores(@gangs, run_all(cores, shared.world(), allowance), times)
+  proof still_active(@active, @gangs, old @gangs)
 }
 
 inline fn run_each(edit gangs: [Gang], shared: Shared, allowance: Size) {
@@ -219,10 +258,100 @@ fn run_on_threads(edit gangs: [Gang], shared: Shared, allowance: Size, threads: 
   })
 }
 
+// `gangs` is the part of the crew's list from index `start` on.
+inline fn run_active(
+  edit gangs: [Gang],
+  start: Size,
+  active: [Size],
+  shared: Shared,
+  allowance: Size,
+) {
+  proved require shared.is_valid(), can_run(gangs, allowance), is_ascending(active)
+  proved require start + gangs.size <= 1 << 56
+  proved require every index in active { start <= index < start + gangs.size }
+  claim gangs.size == (old gangs).size and every i in 0..gangs.size {
+    has_run_if(active.has(start + i), gangs[i], (old gangs)[i], shared.world(), allowance)
+  }
+
+  for done, index in active {
+    invariant gangs.size == (old gangs).size and every i in 0..gangs.size {
+      has_run_if(active[..done].has(start + i), gangs[i], (old gangs)[i], shared.world(), allowance)
+    }
+
+    prove 0 <= index - start < gangs.size
+    gangs[index - start].run(shared, allowance)
+  }
+}
+
+// Each thread gets an equal number of the active gangs, wherever in the list they are.
+fn run_active_on_threads(
+  edit gangs: [Gang],
+  active: [Size],
+  shared: Shared,
+  allowance: Size,
+  threads: Threads,
+) {
+  require active.size > 0
+  proved require shared.is_valid(), can_run(gangs, allowance), are_active(active, gangs)
+  claim gangs.size == (old gangs).size and every i in 0..gangs.size {
+    has_run_if(active.has(i), gangs[i], (old gangs)[i], shared.world(), allowance)
+  }
+
+  size = active.size.ceil_div(threads)
+  bounds = bounds_for(active, size)
+  parallel.parts(edit gangs, bounds, (k, edit share) => {
+    invariant gangs.size == (old gangs).size and every i in 0..gangs.size {
+      has_run_if(
+        i < bounds[k] and active.has(i),
+        gangs[i],
+        (old gangs)[i],
+        shared.world(),
+        allowance,
+      )
+    }
+
+    prove every i in 0..share.size { identical(share[i], (old gangs)[bounds[k] + i]) }
+    run_active(
+      edit share,
+      bounds[k],
+      active_between(active, bounds[k], bounds[k + 1]),
+      shared,
+      allowance,
+    )
+  })
+}
+
+// Where each share starts if it's to have `size` active gangs, and then where the last one ends.
+fn bounds_for(active: [Size], size: Threads) -> List<Int> {
+  proved require active.size > 0, is_ascending(active)
+  claim result.size >= 2
+    and result[0] == active[0]
+    and result[result.size - 1] == active[active.size - 1] + 1
+  claim every k in 0..result.size {
+    every j in 0..=k { 0 <= result[j] <= result[k] }
+  }
+
+  var bounds = List.filled_by(active.size.ceil_div(size), k => Int(active[k * size]))
+  bounds.push(active[active.size - 1] + 1)
+  bounds
+}
+
+fn active_between(active: [Size], start: Int, end: Int) -> [Size] {
+  proved require is_ascending(active), start <= end
+  claim is_ascending(result)
+  claim every index: Size {
+    result.has(index) == (start <= index < end and active.has(index))
+  }
+
+  later = active[active.partition_point(index => index < start)..]
+  later[..later.partition_point(index => index < end)]
+}
+
 // The effort of this round so far, times `factor`.
 inline fn Crew.effort(self, factor: Int) -> Effort {
   var effort = Effort {}
-  for gang in @gangs {
+  for index in @active {
+    gang = @gangs[index]
     effort.by_core +%= factor *% gang.effort_by_core()
     effort.by_gang +%= factor *% gang.effort_by_gang()
   }
@@ -238,7 +367,10 @@ inline fn Crew.regroup(edit self, size: GangSize) {
   claim @is_valid() and @cores == old @cores
   claim @states() == (old self).states() and @times() == (old self).times()
 
-  if min(size, @cores) != @gangs[0].size { @gangs = regrouped(@gangs, @cores, size) }
+  if min(size, @cores) != @gangs[0].size {
+    @gangs = regrouped(@gangs, @cores, size)
+    @active = active_among(@gangs)
+  }
 }
 
 fn regrouped(before: [Gang], cores: Size, size: GangSize) -> List<Gang> {
@@ -298,21 +430,29 @@ pub inline fn Crew.end_round(
   claim @states() == queue.cores_after() and memory == queue.memory_for(@cores)
   claim @times() == times_after((old self).times(), queue.cores)
 
+  // No gang whose cores have all stopped is active in the next round.
+  claim every index in @active { @gangs[index].running != 0 }
+
   spec times = times_after(@times(), queue.cores)
   spec (start, before) = (@times(), @gangs)
+  var has_any_stopped = false
   proof unfold queue.memory_for(0)
-  for done, edit gang in @gangs {
+  for done, index in @active {
     invariant have_places_of(@gangs, before)
-      and memory == queue.memory_for(cores_before(before, done))
+      and memory == queue.memory_for(cores_before(before, gap_start(@active, done)))
     invariant every i in 0..@gangs.size {
-      if i < done {
+      if i < gap_start(@active, done) {
         holds(@gangs[i], queue.cores_after(), times)
       } else {
         identical(@gangs[i], before[i])
       }
     }
 
-    proof follows(before, done)
+    invariant has_any_stopped or every k in 0..done { @gangs[@active[k]].running != 0 }
+
+    proof gap_ends_round(@active, done, before, queue, start)
+    edit gang = @gangs[index]
+    proof follows(before, index)
     prove holds(gang, queue.cores, start)
     prove every lane in 0..gang.size {
       gang.core(lane).used <= most and times[gang.first_core + lane].fits()
@@ -320,10 +460,22 @@ pub inline fn Crew.end_round(
 
     gang.end_round(program, edit memory, most, all_turns, queue, memory_size)
     prove holds(gang, queue.cores_after(), times)
+    has_any_stopped |= gang.running == 0
   }
 
+  proof gap_ends_round(@active, @active.size, before, queue, start)
   proof still_divided(@gangs, before, @cores)
   proof only_cores(@gangs, queue.cores_after(), times)
+  proof still_active(@active, @gangs, before)
+  prove every gang in @gangs { gang.running != 0 or gang.is_idle() } by { has_idle_cores(gang) }
+  if has_any_stopped { @active = without_idle(@active, @gangs) }
+}
+
+fn without_idle(active: [Size], gangs: [Gang]) -> List<Size> {
+  proved require are_active(active, gangs)
+  claim are_active(result, gangs) and every index in result { not gangs[index].is_idle() }
+
+  active.filter(index => not gangs[index].is_idle())
 }
 
 // The most instructions that any core ran in this round, and how many cores synchronize.
@@ -333,17 +485,21 @@ pub inline fn Crew.round_length(self) -> (Size, Size) {
   claim result == (longest(cores), turns(cores))
 
   var most: Size = 0, all_turns: Size = 0
-  for done, gang in @gangs {
-    invariant all_turns == turns(cores[..cores_before(@gangs, done)])
-    invariant most <= longest(cores) and every i in 0..done { @gangs[i].longest <= most }
+  for done, index in @active {
+    invariant all_turns == turns(cores[..cores_before(@gangs, gap_start(@active, done))])
+    invariant most <= longest(cores)
+      and every i in 0..gap_start(@active, done) { @gangs[i].longest <= most }
 
-    proof follows(@gangs, done)
+    proof gap_takes_no_turn(@active, done, @gangs, cores, @times())
+    gang = @gangs[index]
+    proof follows(@gangs, index)
     prove holds(gang, cores, @times())
     proof counts_turns(gang, cores, lane_count)
     most = max(most, gang.longest)
     all_turns += gang.synchronizing.count_ones()
   }
 
+  proof gap_takes_no_turn(@active, @active.size, @gangs, cores, @times())
   prove every id in 0..cores.size { cores[id].used <= most } by {
     gang = @gangs[gang_of(@gangs, id)]
     prove cores[id] == gang.core(id - gang.first_core) and gang.is_valid()
@@ -390,6 +546,7 @@ pub fn Crew.take_times(edit self) -> List<CoreTime> {
 
   proof still_divided(@gangs, before, @cores)
   proof only_cores(@gangs, cores, cores.map(_ => Time {}))
+  proof still_active(@active, @gangs, before)
   taken
 }
 
@@ -476,7 +633,7 @@ pub fn Crew.is_running(self) -> Bool {
   claim result == any core in @states() { core.status is :running }
 
   proof who_is_running(@gangs, @states(), @times())
-  @gangs.any(gang => gang.running != 0)
+  @active.any(index => @gangs[index].running != 0)
 }
 
 pub fn Crew.status(self, core: Size) -> Status {

@@ -22,3 +22,11 @@ test "the cores spread out for long rounds, and come back together after short o
   for _ in 2..rounds_between_tries { expect crew.gangs_after(idle, 4) == 4 }
   expect crew.gangs_after(idle, 4) == 1
 }
+
+test "gangs whose cores have stopped are left out of later rounds, even after regrouping" {
+  busy = "core r1\nshri r2, r1, 3\nbne r2, r0, 7\nshli r1, r1, 3\nst8 r0, [r1]\nld8 r2, [r1]\njmp 4\nhalt"
+  var crew = Crew(32)
+  expect crew.gangs_after(busy, 1) == 2 and crew.active == [0]
+  expect crew.gangs_after(busy, 8) == 8 and crew.active == [0, 1]
+  expect crew.gangs_after(busy, 1) == 2 and crew.active == [0]
+}

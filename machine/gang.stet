@@ -183,6 +183,9 @@ pub inline fn Gang.register(self, lane: Lane, register: Register) -> u64 {
 // The cores that would go on in this round if their allowance let them.
 pub fn Gang.ready(self) -> Lanes { @running & ~@synchronizing }
 
+// Whether its cores have all stopped, and have left nothing for this round to merge or count.
+pub fn Gang.is_idle(self) -> Bool { @running == 0 and @longest == 0 and @buffer.count == 0 }
+
 fn Gang.stop(edit self, lane: Lane, status: Status) {
   @statuses[lane] = status
   @running &= ~only(lane)

@@ -6,19 +6,23 @@
 part proofs/contest
 
 import ./gang { Gang }
-import ./layout { are_in_order, cores_before, gang_of, writes_by_core, writes_fit }
+import ./layout {
+  are_active, are_in_order, cores_before, follows, gang_of, gap_is_idle, gap_start, next_active,
+  writes_by_core, writes_fit,
+}
 import ./overlap {
   Overlap, Rival, are_all_losses, are_rivals, as_losses, has_racers, has_rival, is_racer, no_losses,
   settle,
 }
 import ./row { lane_count }
 import ./rules {
-  Writes, address_limit, losses_in, merged, runner_up, winner_of, winning_byte, written, wrote,
+  Writes, address_limit, losses_in, merged, no_writes, runner_up, winner_of, winning_byte, written,
+  wrote,
 }
 import ./write {
   SlotBits, first_slot, is_memory, longest_search, passes, slot_bits_for, word_size, word_start,
 }
-import ./write_buffer { WriteBuffer, entries_are_whole, entries_fit, has_sources }
+import ./write_buffer { WriteBuffer, empty_log, entries_are_whole, entries_fit, has_sources }
 
 // The logs of this many writes would take over 500 TB of the host's memory.
 const most_writes = (1 << 45) - 1
@@ -32,15 +36,18 @@ pub type Merger {
 
 pub fn Merger.new() -> Merger { Merger {} }
 
+// Only the gangs whose indexes are in `active` have written anything.
 pub fn Merger.merge(
   edit self,
   edit gangs: [Gang],
+  active: [Size],
   edit memory: [u8],
   round: Int,
   edit overlaps: List<Overlap>,
 ) {
   spec writes = writes_by_core(old gangs)
   proved require are_in_order(gangs), writes_fit(gangs, memory.size), is_memory(memory)
+  proved require are_active(active, gangs)
 
   // Each byte comes from the highest core that wrote it, or else stays as it was.
   claim memory == merged(writes, old memory)
@@ -53,33 +60,41 @@ pub fn Merger.merge(
   // The gangs stay as they were.
   claim every i in 0..gangs.size { gangs[i].is_like((old gangs)[i]) }
 
-  count = count_writes(gangs)
+  count = count_writes(gangs, active)
   if count == 0 {
     proof nothing_written(gangs)
     return
   }
 
-  draft(gangs, edit memory)
-  if spans_are_apart(gangs) {
+  draft(gangs, active, edit memory)
+  if spans_are_apart(gangs, active) {
     proof no_race(gangs)
     return
   }
 
-  @find_contested(gangs, count)
+  @find_contested(gangs, active, count)
   if @contested.is_empty() {
     proof no_losses(writes, round)
     return
   }
 
-  rivals = rivals_for(@contested, edit gangs, proof_only(memory.size))
+  rivals = rivals_for(@contested, edit gangs, active, proof_only(memory.size))
   overlaps.append(settle(rivals, edit memory, round, proof_only(writes)))
 }
 
-pub inline fn count_writes(gangs: [Gang]) -> Size {
-  claim result == gangs.sum(gang => gang.buffer.count) and result <= most_writes
+pub inline fn count_writes(gangs: [Gang], active: [Size]) -> Size {
+  proved require are_active(active, gangs)
+  claim result == active.sum(index => gangs.get(index)?.buffer.count else 0)
+    and result <= most_writes
+  claim if result == 0 {
+    every gang in gangs { gang.buffer.count == 0 }
+  }
 
   var count: Size = 0
-  for gang in gangs {
+  for done, index in active {
+    invariant count > 0 or every k in 0..done { gangs[active[k]].buffer.count == 0 }
+
+    gang = gangs[index]
     if gang.buffer.count > most_writes - count { panic("more writes than a host could hold") }
     count += gang.buffer.count
   }
@@ -88,42 +103,56 @@ pub inline fn count_writes(gangs: [Gang]) -> Size {
 }
 
 // Writes every log to memory.
-inline fn draft(gangs: [Gang], edit memory: [u8]) {
+inline fn draft(gangs: [Gang], active: [Size], edit memory: [u8]) {
   proved require are_in_order(gangs), writes_fit(gangs, memory.size), is_memory(memory)
+  proved require are_active(active, gangs)
   spec writes = writes_by_core(gangs)
   claim every at in 0..memory.size {
     runner_up(writes, at) >= 0 or memory[at] == (winning_byte(writes, at) else (old memory)[at])
   }
 
-  for index, gang in gangs {
+  for done, index in active {
     // Where only one core wrote a byte, the order of the logs can't matter.
-    invariant is_drafted(writes, cores_before(gangs, index), old memory, memory)
+    invariant is_drafted(writes, cores_before(gangs, gap_start(active, done)), old memory, memory)
 
+    proof drafted_gap(gangs, active, done, old memory, memory)
     spec before = memory
-    gang.buffer.merge_into(edit memory)
+    gangs[index].buffer.merge_into(edit memory)
     proof drafted_one(gangs, index, old memory, before, memory)
   }
+
+  proof drafted_gap(gangs, active, active.size, old memory, memory)
 }
 
 // A quick test, which passes when each core has kept to a part of memory of its own.
-fn spans_are_apart(gangs: [Gang]) -> Bool {
-  proved require writes_fit(gangs, address_limit)
+fn spans_are_apart(gangs: [Gang], active: [Size]) -> Bool {
+  proved require writes_fit(gangs, address_limit), are_active(active, gangs)
   claim if result { are_apart(gangs, gangs.size) }
 
-  if gangs is [gang] { return gang.size == 1 or gang.buffer.spans_are_apart() }
+  prove every i in 0..gangs.size { active.has(i) or is_blank(gangs[i]) } by {
+    empty_log(gangs[i].buffer)
+  }
+
+  if active is [only] {
+    return gangs[only].size == 1 or gangs[only].buffer.spans_are_apart()
+  }
+
   var free = u64(0)
-  for index, gang in gangs {
-    invariant are_apart(gangs, index)
-    invariant every i in 0..index {
+  for done, index in active {
+    invariant are_apart(gangs, gap_start(active, done))
+    invariant every i in 0..gap_start(active, done) {
       every at in 0..address_limit { at < Int(free) or not has_written(gangs[i], at) }
     }
 
+    proof gap_is_idle(active, done, gangs)
+    gang = gangs[index]
     if gang.buffer.count == 0 { continue }
     (low, high) = gang.buffer.span()
     if low < free or not gang.buffer.spans_are_apart() { return false }
     free = high + word_size
   }
 
+  proof gap_is_idle(active, active.size, gangs)
   true
 }
 
@@ -135,9 +164,9 @@ const word_bits: u64 = (1 << gang_shift) - 256
 
 // Lists the address of each word that several cores wrote, maybe more than once, and of any for
 // which `writers` is too crowded.
-fn Merger.find_contested(edit self, gangs: [Gang], writes: Size) {
+fn Merger.find_contested(edit self, gangs: [Gang], active: [Size], writes: Size) {
   require writes <= most_writes
-  proved require are_in_order(gangs)
+  proved require are_in_order(gangs), are_active(active, gangs)
   claim has_races(@contested, writes_by_core(gangs))
 
   @contested.clear()
@@ -145,8 +174,8 @@ fn Merger.find_contested(edit self, gangs: [Gang], writes: Size) {
   @writers.grow_to(1 << bits, 0)
   edit slots = @writers[..1 << bits]
   slots.fill(0)
-  for index, gang in gangs {
-    invariant every i in 0..index {
+  for done, index in active {
+    invariant every i in 0..gap_start(active, done) {
       if i < @most_gangs {
         has_noted(slots, bits, @contested, i, gangs[i].buffer)
       } else {
@@ -154,13 +183,15 @@ fn Merger.find_contested(edit self, gangs: [Gang], writes: Size) {
       }
     }
 
+    proof gap_is_idle(active, done, gangs)
     if index < @most_gangs {
-      add_writers(gang.buffer, index, edit slots, bits, edit @contested)
+      add_writers(gangs[index].buffer, index, edit slots, bits, edit @contested)
     } else {
-      contest_all(gang.buffer, edit @contested)
+      contest_all(gangs[index].buffer, edit @contested)
     }
   }
 
+  proof gap_is_idle(active, active.size, gangs)
   proof races_are_noted(gangs, slots, bits, @contested, @most_gangs)
 }
 
@@ -246,9 +277,15 @@ inline fn add_writer(
 
 // Returns each core's combined write to each of the words. A few other writes come with them, and
 // do no harm.
-fn rivals_for(words: [Size], edit gangs: [Gang], memory_size: ProofOnly<Int>) -> List<Rival> {
+fn rivals_for(
+  words: [Size],
+  edit gangs: [Gang],
+  active: [Size],
+  memory_size: ProofOnly<Int>,
+) -> List<Rival> {
   spec writes = writes_by_core(old gangs)
   proved require are_in_order(gangs), writes_fit(gangs, memory_size), has_races(words, writes)
+  proved require are_active(active, gangs)
   claim are_rivals(result, writes, memory_size)
   claim has_racers(result, writes, writes.size)
   claim every i in 0..gangs.size { gangs[i].is_like((old gangs)[i]) }
@@ -261,13 +298,24 @@ fn rivals_for(words: [Size], edit gangs: [Gang], memory_size: ProofOnly<Int>) ->
     is_wanted[first_slot(u64(word), bits)] = true
   }
 
-  for index, edit gang in gangs {
-    invariant every rival in rivals { rival.core < cores_before(old gangs, index) }
+  for done, index in active {
+    invariant are_rivals(rivals, writes, memory_size)
+    invariant has_racers(rivals, writes, cores_before(old gangs, gap_start(active, done)))
+    invariant every rival in rivals {
+      rival.core < cores_before(old gangs, gap_start(active, done))
+    }
 
+    invariant gangs.size == (old gangs).size
+      and every i in 0..gangs.size { gangs[i].is_like((old gangs)[i]) }
+
+    proof gap_has_no_writes(old gangs, active, done)
+    proof follows(old gangs, index)
+    edit gang = gangs[index]
     gang.buffer.combine()
     add_rivals(gang, is_wanted, bits, edit rivals, proof_only(writes), memory_size)
   }
 
+  proof gap_has_no_writes(old gangs, active, active.size)
   rivals
 }
 

@@ -22,7 +22,7 @@ test "each byte comes from the highest core that wrote it" (stores: List<Store>,
   }
 
   var merger = Merger(), overlaps = List<Overlap>()
-  merger.merge(edit gangs, edit memory, 0, edit overlaps)
+  merger.merge(edit gangs, [0, 1], edit memory, 0, edit overlaps)
   expect memory == expected
 }
 
@@ -31,7 +31,7 @@ test "gangs with the very highest indexes still overlap" {
   gangs[0].buffer.store(15, 0, 1, 7)
   gangs[1].buffer.store(15, 0, 1, 9)
   var merger = Merger { most_gangs: each(0..3) }, overlaps = List<Overlap>()
-  merger.merge(edit gangs, edit memory, 0, edit overlaps)
+  merger.merge(edit gangs, [0, 1], edit memory, 0, edit overlaps)
   expect overlaps == [Overlap { round: 0, address: 0, size: 1, loser: 15, winner: 31 }]
 }
 
@@ -46,7 +46,7 @@ test "of words that crowd the merge's table, just those that two cores wrote ove
   for address in shared { gangs[0].buffer.store(1, address, 1, 9) }
   for address in addresses { gangs[0].buffer.store(0, address, 2, 0x0707) }
   var merger = Merger(), overlaps = List<Overlap>()
-  merger.merge(edit gangs, edit memory, 0, edit overlaps)
+  merger.merge(edit gangs, [0], edit memory, 0, edit overlaps)
 
   expect merger.contested.size > shared.size + longest_search
   expect overlaps

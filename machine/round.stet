@@ -3,7 +3,7 @@
 import ../instruction { Instruction }
 import ./crew { Crew, Threads }
 import ./gang { Shared }
-import ./layout { ready_to_merge, same_cores }
+import ./layout { ready_to_merge, same_cores, still_active }
 import ./merge { Merger }
 import ./overlap { Overlap, as_losses }
 import ./rules { Queue, Run, all_are_between_rounds, all_are_sound, stays_accounted_for }
@@ -54,8 +54,9 @@ pub inline fn run_round(
   spec (cores, gangs) = (crew.states(), crew.gangs)
   proof all_are_sound(run.state.cores, world, allowance)
   proof ready_to_merge(gangs, crew.cores, memory_size)
-  merger.merge(edit crew.gangs, edit memory, round, edit overlaps)
+  merger.merge(edit crew.gangs, crew.active, edit memory, round, edit overlaps)
   proof same_cores(crew.gangs, gangs, crew.cores)
+  proof still_active(crew.active, crew.gangs, gangs)
 
   spec queue = Queue { cores, program: world.program, memory }
   (longest, turns) = crew.round_length()

@@ -4,6 +4,7 @@ import lockstep/assembler { assemble }
 import lockstep/instruction { Instruction, encode }
 
 import ./cluster { run_cluster }
+import ./dwindling { dwindling_memory_size, dwindling_program }
 import ./plain { PlainMachine }
 import ./racy { pick, racy_program }
 import ./session { run_session }
@@ -57,6 +58,12 @@ test "structured programs agree with the plain machine" (seed: u32) {
   allowance = pick(edit rng, [3, 40, 200])
   config = Config { cores, memory_size: structured_memory_size(cores), allowance }
   _ = expect_agreement(structured_program(edit rng), config)
+}
+
+test "cores that outlive their neighbors agree with the plain machine" (seed: u32) {
+  var rng = random.new(seed)
+  config = Config { cores: pick(edit rng, [20, 70, 130]), memory_size: dwindling_memory_size }
+  _ = expect_agreement(dwindling_program(edit rng, 1), config)
 }
 
 // Each core leaves a chain of branches at its own place, and the exits come in either order.

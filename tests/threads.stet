@@ -5,13 +5,15 @@ import lockstep { Config, CoreFault, Count, Machine, Overlap, Report }
 import random
 
 import ./cluster { run_cluster }
+import ./dwindling { dwindling_memory_size, dwindling_program }
 import ./plain { PlainMachine }
 import ./racy { pick, racy_program }
 import ./session { run_session }
 import ./structured { structured_memory_size, structured_program }
 
 const racy_programs = 150
-const programs = racy_programs + 250
+const structured_programs = 250
+const programs = racy_programs + structured_programs + 20
 const rounds = 20
 
 // Most rounds have to be long, or the host wouldn't wake its other threads for them.
@@ -32,6 +34,12 @@ fn structured_case(seed: Int) -> (List<u8>, Config) {
   allowance = pick(edit rng, [30, 1500, 10_000])
   config = Config { cores, memory_size: structured_memory_size(cores), allowance }
   (structured_program(edit rng), config)
+}
+
+fn dwindling_case(seed: Int) -> (List<u8>, Config) {
+  var rng = random.new(seed)
+  config = Config { cores: pick(edit rng, [16, 70, 200]), memory_size: dwindling_memory_size }
+  (dwindling_program(edit rng, 3000), config)
 }
 
 // Each change can move the cores to other gangs.
@@ -60,7 +68,14 @@ fn agrees_when_threads_change(
 fn main() -> u8 {
   var instructions = 0, overlaps = 0
   for seed in 0..programs {
-    (program, config) = if seed < racy_programs { racy_case(seed) } else { structured_case(seed) }
+    (program, config) = if seed < racy_programs {
+      racy_case(seed)
+    } else if seed < racy_programs + structured_programs {
+      structured_case(seed)
+    } else {
+      dwindling_case(seed)
+    }
+
     var model = PlainMachine(program, config)
     expected = model.run(rounds)
     for threads in [1, 2, 3, 4, 100] {

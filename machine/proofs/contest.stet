@@ -42,6 +42,35 @@ proof fn drafted_one(gangs: [Gang], index: Int, start: [u8], before: [u8], memor
   }
 }
 
+// The idle gangs before the next active one have nothing to write.
+proof fn drafted_gap(gangs: [Gang], active: [Size], done: Int, start: [u8], memory: [u8]) {
+  require are_in_order(gangs), are_active(active, gangs), 0 <= done <= active.size
+
+  spec writes = writes_by_core(gangs)
+
+  require is_drafted(writes, cores_before(gangs, gap_start(active, done)), start, memory)
+
+  claim is_drafted(writes, cores_before(gangs, next_active(active, done, gangs)), start, memory)
+
+  gap_has_no_writes(gangs, active, done)
+}
+
+proof fn gap_has_no_writes(gangs: [Gang], active: [Size], done: Int) {
+  require are_in_order(gangs), are_active(active, gangs), 0 <= done <= active.size
+
+  spec start = cores_before(gangs, gap_start(active, done))
+  spec end = cores_before(gangs, next_active(active, done, gangs))
+  claim 0 <= start <= end <= writes_by_core(gangs).size
+  claim every core in start..end { writes_by_core(gangs)[core] == no_writes() } by {
+    i = gang_of(gangs, core)
+    gap_is_idle(active, done, gangs)
+    prove gap_start(active, done) <= i < next_active(active, done, gangs)
+    empty_log(gangs[i].buffer)
+  }
+
+  gap_is_idle(active, done, gangs)
+}
+
 proof fn own_lanes(gang: Gang, memory_size: Int) {
   require gang.buffer.fits(gang.size, memory_size)
   claim every lane in 0..lane_count {
@@ -52,7 +81,7 @@ proof fn own_lanes(gang: Gang, memory_size: Int) {
 }
 
 proof fn nothing_written(gangs: [Gang]) {
-  require are_in_order(gangs), gangs.sum(gang => gang.buffer.count) == 0
+  require are_in_order(gangs), every gang in gangs { gang.buffer.count == 0 }
   claim every at in 0..address_limit { winner_of(writes_by_core(gangs), at) < 0 }
 }
 
@@ -205,4 +234,8 @@ proof fn races_are_noted(
     prove 0 <= y < gangs[j].buffer.count and gangs[j].buffer.entry(y).address() == word_start(at)
     both_noted(slots, bits, contested, tag(i, a, word_start(at)), tag(j, b, word_start(at)))
   }
+}
+
+spec fn is_blank(gang: Gang) -> Bool {
+  gang.buffer.has_no_race() and every at in 0..address_limit { not has_written(gang, at) }
 }

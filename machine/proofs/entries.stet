@@ -128,3 +128,9 @@ proof fn no_spans_meet(buffer: WriteBuffer) {
 
   inside_spans(buffer)
 }
+
+pub proof fn empty_log(buffer: WriteBuffer) {
+  claim (buffer.count == 0) == buffer.is_clear()
+
+  if buffer.is_clear() { entries_fit(buffer, 0, 0) }
+}
