@@ -150,7 +150,7 @@ pub inline fn Crew.run(edit self, shared: Shared, allowance: Size, max_threads: 
   claim @states() == run_all(start, world, allowance)
 
   if max_threads == 1 or @cores == 1 {
-    @regroup(lane_count)
+    if @cores > 1 { @regroup(lane_count) }
     @run_gangs(shared, allowance, none)
     return
   }

@@ -24,7 +24,7 @@ import ./step {
 }
 import ./timing { Times }
 import ./write { Width, is_access, is_memory, same_bytes, word_has_bytes, word_size }
-import ./write_buffer { WriteBuffer }
+import ./write_buffer { WriteBuffer, empty_log }
 
 // What all cores read during a round. `memory` is padded past `memory_size` to a whole word.
 // `instructions` are what the program was made from.
@@ -245,7 +245,8 @@ pub simd fn Gang.end_round(
   proof nothing_waits(queue, @first_core + done, @end())
   @times.add_round(@used, @running, @synchronizing, longest, all_turns)
   (@used, @longest, @used_alone, @synchronizing) = ([0; lane_count], 0, 0, 0)
-  @buffer.clear()
+  proof empty_log(@buffer)
+  if @buffer.count > 0 { @buffer.clear() }
 }
 
 // It works on memory itself, so the next core to synchronize sees its result.

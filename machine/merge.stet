@@ -90,6 +90,11 @@ pub inline fn count_writes(gangs: [Gang], active: [Size]) -> Size {
     every gang in gangs { gang.buffer.count == 0 }
   }
 
+  // A loop takes longer to set up than the usual case does.
+  if active is [only] and gangs[only].buffer.count <= most_writes {
+    return gangs[only].buffer.count
+  }
+
   var count: Size = 0
   for done, index in active {
     invariant count > 0 or every k in 0..done { gangs[active[k]].buffer.count == 0 }
