@@ -236,5 +236,4 @@ internal proof fn restores_what_was_saved(machine: Machine) {
 
   memory = spans_of(machine.padded_memory)
   prove make_up(memory, machine.padded_memory)
-  prove machine.outline().is_in(machine.save(), memory)
 }

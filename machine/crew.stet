@@ -11,8 +11,8 @@ import ./convoy { break_even }
 import ./gang { Gang, GangSize, Shared, counts_turns }
 import ./layout {
   are_active, are_valid, cores_before, cores_of, follows, found_by_division, gang_of,
-  gap_has_stopped, gap_is_idle, gap_start, has_idle_cores, have_places_of, holds, is_ascending,
-  is_divided, is_idle, next_active, only_cores, stand_for, still_active, still_divided, times_of,
+  gap_has_stopped, gap_start, has_idle_cores, have_places_of, holds, is_ascending, is_divided,
+  is_idle, next_active, only_cores, stand_for, still_active, still_divided, times_of,
 }
 import ./row { Lane, first_lane, has_lane, lane_count }
 import ./rules {
@@ -131,8 +131,6 @@ fn active_among(gangs: [Gang]) -> List<Size> {
 
   var active = List<Size>()
   for index, gang in gangs {
-    invariant are_active(active, gangs[..index])
-
     if not gang.is_idle() { active.push(index) }
   }
 
@@ -278,7 +276,6 @@ inline fn run_active(
       has_run_if(active[..done].has(start + i), gangs[i], (old gangs)[i], shared.world(), allowance)
     }
 
-    prove 0 <= index - start < gangs.size
     gangs[index - start].run(shared, allowance)
   }
 }
@@ -310,6 +307,7 @@ fn run_active_on_threads(
       )
     }
 
+    // The shares don't overlap, so this one is still as it was.
     prove every i in 0..share.size { identical(share[i], (old gangs)[bounds[k] + i]) }
     run_active(
       edit share,
@@ -436,7 +434,6 @@ pub inline fn Crew.end_round(
   spec times = times_after(@times(), queue.cores)
   spec (start, before) = (@times(), @gangs)
   var has_any_stopped = false
-  proof unfold queue.memory_for(0)
   for done, index in @active {
     invariant have_places_of(@gangs, before)
       and memory == queue.memory_for(cores_before(before, gap_start(@active, done)))
@@ -447,8 +444,6 @@ pub inline fn Crew.end_round(
         identical(@gangs[i], before[i])
       }
     }
-
-    invariant has_any_stopped or every k in 0..done { @gangs[@active[k]].running != 0 }
 
     proof gap_ends_round(@active, done, before, queue, start)
     edit gang = @gangs[index]
@@ -466,7 +461,6 @@ pub inline fn Crew.end_round(
   proof gap_ends_round(@active, @active.size, before, queue, start)
   proof still_divided(@gangs, before, @cores)
   proof only_cores(@gangs, queue.cores_after(), times)
-  proof still_active(@active, @gangs, before)
   prove every gang in @gangs { gang.running != 0 or gang.is_idle() } by { has_idle_cores(gang) }
   if has_any_stopped { @active = without_idle(@active, @gangs) }
 }

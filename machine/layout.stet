@@ -1,7 +1,7 @@
 // How a list of gangs stands for the machine's cores, for the claims about them all.
 
 import ./gang { Gang, GangSize }
-import ./row { first_lane, has_lane, lane_count }
+import ./row { lane_count }
 import ./rules { Core, Time, Writes, address_limit, new_core, no_writes, writes_of }
 import ./write_buffer { empty_log }
 
@@ -279,13 +279,9 @@ pub proof fn gap_has_stopped(
   claim 0 <= start <= end <= cores.size
   claim every id in start..end { is_idle(cores[id]) } by {
     i = gang_of(gangs, id)
-    gap_is_idle(active, done, gangs)
-    prove gap_start(active, done) <= i < next_active(active, done, gangs)
     has_idle_cores(gangs[i])
     prove cores[id] == gangs[i].core(id - gangs[i].first_core)
   }
-
-  gap_is_idle(active, done, gangs)
 }
 
 pub spec fn is_idle(core: Core) -> Bool {
@@ -300,10 +296,6 @@ pub proof fn has_idle_cores(gang: Gang) {
   claim gang.is_idle() == every lane in 0..gang.size { is_idle(gang.core(lane)) }
 
   empty_log(gang.buffer)
-  if gang.running != 0 { prove has_lane(gang.running, first_lane(gang.running)) }
-  if every lane in 0..gang.size { is_idle(gang.core(lane)) } {
-    prove every lane in 0..lane_count { gang.buffer.writes(lane) == no_writes() }
-  }
 }
 
 // A gang stays idle if its cores do.

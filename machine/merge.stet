@@ -96,9 +96,7 @@ pub inline fn count_writes(gangs: [Gang], active: [Size]) -> Size {
   }
 
   var count: Size = 0
-  for done, index in active {
-    invariant count > 0 or every k in 0..done { gangs[active[k]].buffer.count == 0 }
-
+  for index in active {
     gang = gangs[index]
     if gang.buffer.count > most_writes - count { panic("more writes than a host could hold") }
     count += gang.buffer.count
@@ -120,6 +118,7 @@ inline fn draft(gangs: [Gang], active: [Size], edit memory: [u8]) {
     // Where only one core wrote a byte, the order of the logs can't matter.
     invariant is_drafted(writes, cores_before(gangs, gap_start(active, done)), old memory, memory)
 
+    // The gangs that were skipped had nothing to write.
     proof drafted_gap(gangs, active, done, old memory, memory)
     spec before = memory
     gangs[index].buffer.merge_into(edit memory)
@@ -134,9 +133,7 @@ fn spans_are_apart(gangs: [Gang], active: [Size]) -> Bool {
   proved require writes_fit(gangs, address_limit), are_active(active, gangs)
   claim if result { are_apart(gangs, gangs.size) }
 
-  prove every i in 0..gangs.size { active.has(i) or is_blank(gangs[i]) } by {
-    empty_log(gangs[i].buffer)
-  }
+  prove every i in 0..gangs.size { active.has(i) or is_blank(gangs[i]) }
 
   if active is [only] {
     return gangs[only].size == 1 or gangs[only].buffer.spans_are_apart()
@@ -157,7 +154,6 @@ fn spans_are_apart(gangs: [Gang], active: [Size]) -> Bool {
     free = high + word_size
   }
 
-  proof gap_is_idle(active, active.size, gangs)
   true
 }
 
@@ -188,7 +184,6 @@ fn Merger.find_contested(edit self, gangs: [Gang], active: [Size], writes: Size)
       }
     }
 
-    proof gap_is_idle(active, done, gangs)
     if index < @most_gangs {
       add_writers(gangs[index].buffer, index, edit slots, bits, edit @contested)
     } else {

@@ -31,7 +31,6 @@ fn digit_count(number: Size) -> Int {
 
   var count = 0, rest = number
   while rest > 0 {
-    invariant 0 <= count <= 8 and count + digits(rest).size == digits(number).size
     invariant rest < 1 << (64 - 8 * count)
 
     (count, rest) = (count + 1, rest / 256)

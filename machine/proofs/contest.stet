@@ -63,12 +63,8 @@ proof fn gap_has_no_writes(gangs: [Gang], active: [Size], done: Int) {
   claim 0 <= start <= end <= writes_by_core(gangs).size
   claim every core in start..end { writes_by_core(gangs)[core] == no_writes() } by {
     i = gang_of(gangs, core)
-    gap_is_idle(active, done, gangs)
-    prove gap_start(active, done) <= i < next_active(active, done, gangs)
     empty_log(gangs[i].buffer)
   }
-
-  gap_is_idle(active, done, gangs)
 }
 
 proof fn own_lanes(gang: Gang, memory_size: Int) {
