@@ -1,7 +1,7 @@
 # Notes
 
 ## Open questions
-None.
+- Does rule 25 ask that the cores which are left run as fast as a machine of just that many? It's read as: a round's time is in step with the running cores, however many have stopped. But they keep their places, so 64 that are far apart can take about ten times as long as 64 neighbors, and a few neighbors on a large machine stay on one thread.
 
 ## Rules that must always hold
 1. Memory is byte for byte the same for any number of host threads, and so is the whole report.

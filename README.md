@@ -121,7 +121,7 @@ In assembly, LF, CR LF and a lone CR each end one line. A word that's a small `r
 A core faults if it divides by zero, leaves the program, or uses an address that's outside memory or isn't a multiple of the access's width. That stops only its own core, and doesn't end the run.
 
 ## Locks
-Each of these is a whole program. Put your own code before it, at its comments and in place of `halt`. Both need r0 to be zero and the lock's words to start at zero, and one lock can't be taken in both ways.
+Each of these is a whole program. Put your own code before it, on the lines that have only a comment, and in place of `halt`. Both need r0 to be zero and the lock's words to start at zero, and one lock can't be taken in both ways.
 
 ### A fair lock
 This lock is the two words at addresses 0 and 8. A core begins to wait by taking a ticket, and cores get the lock in that order, which within one round is from the lowest core. That holds at any allowance, whatever they do between tries, so long as they leave r2 and the lock's words alone. So no core starves while each holder releases it. A core can't give its ticket back, and one that stops with a ticket blocks all the later ones.
@@ -186,7 +186,7 @@ Checkpoints and standbys:
 - `follow` leaves the state and returns the report that the rules give, for any threads, and never takes more rounds than it was given.
 - `follow` refuses a segment as early or stale just when the rounds say so. It accepts one only if the configuration, the program and the past input match.
 - A machine that records keeps just the writes that it accepts or follows. A refused write or segment changes nothing, and `Machine.restore` and `Segment(…)` touch no existing machine.
-- No bytes, even forged ones, make `Machine.restore` or `Segment(…)` panic or hang, though a large one can use up the host's memory, within the limits given above. What they return is as safe to run or follow as any other.
+- No bytes, even forged ones, make `Machine.restore` or `Segment(…)` panic or hang, though large ones can use up the host's memory, as the next section says. What they return is as safe to run or follow as any other.
 
 Programs:
 - Decoding an encoded program gives that program.
@@ -229,7 +229,7 @@ These are rough figures from a noisy four-CPU virtual machine with AVX-512.
 
 bench/day.stet is a payment network's day: 4 million payments under locks on 16 cores, and then a racy pass of totals. That's 1.7 billion instructions in a million rounds. It takes 1.3 s, or 2.2 s with only AVX2, and it's the same with four threads as with one, because its rounds gain nothing from them. Its peak is 143 MB, of which about 130 MB is the pages of the machine's memory that it touches.
 
-bench/standby.stet records and follows that day, and either takes about 0.1 s longer than running it. Its segments come to 64 MB and its last checkpoint to 84 MB. Saving and restoring take 0.07 s each, and a digest 0.16 s. A digest hashes all of memory, even the zeros, at about 0.6 s for each GiB. `write` hashes its input at the same rate, plus about 65 ns a call, whether or not the machine records. Those figures are with the processor's SHA instructions.
+bench/standby.stet records and follows that day, and either takes about 0.1 s longer than running it. Its segments come to 64 MB and its last checkpoint to 84 MB. Saving takes 0.05 s, restoring 0.07 s, and a digest 0.16 s. A digest hashes all of memory, even the zeros, at about 0.6 s for each GiB. `write` hashes its input at the same rate, plus about 65 ns a call, whether or not the machine records. Those figures are with the processor's SHA instructions.
 
 bench/main.stet runs eight cores on 64 MiB. The table is in millions of instructions a second.
 
