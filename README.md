@@ -94,7 +94,7 @@ Besides the machine and the checkpoint's bytes, saving or restoring takes at mos
 
 A standby can follow a segment from any point that the primary passed through in it, including either end. Any other segment is refused: as `:early` if it starts at a later round than the standby's, as `:stale` if it ends at an earlier one, and otherwise as a `:mismatch`. To tell, every machine keeps a running hash of the writes that it has accepted. So two machines with one digest can't follow the same segments if their past input differs. To take over, a standby just writes and runs.
 
-Checkpoints, segments and digests are the same bytes on any host. Checkpoints and segments carry a version and checksums, and bad ones fail with an `InvalidBytes`: `:wrong_kind`, `:cut_short`, `:extended`, `:damaged` or `:unknown_version(n)`. The checkpoint of a program that uses the clock has the clock too, and is of version 2. The bytes aren't signed or encrypted, so send them over a channel that you trust.
+Checkpoints, segments and digests are the same bytes on any host. Checkpoints and segments carry a version and checksums, and bad ones fail with an `InvalidBytes`: `:wrong_kind`, `:cut_short`, `:extended`, `:damaged` or `:unknown_version(n)`. The checkpoint of a program that uses the clock has the clock too, and is of version 2. All other checkpoints, and all segments, are of version 1. The bytes aren't signed or encrypted, and a well-formed forgery is accepted, so send them over a channel that you trust.
 
 ## The instruction set
 Every core starts at instruction 0, with its 64-bit registers r0 to r255 at zero. Programs leave r0 at zero by convention. The program isn't in memory, so it can't change. `n` is a signed 32-bit number or a label, and is extended to 64 bits with its sign. instruction.stet has the eight-byte encoding, with `encode` and `decode`.
@@ -194,11 +194,11 @@ Programs:
 
 ## Where the proofs stop
 - They don't cover how long a call takes, or running out of the host's memory, which ends its process.
-  - A round's time and memory grow with `allowance` and the cores that are running, and each call takes a little time for every core. A round can take 100 bytes or more for each store, even if they're all to one address.
+  - A round's time and memory grow with `allowance` and the cores that are running, and each call takes a little time for every core. A round can take 100 bytes or more for each store, even if they're all to one address. So 10,000 cores that keep storing to one byte take about 5 GB at the default allowance.
   - Saving, restoring and reading a segment take the memory that's given under "A standby on another host".
 - They take the compiler's word that a parallel loop gives the results of a plain one, and that vector instructions do what its library says.
 - A segment's program and past input are compared by their hashes, so telling them apart rests on SHA-256. Nothing is proved about what a digest covers.
-- A checkpoint is refused if its rounds or its clock are past 2^62, which no real machine reaches.
+- A checkpoint is refused as damaged if its rounds or its clock are past 2^62, which no real machine reaches.
 - Two limits are checked at run time, and panic. A count of ticks or rounds has to fit in an Int, and that includes the clock and the totals of `waiting()` and `instructions()`. A round has to buffer fewer than 2^45 writes.
 - `registers(core)` and `status(core)` panic if the machine has no such core. An argument outside its type's range panics too, such as 0 cores, 0 threads or more than 2^56 rounds.
 
@@ -223,7 +223,7 @@ Programs:
 ## Speed
 Up to sixteen cores form a gang, which runs each instruction on all of them at once with vector instructions. So a program is fastest when its cores run the same code in the same rounds. A core that strays from the others runs alone, at about a billion instructions a second. Other host threads join in only for long rounds, since waking one takes longer than a short round does. The merge runs on one thread.
 
-A round skips the gangs whose cores have all stopped, so its time is in step with the cores that are left. Those keep their gangs, and cores that are far apart don't come to share one. Nor is a gang split among threads on a machine with sixteen cores or more for each thread.
+A round skips the gangs whose cores have all stopped, so its time is in step with the cores that are left. Those keep their gangs, which has two costs. Cores that are far apart don't come to share a gang, so 64 of them can take about ten times as long as 64 neighbors. And a gang isn't split among threads on a machine with sixteen cores or more for each thread, so a few neighbors that are left on a large machine stay on one thread.
 
 These are rough figures from a noisy four-CPU virtual machine with AVX-512.
 
