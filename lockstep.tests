@@ -141,6 +141,29 @@ test "faults are listed in order of core, and not of time" {
     == ["core 0: instruction 3 divides by zero", "core 1: instruction 3 divides by zero"]
 }
 
+test "every core's bad address is misaligned, although it's outside memory too" {
+  var machine = small_machine("ld64 r1, [r0 + 17]", 20)
+  report = machine.run(9)
+  expect report.rounds == 1 and report.ticks == 0
+  expect report.listed()
+    == List.filled_by(20, core => "core {core}: instruction 0 uses the misaligned address 17")
+}
+
+test "the first and last cores race and take turns, after all those between have halted" {
+  source = "core r1 / set r2, 39 / remu r3, r1, r2 / beq r3, r0, go / halt"
+    + " / go: fence / st8 r1, [r0] / xadd r4, r2, [r0 + 8] / halt"
+  var machine = small_machine(source, 40)
+  report = machine.run(9, each(1, 4))
+  expect report.outcome == :halted and report.rounds == 3 and report.ticks == 11
+  expect report.overlaps.map(found => "{found}")
+    == ["round 1: core 0 lost 1 byte at address 0 to core 39"]
+  expect machine.memory()[0] == 39 and machine.word(8) == 78
+  for core in [0, 39] {
+    expect machine.registers(core)[4] == u64(core)
+    expect report.times[core] == CoreTime { working: 8, waiting_for_merge: 1, waiting_for_turns: 2 }
+  }
+}
+
 test "an endless program stops after the rounds that it was given, and can carry on" {
   var machine = machine_for("addi r1, r1, 1\njmp 0", 1, 10)
   for rounds in [0, 3, 4] {

@@ -39,6 +39,29 @@ test "a fault that was listed before the save isn't listed again" {
   expect restored.run(2).faults.map(listed => listed.core) == [2]
 }
 
+test "a machine with no memory and no program is restored, and then faults" {
+  config = Config { ..usual, memory_size: 0 }
+  original = Machine([], config)
+  var restored = Machine.restore(original.save(), config)
+  expect restored.digest() == original.digest()
+  report = restored.run(9)
+  expect report.rounds == 1 and report.ticks == 0
+  expect report.faults.map(listed => "{listed}")
+    == [0, 1].map(core => "core {core}: instruction 0 is outside the program")
+}
+
+test "a machine whose cores had all stopped is restored, and still takes input" {
+  config = Config { ..usual, cores: 3, memory_size: 16 }
+  var original = machine_for("core r1 / beq r1, r0, 3 / divu r2, r1, r0 / halt", config)
+  expect original.run(9).faults.map(listed => listed.core) == [1, 2]
+  var restored = Machine.restore(original.save(), config)
+  report = restored.run(5)
+  expect report.rounds == 0 and report.ticks == 0 and report.faults == []
+  expect report.outcome is :faulted(1, fault) and "{fault}" == "instruction 2 divides by zero"
+  restored.write(0, [7])
+  expect restored.memory()[0] == 7
+}
+
 test "a checkpoint that's cut short, extended or changed is refused" {
   saved = after_a_round().save()
   expect Machine.restore(saved + [0], usual) fails InvalidBytes.extended

@@ -64,6 +64,13 @@ test "a restored machine's clock goes on from where it was saved" {
   expect restored.run(1).ticks == 3 and column(restored, 1) == [u64(3 * rounds)]
 }
 
+test "a checkpoint is of version 2 just if the program has a clock, even one that's never reached" {
+  (mnemonic, version) = each(("clock", u32(2)), ("cores", u32(1)))
+  var machine = machine_for("halt / {mnemonic} r1", config_for(1))
+  expect machine.run(9).outcome == :halted
+  expect machine.save().load_le32(8) == version
+}
+
 // Each core stamps its own word. Byte 0 says how long core 0 delays, so rounds differ in length.
 const stamper = "core r1 / shli r1, r1, 2 / top: clock r2 / st32 r2, [r1 + 4] / bne r1, r0, wait"
   + " / ld8 r3, [r0] / delay: addi r3, r3, -1 / bge r3, r0, delay / wait: fence / jmp top"

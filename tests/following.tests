@@ -107,6 +107,23 @@ test "another program, configuration or past input never matches" {
   expect total(after_writing([5], 3)) == 30
 }
 
+test "past input has to be the same writes, even where the digests are equal" {
+  new = machine_for("fence / jmp 0", Config { ..usual, cores: 1, memory_size: 16 })
+  var primary = copy new, in_pieces = copy new, with_nothing = copy new
+  primary.start_recording()
+  primary.write(0, [1, 2])
+  _ = primary.run(1)
+  segment = Segment(primary.take_segment())
+
+  in_pieces.write(0, [1])
+  in_pieces.write(1, [2])
+  _ = in_pieces.run(1)
+  expect in_pieces.digest() == primary.digest() and refusal(in_pieces, segment) == "mismatch"
+
+  with_nothing.write(0, [])
+  expect with_nothing.digest() == new.digest() and refusal(with_nothing, segment) == "mismatch"
+}
+
 test "a standby that made the primary's writes by itself matches" {
   var standby = after_writing([5], each(0, 1, 2))
   _ = catch_up(edit standby, segments().a)

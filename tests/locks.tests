@@ -121,6 +121,16 @@ test "four cores take the fair lock equally often" {
   expect counts[0] > 0 and counts[3] - counts[0] <= 1
 }
 
+test "a core that faults while it holds the fair lock blocks the later ones" {
+  source = fair_lock("", "core r6 / addi r6, r6, -1 / divu r6, r6, r6", "halt")
+  var machine = machine_for(source, Config { cores: 3, memory_size: 16, allowance: 100 })
+  report = machine.run(100)
+  expect report.faults is [listed] and listed.core == 1 and listed.fault.cause == :division_by_zero
+  expect machine.status(0) is :halted and machine.status(2) is :running
+  expect machine.registers(2)[2] == 2
+  expect machine.memory().load_le64(0) == 3 and machine.memory().load_le64(8) == 1
+}
+
 // What a core does to pass some time. How long a `spin` takes depends on the core.
 type Pause = spin(Few) | fence | update | store
 type Pauses = List<Pause> where it.size <= 3
