@@ -31,6 +31,7 @@ import ./machine/rules {
   pausing_changes_nothing, reads_clock, replays_on,
 }
 import ./machine/saved_core { SavedCore, put_cores, read_cores }
+import ./machine/scheduler { Scheduler }
 import ./machine/spans { Span, make_up, memory_from, put_memory, read_table, spans_of }
 import ./machine/status as stopping
 import ./machine/step { Step, are_steps_for, steps_for }
@@ -115,6 +116,7 @@ pub type Machine {
   program_hash: [u8; 32],
   padded_memory: List<u8>,
   crew: Crew,
+  scheduler: Scheduler = Scheduler(),
   merger: Merger = Merger(),
   named_registers: List<u8>,
   core_registers: List<[u64; 256]>,
@@ -396,6 +398,7 @@ inline fn Machine.run_with(
     ticks_before = ticks
     run_round(
       edit @crew,
+      edit @scheduler,
       edit @merger,
       edit @padded_memory,
       edit overlaps,

@@ -1,5 +1,5 @@
 import ./assembler { assemble }
-import ./machine/crew { first_slice }
+import ./machine/scheduler { first_slice }
 
 fn machine_for(source: Str, cores: Count, allowance: Count = 100) -> Machine {
   Machine(assemble(source), Config { cores, memory_size: 256, allowance })

@@ -1,13 +1,9 @@
-// Shares the cores out among gangs, and the gangs among host threads. It changes only the speed.
-//
-// Handing work to another thread takes microseconds, and a whole round often takes less. So the
-// cores start in full gangs on the caller's thread, and spread out only for long rounds.
+// A machine's cores, shared out among gangs. How they're shared out changes only the speed.
 
 part proofs/shares
 
 import parallel
 
-import ./convoy { break_even }
 import ./gang { Gang, GangSize, Shared, counts_turns }
 import ./layout {
   are_active, are_valid, cores_before, cores_of, follows, found_by_division, gang_of,
@@ -24,39 +20,11 @@ import ./status { CoreFault, Fault, Status }
 import ./step { Step, are_steps_for, register }
 import ./timing { CoreTime, Times, as_time }
 
-// The effort that's worth other threads, in instructions on one core at a time.
-const long_round = 20_000
-
-// A round that may be short runs this far on the caller's thread, and then in ever longer slices.
-pub const first_slice = 1024
-const slice_growth = 16
-
-// Small gangs can't tell how well the cores would run together, so full ones get another try this
-// often. Regrouping moves the stopped cores as well, so it's rarer by the share of idle gangs.
-const rounds_between_tries = 256
-
-// Gangs are made smaller only until there are this many, since each has room for sixteen cores.
-const most_small_gangs = 64
-
-// A package can't ask how many threads are free, so it's a guess for a caller who gives no limit.
-const usual_threads = 4
-
 // All the gangs but the last have the same size. `active` has the indexes of those that aren't
-// idle, so that a round can skip stopped cores. `expected` is the last round's effort, and
-// `turns_spread` adds up the active gangs of each round since they were made small.
-pub type Crew {
-  pub readonly cores: Size,
-  pub gangs: List<Gang>,
-  pub readonly active: List<Size>,
-  expected: Effort = Effort {},
-  turns_spread: Int = 0,
-}
+// idle, so that a round can skip stopped cores.
+pub type Crew { pub readonly cores: Size, pub gangs: List<Gang>, pub readonly active: List<Size> }
 
 pub type Threads = Size where it >= 1
-
-// The host's work for a round. The part `by_gang` is the same however few cores a gang has.
-// It's only an estimate, which changes no result, so its arithmetic wraps.
-type Effort { by_core: Int = 0, by_gang: Int = 0 }
 
 pub spec fn Crew.is_valid(self) -> Bool {
   are_valid(@gangs, @cores) and are_active(@active, @gangs)
@@ -69,6 +37,14 @@ pub spec fn Crew.states(self) -> List<Core> {
 
 pub spec fn Crew.times(self) -> List<Time> {
   if @is_valid() { times_of(@gangs) } else { [] }
+}
+
+// Whether no core has lost anything that it had done, or its buffered writes.
+pub spec fn Crew.is_regrouping_of(self, before: Crew) -> Bool {
+  @is_valid()
+    and @cores == before.cores
+    and @states() == before.states()
+    and @times() == before.times()
 }
 
 pub fn Crew.new(cores: Size) -> Crew {
@@ -137,63 +113,12 @@ fn active_among(gangs: [Gang]) -> List<Size> {
   active
 }
 
-// Runs every core to the end of its round, on at most `max_threads` threads if that's given.
-pub inline fn Crew.run(edit self, shared: Shared, allowance: Size, max_threads: Threads?) {
-  spec world = shared.world()
-  spec start = (old self).states()
-  proved require @is_valid(), shared.is_valid(), every core in start { core.used == 0 }
-
-  // Nothing here depends on the threads, or on how the cores are shared out.
-  claim @is_valid() and @cores == old @cores and @times() == (old self).times()
-  claim @states() == run_all(start, world, allowance)
-
-  if max_threads == 1 or @cores == 1 {
-    if @cores > 1 { @regroup(lane_count) }
-    @run_gangs(shared, allowance, none)
-    return
-  }
-
-  var limit = 0
-  while limit < allowance and (limit == 0 or @is_any_ready()) {
-    invariant 0 <= limit <= allowance and @is_valid() and @cores == old @cores
-    invariant @states() == run_all(start, world, limit) and @times() == (old self).times()
-    decreases allowance - limit
-
-    done = limit
-    limit = min(allowance, max(first_slice, done * slice_growth))
-    if done > 0 { @expected = @effort(limit / done) }
-    if @wants_small_gangs(max_threads) {
-      @regroup(min(@cores.ceil_div(min(max_threads else lane_count, most_small_gangs)), lane_count))
-    }
-
-    if @active.size > 1 and max(@expected.by_core, 0) +% @expected.by_gang >= long_round {
-      limit = min(allowance, max(limit, first_slice * slice_growth))
-      @run_gangs(shared, limit, max_threads else @active.size)
-    } else {
-      @run_gangs(shared, limit, none)
-    }
-
-    proof all_carry_on(start, world, done, limit)
-  }
-
-  proof if limit < allowance {
-    none_is_ready(@gangs, @states(), @times())
-    all_finished(@states(), world, allowance)
-    all_carry_on(start, world, limit, allowance)
-  }
-
-  @expected = @effort(1)
-  if @gangs[0].size == min(@cores, lane_count) { return }
-  @turns_spread +%= @active.size
-  if @turns_spread / @gangs.size >= rounds_between_tries {
-    @regroup(lane_count)
-    (@expected, @turns_spread) = (Effort {}, 0)
-  }
-}
-
-inline fn Crew.is_any_ready(self) -> Bool {
+// Whether any core would go on in this round, if its allowance let it.
+pub inline fn Crew.is_any_ready(self) -> Bool {
   proved require @is_valid()
-  claim result or every gang in @gangs { gang.ready() == 0 }
+  claim result or every core in @states() { not core.is_ready() } by {
+    if not result { none_is_ready(@gangs, @states(), @times()) }
+  }
 
   for index in @active {
     if @gangs[index].ready() != 0 { return true }
@@ -202,14 +127,9 @@ inline fn Crew.is_any_ready(self) -> Bool {
   false
 }
 
-// With a thread for every core or two, threads are faster than vector instructions too.
-inline fn Crew.wants_small_gangs(self, max_threads: Threads?) -> Bool {
-  are_few = @cores < break_even * (max_threads else usual_threads)
-  @expected.by_core +% (if are_few { @expected.by_gang } else { 0 }) >= long_round
-}
-
-// Runs the gangs on this many threads, or else on the caller's.
-inline fn Crew.run_gangs(edit self, shared: Shared, allowance: Size, threads: Threads?) {
+// Runs each core until it has used `allowance` in this round, or can't go on. It uses this many
+// threads, or else the caller's. Another call with a larger allowance carries on.
+pub inline fn Crew.run(edit self, shared: Shared, allowance: Size, threads: Threads?) {
   proved require @is_valid(), shared.is_valid(), every core in @states() { core.used <= allowance }
   proved require threads is none or @active.size > 0
   claim @is_valid() and @cores == old @cores and @times() == (old self).times()
@@ -345,25 +265,10 @@ fn active_between(active: [Size], start: Int, end: Int) -> [Size] {
   later[..later.partition_point(index => index < end)]
 }
 
-// The effort of this round so far, times `factor`.
-inline fn Crew.effort(self, factor: Int) -> Effort {
-  var effort = Effort {}
-  for index in @active {
-    gang = @gangs[index]
-    effort.by_core +%= factor *% gang.effort_by_core()
-    effort.by_gang +%= factor *% gang.effort_by_gang()
-  }
-
-  effort
-}
-
-// This works even in the middle of a round.
-inline fn Crew.regroup(edit self, size: GangSize) {
+// Moves the cores to gangs of this size. It works even in the middle of a round.
+pub inline fn Crew.regroup(edit self, size: GangSize) {
   proved require @is_valid()
-
-  // No core loses anything that it has done, or its buffered writes.
-  claim @is_valid() and @cores == old @cores
-  claim @states() == (old self).states() and @times() == (old self).times()
+  claim @is_regrouping_of(old self)
 
   if min(size, @cores) != @gangs[0].size {
     @gangs = regrouped(@gangs, @cores, size)

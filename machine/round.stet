@@ -7,6 +7,7 @@ import ./layout { ready_to_merge, same_cores, still_active }
 import ./merge { Merger }
 import ./overlap { Overlap, as_losses }
 import ./rules { Queue, Run, all_are_between_rounds, all_are_sound, stays_accounted_for }
+import ./scheduler { Scheduler }
 import ./step { Step, are_steps_for }
 import ./timing { add_ticks }
 import ./write { is_memory }
@@ -26,6 +27,7 @@ pub spec fn have_reached(run: Run, crew: Crew, memory: [u8], overlaps: [Overlap]
 // Adds the round's length to `ticks`.
 pub inline fn run_round(
   edit crew: Crew,
+  edit scheduler: Scheduler,
   edit merger: Merger,
   edit memory: [u8],
   edit overlaps: List<Overlap>,
@@ -49,7 +51,7 @@ pub inline fn run_round(
   instructions: ProofOnly<List<Instruction>> = proof_only(world.program)
   shared = Shared { program, memory, memory_size, core_count: crew.cores, clock, instructions }
   prove shared.world() == world
-  crew.run(shared, allowance, max_threads)
+  scheduler.run(edit crew, shared, allowance, max_threads)
 
   spec (cores, gangs) = (crew.states(), crew.gangs)
   proof all_are_sound(run.state.cores, world, allowance)
