@@ -137,46 +137,24 @@ pub inline fn Crew.run(edit self, shared: Shared, allowance: Size, threads: Thre
 
   spec (cores, times) = (@states(), @times())
   if threads is some(count) {
-    // Equal shares are quicker to hand out, and are fair enough if few gangs are idle.
+    // Finding each thread's active gangs can make a round half as long again. So it's only done
+    // when so many are idle that equal shares of the whole list would be unfair.
     if 4 * @active.size > 3 * @gangs.size {
-      run_on_threads(edit @gangs, shared, allowance, count)
+      share_all(edit @gangs, shared, allowance, count)
     } else {
-      run_active_on_threads(edit @gangs, @active, shared, allowance, count)
+      share_active(edit @gangs, @active, shared, allowance, count)
     }
   } else {
     run_active(edit @gangs, 0, @active, shared, allowance)
   }
 
-  proof idle_have_run(@gangs, old @gangs, @active, shared.world(), allowance)
   proof all_have_run(@gangs, old @gangs, cores, times, shared.world(), allowance)
   proof only_cores(@gangs, run_all(cores, shared.world(), allowance), times)
   proof still_active(@active, @gangs, old @gangs)
 }
 
-inline fn run_each(edit gangs: [Gang], shared: Shared, allowance: Size) {
-  proved require shared.is_valid(), can_run(gangs, allowance)
-  claim have_run(gangs, old gangs, shared.world(), allowance)
-
-  for done, edit gang in gangs {
-    invariant are_run_up_to(done, gangs, old gangs, shared.world(), allowance)
-
-    gang.run(shared, allowance)
-  }
-}
-
-fn run_on_threads(edit gangs: [Gang], shared: Shared, allowance: Size, threads: Threads) {
-  require gangs.size > 0
-  proved require shared.is_valid(), can_run(gangs, allowance)
-  claim have_run(gangs, old gangs, shared.world(), allowance)
-
-  gangs.parallel_chunks(gangs.size.ceil_div(threads), (start, edit share) => {
-    // No other thread has touched this share, whichever of them starts first.
-    prove every i in 0..share.size { identical(share[i], (old gangs)[start + i]) }
-    run_each(edit share, shared, allowance)
-  })
-}
-
-// `gangs` is the part of the crew's list from index `start` on.
+// `gangs` is the part of the crew's list from index `start` on, and `active` is that part's. An
+// idle gang has run as the rules say by doing nothing.
 inline fn run_active(
   edit gangs: [Gang],
   start: Size,
@@ -184,24 +162,40 @@ inline fn run_active(
   shared: Shared,
   allowance: Size,
 ) {
-  proved require shared.is_valid(), can_run(gangs, allowance), is_ascending(active)
-  proved require start + gangs.size <= 1 << 56
-  proved require every index in active { start <= index < start + gangs.size }
-  claim gangs.size == (old gangs).size and every i in 0..gangs.size {
-    has_run_if(active.has(start + i), gangs[i], (old gangs)[i], shared.world(), allowance)
-  }
+  proved require shared.is_valid(), can_run(gangs, allowance), are_active_from(start, active, gangs)
+  claim have_run(gangs, old gangs, shared.world(), allowance)
 
   for done, index in active {
-    invariant gangs.size == (old gangs).size and every i in 0..gangs.size {
-      has_run_if(active[..done].has(start + i), gangs[i], (old gangs)[i], shared.world(), allowance)
-    }
+    spec reached = if done < active.size { active[done] - start } else { gangs.size }
+
+    invariant are_run_up_to(reached, gangs, old gangs, shared.world(), allowance)
 
     gangs[index - start].run(shared, allowance)
   }
 }
 
+// Each thread gets an equal number of the gangs, idle or not.
+fn share_all(edit gangs: [Gang], shared: Shared, allowance: Size, threads: Threads) {
+  require gangs.size > 0
+  proved require shared.is_valid(), can_run(gangs, allowance)
+  claim have_run(gangs, old gangs, shared.world(), allowance)
+
+  gangs.parallel_chunks(gangs.size.ceil_div(threads), (start, edit share) => {
+    invariant are_run_up_to(start, gangs, old gangs, shared.world(), allowance)
+
+    // No other thread has touched this share, whichever of them starts first.
+    prove every i in 0..share.size { identical(share[i], (old gangs)[start + i]) }
+    spec before = share
+    for done, edit gang in share {
+      invariant are_run_up_to(done, share, before, shared.world(), allowance)
+
+      gang.run(shared, allowance)
+    }
+  })
+}
+
 // Each thread gets an equal number of the active gangs, wherever in the list they are.
-fn run_active_on_threads(
+fn share_active(
   edit gangs: [Gang],
   active: [Size],
   shared: Shared,
@@ -210,37 +204,22 @@ fn run_active_on_threads(
 ) {
   require active.size > 0
   proved require shared.is_valid(), can_run(gangs, allowance), are_active(active, gangs)
-  claim gangs.size == (old gangs).size and every i in 0..gangs.size {
-    has_run_if(active.has(i), gangs[i], (old gangs)[i], shared.world(), allowance)
-  }
+  claim have_run(gangs, old gangs, shared.world(), allowance)
 
-  size = active.size.ceil_div(threads)
-  bounds = bounds_for(active, size)
+  bounds = bounds_for(active, active.size.ceil_div(threads))
   parallel.parts(edit gangs, bounds, (k, edit share) => {
-    invariant gangs.size == (old gangs).size and every i in 0..gangs.size {
-      has_run_if(
-        i < bounds[k] and active.has(i),
-        gangs[i],
-        (old gangs)[i],
-        shared.world(),
-        allowance,
-      )
-    }
+    invariant are_run_up_to(bounds[k], gangs, old gangs, shared.world(), allowance)
 
     // The shares don't overlap, so this one is still as it was.
     prove every i in 0..share.size { identical(share[i], (old gangs)[bounds[k] + i]) }
-    run_active(
-      edit share,
-      bounds[k],
-      active_between(active, bounds[k], bounds[k + 1]),
-      shared,
-      allowance,
-    )
+    own = active_between(active, bounds[k], bounds[k + 1])
+    run_active(edit share, bounds[k], own, shared, allowance)
   })
 }
 
-// Where each share starts if it's to have `size` active gangs, and then where the last one ends.
-fn bounds_for(active: [Size], size: Threads) -> List<Int> {
+// Where each share starts if it's to have this many active gangs, and then where the last one ends.
+fn bounds_for(active: [Size], share_size: Size) -> List<Int> {
+  require share_size > 0
   proved require active.size > 0, is_ascending(active)
   claim result.size >= 2
     and result[0] == active[0]
@@ -249,7 +228,7 @@ fn bounds_for(active: [Size], size: Threads) -> List<Int> {
     every j in 0..=k { 0 <= result[j] <= result[k] }
   }
 
-  var bounds = List.filled_by(active.size.ceil_div(size), k => Int(active[k * size]))
+  var bounds = List.filled_by(active.size.ceil_div(share_size), k => Int(active[k * share_size]))
   bounds.push(active[active.size - 1] + 1)
   bounds
 }

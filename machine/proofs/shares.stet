@@ -28,6 +28,15 @@ spec fn can_run(gangs: [Gang], allowance: Int) -> Bool {
   every i in 0..gangs.size { gangs[i].is_valid() and gangs[i].longest <= allowance }
 }
 
+// The same as `are_active`, for the part of the crew's list from index `start` on.
+spec fn are_active_from(start: Int, active: [Size], gangs: [Gang]) -> Bool {
+  is_ascending(active)
+    and (every k in 0..active.size { start <= active[k] < start + gangs.size })
+    and every i in 0..gangs.size {
+      (any k in 0..active.size { active[k] == start + i }) or gangs[i].is_idle()
+    }
+}
+
 proof fn none_is_ready(gangs: [Gang], cores: [Core], times: [Time]) {
   require stand_for(gangs, cores, times), every gang in gangs { gang.ready() == 0 }
   claim every id in 0..cores.size { not cores[id].is_ready() } by {
@@ -110,30 +119,6 @@ spec fn are_marked_up_to(done: Int, marks: [Bool], before: [Core], cores: [Core]
   marks.size == before.size == cores.size and every id in 0..cores.size {
     marks[id] == ((if id < done { cores[id] } else { before[id] }).status is :faulted(_))
   }
-}
-
-spec fn has_run_if(is_run: Bool, gang: Gang, before: Gang, world: World, allowance: Int) -> Bool {
-  if is_run {
-    gang.is_valid() and gang.has_run_from(before, world, allowance)
-  } else {
-    identical(gang, before)
-  }
-}
-
-// An idle gang has run as the rules say, by doing nothing.
-proof fn idle_have_run(
-  gangs: [Gang],
-  before: [Gang],
-  active: [Size],
-  world: World,
-  allowance: Size,
-) {
-  require are_active(active, before), can_run(before, allowance), gangs.size == before.size
-  require have_run(gangs, before, world, allowance) or every i in 0..gangs.size {
-    has_run_if(active.has(i), gangs[i], before[i], world, allowance)
-  }
-
-  claim have_run(gangs, before, world, allowance)
 }
 
 // The idle gangs before the next active one add nothing to a round's length.
