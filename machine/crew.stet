@@ -7,7 +7,7 @@ part crew/restoring, crew/running, crew/ending, crew/reading, proofs/shares, pro
 import parallel
 
 import ./gang { Gang, GangSize, Shared, counts_turns }
-import ./layout {
+import ./proofs/layout {
   are_active, are_valid, cores_before, cores_of, follows, found_by_division, gang_of,
   gap_has_stopped, gap_start, has_idle_cores, have_places_of, holds, is_ascending, is_divided,
   is_idle, next_active, only_cores, stand_for, still_active, still_divided, times_of,

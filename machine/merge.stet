@@ -6,7 +6,7 @@
 part proofs/contest
 
 import ./gang { Gang }
-import ./layout {
+import ./proofs/layout {
   are_active, are_in_order, cores_before, follows, gang_of, gap_is_idle, gap_start, next_active,
   writes_by_core, writes_fit,
 }

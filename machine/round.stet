@@ -3,7 +3,7 @@
 import ../instruction { Instruction }
 import ./crew { Crew, Threads }
 import ./gang { Shared }
-import ./layout { ready_to_merge, same_cores, still_active }
+import ./proofs/layout { ready_to_merge, same_cores, still_active }
 import ./merge { Merger }
 import ./overlap { Overlap, as_losses }
 import ./rules { Queue, Run, all_are_between_rounds, all_are_sound, stays_accounted_for }

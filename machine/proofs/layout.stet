@@ -1,9 +1,9 @@
 // How a list of gangs stands for the machine's cores, for the claims about them all.
 
-import ./gang { Gang, GangSize }
-import ./row { lane_count }
-import ./rules { Core, Time, Writes, address_limit, new_core, no_writes, writes_of }
-import ./write_buffer { empty_log }
+import ../gang { Gang, GangSize }
+import ../row { lane_count }
+import ../rules { Core, Time, Writes, address_limit, new_core, no_writes, writes_of }
+import ../write_buffer { empty_log }
 
 // Each gang's cores follow those of the one before.
 pub spec fn are_in_order(gangs: [Gang]) -> Bool {
