@@ -133,7 +133,7 @@ pub type Machine {
     kept.is_sound(@rounds_run, @config.memory_size)
       and kept.history.with_all(kept.inputs) == @history
   }
-  claim @crew.is_valid() and @crew.cores == @config.cores
+  claim @crew.cores == @config.cores
   claim @crew.times() == @crew.states().map(_ => Time {})
   claim marks_faults(@is_fault_listed, @crew.states())
   claim every core in @crew.states() { core.is_between_rounds(@instructions) }

@@ -10,7 +10,7 @@ import ./gang { Gang, GangSize, Shared, counts_turns }
 import ./proofs/layout {
   are_active, are_valid, cores_before, cores_of, follows, found_by_division, gang_of,
   gap_has_stopped, gap_start, has_idle_cores, have_places_of, holds, is_ascending, is_divided,
-  is_idle, next_active, only_cores, stand_for, still_active, still_divided, times_of,
+  is_idle, next_active, only_cores, same_cores, stand_for, still_active, still_divided, times_of,
 }
 import ./row { Lane, first_lane, has_lane, lane_count }
 import ./rules {
@@ -24,34 +24,36 @@ import ./timing { CoreTime, Times, as_time }
 
 // All the gangs but the last have the same size. `active` has the indexes of those that aren't
 // idle, so that a round can skip stopped cores.
-pub type Crew { pub readonly cores: Size, pub gangs: List<Gang>, pub readonly active: List<Size> }
+pub type Crew {
+  pub readonly cores: Size,
+  pub readonly gangs: List<Gang>,
+  pub readonly active: List<Size>,
+}
+  claim are_valid(@gangs, @cores) and are_active(@active, @gangs)
 
 pub type Threads = Size where it >= 1
 
-pub spec fn Crew.is_valid(self) -> Bool {
-  are_valid(@gangs, @cores) and are_active(@active, @gangs)
-}
-
 // Each core's state, whichever gang it's in.
-pub spec fn Crew.states(self) -> List<Core> {
-  if @is_valid() { cores_of(@gangs) } else { [] }
-}
+pub spec fn Crew.states(self) -> List<Core> { cores_of(@gangs) }
 
-pub spec fn Crew.times(self) -> List<Time> {
-  if @is_valid() { times_of(@gangs) } else { [] }
-}
+pub spec fn Crew.times(self) -> List<Time> { times_of(@gangs) }
 
 // Whether no core has lost anything that it had done, or its buffered writes.
 pub spec fn Crew.is_regrouping_of(self, before: Crew) -> Bool {
-  @is_valid()
-    and @cores == before.cores
-    and @states() == before.states()
-    and @times() == before.times()
+  @cores == before.cores and @states() == before.states() and @times() == before.times()
+}
+
+// Whether it differs from `before` only in how its gangs' buffers keep the same writes.
+pub spec fn Crew.is_like(self, before: Crew) -> Bool {
+  @is_regrouping_of(before)
+    and @active == before.active
+    and @gangs.size == before.gangs.size
+    and every i in 0..@gangs.size { @gangs[i].is_like(before.gangs[i]) }
 }
 
 pub fn Crew.new(cores: Size) -> Crew {
   require cores > 0
-  claim result.is_valid() and result.cores == cores
+  claim result.cores == cores
   claim result.states() == range_list(0, cores).map(_ => new_core())
   claim result.times() == range_list(0, cores).map(_ => Time {})
 
@@ -61,6 +63,14 @@ pub fn Crew.new(cores: Size) -> Crew {
     range_list(0, cores).map(_ => new_core()),
     range_list(0, cores).map(_ => Time {}),
   )
+  Crew.of(gangs, cores)
+}
+
+// The crew of gangs that have these cores between them.
+pub inline fn Crew.of(take gangs: List<Gang>, cores: Size) -> Crew {
+  proved require are_valid(gangs, cores)
+  claim result.cores == cores and identical(result.gangs, old gangs)
+
   Crew { cores, active: active_among(gangs), gangs }
 }
 
@@ -87,13 +97,9 @@ fn active_among(gangs: [Gang]) -> List<Size> {
 
 // Moves the cores to gangs of this size. It works even in the middle of a round.
 pub inline fn Crew.regroup(edit self, size: GangSize) {
-  proved require @is_valid()
   claim @is_regrouping_of(old self)
 
-  if min(size, @cores) != @gangs[0].size {
-    @gangs = regrouped(@gangs, @cores, size)
-    @active = active_among(@gangs)
-  }
+  if min(size, @cores) != @gangs[0].size { self = Crew.of(regrouped(@gangs, @cores, size), @cores) }
 }
 
 fn regrouped(before: [Gang], cores: Size, size: GangSize) -> List<Gang> {
@@ -131,4 +137,14 @@ fn gather(edit gang: Gang, before: [Gang], cores: ProofOnly<Int>) {
     proof found_by_division(before, cores, core)
     gang.adopt(lane, before[core / size], core % size)
   }
+}
+
+// Leaves one write in a gang's log for each word that each of its cores wrote.
+pub inline fn Crew.combine_writes(edit self, index: Size) {
+  require index < @gangs.size
+  claim @is_like(old self) and @gangs[index].buffer.is_combined()
+
+  @gangs[index].buffer.combine()
+  proof same_cores(@gangs, old @gangs, @cores)
+  proof still_active(@active, @gangs, old @gangs)
 }

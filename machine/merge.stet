@@ -5,6 +5,7 @@
 
 part proofs/contest
 
+import ./crew { Crew }
 import ./gang { Gang }
 import ./proofs/layout {
   are_active, are_in_order, cores_before, follows, gang_of, gap_is_idle, gap_start, next_active,
@@ -36,18 +37,15 @@ pub type Merger {
 
 pub fn Merger.new() -> Merger { Merger {} }
 
-// Only the gangs whose indexes are in `active` have written anything.
 pub fn Merger.merge(
   edit self,
-  edit gangs: [Gang],
-  active: [Size],
+  edit crew: Crew,
   edit memory: [u8],
   round: Int,
   edit overlaps: List<Overlap>,
 ) {
-  spec writes = writes_by_core(old gangs)
-  proved require are_in_order(gangs), writes_fit(gangs, memory.size), is_memory(memory)
-  proved require are_active(active, gangs)
+  spec writes = writes_by_core(old crew.gangs)
+  proved require writes_fit(crew.gangs, memory.size), is_memory(memory)
 
   // Each byte comes from the highest core that wrote it, or else stays as it was.
   claim memory == merged(writes, old memory)
@@ -58,46 +56,45 @@ pub fn Merger.merge(
   claim as_losses(overlaps) == as_losses(old overlaps) + losses_in(writes, round)
 
   // The gangs stay as they were.
-  claim every i in 0..gangs.size { gangs[i].is_like((old gangs)[i]) }
+  claim crew.is_like(old crew)
 
-  count = count_writes(gangs, active)
+  count = count_writes(crew)
   if count == 0 {
-    proof nothing_written(gangs)
+    proof nothing_written(crew.gangs)
     return
   }
 
-  draft(gangs, active, edit memory)
-  if spans_are_apart(gangs, active) {
-    proof no_race(gangs)
+  draft(crew, edit memory)
+  if spans_are_apart(crew) {
+    proof no_race(crew.gangs)
     return
   }
 
-  @find_contested(gangs, active, count)
+  @find_contested(crew, count)
   if @contested.is_empty() {
     proof no_losses(writes, round)
     return
   }
 
-  rivals = rivals_for(@contested, edit gangs, active, proof_only(memory.size))
+  rivals = rivals_for(@contested, edit crew, proof_only(memory.size))
   overlaps.append(settle(rivals, edit memory, round, proof_only(writes)))
 }
 
-pub inline fn count_writes(gangs: [Gang], active: [Size]) -> Size {
-  proved require are_active(active, gangs)
-  claim result == active.sum(index => gangs.get(index)?.buffer.count else 0)
+pub inline fn count_writes(crew: Crew) -> Size {
+  claim result == crew.active.sum(index => crew.gangs.get(index)?.buffer.count else 0)
     and result <= most_writes
   claim if result == 0 {
-    every gang in gangs { gang.buffer.count == 0 }
+    every gang in crew.gangs { gang.buffer.count == 0 }
   }
 
   // A loop takes longer to set up than the usual case does.
-  if active is [only] and gangs[only].buffer.count <= most_writes {
-    return gangs[only].buffer.count
+  if crew.active is [only] and crew.gangs[only].buffer.count <= most_writes {
+    return crew.gangs[only].buffer.count
   }
 
   var count: Size = 0
-  for index in active {
-    gang = gangs[index]
+  for index in crew.active {
+    gang = crew.gangs[index]
     if gang.buffer.count > most_writes - count { panic("more writes than a host could hold") }
     count += gang.buffer.count
   }
@@ -106,48 +103,52 @@ pub inline fn count_writes(gangs: [Gang], active: [Size]) -> Size {
 }
 
 // Writes every log to memory.
-inline fn draft(gangs: [Gang], active: [Size], edit memory: [u8]) {
-  proved require are_in_order(gangs), writes_fit(gangs, memory.size), is_memory(memory)
-  proved require are_active(active, gangs)
-  spec writes = writes_by_core(gangs)
+inline fn draft(crew: Crew, edit memory: [u8]) {
+  proved require writes_fit(crew.gangs, memory.size), is_memory(memory)
+  spec writes = writes_by_core(crew.gangs)
   claim every at in 0..memory.size {
     runner_up(writes, at) >= 0 or memory[at] == (winning_byte(writes, at) else (old memory)[at])
   }
 
-  for done, index in active {
+  for done, index in crew.active {
     // Where only one core wrote a byte, the order of the logs can't matter.
-    invariant is_drafted(writes, cores_before(gangs, gap_start(active, done)), old memory, memory)
+    invariant is_drafted(
+      writes,
+      cores_before(crew.gangs, gap_start(crew.active, done)),
+      old memory,
+      memory,
+    )
 
     // The gangs that were skipped had nothing to write.
-    proof drafted_gap(gangs, active, done, old memory, memory)
+    proof drafted_gap(crew.gangs, crew.active, done, old memory, memory)
     spec before = memory
-    gangs[index].buffer.merge_into(edit memory)
-    proof drafted_one(gangs, index, old memory, before, memory)
+    crew.gangs[index].buffer.merge_into(edit memory)
+    proof drafted_one(crew.gangs, index, old memory, before, memory)
   }
 
-  proof drafted_gap(gangs, active, active.size, old memory, memory)
+  proof drafted_gap(crew.gangs, crew.active, crew.active.size, old memory, memory)
 }
 
 // A quick test, which passes when each core has kept to a part of memory of its own.
-fn spans_are_apart(gangs: [Gang], active: [Size]) -> Bool {
-  proved require writes_fit(gangs, address_limit), are_active(active, gangs)
-  claim if result { are_apart(gangs, gangs.size) }
+fn spans_are_apart(crew: Crew) -> Bool {
+  proved require writes_fit(crew.gangs, address_limit)
+  claim if result { are_apart(crew.gangs, crew.gangs.size) }
 
-  prove every i in 0..gangs.size { active.has(i) or is_blank(gangs[i]) }
+  prove every i in 0..crew.gangs.size { crew.active.has(i) or is_blank(crew.gangs[i]) }
 
-  if active is [only] {
-    return gangs[only].size == 1 or gangs[only].buffer.spans_are_apart()
+  if crew.active is [only] {
+    return crew.gangs[only].size == 1 or crew.gangs[only].buffer.spans_are_apart()
   }
 
   var free = u64(0)
-  for done, index in active {
-    invariant are_apart(gangs, gap_start(active, done))
-    invariant every i in 0..gap_start(active, done) {
-      every at in 0..address_limit { at < Int(free) or not has_written(gangs[i], at) }
+  for done, index in crew.active {
+    invariant are_apart(crew.gangs, gap_start(crew.active, done))
+    invariant every i in 0..gap_start(crew.active, done) {
+      every at in 0..address_limit { at < Int(free) or not has_written(crew.gangs[i], at) }
     }
 
-    proof gap_is_idle(active, done, gangs)
-    gang = gangs[index]
+    proof gap_is_idle(crew.active, done, crew.gangs)
+    gang = crew.gangs[index]
     if gang.buffer.count == 0 { continue }
     (low, high) = gang.buffer.span()
     if low < free or not gang.buffer.spans_are_apart() { return false }
@@ -165,34 +166,33 @@ const word_bits: u64 = (1 << gang_shift) - 256
 
 // Lists the address of each word that several cores wrote, maybe more than once, and of any for
 // which `writers` is too crowded.
-fn Merger.find_contested(edit self, gangs: [Gang], active: [Size], writes: Size) {
+fn Merger.find_contested(edit self, crew: Crew, writes: Size) {
   require writes <= most_writes
-  proved require are_in_order(gangs), are_active(active, gangs)
-  claim has_races(@contested, writes_by_core(gangs))
+  claim has_races(@contested, writes_by_core(crew.gangs))
 
   @contested.clear()
   bits = slot_bits_for(writes)
   @writers.grow_to(1 << bits, 0)
   edit slots = @writers[..1 << bits]
   slots.fill(0)
-  for done, index in active {
-    invariant every i in 0..gap_start(active, done) {
+  for done, index in crew.active {
+    invariant every i in 0..gap_start(crew.active, done) {
       if i < @most_gangs {
-        has_noted(slots, bits, @contested, i, gangs[i].buffer)
+        has_noted(slots, bits, @contested, i, crew.gangs[i].buffer)
       } else {
-        has_contested(@contested, gangs[i].buffer)
+        has_contested(@contested, crew.gangs[i].buffer)
       }
     }
 
     if index < @most_gangs {
-      add_writers(gangs[index].buffer, index, edit slots, bits, edit @contested)
+      add_writers(crew.gangs[index].buffer, index, edit slots, bits, edit @contested)
     } else {
-      contest_all(gangs[index].buffer, edit @contested)
+      contest_all(crew.gangs[index].buffer, edit @contested)
     }
   }
 
-  proof gap_is_idle(active, active.size, gangs)
-  proof races_are_noted(gangs, slots, bits, @contested, @most_gangs)
+  proof gap_is_idle(crew.active, crew.active.size, crew.gangs)
+  proof races_are_noted(crew.gangs, slots, bits, @contested, @most_gangs)
 }
 
 fn contest_all(buffer: WriteBuffer, edit contested: List<Size>) {
@@ -277,18 +277,12 @@ inline fn add_writer(
 
 // Returns each core's combined write to each of the words. A few other writes come with them, and
 // do no harm.
-fn rivals_for(
-  words: [Size],
-  edit gangs: [Gang],
-  active: [Size],
-  memory_size: ProofOnly<Int>,
-) -> List<Rival> {
-  spec writes = writes_by_core(old gangs)
-  proved require are_in_order(gangs), writes_fit(gangs, memory_size), has_races(words, writes)
-  proved require are_active(active, gangs)
+fn rivals_for(words: [Size], edit crew: Crew, memory_size: ProofOnly<Int>) -> List<Rival> {
+  spec writes = writes_by_core(old crew.gangs)
+  proved require writes_fit(crew.gangs, memory_size), has_races(words, writes)
   claim are_rivals(result, writes, memory_size)
   claim has_racers(result, writes, writes.size)
-  claim every i in 0..gangs.size { gangs[i].is_like((old gangs)[i]) }
+  claim crew.is_like(old crew)
 
   bits = slot_bits_for(words.size * 8)
   var is_wanted = List.filled(1 << bits, false), rivals = List<Rival>()
@@ -298,24 +292,23 @@ fn rivals_for(
     is_wanted[first_slot(u64(word), bits)] = true
   }
 
-  for done, index in active {
+  for done in 0..crew.active.size {
     invariant are_rivals(rivals, writes, memory_size)
-    invariant has_racers(rivals, writes, cores_before(old gangs, gap_start(active, done)))
+    invariant has_racers(rivals, writes, cores_before(old crew.gangs, gap_start(crew.active, done)))
     invariant every rival in rivals {
-      rival.core < cores_before(old gangs, gap_start(active, done))
+      rival.core < cores_before(old crew.gangs, gap_start(crew.active, done))
     }
 
-    invariant gangs.size == (old gangs).size
-      and every i in 0..gangs.size { gangs[i].is_like((old gangs)[i]) }
+    invariant crew.is_like(old crew)
 
-    proof gap_has_no_writes(old gangs, active, done)
-    proof follows(old gangs, index)
-    edit gang = gangs[index]
-    gang.buffer.combine()
-    add_rivals(gang, is_wanted, bits, edit rivals, proof_only(writes), memory_size)
+    index = crew.active[done]
+    proof gap_has_no_writes(old crew.gangs, crew.active, done)
+    proof follows(old crew.gangs, index)
+    crew.combine_writes(index)
+    add_rivals(crew.gangs[index], is_wanted, bits, edit rivals, proof_only(writes), memory_size)
   }
 
-  proof gap_has_no_writes(old gangs, active, active.size)
+  proof gap_has_no_writes(old crew.gangs, crew.active, crew.active.size)
   rivals
 }
 

@@ -21,8 +21,8 @@ test "each byte comes from the highest core that wrote it" (stores: List<Store>,
     expected[address..address + store.width].copy_from(store.value.le_bytes()[..store.width])
   }
 
-  var merger = Merger(), overlaps = List<Overlap>()
-  merger.merge(edit gangs, [0, 1], edit memory, 0, edit overlaps)
+  var crew = Crew.of(gangs, 20), merger = Merger(), overlaps = List<Overlap>()
+  merger.merge(edit crew, edit memory, 0, edit overlaps)
   expect memory == expected
 }
 
@@ -30,8 +30,9 @@ test "gangs with the very highest indexes still overlap" {
   var gangs: List<Gang> = [Gang(0, 16), Gang(16, 16)], memory = List.filled(8, u8(0))
   gangs[0].buffer.store(15, 0, 1, 7)
   gangs[1].buffer.store(15, 0, 1, 9)
+  var crew = Crew.of(gangs, 32)
   var merger = Merger { most_gangs: each(0..3) }, overlaps = List<Overlap>()
-  merger.merge(edit gangs, [0, 1], edit memory, 0, edit overlaps)
+  merger.merge(edit crew, edit memory, 0, edit overlaps)
   expect overlaps == [Overlap { round: 0, address: 0, size: 1, loser: 15, winner: 31 }]
 }
 
@@ -45,8 +46,8 @@ test "of words that crowd the merge's table, just those that two cores wrote ove
   shared = addresses.filter(address => address % 3 == 0)
   for address in shared { gangs[0].buffer.store(1, address, 1, 9) }
   for address in addresses { gangs[0].buffer.store(0, address, 2, 0x0707) }
-  var merger = Merger(), overlaps = List<Overlap>()
-  merger.merge(edit gangs, [0], edit memory, 0, edit overlaps)
+  var crew = Crew.of(gangs, 2), merger = Merger(), overlaps = List<Overlap>()
+  merger.merge(edit crew, edit memory, 0, edit overlaps)
 
   expect merger.contested.size > shared.size + longest_search
   expect overlaps

@@ -3,7 +3,7 @@
 import ../instruction { Instruction }
 import ./crew { Crew, Threads }
 import ./gang { Shared }
-import ./proofs/layout { ready_to_merge, same_cores, still_active }
+import ./proofs/layout { ready_to_merge }
 import ./merge { Merger }
 import ./overlap { Overlap, as_losses }
 import ./rules { Queue, Run, all_are_between_rounds, all_are_sound, stays_accounted_for }
@@ -14,8 +14,7 @@ import ./write { is_memory }
 
 // Whether these parts of a machine are in the state that a run has reached by the rules.
 pub spec fn have_reached(run: Run, crew: Crew, memory: [u8], overlaps: [Overlap]) -> Bool {
-  crew.is_valid()
-    and crew.cores == run.state.world.core_count
+  crew.cores == run.state.world.core_count
     and crew.states() == run.state.cores
     and crew.times() == run.times
     and memory == run.state.world.memory
@@ -53,12 +52,10 @@ pub inline fn run_round(
   prove shared.world() == world
   scheduler.run(edit crew, shared, allowance, max_threads)
 
-  spec (cores, gangs) = (crew.states(), crew.gangs)
+  spec cores = crew.states()
   proof all_are_sound(run.state.cores, world, allowance)
-  proof ready_to_merge(gangs, crew.cores, memory_size)
-  merger.merge(edit crew.gangs, crew.active, edit memory, round, edit overlaps)
-  proof same_cores(crew.gangs, gangs, crew.cores)
-  proof still_active(crew.active, crew.gangs, gangs)
+  proof ready_to_merge(crew.gangs, crew.cores, memory_size)
+  merger.merge(edit crew, edit memory, round, edit overlaps)
 
   spec queue = Queue { cores, program: world.program, memory }
   (longest, turns) = crew.round_length()

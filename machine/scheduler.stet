@@ -45,10 +45,10 @@ pub inline fn Scheduler.run(
   max_threads: Threads?,
 ) {
   spec start = (old crew).states()
-  proved require crew.is_valid(), shared.is_valid(), every core in start { core.used == 0 }
+  proved require shared.is_valid(), every core in start { core.used == 0 }
 
   // Nothing here depends on the threads, or on how the cores are shared out.
-  claim crew.is_valid() and crew.cores == old crew.cores and crew.times() == (old crew).times()
+  claim crew.cores == old crew.cores and crew.times() == (old crew).times()
   claim crew.states() == run_all(start, shared.world(), allowance)
 
   if max_threads == 1 or crew.cores == 1 {
@@ -72,13 +72,13 @@ inline fn Scheduler.run_in_slices(
 ) {
   spec start = (old crew).states()
   spec world = shared.world()
-  proved require crew.is_valid(), shared.is_valid(), every core in start { core.used == 0 }
-  claim crew.is_valid() and crew.cores == old crew.cores and crew.times() == (old crew).times()
+  proved require shared.is_valid(), every core in start { core.used == 0 }
+  claim crew.cores == old crew.cores and crew.times() == (old crew).times()
   claim crew.states() == run_all(start, world, allowance)
 
   var limit = 0
   while limit < allowance and (limit == 0 or crew.is_any_ready()) {
-    invariant 0 <= limit <= allowance and crew.is_valid() and crew.cores == old crew.cores
+    invariant 0 <= limit <= allowance and crew.cores == old crew.cores
     invariant crew.states() == run_all(start, world, limit) and crew.times() == (old crew).times()
     decreases allowance - limit
 
@@ -111,7 +111,6 @@ inline fn Scheduler.threads_for(self, active_gangs: Size, max_threads: Threads?)
 
 // Makes a gang for each thread, if the cores are expected to run long one at a time.
 inline fn Scheduler.split_gangs(self, edit crew: Crew, max_threads: Threads?) {
-  proved require crew.is_valid()
   claim crew.is_regrouping_of(old crew)
 
   // With a thread for every core or two, threads are faster than vector instructions too.
@@ -124,7 +123,6 @@ inline fn Scheduler.split_gangs(self, edit crew: Crew, max_threads: Threads?) {
 
 // Counts a round in small gangs, and goes back to full ones after enough of those.
 inline fn Scheduler.retry_full_gangs(edit self, edit crew: Crew) {
-  proved require crew.is_valid()
   claim crew.is_regrouping_of(old crew)
 
   if crew.gangs[0].size == min(crew.cores, lane_count) { return }

@@ -4,7 +4,6 @@ part of crew
 
 // The most instructions that any core ran in this round, and how many cores synchronize.
 pub inline fn Crew.round_length(self) -> (Size, Size) {
-  proved require @is_valid()
   spec cores = @states()
   claim result == (longest(cores), turns(cores))
 
@@ -45,10 +44,10 @@ pub inline fn Crew.end_round(
 ) {
   proved require most == longest(queue.cores), all_turns == turns(queue.cores)
   proved require every time in times_after(@times(), queue.cores) { time.fits() }
-  proved require @is_valid(), queue.cores == @states(), queue.memory == memory
+  proved require queue.cores == @states(), queue.memory == memory
   proved require are_steps_for(program, queue.program), memory_size <= memory.size <= address_limit
   proved require every core in queue.cores { core.is_sound(queue.program, memory_size) }
-  claim @is_valid() and @cores == old @cores
+  claim @cores == old @cores
   claim @states() == queue.cores_after() and memory == queue.memory_for(@cores)
   claim @times() == times_after((old self).times(), queue.cores)
 

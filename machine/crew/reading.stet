@@ -4,10 +4,9 @@ part of crew
 
 // Returns each core's time, and starts it again from zero.
 pub fn Crew.take_times(edit self) -> List<CoreTime> {
-  proved require @is_valid()
   spec cores = (old self).states()
   spec times = (old self).times()
-  claim @is_valid() and @cores == old @cores and @states() == cores
+  claim @cores == old @cores and @states() == cores
   claim @times() == cores.map(_ => Time {})
   claim result.size == times.size and every id in 0..times.size { as_time(result[id]) == times[id] }
 
@@ -46,7 +45,7 @@ pub fn Crew.take_times(edit self) -> List<CoreTime> {
 
 // Copies some of each core's registers to its item of `copies`.
 pub fn Crew.copy_registers(self, numbers: [u8], edit copies: [[u64; 256]]) {
-  proved require @is_valid(), copies.size == @cores
+  proved require copies.size == @cores
   spec cores = @states()
   claim every id in 0..copies.size { is_copied(copies[id], cores[id], numbers, (old copies)[id]) }
 
@@ -74,7 +73,7 @@ pub fn Crew.list_faults(
   before: ProofOnly<List<Core>>,
 ) -> List<CoreFault> {
   spec cores = @states()
-  proved require @is_valid(), stay_stopped(before, cores), marks_faults(is_listed, before)
+  proved require stay_stopped(before, cores), marks_faults(is_listed, before)
   claim result == faults_between(before, cores, @cores) and marks_faults(is_listed, cores)
 
   var faults = List<CoreFault>()
@@ -101,7 +100,6 @@ pub fn Crew.list_faults(
 
 // The lowest core that has faulted, and its fault.
 pub fn Crew.first_fault(self) -> (Size, Fault)? {
-  proved require @is_valid()
   spec cores = @states()
   claim if result is some((core, fault)) {
     first_faulted(cores) == core and cores[core].status == :faulted(fault)
@@ -123,7 +121,6 @@ pub fn Crew.first_fault(self) -> (Size, Fault)? {
 }
 
 pub fn Crew.is_running(self) -> Bool {
-  proved require @is_valid()
   claim result == any core in @states() { core.status is :running }
 
   proof who_is_running(@gangs, @states(), @times())
@@ -131,7 +128,7 @@ pub fn Crew.is_running(self) -> Bool {
 }
 
 pub fn Crew.status(self, core: Size) -> Status {
-  proved require @is_valid(), core < @cores
+  proved require core < @cores
   claim result == @states()[core].status
 
   proof found_by_division(@gangs, @cores, core)
@@ -140,7 +137,7 @@ pub fn Crew.status(self, core: Size) -> Status {
 }
 
 pub fn Crew.next_instruction(self, core: Size) -> u64 {
-  proved require @is_valid(), core < @cores
+  proved require core < @cores
   claim result == @states()[core].next
 
   proof found_by_division(@gangs, @cores, core)

@@ -5,7 +5,7 @@ part of crew
 pub fn Crew.restore(saved: [SavedCore]) -> Crew {
   require saved.size > 0
   spec cores = saved.map(core => core.core())
-  claim result.is_valid() and result.cores == saved.size
+  claim result.cores == saved.size
   claim result.states() == cores and result.times() == cores.map(_ => Time {})
 
   var gangs = new_gangs(saved.size, lane_count)
@@ -14,7 +14,7 @@ pub fn Crew.restore(saved: [SavedCore]) -> Crew {
 
   proof still_divided(gangs, empty, saved.size)
   proof only_cores(gangs, cores, cores.map(_ => Time {}))
-  Crew { cores: saved.size, active: active_among(gangs), gangs }
+  Crew.of(gangs, saved.size)
 }
 
 fn restore_gang(edit gang: Gang, saved: [SavedCore]) {

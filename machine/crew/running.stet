@@ -4,7 +4,6 @@ part of crew
 
 // Whether any core would go on in this round, if its allowance let it.
 pub inline fn Crew.is_any_ready(self) -> Bool {
-  proved require @is_valid()
   claim result or every core in @states() { not core.is_ready() } by {
     if not result { none_is_ready(@gangs, @states(), @times()) }
   }
@@ -19,9 +18,9 @@ pub inline fn Crew.is_any_ready(self) -> Bool {
 // Runs each core until it has used `allowance` in this round, or can't go on. It uses this many
 // threads, or else the caller's. Another call with a larger allowance carries on.
 pub inline fn Crew.run(edit self, shared: Shared, allowance: Size, threads: Threads?) {
-  proved require @is_valid(), shared.is_valid(), every core in @states() { core.used <= allowance }
+  proved require shared.is_valid(), every core in @states() { core.used <= allowance }
   proved require threads is none or @active.size > 0
-  claim @is_valid() and @cores == old @cores and @times() == (old self).times()
+  claim @cores == old @cores and @times() == (old self).times()
   claim @states() == run_all((old self).states(), shared.world(), allowance)
 
   spec (cores, times) = (@states(), @times())
