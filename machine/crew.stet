@@ -2,25 +2,27 @@
 //
 // This file forms the gangs. Each part in crew/ does one job on all of them.
 
-part crew/restoring, crew/running, crew/ending, crew/reading, proofs/shares, proofs/readings
+part crew/restoring, crew/running, crew/ending, crew/reading
+part proofs/shares, proofs/skipping, proofs/readings
 
 import parallel
 
 import ./gang { Gang, GangSize, Shared, counts_turns }
 import ./proofs/layout {
-  are_active, are_valid, cores_before, cores_of, follows, found_by_division, gang_of,
-  gap_has_stopped, gap_start, has_idle_cores, have_places_of, holds, is_ascending, is_divided,
-  is_idle, next_active, only_cores, same_cores, stand_for, still_active, still_divided, times_of,
+  are_valid, cores_before, cores_of, follows, found_by_division, gang_of, have_places_of, holds,
+  is_divided, only_cores, same_cores, stand_for, still_divided, times_of, writes_by_core,
 }
 import ./row { Lane, first_lane, has_lane, lane_count }
 import ./rules {
   Core, Queue, Time, World, address_limit, all_carry_on, all_finished, faults_between,
-  first_faulted, longest, new_core, nothing_waits, run_all, stay_stopped, times_after, turns,
+  first_faulted, longest, new_core, no_writes, nothing_waits, run_all, stay_stopped, times_after,
+  turns,
 }
 import ./saved_core { SavedCore }
 import ./status { CoreFault, Fault, Status }
 import ./step { Step, are_steps_for, register }
 import ./timing { CoreTime, Times, as_time }
+import ./write_buffer { empty_log }
 
 // All the gangs but the last have the same size. `active` has the indexes of those that aren't
 // idle, so that a round can skip stopped cores.

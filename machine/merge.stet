@@ -5,16 +5,13 @@
 
 part proofs/contest
 
-import ./crew { Crew }
+import ./crew { Crew, skips_only_idle }
 import ./gang { Gang }
-import ./proofs/layout {
-  are_active, are_in_order, cores_before, follows, gang_of, gap_is_idle, gap_start, next_active,
-  writes_by_core, writes_fit,
-}
 import ./overlap {
   Overlap, Rival, are_all_losses, are_rivals, as_losses, has_racers, has_rival, is_racer, no_losses,
   settle,
 }
+import ./proofs/layout { are_in_order, cores_before, follows, gang_of, writes_by_core, writes_fit }
 import ./row { lane_count }
 import ./rules {
   Writes, address_limit, losses_in, merged, no_writes, runner_up, winner_of, winning_byte, written,
@@ -28,7 +25,8 @@ import ./write_buffer { WriteBuffer, empty_log, entries_are_whole, entries_fit, 
 // The logs of this many writes would take over 500 TB of the host's memory.
 const most_writes = (1 << 45) - 1
 
-// Scratch space, which is kept from round to round.
+// Scratch space, which is kept from round to round. `most_gangs` is always `most_tags`, except in a
+// test, which lowers it to try gangs that have no tag without making half a million.
 pub type Merger {
   writers: List<u64> = [],
   contested: List<Size> = [],
@@ -112,21 +110,16 @@ inline fn draft(crew: Crew, edit memory: [u8]) {
 
   for done, index in crew.active {
     // Where only one core wrote a byte, the order of the logs can't matter.
-    invariant is_drafted(
-      writes,
-      cores_before(crew.gangs, gap_start(crew.active, done)),
-      old memory,
-      memory,
-    )
+    invariant is_drafted(writes, crew.cores_passed(done), old memory, memory)
 
     // The gangs that were skipped had nothing to write.
-    proof drafted_gap(crew.gangs, crew.active, done, old memory, memory)
+    proof skips_only_idle(crew, done)
     spec before = memory
     crew.gangs[index].buffer.merge_into(edit memory)
     proof drafted_one(crew.gangs, index, old memory, before, memory)
   }
 
-  proof drafted_gap(crew.gangs, crew.active, crew.active.size, old memory, memory)
+  proof skips_only_idle(crew, crew.active.size)
 }
 
 // A quick test, which passes when each core has kept to a part of memory of its own.
@@ -136,18 +129,20 @@ fn spans_are_apart(crew: Crew) -> Bool {
 
   prove every i in 0..crew.gangs.size { crew.active.has(i) or is_blank(crew.gangs[i]) }
 
+  // This is only for speed in the shortest rounds. A lone gang has no other to keep apart from, so
+  // its whole span needn't be found, and a lone core has none to race with.
   if crew.active is [only] {
     return crew.gangs[only].size == 1 or crew.gangs[only].buffer.spans_are_apart()
   }
 
   var free = u64(0)
   for done, index in crew.active {
-    invariant are_apart(crew.gangs, gap_start(crew.active, done))
-    invariant every i in 0..gap_start(crew.active, done) {
+    invariant are_apart(crew.gangs, crew.gangs_passed(done))
+    invariant every i in 0..crew.gangs_passed(done) {
       every at in 0..address_limit { at < Int(free) or not has_written(crew.gangs[i], at) }
     }
 
-    proof gap_is_idle(crew.active, done, crew.gangs)
+    proof skips_only_idle(crew, done)
     gang = crew.gangs[index]
     if gang.buffer.count == 0 { continue }
     (low, high) = gang.buffer.span()
@@ -176,7 +171,7 @@ fn Merger.find_contested(edit self, crew: Crew, writes: Size) {
   edit slots = @writers[..1 << bits]
   slots.fill(0)
   for done, index in crew.active {
-    invariant every i in 0..gap_start(crew.active, done) {
+    invariant every i in 0..crew.gangs_passed(done) {
       if i < @most_gangs {
         has_noted(slots, bits, @contested, i, crew.gangs[i].buffer)
       } else {
@@ -191,7 +186,7 @@ fn Merger.find_contested(edit self, crew: Crew, writes: Size) {
     }
   }
 
-  proof gap_is_idle(crew.active, crew.active.size, crew.gangs)
+  proof skips_only_idle(crew, crew.active.size)
   proof races_are_noted(crew.gangs, slots, bits, @contested, @most_gangs)
 }
 
@@ -294,21 +289,19 @@ fn rivals_for(words: [Size], edit crew: Crew, memory_size: ProofOnly<Int>) -> Li
 
   for done in 0..crew.active.size {
     invariant are_rivals(rivals, writes, memory_size)
-    invariant has_racers(rivals, writes, cores_before(old crew.gangs, gap_start(crew.active, done)))
-    invariant every rival in rivals {
-      rival.core < cores_before(old crew.gangs, gap_start(crew.active, done))
-    }
+    invariant has_racers(rivals, writes, (old crew).cores_passed(done))
+    invariant every rival in rivals { rival.core < (old crew).cores_passed(done) }
 
     invariant crew.is_like(old crew)
 
     index = crew.active[done]
-    proof gap_has_no_writes(old crew.gangs, crew.active, done)
+    proof skips_only_idle(old crew, done)
     proof follows(old crew.gangs, index)
     crew.combine_writes(index)
     add_rivals(crew.gangs[index], is_wanted, bits, edit rivals, proof_only(writes), memory_size)
   }
 
-  proof gap_has_no_writes(old crew.gangs, crew.active, crew.active.size)
+  proof skips_only_idle(old crew, crew.active.size)
   rivals
 }
 

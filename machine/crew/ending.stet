@@ -9,11 +9,11 @@ pub inline fn Crew.round_length(self) -> (Size, Size) {
 
   var most: Size = 0, all_turns: Size = 0
   for done, index in @active {
-    invariant all_turns == turns(cores[..cores_before(@gangs, gap_start(@active, done))])
+    invariant all_turns == turns(cores[..@cores_passed(done)])
     invariant most <= longest(cores)
-      and every i in 0..gap_start(@active, done) { @gangs[i].longest <= most }
+      and every i in 0..@gangs_passed(done) { @gangs[i].longest <= most }
 
-    proof gap_takes_no_turn(@active, done, @gangs, cores, @times())
+    proof skips_only_idle(self, done)
     gang = @gangs[index]
     proof follows(@gangs, index)
     prove holds(gang, cores, @times())
@@ -22,7 +22,7 @@ pub inline fn Crew.round_length(self) -> (Size, Size) {
     all_turns += gang.synchronizing.count_ones()
   }
 
-  proof gap_takes_no_turn(@active, @active.size, @gangs, cores, @times())
+  proof skips_only_idle(self, @active.size)
   prove every id in 0..cores.size { cores[id].used <= most } by {
     gang = @gangs[gang_of(@gangs, id)]
     prove cores[id] == gang.core(id - gang.first_core) and gang.is_valid()
@@ -59,16 +59,16 @@ pub inline fn Crew.end_round(
   var has_any_stopped = false
   for done, index in @active {
     invariant have_places_of(@gangs, before)
-      and memory == queue.memory_for(cores_before(before, gap_start(@active, done)))
+      and memory == queue.memory_for((old self).cores_passed(done))
     invariant every i in 0..@gangs.size {
-      if i < gap_start(@active, done) {
+      if i < (old self).gangs_passed(done) {
         holds(@gangs[i], queue.cores_after(), times)
       } else {
         identical(@gangs[i], before[i])
       }
     }
 
-    proof gap_ends_round(@active, done, before, queue, start)
+    proof skips_no_update(old self, done, queue)
     edit gang = @gangs[index]
     proof follows(before, index)
     prove holds(gang, queue.cores, start)
@@ -81,7 +81,7 @@ pub inline fn Crew.end_round(
     has_any_stopped |= gang.running == 0
   }
 
-  proof gap_ends_round(@active, @active.size, before, queue, start)
+  proof skips_no_update(old self, @active.size, queue)
   proof still_divided(@gangs, before, @cores)
   proof only_cores(@gangs, queue.cores_after(), times)
   prove every gang in @gangs { gang.running != 0 or gang.is_idle() } by { has_idle_cores(gang) }

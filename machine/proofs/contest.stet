@@ -42,31 +42,6 @@ proof fn drafted_one(gangs: [Gang], index: Int, start: [u8], before: [u8], memor
   }
 }
 
-// The idle gangs before the next active one have nothing to write.
-proof fn drafted_gap(gangs: [Gang], active: [Size], done: Int, start: [u8], memory: [u8]) {
-  require are_in_order(gangs), are_active(active, gangs), 0 <= done <= active.size
-
-  spec writes = writes_by_core(gangs)
-
-  require is_drafted(writes, cores_before(gangs, gap_start(active, done)), start, memory)
-
-  claim is_drafted(writes, cores_before(gangs, next_active(active, done, gangs)), start, memory)
-
-  gap_has_no_writes(gangs, active, done)
-}
-
-proof fn gap_has_no_writes(gangs: [Gang], active: [Size], done: Int) {
-  require are_in_order(gangs), are_active(active, gangs), 0 <= done <= active.size
-
-  spec start = cores_before(gangs, gap_start(active, done))
-  spec end = cores_before(gangs, next_active(active, done, gangs))
-  claim 0 <= start <= end <= writes_by_core(gangs).size
-  claim every core in start..end { writes_by_core(gangs)[core] == no_writes() } by {
-    i = gang_of(gangs, core)
-    empty_log(gangs[i].buffer)
-  }
-}
-
 proof fn own_lanes(gang: Gang, memory_size: Int) {
   require gang.buffer.fits(gang.size, memory_size)
   claim every lane in 0..lane_count {
