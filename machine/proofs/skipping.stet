@@ -3,18 +3,14 @@
 part of crew
 
 // Whether these are indexes of gangs, in order, and all the other gangs are idle.
-spec fn are_active(active: [Size], gangs: [Gang]) -> Bool {
-  is_ascending(active)
-    and (every k in 0..active.size { active[k] < gangs.size })
-    and every i in 0..gangs.size { active.has(i) or gangs[i].is_idle() }
-}
+spec fn are_active(active: [Size], gangs: [Gang]) -> Bool { are_active_from(0, active, gangs) }
 
-// The same as `are_active`, for the part of the crew's list from index `start` on.
+// The same, for the part of a crew's list from index `start` on.
 spec fn are_active_from(start: Int, active: [Size], gangs: [Gang]) -> Bool {
   is_ascending(active)
     and (every k in 0..active.size { start <= active[k] < start + gangs.size })
     and every i in 0..gangs.size {
-      (any k in 0..active.size { active[k] == start + i }) or gangs[i].is_idle()
+      gangs[i].is_idle() or any k in 0..active.size { active[k] == start + i }
     }
 }
 
