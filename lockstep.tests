@@ -1,16 +1,7 @@
-import ./assembler { assemble }
 import ./machine/scheduler { first_slice }
+import ./tests/samples { column, config_for, machine_for, two_faults, usual, word }
 
-fn machine_for(source: Str, cores: Count, allowance: Count = 100) -> Machine {
-  Machine(assemble(source), Config { cores, memory_size: 256, allowance })
-}
-
-fn Machine.word(self, address: Size) -> u64 { @memory().load_le64(address) }
-
-// Returns one register of each core.
-fn Machine.column(self, register: u8) -> List<u64> {
-  List.filled_by(@config.cores, core => @registers(core)[register])
-}
+fn roomy(cores: Count, allowance: Count = 100) -> Config { config_for(cores, allowance, 256) }
 
 test "a core sees its own write at once, and another core's only in the next round" {
   source = """
@@ -22,21 +13,21 @@ test "a core sees its own write at once, and another core's only in the next rou
     halt
     """
 
-  var machine = machine_for(source, 2, 4)
+  var machine = machine_for(source, roomy(2, 4))
   expect machine.run(9).rounds == 2
-  expect machine.column(3) == [0x0001, 0x0200]
-  expect machine.column(4) == [0x0201, 0x0201]
+  expect column(machine, 3) == [0x0001, 0x0200]
+  expect column(machine, 4) == [0x0201, 0x0201]
 }
 
 test "writes to different bytes of one word all survive" {
-  var machine = machine_for("core r1\nst8 r1, [r1 + 8]\nhalt", 7)
+  var machine = machine_for("core r1\nst8 r1, [r1 + 8]\nhalt", roomy(7))
   machine.write(8, [0xff; 8])
   expect machine.run(1).outcome == :halted
-  expect machine.word(8) == 0xff06_0504_0302_0100
+  expect word(machine, 8) == 0xff06_0504_0302_0100
 }
 
 test "the highest core wins a byte, even if it writes the value that was already there" {
-  var machine = machine_for("core r1\nst8 r1, [r0]\nhalt", 3)
+  var machine = machine_for("core r1\nst8 r1, [r0]\nhalt", roomy(3))
   machine.write(0, [each(u8(2), 9)])
   _ = machine.run(1)
   expect machine.memory()[0] == 2
@@ -53,35 +44,26 @@ test "a fault stops only its core, and keeps that core's earlier writes" {
     halt
     """
 
-  var machine = machine_for(source, 3, each(1, 100))
+  var machine = machine_for(source, roomy(3, each(1, 100)))
   expect machine.run(9).outcome == :faulted(1, Fault { instruction: 4, cause: :division_by_zero })
   expect machine.status(0) == :halted and machine.status(2) == :halted
   expect machine.memory()[..8] == [1, 1, 1, 0, 1, 0, 1, 0]
 }
 
 test "a fault is reported even while another core spins" {
-  var machine = machine_for("core r1\nspin: beq r1, r0, spin", 2)
+  var machine = machine_for("core r1\nspin: beq r1, r0, spin", roomy(2))
   expect machine.run(3).outcome == :faulted(1, Fault { instruction: 2, cause: :outside_program })
   expect machine.is_running()
 }
 
-// A slash separates lines of assembly.
-fn small_machine(source: Str, cores: Count) -> Machine {
-  Machine(assemble(source.replace("/", "\n")), Config { cores, memory_size: 16, allowance: 100 })
-}
-
-// Core 0 faults in the first round, and core 2 in the second. Core 1 never stops.
-const two_faults = "core r1 / bne r1, r0, 3 / divu r2, r1, r0 / fence / addi r2, r1, -2"
-  + " / bne r2, r0, 7 / ld64 r3, [r0 + 16] / fence / jmp 7"
-
 fn by_zero(instruction: u64) -> Fault { Fault { instruction, cause: :division_by_zero } }
 
-const past_the_end = Fault { instruction: 6, cause: :outside_memory(16) }
+const past_the_end = Fault { instruction: 6, cause: :outside_memory(32) }
 
 fn Report.listed(self) -> List<Text> { @faults.map(listed => "{listed}") }
 
 test "an old fault hides neither a new one nor why a run paused" {
-  var machine = small_machine(two_faults, 3)
+  var machine = machine_for(two_faults, Config { ..usual, cores: 3 })
   first = machine.run(1)
   expect first.outcome == :faulted(0, by_zero(2))
   expect first.listed() == ["core 0: instruction 2 divides by zero"]
@@ -89,7 +71,7 @@ test "an old fault hides neither a new one nor why a run paused" {
   var checkpoint = copy machine
   second = machine.run(1)
   expect second.outcome == :faulted(2, past_the_end)
-  expect second.listed() == ["core 2: instruction 6 reaches outside memory at address 16"]
+  expect second.listed() == ["core 2: instruction 6 reaches outside memory at address 32"]
   third = machine.run(1)
   expect third.outcome == :out_of_rounds and third.faults == []
   fourth = machine.run(0)
@@ -99,7 +81,7 @@ test "an old fault hides neither a new one nor why a run paused" {
 }
 
 test "a run goes on after a fault, and lists each one" {
-  var machine = small_machine(two_faults, 3)
+  var machine = machine_for(two_faults, Config { ..usual, cores: 3 })
   report = machine.run(3)
   expect report.rounds == 3 and report.ticks == 9 and report.outcome == :faulted(0, by_zero(2))
   expect report.faults
@@ -107,7 +89,8 @@ test "a run goes on after a fault, and lists each one" {
 }
 
 test "a new fault outranks a full report, and an old one doesn't" {
-  var machine = small_machine("core r1 / divu r2, r1, r1 / st8 r1, [r0] / fence / jmp 2", 3)
+  var machine =
+    machine_for("core r1 / divu r2, r1, r1 / st8 r1, [r0] / fence / jmp 2", config_for(3))
   first = machine.run(10, max_overlaps: 1)
   expect first.rounds == 1 and first.overlaps.size == 1 and first.outcome == :faulted(0, by_zero(1))
   expect first.listed() == ["core 0: instruction 1 divides by zero"]
@@ -117,14 +100,14 @@ test "a new fault outranks a full report, and an old one doesn't" {
 }
 
 test "a machine with an old fault ends as faulted, though its other cores halt" {
-  var machine = small_machine("core r1 / divu r2, r1, r1 / fence / halt", 2)
+  var machine = machine_for("core r1 / divu r2, r1, r1 / fence / halt", config_for(2))
   expect machine.run(1).listed() == ["core 0: instruction 1 divides by zero"]
   second = machine.run(10)
   expect second.rounds == 1 and second.faults == [] and second.outcome == :faulted(0, by_zero(1))
 }
 
 test "the run in which the last core faults names it, and later runs name the lowest" {
-  var machine = small_machine("core r1 / divu r2, r1, r1 / fence / divu r2, r1, r0", 2)
+  var machine = machine_for("core r1 / divu r2, r1, r1 / fence / divu r2, r1, r0", config_for(2))
   expect machine.run(1).listed() == ["core 0: instruction 1 divides by zero"]
   second = machine.run(10)
   expect second.outcome == :faulted(1, by_zero(3))
@@ -134,7 +117,7 @@ test "the run in which the last core faults names it, and later runs name the lo
 }
 
 test "faults are listed in order of core, and not of time" {
-  var machine = small_machine("core r1 / bne r1, r0, 3 / fence / divu r2, r1, r0", 2)
+  var machine = machine_for("core r1 / bne r1, r0, 3 / fence / divu r2, r1, r0", config_for(2))
   report = machine.run(10)
   expect report.rounds == 2 and report.outcome == :faulted(0, by_zero(3))
   expect report.listed()
@@ -142,7 +125,7 @@ test "faults are listed in order of core, and not of time" {
 }
 
 test "every core's bad address is misaligned, although it's outside memory too" {
-  var machine = small_machine("ld64 r1, [r0 + 17]", 20)
+  var machine = machine_for("ld64 r1, [r0 + 17]", config_for(20))
   report = machine.run(9)
   expect report.rounds == 1 and report.ticks == 0
   expect report.listed()
@@ -152,12 +135,12 @@ test "every core's bad address is misaligned, although it's outside memory too" 
 test "the first and last cores race and take turns, after all those between have halted" {
   source = "core r1 / set r2, 39 / remu r3, r1, r2 / beq r3, r0, go / halt"
     + " / go: fence / st8 r1, [r0] / xadd r4, r2, [r0 + 8] / halt"
-  var machine = small_machine(source, 40)
+  var machine = machine_for(source, config_for(40))
   report = machine.run(9, each(1, 4))
   expect report.outcome == :halted and report.rounds == 3 and report.ticks == 11
   expect report.overlaps.map(found => "{found}")
     == ["round 1: core 0 lost 1 byte at address 0 to core 39"]
-  expect machine.memory()[0] == 39 and machine.word(8) == 78
+  expect machine.memory()[0] == 39 and word(machine, 8) == 78
   for core in [0, 39] {
     expect machine.registers(core)[4] == u64(core)
     expect report.times[core] == CoreTime { working: 8, waiting_for_merge: 1, waiting_for_turns: 2 }
@@ -165,13 +148,13 @@ test "the first and last cores race and take turns, after all those between have
 }
 
 test "an endless program stops after the rounds that it was given, and can carry on" {
-  var machine = machine_for("addi r1, r1, 1\njmp 0", 1, 10)
+  var machine = machine_for("addi r1, r1, 1\njmp 0", roomy(1, 10))
   for rounds in [0, 3, 4] {
     report = machine.run(rounds)
     expect report.outcome == :out_of_rounds and report.rounds == rounds
   }
 
-  expect machine.rounds_run == 7 and machine.column(1) == [35]
+  expect machine.rounds_run == 7 and column(machine, 1) == [35]
 }
 
 test "input that doesn't fit in memory is refused whole" {
@@ -183,7 +166,7 @@ test "input that doesn't fit in memory is refused whole" {
 }
 
 fn input_refusal(address: Int, size: Size) -> Text {
-  var machine = machine_for("halt", 1)
+  var machine = machine_for("halt", roomy(1))
   machine.write(address, List.filled(size, u8(7))) catch error { return "{error}" }
   "accepted"
 }
@@ -200,10 +183,10 @@ test "a machine refuses bytes that aren't a program" {
 
 test "a synchronizing instruction ends the core's round" {
   statement = each("fence", "swap r2, r3, [r0]", "xadd r2, r3, [r0]", "cas r2, r3, [r0]")
-  var machine = machine_for("set r1, 1\n{statement}\nset r1, 2\nhalt", 1)
+  var machine = machine_for("set r1, 1\n{statement}\nset r1, 2\nhalt", roomy(1))
   _ = machine.run(1)
-  expect machine.column(1) == [1]
-  expect machine.run(1).outcome == :halted and machine.column(1) == [2]
+  expect column(machine, 1) == [1]
+  expect machine.run(1).outcome == :halted and column(machine, 1) == [2]
 }
 
 test "a synchronizing instruction sees every core's writes, and the earlier cores' updates" {
@@ -215,21 +198,21 @@ test "a synchronizing instruction sees every core's writes, and the earlier core
     halt
     """
 
-  var machine = machine_for(source, 3)
+  var machine = machine_for(source, roomy(3))
   _ = machine.run(1)
-  expect machine.column(3) == [0x0101_0100, 0x0101_0101, 0x0101_0102]
-  expect machine.word(0) == 0x0101_0103
+  expect column(machine, 3) == [0x0101_0100, 0x0101_0101, 0x0101_0102]
+  expect word(machine, 0) == 0x0101_0103
 }
 
 test "of several cores that compare and swap at once, only the first succeeds" {
-  var machine = machine_for("core r1\naddi r1, r1, 7\ncas r2, r1, [r0 + 8]\nhalt", 3)
+  var machine = machine_for("core r1\naddi r1, r1, 7\ncas r2, r1, [r0 + 8]\nhalt", roomy(3))
   _ = machine.run(1)
-  expect machine.column(2) == [0, 7, 7] and machine.word(8) == 7
+  expect column(machine, 2) == [0, 7, 7] and word(machine, 8) == 7
 }
 
 test "a synchronizing instruction with a bad address faults" {
   (offset, cause) = each((4, Cause.misaligned(4)), (256, Cause.outside_memory(256)))
-  var machine = machine_for("swap r1, r1, [r0 + {offset}]", 1)
+  var machine = machine_for("swap r1, r1, [r0 + {offset}]", roomy(1))
   expect machine.run(1).outcome == :faulted(0, Fault { instruction: 0, cause })
 }
 
@@ -251,8 +234,8 @@ test "a spin lock loses no update, and goes round the cores in turn" {
     """
 
   allowance = each(1, 2, 3, 100)
-  var machine = machine_for(source, 3, allowance)
-  expect machine.run(1000).outcome == :halted and machine.word(8) == 9
+  var machine = machine_for(source, roomy(3, allowance))
+  expect machine.run(1000).outcome == :halted and word(machine, 8) == 9
   expect machine.memory()[16..25].sorted() == [0, 0, 0, 1, 1, 1, 2, 2, 2]
   if allowance == 100 {
     expect machine.memory()[16..25] == [0, 1, 2, 0, 1, 2, 0, 1, 2]
@@ -272,7 +255,7 @@ test "the time lost waiting, worked by hand" {
     end:   halt
     """
 
-  var machine = machine_for(source, 4, 8)
+  var machine = machine_for(source, roomy(4, 8))
   report = machine.run(9)
   expect report.rounds == 3 and report.ticks == 10 + 2 + 1
   expect report.times == [
@@ -286,7 +269,7 @@ test "the time lost waiting, worked by hand" {
 }
 
 fn overlaps_of(source: Str, cores: Count) -> List<Text> {
-  var machine = machine_for(source, cores)
+  var machine = machine_for(source, roomy(cores))
   machine.run(9).overlaps.map(found => "{found}")
 }
 
@@ -323,7 +306,7 @@ test "neighboring losses are one overlap, even across lines and written backward
 }
 
 test "an endless race pauses when its report is full, and loses no overlap" {
-  var machine = machine_for("st8 r0, [r0]\njmp 0", 3)
+  var machine = machine_for("st8 r0, [r0]\njmp 0", roomy(3))
   first = machine.run(1 << 50, max_overlaps: 3)
   expect first.outcome == :report_full
   expect first.overlaps.map(found => found.round) == [0, 0, 1, 1]
@@ -336,9 +319,9 @@ test "a round is the same on either side of the length at which it moves to othe
   allowance = first_slice + each(-1, 0, 1, 50)
   length = first_slice + each(-2, -1, 0, 1)
   ending = each("fence", "halt")
-  var machine = machine_for("addi r1, r1, 1\n".repeat(length) + ending, 3, allowance)
+  var machine = machine_for("addi r1, r1, 1\n".repeat(length) + ending, roomy(3, allowance))
   report = machine.run(1)
-  expect machine.column(1) == List.filled(3, u64(min(length, allowance)))
+  expect column(machine, 1) == List.filled(3, u64(min(length, allowance)))
   expect report.instructions() == 3 * min(length + 1, allowance)
 }
 
@@ -369,7 +352,7 @@ test "a checkpoint is what the library writes for the whole value" (words: List<
   config = Config { cores: 1 + cores % 30, memory_size: 8 * words.size + 3 }
   has_clock = each(false, true)
   source = "core r1 / shl r9, r1, r1 / divu r2, r9, r1 / " + if has_clock { "clock r3" } else { "" }
-  var machine = Machine(assemble(source.replace("/", "\n")), config)
+  var machine = machine_for(source, config)
   for i, word in words { machine.write(8 * i, (word else 0).le_bytes()) }
   ticks = machine.run(1).ticks
 
@@ -387,13 +370,13 @@ test "a checkpoint is what the library writes for the whole value" (words: List<
 
 // A forger can make the checksums right. This has a valid checkpoint to start from.
 fn forged(change: fn(edit Checkpoint)) -> List<u8> {
-  saved = small_machine("core r1 / xadd r2, r1, [r0] / jmp 1", 2).save()
+  saved = machine_for("core r1 / xadd r2, r1, [r0] / jmp 1", config_for(2)).save()
   var checkpoint = checkpoint_in(saved)
   change(edit checkpoint)
   framed(:checkpoint, encode(checkpoint))
 }
 
-const small = Config { cores: 2, memory_size: 16, allowance: 100 }
+const small = config_for(2)
 
 test "a forged checkpoint that no machine could have saved is refused" {
   saved = each(
@@ -419,14 +402,14 @@ test "a forged checkpoint that's accepted runs like any other machine" {
 
   var machine = Machine.restore(saved, small)
   report = machine.run(3)
-  expect report.rounds == 3 and machine.rounds_run == most_rounds + 3 and machine.word(0) == 3
+  expect report.rounds == 3 and machine.rounds_run == most_rounds + 3 and word(machine, 0) == 3
   expect report.outcome
     == :faulted(0, Fault { instruction: u64.max_value(), cause: :outside_program })
 }
 
 // The checksums are right, and it's of version 1 if it has no clock.
 fn with_clock(source: Str, clock: Int?) -> List<u8> {
-  saved = small_machine(source, 2).save()
+  saved = machine_for(source, config_for(2)).save()
   checkpoint = checkpoint_in(saved)
   ticks = clock else return framed(:checkpoint, encode(checkpoint))
   framed(:clocked_checkpoint, encode(ClockedCheckpoint { checkpoint, clock: ticks }))
@@ -449,7 +432,7 @@ test "a forged clock that no machine could have saved is refused" {
 test "the latest clock that's accepted goes on, and is read in full" {
   var machine = Machine.restore(with_clock("clock r1 / jmp 0", most_ticks), small)
   expect machine.run(3).ticks == 300
-  expect machine.column(1) == List.filled(2, u64(most_ticks + 200))
+  expect column(machine, 1) == List.filled(2, u64(most_ticks + 200))
 }
 
 fn Machine.take_inputs(edit self) -> (Int, List<Input>, Int) {
@@ -458,7 +441,7 @@ fn Machine.take_inputs(edit self) -> (Int, List<Input>, Int) {
 }
 
 test "a segment has just the writes that were accepted since the last, with their rounds" {
-  var machine = small_machine("jmp 0", 2)
+  var machine = machine_for("jmp 0", config_for(2))
   machine.write(0, [1])
   _ = machine.run(2)
   machine.start_recording()
@@ -496,7 +479,7 @@ test "a segment is small even if all its numbers are as large as they can be" {
 
 // This starts from a segment of rounds 0 to 3, which has writes at rounds 1 and 2.
 fn forged_segment(change: fn(edit SavedSegment)) -> List<u8> {
-  var machine = small_machine("fence / fence / fence / halt", 2)
+  var machine = machine_for("fence / fence / fence / halt", config_for(2))
   machine.start_recording()
   for byte in [u8(1), 2] {
     _ = machine.run(1)
@@ -524,7 +507,7 @@ test "a forged segment that no machine could have recorded is refused" {
 
 test "a forged segment runs no more rounds than it's allowed, and can't be followed for ever" {
   segment = Segment(forged_segment((edit it) => { it.end_round = Int.max_value() }))
-  var standby = small_machine("fence / fence / fence / halt", 2)
+  var standby = machine_for("fence / fence / fence / halt", config_for(2))
   first = standby.follow(segment, 2)
   expect first.report.rounds == 2 and not first.is_caught_up
   second = standby.follow(segment, 1 << 56)
@@ -548,13 +531,13 @@ fn tampered(kind: frame.Kind, saved: [u8], edits: [(u16, u8, u8)]) -> List<u8> {
 }
 
 test "tampered bytes are refused, or else keep to their rounds" (edits: List<(u16, u8, u8)>) {
-  config = Config { ..small, cores: 3 }
-  var primary = small_machine(two_faults, 3)
+  config = Config { ..usual, cores: 3 }
+  var primary = machine_for(two_faults, config)
   primary.start_recording()
   primary.write(8, [1, 2])
   _ = primary.run(1)
   saved = primary.save()
-  primary.write(15, [3])
+  primary.write(31, [3])
   _ = primary.run(2)
   taken = primary.take_segment()
 
@@ -609,13 +592,13 @@ test "the format's other ways to write a list are read as the library reads them
   (memory, cores) = (whole.memory, whole.cores)
 
   // A tuple is written as a plain list. The last is a table of no rows, with another name.
-  (usual, other) = each(
+  (written, other) = each(
     (encode(memory), encode((memory[0], memory[1]))),
     (encode(cores), encode((cores[0], cores[1]))),
     (encode(memory), concat([[0xa0, 1], "??"])),
   )
 
-  reworded = body.replace(usual, other)
+  reworded = body.replace(written, other)
   expect reworded != body and is_read_as_a_whole(reworded)
   expect Machine.restore(framed(:checkpoint, reworded), small) succeeds
 }

@@ -1,6 +1,6 @@
 import lockstep { Config, InvalidBytes, Machine, OtherConfig }
 
-import ./samples { adder, machine_for, total, two_faults, usual }
+import ./samples { adder, config_for, machine_for, total, two_faults, usual }
 
 fn after_a_round() -> Machine {
   var machine = machine_for()
@@ -51,7 +51,7 @@ test "a machine with no memory and no program is restored, and then faults" {
 }
 
 test "a machine whose cores had all stopped is restored, and still takes input" {
-  config = Config { ..usual, cores: 3, memory_size: 16 }
+  config = config_for(3)
   var original = machine_for("core r1 / beq r1, r0, 3 / divu r2, r1, r0 / halt", config)
   expect original.run(9).faults.map(listed => listed.core) == [1, 2]
   var restored = Machine.restore(original.save(), config)

@@ -1,15 +1,6 @@
-import lockstep { Config, CoreFault, Count, Fault, Machine, Segment }
+import lockstep { CoreFault, Fault, Machine, Segment }
 
-import ./samples { machine_for }
-
-fn config_for(cores: Count, allowance: Count = 100) -> Config {
-  Config { cores, memory_size: 16, allowance }
-}
-
-// Returns one register of each core.
-fn column(machine: Machine, register: u8) -> List<u64> {
-  List.filled_by(machine.config.cores, core => machine.registers(core)[register])
-}
+import ./samples { column, config_for, machine_for }
 
 // With an allowance of 3, each round takes 3 ticks and starts by reading the clock.
 const counter = "clock r1 / addi r2, r2, 1 / jmp 0"

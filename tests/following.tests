@@ -1,6 +1,7 @@
 import lockstep { Config, Machine, Progress, Report, Segment }
 
-import ./samples { adder, machine_for, opening, total, two_faults, usual }
+import ./opening { opening }
+import ./samples { adder, config_for, machine_for, total, two_faults, usual }
 
 const plenty = 1000
 
@@ -108,7 +109,7 @@ test "another program, configuration or past input never matches" {
 }
 
 test "past input has to be the same writes, even where the digests are equal" {
-  new = machine_for("fence / jmp 0", Config { ..usual, cores: 1, memory_size: 16 })
+  new = machine_for("fence / jmp 0", config_for(1))
   var primary = copy new, in_pieces = copy new, with_nothing = copy new
   primary.start_recording()
   primary.write(0, [1, 2])

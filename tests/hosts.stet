@@ -3,16 +3,15 @@
 import codec
 import io
 import lockstep { Config, Machine, Segment }
-import lockstep/assembler { assemble }
 
-const adder = "core r1\nld64 r2, [r0]\nst8 r1, [r0 + 16]\nxadd r3, r2, [r0 + 8]\njmp 1"
-const small = Config { cores: 2, memory_size: 32, allowance: 100 }
-const large = Config { ..small, memory_size: 1 << 30 }
+import ./samples { adder, machine_for, usual }
+
+const large = Config { ..usual, memory_size: 1 << 30 }
 const busy_rounds = 300_000
 
 // Saves a checkpoint after the first round, and a segment, in the current folder.
 fn be_primary() {
-  var machine = Machine(assemble(adder), small)
+  var machine = machine_for(adder, usual)
   machine.start_recording()
   machine.write(0, [5])
   _ = machine.run(1)
@@ -32,7 +31,7 @@ fn be_primary() {
   io.save("busy", machine.take_segment())
   Console.print(codec.hex(machine.digest()))
 
-  var sparse = Machine(assemble(adder), large)
+  var sparse = machine_for(adder, large)
   for address in [0, large.memory_size - 1] { sparse.write(address, [1]) }
   io.save("sparse", sparse.save())
   Console.print(codec.hex(sparse.digest()))
@@ -40,7 +39,7 @@ fn be_primary() {
 
 // It follows a round at a time, which would take hours if each call went through the whole segment.
 fn be_standby() {
-  var machine = Machine.restore(io.read("checkpoint"), small)
+  var machine = Machine.restore(io.read("checkpoint"), usual)
   for taken in [io.read("first"), io.read("busy")] {
     segment = Segment(taken)
     while not machine.follow(segment, 1).is_caught_up {}

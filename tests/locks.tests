@@ -3,7 +3,7 @@
 import lockstep { Config, Machine }
 import lockstep/assembler { assemble }
 
-import ./samples { machine_for }
+import ./samples { column, config_for, machine_for }
 
 const readme: [u8] = embed "../README.md"
 
@@ -117,13 +117,13 @@ test "four cores take the fair lock equally often" {
   between_tries = each("", "fence", "xadd r4, r1, [r0 + 16]")
   var machine = machine_for(fair_lock(between_tries, "addi r5, r5, 1", "jmp 0"), config)
   expect machine.run(10_000).outcome == :out_of_rounds
-  counts = List.filled_by(4, core => machine.registers(core)[5]).sorted()
+  counts = column(machine, 5).sorted()
   expect counts[0] > 0 and counts[3] - counts[0] <= 1
 }
 
 test "a core that faults while it holds the fair lock blocks the later ones" {
   source = fair_lock("", "core r6 / addi r6, r6, -1 / divu r6, r6, r6", "halt")
-  var machine = machine_for(source, Config { cores: 3, memory_size: 16, allowance: 100 })
+  var machine = machine_for(source, config_for(3))
   report = machine.run(100)
   expect report.faults is [listed] and listed.core == 1 and listed.fault.cause == :division_by_zero
   expect machine.status(0) is :halted and machine.status(2) is :running
@@ -179,8 +179,7 @@ test "the timeout's lock reaches every core only if its loop fits in the allowan
   source = filled(timeout(500), "; Release it.", "/ jmp retry")
   var machine = machine_for(source, Config { cores: 4, memory_size: 16, allowance })
   _ = machine.run(1000)
-  expect List.filled_by(4, core => machine.registers(core)[5])
-    == if allowance < 4 { [1, 0, 0, 0] } else { [1, 1, 1, 1] }
+  expect column(machine, 5) == if allowance < 4 { [1, 0, 0, 0] } else { [1, 1, 1, 1] }
 }
 
 test "each piece of advice runs as it's printed, and leaves its lock free" {

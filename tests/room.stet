@@ -6,18 +6,13 @@ import io
 import lockstep { Config, Count, InvalidBytes, Machine, OtherConfig }
 import random
 import unix
-import lockstep/assembler { assemble }
 
 import ../machine/frame { body_of, framed }
 import ../machine/wire { names_of, put_bytes, put_record_start, put_table_start }
+import ./samples { config_for, machine_for }
+import ./wrong { Wrong }
 
 const mib = 1 << 20
-
-data Wrong { problem: Text }
-
-Wrong is Shown {
-  fn text(self) -> Text { @problem }
-}
 
 // The most memory that this process has held so far.
 fn peak() -> Int {
@@ -43,7 +38,7 @@ const large = Config { cores: 1, memory_size: 1 << 30 }
 fn save(filling: Filling) {
   source = "set r2, 1073741824 / set r3, -1 / go: st64 r3, [r1] / addi r1, r1, {filling.step}"
     + " / bltu r1, r2, go / halt"
-  var machine = Machine(assemble(source.replace("/", "\n")), large)
+  var machine = machine_for(source, large)
   _ = machine.run(1 << 30)
   saved = machine.save()
   check_peak("saving", filling.limit)
@@ -90,7 +85,7 @@ fn save_drawn(seed: Int) {
     block.grow_by(rng.below(most_others), u8(1 + rng.below(255)))
   }
 
-  var machine = Machine(assemble("halt"), drawn)
+  var machine = machine_for("halt", drawn)
   for address in 0..drawn.memory_size by mib { machine.write(address, block[..mib]) }
   before = peak()
   saved = machine.save()
@@ -104,7 +99,7 @@ fn restore_drawn(seed: Int) {
   check_peak("restoring memory {seed}", before + saved_size + drawn.memory_size + spare)
 }
 
-const small = Config { cores: 1, memory_size: 16, allowance: 100 }
+const small = config_for(1)
 const core_names = names_of(["status", "next", "registers"])
 
 // A running core at instruction 0, with no registers.
@@ -118,7 +113,7 @@ fn table(count: Size, names: [u8], row: [u8]) -> List<u8> {
 
 // Writes the checkpoint of a new machine, with its one core repeated until there are ten million.
 fn forge_crowd() {
-  saved = Machine(assemble("halt"), small).save()
+  saved = machine_for("halt", small).save()
   (one, crowd) = (table(1, core_names, new_core), table(10_000_000, core_names, new_core))
   write_out(framed(:checkpoint, body_of(:checkpoint, saved).replace(one, crowd)))
 }

@@ -1,6 +1,7 @@
 import lockstep { InvalidBytes, Machine, NotRecording, Segment }
 
-import ./samples { machine_for, opening, usual }
+import ./opening { opening }
+import ./samples { machine_for, usual }
 
 test "new and restored machines don't record" {
   var new = machine_for(), restored = Machine.restore(opening().checkpoint, usual)

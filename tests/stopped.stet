@@ -3,20 +3,11 @@
 
 import lockstep { Config, Count, Machine, Segment }
 import random
-import lockstep/assembler { assemble }
 
-data Wrong { problem: Text }
-
-Wrong is Shown {
-  fn text(self) -> Text { @problem }
-}
+import ./samples { machine_for }
+import ./wrong { Wrong }
 
 const crowd = Config { cores: 100_000, memory_size: 16 }
-
-// A slash separates lines of assembly.
-fn machine_for(source: Str, config: Config) -> Machine {
-  Machine(assemble(source.replace("/", "\n")), config)
-}
 
 // The one core that's left has to add 1 to the word at 8 in each round, in two ticks.
 fn check_last_core(title: Str, edit machine: Machine, threads: Count?) {
