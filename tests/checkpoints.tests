@@ -1,6 +1,9 @@
+import bytes { encode }
 import lockstep { Config, InvalidBytes, Machine, OtherConfig }
 
+import ../machine/frame { framed }
 import ./samples { adder, config_for, machine_for, total, two_faults, usual }
+import ./whole { ClockedCheckpoint, checkpoint_in }
 
 fn after_a_round() -> Machine {
   var machine = machine_for()
@@ -82,4 +85,24 @@ test "zeros take next to no room, even between bytes that aren't zero" {
   for page in 0..64 { machine.write(page * 4096 + page, [1]) }
   expect empty_size < 300 and machine.save().size <= empty_size + 64 * 16
   expect Machine.restore(machine.save(), config).memory() == machine.memory()
+}
+
+test "a checkpoint is what the library writes for the whole value" (words: List<u64?>, cores: u8) {
+  config = Config { cores: 1 + cores % 30, memory_size: 8 * words.size + 3 }
+  has_clock = each(false, true)
+  source = "core r1 / shl r9, r1, r1 / divu r2, r9, r1 / " + if has_clock { "clock r3" } else { "" }
+  var machine = machine_for(source, config)
+  for i, word in words { machine.write(8 * i, (word else 0).le_bytes()) }
+  ticks = machine.run(1).ticks
+
+  saved = machine.save()
+  checkpoint = checkpoint_in(saved)
+  expect saved
+    == if has_clock {
+      framed(:clocked_checkpoint, encode(ClockedCheckpoint { checkpoint, clock: ticks }))
+    } else {
+      framed(:checkpoint, encode(checkpoint))
+    }
+
+  expect Machine.restore(saved, config).digest() == machine.digest()
 }

@@ -1,7 +1,11 @@
-import lockstep { InvalidBytes, Machine, NotRecording, Segment }
+import bytes { encode }
+import lockstep { Config, InvalidBytes, Machine, NotRecording, OutsideMemory, Segment }
 
+import ../machine/frame { framed }
+import ../machine/input { History, Input, Recording }
 import ./opening { opening }
-import ./samples { machine_for, usual }
+import ./samples { config_for, machine_for, usual }
+import ./whole { WholeSegment, segment_in }
 
 test "new and restored machines don't record" {
   var new = machine_for(), restored = Machine.restore(opening().checkpoint, usual)
@@ -45,4 +49,46 @@ test "a segment that's cut short, extended or changed is refused" {
 test "a segment isn't a checkpoint, nor a checkpoint a segment" {
   expect Machine.restore(opening().segment, usual) fails InvalidBytes.wrong_kind
   expect Segment(opening().checkpoint) fails :wrong_kind
+}
+
+fn take_inputs(edit machine: Machine) -> (Int, List<Input>, Int) {
+  saved = segment_in(machine.take_segment())
+  (saved.recording.round, saved.recording.inputs, saved.end_round)
+}
+
+test "a segment has just the writes that were accepted since the last, with their rounds" {
+  var machine = machine_for("jmp 0", config_for(2))
+  machine.write(0, [1])
+  _ = machine.run(2)
+  machine.start_recording()
+  machine.write(3, [2, 3])
+  _ = machine.run(1)
+  machine.start_recording()
+  expect machine.write(16, [4]) fails OutsideMemory { .. }
+  machine.write(16, [])
+  _ = machine.run(4)
+  inputs = [
+    Input { round: 2, address: 3, bytes: [2, 3] },
+    Input { round: 3, address: 16, bytes: [] },
+  ]
+  expect take_inputs(edit machine) == (2, inputs, 7)
+  expect take_inputs(edit machine) == (7, [], 7)
+}
+
+test "a segment is small even if all its numbers are as large as they can be" {
+  (size, count) = (each(0, 1, 24, 70_000), each(0, 1, 30))
+  (round, hash) = (Int.max_value(), [u8(255); 32])
+  input = Input { round, address: 1 << 37, bytes: List.filled(size, u8(255)) }
+  saved = WholeSegment {
+    config: Config { cores: 1 << 56, memory_size: 1 << 37, allowance: 1 << 56 },
+    program_hash: hash,
+    recording: Recording {
+      round,
+      history: History { count: u64.max_value(), hash },
+      inputs: List.filled(count, input),
+    },
+    end_round: round,
+  }
+
+  expect framed(:segment, encode(saved)).size <= 256 + count * (size + 32)
 }
