@@ -4,6 +4,7 @@ import lockstep/assembler { assemble }
 import lockstep/instruction { Instruction, encode }
 
 import ./cluster { run_cluster }
+import ./comparing { has_same_state }
 import ./dwindling { dwindling_memory_size, dwindling_program }
 import ./plain { PlainMachine }
 import ./racy { pick, racy_program }
@@ -14,9 +15,8 @@ fn expect_agreement(program: List<u8>, config: Config) -> Report {
   var machine = Machine(program, config), model = PlainMachine(program, config)
   report = machine.run(12)
   expect report == model.run(12)
-  expect machine.memory() == model.memory
+  expect has_same_state(machine, model)
   for id, core in model.cores {
-    expect machine.registers(id) == core.registers and machine.status(id) == core.status
     time = report.times[id]
     if core.status is :running { expect time.working + time.waiting() == report.ticks }
   }
@@ -192,7 +192,7 @@ test "the largest allowance and limits agree with the plain machine" {
   var machine = Machine(program, Config { ..config, allowance: 1 << 56 })
   var model = PlainMachine(program, config)
   expect machine.run(1 << 56, threads, 1 << 56) == model.run(9)
-  expect machine.memory() == model.memory
+  expect has_same_state(machine, model)
 }
 
 fn cluster_case(seed: u32) -> (List<u8>, Config) {

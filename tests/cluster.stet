@@ -4,9 +4,9 @@
 import lockstep { Config, Count, Machine, Progress, Segment }
 import random
 
+import ./comparing { Disagreement, has_same_state, try_write }
 import ./plain { PlainMachine, PlainSegment }
 import ./racy { pick }
-import ./session { Disagreement, has_same_state, try_write }
 
 const host_count = 3
 const steps = 60

@@ -6,6 +6,7 @@ import random
 import lockstep/assembler { assemble }
 
 import ../bench/day
+import ./comparing { has_same_state }
 import ./plain { PlainMachine }
 
 const rounds = 3000
@@ -22,7 +23,7 @@ fn main() -> u8 {
   machine.write(day.inbox, batch)
   machine.write(day.posted, [1])
   model.memory = copy machine.memory()
-  if machine.run(rounds, 4) == model.run(rounds) and machine.memory() == model.memory { return 0 }
+  if machine.run(rounds, 4) == model.run(rounds) and has_same_state(machine, model) { return 0 }
   Log.line("the morning differs from the plain machine's")
   1
 }

@@ -4,6 +4,7 @@
 import lockstep { Config, Count, Machine }
 import random
 
+import ./comparing { Disagreement, has_same_state, try_write }
 import ./plain { PlainMachine }
 import ./racy { pick }
 
@@ -11,12 +12,6 @@ const runs = 8
 
 // What a session happened to try.
 pub data Session { pauses: Int = 0, inputs: Int = 0, refusals: Int = 0, runs_with_faults: Int = 0 }
-
-pub data Disagreement { run: Int, part: Text }
-
-Disagreement is Shown {
-  fn text(self) -> Text { "in run {@run}, {@part} differs from the plain machine's" }
-}
 
 pub fn run_session(program: [u8], config: Config, seed: Int) -> Session {
   var rng = random.new(seed), session = Session {}
@@ -47,17 +42,4 @@ pub fn run_session(program: [u8], config: Config, seed: Int) -> Session {
   }
 
   session
-}
-
-pub fn try_write(edit machine: Machine, address: Int, bytes: [u8]) -> Bool {
-  machine.write(address, bytes) catch _ { return false }
-  true
-}
-
-pub fn has_same_state(machine: Machine, model: PlainMachine) -> Bool {
-  for id, core in model.cores {
-    if machine.registers(id) != core.registers or machine.status(id) != core.status { return false }
-  }
-
-  machine.memory() == model.memory and machine.rounds_run == model.rounds_run
 }

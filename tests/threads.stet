@@ -5,6 +5,7 @@ import lockstep { Config, CoreFault, Count, Machine, Overlap, Report }
 import random
 
 import ./cluster { run_cluster }
+import ./comparing { has_same_state }
 import ./dwindling { dwindling_memory_size, dwindling_program }
 import ./plain { PlainMachine }
 import ./racy { pick, racy_program }
@@ -59,7 +60,7 @@ fn agrees_when_threads_change(
     waiting += report.waiting()
   }
 
-  machine.memory() == model.memory
+  has_same_state(machine, model)
     and overlaps == expected.overlaps
     and faults.sorted_by(listed => listed.core) == expected.faults
     and waiting == expected.waiting()
@@ -80,13 +81,7 @@ fn main() -> u8 {
     expected = model.run(rounds)
     for threads in [1, 2, 3, 4, 100] {
       var machine = Machine(program, config)
-      report = machine.run(rounds, threads)
-      registers = List.filled_by(
-        config.cores,
-        id => machine.registers(id) == model.cores[id].registers
-          and machine.status(id) == model.cores[id].status,
-      )
-      if report != expected or machine.memory() != model.memory or registers.has(false) {
+      if machine.run(rounds, threads) != expected or not has_same_state(machine, model) {
         Log.line("program {seed} differs from the plain machine on {threads} threads")
         return 1
       }
