@@ -1,11 +1,12 @@
 // Times a payment network's day, once as the primary on four threads and once as its standby on
 // one.
 
-import lockstep { Config, Machine, Overlap }
+import lockstep { Config, Count, Machine, Overlap, Report }
 import random
 import lockstep/assembler { assemble }
 
-pub const cores = 16
+const cores = 16
+pub const config = Config { cores, memory_size: 256 << 20 }
 const accounts = 1_000_000
 pub const batches = 40
 pub const batch_size = 100_000
@@ -16,7 +17,7 @@ const share_size = batch_size / cores * payment_size
 
 // Where things are in memory. An account is a lock and a balance.
 pub const posted = 0
-pub const finished = 64
+const finished = 64
 const scratch = 1 << 16
 pub const inbox = 1 << 20
 const ledger = 16 << 20
@@ -114,36 +115,58 @@ pub const source = """
           halt
   """
 
-// What two replicas have to agree on.
-data Day { rounds: Int, instructions: Int, waiting: Int, overlaps: List<Overlap>, digest: u64 }
-
-fn run_day(title: Str, threads: Int) -> Day {
-  start = Clock.monotonic()
-  var machine = Machine(assemble(source), Config { cores, memory_size: 256 << 20 })
+// Posts each batch, and runs until the cores have finished it. `after_batch` is given its number.
+pub fn feed_batches<E>(
+  edit machine: Machine,
+  threads: Count?,
+  after_run: fn(Report),
+  after_batch: fn(edit Machine, Int) fails E,
+) {
   var rng = random.new(1), batch = List.filled(batch_size * payment_size, u8(0))
-  var instructions = 0, waiting = 0
   for number in 1..=batches {
     fill_batch(edit batch, edit rng)
     machine.write(inbox, batch)
     machine.write(posted, u64(number).le_bytes())
     while machine.memory().load_le64(finished) < u64(number * cores) {
-      report = machine.run(1000, threads)
+      after_run(machine.run(1000, threads))
+    }
+
+    after_batch(edit machine, number)
+  }
+}
+
+// Runs the pass of totals that ends the day.
+pub fn close_day(edit machine: Machine, threads: Count?) -> Report {
+  machine.write(posted, u64(batches + 1).le_bytes())
+  machine.run(1_000_000, threads)
+}
+
+// What two replicas have to agree on.
+data Day { rounds: Int, instructions: Int, waiting: Int, overlaps: List<Overlap>, digest: u64 }
+
+fn run_day(title: Str, threads: Count) -> Day {
+  start = Clock.monotonic()
+  var machine = Machine(assemble(source), config), instructions = 0, waiting = 0
+  feed_batches(
+    edit machine,
+    threads,
+    after_run: report => {
       instructions += report.instructions()
       waiting += report.waiting()
-    }
-  }
+    },
+    after_batch: (edit _, _) => {},
+  )
 
   closing = Clock.monotonic()
-  machine.write(posted, u64(batches + 1).le_bytes())
-  report = machine.run(1_000_000, threads)
+  totaled = close_day(edit machine, threads)
   end = Clock.monotonic()
   Console.print("{title}: {(end - start).ms()} ms, of which the totals took {(end - closing).ms()}")
 
   Day {
     rounds: machine.rounds_run,
-    instructions: instructions + report.instructions(),
-    waiting: waiting + report.waiting(),
-    overlaps: report.overlaps,
+    instructions: instructions + totaled.instructions(),
+    waiting: waiting + totaled.waiting(),
+    overlaps: totaled.overlaps,
     digest: digest(machine.memory()),
   }
 }

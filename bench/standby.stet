@@ -2,13 +2,10 @@
 // standby follows each batch as it's finished, and another joins at midday.
 
 import codec
-import lockstep { Config, Machine, Segment }
-import random
+import lockstep { Machine, Segment }
 import lockstep/assembler { assemble }
 
-import ./day { batch_size, batches, cores, fill_batch, finished, inbox, payment_size, posted }
-
-const config = Config { cores, memory_size: 256 << 20 }
+import ./day { batches, close_day, config, feed_batches }
 
 fn timed<T: Owned, E>(title: Str, work: fn() -> T fails E) -> T fails E {
   start = Clock.monotonic()
@@ -19,17 +16,8 @@ fn timed<T: Owned, E>(title: Str, work: fn() -> T fails E) -> T fails E {
 
 // Runs the day, and calls `after_batch` with the number of each batch, and once more at the close.
 fn run_day<E>(edit primary: Machine, after_batch: fn(edit Machine, Int) fails E) {
-  var rng = random.new(1), batch = List.filled(batch_size * payment_size, u8(0))
-  for number in 1..=batches {
-    fill_batch(edit batch, edit rng)
-    primary.write(inbox, batch)
-    primary.write(posted, u64(number).le_bytes())
-    while primary.memory().load_le64(finished) < u64(number * cores) { _ = primary.run(1000) }
-    after_batch(edit primary, number)
-  }
-
-  primary.write(posted, u64(batches + 1).le_bytes())
-  _ = primary.run(1_000_000)
+  feed_batches(edit primary, none, _ => {}, after_batch)
+  _ = close_day(edit primary, none)
   after_batch(edit primary, batches + 1)
 }
 

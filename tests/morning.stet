@@ -1,7 +1,7 @@
 // Compares the start of the payment network's day with the plain machine, which is too slow for
 // more.
 
-import lockstep { Config, Machine }
+import lockstep { Machine }
 import random
 import lockstep/assembler { assemble }
 
@@ -12,7 +12,7 @@ import ./plain { PlainMachine }
 const rounds = 3000
 
 fn main() -> u8 {
-  (program, config) = (assemble(day.source), Config { cores: day.cores, memory_size: 256 << 20 })
+  (program, config) = (assemble(day.source), day.config)
   var rng = random.new(1), batch = List.filled(day.batch_size * day.payment_size, u8(0))
   day.fill_batch(edit batch, edit rng)
 
