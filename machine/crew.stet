@@ -18,7 +18,7 @@ import ./rules {
   first_faulted, longest, new_core, no_writes, nothing_waits, run_all, stay_stopped, times_after,
   turns,
 }
-import ./saved_core { SavedCore }
+import ./format/saved_core { SavedCore }
 import ./status { CoreFault, Fault, Status }
 import ./step { Step, are_steps_for, register }
 import ./timing { CoreTime, Times, as_time }

@@ -16,7 +16,7 @@ import ./rules {
   Core, Effect, Queue, Time, World, Writes, address_limit, bad_access, is_finished, new_core,
   no_writes, nothing_waits, takes_a_step, turns, updated, with_result, with_word, word_at,
 }
-import ./saved_core { SavedCore }
+import ./format/saved_core { SavedCore }
 import ./status { Cause, Fault, Status }
 import ./step {
   Register, Registers, Step, are_steps_for, chains_to_result, column, column_after, columns_after,

@@ -1,7 +1,7 @@
 import bytes { encode }
 import lockstep { Config, InvalidBytes, Machine, OtherConfig }
 
-import ../machine/frame { framed }
+import ../machine/format/frame { framed }
 import ./samples { adder, config_for, machine_for, total, two_faults, usual }
 import ./whole { ClockedCheckpoint, checkpoint_in }
 

@@ -3,7 +3,7 @@
 import bytes { encode, try_decode }
 import lockstep { Config, Fault, InvalidBytes, Machine, OtherConfig, Segment }
 
-import ../machine/frame { Kind, body_of, framed }
+import ../machine/format/frame { Kind, body_of, framed }
 import ./samples { column, config_for, machine_for, two_faults, usual, word }
 import ./whole {
   Checkpoint, ClockedCheckpoint, CoreRow, SpanRow, WholeSegment, checkpoint_in, segment_in,

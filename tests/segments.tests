@@ -1,7 +1,7 @@
 import bytes { encode }
 import lockstep { Config, InvalidBytes, Machine, NotRecording, OutsideMemory, Segment }
 
-import ../machine/frame { framed }
+import ../machine/format/frame { framed }
 import ../machine/input { History, Input, Recording }
 import ./opening { opening }
 import ./samples { config_for, machine_for, usual }

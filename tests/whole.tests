@@ -4,7 +4,7 @@
 import bytes { Bytes, try_decode }
 import lockstep { Config, Segment, Status }
 
-import ../machine/frame { body_of, has_version_of, header_size }
+import ../machine/format/frame { body_of, has_version_of, header_size }
 import ../machine/input { History, Recording }
 
 // The body of version 1, and then that of version 2.

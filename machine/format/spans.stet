@@ -1,12 +1,12 @@
 // Memory without its zeros, as a checkpoint has it. There can be a span for every other word, so
 // they're written and read one at a time.
 
-import ./rules { address_limit }
+import ../rules { address_limit }
 import ./wire {
   Reader, Table, head, head_size, names_of, put_bytes, put_head, put_table_start, sized,
   table_start, table_start_size,
 }
-import ./write { word_size }
+import ../write { word_size }
 
 // Some bytes, and the number of zeros between them and the span before.
 pub data Span { zeros: Size, bytes: [u8] }

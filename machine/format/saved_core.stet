@@ -2,8 +2,8 @@
 
 import bytes { encode_to, written }
 
-import ./rules { Core, no_writes }
-import ./status { Status }
+import ../rules { Core, no_writes }
+import ../status { Status }
 import ./wire { Reader, Table, names_of, put_table_start, table_start }
 
 // The registers after the last in `registers` are zero.
@@ -57,10 +57,10 @@ pub fn SavedCore.all_registers(self) -> [u64; 256] {
 const names = names_of(["status", "next", "registers"])
 
 // A reader gives up on a longer list before it finds room for it.
-type Registers = List<u64> where it.size <= 256
+type SavedRegisters = List<u64> where it.size <= 256
 
 spec fn row(core: SavedCore) -> List<u8> {
-  written(core.status) + written(core.next) + written<Registers>(core.registers)
+  written(core.status) + written(core.next) + written<SavedRegisters>(core.registers)
 }
 
 spec fn rows(cores: [SavedCore]) -> List<u8> { cores.flat_map(core => row(core)) }
@@ -78,7 +78,7 @@ pub fn put_cores(edit out: List<u8>, cores: [SavedCore]) {
   for core in cores {
     encode_to(core.status, edit out)
     encode_to(core.next, edit out)
-    encode_to<Registers>(core.registers, edit out)
+    encode_to<SavedRegisters>(core.registers, edit out)
   }
 }
 
@@ -93,7 +93,7 @@ fn read_core(edit reader: Reader, is_record: Bool) -> SavedCore? {
   SavedCore {
     status: try reader.value<Status>(),
     next: try reader.value<u64>(),
-    registers: try reader.value<Registers>(),
+    registers: try reader.value<SavedRegisters>(),
   }
 }
 
