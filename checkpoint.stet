@@ -103,8 +103,8 @@ spec fn Outline.fields(self, memory: [Span]) -> List<u8> {
     + bytes.written(@rounds_run)
     + bytes.written(@config)
     + wire.sized(@program)
-    + spans.table_of(memory)
-    + saved_core.table_of(@cores)
+    + table_of(memory)
+    + table_of(@cores)
     + bytes.written(@history)
 }
 
@@ -130,7 +130,7 @@ pub fn Machine.restore(saved: [u8], config: Config) -> Machine fails InvalidByte
 fn read_checkpoint(saved: [u8], core_count: Count) -> (Outline, [u8]) fails InvalidBytes {
   claim every outline: Outline, memory: [Span] {
     if outline.is_in(saved, memory) and outline.cores.size == core_count {
-      succeeds and result.0 == outline and result.1 == spans.table_of(memory)
+      succeeds and result.0 == outline and result.1 == table_of(memory)
     }
   }
 
@@ -144,7 +144,7 @@ fn read_body(body: [u8], has_clock: Bool, core_count: Count) -> (Outline, [u8])?
     if body == outline.body(memory)
         and has_clock == (outline.clock is not none)
         and outline.cores.size == core_count {
-      result is some(found) and found.0 == outline and found.1 == spans.table_of(memory)
+      result is some(found) and found.0 == outline and found.1 == table_of(memory)
     }
   }
 
@@ -160,7 +160,7 @@ fn read_fields(edit reader: Reader, clock: Int?, core_count: Count) -> (Outline,
     if (old reader).rest == outline.fields(memory)
         and clock == outline.clock
         and outline.cores.size == core_count {
-      result is some(found) and found.0 == outline and found.1 == spans.table_of(memory)
+      result is some(found) and found.0 == outline and found.1 == table_of(memory)
     }
   }
 
@@ -183,12 +183,12 @@ fn machine_from(outline: Outline, memory_table: [u8]) -> Machine fails InvalidBy
 
   claim if succeeds { result.clock_reading() <= most_ticks }
   claim every memory: [Span] {
-    if succeeds and memory_table == spans.table_of(memory) { make_up(memory, result.padded_memory) }
+    if succeeds and memory_table == table_of(memory) { make_up(memory, result.padded_memory) }
   }
 
   claim every original: Machine, memory: [Span] {
     if outline.is_of(original)
-        and memory_table == spans.table_of(memory)
+        and memory_table == table_of(memory)
         and make_up(memory, original.padded_memory)
         and original.rounds_run <= most_rounds
         and original.clock_reading() <= most_ticks {

@@ -36,6 +36,7 @@ import ./machine/format/spans { Span, make_up, memory_from, put_memory, read_tab
 import ./machine/status as stopping
 import ./machine/step { Step, are_steps_for, steps_for }
 import ./machine/timing { add_ticks, as_time }
+import ./machine/format/table { table_of }
 import ./machine/format/wire { Reader, names_of, put_bytes, put_record_start, record_start }
 import ./machine/write { is_memory, word_size }
 

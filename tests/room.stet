@@ -8,7 +8,8 @@ import random
 import unix
 
 import ../machine/format/frame { body_of, framed }
-import ../machine/format/wire { names_of, put_bytes, put_record_start, put_table_start }
+import ../machine/format/table { put_table_start }
+import ../machine/format/wire { names_of, put_bytes, put_record_start }
 import ./samples { config_for, machine_for }
 import ./wrong { Wrong }
 

@@ -4,7 +4,8 @@ import bytes { encode_to, written }
 
 import ../rules { Core, no_writes }
 import ../status { Status }
-import ./wire { Reader, Table, names_of, put_table_start, table_start }
+import ./table { Row, put_table_start, read_rows, table_of }
+import ./wire { Reader, names_of }
 
 // The registers after the last in `registers` are zero.
 pub data SavedCore { registers: List<u64>, next: u64, status: Status } where registers.size <= 256
@@ -54,47 +55,36 @@ pub fn SavedCore.all_registers(self) -> [u64; 256] {
   all
 }
 
-const names = names_of(["status", "next", "registers"])
-
 // A reader gives up on a longer list before it finds room for it.
 type SavedRegisters = List<u64> where it.size <= 256
 
-spec fn row(core: SavedCore) -> List<u8> {
-  written(core.status) + written(core.next) + written<SavedRegisters>(core.registers)
-}
+pub SavedCore is Row {
+  names = names_of(["status", "next", "registers"])
 
-spec fn rows(cores: [SavedCore]) -> List<u8> { cores.flat_map(core => row(core)) }
+  spec fn values(self) -> List<u8> {
+    written(@status) + written(@next) + written<SavedRegisters>(@registers)
+  }
 
-// What a checkpoint has for these cores.
-pub spec fn table_of(cores: [SavedCore]) -> List<u8> {
-  opaque
-  table_start(cores.size, names) + rows(cores)
+  inline fn put(self, edit out: List<u8>) {
+    encode_to(@status, edit out)
+    encode_to(@next, edit out)
+    encode_to<SavedRegisters>(@registers, edit out)
+  }
+
+  inline fn read(edit reader: Reader) -> SavedCore? {
+    SavedCore {
+      status: try reader.value<Status>(),
+      next: try reader.value<u64>(),
+      registers: try reader.value<SavedRegisters>(),
+    }
+  }
 }
 
 pub fn put_cores(edit out: List<u8>, cores: [SavedCore]) {
   claim out == old out + table_of(cores)
 
-  put_table_start(edit out, cores.size, names)
-  for core in cores {
-    encode_to(core.status, edit out)
-    encode_to(core.next, edit out)
-    encode_to<SavedRegisters>(core.registers, edit out)
-  }
-}
-
-fn read_core(edit reader: Reader, is_record: Bool) -> SavedCore? {
-  claim every core: SavedCore {
-    if not is_record and (old reader).rest.starts_with(row(core)) {
-      result == core and reader.has_read(row(core), old reader)
-    }
-  }
-
-  if is_record and not reader.record_start(names) { return none }
-  SavedCore {
-    status: try reader.value<Status>(),
-    next: try reader.value<u64>(),
-    registers: try reader.value<SavedRegisters>(),
-  }
+  put_table_start(edit out, cores.size, SavedCore.names)
+  for core in cores { core.put(edit out) }
 }
 
 // Checks every core, but keeps none unless there are as many as the host expects.
@@ -105,19 +95,17 @@ pub fn read_cores(edit reader: Reader, expected: Size) -> List<SavedCore>? {
     }
   }
 
-  Table { count, has_records } = try reader.table_start(names)
   var kept = List<SavedCore>()
-  for done in 0..count {
+  is_whole = read_rows<SavedCore>(edit reader, (take core, index, count) => {
     invariant every cores: [SavedCore] {
       if (old reader).rest.starts_with(table_of(cores)) and cores.size == expected {
-        kept == cores[..done]
-          and reader.rest == rows(cores[done..]) + (old reader).rest[table_of(cores).size..]
+        kept == cores[..index]
       }
     }
 
-    core = try read_core(edit reader, has_records)
     if count == expected { kept.push(core) }
-  }
+    true
+  })
 
-  kept
+  if is_whole { kept } else { none }
 }

@@ -2,16 +2,27 @@
 // they're written and read one at a time.
 
 import ../rules { address_limit }
-import ./wire {
-  Reader, Table, head, head_size, names_of, put_bytes, put_head, put_table_start, sized,
-  table_start, table_start_size,
-}
+import ./table { Row, put_table_start, read_rows, table_of, table_start_size, values_of }
+import ./wire { Reader, head, head_size, names_of, put_bytes, put_head, sized }
 import ../write { word_size }
 
 // Some bytes, and the number of zeros between them and the span before.
 pub data Span { zeros: Size, bytes: [u8] }
 
-const names = names_of(["zeros", "bytes"])
+pub Span is Row {
+  names = names_of(["zeros", "bytes"])
+
+  spec fn values(self) -> List<u8> { head(:integer, @zeros) + sized(@bytes) }
+
+  inline fn put(self, edit out: List<u8>) {
+    put_head(edit out, :integer, @zeros)
+    put_bytes(edit out, @bytes)
+  }
+
+  inline fn read(edit reader: Reader) -> Span? {
+    Span { zeros: try reader.head(:integer), bytes: try reader.bytes() }
+  }
+}
 
 // Long runs of zeros are passed over this many bytes at a time.
 const block_size = 128
@@ -96,16 +107,6 @@ pub spec fn spans_of(memory: [u8]) -> List<Span> {
   [first] + spans_of(memory[first.end()..])
 }
 
-spec fn row(span: Span) -> List<u8> { head(:integer, span.zeros) + sized(span.bytes) }
-
-spec fn rows(spans: [Span]) -> List<u8> { spans.flat_map(span => row(span)) }
-
-// The bytes that a checkpoint has for these spans.
-pub spec fn table_of(spans: [Span]) -> List<u8> {
-  opaque
-  table_start(spans.size, names) + rows(spans)
-}
-
 // A list that grows can be copied, so this first makes exact room for the table and `more` bytes.
 pub simd fn put_memory(edit out: List<u8>, memory: [u8], more: Size) {
   require memory.size % word_size == 0, memory.size <= address_limit
@@ -124,14 +125,14 @@ pub simd fn put_memory(edit out: List<u8>, memory: [u8], more: Size) {
     size += head_size(span.zeros) + head_size(span.bytes.size) + span.bytes.size
   }
 
-  out.reserve_exact(table_start_size(count, names) + size + more)
-  put_table_start(edit out, count, names)
+  out.reserve_exact(table_start_size(count, Span.names) + size + more)
+  put_table_start(edit out, count, Span.names)
   spec start = out
   var at = 0, next_kept = 0
   for written in 0..count {
     invariant 0 <= at <= memory.size and at % word_size == 0
     invariant spans_of(memory[at..]) == spans_of(memory)[written..]
-    invariant out == start + rows(spans_of(memory)[..written])
+    invariant out == start + values_of(spans_of(memory)[..written])
 
     span = if kept.get(next_kept) is some((kept_at, known)) and kept_at == at {
       next_kept += 1
@@ -140,7 +141,7 @@ pub simd fn put_memory(edit out: List<u8>, memory: [u8], more: Size) {
       first_span(memory[at..]) else panic("a span that was counted is gone")
     }
 
-    put_span(edit out, span)
+    span.put(edit out)
     at += span.end()
   }
 }
@@ -149,24 +150,6 @@ spec fn starts_at(memory: [u8], at: Size, span: Span) -> Bool {
   at <= memory.size <= address_limit
     and (memory.size - at) % word_size == 0
     and first_span(memory[at..]) == span
-}
-
-inline fn put_span(edit out: List<u8>, span: Span) {
-  claim out == old out + row(span)
-
-  put_head(edit out, :integer, span.zeros)
-  put_bytes(edit out, span.bytes)
-}
-
-inline fn read_span(edit reader: Reader, is_record: Bool) -> Span? {
-  claim every span: Span {
-    if not is_record and (old reader).rest.starts_with(row(span)) {
-      result == span and reader.has_read(row(span), old reader)
-    }
-  }
-
-  if is_record and not reader.record_start(names) { return none }
-  Span { zeros: try reader.head(:integer), bytes: try reader.bytes() }
 }
 
 // Checks that a table of spans is next, and returns its bytes.
@@ -179,18 +162,7 @@ pub fn read_table(edit reader: Reader) -> [u8]? {
   }
 
   start = reader.rest
-  Table { count, has_records } = try reader.table_start(names)
-  for done in 0..count {
-    invariant reader.rest.size <= start.size
-    invariant every spans: [Span] {
-      if start.starts_with(table_of(spans)) {
-        reader.rest == rows(spans[done..]) + start[table_of(spans).size..]
-      }
-    }
-
-    _ = try read_span(edit reader, has_records)
-  }
-
+  if not read_rows<Span>(edit reader, (_, _, _) => true) { return none }
   start[..start.size - reader.rest.size]
 }
 
@@ -205,23 +177,20 @@ pub fn memory_from(table: [u8], size: Size) -> List<u8>? {
   }
 
   var reader = Reader { rest: table }, memory = List.filled(size, u8(0)), done = 0
-  Table { count, has_records } = try reader.table_start(names)
-  for i in 0..count {
+  fits = read_rows<Span>(edit reader, (span, index, _) => {
     invariant memory.size == size and 0 <= done <= size
     invariant every spans: [Span] {
       if table == table_of(spans) {
-        reader.rest == rows(spans[i..])
-          and done == expanded(spans[..i]).size
-          and make_up(spans[..i], memory)
+        done == expanded(spans[..index]).size and make_up(spans[..index], memory)
       }
     }
 
-    span = try read_span(edit reader, has_records)
     start = done + span.zeros
-    if span.bytes.size > size - start { return none }
+    if span.bytes.size > size - start { return false }
     done = start + span.bytes.size
     memory[start..done].copy_from(span.bytes)
-  }
+    true
+  })
 
-  memory
+  if fits { memory } else { none }
 }

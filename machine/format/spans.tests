@@ -1,7 +1,6 @@
-import bytes { Bytes, encode, try_decode }
+import bytes { encode, try_decode }
 
-// A span as the library reads and writes it.
-data Row is Bytes { zeros: Size, bytes: [u8] }
+import ../../tests/whole { SpanRow }
 
 fn table_for(memory: [u8]) -> List<u8> {
   var table = List<u8>()
@@ -9,7 +8,9 @@ fn table_for(memory: [u8]) -> List<u8> {
   table
 }
 
-fn spans_in(table: [u8]) -> List<Row> { try_decode<List<Row>>(table) else panic("unreadable") }
+fn spans_in(table: [u8]) -> List<SpanRow> {
+  try_decode<List<SpanRow>>(table) else panic("unreadable")
+}
 
 test "spans give back their memory, and have no word that's zero" (words: List<u64?>) {
   var memory = List<u8>()
@@ -35,11 +36,13 @@ test "a byte is found anywhere in a long run of zeros" {
     == [(address.round_down(word_size), word_size)]
 }
 
-fn fits(first: Row, second: Row) -> Bool { memory_from(encode([first, second]), 8) is not none }
+fn fits(first: SpanRow, second: SpanRow) -> Bool {
+  memory_from(encode([first, second]), 8) is not none
+}
 
 test "spans that don't fit are refused" {
-  first = Row { zeros: 2, bytes: "ab" }
-  expect fits(first, Row { zeros: 3, bytes: "c" })
-  expect not fits(first, Row { zeros: 3, bytes: "cd" })
-  expect not fits(first, Row { zeros: each(5, 1 << 56), bytes: "" })
+  first = SpanRow { zeros: 2, bytes: "ab" }
+  expect fits(first, SpanRow { zeros: 3, bytes: "c" })
+  expect not fits(first, SpanRow { zeros: 3, bytes: "cd" })
+  expect not fits(first, SpanRow { zeros: each(5, 1 << 56), bytes: "" })
 }

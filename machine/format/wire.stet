@@ -95,27 +95,6 @@ pub fn put_record_start(edit out: List<u8>, names: [u8]) {
   out.extend(names)
 }
 
-// What goes before a list of records. Each record is then a row of just its values.
-pub spec fn table_start(count: Int, names: [u8]) -> List<u8> {
-  opaque
-
-  if count == 0 { return head(:list, 0) }
-  head(:rows, count) + head(:integer, names.size / 2) + names
-}
-
-pub fn table_start_size(count: Size, names: [u8]) -> Int {
-  if count == 0 { 1 } else { head_size(count) + head_size(names.size / 2) + names.size }
-}
-
-pub fn put_table_start(edit out: List<u8>, count: Size, names: [u8]) {
-  claim out == old out + table_start(count, names)
-
-  if count == 0 { return put_head(edit out, :list, 0) }
-  put_head(edit out, :rows, count)
-  put_head(edit out, :integer, names.size / 2)
-  out.extend(names)
-}
-
 // Each method returns none if something else is next, and nothing more should be read after that.
 pub data Reader { rest: [u8] }
 
@@ -147,7 +126,7 @@ pub inline fn Reader.head(edit self, kind: Kind) -> Size? {
   if number < first_long or long.last() == 0 { none } else { Size.of(number) }
 }
 
-inline fn Reader.next(edit self, count: Size) -> [u8]? {
+pub inline fn Reader.next(edit self, count: Size) -> [u8]? {
   part = try @rest.slice(0, count)
   @rest = @rest[count..]
   part
@@ -175,32 +154,10 @@ pub fn Reader.value<T: Bytes<Anywhere> + Equal>(edit self) -> T? {
 }
 
 pub fn Reader.record_start(edit self, names: [u8]) -> Bool {
+  claim @rest.size <= (old @rest).size
   claim if (old @rest).starts_with(record_start(names)) {
     result and @has_read(record_start(names), old self)
   }
 
   @head(:record) == names.size / 2 and @next(names.size) == names
-}
-
-// The format also allows a plain list of whole records, although no machine writes one.
-pub data Table { count: Size, has_records: Bool }
-
-pub fn Reader.table_start(edit self, names: [u8]) -> Table? {
-  require names.size % 2 == 0
-  claim every count: Size {
-    if (old @rest).starts_with(table_start(count, names)) {
-      result is some(table)
-        and table.count == count
-        and table.has_records == (count == 0)
-        and @has_read(table_start(count, names), old self)
-    }
-  }
-
-  if (try @rest.first()) < Kind.rows.first_byte {
-    return Table { count: try @head(:list), has_records: true }
-  }
-
-  count = try @head(:rows)
-  found = try @next(try Size.of(2 * try @head(:integer)))
-  if count > 0 and found != names { none } else { Table { count, has_records: false } }
 }

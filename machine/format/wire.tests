@@ -22,16 +22,6 @@ test "a head is read just if the library reads it" (first: u8, after: List<u8>) 
   if expected is not none { expect reader.rest == input[end..] }
 }
 
-test "a table starts as the library's does" {
-  count = each(0, 1, 23, 24, 300)
-  var out = List<u8>()
-  put_table_start(edit out, count, pair_names)
-  expect encode(List.filled(count, Pair { zeros: 0, bytes: [] })) == out + [u8(0), 64].repeat(count)
-
-  var reader = Reader { rest: out }
-  expect reader.table_start(pair_names)?.count == count and reader.rest.is_empty()
-}
-
 test "a record starts as the library's does" {
   var out = List<u8>()
   put_record_start(edit out, pair_names)
