@@ -27,10 +27,6 @@ pub Span is Row {
 // Long runs of zeros are passed over this many bytes at a time.
 const block_size = 128
 
-// Saving measures the spans before it writes them, and a long one is slow to find again. So it
-// keeps up to this many of those, in 32 MiB.
-const most_kept = 1 << 20
-
 pub spec fn expanded(spans: [Span]) -> List<u8> {
   spans.flat_map(span => repeated_byte(0, span.zeros) + span.bytes)
 }
@@ -107,35 +103,66 @@ pub spec fn spans_of(memory: [u8]) -> List<Span> {
   [first] + spans_of(memory[first.end()..])
 }
 
+// What a first pass finds out about memory's spans: how many there are, and the size of their rows.
+// A long span is slow to find again, so `long_spans` keeps some, with where their zeros start.
+data Survey { count: Size, size: Int, long_spans: List<(Size, Span)> }
+
+// This many long spans take 32 MiB.
+const most_long_spans = 1 << 20
+
+spec fn Survey.is_of(self, memory: [u8]) -> Bool {
+  @count == spans_of(memory).size
+    and 0 <= @size <= 4 * memory.size
+    and every entry in @long_spans { starts_at(memory, entry.0, entry.1) }
+}
+
 // A list that grows can be copied, so this first makes exact room for the table and `more` bytes.
 pub simd fn put_memory(edit out: List<u8>, memory: [u8], more: Size) {
   require memory.size % word_size == 0, memory.size <= address_limit
   claim never panics
   claim out == old out + table_of(spans_of(memory))
 
-  var kept = List<(Size, Span)>(), count = 0, size = 0, done = 0
+  survey = survey_of(memory)
+  out.reserve_exact(table_start_size(survey.count, Span.names) + survey.size + more)
+  put_table_start(edit out, survey.count, Span.names)
+  put_spans(edit out, memory, survey)
+}
+
+inline fn survey_of(memory: [u8]) -> Survey {
+  require memory.size % word_size == 0, memory.size <= address_limit
+  claim result.is_of(memory)
+
+  var long_spans = List<(Size, Span)>(), count = 0, size = 0, done = 0
   while first_span(memory[done..]) is some(span) {
     invariant 0 <= done <= memory.size and done % word_size == 0 and 0 <= count <= done
     invariant 0 <= size <= 4 * done
     invariant count + spans_of(memory[done..]).size == spans_of(memory).size
-    invariant every entry in kept { starts_at(memory, entry.0, entry.1) }
+    invariant every entry in long_spans { starts_at(memory, entry.0, entry.1) }
 
-    if span.end() >= block_size and kept.size < most_kept { kept.push((done, span)) }
+    if span.end() >= block_size and long_spans.size < most_long_spans {
+      long_spans.push((done, span))
+    }
+
     (count, done) = (count + 1, done + span.end())
     size += head_size(span.zeros) + head_size(span.bytes.size) + span.bytes.size
   }
 
-  out.reserve_exact(table_start_size(count, Span.names) + size + more)
-  put_table_start(edit out, count, Span.names)
-  spec start = out
-  var at = 0, next_kept = 0
-  for written in 0..count {
+  Survey { count, size, long_spans }
+}
+
+inline fn put_spans(edit out: List<u8>, memory: [u8], survey: Survey) {
+  require memory.size % word_size == 0, memory.size <= address_limit
+  proved require survey.is_of(memory)
+  claim out == old out + values_of(spans_of(memory))
+
+  var at = 0, next_long = 0
+  for written in 0..survey.count {
     invariant 0 <= at <= memory.size and at % word_size == 0
     invariant spans_of(memory[at..]) == spans_of(memory)[written..]
-    invariant out == start + values_of(spans_of(memory)[..written])
+    invariant out == old out + values_of(spans_of(memory)[..written])
 
-    span = if kept.get(next_kept) is some((kept_at, known)) and kept_at == at {
-      next_kept += 1
+    span = if survey.long_spans.get(next_long) is some((start, known)) and start == at {
+      next_long += 1
       known
     } else {
       first_span(memory[at..]) else panic("a span that was counted is gone")
