@@ -16,12 +16,16 @@ must only panic explicitly
 
 part catching_up, checkpoint, digest, segment
 
-import bytes { Bytes, encode, encode_to, try_decode }
+import bytes { Bytes, encode, try_decode }
 import sha256 { Sha256, sha256, sha256_of }
 
 import ./instruction { Instruction, decode, spells }
 import ./machine/crew { Crew, marks_faults }
-import ./machine/format/frame { body_of, framed, has_version_of, write_header }
+import ./machine/format/frame { body_of, framed }
+import ./machine/format/outline { Outline, read_checkpoint, write_checkpoint }
+import ./machine/format/saved_core { SavedCore }
+import ./machine/format/spans { Span, make_up, memory_from, spans_of }
+import ./machine/format/table { table_of }
 import ./machine/input { History, Input, Recording }
 import ./machine/merge { Merger, count_writes }
 import ./machine/overlap { as_losses }
@@ -30,14 +34,10 @@ import ./machine/rules {
   Run, State, Time, World, faults_between, first_faulted, is_named, new_core, due_by, keeps_time,
   pausing_changes_nothing, reads_clock, replays_on,
 }
-import ./machine/format/saved_core { SavedCore, put_cores, read_cores }
 import ./machine/scheduler { Scheduler }
-import ./machine/format/spans { Span, make_up, memory_from, put_memory, read_table, spans_of }
 import ./machine/status as stopping
 import ./machine/step { Step, are_steps_for, steps_for }
 import ./machine/timing { add_ticks, as_time }
-import ./machine/format/table { table_of }
-import ./machine/format/wire { Reader, names_of, put_bytes, put_record_start, record_start }
 import ./machine/write { is_memory, word_size }
 
 pub type InvalidProgram = instruction.InvalidProgram

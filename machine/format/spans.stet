@@ -180,7 +180,7 @@ spec fn starts_at(memory: [u8], at: Size, span: Span) -> Bool {
 }
 
 // Checks that a table of spans is next, and returns its bytes.
-pub fn read_table(edit reader: Reader) -> [u8]? {
+pub fn skip_spans(edit reader: Reader) -> [u8]? {
   claim never allocates
   claim every spans: [Span] {
     if (old reader).rest.starts_with(table_of(spans)) {
