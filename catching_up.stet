@@ -15,7 +15,7 @@ spec fn SavedSegment.writes_before(self, history: History) -> Int {
 // segment.
 spec fn Machine.is_within(self, saved: SavedSegment) -> Bool {
   written = saved.writes_before(@history)
-  (saved.config, saved.program_hash) == (@config, @program_hash)
+  (saved.config, saved.program_hash) == (@config, @program.hash)
     and saved.recording.round <= @rounds_run <= saved.end_round
     and written <= saved.recording.inputs.size
     and saved.recording.history_at(written) == @history
@@ -43,7 +43,7 @@ internal spec fn Machine.is_behind(self, primary: Machine) -> Bool {
 
 internal proof fn starts_level(standby: Machine, primary: Machine) {
   require standby.is_replica_of(primary), primary.recording is not none
-  require standby.history == primary.history, standby.program_hash == primary.program_hash
+  require standby.history == primary.history, standby.program.hash == primary.program.hash
   claim standby.is_behind(primary)
 
   unfold standby.state().replayed([], primary.rounds_run)
@@ -52,7 +52,7 @@ internal proof fn starts_level(standby: Machine, primary: Machine) {
 // The primary has gone on from `before`, and recorded the writes that it made on the way.
 proof fn stays_behind(standby: Machine, before: Machine, primary: Machine, inputs: [Input]) {
   require standby.is_behind(before), primary.has_recorded(before, inputs)
-  require primary.config == before.config, primary.program_hash == before.program_hash
+  require primary.config == before.config, primary.program.hash == before.program.hash
   require primary.rounds_run >= before.rounds_run,
     every input in inputs { input.round >= before.rounds_run }
   require before.state().replayed(inputs, primary.rounds_run) == primary.state()

@@ -33,7 +33,7 @@ fn Machine.outline(self) -> Outline {
 
   Outline {
     config: @config,
-    program: @program_bytes,
+    program: @program.bytes,
     rounds_run: @rounds_run,
     history: @history,
     cores: List.filled_by(@config.cores, core => {
@@ -46,7 +46,7 @@ fn Machine.outline(self) -> Outline {
 spec fn Machine.has_outline(self, outline: Outline) -> Bool {
   (outline.config, outline.rounds_run, outline.history) == (@config, @rounds_run, @history)
     and outline.clock == @clock
-    and outline.program == @program_bytes
+    and outline.program == @program.bytes
     and outline.cores.map(core => core.core()) == @crew.states()
 }
 
@@ -95,25 +95,30 @@ fn machine_from(outline: Outline, memory_table: [u8]) -> Machine fails InvalidBy
   padded_memory = memory_from(memory_table, padded_size) else fail :damaged
 
   // The program comes last, since the host hasn't said how large a one it expects.
-  instructions = decode(program) catch _ { fail :damaged }
-  named = named_registers(instructions)
-  if (clock is not none) != uses_clock(instructions) { fail :damaged }
-  if not cores.all(core => core.uses_only(named)) { fail :damaged }
+  decoded = Decoded(program) catch _ { fail :damaged }
+
+  // The cores of a machine with this program use only the registers that it names.
+  prove every original: Machine {
+    if original.has_outline(outline) {
+      every id in 0..cores.size { cores[id].core().keeps_to(decoded.instructions) }
+    }
+  } by {
+    prove original.program.instructions == decoded.instructions
+  }
+
+  if (clock is not none) != decoded.uses_clock { fail :damaged }
+  if not cores.all(core => core.uses_only(decoded.named_registers)) { fail :damaged }
 
   Machine {
     config,
     rounds_run,
     clock,
-    program: steps_for(instructions),
-    program_bytes: program,
-    program_hash: sha256(program),
+    program: Program(decoded),
     padded_memory,
     crew: Crew.restore(cores),
-    named_registers: named,
     core_registers: cores.map(core => core.all_registers()),
     is_fault_listed: cores.map(core => core.status is :faulted(_)),
     history,
-    instructions: proof_only(instructions),
   }
 }
 
@@ -124,7 +129,7 @@ internal proof fn restores_what_was_saved(machine: Machine) {
   spec restored = Machine.restore(machine.save(), machine.config)
   claim Machine.restore(machine.save(), machine.config) succeeds
   claim restored.is_replica_of(machine)
-  claim restored.history == machine.history and restored.program_hash == machine.program_hash
+  claim restored.history == machine.history and restored.program.hash == machine.program.hash
 
   memory = spans_of(machine.padded_memory)
   prove make_up(memory, machine.padded_memory)

@@ -8,7 +8,7 @@ part of lockstep
 pub fn Machine.digest(self) -> [u8; 32] {
   // Hosts with different releases compare digests, so this layout has to stay as it is.
   var hash = Sha256(), words = List<u8>()
-  hash.add(@program_hash)
+  hash.add(@program.hash)
   for count in [Int(@config.cores), @config.memory_size, @config.allowance, @rounds_run] {
     hash.add(u64(count).le_bytes())
   }

@@ -17,9 +17,9 @@ must only panic explicitly
 part catching_up, checkpoint, digest, segment
 
 import bytes { Bytes, encode, try_decode }
-import sha256 { Sha256, sha256, sha256_of }
+import sha256 { Sha256 }
 
-import ./instruction { Instruction, decode, spells }
+import ./instruction { decode }
 import ./machine/crew { Crew, marks_faults }
 import ./machine/format/frame { body_of, framed }
 import ./machine/format/outline { Outline, read_checkpoint, write_checkpoint }
@@ -29,14 +29,14 @@ import ./machine/format/table { table_of }
 import ./machine/input { History, Input, Recording }
 import ./machine/merge { Merger, count_writes }
 import ./machine/overlap { as_losses }
+import ./machine/program { Decoded, Program }
 import ./machine/round { have_reached, run_round }
 import ./machine/rules {
-  Run, State, Time, World, faults_between, first_faulted, is_named, new_core, due_by, keeps_time,
+  Run, State, Time, World, faults_between, first_faulted, new_core, due_by, keeps_time,
   pausing_changes_nothing, reads_clock, replays_on,
 }
 import ./machine/scheduler { Scheduler }
 import ./machine/status as stopping
-import ./machine/step { Step, are_steps_for, steps_for }
 import ./machine/timing { add_ticks, as_time }
 import ./machine/write { is_memory, word_size }
 
@@ -102,9 +102,9 @@ OutsideMemory is Shown {
 // A copy of a Machine carries on exactly as the original does.
 //
 // A gang interleaves its cores' registers. So each run ends by copying them to `core_registers`,
-// for callers to borrow. Only `named_registers` can have changed. `is_fault_listed` says for each
-// core whether a report has listed its fault. `history` is kept even while the machine isn't
-// recording, since it shows which segments the machine can follow.
+// for callers to borrow. Only those that the program names can have changed. `is_fault_listed` says
+// for each core whether a report has listed its fault. `history` is kept even while the machine
+// isn't recording, since it shows which segments the machine can follow.
 //
 // `clock` is the ticks of all the rounds so far. It's none if the program can't read it, since such
 // a machine may come from a checkpoint that doesn't say.
@@ -112,24 +112,19 @@ pub type Machine {
   pub readonly config: Config,
   pub readonly rounds_run: Int,
   clock: Int?,
-  program: List<Step>,
-  program_bytes: List<u8>,
-  program_hash: [u8; 32],
+  program: Program,
   padded_memory: List<u8>,
   crew: Crew,
   scheduler: Scheduler = Scheduler(),
   merger: Merger = Merger(),
-  named_registers: List<u8>,
   core_registers: List<[u64; 256]>,
   is_fault_listed: List<Bool>,
   history: History,
   recording: Recording? = none,
-  instructions: ProofOnly<List<Instruction>>,
 } where core_registers.size == config.cores and padded_memory.size >= config.memory_size
-  claim @rounds_run >= 0 and is_memory(@padded_memory) and are_steps_for(@program, @instructions)
-  claim (@clock is not none) == reads_clock(@instructions) and (@clock else 0) >= 0
+  claim @rounds_run >= 0 and is_memory(@padded_memory)
+  claim (@clock is not none) == reads_clock(@program.instructions) and (@clock else 0) >= 0
   claim @padded_memory.size == (@config.memory_size + 7) / 8 * 8
-  claim spells(@program_bytes, @instructions) and @program_hash == sha256_of(@program_bytes)
   claim if @recording is some(kept) {
     kept.is_sound(@rounds_run, @config.memory_size)
       and kept.history.with_all(kept.inputs) == @history
@@ -137,10 +132,7 @@ pub type Machine {
   claim @crew.cores == @config.cores
   claim @crew.times() == @crew.states().map(_ => Time {})
   claim marks_faults(@is_fault_listed, @crew.states())
-  claim every core in @crew.states() { core.is_between_rounds(@instructions) }
-  claim every number in 0..256 {
-    @named_registers.has(u8(number)) or not is_named(@instructions, number)
-  }
+  claim every core in @crew.states() { core.is_between_rounds(@program.instructions) }
   claim every id, core in @crew.states() {
     @core_registers.get(id) is some(copied) and copied == core.registers
   }
@@ -150,7 +142,7 @@ spec fn Machine.state(self) -> State {
   Config { cores: core_count, memory_size, allowance } = @config
   State {
     world: World {
-      program: @instructions,
+      program: @program.instructions,
       memory: @padded_memory,
       memory_size,
       core_count,
@@ -190,40 +182,18 @@ pub fn Machine.new(program: [u8], config: Config) -> Machine fails InvalidProgra
       and result.recording is none
   }
 
-  instructions = decode(program)
+  decoded = Decoded(program)
   Machine {
     config,
     rounds_run: 0,
-    clock: if uses_clock(instructions) { 0 } else { none },
-    program: steps_for(instructions),
-    program_bytes: program,
-    program_hash: sha256(program),
+    clock: if decoded.uses_clock { 0 } else { none },
+    program: Program(decoded),
     padded_memory: List.filled(config.memory_size.round_up(word_size), u8(0)),
     crew: Crew(config.cores),
-    named_registers: named_registers(instructions),
     core_registers: List.filled(config.cores, [0; 256]),
     is_fault_listed: List.filled(config.cores, false),
     history: History(),
-    instructions: proof_only(instructions),
   }
-}
-
-fn uses_clock(program: [Instruction]) -> Bool {
-  claim result == reads_clock(program)
-
-  program.any(found => found.operation is :clock)
-}
-
-fn named_registers(program: [Instruction]) -> List<u8> {
-  claim every number in 0..256 { result.has(u8(number)) == is_named(program, number) }
-
-  var is_listed = [false; 256], numbers = List<u8>()
-  for named in program {
-    if not is_listed[named.a] { numbers.push(named.a) }
-    is_listed[named.a] = true
-  }
-
-  numbers
 }
 
 pub fn Machine.memory(self) -> [u8] {
@@ -383,7 +353,7 @@ inline fn Machine.run_with(
     invariant run.followed(inputs[written..], max_rounds, max_overlaps) == expected
     invariant run.state.world
       == World { ..start.world, memory: @padded_memory, clock: @clock else 0 }
-    invariant (@clock is not none) == reads_clock(@instructions) and (@clock else 0) >= 0
+    invariant (@clock is not none) == reads_clock(@program.instructions) and (@clock else 0) >= 0
     invariant 0 <= rounds <= max_rounds and (run.rounds, run.ticks) == (rounds, ticks)
     invariant run.state.rounds_run == @rounds_run == old @rounds_run + rounds
     decreases (inputs.size - written, max_rounds - rounds)
@@ -404,7 +374,7 @@ inline fn Machine.run_with(
       edit @padded_memory,
       edit overlaps,
       edit ticks,
-      @program,
+      @program.steps,
       memory_size,
       allowance,
       @rounds_run,
@@ -421,9 +391,9 @@ inline fn Machine.run_with(
 
   prove run == expected
   times = @crew.take_times()
-  @crew.copy_registers(@named_registers, edit @core_registers)
+  @crew.copy_registers(@program.named_registers, edit @core_registers)
   prove every id in 0..@config.cores { @core_registers[id] == run.state.cores[id].registers } by {
-    unfold run.state.cores[id].keeps_to(@instructions)
+    unfold run.state.cores[id].keeps_to(@program.instructions)
     prove (old @core_registers)[id] == start.cores[id].registers
   }
 

@@ -42,7 +42,7 @@ pub fn Machine.take_segment(edit self) -> List<u8> fails NotRecording {
   @recording = @new_recording()
   saved = SavedSegment {
     config: @config,
-    program_hash: @program_hash,
+    program_hash: @program.hash,
     recording,
     end_round: @rounds_run,
   }
@@ -57,7 +57,7 @@ fn Machine.new_recording(self) -> Recording {
 spec fn Machine.segment_so_far(self) -> SavedSegment? {
   SavedSegment {
     config: @config,
-    program_hash: @program_hash,
+    program_hash: @program.hash,
     recording: try @recording,
     end_round: @rounds_run,
   }
@@ -225,7 +225,7 @@ fn Machine.place_in(self, segment: Segment) -> Size? {
   claim if result is some(written) { written == segment.saved.writes_before(@history) }
 
   SavedSegment { config, program_hash, recording, end_round } = segment.saved
-  if config != @config or program_hash != @program_hash { return none }
+  if config != @config or program_hash != @program.hash { return none }
   written = try Size.of(@history.count -% recording.history.count)
   if segment.histories.get(written) != @history { return none }
   if recording.inputs.get(written) is some(missed) and missed.round < @rounds_run { return none }
