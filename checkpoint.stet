@@ -39,13 +39,13 @@ fn Machine.outline(self) -> Outline {
     cores: List.filled_by(@config.cores, core => {
       SavedCore(@core_registers[core], @crew.next_instruction(core), @crew.status(core))
     }),
-    clock: @clock,
+    clock: if @program.uses_clock { @clock } else { none },
   }
 }
 
 spec fn Machine.has_outline(self, outline: Outline) -> Bool {
   (outline.config, outline.rounds_run, outline.history) == (@config, @rounds_run, @history)
-    and outline.clock == @clock
+    and outline.clock == (if @program.uses_clock { some(@clock) } else { none })
     and outline.program == @program.bytes
     and outline.cores.map(core => core.core()) == @crew.states()
 }
@@ -58,9 +58,7 @@ pub fn Machine.restore(saved: [u8], config: Config) -> Machine fails InvalidByte
   claim never panics
   claim terminates
   claim if succeeds { result.config == config and result.rounds_run <= most_rounds }
-  claim if succeeds {
-    result.clock_reading() <= most_ticks and result.recording is none
-  }
+  claim if succeeds { result.clock <= most_ticks and result.recording is none }
 
   (outline, memory_table) = read_checkpoint(saved, config.cores)
   if outline.config != config { fail OtherConfig { saved: outline.config } }
@@ -73,7 +71,7 @@ fn machine_from(outline: Outline, memory_table: [u8]) -> Machine fails InvalidBy
     result.has_outline(outline) and result.rounds_run <= most_rounds and result.recording is none
   }
 
-  claim if succeeds { result.clock_reading() <= most_ticks }
+  claim if succeeds { result.clock <= most_ticks }
   claim every memory: [Span] {
     if succeeds and memory_table == table_of(memory) { make_up(memory, result.padded_memory) }
   }
@@ -83,16 +81,16 @@ fn machine_from(outline: Outline, memory_table: [u8]) -> Machine fails InvalidBy
         and memory_table == table_of(memory)
         and make_up(memory, original.padded_memory)
         and original.rounds_run <= most_rounds
-        and original.clock_reading() <= most_ticks {
+        and original.clock <= most_ticks {
       succeeds
     }
   }
 
   Outline { config, program, rounds_run, history, cores, clock } = outline
   if not (0 <= rounds_run <= most_rounds) or cores.size != config.cores { fail :damaged }
-  if clock is some(ticks) and not (0 <= ticks <= most_ticks) { fail :damaged }
-  padded_size = config.memory_size.round_up(word_size)
-  padded_memory = memory_from(memory_table, padded_size) else fail :damaged
+  ticks = clock else 0
+  if not (0 <= ticks <= most_ticks) { fail :damaged }
+  padded_memory = memory_from(memory_table, config.padded_size()) else fail :damaged
 
   // The program comes last, since the host hasn't said how large a one it expects.
   decoded = Decoded(program) catch _ { fail :damaged }
@@ -112,7 +110,7 @@ fn machine_from(outline: Outline, memory_table: [u8]) -> Machine fails InvalidBy
   Machine {
     config,
     rounds_run,
-    clock,
+    clock: ticks,
     program: Program(decoded),
     padded_memory,
     crew: Crew.restore(cores),
@@ -124,7 +122,7 @@ fn machine_from(outline: Outline, memory_table: [u8]) -> Machine fails InvalidBy
 
 // What `save` returns is accepted, and gives the same state, program and past input.
 internal proof fn restores_what_was_saved(machine: Machine) {
-  require machine.rounds_run <= most_rounds, machine.clock_reading() <= most_ticks
+  require machine.rounds_run <= most_rounds, machine.clock <= most_ticks
 
   spec restored = Machine.restore(machine.save(), machine.config)
   claim Machine.restore(machine.save(), machine.config) succeeds

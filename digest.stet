@@ -13,7 +13,7 @@ pub fn Machine.digest(self) -> [u8; 32] {
     hash.add(u64(count).le_bytes())
   }
 
-  if @clock is some(clock) { hash.add(u64(clock).le_bytes()) }
+  if @program.uses_clock { hash.add(u64(@clock).le_bytes()) }
   for core in 0..@config.cores {
     words.clear()
     words.put_le64(@crew.next_instruction(core))

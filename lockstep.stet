@@ -33,7 +33,7 @@ import ./machine/program { Decoded, Program }
 import ./machine/round { have_reached, run_round }
 import ./machine/rules {
   Run, State, Time, World, faults_between, first_faulted, new_core, due_by, keeps_time,
-  pausing_changes_nothing, reads_clock, replays_on,
+  pausing_changes_nothing, replays_on,
 }
 import ./machine/scheduler { Scheduler }
 import ./machine/status as stopping
@@ -57,6 +57,13 @@ pub type MemorySize = Size where it <= 1 << 37
 // Replicas need the same Config, since each field can change a program's results.
 // `allowance` is the most instructions that a core runs in one round.
 pub data Config is Bytes { cores: Count, memory_size: MemorySize, allowance: Count = 10_000 }
+
+// A machine keeps its memory as a whole number of words.
+fn Config.padded_size(self) -> Size {
+  claim result % word_size == 0 and @memory_size <= result < @memory_size + word_size
+
+  @memory_size.round_up(word_size)
+}
 
 // `faulted` names the first of the report's faults, even if other cores are still running. If it
 // has none and every core has stopped, it names the lowest core that has ever faulted.
@@ -106,12 +113,12 @@ OutsideMemory is Shown {
 // for each core whether a report has listed its fault. `history` is kept even while the machine
 // isn't recording, since it shows which segments the machine can follow.
 //
-// `clock` is the ticks of all the rounds so far. It's none if the program can't read it, since such
-// a machine may come from a checkpoint that doesn't say.
+// `clock` is the ticks of all the rounds so far. It stays at 0 if the program can't read it, since
+// such a machine may come from a checkpoint that doesn't say.
 pub type Machine {
   pub readonly config: Config,
   pub readonly rounds_run: Int,
-  clock: Int?,
+  internal readonly clock: Int,
   program: Program,
   padded_memory: List<u8>,
   crew: Crew,
@@ -123,8 +130,8 @@ pub type Machine {
   recording: Recording? = none,
 } where core_registers.size == config.cores and padded_memory.size >= config.memory_size
   claim @rounds_run >= 0 and is_memory(@padded_memory)
-  claim (@clock is not none) == reads_clock(@program.instructions) and (@clock else 0) >= 0
-  claim @padded_memory.size == (@config.memory_size + 7) / 8 * 8
+  claim @clock >= 0 and (@program.uses_clock or @clock == 0)
+  claim @padded_memory.size == @config.padded_size()
   claim if @recording is some(kept) {
     kept.is_sound(@rounds_run, @config.memory_size)
       and kept.history.with_all(kept.inputs) == @history
@@ -146,16 +153,13 @@ spec fn Machine.state(self) -> State {
       memory: @padded_memory,
       memory_size,
       core_count,
-      clock: @clock else 0,
+      clock: @clock,
     },
     allowance,
     cores: @crew.states(),
     rounds_run: @rounds_run,
   }
 }
-
-// What `clock` would read in the next round. It's for claims.
-internal fn Machine.clock_reading(self) -> Int { @clock else 0 }
 
 // Whether two machines will give the same answers from here on. It's for claims.
 pub spec fn Machine.is_replica_of(self, other: Machine) -> Bool { @state() == other.state() }
@@ -170,7 +174,7 @@ pub fn Machine.new(program: [u8], config: Config) -> Machine fails InvalidProgra
       and result.state() == State {
         world: World {
           program: decode(program),
-          memory: repeated_byte(0, (config.memory_size + 7) / 8 * 8),
+          memory: repeated_byte(0, config.padded_size()),
           memory_size: config.memory_size,
           core_count: config.cores,
           clock: 0,
@@ -186,9 +190,9 @@ pub fn Machine.new(program: [u8], config: Config) -> Machine fails InvalidProgra
   Machine {
     config,
     rounds_run: 0,
-    clock: if decoded.uses_clock { 0 } else { none },
+    clock: 0,
     program: Program(decoded),
-    padded_memory: List.filled(config.memory_size.round_up(word_size), u8(0)),
+    padded_memory: List.filled(config.padded_size(), u8(0)),
     crew: Crew(config.cores),
     core_registers: List.filled(config.cores, [0; 256]),
     is_fault_listed: List.filled(config.cores, false),
@@ -290,7 +294,7 @@ pub fn Machine.run(
   claim result.tells_of((old self).state(), expected, max_rounds)
 
   // The clock moves by just the ticks that the report has.
-  claim if old @clock is some(before) { @clock_reading() == before + result.ticks } by {
+  claim if @program.uses_clock { @clock == old @clock + result.ticks } by {
     keeps_time((old self).state().start(), [], max_rounds, max_overlaps)
   }
 
@@ -351,9 +355,8 @@ inline fn Machine.run_with(
     // The first `written` inputs are in memory, and the rest of the run has the others.
     invariant 0 <= written <= inputs.size and run.state.allowance == allowance
     invariant run.followed(inputs[written..], max_rounds, max_overlaps) == expected
-    invariant run.state.world
-      == World { ..start.world, memory: @padded_memory, clock: @clock else 0 }
-    invariant (@clock is not none) == reads_clock(@program.instructions) and (@clock else 0) >= 0
+    invariant run.state.world == World { ..start.world, memory: @padded_memory, clock: @clock }
+    invariant @clock >= 0 and (@program.uses_clock or @clock == 0)
     invariant 0 <= rounds <= max_rounds and (run.rounds, run.ticks) == (rounds, ticks)
     invariant run.state.rounds_run == @rounds_run == old @rounds_run + rounds
     decreases (inputs.size - written, max_rounds - rounds)
@@ -378,13 +381,13 @@ inline fn Machine.run_with(
       memory_size,
       allowance,
       @rounds_run,
-      u64(@clock else 0),
+      u64(@clock),
       max_threads,
       proof_only(run),
     )
 
     spec run = run.after_round()
-    if @clock is some(clock) { @clock = add_ticks(clock, ticks - ticks_before) }
+    if @program.uses_clock { @clock = add_ticks(@clock, ticks - ticks_before) }
     @rounds_run = add_ticks(@rounds_run, 1)
     rounds += 1
   }

@@ -67,19 +67,19 @@ pub fn clock_adds_up(program: [u8], config: Config, calls: [Call]) -> Bool {
   var machine = Machine(program, config), total = 0
   has_clock = decode(program).any(found => found.operation is :clock)
   for call in calls {
-    invariant not has_clock or machine.clock_reading() == total
+    invariant not has_clock or machine.clock == total
 
     total += make(call, edit machine, call.primary_threads).ticks
   }
 
-  not has_clock or machine.clock_reading() == total
+  not has_clock or machine.clock == total
 }
 
 // A standby can join any primary, at any point in a segment, with nothing but bytes. Neither the
 // checkpoint nor the segment is refused. However the standby splits its following into calls, it's
 // in the primary's state whenever it says that it has caught up.
 pub fn standby_catches_up(take original: Machine, calls: [Call], follows: [Call]) -> Bool {
-  require original.rounds_run <= most_rounds, original.clock_reading() <= most_ticks
+  require original.rounds_run <= most_rounds, original.clock <= most_ticks
   claim succeeds and result
 
   var primary = original
