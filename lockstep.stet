@@ -27,15 +27,14 @@ import ./machine/format/saved_core { SavedCore }
 import ./machine/format/spans { Span, make_up, memory_from, spans_of }
 import ./machine/format/table { table_of }
 import ./machine/input { History, Input, Recording }
-import ./machine/merge { Merger, count_writes }
+import ./machine/merge { count_writes }
 import ./machine/overlap { as_losses }
 import ./machine/program { Decoded, Program }
-import ./machine/round { have_reached, run_round }
+import ./machine/round { Round, Runner, Tally, have_reached }
 import ./machine/rules {
   Run, State, Time, World, faults_between, first_faulted, new_core, due_by, keeps_time,
   pausing_changes_nothing, replays_on,
 }
-import ./machine/scheduler { Scheduler }
 import ./machine/status as stopping
 import ./machine/timing { add_ticks, as_time }
 import ./machine/write { is_memory, word_size }
@@ -122,8 +121,7 @@ pub type Machine {
   program: Program,
   padded_memory: List<u8>,
   crew: Crew,
-  scheduler: Scheduler = Scheduler(),
-  merger: Merger = Merger(),
+  runner: Runner = Runner(),
   core_registers: List<[u64; 256]>,
   is_fault_listed: List<Bool>,
   history: History,
@@ -346,20 +344,20 @@ inline fn Machine.run_with(
   claim result.tells_of((old self).state(), expected, max_rounds) and expected.is_accounted_for()
 
   Config { memory_size, allowance, .. } = @config
-  var rounds = 0, ticks = 0, overlaps = List<Overlap>(), written = 0
+  var tally = Tally {}, written = 0
   spec start = @state()
   spec var run = start.start()
   loop {
-    invariant have_reached(run, @crew, @padded_memory, overlaps) and is_memory(@padded_memory)
+    invariant have_reached(run, @crew, @padded_memory, tally) and is_memory(@padded_memory)
 
     // The first `written` inputs are in memory, and the rest of the run has the others.
     invariant 0 <= written <= inputs.size and run.state.allowance == allowance
     invariant run.followed(inputs[written..], max_rounds, max_overlaps) == expected
     invariant run.state.world == World { ..start.world, memory: @padded_memory, clock: @clock }
     invariant @clock >= 0 and (@program.uses_clock or @clock == 0)
-    invariant 0 <= rounds <= max_rounds and (run.rounds, run.ticks) == (rounds, ticks)
-    invariant run.state.rounds_run == @rounds_run == old @rounds_run + rounds
-    decreases (inputs.size - written, max_rounds - rounds)
+    invariant 0 <= tally.rounds <= max_rounds
+    invariant run.state.rounds_run == @rounds_run == old @rounds_run + tally.rounds
+    decreases (inputs.size - written, max_rounds - tally.rounds)
 
     if inputs.get(written) is some(input) and input.round <= @rounds_run {
       @padded_memory[input.address..input.address + input.bytes.size].copy_from(input.bytes)
@@ -368,28 +366,24 @@ inline fn Machine.run_with(
       continue
     }
 
-    if rounds >= max_rounds or overlaps.size >= max_overlaps or not @crew.is_running() { break }
-    ticks_before = ticks
-    run_round(
+    if tally.rounds >= max_rounds or tally.overlaps.size >= max_overlaps or not @crew.is_running() {
+      break
+    }
+
+    program = @program.steps
+    round = Round { number: @rounds_run, clock: u64(@clock), program, memory_size, allowance }
+    length = @runner.run_round(
+      round,
       edit @crew,
-      edit @scheduler,
-      edit @merger,
       edit @padded_memory,
-      edit overlaps,
-      edit ticks,
-      @program.steps,
-      memory_size,
-      allowance,
-      @rounds_run,
-      u64(@clock),
+      edit tally,
       max_threads,
       proof_only(run),
     )
 
     spec run = run.after_round()
-    if @program.uses_clock { @clock = add_ticks(@clock, ticks - ticks_before) }
+    if @program.uses_clock { @clock = add_ticks(@clock, length) }
     @rounds_run = add_ticks(@rounds_run, 1)
-    rounds += 1
   }
 
   prove run == expected
@@ -401,17 +395,19 @@ inline fn Machine.run_with(
   }
 
   faults = @crew.list_faults(edit @is_fault_listed, proof_only(start.cores))
-  outcome: Outcome = if faults.first() is some(first) {
-    :faulted(first.core, first.fault)
-  } else if not @crew.is_running() {
-    if @crew.first_fault() is some((core, fault)) { :faulted(core, fault) } else { :halted }
-  } else if rounds == max_rounds {
-    :out_of_rounds
-  } else {
-    :report_full
+  Tally { rounds, ticks, overlaps } = take tally
+  outcome = outcome_of(@crew, faults, has_used_rounds: rounds == max_rounds)
+  Report { outcome, rounds, ticks, times, overlaps, faults }
+}
+
+// `faults` are those of the run that has just ended.
+inline fn outcome_of(crew: Crew, faults: [CoreFault], has_used_rounds: Bool) -> Outcome {
+  if faults.first() is some(first) { return :faulted(first.core, first.fault) }
+  if crew.is_running() {
+    return if has_used_rounds { :out_of_rounds } else { :report_full }
   }
 
-  Report { outcome, rounds, ticks, times, overlaps, faults }
+  if crew.first_fault() is some((core, fault)) { :faulted(core, fault) } else { :halted }
 }
 
 // Whether this is the report of a run by the rules, which began at `start`.

@@ -101,7 +101,11 @@ fn active_among(gangs: [Gang]) -> List<Size> {
 pub inline fn Crew.regroup(edit self, size: GangSize) {
   claim @is_regrouping_of(old self)
 
-  if min(size, @cores) != @gangs[0].size { self = Crew.of(regrouped(@gangs, @cores, size), @cores) }
+  // It sets the fields and not all of `self`, which would have the crew copied in every round.
+  if min(size, @cores) != @gangs[0].size {
+    @gangs = regrouped(@gangs, @cores, size)
+    @active = active_among(@gangs)
+  }
 }
 
 fn regrouped(before: [Gang], cores: Size, size: GangSize) -> List<Gang> {

@@ -129,7 +129,7 @@ inline fn Scheduler.retry_full_gangs(edit self, edit crew: Crew) {
   @small_gang_runs +%= crew.active.size
   if @small_gang_runs / crew.gangs.size >= rounds_between_tries {
     crew.regroup(lane_count)
-    self = Scheduler()
+    (@expected, @small_gang_runs) = (Effort {}, 0)
   }
 }
 
