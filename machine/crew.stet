@@ -7,6 +7,7 @@ part proofs/shares, proofs/skipping, proofs/readings
 
 import parallel
 
+import ../lockstep { Count }
 import ./gang { Gang, GangSize, Shared, counts_turns }
 import ./proofs/layout {
   are_valid, cores_before, cores_of, follows, found_by_division, gang_of, have_places_of, holds,
@@ -32,8 +33,6 @@ pub type Crew {
   pub readonly active: List<Size>,
 }
   claim are_valid(@gangs, @cores) and are_active(@active, @gangs)
-
-pub type Threads = Size where it >= 1
 
 // Each core's state, whichever gang it's in.
 pub spec fn Crew.states(self) -> List<Core> { cores_of(@gangs) }

@@ -1,7 +1,7 @@
 // A gang is up to sixteen neighboring cores, which one host thread runs. A running gang can only
 // read shared memory, so any number of them can run at once, in any order, with the same results.
 
-part alone, together, proofs/lanes, proofs/turns, proofs/queue
+part alone, together, proofs/lanes, proofs/exits, proofs/queue
 
 import cpu/simd
 import cpu/simd512

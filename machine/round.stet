@@ -1,7 +1,8 @@
 // One round of the whole machine.
 
 import ../instruction { Instruction }
-import ./crew { Crew, Threads }
+import ../lockstep { Count }
+import ./crew { Crew }
 import ./gang { Shared }
 import ./merge { Merger }
 import ./overlap { Overlap, as_losses }
@@ -50,7 +51,7 @@ pub inline fn Runner.run_round(
   edit crew: Crew,
   edit memory: [u8],
   edit tally: Tally,
-  max_threads: Threads?,
+  max_threads: Count?,
   run: ProofOnly<Run>,
 ) -> Int {
   spec world = run.state.world

@@ -3,8 +3,9 @@
 // Handing work to another thread takes microseconds, and a whole round often takes less. So the
 // cores start in full gangs on the caller's thread, and spread out only for long rounds.
 
+import ../lockstep { Count }
 import ./convoy { break_even }
-import ./crew { Crew, Threads }
+import ./crew { Crew }
 import ./gang { Shared }
 import ./row { lane_count }
 import ./rules { all_carry_on, all_finished, run_all }
@@ -42,7 +43,7 @@ pub inline fn Scheduler.run(
   edit crew: Crew,
   shared: Shared,
   allowance: Size,
-  max_threads: Threads?,
+  max_threads: Count?,
 ) {
   spec start = (old crew).states()
   proved require shared.is_valid(), every core in start { core.used == 0 }
@@ -68,7 +69,7 @@ inline fn Scheduler.run_in_slices(
   edit crew: Crew,
   shared: Shared,
   allowance: Size,
-  max_threads: Threads?,
+  max_threads: Count?,
 ) {
   spec start = (old crew).states()
   spec world = shared.world()
@@ -104,13 +105,13 @@ inline fn Scheduler.run_in_slices(
 }
 
 // Returns none if the caller's thread should run all the gangs.
-inline fn Scheduler.threads_for(self, active_gangs: Size, max_threads: Threads?) -> Threads? {
+inline fn Scheduler.threads_for(self, active_gangs: Size, max_threads: Count?) -> Count? {
   is_long = max(@expected.by_core, 0) +% @expected.by_gang >= long_round
   if active_gangs > 1 and is_long { max_threads else active_gangs } else { none }
 }
 
 // Makes a gang for each thread, if the cores are expected to run long one at a time.
-inline fn Scheduler.split_gangs(self, edit crew: Crew, max_threads: Threads?) {
+inline fn Scheduler.split_gangs(self, edit crew: Crew, max_threads: Count?) {
   claim crew.is_regrouping_of(old crew)
 
   // With a thread for every core or two, threads are faster than vector instructions too.

@@ -6,7 +6,7 @@ import ./step { steps_for }
 data Host { crew: Crew, scheduler: Scheduler = Scheduler() }
 
 // Runs a round, and returns the number of gangs after it.
-fn Host.gangs_after(edit self, source: Str, threads: Threads) -> Int {
+fn Host.gangs_after(edit self, source: Str, threads: Count) -> Int {
   program = steps_for(decode(assemble(source)))
   var memory = List.filled(256, u8(0))
   shared = Shared { program, memory, memory_size: 256, core_count: @crew.cores, clock: 0 }

@@ -1,4 +1,4 @@
-// Counts the machine's own time, in ticks, which is the same on every host.
+// LaneTicks the machine's own time, in ticks, which is the same on every host.
 //
 // An instruction takes one tick. The cores run side by side until the last is done, and then each
 // synchronizing instruction takes one more tick, during which all the other cores wait.
@@ -17,14 +17,14 @@ pub inline fn add_ticks(a: Int, b: Int) -> Int {
   a.checked_add(b) else panic("more ticks than an Int can hold")
 }
 
-// A count for each lane.
-type Counts = [Int; lane_count]
+// A count of ticks for each lane.
+type LaneTicks = [Int; lane_count]
 
 // A CoreTime for each lane.
 pub data Times {
-  working: Counts = [0; lane_count],
-  waiting_for_merge: Counts = [0; lane_count],
-  waiting_for_turns: Counts = [0; lane_count],
+  working: LaneTicks = [0; lane_count],
+  waiting_for_merge: LaneTicks = [0; lane_count],
+  waiting_for_turns: LaneTicks = [0; lane_count],
 }
 
 pub fn Times.of(self, lane: Lane) -> CoreTime {

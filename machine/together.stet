@@ -8,9 +8,9 @@ part of gang
 // How many instructions, from a synchronizing one on, are searched for addresses to prefetch.
 const lookahead = 6
 
-// Why the active cores stopped going straight on. They have run the instruction that says so,
+// Why the active cores came out of a straight run. They have run the instruction that says so,
 // unless they `decline` it. After `branch_each`, their targets are in the gang's `next`.
-type Turn = arrive | branch(Lanes) | branch_each | synchronize | decline
+type Exit = arrive | branch(Lanes) | branch_each | synchronize | decline
 
 type Declined {}
 
@@ -49,7 +49,7 @@ simd fn Gang.run_together(edit self, group: Lanes, shared: Shared, allowance: Si
       continue
     }
 
-    @run_to_turn(edit convoy, edit route, Int(end), shared, proof_only(allowance))
+    @run_to_exit(edit convoy, edit route, Int(end), shared, proof_only(allowance))
   }
 
   // A synchronizing instruction is counted when it's performed.
@@ -67,8 +67,8 @@ simd fn Gang.run_together(edit self, group: Lanes, shared: Shared, allowance: Si
   }
 }
 
-// Runs the active cores as far as `end`, or until they turn, and has the convoy follow.
-inline fn Gang.run_to_turn(
+// Runs the active cores as far as `end`, or to an earlier exit, and has the convoy follow.
+inline fn Gang.run_to_exit(
   edit self,
   edit convoy: Convoy,
   edit route: Route,
@@ -109,14 +109,14 @@ inline fn Gang.run_to_turn(
   }
 
   spec active = convoy.active
-  spec used = Counts {
+  spec used = LanesUsed {
     first: range_list(0, lane_count).map(lane => route.used(lane, convoy.next)),
     since: 0,
   }
 
   proof can_go_to_end(convoy, route, allowance)
   var at = Int(convoy.next)
-  turn = run_straight(
+  exit = run_straight(
     edit at,
     end,
     edit @registers,
@@ -131,8 +131,8 @@ inline fn Gang.run_to_turn(
 
   spec gone = at - Int(convoy.next)
   spec ran = self
-  convoy.advance(u64(at) + u64(turn is not :arrive | :decline), route, allowance)
-  match turn {
+  convoy.advance(u64(at) + u64(exit is not :arrive | :decline), route, allowance)
+  match exit {
     :arrive => {}
     :branch(lanes) => convoy.branch(edit route, lanes, shared.program[at].n, allowance)
     :branch_each => convoy.branch_each(edit route, @next, allowance)
@@ -147,7 +147,8 @@ inline fn Gang.run_to_turn(
   prove every lane in 0..lane_count {
     if has_lane(active, lane) {
       core = lane_core(@registers, @buffer, lane, at, used.of(lane) + gone)
-      @moving_core(convoy, route, lane) == turned(core, turn, lane, shared.program, ran.next[lane])
+      @moving_core(convoy, route, lane)
+        == after_exit(core, exit, lane, shared.program, ran.next[lane])
     }
   }
 
@@ -168,14 +169,14 @@ inline fn Gang.run_to_turn(
 
   proof if convoy.members == (old convoy).members {
     if active != 0 {
-      prove has_lane(active, first_lane(active)) and turn is not :synchronize | :decline
+      prove has_lane(active, first_lane(active)) and exit is not :synchronize | :decline
     }
 
     less_left(convoy, route, old convoy, old route, active, allowance, lane_count)
   }
 }
 
-// Runs the steps from `at` on the active cores, and leaves `at` at `end` or at the one that turns.
+// Runs the steps from `at` on the active cores, and leaves `at` at `end` or at the one that exits.
 // `used` counts each core's instructions before that.
 inline fn run_straight(
   edit at: Int,
@@ -186,9 +187,9 @@ inline fn run_straight(
   active: Lanes,
   first_core: Size,
   shared: Shared,
-  used: ProofOnly<Counts>,
+  used: ProofOnly<LanesUsed>,
   allowance: ProofOnly<Int>,
-) -> Turn {
+) -> Exit {
   require 0 <= at < end <= shared.program.size
   spec world = shared.world()
   spec start = Rows { r: old r, buffer: old buffer, next: old next }
@@ -202,7 +203,7 @@ inline fn run_straight(
     if has_lane(active, lane) {
       core = lane_core(r, buffer, lane, at, used.of(lane) + at - old at)
       is_on_course(
-        turned(core, result, lane, shared.program, next[lane]),
+        after_exit(core, result, lane, shared.program, next[lane]),
         lane_core(old r, old buffer, lane, old at, used.of(lane)),
         first_core + lane,
         world,
@@ -234,8 +235,8 @@ inline fn run_straight(
       }
     }
 
-    spec counts = Counts { ..used, since: used.since + at - old at }
-    turn = step_together(
+    spec counts = LanesUsed { ..used, since: used.since + at - old at }
+    exit = step_together(
       at,
       edit r,
       edit buffer,
@@ -247,7 +248,7 @@ inline fn run_straight(
       proof_only(counts),
       allowance,
     )
-    if turn is some(taken) { return taken }
+    if exit is some(taken) { return taken }
     at += 1
     if at >= end { return :arrive }
 
@@ -257,7 +258,7 @@ inline fn run_straight(
   }
 }
 
-// Runs one step on the active cores. Returns how they turn, unless they go straight on.
+// Runs one step on the active cores. Returns their exit, unless they go straight on.
 inline fn step_together(
   at: Size,
   edit r: Registers,
@@ -267,9 +268,9 @@ inline fn step_together(
   active: Lanes,
   first_core: Size,
   shared: Shared,
-  used: ProofOnly<Counts>,
+  used: ProofOnly<LanesUsed>,
   allowance: ProofOnly<Int>,
-) -> Turn? {
+) -> Exit? {
   require at < shared.program.size
   spec world = shared.world()
   proved require shared.is_valid()
@@ -282,7 +283,7 @@ inline fn step_together(
   claim every lane in 0..lane_count {
     if has_lane(active, lane) {
       is_on_course(
-        turned(
+        after_exit(
           lane_core(r, buffer, lane, at, used.of(lane)),
           result,
           lane,
@@ -309,7 +310,7 @@ inline fn step_together(
   }
 
   step = shared.program[at]
-  turn = execute_together(
+  exit = execute_together(
     step,
     at,
     edit r,
@@ -329,8 +330,13 @@ inline fn step_together(
 
   prove every lane in 0..lane_count {
     if has_lane(active, lane) {
-      turned(lane_core(r, buffer, lane, at, used.of(lane)), turn, lane, shared.program, next[lane])
-        == lane_core(old r, old buffer, lane, at, used.of(lane)).step(first_core + lane, world)
+      after_exit(
+        lane_core(r, buffer, lane, at, used.of(lane)),
+        exit,
+        lane,
+        shared.program,
+        next[lane],
+      ) == lane_core(old r, old buffer, lane, at, used.of(lane)).step(first_core + lane, world)
     }
   } by {
     core = lane_core(old r, old buffer, lane, at, used.of(lane))
@@ -344,7 +350,7 @@ inline fn step_together(
         == core.step(first_core + lane, world).run(first_core + lane, world, allowance)
   }
 
-  turn
+  exit
 }
 
 inline fn execute_together(
@@ -357,7 +363,7 @@ inline fn execute_together(
   active: Lanes,
   first_core: Size,
   shared: Shared,
-) -> Turn? fails Declined {
+) -> Exit? fails Declined {
   spec sets_a = step.has_result() or step.operation is :call
   proved require every lane in 0..lane_count {
     not has_lane(active, lane) or x[lane] == r[Int(step.b) + lane]
@@ -377,7 +383,7 @@ inline fn execute_together(
       writes = (old buffer).writes(lane)
       if has_lane(active, lane) {
         effect = step.effect_at(old r, lane, first_core + lane, shared.world())
-        is_turn_for(result, effect, lane, step.n, next[lane])
+        is_exit_for(result, effect, lane, step.n, next[lane])
           and effect.result(u64(at + 1), writes, shared.memory)
             == (if sets_a { x[lane] } else { none })
           and buffer.writes(lane) == effect.writes_after(writes)

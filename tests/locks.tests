@@ -57,7 +57,7 @@ fn Past.source(self) -> Text {
     + " / bne r9, r0, spin / fence / jmp bustle / first: / "
   for i, deed in @deeds {
     source.add(match deed {
-      :work(turns) => "set r9, {turns} / work{i}: addi r9, r9, -1 / bne r9, r0, work{i} / "
+      :work(spins) => "set r9, {spins} / work{i}: addi r9, r9, -1 / bne r9, r0, work{i} / "
       :fence => "fence / "
       :update => "xadd r9, r9, [r0 + 8] / "
       :read_clock => "clock r2 / clock r4 / "

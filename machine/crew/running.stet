@@ -17,7 +17,7 @@ pub inline fn Crew.is_any_ready(self) -> Bool {
 
 // Runs each core until it has used `allowance` in this round, or can't go on. It uses this many
 // threads, or else the caller's. Another call with a larger allowance carries on.
-pub inline fn Crew.run(edit self, shared: Shared, allowance: Size, threads: Threads?) {
+pub inline fn Crew.run(edit self, shared: Shared, allowance: Size, threads: Count?) {
   proved require shared.is_valid(), every core in @states() { core.used <= allowance }
   proved require threads is none or @active.size > 0
   claim @cores == old @cores and @times() == (old self).times()
@@ -63,7 +63,7 @@ inline fn run_active(
 }
 
 // Each thread gets an equal number of the gangs, idle or not.
-fn share_all(edit gangs: [Gang], shared: Shared, allowance: Size, threads: Threads) {
+fn share_all(edit gangs: [Gang], shared: Shared, allowance: Size, threads: Count) {
   require gangs.size > 0
   proved require shared.is_valid(), can_run(gangs, allowance)
   claim have_run(gangs, old gangs, shared.world(), allowance)
@@ -88,7 +88,7 @@ fn share_active(
   active: [Size],
   shared: Shared,
   allowance: Size,
-  threads: Threads,
+  threads: Count,
 ) {
   require active.size > 0
   proved require shared.is_valid(), can_run(gangs, allowance), are_active(active, gangs)
@@ -106,8 +106,7 @@ fn share_active(
 }
 
 // Where each share starts if it's to have this many active gangs, and then where the last one ends.
-fn bounds_for(active: [Size], share_size: Size) -> List<Int> {
-  require share_size > 0
+fn bounds_for(active: [Size], share_size: Count) -> List<Int> {
   proved require active.size > 0, is_ascending(active)
   claim result.size >= 2
     and result[0] == active[0]

@@ -2,9 +2,9 @@
 
 part of gang
 
-// Whether the way that the cores turn, if they do, is what this effect means for one of them.
-spec fn is_turn_for(turn: Turn?, effect: Effect, lane: Lane, target: u64, own_target: u64) -> Bool {
-  match turn {
+// Whether the cores' exit, if they take one, is what this effect means for one of them.
+spec fn is_exit_for(exit: Exit?, effect: Effect, lane: Lane, target: u64, own_target: u64) -> Bool {
+  match exit {
     none => effect is :set(_) | :load(_, _) | :store(_, _, _)
     some(:branch(lanes)) => if has_lane(lanes, lane) {
       effect.target() == target
@@ -17,11 +17,11 @@ spec fn is_turn_for(turn: Turn?, effect: Effect, lane: Lane, target: u64, own_ta
   }
 }
 
-// A core that was at this step before its turn, or before it went straight on.
-spec fn turned(core: Core, turn: Turn?, lane: Lane, program: [Step], own_target: u64) -> Core {
+// A core that was at this step, once it has taken that exit or else gone straight on.
+spec fn after_exit(core: Core, exit: Exit?, lane: Lane, program: [Step], own_target: u64) -> Core {
   following = core.next +% 1
   target = if program.get(Int(core.next)) is some(step) { step.n } else { 0 }
-  match turn {
+  match exit {
     none => Core { ..core, next: following, used: core.used + 1 }
     some(:branch(lanes)) => {
       Core {
@@ -91,6 +91,6 @@ spec fn quotient(x: u64, y: u64, wants_remainder: Bool) -> u64 {
 }
 
 // Each lane's instructions before a straight run, and how many they have all run since.
-spec data Counts { first: List<Int>, since: Int }
+spec data LanesUsed { first: List<Int>, since: Int }
 
-spec fn Counts.of(self, lane: Lane) -> Int { (@first.get(lane) else 0) + @since }
+spec fn LanesUsed.of(self, lane: Lane) -> Int { (@first.get(lane) else 0) + @since }
