@@ -32,8 +32,8 @@ import ./machine/overlap { as_losses }
 import ./machine/program { Decoded, Program }
 import ./machine/round { Round, Runner, Tally, have_reached }
 import ./machine/rules {
-  Run, State, Time, World, faults_between, first_faulted, new_core, due_by, keeps_time,
-  pausing_changes_nothing, replays_on,
+  Run, State, Time, World, address_limit, faults_between, first_faulted, new_core, due_by,
+  keeps_time, pausing_changes_nothing, replays_on,
 }
 import ./machine/status as stopping
 import ./machine/timing { add_ticks, as_time }
@@ -51,7 +51,7 @@ pub type CoreTime = timing.CoreTime
 pub type Count = Size where it >= 1
 
 // The limit of 128 GiB is what the merge can address.
-pub type MemorySize = Size where it <= 1 << 37
+pub type MemorySize = Size where it <= address_limit
 
 // Replicas need the same Config, since each field can change a program's results.
 // `allowance` is the most instructions that a core runs in one round.

@@ -15,7 +15,7 @@ inline fn Cursor.new(next: u64, remaining: u64, program: [Step]) -> Cursor {
 inline fn Cursor.remaining(self) -> u64 { @deadline -% @next }
 
 spec fn Cursor.is_valid(self, program: [Step], allowance: Int) -> Bool {
-  @end == min(@deadline, u64(program.size)) and Int(@remaining()) <= allowance <= 1 << 56
+  @end == min(@deadline, u64(program.size)) and Int(@remaining()) <= allowance <= Size.largest()
 }
 
 inline fn Cursor.jump(edit self, target: u64, program: [Step]) {

@@ -3,6 +3,9 @@
 // The cores that are furthest back in the program run, and the others wait for them to catch up.
 // That brings them together again after most ifs and loops. No core can see another's writes during
 // a round, so the order changes only the speed.
+//
+// Positions are u64s, since a jump can go anywhere. A program's end and an allowance are Sizes, so
+// sums of those can't wrap, and `Size.largest()` says so where the type can't.
 
 part proofs/meetings
 
@@ -72,7 +75,7 @@ pub inline fn Convoy.new(
   allowance: ProofOnly<Int>,
 ) -> Convoy {
   require members != 0
-  proved require 0 <= allowance <= 1 << 56
+  proved require 0 <= allowance <= Size.largest()
   proved require every lane in 0..lane_count {
     not has_lane(members, lane) or route.used(lane, positions[lane]) + Int(remaining) <= allowance
   }
@@ -121,7 +124,7 @@ pub inline fn Convoy.resume(
   program_end: u64,
 ) {
   proved require @is_valid(route, Int(allowance)), @next >= min(@end(), program_end)
-  proved require program_end <= 1 << 56, @members != 0
+  proved require program_end <= Size.largest(), @members != 0
   claim @is_valid(route, Int(allowance)) and @has_places_of(positions, old self, old positions)
   claim @members != old @members or @lag(program_end) < (old self).lag(program_end)
 
@@ -140,7 +143,7 @@ pub inline fn Convoy.branch(
   target: u64,
   allowance: ProofOnly<Int>,
 ) {
-  proved require @is_valid(route, allowance), 0 < @next <= min(@end(), 1 << 56)
+  proved require @is_valid(route, allowance), 0 < @next <= min(@end(), Size.largest())
   claim @is_valid(route, allowance) and (old @active != 0 or @next >= old @next)
   claim @has_sent(route, old self, old route, old @active & lanes, [target; lane_count])
 
@@ -169,7 +172,7 @@ pub inline fn Convoy.branch_each(
   targets: Row,
   allowance: ProofOnly<Int>,
 ) {
-  proved require @is_valid(route, allowance), 0 < @next <= min(@end(), 1 << 56)
+  proved require @is_valid(route, allowance), 0 < @next <= min(@end(), Size.largest())
   claim @is_valid(route, allowance) and (old @active != 0 or @next >= old @next)
   claim @has_sent(route, old self, old route, old @active, targets)
 
@@ -181,7 +184,7 @@ pub inline fn Convoy.branch_each(
 
 // Accounts for a stretch of the program that some cores may run again.
 inline fn Convoy.go_back(edit self, length: u64, lanes: Lanes) {
-  proved require length <= min(@deadline, 1 << 56), 0 <= @credit <= patience
+  proved require length <= min(@deadline, Size.largest()), 0 <= @credit <= patience
   claim identical(self, Convoy { ..old self, credit: @credit, deadline: @deadline })
   claim @credit <= patience and @deadline == if @credit < 0 { 0 } else { old @deadline - length }
 
@@ -345,7 +348,7 @@ inline fn Convoy.recount(
   allowance: u64,
   program_end: u64,
 ) {
-  proved require @is_valid(route, Int(allowance)), program_end <= 1 << 56
+  proved require @is_valid(route, Int(allowance)), program_end <= Size.largest()
   claim @is_valid(route, Int(allowance)) and @has_places_of(positions, old self, old positions)
   claim @next >= old @next and @depth == old @depth
   claim @members == 0 or @next < min(@deadline, program_end)

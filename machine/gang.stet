@@ -42,7 +42,7 @@ pub type GangSize = Int where 1 <= it <= lane_count
 // `used` counts each core's instructions in this round, apart from a synchronizing one, and
 // `longest` is the most of those. `used_alone` counts all that were run one core at a time. A core
 // in `synchronizing` has just passed such an instruction, and is waiting for the merge. One in
-// `paused` was last stopped by its allowance.
+// `paused` was last stopped by its allowance. Each core's number has to be a Size.
 pub type Gang {
   pub readonly first_core: Size,
   pub readonly size: GangSize,
@@ -57,10 +57,10 @@ pub type Gang {
   pub buffer: WriteBuffer = WriteBuffer(),
   pub readonly statuses: [Status; lane_count] = [:running; lane_count],
   registers: Box<Registers>,
-} where first_core + size <= 1 << 56
+} where first_core + size <= Size.largest()
 
 pub fn Gang.new(first_core: Size, size: GangSize) -> Gang {
-  require first_core + size <= 1 << 56
+  require first_core + size <= Size.largest()
   claim result.is_valid() and result.first_core == first_core and result.size == size
   claim every lane in 0..lane_count {
     result.core(lane) == new_core() and result.time(lane) == Time {}

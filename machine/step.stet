@@ -113,7 +113,21 @@ fn operands(instruction: Instruction, last_result: u8?) -> (u8, u8) {
   }
 }
 
-// These are the operations that set a and go on to the next instruction, in the same round.
-fn has_result(operation: Operation) -> Bool { operation.code is 0x01..=0x33 }
+// Whether it sets a and goes on to the next instruction, in the same round.
+fn has_result(operation: Operation) -> Bool {
+  match operation {
+    :set | :set_high | :core_id | :core_count | :clock => true
+    :load8 | :load16 | :load32 | :load64 => true
+    :add | :subtract | :multiply | :divide | :remainder | :bit_and | :bit_or | :bit_xor
+      | :shift_left | :shift_right | :shift_right_signed => true
+    :add_n | :multiply_n | :bit_and_n | :bit_or_n | :bit_xor_n | :shift_left_n | :shift_right_n
+      | :shift_right_signed_n => true
+    else => false
+  }
+}
 
-fn has_target(operation: Operation) -> Bool { operation.code is 0x40 | 0x41 | 0x48..=0x4d }
+// Whether its n is an instruction that it may go to.
+fn has_target(operation: Operation) -> Bool {
+  operation is :jump | :call | :if_equal | :if_not_equal | :if_less_signed | :if_at_least_signed
+    | :if_less | :if_at_least
+}

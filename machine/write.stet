@@ -75,7 +75,7 @@ pub proof fn holds_its_store(lane: Lane, start: u64, width: Width, value: u64) {
 // The address has to be a multiple of the width, which keeps the write inside one word.
 pub inline fn Write.new(lane: Lane, address: u64, width: Width, value: u64) -> Write {
   // It holds and marks the bytes that it was given, and no others.
-  claim if address < 1 << 37 and address % u64(width) == 0 {
+  claim if address < address_limit and address % u64(width) == 0 {
     result.lane() == lane and result.address() == Int(address) / word_size * word_size
   }
 

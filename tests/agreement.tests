@@ -185,13 +185,13 @@ test "those sessions do have faults in several runs, and pause as well" {
 }
 
 test "the largest allowance and limits agree with the plain machine" {
-  (cores, threads) = (each(1, 3, 17), each(1, 4, 1 << 56))
+  (cores, threads) = (each(1, 3, 17), each(1, 4, Size.largest()))
   source = "core r1\nmuli r2, r1, 70\nagain: st8 r2, [r1]\naddi r2, r2, -1\nbge r2, r0, again\n"
   program = assemble(source + "xadd r3, r1, [r0]\nst8 r3, [r0]\n" + each("halt", "jmp -1"))
   config = Config { cores, memory_size: 32, allowance: 4000 }
-  var machine = Machine(program, Config { ..config, allowance: 1 << 56 })
+  var machine = Machine(program, Config { ..config, allowance: Size.largest() })
   var model = PlainMachine(program, config)
-  expect machine.run(1 << 56, threads, 1 << 56) == model.run(9)
+  expect machine.run(Size.largest(), threads, Size.largest()) == model.run(9)
   expect has_same_state(machine, model)
 }
 

@@ -2,7 +2,7 @@ import bytes { encode }
 import lockstep { Config, InvalidBytes, Machine, OtherConfig }
 
 import ../machine/format/frame { framed }
-import ./samples { adder, config_for, machine_for, total, two_faults, usual }
+import ./samples { adder, config_for, largest_memory, machine_for, total, two_faults, usual }
 import ./whole { ClockedCheckpoint, checkpoint_in }
 
 fn after_a_round() -> Machine {
@@ -24,7 +24,7 @@ test "a checkpoint of another configuration is refused" {
   expected = each(
     Config { ..usual, allowance: 99 },
     Config { ..usual, memory_size: 31 },
-    Config { ..usual, cores: 1 << 56, memory_size: 1 << 37 },
+    Config { ..usual, cores: Size.largest(), memory_size: largest_memory },
   )
 
   expect Machine.restore(after_a_round().save(), expected) fails OtherConfig { saved: usual }

@@ -113,7 +113,7 @@ test "a forged segment runs no more rounds than it's allowed, and can't be follo
   var standby = machine_for("fence / fence / fence / halt", small)
   first = standby.follow(segment, 2)
   expect first.report.rounds == 2 and not first.is_caught_up
-  second = standby.follow(segment, 1 << 56)
+  second = standby.follow(segment, Size.largest())
   expect second.report.rounds == 2 and second.report.outcome == :halted and not second.is_caught_up
   expect standby.follow(segment, 1) fails :mismatch
 }

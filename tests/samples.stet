@@ -5,6 +5,9 @@ import lockstep/assembler { assemble }
 
 pub const usual = Config { cores: 2, memory_size: 32, allowance: 100 }
 
+// The limit that MemorySize has, which is 128 GiB.
+pub const largest_memory = 128 << 30
+
 pub fn config_for(cores: Count, allowance: Count = 100, memory_size: MemorySize = 16) -> Config {
   Config { cores, memory_size, allowance }
 }

@@ -4,7 +4,7 @@ import lockstep { Config, InvalidBytes, Machine, NotRecording, OutsideMemory, Se
 import ../machine/format/frame { framed }
 import ../machine/input { History, Input, Recording }
 import ./opening { opening }
-import ./samples { config_for, machine_for, usual }
+import ./samples { config_for, largest_memory, machine_for, usual }
 import ./whole { WholeSegment, segment_in }
 
 test "new and restored machines don't record" {
@@ -78,9 +78,13 @@ test "a segment has just the writes that were accepted since the last, with thei
 test "a segment is small even if all its numbers are as large as they can be" {
   (size, count) = (each(0, 1, 24, 70_000), each(0, 1, 30))
   (round, hash) = (Int.max_value(), [u8(255); 32])
-  input = Input { round, address: 1 << 37, bytes: List.filled(size, u8(255)) }
+  input = Input { round, address: largest_memory, bytes: List.filled(size, u8(255)) }
   saved = WholeSegment {
-    config: Config { cores: 1 << 56, memory_size: 1 << 37, allowance: 1 << 56 },
+    config: Config {
+      cores: Size.largest(),
+      memory_size: largest_memory,
+      allowance: Size.largest(),
+    },
     program_hash: hash,
     recording: Recording {
       round,

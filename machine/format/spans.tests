@@ -44,5 +44,5 @@ test "spans that don't fit are refused" {
   first = SpanRow { zeros: 2, bytes: "ab" }
   expect fits(first, SpanRow { zeros: 3, bytes: "c" })
   expect not fits(first, SpanRow { zeros: 3, bytes: "cd" })
-  expect not fits(first, SpanRow { zeros: each(5, 1 << 56), bytes: "" })
+  expect not fits(first, SpanRow { zeros: each(5, Size.largest()), bytes: "" })
 }

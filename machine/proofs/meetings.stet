@@ -25,7 +25,7 @@ pub spec fn Convoy.is_valid(self, route: Route, allowance: Int) -> Bool {
 
 // No member would go past its allowance by going straight on to the deadline.
 spec fn Convoy.is_within(self, origins: Row, allowance: Int) -> Bool {
-  0 <= allowance <= 1 << 56
+  0 <= allowance <= Size.largest()
     and @credit <= patience
     and (@credit >= 0 or @deadline == 0)
     and every lane in 0..lane_count {

@@ -70,7 +70,9 @@ spec fn Step.reads(self, b: u8, c: u8) -> Bool {
 }
 
 // Whether it sets a, and always goes on to the next step.
-pub spec fn Step.has_result(self) -> Bool { 0x01 <= @operation.code <= 0x33 }
+pub spec fn Step.has_result(self) -> Bool {
+  Operation.set.code <= @operation.code <= Operation.load64.code
+}
 
 pub spec fn are_steps_for(steps: [Step], program: [Instruction]) -> Bool {
   opaque

@@ -32,7 +32,9 @@ pub proof fn lone_write_survives(writes: [Writes], memory: [u8], core: Int, addr
 
 // A core does nothing after a synchronizing instruction, however much allowance it has left.
 pub proof fn synchronizing_ends_the_round(core: Core, id: Int, world: World, allowance: Int) {
-  require core.is_ready(), core.used < allowance, Int(core.next) < world.program.size <= 1 << 56
+  require core.is_ready(),
+    core.used < allowance,
+    Int(core.next) < world.program.size <= Size.largest()
   require world.program[Int(core.next)].operation is :fence | :swap | :fetch_add | :compare_swap
 
   spec after = core.run(id, world, allowance)

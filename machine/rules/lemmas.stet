@@ -90,7 +90,7 @@ pub spec fn Core.is_between_rounds(self, program: [Instruction]) -> Bool {
 }
 
 proof fn run_is_sound(core: Core, id: Int, world: World, allowance: Int) {
-  require world.program.size <= 1 << 56
+  require world.program.size <= Size.largest()
   require core.is_sound(world.program, world.memory_size), core.keeps_to(world.program)
   decreases max(allowance - core.used, 0) + Int(core.is_ready())
 
@@ -103,7 +103,7 @@ proof fn run_is_sound(core: Core, id: Int, world: World, allowance: Int) {
 }
 
 pub proof fn all_are_sound(cores: [Core], world: World, allowance: Int) {
-  require world.program.size <= 1 << 56
+  require world.program.size <= Size.largest()
   require every core in cores { core.is_between_rounds(world.program) }
 
   spec after = run_all(cores, world, allowance)
