@@ -48,10 +48,6 @@ pub spec fn as_time(time: CoreTime) -> Time {
   Time { working, waiting_for_merge, waiting_for_turns }
 }
 
-spec fn Times.total(self, lane: Lane) -> Int {
-  @working[lane] + @waiting_for_merge[lane] + @waiting_for_turns[lane]
-}
-
 // Adds a round in which the busiest core of the machine ran `longest` instructions, and then
 // `turns` cores synchronized. `instructions` leaves out a synchronizing one.
 pub inline fn Times.add_round(
@@ -74,32 +70,19 @@ pub inline fn Times.add_round(
       }
   }
 
-  // Every tick of a core that's still running is either work or waiting.
+  // Only a core's instructions count as work. If it's still running, it waits for the rest of the
+  // round's ticks, and otherwise for nothing.
   claim every lane in 0..lane_count {
-    if has_lane(running, lane) { @total(lane) == (old self).total(lane) + longest + turns }
-  }
+    (ran, own_turns) = (Int(instructions[lane]), Int(has_lane(synchronizing, lane)))
+    (for_merge, for_turns) = if has_lane(running, lane) {
+      (longest - ran, turns - own_turns)
+    } else {
+      (0, 0)
+    }
 
-  // Only its instructions count as work, and no waiting is ever taken back.
-  claim every lane in 0..lane_count {
-    own_turns = Int(has_lane(synchronizing, lane))
-    @working[lane] == (old @working)[lane] + Int(instructions[lane]) + own_turns
-      and (Int(instructions[lane]) > longest
-        or @waiting_for_merge[lane] >= (old @waiting_for_merge)[lane])
-      and (own_turns > turns or @waiting_for_turns[lane] >= (old @waiting_for_turns)[lane])
-  }
-
-  // A core that has stopped waits for nothing.
-  claim every lane in 0..lane_count {
-    (before, own_turns) = ((old self).of(lane), Int(has_lane(synchronizing, lane)))
-    (
-      @waiting_for_merge[lane] - before.waiting_for_merge,
-      @waiting_for_turns[lane] - before.waiting_for_turns,
-    )
-      == if has_lane(running, lane) {
-        (longest - Int(instructions[lane]), turns - own_turns)
-      } else {
-        (0, 0)
-      }
+    @working[lane] == (old @working)[lane] + ran + own_turns
+      and @waiting_for_merge[lane] == (old @waiting_for_merge)[lane] + for_merge
+      and @waiting_for_turns[lane] == (old @waiting_for_turns)[lane] + for_turns
   }
 
   for lane in 0..lane_count {
