@@ -1,13 +1,15 @@
 # lockstep
-A Stet package with a multiprocessor on which even a racy program gives the same answer every time. A standby that has the same program, configuration and input reaches exactly the primary's state, on any number of host threads, with no log of memory accesses.
+lockstep is a Stet package that runs programs on an invented multiprocessor, where even a racy program gives the same answer every time. It's for keeping a standby in step with a primary. A standby that has the same program, configuration and input reaches exactly the primary's state, on any number of host threads, with no log of memory accesses.
 
 The machine runs in rounds:
 1. Each core runs up to a fixed allowance of instructions. It sees memory as the round found it, plus its own writes, which go to a private buffer. A synchronizing instruction ends its round.
 2. The buffers are merged byte by byte, from core 0 upward, so the highest core wins a byte that several wrote.
 3. The synchronizing instructions are performed on the merged memory, one at a time, in the same order.
 
-## Using it
-Add the package with `stet add DIR local/lockstep`, where DIR is this folder.
+It's proved that a run follows those rules on any number of threads, that a checkpoint restores what was saved, and that a restored standby which catches up with the next segment of input is in its primary's state. Speed, the host's memory, digests and most of the assembler are only tested. "What's proved" and "What's only tested" below have the details.
+
+## Running a program
+Make a project with `stet new . tool empty`, and add the package with `stet add DIR local/lockstep`, where DIR is this folder. Then put this in src/main.stet, and run it with `stet run`. It prints the text that follows it.
 
 ```stet
 import local/lockstep { Config, Machine }
@@ -36,8 +38,62 @@ round 0: core 1 lost 1 byte at address 4 to core 2
 round 0: core 0 lost 1 byte at address 4 to core 2
 ```
 
-demo/main.stet runs payments on a primary and a standby, and has a standby join late and take over. Build it with `stet build demo/main.stet -o tmp/demo`.
+## Keeping a standby on another host
+A standby starts from a checkpoint, which holds a whole machine. It then follows segments, which hold only the primary's input and how many rounds it ran. A digest shows whether the two agree. The package makes and reads those bytes, and you carry them between hosts. This program plays both hosts.
 
+```stet
+import local/lockstep { Config, Machine, Segment }
+import local/lockstep/assembler { assemble }
+
+const config = Config { cores: 2, memory_size: 16 }
+
+fn total(machine: Machine) -> u64 { machine.memory().load_le64(8) }
+
+fn main() {
+  program = assemble("""
+    again: ld64 r1, [r0]          ; In each round, each core reads the input
+           xadd r2, r1, [r0 + 8]  ; and adds it to a total.
+           jmp  again
+    """)
+
+  // The primary saves a checkpoint, and records what it's given from then on.
+  var primary = Machine(program, config)
+  primary.start_recording()
+  checkpoint = primary.save()
+  primary.write(0, [5])
+  _ = primary.run(1000)
+  taken = primary.take_segment()
+  digest = primary.digest()
+
+  // The standby's host needs only `checkpoint`, `taken` and `digest`.
+  var standby = Machine.restore(checkpoint, config)
+  segment = Segment(taken)  // This checks every byte, so do it once.
+  loop {
+    progress = standby.follow(segment, 400)  // At most 400 rounds.
+    for fault in progress.report.faults { Log.line("{fault}") }
+    Console.print("round {standby.rounds_run}: the total is {total(standby)}")
+    if progress.is_caught_up { break }
+  }
+
+  Console.print(if standby.digest() == digest { "the digests match" } else { "it has drifted" })
+
+  // To take over, the standby just writes and runs.
+  standby.write(0, [7])
+  _ = standby.run(1)
+  Console.print("after taking over, the total is {total(standby)}")
+}
+```
+```text
+round 400: the total is 4000
+round 800: the total is 8000
+round 1000: the total is 10000
+the digests match
+after taking over, the total is 10014
+```
+
+demo/main.stet is a longer example, which makes payments in a race and under a lock. Run it from this folder with `stet run demo/main.stet`.
+
+## Machines and reports
 | Call | What it does |
 |-|-|
 | `Machine(program, config)` | Checks the program's bytes, and allocates zeroed memory and about 4 KB for each core, in groups of sixteen. `allowance` is 10,000 unless the Config sets it. |
@@ -47,39 +103,16 @@ demo/main.stet runs payments on a primary and a standby, and has a standby join 
 | `run(…, max_overlaps: n)` | Pauses after the round that brings the report to n overlaps or more. The default is a million. |
 | `memory()`, `registers(core)`, `status(core)`, `is_running()` | Read the state. A copy of a Machine carries on as the original does. |
 
-A report has:
-- `faults`: the faults that happened during this run, each with its `core` and its `fault`, from core 0 upward. A copy or a restored machine doesn't list again what was listed before it was taken.
-- `outcome`: the first of these that applies.
-  1. `:faulted(core, fault)` with the first of `faults`, if there are any. Other cores may still be running then, so ask `is_running()` whether to carry on.
-  2. If no core is running, `:faulted(core, fault)` with the lowest core that has ever faulted, or `:halted` if none has. So alert on `faults`, since this outcome repeats.
-  3. `:out_of_rounds` if the run used all its rounds, or else `:report_full`.
-- `overlaps`: each run of bytes that one core lost to another in a merge. A race between a read and a write, between different rounds, or with a synchronizing instruction isn't an overlap.
-- `rounds`, `ticks`, and `times` for each core: ticks spent working, waiting for the merge, and waiting for other cores' turns to synchronize. An instruction takes one tick.
+A report has these fields.
+- `faults` lists the faults that happened during this run, each with its `core` and its `fault`, from core 0 upward. A copy or a restored machine doesn't list again what was listed before it was taken.
+- `outcome` is the first of these that applies.
+  1. It's `:faulted(core, fault)` with the first of `faults`, if there are any. Other cores may still be running then, so ask `is_running()` whether to carry on.
+  2. If no core is running, it's `:faulted(core, fault)` with the lowest core that has ever faulted, or `:halted` if none has. So alert on `faults`, since this outcome repeats.
+  3. It's `:out_of_rounds` if the run used all its rounds, or else `:report_full`.
+- `overlaps` lists each run of bytes that one core lost to another in a merge. A race between a read and a write, between different rounds, or with a synchronizing instruction isn't an overlap.
+- `rounds` and `ticks` give the run's length, and an instruction takes one tick. `times` says how many ticks each core spent working, waiting for the merge, and waiting for other cores' turns to synchronize.
 
-## A standby on another host
-The package makes and reads the bytes, and you carry them between hosts.
-
-```stet
-// On the primary:
-primary.start_recording()
-checkpoint = primary.save()
-primary.write(0, [5])
-_ = primary.run(1000)
-taken = primary.take_segment()
-digest = primary.digest()
-
-// On the standby:
-var standby = Machine.restore(checkpoint, config)
-segment = Segment(taken)  // This checks every byte, so do it once.
-loop {
-  progress = standby.follow(segment, 100)
-  for fault in progress.report.faults { Log.line("{fault}") }
-  if progress.is_caught_up { break }
-}
-
-if standby.digest() != digest { Log.line("the standby has drifted") }
-```
-
+## Checkpoints, segments and digests
 | Call | What it does |
 |-|-|
 | `save()` | Returns a checkpoint, with the program. Memory that's zero takes next to no room. |
@@ -92,9 +125,9 @@ if standby.digest() != digest { Log.line("the standby has drifted") }
 
 Besides the machine and the checkpoint's bytes, saving or restoring takes at most 64 MiB, plus room in step with the cores and the program, whatever memory holds. Refusing a checkpoint keeps to the same limit, counting only the cores and memory that you expect. Reading a segment can take about 30 times its size, so limit the size that you accept.
 
-A standby can follow a segment from any point that the primary passed through in it, including either end. Any other segment is refused: as `:early` if it starts at a later round than the standby's, as `:stale` if it ends at an earlier one, and otherwise as a `:mismatch`. To tell, every machine keeps a running hash of the writes that it has accepted. So two machines with one digest can't follow the same segments if their past input differs. To take over, a standby just writes and runs.
+A standby can follow a segment from any point that the primary passed through in it, including either end. Any other segment is refused: as `:early` if it starts at a later round than the standby's, as `:stale` if it ends at an earlier one, and otherwise as a `:mismatch`. To tell, every machine keeps a running hash of the writes that it has accepted. So two machines with one digest can't follow the same segments if their past input differs.
 
-Checkpoints, segments and digests are the same bytes on any host. Checkpoints and segments carry a version and checksums, and bad ones fail with an `InvalidBytes`: `:wrong_kind`, `:cut_short`, `:extended`, `:damaged` or `:unknown_version(n)`. The checkpoint of a program that uses the clock has the clock too, and is of version 2. All other checkpoints, and all segments, are of version 1. The bytes aren't signed or encrypted, and a well-formed forgery is accepted, so send them over a channel that you trust.
+Checkpoints, segments and digests are the same bytes on any host. Checkpoints and segments carry a version and checksums, and bad ones fail with an `InvalidBytes`: `:wrong_kind`, `:cut_short`, `:extended`, `:damaged` or `:unknown_version(n)`. The checkpoint of a program that uses the clock has the clock too, and is of version 2. All other checkpoints, and all segments, are of version 1. machine/format/outline.stet has a checkpoint's layout. The bytes aren't signed or encrypted, and a well-formed forgery is accepted, so send them over a channel that you trust.
 
 ## The instruction set
 Every core starts at instruction 0, with its 64-bit registers r0 to r255 at zero. Programs leave r0 at zero by convention. The program isn't in memory, so it can't change. `n` is a signed 32-bit number or a label, and is extended to 64 bits with its sign. instruction.stet has the eight-byte encoding, with `encode` and `decode`.
@@ -165,22 +198,22 @@ A lock with a timeout isn't fair. It's a `swap` lock, since a core that gave up 
 ## What's proved
 machine/rules.stet and its parts say what the machine has to do, a byte and an instruction at a time, with no threads or shortcuts. For every program, configuration and input, `Machine.run` is proved to leave the memory, registers and statuses that those rules give, and to return their report. proved.stet has the claims that span several calls. All that follows holds within the limits of the next section.
 
-Running:
+### Running
 - Memory, registers and the whole report are the same for any number of host threads. Two machines with the same program and configuration never differ, if they're given the same writes and runs.
 - A load returns the core's own last store to each byte, or else memory as the round found it. It never sees another core's writes of that round.
 - A merge gives each byte the value from the highest core that wrote it, and changes no other byte. So writes to different bytes of one word all survive.
-- A synchronizing instruction ends its core's round, and is performed on the merged memory in order of core. `swap`, `xadd` and `cas` return the word that's there at their turn, store what the table above says, and change no other word.
+- A synchronizing instruction ends its core's round, and is performed on the merged memory in order of core. `swap`, `xadd` and `cas` return the word that's there at their turn, store what the instruction set says, and change no other word.
 - In any round, `clock` gives every core the total of the ticks that the reports count for all the earlier rounds, however those were split into runs. It uses one instruction of the allowance, and neither synchronizes nor faults.
 - A run never takes more rounds than it was given, and takes fewer only if every core has stopped or the report is full.
 - A run always ends, and no program makes it panic. `Machine(…)` and `write` never panic.
 - `Machine(…)` refuses only bytes that are cut short or have an unknown operation. `write` refuses only input that doesn't fit, and otherwise changes just its own bytes.
 
-Reports:
+### Reports
 - The overlaps are exactly the bytes that lose in a merge, each with its winner, in one fixed order. Neighboring bytes with the same round, loser and winner make one overlap.
 - Each fault is listed exactly once, in the report of the run in which it happened, however the rounds are split into runs. Nothing else is listed, the list is in order of core, and the outcome is as given above. A machine on which a core has faulted never reports `:halted`.
 - For a core that's still running, work and waiting add up to the report's `ticks`. For one that has stopped they add up to no more, and no count is negative.
 
-Checkpoints and standbys:
+### Checkpoints and standbys
 - What `save` returns is restored to exactly the state that was saved, clock included. From there it gives the original's answers to the same writes and runs.
 - A standby that's restored from a recording primary's checkpoint accepts the primary's next segment, whatever the primary wrote and ran in between. When it says that it has caught up, it's in exactly the state in which the segment was taken, however its following was split into calls. That it then accepts the segments after that one is only tested.
 - `follow` leaves the state and returns the report that the rules give, for any threads, and never takes more rounds than it was given.
@@ -188,14 +221,14 @@ Checkpoints and standbys:
 - A machine that records keeps just the writes that it accepts or follows. A refused write or segment changes nothing, and `Machine.restore` and `Segment(…)` touch no existing machine.
 - No bytes, even forged ones, make `Machine.restore` or `Segment(…)` panic or hang, though large ones can use up the host's memory, as the next section says. What they return is as safe to run or follow as any other.
 
-Programs:
+### Programs
 - Decoding an encoded program gives that program.
 - A word that the assembler reads as a register is never read as a number, whatever labels there are.
 
 ## Where the proofs stop
 - They don't cover how long a call takes, or running out of the host's memory, which ends its process.
   - A round's time and memory grow with `allowance` and the cores that are running, and each call takes a little time for every core. A round can take 100 bytes or more for each store, even if they're all to one address. So 10,000 cores that keep storing to one byte take about 5 GB at the default allowance.
-  - Saving, restoring and reading a segment take the memory that's given under "A standby on another host".
+  - Saving, restoring and reading a segment take the memory that's given under "Checkpoints, segments and digests".
 - They take the compiler's word that a parallel loop gives the results of a plain one, and that vector instructions do what its library says.
 - A segment's program and past input are compared by their hashes, so telling them apart rests on SHA-256. Nothing is proved about what a digest covers.
 - A checkpoint is refused as damaged if its rounds or its clock are past 2^62, which no real machine reaches.
@@ -203,22 +236,21 @@ Programs:
 - `registers(core)` and `status(core)` panic if the machine has no such core. An argument outside its type's range panics too, such as 0 cores, 0 threads or more than 2^56 rounds.
 
 ## What's only tested
-- That the rules say what this page does, such as each instruction's effect and the code of each operation. Random programs are compared with the plain machine in tests/plain.stet, which shares no code with the rules. Those tests include input between runs, pauses for a full report, checkpoints and cores that fault in different runs. machine/rules/harms.stet also proves a few things of the rules themselves.
-- Real threads and vector instructions. test/threads.sh compares 420 random programs with the plain machine, with AVX-512 and without.
-- The payment network's day. test/day.sh compares its start with the plain machine, and all of it with the results from before the package was tuned.
-- Digests: that equal states give equal ones, and that each part of the state changes them.
-- That bytes which are cut short, extended, damaged or of an unknown version are refused for the right reason, and that a checkpoint of another configuration is.
-- The host's memory for saving, restoring and refusing a checkpoint. test/room.sh measures real processes, with 1 GiB of memory, with drawn contents, and with each part of a checkpoint forged to be huge.
-- That checkpoints are written and read just as Stet's `bytes` library would, which earlier releases used.
-- The sizes of checkpoints and segments, and that their bytes don't depend on the threads or the split into runs. tests/versions.tests keeps the bytes of versions 1 and 2, for later releases to read.
-- That a program which doesn't use the clock has the same answers, checkpoints, segments and digests as before there was one.
-- Following one segment after another, following a standby that records, and taking over. tests/cluster.stet compares hosts that do those in any order with the plain machine. test/standby.sh has a standby in another process, 1 GiB of memory and the payment network's day.
-- The advice on locks. tests/locks.tests runs this page's own assembly, with drawn allowances and drawn code around it.
-- The rest of the assembler, including that it gives the same bytes for any line endings.
-- The text of faults and overlaps, and what each error says.
-- That no choice of addresses makes a round far slower. test/layouts.sh times records of every size up to 64 KiB, and addresses that are picked to collide in the hash tables.
-- That a core which has stopped adds no time to later rounds. test/stopped.sh times drawn sets of cores that are left, on machines that run, are restored and follow.
-- That a log of writes to a few places stops growing, at about 2 MB for each gang, and that cores spread over threads for long rounds.
+Tests check the following, and no proof covers it.
+- The rules say what this page does, such as each instruction's effect and the code of each operation. Random programs are compared with the plain machine in tests/plain.stet, which shares no code with the rules. Those tests include input between runs, pauses for a full report, checkpoints and cores that fault in different runs. machine/rules/harms.stet also proves a few things of the rules themselves.
+- test/threads.sh tries real threads and vector instructions. It compares 420 random programs with the plain machine, with AVX-512 and without.
+- test/day.sh runs a payment network's day. It compares the start with the plain machine, and the whole day with recorded results.
+- Equal states give equal digests, and each part of the state changes them.
+- Bytes that are cut short, extended, damaged or of an unknown version are refused for the right reason, and so is a checkpoint of another configuration.
+- Saving, restoring and refusing a checkpoint keep to their limit on the host's memory. test/room.sh measures real processes, with 1 GiB of memory, with drawn contents, and with each part of a checkpoint forged to be huge.
+- Checkpoints are written and read just as Stet's `bytes` library would write and read them.
+- Checkpoints and segments keep to their sizes, and their bytes don't depend on the threads or the split into runs. tests/versions.tests keeps the bytes of versions 1 and 2, for later releases to read.
+- A standby can follow one segment after another, follow a standby that records, and take over. tests/cluster.stet compares hosts that do those in any order with the plain machine. test/standby.sh has a standby in another process, 1 GiB of memory and the payment network's day.
+- This page's examples work as shown. test/readme.sh runs its two programs, and tests/locks.tests runs its locks, with drawn allowances and drawn code around them.
+- The rest of the assembler is tested, including that it gives the same bytes for any line endings. So is the text of faults, overlaps and errors.
+- No choice of addresses makes a round far slower. test/layouts.sh times records of every size up to 64 KiB, and addresses that are picked to collide in the hash tables.
+- A core that has stopped adds no time to later rounds. test/stopped.sh times drawn sets of cores that are left, on machines that run, are restored and follow.
+- A log of writes to a few places stops growing, at about 2 MB for each gang, and cores spread over threads for long rounds.
 
 ## Speed
 Up to sixteen cores form a gang, which runs each instruction on all of them at once with vector instructions. So a program is fastest when its cores run the same code in the same rounds. A core that strays from the others runs alone, at about a billion instructions a second. Other host threads join in only for long rounds, since waking one takes longer than a short round does. The merge runs on one thread.

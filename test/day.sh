@@ -1,6 +1,6 @@
 #!/bin/sh
-# Checks the payment network's day: its start against the plain machine, and all of it against what
-# the package gave before it was tuned.
+# Checks the payment network's day: its start against the plain machine, and all of it against
+# recorded results.
 set -e
 
 folder=$(mktemp -d)
