@@ -56,7 +56,7 @@ pub inline fn Runner.run_round(
 ) -> Int {
   spec world = run.state.world
   proved require have_reached(run, crew, memory, tally), round.is_next_in(run)
-  proved require is_memory(memory), round.memory_size <= memory.size, tally.rounds < Size.largest()
+  proved require is_memory(memory), round.memory_size <= memory.size
   claim have_reached(run.after_round(), crew, memory, tally)
   claim result == run.after_round().ticks - run.ticks
 
@@ -73,7 +73,7 @@ pub inline fn Runner.run_round(
 
   spec queue = Queue { cores, program: world.program, memory }
   (longest, turns) = crew.round_length()
-  tally.rounds += 1
+  tally.rounds = add_ticks(tally.rounds, 1)
   tally.ticks = add_ticks(tally.ticks, longest + turns)
   proof stays_accounted_for(run)
   proof unfold run.after_round()
