@@ -8,6 +8,7 @@ part proofs/shares, proofs/skipping, proofs/readings
 import parallel
 
 import ../lockstep { Count }
+import ./format/saved_core { SavedCore }
 import ./gang { Gang, GangSize, Shared, counts_turns }
 import ./proofs/layout {
   are_valid, cores_before, cores_of, follows, found_by_division, gang_of, have_places_of, holds,
@@ -19,7 +20,6 @@ import ./rules {
   first_faulted, longest, new_core, no_writes, nothing_waits, run_all, stay_stopped, times_after,
   turns,
 }
-import ./format/saved_core { SavedCore }
 import ./status { CoreFault, Fault, Status }
 import ./step { Step, are_steps_for, register }
 import ./timing { CoreTime, Times, as_time }

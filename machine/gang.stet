@@ -8,6 +8,7 @@ import cpu/simd512
 
 import ../instruction { Instruction }
 import ./convoy { Convoy, Route, break_even, can_go_to_end, less_left }
+import ./format/saved_core { SavedCore }
 import ./row {
   Lane, Lanes, Row, count_below, first_lane, has_lane, highest, is_subset, lane_count, lanes_where,
   one_more_lane, only, pop_lane, update_lanes,
@@ -16,7 +17,6 @@ import ./rules {
   Core, Effect, Queue, Time, World, Writes, address_limit, bad_access, is_finished, new_core,
   no_writes, nothing_waits, takes_a_step, turns, updated, with_result, with_word, word_at,
 }
-import ./format/saved_core { SavedCore }
 import ./status { Cause, Fault, Status }
 import ./step {
   Register, Registers, Step, are_steps_for, chains_to_result, column, column_after, columns_after,

@@ -59,7 +59,7 @@ test "a checkpoint is of version 2 just if the program has a clock, even one tha
   (mnemonic, version) = each(("clock", u32(2)), ("cores", u32(1)))
   var machine = machine_for("halt / {mnemonic} r1", config_for(1))
   expect machine.run(9).outcome == :halted
-  expect machine.save().load_le32(8) == version
+  expect machine.save().load_le32(8) == version  // The version follows the header's mark.
 }
 
 // Each core stamps its own word. Byte 0 says how long core 0 delays, so rounds differ in length.
