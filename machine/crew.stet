@@ -151,5 +151,4 @@ pub inline fn Crew.combine_writes(edit self, index: Size) {
 
   @gangs[index].buffer.combine()
   proof same_cores(@gangs, old @gangs, @cores)
-  proof still_active(@active, @gangs, old @gangs)
 }

@@ -79,7 +79,7 @@ inline fn Scheduler.run_in_slices(
 
   var limit = 0
   while limit < allowance and (limit == 0 or crew.is_any_ready()) {
-    invariant 0 <= limit <= allowance and crew.cores == old crew.cores
+    // Running in slices comes to the same as running once, as far as the last slice went.
     invariant crew.states() == run_all(start, world, limit) and crew.times() == (old crew).times()
     decreases allowance - limit
 

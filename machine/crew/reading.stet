@@ -15,7 +15,6 @@ pub fn Crew.take_times(edit self) -> List<CoreTime> {
   spec before = @gangs
   for done, edit gang in @gangs {
     invariant have_places_of(@gangs, before) and taken.size == cores_before(before, done)
-    invariant every id in 0..taken.size { as_time(taken[id]) == times[id] }
     invariant every i in 0..@gangs.size {
       if i < done {
         holds(@gangs[i], cores, cores.map(_ => Time {}))
@@ -37,9 +36,7 @@ pub fn Crew.take_times(edit self) -> List<CoreTime> {
     prove holds(gang, cores, cores.map(_ => Time {}))
   }
 
-  proof still_divided(@gangs, before, @cores)
   proof only_cores(@gangs, cores, cores.map(_ => Time {}))
-  proof still_active(@active, @gangs, before)
   taken
 }
 

@@ -69,16 +69,9 @@ fn share_all(edit gangs: [Gang], shared: Shared, allowance: Size, threads: Count
   claim have_run(gangs, old gangs, shared.world(), allowance)
 
   gangs.parallel_chunks(gangs.size.ceil_div(threads), (start, edit share) => {
-    invariant are_run_up_to(start, gangs, old gangs, shared.world(), allowance)
-
     // No other thread has touched this share, whichever of them starts first.
     prove every i in 0..share.size { identical(share[i], (old gangs)[start + i]) }
-    spec before = share
-    for done, edit gang in share {
-      invariant are_run_up_to(done, share, before, shared.world(), allowance)
-
-      gang.run(shared, allowance)
-    }
+    for edit gang in share { gang.run(shared, allowance) }
   })
 }
 

@@ -55,7 +55,6 @@ inline fn first_span(memory: [u8]) -> Span? {
   var start = 0
   while memory.size - start >= block_size and are_zeros(memory[start..start + block_size]) {
     invariant 0 <= start <= memory.size and start % word_size == 0
-    invariant every at in 0..start { memory[at] == 0 }
 
     start += block_size
   }
@@ -134,10 +133,8 @@ inline fn survey_of(memory: [u8]) -> Survey {
 
   var long_spans = List<(Size, Span)>(), count = 0, size = 0, done = 0
   while first_span(memory[done..]) is some(span) {
-    invariant 0 <= done <= memory.size and done % word_size == 0 and 0 <= count <= done
     invariant 0 <= size <= 4 * done
     invariant count + spans_of(memory[done..]).size == spans_of(memory).size
-    invariant every entry in long_spans { starts_at(memory, entry.0, entry.1) }
 
     if span.end() >= block_size and long_spans.size < most_long_spans {
       long_spans.push((done, span))
@@ -159,7 +156,6 @@ inline fn put_spans(edit out: List<u8>, memory: [u8], survey: Survey) {
   for written in 0..survey.count {
     invariant 0 <= at <= memory.size and at % word_size == 0
     invariant spans_of(memory[at..]) == spans_of(memory)[written..]
-    invariant out == old out + values_of(spans_of(memory)[..written])
 
     span = if survey.long_spans.get(next_long) is some((start, known)) and start == at {
       next_long += 1

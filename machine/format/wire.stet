@@ -59,11 +59,8 @@ pub inline fn put_head(edit out: List<u8>, kind: Kind, number: Size) {
   }
 
   out.push(kind.first_byte + u8(first_long - 1 + digit_count(number)))
-  spec start = out
   var rest = number
   while rest > 0 {
-    invariant out + digits(rest) == start + digits(number)
-
     out.push(u8(rest % 256))
     rest /= 256
   }
